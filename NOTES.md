@@ -1,0 +1,13 @@
+# Notes
+
+## Open questions
+- **What does a brief critical section look like?** SPEC.md doesn't say. Here it's a request that the guarded value answers, as a method of an ordinary Stet lock is, since that takes the underlying lock once. A closure would take it twice, so closures are kept for long jobs.
+- **May a helper follow a task into another lock's region?** Say that a task of region R is blocked by an unrelated region S. That task's thread helps S. R's other helpers don't, since S isn't nested inside R.
+
+## Rules that must always hold
+1. Only one thread uses a lock's value at a time, and no change to it is lost.
+2. A helper runs only tasks of the region that blocks it, or of regions nested inside.
+3. A lock stays held until every task of its regions has finished, and each task runs exactly once.
+4. Taking a lock against the declared order is refused before anyone waits, even in a task that a helper runs.
+5. No thread waits forever for a lock or a region, and a helper goes back to what it was doing.
+6. A brief critical section costs nearly the same as one under an ordinary lock.
