@@ -1,0 +1,22 @@
+import helperlock { Locks, guard, run }
+import ./counter { Counter, first, second }
+
+test "each lock guards a value of its own" {
+  with Locks = guard([Counter {}, Counter { total: 100 }]) {
+    totals = run(1, worker => [worker.brief(first, 1), worker.brief(second, 2)].list())
+    expect totals == [[1, 102]]
+  }
+}
+
+test "results come back in the order of the workers' numbers" {
+  expect simulate(only: [], () => run(3, worker => worker.number * 10)) == [0, 10, 20]
+}
+
+test "brief sections that race each see the one before" {
+  with Locks = guard([Counter {}]) {
+    seen =
+      simulate(only: [], () => run(3, worker => { List.filled_by(2, _ => worker.brief(first, 1)) }))
+
+    expect seen.flatten().sorted() == [1, 2, 3, 4, 5, 6]
+  }
+}
