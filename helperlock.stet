@@ -5,6 +5,8 @@ pub module
 part locks
 
 import cores
+import tasks
+import ./scope { Scope }
 
 // One thread's way to take locks. Only `run` makes one.
 pub unique type Worker { pub readonly number: Int }
@@ -34,8 +36,49 @@ pub fn run<R: Copy + Owned, E: Copy>(
 
 // Has the lock's value answer `request`, as one brief critical section.
 pub fn Worker.brief<T: Guarded>(edit self, lock: Lock<T>, request: T.Request) -> T.Reply
-    uses Locks {
-  Locks<T>.apply(lock.index, request)
+    uses Locks, tasks {
+  loop {
+    match take Locks<T>.apply(lock.index, request) {
+      :got(reply) => return reply
+      :held_by(holder) => @wait_for_release(lock, holder)
+    }
+  }
+}
+
+// Holds the lock for as long as `job` runs, and lends it the lock's value. If the job fails, the
+// lock is released, and the edits that it has made stay.
+pub fn Worker.hold<T: Guarded, R: Owned, E>(
+  edit self,
+  lock: Lock<T>,
+  job: fn(edit Worker, edit T) -> R fails E,
+) -> R fails E uses Locks, tasks {
+  hold = Scope.new()
+  var value = @acquire(lock, hold)
+  result = job(edit self, edit value) catch failure {
+    release(lock, hold, value)
+    fail failure
+  }
+
+  release(lock, hold, value)
+  result
+}
+
+fn Worker.acquire<T: Guarded>(edit self, lock: Lock<T>, hold: Scope) -> T {
+  loop {
+    match take Locks<T>.take_out(lock.index, hold) {
+      :got(value) => return value
+      :held_by(holder) => @wait_for_release(lock, holder)
+    }
+  }
+}
+
+fn release<T: Guarded>(lock: Lock<T>, hold: Scope, take value: T) {
+  Locks<T>.put_back(lock.index, value)
+  hold.wake_waiters()
+}
+
+fn Worker.wait_for_release<T: Guarded>(edit self, lock: Lock<T>, holder: Scope) {
+  holder.wait_until(() => not Locks<T>.is_held_by(lock.index, holder))
 }
 
 // Carries the threads' results back to the caller of `run`.

@@ -1,4 +1,5 @@
-// The locks themselves. Each one owns the value that it guards.
+// The locks themselves. Each one is an ordinary Stet lock around the value that it guards. A brief
+// section runs under that lock. A long job moves the value out, and leaves its Scope there instead.
 
 part of helperlock
 
@@ -18,25 +19,53 @@ pub fn Lock.at(index: Size) -> Lock<T> uses nothing { Lock { index } }
 
 // The locks on the values of type T. Provide it with `guard`, around the call of `run`.
 pub port Locks<T: Guarded> {
-  internal apply(index: Int, request: T.Request) -> T.Reply
+  internal apply(index: Int, request: T.Request) -> Attempt<T.Reply>
+  internal take_out(index: Int, hold: Scope) -> Attempt<T>
+  internal put_back(index: Int, take value: T)
+  internal is_held_by(index: Int, hold: Scope) -> Bool
 }
+
+// What came of asking for a lock.
+internal type Attempt<V: Owned> = got(V) | held_by(Scope)
 
 // Puts each value under a lock of its own, so that `Lock<T>.at(i)` guards `values[i]`.
 pub fn guard<T: Guarded>(take values: List<T>) -> List<LockCell<T>> uses nothing {
   require not values.is_empty()
 
   var cells = List<LockCell<T>>()
-  for value in take values { cells.push(LockCell { index: cells.size, value }) }
+  for value in take values {
+    cells.push(LockCell { index: cells.size, contents: :got(value) })
+  }
+
   cells
 }
 
-pub locked type LockCell<T: Guarded> { index: Int, value: T }
+// `contents` is what the next thread to ask for the value will find.
+pub locked type LockCell<T: Guarded> { index: Int, contents: Attempt<T> }
 
 pub LockCell<T> is Locks<T> {
-  fn apply(edit self, index: Int, request: T.Request) -> T.Reply {
-    // A port's key wraps around its list, which would give one lock several names.
-    if index != @index { panic("no value was given to `guard` for this lock's index") }
-
-    @value.apply(request)
+  fn apply(edit self, index: Int, request: T.Request) -> Attempt<T.Reply> {
+    @check_index(index)
+    match edit @contents {
+      :got(value) => :got(value.apply(request))
+      :held_by(holder) => :held_by(holder)
+    }
   }
+
+  fn take_out(edit self, index: Int, hold: Scope) -> Attempt<T> {
+    @check_index(index)
+    if @contents is :held_by(holder) { return :held_by(holder) }
+    replace(edit @contents, :held_by(hold))
+  }
+
+  fn put_back(edit self, _index: Int, take value: T) { @contents = :got(value) }
+
+  fn is_held_by(self, _index: Int, hold: Scope) -> Bool {
+    @contents is :held_by(holder) and holder == hold
+  }
+}
+
+// A port's key wraps around its list, which would otherwise give one lock several names.
+fn LockCell.check_index(self, index: Int) {
+  if index != @index { panic("no value was given to `guard` for this lock's index") }
 }
