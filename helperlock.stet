@@ -6,10 +6,15 @@ part locks
 
 import cores
 import tasks
+import ./order
 import ./scope { Scope }
 
-// One thread's way to take locks. Only `run` makes one.
-pub unique type Worker { pub readonly number: Int }
+pub type OutOfOrder = order.OutOfOrder
+pub type Position = order.Position
+
+// One thread's way to take locks, which knows what that thread holds. Only `run` makes one, and
+// a thread can't get a second, so there's no way around the order.
+pub unique type Worker { pub readonly number: Int, last_held: Position? = none }
 
 // The most threads that `cores.each` can start.
 pub const max_threads = 256
@@ -36,7 +41,8 @@ pub fn run<R: Copy + Owned, E: Copy>(
 
 // Has the lock's value answer `request`, as one brief critical section.
 pub fn Worker.brief<T: Guarded>(edit self, lock: Lock<T>, request: T.Request) -> T.Reply
-    uses Locks, tasks {
+    fails OutOfOrder uses Locks, tasks {
+  order.check(@last_held, lock.position())
   loop {
     match take Locks<T>.apply(lock.index, request) {
       :got(reply) => return reply
@@ -50,15 +56,19 @@ pub fn Worker.brief<T: Guarded>(edit self, lock: Lock<T>, request: T.Request) ->
 pub fn Worker.hold<T: Guarded, R: Owned, E>(
   edit self,
   lock: Lock<T>,
-  job: fn(edit Worker, edit T) -> R fails E,
-) -> R fails E uses Locks, tasks {
+  job: fn(edit Worker, edit T) -> R fails E | OutOfOrder,
+) -> R fails E | OutOfOrder uses Locks, tasks {
+  order.check(@last_held, lock.position())
   hold = Scope.new()
   var value = @acquire(lock, hold)
+  held_before = replace(edit @last_held, lock.position())
   result = job(edit self, edit value) catch failure {
+    @last_held = held_before
     release(lock, hold, value)
     fail failure
   }
 
+  @last_held = held_before
   release(lock, hold, value)
   result
 }

@@ -5,6 +5,8 @@ part of helperlock
 
 // A value that a helper lock can guard.
 pub trait Guarded: Owned {
+  // Locks have to be taken in order of rising rank, and within a rank, of rising index.
+  const rank: Int
   type Request: Owned
   type Reply: Owned
 
@@ -16,6 +18,8 @@ pub trait Guarded: Owned {
 pub type Lock<T: Guarded> { pub readonly index: Size }
 
 pub fn Lock.at(index: Size) -> Lock<T> uses nothing { Lock { index } }
+
+pub fn Lock.position(self) -> Position uses nothing { Position { rank: T.rank, index: @index } }
 
 // The locks on the values of type T. Provide it with `guard`, around the call of `run`.
 pub port Locks<T: Guarded> {
