@@ -12,8 +12,8 @@ pub fn Scope.wake_waiters(self) { @key.wake_all() }
 
 // Sleeps until `test` holds. As with an ordinary lock, a cancel or a deadline doesn't end the wait.
 pub fn Scope.wait_until(self, test: nonblocking fn() -> Bool) {
-  if @key.wait_until(forever, test) { return }
-
-  // A canceled task can't sleep, so it has to poll.
-  while not test() { _ = tasks.yield_now() }
+  has_passed = tasks.uncanceled(forever, () => @key.wait_until(forever, test))
+  if not has_passed {
+    panic("nothing interrupts a wait that's uncanceled and has no time limit")
+  }
 }

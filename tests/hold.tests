@@ -9,7 +9,7 @@ data GaveUp {}
 fn add_slowly(edit worker: Worker, time: Duration) -> Int {
   worker.hold(first, (_, counter) => {
     before = counter.total
-    _ = as_cleanup(() => tasks.sleep(time))
+    _ = tasks.uncanceled(forever, () => tasks.sleep(time))
     counter.total = before + 1
     counter.total
   })
@@ -59,7 +59,7 @@ test "a job that fails releases its lock, and keeps its edits" {
 test "a deadline doesn't let a waiter past the holder" {
   with Locks = guard([Counter {}]) {
     _ = simulate(only: [], () => tasks.within(1ms, () => run(2, worker => {
-      add_slowly(edit worker, 5ms)
+      add_slowly(edit worker, 1m)
     })))
 
     expect final_total() == 2
@@ -70,7 +70,7 @@ test "a worker's failure fails the run, once the others have ended" {
   with Locks = guard([Counter {}]) {
     expect run(3, worker => {
       if worker.number == 2 { fail GaveUp {} }
-      add_slowly(edit worker, 5ms)
+      add_slowly(edit worker, 1m)
     }) fails GaveUp {}
 
     expect final_total() == 2
