@@ -1,8 +1,10 @@
-// What threads wait for.
+// What threads wait for, and where a thread stands among them.
 
 import tasks
+import ./order { Position }
 
-// One hold of a lock. No two scopes are ever equal, even if they're holds of the same lock.
+// One hold of a lock, or one region. No two scopes are ever equal, even if they're holds of the
+// same lock.
 pub type Scope { key: tasks.Notify }
 
 pub fn Scope.new() -> Scope { Scope { key: tasks.Notify.new() } }
@@ -16,4 +18,13 @@ pub fn Scope.wait_until(self, test: nonblocking fn() -> Bool) {
   if not has_passed {
     panic("nothing interrupts a wait that's uncanceled and has no time limit")
   }
+}
+
+// Where some code runs. A region's tasks inherit their context from the code that opened it, and
+// nothing from the thread that happens to run them.
+pub data Context {
+  // The holds and regions that can't end until this code has, outermost first.
+  scopes: List<Scope> = [],
+  // The last lock that one of those holds took.
+  last_held: Position? = none,
 }
