@@ -15,7 +15,7 @@ fn Board.start_all(edit self, blocker: Scope) -> List<J> {
 }
 
 test "a thread is given the tasks inside its blocker, outermost first, and no others" {
-  [hold, outer, inner_hold, inner, sibling, stranger] = arrays.map([0; 6], _ => Scope.new())
+  [hold, outer, inner_hold, inner, sibling, stranger] = arrays.map([0; 6], _ => Scope.new(0))
   var board = Board<Text, Int>.new()
   board.post([stranger], ["stranger"])
   board.post([hold, outer], ["outer 1", "outer 2"])
@@ -27,7 +27,7 @@ test "a thread is given the tasks inside its blocker, outermost first, and no ot
     (outer, ["outer 1", "outer 2", "inner", "sibling"]),
     (inner_hold, ["inner"]),
     (sibling, ["sibling"]),
-    (Scope.new(), []),
+    (Scope.new(0), []),
   ]
 
   (blocker, expected) = cases[each(0..5)]
@@ -37,7 +37,7 @@ test "a thread is given the tasks inside its blocker, outermost first, and no ot
 }
 
 test "a region closes only after its last output, and leaves the others open" {
-  [mine, other] = arrays.map([0; 2], _ => Scope.new())
+  [mine, other] = arrays.map([0; 2], _ => Scope.new(0))
   var board = Board<Text, Int>.new()
   board.post([mine], ["a", "b"])
   board.post([other], ["c"])

@@ -2,19 +2,21 @@
 
 pub module
 
-part locks
+part locks, regions
 
 import cores
 import tasks
+import ./board { Assignment, Board, Posting, Ticket }
 import ./order
-import ./scope { Scope }
+import ./region { Region }
+import ./scope { Context, Scope }
 
 pub type OutOfOrder = order.OutOfOrder
 pub type Position = order.Position
 
-// One thread's way to take locks, which knows what that thread holds. Only `run` makes one, and
-// a thread can't get a second, so there's no way around the order.
-pub unique type Worker { pub readonly number: Int, last_held: Position? = none }
+// One thread's way to take locks, which knows what that thread holds. Only `Worker.on_threads`
+// makes one, and a thread can't get a second, so there's no way around the order.
+pub unique type Worker<J: Task> { pub readonly number: Int, context: Context = Context {} }
 
 // The most threads that `cores.each` can start.
 pub const max_threads = 256
@@ -23,15 +25,15 @@ pub const max_threads = 256
 // results in the order of the workers' numbers. Only main's own task can call this.
 //
 // If one call fails, the others are canceled, and this fails once they have all ended.
-pub fn run<R: Copy + Owned, E: Copy>(
+pub fn Worker.on_threads<J: Task, R: Copy + Owned, E: Copy>(
   threads: Int,
-  work: concurrent fn(edit Worker) -> R fails E,
+  work: concurrent fn(edit Worker<J>) -> R fails E,
 ) -> List<R> fails E uses tasks {
   require 1 <= threads <= max_threads
 
   with Results = ResultList<R> { results: List.filled_by(threads, _ => none) } {
     cores.each(threads, number => {
-      var worker = Worker { number }
+      var worker = Worker<J> { number }
       Results<R>.put(number, work(edit worker))
     })
 
@@ -39,59 +41,77 @@ pub fn run<R: Copy + Owned, E: Copy>(
   }
 }
 
-// Has the lock's value answer `request`, as one brief critical section.
-pub fn Worker.brief<T: Guarded>(edit self, lock: Lock<T>, request: T.Request) -> T.Reply
-    fails OutOfOrder uses Locks, tasks {
-  order.check(@last_held, lock.position())
+// Has the lock's value answer `request`, as one brief critical section. If a long job holds the
+// lock, this helps with that job's regions until it's released.
+pub fn Worker.brief<J: Task, T: Guarded>(edit self, lock: Lock<T>, request: T.Request) -> T.Reply
+    fails OutOfOrder uses Locks, Regions, tasks {
+  order.check(@context.last_held, lock.position())
   loop {
     match take Locks<T>.apply(lock.index, request) {
       :got(reply) => return reply
-      :held_by(holder) => @wait_for_release(lock, holder)
+      :held_by(holder) => @help_until_released(lock, holder)
     }
   }
 }
 
-// Holds the lock for as long as `job` runs, and lends it the lock's value. If the job fails, the
-// lock is released, and the edits that it has made stay.
-pub fn Worker.hold<T: Guarded, R: Owned, E>(
+// Holds the lock for as long as `job` runs, and lends it the lock's value. Threads that ask for the
+// lock meanwhile help with the regions that the job opens. If the job fails, the lock is released,
+// and the edits that it has made stay.
+pub fn Worker.hold<J: Task, T: Guarded, R: Owned, E>(
   edit self,
   lock: Lock<T>,
-  job: fn(edit Worker, edit T) -> R fails E | OutOfOrder,
-) -> R fails E | OutOfOrder uses Locks, tasks {
-  order.check(@last_held, lock.position())
-  hold = Scope.new()
-  var value = @acquire(lock, hold)
-  held_before = replace(edit @last_held, lock.position())
+  job: fn(edit Worker<J>, edit T) -> R fails E | OutOfOrder,
+) -> R fails E | OutOfOrder uses Locks, Regions, tasks {
+  order.check(@context.last_held, lock.position())
+  scope = @new_scope()
+  var value = @acquire(lock, scope)
+  @context.scopes.push(scope)
+  held_before = replace(edit @context.last_held, lock.position())
+
   result = job(edit self, edit value) catch failure {
-    @last_held = held_before
-    release(lock, hold, value)
+    @release(lock, value, held_before)
     fail failure
   }
 
-  @last_held = held_before
-  release(lock, hold, value)
+  @release(lock, value, held_before)
   result
 }
 
-fn Worker.acquire<T: Guarded>(edit self, lock: Lock<T>, hold: Scope) -> T {
+fn Worker.acquire<J: Task, T: Guarded>(edit self, lock: Lock<T>, scope: Scope) -> T {
   loop {
-    match take Locks<T>.take_out(lock.index, hold) {
+    match take Locks<T>.take_out(lock.index, scope) {
       :got(value) => return value
-      :held_by(holder) => @wait_for_release(lock, holder)
+      :held_by(holder) => @help_until_released(lock, holder)
     }
   }
 }
 
-fn release<T: Guarded>(lock: Lock<T>, hold: Scope, take value: T) {
+fn Worker.release<J: Task, T: Guarded>(
+  edit self,
+  lock: Lock<T>,
+  take value: T,
+  held_before: Position?,
+) {
+  scope = @context.scopes.pop() else panic("`hold` pushed its scope")
+  @context.last_held = held_before
   Locks<T>.put_back(lock.index, value)
-  hold.wake_waiters()
+  scope.wake_waiters()
 }
 
-fn Worker.wait_for_release<T: Guarded>(edit self, lock: Lock<T>, holder: Scope) {
-  holder.wait_until(() => not Locks<T>.is_held_by(lock.index, holder))
+fn Worker.help_until_released<J: Task, T: Guarded>(edit self, lock: Lock<T>, holder: Scope) {
+  while Locks<T>.is_held_by(lock.index, holder) {
+    @help(holder)
+    holder.wait_until(() => {
+      Regions<J>.has_task(holder.board, holder) or not Locks<T>.is_held_by(lock.index, holder)
+    })
+  }
 }
 
-// Carries the threads' results back to the caller of `run`.
+// A job's holds and regions all use the board of the worker that began it. So a helper has only one
+// board to search, and unrelated jobs don't compete for it.
+fn Worker.new_scope(self) -> Scope { Scope.new(@context.scopes.first()?.board else @number) }
+
+// Carries the threads' results back to the caller of `Worker.on_threads`.
 port Results<R: Owned> {
   put(number: Int, take result: R)
   take_all() -> List<R>

@@ -21,7 +21,8 @@ pub fn Lock.at(index: Size) -> Lock<T> uses nothing { Lock { index } }
 
 pub fn Lock.position(self) -> Position uses nothing { Position { rank: T.rank, index: @index } }
 
-// The locks on the values of type T. Provide it with `guard`, around the call of `run`.
+// The locks on the values of type T. Provide it with `guard`, around the call of
+// `Worker.on_threads`.
 pub port Locks<T: Guarded> {
   internal apply(index: Int, request: T.Request) -> Attempt<T.Reply>
   internal take_out(index: Int, hold: Scope) -> Attempt<T>

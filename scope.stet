@@ -5,9 +5,10 @@ import ./order { Position }
 
 // One hold of a lock, or one region. No two scopes are ever equal, even if they're holds of the
 // same lock.
-pub type Scope { key: tasks.Notify }
+// `board` is the number of the board that lists the regions inside it.
+pub type Scope { key: tasks.Notify, pub readonly board: Int }
 
-pub fn Scope.new() -> Scope { Scope { key: tasks.Notify.new() } }
+pub fn Scope.new(board: Int) -> Scope { Scope { key: tasks.Notify.new(), board } }
 
 // Has the threads that are in `wait_until` run their tests again.
 pub fn Scope.wake_waiters(self) { @key.wake_all() }

@@ -1,5 +1,8 @@
-import helperlock { Locks, guard, run }
+import helperlock { Locks, Regions, guard, regions }
 import ./counter { Counter, first, second }
+import ./jobs { Job, run }
+
+with Regions = regions<Job>()
 
 test "each lock guards a value of its own" {
   with Locks = guard([Counter {}, Counter { total: 100 }]) {

@@ -1,12 +1,15 @@
-import helperlock { Locks, Worker, guard, run }
+import helperlock { Locks, Worker, Regions, guard, regions }
 import sim
 import tasks
 import ./counter { Counter, first, second }
+import ./jobs { Job, run }
+
+with Regions = regions<Job>()
 
 data GaveUp {}
 
 // Adds 1 in a way that loses any change made while it sleeps.
-fn add_slowly(edit worker: Worker, time: Duration) -> Int {
+fn add_slowly(edit worker: Worker<Job>, time: Duration) -> Int {
   worker.hold(first, (_, counter) => {
     before = counter.total
     _ = tasks.uncanceled(forever, () => tasks.sleep(time))

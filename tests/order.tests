@@ -1,7 +1,10 @@
-import helperlock { Locks, OutOfOrder, Position, guard, run }
+import helperlock { Locks, OutOfOrder, Position, Regions, guard, regions }
 import sim
 import tasks
 import ./counter { Counter, Journal, first, journal, second }
+import ./jobs { Job, run }
+
+with Regions = regions<Job>()
 
 with Locks = guard([Counter {}, Counter {}]), Locks = guard([Journal {}])
 

@@ -1,0 +1,97 @@
+// Parallel regions, and how blocked threads help with them.
+
+part of helperlock
+
+// A piece of a large job. A helper may be given any task, so a program has one type for all of
+// them, which is usually a variant.
+pub trait Task: Owned {
+  type Output: Owned
+
+  // Does the work, on whichever thread got the task. That may take locks and open regions. It
+  // can't fail, since the holder needs every piece back, so put any error in the output.
+  run(take self, edit worker: Worker<Self>) -> Self.Output
+}
+
+// Publishes `pieces` as a parallel region, and returns their outputs, in order, once all have
+// finished. This thread works on them, and so does any that's blocked by a lock that the caller
+// holds. In a task, the region is nested, and the outer region's helpers join it too.
+pub fn Worker.region(edit self, take pieces: List<J>) -> List<J.Output> uses Regions, tasks {
+  scope = @new_scope()
+  context = Context { ..@context, scopes: @context.scopes + [scope] }
+  Regions<J>.open(scope.board, Posting { scope, context, region: Region.new(pieces) })
+  for outer in @context.scopes { outer.wake_waiters() }
+
+  loop {
+    @help(scope)
+    if take Regions<J>.close(scope.board, scope) is some(region) { return region.into_outputs() }
+    scope.wait_until(() => Regions<J>.has_task_or_is_finished(scope.board, scope))
+  }
+}
+
+// Runs the tasks that `blocker` is waiting for, until none is left to start.
+fn Worker.help(edit self, blocker: Scope) {
+  var next = Regions<J>.start(blocker.board, blocker)
+  while take next is some(assignment) {
+    Assignment { ticket, context, task } = take assignment
+
+    // The worker enters the task's region, and then returns to where it was blocked.
+    return_to = replace(edit @context, context)
+    output = task.run(edit self)
+    @context = return_to
+
+    (was_last, another) = Regions<J>.finish_and_start(blocker.board, ticket, output, blocker)
+    if was_last { ticket.region.wake_waiters() }
+    next = another
+  }
+}
+
+// The open regions whose tasks have type J. Provide it with `regions`, around the call of
+// `Worker.on_threads`.
+pub port Regions<J: Task> {
+  internal open(board: Int, take posting: Posting<J, J.Output>)
+  internal start(board: Int, blocker: Scope) -> Assignment<J>?
+
+  // This is one operation so that each task takes the board's lock only once.
+  internal finish_and_start(
+    board: Int,
+    ticket: Ticket,
+    take output: J.Output,
+    blocker: Scope,
+  ) -> (Bool, Assignment<J>?)
+
+  internal close(board: Int, region: Scope) -> Region<J, J.Output>?
+  internal has_task(board: Int, blocker: Scope) -> Bool
+  internal has_task_or_is_finished(board: Int, region: Scope) -> Bool
+}
+
+// Returns a provider of `Regions`, which has an empty board for each worker.
+pub fn regions<J: Task>() -> List<BoardCell<J>> uses nothing {
+  List.filled_by(max_threads, _ => BoardCell<J> { board: Board.new() })
+}
+
+pub locked type BoardCell<J: Task> { board: Board<J, J.Output> }
+
+pub BoardCell<J> is Regions<J> {
+  fn open(edit self, _board: Int, take posting: Posting<J, J.Output>) { @board.open(posting) }
+
+  fn start(edit self, _board: Int, blocker: Scope) -> Assignment<J>? { @board.start(blocker) }
+
+  fn finish_and_start(
+    edit self,
+    _board: Int,
+    ticket: Ticket,
+    take output: J.Output,
+    blocker: Scope,
+  ) -> (Bool, Assignment<J>?) {
+    was_last = @board.finish(ticket, output)
+    (was_last, @board.start(blocker))
+  }
+
+  fn close(edit self, _board: Int, region: Scope) -> Region<J, J.Output>? { @board.close(region) }
+
+  fn has_task(self, _board: Int, blocker: Scope) -> Bool { @board.has_task_for(blocker) }
+
+  fn has_task_or_is_finished(self, _board: Int, region: Scope) -> Bool {
+    @board.has_task_for(region) or @board.is_finished(region)
+  }
+}
