@@ -1,26 +1,11 @@
 // Simulated time is exact here, so these tests can say who ran each task, and when it all ended.
 
-import helperlock { Locks, Regions, Worker, guard, regions }
-import sim
+import helperlock { Locks, Regions, guard, regions }
 import tasks
 import ./counter { Counter, first, second }
-import ./jobs { Job, run }
+import ./jobs { Job, jobs, run, seconds_taken }
 
 with Locks = guard([Counter {}, Counter {}]), Regions = regions<Job>()
-
-fn jobs(count: Size) -> List<Job> { List.filled_by(count, i => Job { name: "{i}" }) }
-
-// Runs `work` on each thread, a millisecond after the one before, and says when each ended, in
-// whole seconds.
-fn seconds_taken(threads: Int, work: concurrent fn(edit Worker<Job>)) -> List<Int> {
-  sim.set_max_delay(0ms)
-  start = Clock.monotonic()
-  run(threads, worker => {
-    _ = tasks.sleep(1ms * worker.number)
-    work(edit worker)
-    (Clock.monotonic() - start).seconds()
-  })
-}
 
 test "a holder with no helpers runs its region by itself" {
   count = each(0, 1, 3)
