@@ -1,0 +1,15 @@
+test "random programs keep the rules" (seed: u32) {
+  var rng = random.new(seed)
+  expect check(List.filled_by(4, _ => random_steps(edit rng, 4))) succeeds
+}
+
+test "nested locks and regions keep the rules in every order that's tried" {
+  inner: Step = :hold(2, [:region([[:pause], [:brief(3), :brief(1)]])])
+  programs: List<List<Step>> = [
+    [:hold(1, [:region([[inner], [:brief(2)]])])],
+    [:hold(0, [:brief(1)]), inner],
+    [:brief(2), :brief(0)],
+  ]
+
+  expect simulate(only: [], () => check(programs)) succeeds
+}
