@@ -3,6 +3,8 @@ fn Tree.keys(self) -> List<Int> {
   node.left.keys() + [node.key] + node.right.keys()
 }
 
+pub fn is_sound_tree_of(tree: Tree, keys: [Int]) -> Bool { tree.keys() == keys and tree.is_sound() }
+
 // Whether every size is right, and no side has over three times the gaps of the other.
 fn Tree.is_sound(self) -> Bool {
   node = @root else return true
@@ -21,7 +23,7 @@ test "it agrees with a Set, and stays balanced" (keys: List<Int>) {
     expect tree.insert(key) == not model.has(key)
     model.add(key)
     tree.with_lopsided_subtree(key, subtree => subtree.rebuild())
-    expect tree.keys() == model.keys().sorted() and tree.is_sound()
+    expect is_sound_tree_of(tree, model.keys().sorted())
   }
 }
 
@@ -36,7 +38,7 @@ test "a chain is rebuilt to the least height, whole or by halves" {
   halves.left.rebuild()
   halves.right.rebuild()
   for tree in [whole, halves.join()] {
-    expect tree.keys() == chain.keys() and tree.is_sound()
+    expect is_sound_tree_of(tree, chain.keys())
     expect 1 << (tree.height() - 1) <= count
   }
 }
