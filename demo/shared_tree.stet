@@ -69,10 +69,11 @@ pub Rebuild is Task {
     }
 
     Halves { left, key, right } = (take @tree).halve()
-    halves =
-      worker.region([Rebuild { tree: left, grain: @grain }, Rebuild { tree: right, grain: @grain }])
-    [new_left, new_right] = take halves else panic("each task has an output")
-    Halves { left: new_left, key, right: new_right }.join()
+    grain = @grain
+    var halves = worker.region([Rebuild { tree: left, grain }, Rebuild { tree: right, grain }])
+
+    // `remove` moves each half out, where a list pattern would copy it.
+    Halves { left: halves.remove(0), key, right: halves.remove(0) }.join()
   }
 }
 
