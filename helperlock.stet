@@ -94,14 +94,14 @@ fn Worker.release<J: Task, T: Guarded>(
 ) {
   scope = @context.scopes.pop() else panic("`hold` pushed its scope")
   @context.last_held = held_before
-  Locks<T>.put_back(lock.index, value)
-  scope.wake_waiters()
+  has_waiters = Locks<T>.put_back(lock.index, value)
+  if has_waiters { scope.wake_waiters() }
 }
 
 fn Worker.help_until_released<J: Task, T: Guarded>(edit self, lock: Lock<T>, holder: Scope) {
   while Locks<T>.is_held_by(lock.index, holder) {
     @help(holder)
-    holder.wait_until(() => {
+    @sleep_until(holder, () => {
       Regions<J>.has_task(holder.board, holder) or not Locks<T>.is_held_by(lock.index, holder)
     })
   }

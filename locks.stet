@@ -26,7 +26,9 @@ pub fn Lock.position(self) -> Position uses nothing { Position { rank: T.rank, i
 pub port Locks<T: Guarded> {
   internal apply(index: Int, request: T.Request) -> Attempt<T.Reply>
   internal take_out(index: Int, hold: Scope) -> Attempt<T>
-  internal put_back(index: Int, take value: T)
+
+  // Returns whether any thread asked for the lock while the value was out.
+  internal put_back(index: Int, take value: T) -> Bool
   internal is_held_by(index: Int, hold: Scope) -> Bool
 }
 
@@ -46,24 +48,34 @@ pub fn guard<T: Guarded>(take values: List<T>) -> List<LockCell<T>> uses nothing
 }
 
 // `contents` is what the next thread to ask for the value will find.
-pub locked type LockCell<T: Guarded> { index: Int, contents: Attempt<T> }
+pub locked type LockCell<T: Guarded> { index: Int, contents: Attempt<T>, has_waiters: Bool = false }
 
 pub LockCell<T> is Locks<T> {
   fn apply(edit self, index: Int, request: T.Request) -> Attempt<T.Reply> {
     @check_index(index)
     match edit @contents {
       :got(value) => :got(value.apply(request))
-      :held_by(holder) => :held_by(holder)
+      :held_by(holder) => {
+        @has_waiters = true
+        :held_by(holder)
+      }
     }
   }
 
   fn take_out(edit self, index: Int, hold: Scope) -> Attempt<T> {
     @check_index(index)
-    if @contents is :held_by(holder) { return :held_by(holder) }
+    if @contents is :held_by(holder) {
+      @has_waiters = true
+      return :held_by(holder)
+    }
+
     replace(edit @contents, :held_by(hold))
   }
 
-  fn put_back(edit self, _index: Int, take value: T) { @contents = :got(value) }
+  fn put_back(edit self, _index: Int, take value: T) -> Bool {
+    @contents = :got(value)
+    replace(edit @has_waiters, false)
+  }
 
   fn is_held_by(self, _index: Int, hold: Scope) -> Bool {
     @contents is :held_by(holder) and holder == hold

@@ -18,13 +18,16 @@ pub trait Task: Owned {
 pub fn Worker.region(edit self, take pieces: List<J>) -> List<J.Output> uses Regions, tasks {
   scope = @new_scope()
   context = Context { ..@context, scopes: @context.scopes + [scope] }
-  Regions<J>.open(scope.board, Posting { scope, context, region: Region.new(pieces) })
-  for outer in @context.scopes { outer.wake_waiters() }
+  has_sleepers =
+    Regions<J>.open(scope.board, Posting { scope, context, region: Region.new(pieces) })
+  if has_sleepers {
+    for outer in @context.scopes { outer.wake_waiters() }
+  }
 
   loop {
     @help(scope)
     if take Regions<J>.close(scope.board, scope) is some(region) { return region.into_outputs() }
-    scope.wait_until(() => Regions<J>.has_task_or_is_finished(scope.board, scope))
+    @sleep_until(scope, () => Regions<J>.has_task_or_is_finished(scope.board, scope))
   }
 }
 
@@ -39,19 +42,30 @@ fn Worker.help(edit self, blocker: Scope) {
     output = task.run(edit self)
     @context = return_to
 
-    (was_last, another) = Regions<J>.finish_and_start(blocker.board, ticket, output, blocker)
-    if was_last { ticket.region.wake_waiters() }
+    (should_wake_owner, another) =
+      Regions<J>.finish_and_start(blocker.board, ticket, output, blocker)
+    if should_wake_owner { ticket.region.wake_waiters() }
     next = another
   }
+}
+
+// Wakes are only sent while a board has sleepers. None can be missed, because a thread is counted
+// before it first runs `test`.
+fn Worker.sleep_until(self, blocker: Scope, test: nonblocking fn() -> Bool) {
+  Regions<J>.add_sleepers(blocker.board, 1)
+  blocker.wait_until(test)
+  Regions<J>.add_sleepers(blocker.board, -1)
 }
 
 // The open regions whose tasks have type J. Provide it with `regions`, around the call of
 // `Worker.on_threads`.
 pub port Regions<J: Task> {
-  internal open(board: Int, take posting: Posting<J, J.Output>)
+  // Returns whether the board has sleepers.
+  internal open(board: Int, take posting: Posting<J, J.Output>) -> Bool
   internal start(board: Int, blocker: Scope) -> Assignment<J>?
 
-  // This is one operation so that each task takes the board's lock only once.
+  // This is one operation so that each task takes the board's lock only once. The Bool says that
+  // the ticket's region has finished, and that its owner may be asleep.
   internal finish_and_start(
     board: Int,
     ticket: Ticket,
@@ -60,6 +74,7 @@ pub port Regions<J: Task> {
   ) -> (Bool, Assignment<J>?)
 
   internal close(board: Int, region: Scope) -> Region<J, J.Output>?
+  internal add_sleepers(board: Int, change: Int)
   internal has_task(board: Int, blocker: Scope) -> Bool
   internal has_task_or_is_finished(board: Int, region: Scope) -> Bool
 }
@@ -69,10 +84,13 @@ pub fn regions<J: Task>() -> List<BoardCell<J>> uses nothing {
   List.filled_by(max_threads, _ => BoardCell<J> { board: Board.new() })
 }
 
-pub locked type BoardCell<J: Task> { board: Board<J, J.Output> }
+pub locked type BoardCell<J: Task> { board: Board<J, J.Output>, sleepers: Int = 0 }
 
 pub BoardCell<J> is Regions<J> {
-  fn open(edit self, _board: Int, take posting: Posting<J, J.Output>) { @board.open(posting) }
+  fn open(edit self, _board: Int, take posting: Posting<J, J.Output>) -> Bool {
+    @board.open(posting)
+    @sleepers > 0
+  }
 
   fn start(edit self, _board: Int, blocker: Scope) -> Assignment<J>? { @board.start(blocker) }
 
@@ -84,10 +102,12 @@ pub BoardCell<J> is Regions<J> {
     blocker: Scope,
   ) -> (Bool, Assignment<J>?) {
     was_last = @board.finish(ticket, output)
-    (was_last, @board.start(blocker))
+    (was_last and @sleepers > 0, @board.start(blocker))
   }
 
   fn close(edit self, _board: Int, region: Scope) -> Region<J, J.Output>? { @board.close(region) }
+
+  fn add_sleepers(edit self, _board: Int, change: Int) { @sleepers += change }
 
   fn has_task(self, _board: Int, blocker: Scope) -> Bool { @board.has_task_for(blocker) }
 
