@@ -47,8 +47,16 @@ pub fn guard<T: Guarded>(take values: List<T>) -> List<LockCell<T>> uses nothing
   cells
 }
 
-// `contents` is what the next thread to ask for the value will find.
-pub locked type LockCell<T: Guarded> { index: Int, contents: Attempt<T>, has_waiters: Bool = false }
+// Keeps the cells of a list out of each other's cache lines.
+data Padding { bytes: [u8; 64] = [0; 64] }
+
+pub locked type LockCell<T: Guarded> {
+  index: Int,
+  // What the next thread to ask for the value will find.
+  contents: Attempt<T>,
+  has_waiters: Bool = false,
+  padding: Padding = Padding {},
+}
 
 pub LockCell<T> is Locks<T> {
   fn apply(edit self, index: Int, request: T.Request) -> Attempt<T.Reply> {

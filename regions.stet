@@ -84,7 +84,11 @@ pub fn regions<J: Task>() -> List<BoardCell<J>> uses nothing {
   List.filled_by(max_threads, _ => BoardCell<J> { board: Board.new() })
 }
 
-pub locked type BoardCell<J: Task> { board: Board<J, J.Output>, sleepers: Int = 0 }
+pub locked type BoardCell<J: Task> {
+  board: Board<J, J.Output>,
+  sleepers: Int = 0,
+  padding: Padding = Padding {},
+}
 
 pub BoardCell<J> is Regions<J> {
   fn open(edit self, _board: Int, take posting: Posting<J, J.Output>) -> Bool {
