@@ -45,6 +45,8 @@ pub fn Worker.on_threads<J: Task, R: Copy + Owned, E: Copy>(
 // lock, this helps with that job's regions until it's released.
 pub fn Worker.brief<J: Task, T: Guarded>(edit self, lock: Lock<T>, request: T.Request) -> T.Reply
     fails OutOfOrder uses Locks, Regions, tasks {
+  claim fails == not (old self).may_take(lock)
+
   order.check(@context.last_held, lock.position())
   loop {
     match take Locks<T>.apply(lock.index, request) {
@@ -62,6 +64,8 @@ pub fn Worker.hold<J: Task, T: Guarded, R: Owned, E>(
   lock: Lock<T>,
   job: fn(edit Worker<J>, edit T) -> R fails E | OutOfOrder,
 ) -> R fails E | OutOfOrder uses Locks, Regions, tasks {
+  claim if not (old self).may_take(lock) { fails }
+
   order.check(@context.last_held, lock.position())
   scope = @new_scope()
   var value = @acquire(lock, scope)
@@ -75,6 +79,14 @@ pub fn Worker.hold<J: Task, T: Guarded, R: Owned, E>(
 
   @release(lock, value, held_before)
   result
+}
+
+spec fn Worker.may_take<J: Task, T: Guarded>(self, lock: Lock<T>) -> Bool {
+  if @context.last_held is some(held) {
+    (held.rank, held.index) < (T.rank, lock.index)
+  } else {
+    true
+  }
 }
 
 fn Worker.acquire<J: Task, T: Guarded>(edit self, lock: Lock<T>, scope: Scope) -> T {
