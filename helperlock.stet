@@ -51,6 +51,7 @@ pub fn Worker.brief<J: Task, T: Guarded>(edit self, lock: Lock<T>, request: T.Re
   loop {
     match take Locks<T>.apply(lock.index, request) {
       :got(reply) => return reply
+      // allow(may-not-terminate): a task that's run here can only ask for later locks.
       :held_by(holder) => @help_until_released(lock, holder)
     }
   }
@@ -68,6 +69,8 @@ pub fn Worker.hold<J: Task, T: Guarded, R: Owned, E>(
 
   order.check(@context.last_held, lock.position())
   scope = @new_scope()
+
+  // allow(may-not-terminate): a task that's run here can only ask for later locks.
   var value = @acquire(lock, scope)
   @context.scopes.push(scope)
   held_before = replace(edit @context.last_held, lock.position())

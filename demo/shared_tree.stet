@@ -64,6 +64,8 @@ pub Rebuild is Task {
     if @tree.size() <= @grain {
       @tree.rebuild()
       credit = Credit { worker: worker.number, keys: @tree.size() }
+
+      // allow(may-not-terminate): the tally's lock has no regions to help with.
       _ = worker.brief(tally_lock, credit) catch refusal { panic("{refusal}") }
       return take @tree
     }

@@ -65,6 +65,8 @@ pub fn Tree.rebuild(edit self) {
   if @size() <= 2 { return }
   @rotate_to_root(@size() / 2)
   edit node = @root else panic("the tree isn't empty")
+
+  // allow(may-not-terminate): each side has at most half of the keys.
   node.left.rebuild()
   node.right.rebuild()
 }
@@ -93,6 +95,8 @@ fn Tree.rotate_to_root(edit self, rank: Int) {
   }
 
   edit side = if rank < smaller { top.left } else { top.right }
+
+  // allow(may-not-terminate): it goes down one level of the tree.
   side.rotate_to_root(if rank < smaller { rank } else { rank - smaller - 1 })
   var risen = side.take_root()
   edit inner = if rank < smaller { risen.right } else { risen.left }

@@ -16,6 +16,7 @@ pub fn random_steps(edit rng: random.Rng, depth: Int) -> List<Step> {
     match rng.below(if depth == 0 { 2 } else { 6 }) {
       0 => Step.pause
       1 => Step.brief(lock)
+      // allow(may-not-terminate): the depth falls, and a step at depth 0 has no inner ones.
       2 | 3 => Step.hold(lock, random_steps(edit rng, depth - 1))
       else => Step.region(List.filled_by(rng.below(4), _ => random_steps(edit rng, depth - 1)))
     }
@@ -97,7 +98,9 @@ fn run_steps(edit worker: Worker<Piece>, steps: [Step], around: Surroundings) {
         asker.hold(Lock<Total>.at(lock), (holder, total) => {
           insist(Referee.is_unused(lock), "a lock was taken while its region had a task running")
           total.count += 1
-          run_steps(edit holder, inner, Surroundings { ..around, locks: around.locks + [lock] })
+          var inside = copy around
+          inside.locks.push(lock)
+          run_steps(edit holder, inner, inside)
           insist(Referee.is_unused(lock), "a lock is being released while its task runs")
         })
       })
