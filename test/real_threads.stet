@@ -1,7 +1,7 @@
 // Runs the random programs on real threads, whose locks and wakes a simulation only imitates.
 
 import random
-import /tests/programs
+import /tests/programs { Step }
 
 fn main() {
   var rng = random.new(1)
@@ -14,4 +14,16 @@ fn main() {
       }))
     }
   }
+
+  with_three_waiters(:region(List.filled(1_000_000, [:brief(1)])))
+
+  var deep: Step = :hold(1, [:pause])
+  for _ in 0..2_000 { deep = :region([[:brief(1)], [deep], [:brief(0)]]) }
+  with_three_waiters(deep)
+}
+
+fn with_three_waiters(job: Step) {
+  holder: List<Step> = [:hold(0, [job])]
+  waiter: List<Step> = [:pause, :pause, :brief(0)]
+  programs.check([holder, waiter, waiter, waiter])
 }
