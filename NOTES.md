@@ -16,3 +16,5 @@
 ## Other rules
 - A cancel or a deadline doesn't end a wait for a lock or a region, as it doesn't for an ordinary lock.
 - Waiters aren't served in order. When a lock is released, whoever asks first gets it.
+- A region's tasks start in order, and a helper takes from the oldest region that it may help.
+- A region may be opened with no lock held. Outside a task, its owner then runs all of it.
