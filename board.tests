@@ -1,5 +1,3 @@
-import arrays
-
 fn Board.post(edit self, scopes: [Scope], take tasks: List<J>) {
   @open(Posting {
     scope: scopes[scopes.size - 1],
@@ -15,7 +13,8 @@ fn Board.start_all(edit self, blocker: Scope) -> List<J> {
 }
 
 test "a thread is given the tasks inside its blocker, outermost first, and no others" {
-  [hold, outer, inner_hold, inner, sibling, stranger] = arrays.map([0; 6], _ => Scope.new(0))
+  [hold, outer, inner_hold, inner, sibling, stranger] =
+    List.filled_by(6, _ => Scope.new(0)) else panic("there are six")
   var board = Board<Text, Int>.new()
   board.post([stranger], ["stranger"])
   board.post([hold, outer], ["outer 1", "outer 2"])
@@ -37,7 +36,7 @@ test "a thread is given the tasks inside its blocker, outermost first, and no ot
 }
 
 test "a region closes only after its last output, and leaves the others open" {
-  [mine, other] = arrays.map([0; 2], _ => Scope.new(0))
+  (mine, other) = (Scope.new(0), Scope.new(0))
   var board = Board<Text, Int>.new()
   board.post([mine], ["a", "b"])
   board.post([other], ["c"])
