@@ -70,7 +70,7 @@ demo/ has a search tree that rebuilds any subtree that has grown lopsided. A lar
     stet build demo/main.stet -o tmp/demo && tmp/demo        # or tmp/demo KEYS THREADS
     stet build bench/main.stet -o tmp/bench && tmp/bench
 
-These are for four threads on four cores, inserting rising keys. The rows for 4 million are medians of five runs, in which the longest stall varied by a factor of three. With more threads than cores, helping gains nothing.
+These are for four threads on four cores, inserting rising keys. The rows for 4 million are medians of five runs, in which the longest stall varied by a factor of three. Helpers need cores to run on, so with 256 threads there was no gain.
 
 | Keys | Lock | Longest stall | Stalls over 1 ms, per thread | Whole run |
 |-|-|-:|-:|-:|
