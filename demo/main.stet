@@ -4,12 +4,16 @@
 import cores
 import helperlock { Locks, Regions, Worker }
 import ./shared_tree { Rebuild, SharedTree, Tally, tally_lock }
-import ./tree { Tree }
+import ./tree { LeafBytes, Tree, default_leaf_bytes }
 
 const usage = "usage: demo [KEYS [THREADS]], with at least 1 key, and 1 to 256 threads"
 
 // An insert that takes this long counts as a stall.
 const stall_threshold = 1ms
+
+// With large leaves, it takes a billion keys to make a long rebuild. So the demo also runs with
+// leaves of four keys, which give the tree as many forks as that would.
+const tiny_leaf_bytes = 8
 
 data Stalls { longest: Duration = 0s, total: Duration = 0s }
 
@@ -20,9 +24,16 @@ fn main() -> u8 {
   }
 
   Console.print("{keys.with_commas()} rising keys, on {threads.with_noun("thread", "threads")}")
-  print_row("", ["longest stall", "stalls per thread", "whole run"])
-  with_ordinary_lock(keys, threads)
-  with_helper_lock(keys, threads)
+  for (name, leaf_bytes) in [
+    ("large leaves", default_leaf_bytes),
+    ("tiny leaves", tiny_leaf_bytes),
+  ] {
+    Console.print("")
+    print_row(name, ["longest stall", "stalls per thread", "whole run"])
+    with_ordinary_lock(keys, threads, leaf_bytes)
+    with_helper_lock(keys, threads, leaf_bytes)
+  }
+
   0
 }
 
@@ -34,24 +45,27 @@ fn parse_arguments() -> (Int, Int)? {
   (keys, threads)
 }
 
-type PlainTree { tree: Tree = Tree.new() }
+type PlainTree { tree: Tree = Tree.new(), leaf_bytes: LeafBytes }
 
 locked port Ordinary = PlainTree { insert }
 
 fn PlainTree.insert(edit self, key: Int) -> Bool {
-  is_new = @tree.insert(key)
-  @tree.with_lopsided_subtree(key, subtree => subtree.rebuild())
-  is_new
+  insertion = @tree.insert(key, @leaf_bytes)
+  if insertion is :split {
+    @tree.with_lopsided_subtree(key, subtree => subtree.rebuild())
+  }
+
+  insertion is not :found
 }
 
-fn with_ordinary_lock(keys: Int, threads: Int) {
-  with Ordinary = PlainTree {} {
+fn with_ordinary_lock(keys: Int, threads: Int, leaf_bytes: LeafBytes) {
+  with Ordinary = PlainTree { leaf_bytes } {
     measure("ordinary lock", keys, threads, (_, key) => Ordinary.insert(key))
   }
 }
 
-fn with_helper_lock(keys: Int, threads: Int) {
-  with Locks = helperlock.guard([SharedTree {}]),
+fn with_helper_lock(keys: Int, threads: Int, leaf_bytes: LeafBytes) {
+  with Locks = helperlock.guard([SharedTree { leaf_bytes }]),
       Locks = helperlock.guard([Tally {}]),
       Regions = helperlock.regions<Rebuild>() {
     measure("helper lock", keys, threads, (worker, key) => shared_tree.insert(edit worker, key))

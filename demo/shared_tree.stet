@@ -2,10 +2,14 @@
 // large rebuild is a region, so the threads that it blocks finish it together.
 
 import helperlock { Guarded, Lock, Task, Worker }
-import ./tree { Halves, Tree }
+import ./tree { Halves, LeafBytes, Tree, default_leaf_bytes }
 
-// A subtree with no more than `grain` keys is rebuilt by one thread.
-pub data SharedTree { tree: Tree = Tree.new(), grain: Grain = 4096 }
+// A subtree with no more than `grain` leaves is rebuilt by one thread.
+pub data SharedTree {
+  tree: Tree = Tree.new(),
+  grain: Grain = 4096,
+  leaf_bytes: LeafBytes = default_leaf_bytes,
+}
 
 pub type Grain = Int where it >= 1
 pub type Request = has(Int) | insert(Int)
@@ -20,9 +24,11 @@ pub SharedTree is Guarded {
     match request {
       :has(key) => Reply { answer: @tree.has(key) }
       :insert(key) => {
-        var reply = Reply { answer: @tree.insert(key) }
+        insertion = @tree.insert(key, @leaf_bytes)
+        var reply = Reply { answer: insertion is not :found }
+        if insertion is not :split { return reply }
         @tree.with_lopsided_subtree(key, subtree => {
-          if subtree.size() <= @grain {
+          if subtree.leaf_count() <= @grain {
             subtree.rebuild()
           } else {
             reply.needs_large_rebuild = true
@@ -61,21 +67,21 @@ pub Rebuild is Task {
   Output = Tree
 
   fn run(take self, edit worker: Worker<Rebuild>) -> Tree {
-    if @tree.size() <= @grain {
+    if @tree.leaf_count() <= @grain {
       @tree.rebuild()
-      credit = Credit { worker: worker.number, keys: @tree.size() }
+      credit = Credit { worker: worker.number, keys: @tree.key_count() }
 
       // allow(may-not-terminate): the tally's lock has no regions to help with.
       _ = worker.brief(tally_lock, credit) catch refusal { panic("{refusal}") }
       return take @tree
     }
 
-    Halves { left, key, right } = (take @tree).halve()
+    Halves { left, boundary, right } = (take @tree).halve()
     grain = @grain
     var halves = worker.region([Rebuild { tree: left, grain }, Rebuild { tree: right, grain }])
 
     // `remove` moves each half out, where a list pattern would copy it.
-    Halves { left: halves.remove(0), key, right: halves.remove(0) }.join()
+    Halves { left: halves.remove(0), boundary, right: halves.remove(0) }.join()
   }
 }
 

@@ -1,8 +1,8 @@
 import helperlock { Locks, Regions }
 import ./tree { is_sound_tree_of }
 
-// With so small a grain, a few keys are enough for nested regions.
-with Locks = helperlock.guard([SharedTree { grain: 2 }]),
+// With so small a grain, and one key to a leaf, a few keys are enough for nested regions.
+with Locks = helperlock.guard([SharedTree { grain: 2, leaf_bytes: 2 }]),
   Locks = helperlock.guard([Tally {}]),
   Regions = helperlock.regions<Rebuild>()
 
