@@ -1,5 +1,5 @@
 fn Board.post(edit self, scopes: [Scope], take tasks: List<J>) {
-  @open(Posting {
+  _ = @open(Posting {
     scope: scopes[scopes.size - 1],
     context: Context { scopes: copy scopes },
     region: Region.new(tasks),
@@ -43,9 +43,11 @@ test "a region closes only after its last output, and leaves the others open" {
   a = try board.start(mine)
   b = try board.start(mine)
 
-  expect not board.finish(b.ticket, 2)
+  owner = Bell.new()
+  board.listen(mine, owner)
+  expect board.finish(b.ticket, 2) is none
   expect not board.is_finished(mine) and board.close(mine) is none
-  expect board.finish(a.ticket, 1) and board.is_finished(mine)
+  expect board.finish(a.ticket, 1) == owner and board.is_finished(mine)
   expect (try board.close(mine)).into_outputs() == [1, 2]
   expect board.start_all(other) == ["c"]
 }

@@ -2,21 +2,27 @@
 
 pub module
 
-part locks, regions
+part locks, regions, waiting
 
 import cores
 import tasks
 import ./board { Assignment, Board, Posting, Ticket }
+import ./line { Line }
 import ./order
 import ./region { Region }
-import ./scope { Context, Scope }
+import ./scope { Bell, Context, Scope }
 
 pub type OutOfOrder = order.OutOfOrder
 pub type Position = order.Position
 
 // One thread's way to take locks, which knows what that thread holds. Only `Worker.on_threads`
 // makes one, and a thread can't get a second, so there's no way around the order.
-pub unique type Worker<J: Task> { pub readonly number: Int, context: Context = Context {} }
+pub unique type Worker<J: Task> {
+  pub readonly number: Int,
+  context: Context = Context {},
+  // What `pause` has computed, which is kept so that the compiler can't skip it.
+  noise: u64 = 1,
+}
 
 // The most threads that `cores.each` can start.
 pub const max_threads = 256
@@ -45,16 +51,13 @@ pub fn Worker.on_threads<J: Task, R: Copy + Owned, E: Copy>(
 // lock, this helps with that job's regions until it's released.
 pub fn Worker.brief<J: Task, T: Guarded>(edit self, lock: Lock<T>, request: T.Request) -> T.Reply
     fails OutOfOrder uses Locks, Regions, tasks {
-  claim fails == not (old self).may_take(lock)
+  tested claim fails == not (old self).may_take(lock)
 
   order.check(@context.last_held, lock.position())
-  loop {
-    match take Locks<T>.apply(lock.index, request) {
-      :got(reply) => return reply
-      // allow(may-not-terminate): a task that's run here can only ask for later locks.
-      :held_by(holder) => @help_until_released(lock, holder)
-    }
-  }
+  if take Locks<T>.apply(lock.index, @asker(), request) is :got(reply) { return reply }
+
+  // allow(may-not-terminate): a task that's run here can only ask for later locks.
+  @wait_for(lock, asker => Locks<T>.apply(lock.index, asker, request))
 }
 
 // Holds the lock for as long as `job` runs, and lends it the lock's value. Threads that ask for the
@@ -65,7 +68,7 @@ pub fn Worker.hold<J: Task, T: Guarded, R: Owned, E>(
   lock: Lock<T>,
   job: fn(edit Worker<J>, edit T) -> R fails E | OutOfOrder,
 ) -> R fails E | OutOfOrder uses Locks, Regions, tasks {
-  claim if not (old self).may_take(lock) { fails }
+  tested claim if not (old self).may_take(lock) { fails }
 
   order.check(@context.last_held, lock.position())
   scope = @new_scope()
@@ -93,12 +96,8 @@ spec fn Worker.may_take<J: Task, T: Guarded>(self, lock: Lock<T>) -> Bool {
 }
 
 fn Worker.acquire<J: Task, T: Guarded>(edit self, lock: Lock<T>, scope: Scope) -> T {
-  loop {
-    match take Locks<T>.take_out(lock.index, scope) {
-      :got(value) => return value
-      :held_by(holder) => @help_until_released(lock, holder)
-    }
-  }
+  if take Locks<T>.take_out(lock.index, @asker(), scope) is :got(value) { return value }
+  @wait_for(lock, asker => Locks<T>.take_out(lock.index, asker, scope))
 }
 
 fn Worker.release<J: Task, T: Guarded>(
@@ -107,19 +106,9 @@ fn Worker.release<J: Task, T: Guarded>(
   take value: T,
   held_before: Position?,
 ) {
-  scope = @context.scopes.pop() else panic("`hold` pushed its scope")
+  @context.scopes.pop()
   @context.last_held = held_before
-  has_waiters = Locks<T>.put_back(lock.index, value)
-  if has_waiters { scope.wake_waiters() }
-}
-
-fn Worker.help_until_released<J: Task, T: Guarded>(edit self, lock: Lock<T>, holder: Scope) {
-  while Locks<T>.is_held_by(lock.index, holder) {
-    @help(holder)
-    @sleep_until(holder, () => {
-      Regions<J>.has_task(holder.board, holder) or not Locks<T>.is_held_by(lock.index, holder)
-    })
-  }
+  ring(Locks<T>.put_back(lock.index, value))
 }
 
 // A job's holds and regions all use the board of the worker that began it. So a helper has only one

@@ -24,16 +24,25 @@ pub fn Lock.position(self) -> Position uses nothing { Position { rank: T.rank, i
 // The locks on the values of type T. Provide it with `guard`, around the call of
 // `Worker.on_threads`.
 pub port Locks<T: Guarded> {
-  internal apply(index: Int, request: T.Request) -> Attempt<T.Reply>
-  internal take_out(index: Int, hold: Scope) -> Attempt<T>
+  internal apply(index: Int, asker: Asker, request: T.Request) -> Attempt<T.Reply>
+  internal take_out(index: Int, asker: Asker, hold: Scope) -> Attempt<T>
 
-  // Returns whether any thread asked for the lock while the value was out.
-  internal put_back(index: Int, take value: T) -> Bool
-  internal is_held_by(index: Int, hold: Scope) -> Bool
+  // A Bell that one of these returns has to be rung, which is too slow to do under the lock.
+  internal put_back(index: Int, take value: T) -> Bell?
+  internal join_line(index: Int, waiter: Bell)
+  internal role_of(index: Int, waiter: Bell) -> Role
+  internal recruit(index: Int, finder: Bell) -> Bell?
+  internal note_long_hold(index: Int, hold: Scope)
+  internal leave_line(index: Int) -> Bell?
 }
 
-// What came of asking for a lock.
-internal type Attempt<V: Owned> = got(V) | held_by(Scope)
+internal data Asker { may_skip_line: Bool }
+
+// What came of asking for a lock. A lock that's free turns a thread away if others come first.
+internal type Attempt<V: Owned> = got(V) | held | turned_away
+
+// What a thread in a lock's line should do next.
+internal type Role = sleep | ask | help(Scope)
 
 // Puts each value under a lock of its own, so that `Lock<T>.at(i)` guards `values[i]`.
 pub fn guard<T: Guarded>(take values: List<T>) -> List<LockCell<T>> uses nothing {
@@ -41,53 +50,62 @@ pub fn guard<T: Guarded>(take values: List<T>) -> List<LockCell<T>> uses nothing
 
   var cells = List<LockCell<T>>()
   for value in take values {
-    cells.push(LockCell { index: cells.size, contents: :got(value) })
+    cells.push(LockCell { index: cells.size, contents: :free(value) })
   }
 
   cells
 }
+
+type Contents<T: Owned> = free(T) | held_by(Scope)
 
 // Keeps the cells of a list out of each other's cache lines.
 data Padding { bytes: [u8; 64] = [0; 64] }
 
 pub locked type LockCell<T: Guarded> {
   index: Int,
-  // What the next thread to ask for the value will find.
-  contents: Attempt<T>,
-  has_waiters: Bool = false,
+  contents: Contents<T>,
+  line: Line = Line.new(),
   padding: Padding = Padding {},
 }
 
 pub LockCell<T> is Locks<T> {
-  fn apply(edit self, index: Int, request: T.Request) -> Attempt<T.Reply> {
+  fn apply(edit self, index: Int, asker: Asker, request: T.Request) -> Attempt<T.Reply> {
     @check_index(index)
-    match edit @contents {
-      :got(value) => :got(value.apply(request))
-      :held_by(holder) => {
-        @has_waiters = true
-        :held_by(holder)
-      }
+    :free(value) = edit @contents else return :held
+    if not asker.may_skip_line and not @line.is_open_to_newcomers() { return :turned_away }
+    :got(value.apply(request))
+  }
+
+  fn take_out(edit self, index: Int, asker: Asker, hold: Scope) -> Attempt<T> {
+    @check_index(index)
+    if @contents is :held_by(_) { return :held }
+    if not asker.may_skip_line and not @line.is_open_to_newcomers() { return :turned_away }
+    :free(value) = take replace(edit @contents, :held_by(hold)) else panic("the lock was free")
+    :got(value)
+  }
+
+  fn put_back(edit self, _index: Int, take value: T) -> Bell? {
+    @contents = :free(value)
+    @line.end_hold()
+  }
+
+  fn join_line(edit self, _index: Int, waiter: Bell) { @line.join(waiter) }
+
+  fn role_of(edit self, _index: Int, waiter: Bell) -> Role {
+    :held_by(holder) = @contents else return if @line.is_first(waiter) { :ask } else { :sleep }
+    match @line.duty_of(waiter) {
+      :sleep => :sleep
+      :help => :help(holder)
     }
   }
 
-  fn take_out(edit self, index: Int, hold: Scope) -> Attempt<T> {
-    @check_index(index)
-    if @contents is :held_by(holder) {
-      @has_waiters = true
-      return :held_by(holder)
-    }
+  fn recruit(edit self, _index: Int, finder: Bell) -> Bell? { @line.recruit(finder) }
 
-    replace(edit @contents, :held_by(hold))
+  fn note_long_hold(edit self, _index: Int, hold: Scope) {
+    if @contents is :held_by(holder) and holder == hold { @line.note_long_hold() }
   }
 
-  fn put_back(edit self, _index: Int, take value: T) -> Bool {
-    @contents = :got(value)
-    replace(edit @has_waiters, false)
-  }
-
-  fn is_held_by(self, _index: Int, hold: Scope) -> Bool {
-    @contents is :held_by(holder) and holder == hold
-  }
+  fn leave_line(edit self, _index: Int) -> Bell? { @line.advance() }
 }
 
 // A port's key wraps around its list, which would otherwise give one lock several names.

@@ -18,22 +18,22 @@ pub trait Task: Owned {
 pub fn Worker.region(edit self, take pieces: List<J>) -> List<J.Output> uses Regions, tasks {
   scope = @new_scope()
   context = Context { ..@context, scopes: @context.scopes + [scope] }
-  has_sleepers =
-    Regions<J>.open(scope.board, Posting { scope, context, region: Region.new(pieces) })
-  if has_sleepers {
-    for outer in @context.scopes { outer.wake_waiters() }
-  }
+  posting = Posting<J, J.Output> { scope, context, region: Region.new(pieces) }
+  for listener in Regions<J>.open(scope.board, posting) { listener.ring() }
 
   loop {
-    @help(scope)
+    if take Regions<J>.start(scope.board, scope) is some(assignment) { @help(scope, assignment) }
     if take Regions<J>.close(scope.board, scope) is some(region) { return region.into_outputs() }
-    @sleep_until(scope, () => Regions<J>.has_task_or_is_finished(scope.board, scope))
+    bell = Bell.new()
+    _ = bell.wait_until(forever, () => Regions<J>.has_task_or_listen(scope.board, scope, bell))
+    Regions<J>.stop_listening(scope.board, bell)
   }
 }
 
-// Runs the tasks that `blocker` is waiting for, until none is left to start.
-fn Worker.help(edit self, blocker: Scope) {
-  var next = Regions<J>.start(blocker.board, blocker)
+// Runs `first`, and then the other tasks that `blocker` is waiting for, until none is left to
+// start.
+fn Worker.help(edit self, blocker: Scope, take first: Assignment<J>) {
+  var next: Assignment<J>? = first
   while take next is some(assignment) {
     Assignment { ticket, context, task } = take assignment
 
@@ -42,41 +42,34 @@ fn Worker.help(edit self, blocker: Scope) {
     output = task.run(edit self)
     @context = return_to
 
-    (should_wake_owner, another) =
-      Regions<J>.finish_and_start(blocker.board, ticket, output, blocker)
-    if should_wake_owner { ticket.region.wake_waiters() }
+    (owner, another) = Regions<J>.finish_and_start(blocker.board, ticket, output, blocker)
+    ring(owner)
     next = another
   }
-}
-
-// Wakes are only sent while a board has sleepers. None can be missed, because a thread is counted
-// before it first runs `test`.
-fn Worker.sleep_until(self, blocker: Scope, test: nonblocking fn() -> Bool) {
-  Regions<J>.add_sleepers(blocker.board, 1)
-  blocker.wait_until(test)
-  Regions<J>.add_sleepers(blocker.board, -1)
 }
 
 // The open regions whose tasks have type J. Provide it with `regions`, around the call of
 // `Worker.on_threads`.
 pub port Regions<J: Task> {
-  // Returns whether the board has sleepers.
-  internal open(board: Int, take posting: Posting<J, J.Output>) -> Bool
+  // Returns the listeners that may help with the region, which have to be woken.
+  internal open(board: Int, take posting: Posting<J, J.Output>) -> List<Bell>
   internal start(board: Int, blocker: Scope) -> Assignment<J>?
 
-  // This is one operation so that each task takes the board's lock only once. The Bool says that
-  // the ticket's region has finished, and that its owner may be asleep.
+  // This is one operation so that each task takes the board's lock only once. The Bell is the
+  // owner's, if it's asleep and the ticket's region has now finished.
   internal finish_and_start(
     board: Int,
     ticket: Ticket,
     take output: J.Output,
     blocker: Scope,
-  ) -> (Bool, Assignment<J>?)
+  ) -> (Bell?, Assignment<J>?)
 
   internal close(board: Int, region: Scope) -> Region<J, J.Output>?
-  internal add_sleepers(board: Int, change: Int)
-  internal has_task(board: Int, blocker: Scope) -> Bool
-  internal has_task_or_is_finished(board: Int, region: Scope) -> Bool
+
+  // Returns whether there's a task for `blocker`, or it's a region that has finished. If not, the
+  // bell is rung once there is, so no wake can be missed.
+  internal has_task_or_listen(board: Int, blocker: Scope, bell: Bell) -> Bool
+  internal stop_listening(board: Int, bell: Bell)
 }
 
 // Returns a provider of `Regions`, which has an empty board for each worker.
@@ -84,16 +77,11 @@ pub fn regions<J: Task>() -> List<BoardCell<J>> uses nothing {
   List.filled_by(max_threads, _ => BoardCell<J> { board: Board.new() })
 }
 
-pub locked type BoardCell<J: Task> {
-  board: Board<J, J.Output>,
-  sleepers: Int = 0,
-  padding: Padding = Padding {},
-}
+pub locked type BoardCell<J: Task> { board: Board<J, J.Output>, padding: Padding = Padding {} }
 
 pub BoardCell<J> is Regions<J> {
-  fn open(edit self, _board: Int, take posting: Posting<J, J.Output>) -> Bool {
+  fn open(edit self, _board: Int, take posting: Posting<J, J.Output>) -> List<Bell> {
     @board.open(posting)
-    @sleepers > 0
   }
 
   fn start(edit self, _board: Int, blocker: Scope) -> Assignment<J>? { @board.start(blocker) }
@@ -104,18 +92,18 @@ pub BoardCell<J> is Regions<J> {
     ticket: Ticket,
     take output: J.Output,
     blocker: Scope,
-  ) -> (Bool, Assignment<J>?) {
-    was_last = @board.finish(ticket, output)
-    (was_last and @sleepers > 0, @board.start(blocker))
+  ) -> (Bell?, Assignment<J>?) {
+    owner = @board.finish(ticket, output)
+    (owner, @board.start(blocker))
   }
 
   fn close(edit self, _board: Int, region: Scope) -> Region<J, J.Output>? { @board.close(region) }
 
-  fn add_sleepers(edit self, _board: Int, change: Int) { @sleepers += change }
-
-  fn has_task(self, _board: Int, blocker: Scope) -> Bool { @board.has_task_for(blocker) }
-
-  fn has_task_or_is_finished(self, _board: Int, region: Scope) -> Bool {
-    @board.has_task_for(region) or @board.is_finished(region)
+  fn has_task_or_listen(edit self, _board: Int, blocker: Scope, bell: Bell) -> Bool {
+    has_news = @board.has_task_for(blocker) or @board.is_finished(blocker)
+    if not has_news { @board.listen(blocker, bell) }
+    has_news
   }
+
+  fn stop_listening(edit self, _board: Int, bell: Bell) { @board.stop_listening(bell) }
 }

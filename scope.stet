@@ -10,15 +10,18 @@ pub type Scope { key: tasks.Notify, pub readonly board: Int }
 
 pub fn Scope.new(board: Int) -> Scope { Scope { key: tasks.Notify.new(), board } }
 
-// Has the threads that are in `wait_until` run their tests again.
-pub fn Scope.wake_waiters(self) { @key.wake_all() }
+// Wakes one waiting thread, and stands for that thread in lists of waiters.
+pub type Bell { key: tasks.Notify }
 
-// Sleeps until `test` holds. As with an ordinary lock, a cancel or a deadline doesn't end the wait.
-pub fn Scope.wait_until(self, test: nonblocking fn() -> Bool) {
-  has_passed = tasks.uncanceled(forever, () => @key.wait_until(forever, test))
-  if not has_passed {
-    panic("nothing interrupts a wait that's uncanceled and has no time limit")
-  }
+pub fn Bell.new() -> Bell { Bell { key: tasks.Notify.new() } }
+
+// Has the thread run its test again, if it's in `wait_until`.
+pub fn Bell.ring(self) { @key.wake_all() }
+
+// Sleeps until `test` holds and returns true, or returns false once `limit` has passed. As with an
+// ordinary lock, a cancel or a deadline doesn't end the wait.
+pub fn Bell.wait_until(self, limit: Duration, test: nonblocking fn() -> Bool) -> Bool {
+  tasks.uncanceled(forever, () => @key.wait_until(limit, test))
 }
 
 // Where some code runs. A region's tasks inherit their context from the code that opened it, and

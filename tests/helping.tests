@@ -86,3 +86,20 @@ test "a deadline doesn't stop a region halfway" {
 
   expect run(1, worker => worker.brief(first, 0)) == [15]
 }
+
+test "a holder that comes straight back goes after those who were waiting" {
+  has_tasks = each(false, true)
+  seconds = seconds_taken(4, worker => if worker.number == 0 {
+    for _ in 0..3 {
+      worker.hold(first, (holder, _) => if has_tasks {
+        _ = holder.region(jobs(8))
+      } else {
+        _ = tasks.sleep(2s)
+      })
+    }
+  } else {
+    _ = worker.brief(first, 0)
+  })
+
+  expect seconds == [if has_tasks { 18 } else { 6 }, 2, 2, 2]
+}

@@ -1,0 +1,33 @@
+fn line_of(bells: [Bell]) -> Line {
+  var line = Line.new()
+  for bell in bells { line.join(bell) }
+  line
+}
+
+test "each helper that finds work calls one more, until the hold ends" {
+  bells = List.filled_by(3, _ => Bell.new())
+  var line = line_of(bells)
+  expect bells.map(bell => line.duty_of(bell)) == [:help, :sleep, :sleep]
+  expect line.recruit(bells[0]) == bells[1] and line.recruit(bells[0]) is none
+  expect bells.map(bell => line.duty_of(bell)) == [:help, :help, :sleep]
+
+  expect line.end_hold() == bells[0]
+  expect bells.map(bell => line.duty_of(bell)) == [:help, :sleep, :sleep]
+}
+
+test "newcomers go after a hold's helpers, and after all who sat through a long one" {
+  (has_helper, is_long, owed) = each((false, false, 0), (true, false, 1), (false, true, 3))
+  bells = List.filled_by(3, _ => Bell.new())
+  var line = line_of(bells)
+  _ = line.duty_of(bells[0])
+  if has_helper { _ = line.recruit(bells[0]) }
+  if is_long { line.note_long_hold() }
+  _ = line.end_hold()
+
+  for served in 0..3 {
+    expect line.is_open_to_newcomers() == (served >= owed)
+    expect line.advance() == bells.get(served + 1)
+  }
+
+  expect line.is_open_to_newcomers()
+}
