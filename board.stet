@@ -18,6 +18,7 @@ data Listener { blocker: Scope, bell: Bell }
 pub type Board<J: Owned, O: Owned> {
   postings: List<Posting<J, O>> = [],
   listeners: List<Listener> = [],
+  pub readonly tasks_started: Int = 0,
 }
 
 pub fn Board.new() -> Board<J, O> { Board {} }
@@ -69,6 +70,7 @@ pub fn Board.start(edit self, blocker: Scope) -> Assignment<J>? {
 
   edit posting = @postings[try @postings.find_where(each => each.has_task_for(blocker))]
   (index, task) = posting.region.start()
+  @tasks_started += 1
   Assignment { ticket: Ticket { region: posting.scope, index }, context: posting.context, task }
 }
 

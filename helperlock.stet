@@ -19,6 +19,7 @@ pub type Position = order.Position
 // makes one, and a thread can't get a second, so there's no way around the order.
 pub unique type Worker<J: Task> {
   pub readonly number: Int,
+  cores: Size,
   context: Context = Context {},
   // What `pause` has computed, which is kept so that the compiler can't skip it.
   noise: u64 = 1,
@@ -37,9 +38,10 @@ pub fn Worker.on_threads<J: Task, R: Copy + Owned, E: Copy>(
 ) -> List<R> fails E uses tasks {
   require 1 <= threads <= max_threads
 
+  core_count = cores.count()
   with Results = ResultList<R> { results: List.filled_by(threads, _ => none) } {
     cores.each(threads, number => {
-      var worker = Worker<J> { number }
+      var worker = Worker<J> { number, cores: core_count }
       Results<R>.put(number, work(edit worker))
     })
 

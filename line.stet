@@ -3,10 +3,15 @@
 
 import ./scope { Bell }
 
+// If each thread starts this many tasks in a millisecond, none of them is waiting for anything.
+const busy_starts_per_thread = 20
+
 pub type Line {
   // How many waiters have to be served before any newcomer is.
   owed: Size = 0,
   waiters: Deque<Bell> = Deque(),
+  // How many helpers it takes to keep the cores busy.
+  usual_helpers: Size = 0,
   hold: CurrentHold = CurrentHold {},
 }
 
@@ -17,16 +22,23 @@ data CurrentHold {
   is_long: Bool = false,
   // How many waiters have found work to help with. The one after them looks for more.
   helpers: Size = 0,
+  // The limit on helpers, if that has been raised, and the tasks' pace just before it was.
+  raised_limit: Size = 0,
+  pace_before_raise: Int = 0,
 }
 
-// What a waiter should do about a lock that's held.
-pub type Duty = sleep | help
+// What a waiter should do about a lock that's held. One that stands by would be a helper too many,
+// and reports the tasks' pace in case it's needed after all.
+pub type Duty = sleep | help | stand_by
 
 pub fn Line.new() -> Line { Line {} }
 
 pub fn Line.is_open_to_newcomers(self) -> Bool { @owed == 0 }
 
-pub fn Line.join(edit self, waiter: Bell) { @waiters.push_back(waiter) }
+pub fn Line.join(edit self, waiter: Bell, usual_helpers: Size) {
+  @waiters.push_back(waiter)
+  @usual_helpers = usual_helpers
+}
 
 pub fn Line.is_first(self, waiter: Bell) -> Bool { @waiters.first() == waiter }
 
@@ -41,7 +53,7 @@ pub fn Line.duty_of(edit self, waiter: Bell) -> Duty {
   for place in 0..min(@hold.helpers + 1, @waiters.size) {
     if @waiters[place] == waiter {
       @hold.is_awaited = true
-      return :help
+      return if place < max(@usual_helpers, @hold.raised_limit) { :help } else { :stand_by }
     }
   }
 
@@ -53,6 +65,20 @@ pub fn Line.recruit(edit self, finder: Bell) -> Bell? {
   if @waiters.get(@hold.helpers) != finder { return none }
   @hold.helpers += 1
   @waiters.get(@hold.helpers)
+}
+
+// `pace` tasks were started in a millisecond, and more are waiting. More threads than cores only
+// get in each other's way, unless the tasks wait for something. So the threads are doubled if the
+// tasks are very long, or if they're slow and the last doubling sped them up.
+pub fn Line.note_pace(edit self, pace: Int) {
+  @hold.is_long = true
+  threads = @hold.helpers + 1
+  is_worth_trying =
+    pace < busy_starts_per_thread * threads and 2 * pace >= 3 * @hold.pace_before_raise
+  if pace < threads or is_worth_trying {
+    @hold.raised_limit = 2 * threads - 1
+    @hold.pace_before_raise = pace
+  }
 }
 
 pub fn Line.note_long_hold(edit self) { @hold.is_long = true }

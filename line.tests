@@ -1,6 +1,6 @@
 fn line_of(bells: [Bell]) -> Line {
   var line = Line.new()
-  for bell in bells { line.join(bell) }
+  for bell in bells { line.join(bell, usual_helpers: 3) }
   line
 }
 
@@ -30,4 +30,27 @@ test "newcomers go after a hold's helpers, and after all who sat through a long 
   }
 
   expect line.is_open_to_newcomers()
+}
+
+test "helpers beyond the cores' worth are only called while that looks useful" {
+  cases: List<(List<Int>, Int)> = [
+    ([], 3),
+    ([700, 700], 3),     // Short tasks keep the cores busy.
+    ([40, 41, 40], 7),   // Slow ones that compute gain nothing from more threads.
+    ([24, 48, 96], 31),  // Ones that wait go faster each time.
+    ([0, 0], 15),
+  ]
+
+  (paces, helpers) = cases[each(0..5)]
+  bells = List.filled_by(40, _ => Bell.new())
+  var line = line_of(bells)
+  for at in 0..=paces.size {
+    for bell in bells {
+      if line.duty_of(bell) is :help { _ = line.recruit(bell) }
+    }
+
+    if at < paces.size { line.note_pace(paces[at]) }
+  }
+
+  expect bells.find_where(bell => line.duty_of(bell) is :stand_by) == helpers
 }

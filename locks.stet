@@ -29,10 +29,11 @@ pub port Locks<T: Guarded> {
 
   // A Bell that one of these returns has to be rung, which is too slow to do under the lock.
   internal put_back(index: Int, take value: T) -> Bell?
-  internal join_line(index: Int, waiter: Bell)
+  internal join_line(index: Int, waiter: Bell, usual_helpers: Size)
   internal role_of(index: Int, waiter: Bell) -> Role
   internal recruit(index: Int, finder: Bell) -> Bell?
   internal note_long_hold(index: Int, hold: Scope)
+  internal note_pace(index: Int, hold: Scope, pace: Int)
   internal leave_line(index: Int) -> Bell?
 }
 
@@ -42,7 +43,7 @@ internal data Asker { may_skip_line: Bool }
 internal type Attempt<V: Owned> = got(V) | held | turned_away
 
 // What a thread in a lock's line should do next.
-internal type Role = sleep | ask | help(Scope)
+internal type Role = sleep | ask | help(Scope) | stand_by(Scope)
 
 // Puts each value under a lock of its own, so that `Lock<T>.at(i)` guards `values[i]`.
 pub fn guard<T: Guarded>(take values: List<T>) -> List<LockCell<T>> uses nothing {
@@ -89,13 +90,16 @@ pub LockCell<T> is Locks<T> {
     @line.end_hold()
   }
 
-  fn join_line(edit self, _index: Int, waiter: Bell) { @line.join(waiter) }
+  fn join_line(edit self, _index: Int, waiter: Bell, usual_helpers: Size) {
+    @line.join(waiter, usual_helpers)
+  }
 
   fn role_of(edit self, _index: Int, waiter: Bell) -> Role {
     :held_by(holder) = @contents else return if @line.is_first(waiter) { :ask } else { :sleep }
     match @line.duty_of(waiter) {
       :sleep => :sleep
       :help => :help(holder)
+      :stand_by => :stand_by(holder)
     }
   }
 
@@ -103,6 +107,10 @@ pub LockCell<T> is Locks<T> {
 
   fn note_long_hold(edit self, _index: Int, hold: Scope) {
     if @contents is :held_by(holder) and holder == hold { @line.note_long_hold() }
+  }
+
+  fn note_pace(edit self, _index: Int, hold: Scope, pace: Int) {
+    if @contents is :held_by(holder) and holder == hold { @line.note_pace(pace) }
   }
 
   fn leave_line(edit self, _index: Int) -> Bell? { @line.advance() }

@@ -70,6 +70,7 @@ pub port Regions<J: Task> {
   // bell is rung once there is, so no wake can be missed.
   internal has_task_or_listen(board: Int, blocker: Scope, bell: Bell) -> Bool
   internal stop_listening(board: Int, bell: Bell)
+  internal tasks_started(board: Int) -> Int
 }
 
 // Returns a provider of `Regions`, which has an empty board for each worker.
@@ -106,4 +107,6 @@ pub BoardCell<J> is Regions<J> {
   }
 
   fn stop_listening(edit self, _board: Int, bell: Bell) { @board.stop_listening(bell) }
+
+  fn tasks_started(self, _board: Int) -> Int { @board.tasks_started }
 }

@@ -9,6 +9,9 @@ const nanoseconds_between_tries = 200
 // Everyone who waits through a hold of this length is served before any newcomer.
 const long_hold = 1ms
 
+// So many waiters help at once even on a small machine, in case the tasks wait for something.
+const min_helpers = 3
+
 // Returns what `ask` gets from the lock, once it gets anything.
 fn Worker.wait_for<J: Task, T: Guarded, V: Owned>(
   edit self,
@@ -25,11 +28,12 @@ fn Worker.wait_for<J: Task, T: Guarded, V: Owned>(
   }
 
   bell = Bell.new()
-  Locks<T>.join_line(lock.index, bell)
+  Locks<T>.join_line(lock.index, bell, max(@cores - 1, min_helpers))
   loop {
     match Locks<T>.role_of(lock.index, bell) {
       :sleep => _ = bell.wait_until(forever, () => Locks<T>.role_of(lock.index, bell) != :sleep)
       :help(holder) => @help_holder(lock, bell, holder)
+      :stand_by(holder) => @stand_by(lock, bell, holder)
       :ask => if take ask(Asker { may_skip_line: true }) is :got(value) {
         ring(Locks<T>.leave_line(lock.index))
         return value
@@ -52,6 +56,16 @@ fn Worker.help_holder<J: Task, T: Guarded>(edit self, lock: Lock<T>, bell: Bell,
   if take Regions<J>.start(holder.board, holder) is some(assignment) {
     ring(Locks<T>.recruit(lock.index, bell))
     @help(holder, assignment)
+  }
+}
+
+// Waits until the hold has tasks, and then times them for a millisecond, unless its role changes.
+fn Worker.stand_by<J: Task, T: Guarded>(self, lock: Lock<T>, bell: Bell, holder: Scope) {
+  role: Role = :stand_by(holder)
+  _ = @wait_for_task(lock, bell, role, holder, forever)
+  before = Regions<J>.tasks_started(holder.board)
+  if not bell.wait_until(1ms, () => Locks<T>.role_of(lock.index, bell) != role) {
+    Locks<T>.note_pace(lock.index, holder, Regions<J>.tasks_started(holder.board) - before)
   }
 }
 

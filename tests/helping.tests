@@ -103,3 +103,13 @@ test "a holder that comes straight back goes after those who were waiting" {
 
   expect seconds == [if has_tasks { 18 } else { 6 }, 2, 2, 2]
 }
+
+test "every waiter helps with tasks that sleep, though there are more of them than cores" {
+  seconds = seconds_taken(40, worker => if worker.number == 0 {
+    _ = worker.hold(first, (holder, _) => holder.region(jobs(120)))
+  } else {
+    _ = worker.brief(first, 0)
+  })
+
+  expect seconds == List.filled(40, 3)
+}
