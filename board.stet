@@ -1,106 +1,204 @@
-// A list of open regions, where blocked threads look for tasks.
+// One job's open regions, where blocked threads look for tasks.
 
+import ./order { Position }
 import ./region { Region }
-import ./scope { Bell, Context, Scope }
+import ./scope { Bell, Blocker, Context, RegionId }
 
-// `context` is the one that the region's tasks run in.
-pub data Posting<J: Owned, O: Owned> { scope: Scope, context: Context, region: Region<J, O> }
+const spare_lanes = 8
+
+// `opened_in` is the context of the code that opened the region. An older posting has a lower
+// `serial`, so a region's is lower than those of the regions inside it.
+type Posting<J: Owned, O: Owned> { serial: Size, opened_in: Context, region: Region<J, O> }
+
+// Regions that one worker has opened, each inside the one before. A worker mostly changes its own
+// lane, so the padding lets that stay in its core's cache.
+type Lane<J: Owned, O: Owned> {
+  owner: Int,
+  postings: List<Posting<J, O>> = [],
+  padding: [u8; 64] = [0; 64],
+}
 
 // Says where a task's output belongs.
-pub data Ticket { region: Scope, index: Size }
+pub data Ticket { region: RegionId, index: Size }
 
-pub data Assignment<J: Owned> { ticket: Ticket, context: Context, task: J }
+pub data Assignment<J: Owned> { ticket: Ticket, last_held: Position?, task: J }
 
 // A thread that's asleep until there's a task inside `blocker`, or that region has finished.
-data Listener { blocker: Scope, bell: Bell }
+data Listener { blocker: Blocker, bell: Bell }
 
-// The postings are oldest first, so a region comes before those that are nested in it.
 pub type Board<J: Owned, O: Owned> {
-  postings: List<Posting<J, O>> = [],
+  lanes: List<Lane<J, O>> = [],
   listeners: List<Listener> = [],
-  pub readonly tasks_started: Int = 0,
+  regions_opened: Size = 0,
+  tasks_closed: Int = 0,
 }
 
 pub fn Board.new() -> Board<J, O> { Board {} }
 
-// Returns the listeners that may help with the region, which are no longer listed.
-pub fn Board.open(edit self, take posting: Posting<J, O>) -> List<Bell> {
-  var helpers = List<Bell>()
-  @listeners.retain(listener => {
-    may_help = posting.has_task_for(listener.blocker)
-    if may_help { helpers.push(listener.bell) }
-    not may_help
-  })
+fn Board.posting(self, id: RegionId) -> edit Posting<J, O> { @lanes[id.lane].postings[id.level] }
 
-  @postings.push(posting)
-  helpers
+// Lists a region that the worker numbered `owner` has opened.
+pub fn Board.open(
+  edit self,
+  owner: Int,
+  take opened_in: Context,
+  take region: Region<J, O>,
+) -> RegionId {
+  lane = @lane_for(owner, opened_in.region)
+  edit postings = @lanes[lane].postings
+  postings.push(Posting { serial: @regions_opened, opened_in, region })
+  id = RegionId { lane, level: postings.size - 1 }
+  @regions_opened += 1
+  id
 }
 
-pub fn Board.listen(edit self, blocker: Scope, bell: Bell) {
+fn Board.lane_for(edit self, owner: Int, parent: RegionId?) -> Size {
+  if parent is some(id) and @lanes[id.lane].owner == owner { return id.lane }
+  if @lanes.find_where(lane => lane.postings.is_empty()) is some(free) {
+    @lanes[free].owner = owner
+    return free
+  }
+
+  @lanes.push(Lane { owner })
+  @lanes.size - 1
+}
+
+spec fn Board.has(self, id: RegionId) -> Bool {
+  id.lane < @lanes.size and id.level < @lanes[id.lane].postings.size
+}
+
+// Whether the region is the blocker, was opened under it, or is inside an older one that is.
+spec fn Board.belongs_to(self, id: RegionId, blocker: Blocker) -> Bool {
+  decreases if @has(id) { @posting(id).serial } else { 0 }
+
+  if not @has(id) { return false }
+  opened_in = @posting(id).opened_in
+  blocker == :region(id)
+    or (blocker is :hold(hold) and opened_in.holds.has(hold))
+    or (opened_in.region is some(parent)
+      and @has(parent)
+      and @posting(parent).serial < @posting(id).serial
+      and @belongs_to(parent, blocker))
+}
+
+// Whether `blocker` can't end until the region has.
+fn Board.is_inside(self, id: RegionId, blocker: Blocker) -> Bool {
+  tested claim result == @belongs_to(id, blocker)
+
+  posting = @posting(id)
+  match blocker {
+    :hold(hold) => if posting.opened_in.holds.has(hold) { return true }
+    :region(outer) => if posting.serial <= @posting(outer).serial { return id == outer }
+  }
+
+  parent = posting.opened_in.region else return false
+  if @posting(parent).serial >= posting.serial { panic("a region is older than those inside it") }
+  @is_inside(parent, blocker)
+}
+
+// Finds the oldest region inside `blocker` that has a task waiting. Outer regions go first, since
+// their tasks tend to be larger, and so need fewer visits to the board.
+fn Board.find_work(self, blocker: Blocker) -> RegionId? {
+  if blocker is :region(own) and @posting(own).region.has_waiting_task() { return own }
+
+  var oldest: RegionId? = none
+  for at, lane in @lanes {
+    for level, posting in lane.postings {
+      if oldest is some(best) and @posting(best).serial < posting.serial { break }
+      id = RegionId { lane: at, level }
+      if posting.region.has_waiting_task() and @is_inside(id, blocker) { oldest = id }
+    }
+  }
+
+  oldest
+}
+
+// Hands out a task that `blocker` is waiting for.
+pub fn Board.start(edit self, blocker: Blocker) -> Assignment<J>? {
+  tested claim (result is not none) == any lane in 0..(old @lanes).size {
+    any level in 0..(old @lanes)[lane].postings.size {
+      (old self).belongs_to(RegionId { lane, level }, blocker)
+        and (old @lanes)[lane].postings[level].region.slots.any(slot => slot is :waiting(_))
+    }
+  }
+
+  tested claim if result is some(Assignment { ticket, last_held, task }) {
+    (old self).belongs_to(ticket.region, blocker)
+      and last_held == (old self).posting(ticket.region).opened_in.last_held
+      and identical((old self).posting(ticket.region).region.slots[ticket.index], :waiting(task))
+  }
+
+  id = try @find_work(blocker)
+  edit posting = @posting(id)
+  (index, task) = posting.region.start()
+  Assignment { ticket: Ticket { region: id, index }, last_held: posting.opened_in.last_held, task }
+}
+
+// Records a task's output, and returns the owner's bell if it's listening for that last one.
+pub fn Board.finish(edit self, ticket: Ticket, take output: O) -> Bell? {
+  edit region = @posting(ticket.region).region
+  region.finish(ticket.index, output)
+  if not region.is_finished() { return none }
+  @listeners.first_where(listener => listener.blocker == :region(ticket.region))?.bell
+}
+
+// Takes a region off the board, if its owner has nothing more to gain from helpers.
+pub fn Board.close(edit self, id: RegionId) -> Region<J, O>? {
+  tested claim if result is some(closed) {
+    closed.slots.all(slot => slot is not :running)
+      and identical((old self).posting(id).region, closed)
+  } else {
+    identical(@lanes, old @lanes)
+  }
+
+  if not @posting(id).region.needs_no_help() { return none }
+  edit postings = @lanes[id.lane].postings
+  if id.level != postings.size - 1 { panic("a region with no running task has none inside it") }
+  Posting { region, .. } = take postings.remove(id.level)
+  @tasks_closed += region.slots.size
+
+  // Every search looks at every lane, so a burst of helpers mustn't leave hundreds behind.
+  while @lanes.size > spare_lanes and @lanes[@lanes.size - 1].postings.is_empty() {
+    _ = @lanes.pop()
+  }
+
+  region
+}
+
+// This is added up on demand, since a count of its own would be one more cache line for each task.
+pub fn Board.tasks_started(self) -> Int {
+  @tasks_closed + @lanes.sum(
+    lane => lane.postings.sum(posting => posting.region.slots.size - posting.region.waiting_count())
+  )
+}
+
+// Returns whether there's a task for `blocker`, or it's a region that has finished. If not, it
+// lists the bell, to be rung once there is.
+pub fn Board.has_news_or_listen(edit self, blocker: Blocker, bell: Bell) -> Bool {
+  if blocker is :region(id) and @posting(id).region.is_finished() { return true }
+  if @find_work(blocker) is not none { return true }
   @listeners.push_unique(Listener { blocker, bell })
+  false
 }
 
 pub fn Board.stop_listening(edit self, bell: Bell) {
   @listeners.retain(listener => listener.bell != bell)
 }
 
-fn Posting.has_task_for(self, blocker: Scope) -> Bool {
-  @region.has_waiting_task() and @context.scopes.has(blocker)
-}
-
-pub fn Board.has_task_for(self, blocker: Scope) -> Bool {
-  @postings.any(posting => posting.has_task_for(blocker))
-}
-
-// Hands out a task that `blocker` is waiting for. Outer regions go first, since their tasks tend to
-// be larger, and so need fewer visits to the board.
-pub fn Board.start(edit self, blocker: Scope) -> Assignment<J>? {
-  tested claim (result is not none) == (old @postings).any(posting => {
-    posting.context.scopes.has(blocker) and posting.region.slots.any(slot => slot is :waiting(_))
-  })
-
-  tested claim if result is some(Assignment { ticket, context, task }) {
-    context.scopes.has(blocker) and any posting in old @postings {
-      posting.scope == ticket.region
-        and posting.context == context
-        and ticket.index < posting.region.slots.size
-        and identical(posting.region.slots[ticket.index], :waiting(task))
+// Returns the bells to ring for a region that has just been opened, which are no longer listed.
+// Listeners with one blocker can stand in for each other, so it takes only one of them for each
+// task.
+pub fn Board.call_listeners(edit self, id: RegionId) -> List<Bell> {
+  var called = List<Listener>()
+  waiting = @posting(id).region.waiting_count()
+  for listener in @listeners {
+    if called.count(other => other.blocker == listener.blocker) < waiting
+        and @is_inside(id, listener.blocker) {
+      called.push(listener)
     }
   }
 
-  edit posting = @postings[try @postings.find_where(each => each.has_task_for(blocker))]
-  (index, task) = posting.region.start()
-  @tasks_started += 1
-  Assignment { ticket: Ticket { region: posting.scope, index }, context: posting.context, task }
-}
-
-// Records a task's output, and returns the owner's bell if it's listening for that last one.
-pub fn Board.finish(edit self, ticket: Ticket, take output: O) -> Bell? {
-  edit region = @postings[@position_of(ticket.region)].region
-  region.finish(ticket.index, output)
-  if not region.is_finished() { return none }
-  @listeners.first_where(listener => listener.blocker == ticket.region)?.bell
-}
-
-pub fn Board.is_finished(self, scope: Scope) -> Bool {
-  @postings.any(posting => posting.scope == scope and posting.region.is_finished())
-}
-
-// Takes a region off the board, unless one of its tasks has yet to finish.
-pub fn Board.close(edit self, scope: Scope) -> Region<J, O>? {
-  tested claim if result is some(closed) {
-    closed.slots.all(slot => slot is :finished(_)) and any posting in old @postings {
-      posting.scope == scope and identical(posting.region, closed)
-    }
-  } else {
-    identical(@postings, old @postings)
-  }
-
-  at = @position_of(scope)
-  if @postings[at].region.is_finished() { @postings.remove(at).region } else { none }
-}
-
-fn Board.position_of(self, scope: Scope) -> Int {
-  @postings.find_last_where(posting => posting.scope == scope)
-    else panic("a region is on the board until its owner closes it")
+  if called.is_empty() { return [] }
+  @listeners.retain(listener => not called.has(listener))
+  called.map(listener => listener.bell)
 }

@@ -6,11 +6,11 @@ part locks, regions, waiting
 
 import cores
 import tasks
-import ./board { Assignment, Board, Posting, Ticket }
+import ./board { Assignment, Board, Ticket }
 import ./line { Line }
 import ./order
 import ./region { Region }
-import ./scope { Bell, Context, Scope }
+import ./scope { Bell, Blocker, Context, Hold, RegionId }
 
 pub type OutOfOrder = order.OutOfOrder
 pub type Position = order.Position
@@ -20,7 +20,7 @@ pub type Position = order.Position
 pub unique type Worker<J: Task> {
   pub readonly number: Int,
   cores: Size,
-  context: Context = Context {},
+  context: Context,
   // What `pause` has computed, which is kept so that the compiler can't skip it.
   noise: u64 = 1,
 }
@@ -41,7 +41,7 @@ pub fn Worker.on_threads<J: Task, R: Copy + Owned, E: Copy>(
   core_count = cores.count()
   with Results = ResultList<R> { results: List.filled_by(threads, _ => none) } {
     cores.each(threads, number => {
-      var worker = Worker<J> { number, cores: core_count }
+      var worker = Worker<J> { number, cores: core_count, context: Context { board: number } }
       Results<R>.put(number, work(edit worker))
     })
 
@@ -73,11 +73,11 @@ pub fn Worker.hold<J: Task, T: Guarded, R: Owned, E>(
   tested claim if not (old self).may_take(lock) { fails }
 
   order.check(@context.last_held, lock.position())
-  scope = @new_scope()
+  hold = Hold.new(@context.board)
 
   // allow(may-not-terminate): a task that's run here can only ask for later locks.
-  var value = @acquire(lock, scope)
-  @context.scopes.push(scope)
+  var value = @acquire(lock, hold)
+  @context.holds.push(hold)
   held_before = replace(edit @context.last_held, lock.position())
 
   result = job(edit self, edit value) catch failure {
@@ -97,9 +97,9 @@ spec fn Worker.may_take<J: Task, T: Guarded>(self, lock: Lock<T>) -> Bool {
   }
 }
 
-fn Worker.acquire<J: Task, T: Guarded>(edit self, lock: Lock<T>, scope: Scope) -> T {
-  if take Locks<T>.take_out(lock.index, @asker(), scope) is :got(value) { return value }
-  @wait_for(lock, asker => Locks<T>.take_out(lock.index, asker, scope))
+fn Worker.acquire<J: Task, T: Guarded>(edit self, lock: Lock<T>, hold: Hold) -> T {
+  if take Locks<T>.take_out(lock.index, @asker(), hold) is :got(value) { return value }
+  @wait_for(lock, asker => Locks<T>.take_out(lock.index, asker, hold))
 }
 
 fn Worker.release<J: Task, T: Guarded>(
@@ -108,14 +108,10 @@ fn Worker.release<J: Task, T: Guarded>(
   take value: T,
   held_before: Position?,
 ) {
-  @context.scopes.pop()
+  @context.holds.pop()
   @context.last_held = held_before
   ring(Locks<T>.put_back(lock.index, value))
 }
-
-// A job's holds and regions all use the board of the worker that began it. So a helper has only one
-// board to search, and unrelated jobs don't compete for it.
-fn Worker.new_scope(self) -> Scope { Scope.new(@context.scopes.first()?.board else @number) }
 
 // Carries the threads' results back to the caller of `Worker.on_threads`.
 port Results<R: Owned> {

@@ -1,5 +1,5 @@
 // The locks themselves. Each one is an ordinary Stet lock around the value that it guards. A brief
-// section runs under that lock. A long job moves the value out, and leaves its Scope there instead.
+// section runs under that lock. A long job moves the value out, and leaves its Hold there instead.
 
 part of helperlock
 
@@ -25,15 +25,15 @@ pub fn Lock.position(self) -> Position uses nothing { Position { rank: T.rank, i
 // `Worker.on_threads`.
 pub port Locks<T: Guarded> {
   internal apply(index: Int, asker: Asker, request: T.Request) -> Attempt<T.Reply>
-  internal take_out(index: Int, asker: Asker, hold: Scope) -> Attempt<T>
+  internal take_out(index: Int, asker: Asker, hold: Hold) -> Attempt<T>
 
   // A Bell that one of these returns has to be rung, which is too slow to do under the lock.
   internal put_back(index: Int, take value: T) -> Bell?
   internal join_line(index: Int, waiter: Bell, usual_helpers: Size)
   internal role_of(index: Int, waiter: Bell) -> Role
   internal recruit(index: Int, finder: Bell) -> Bell?
-  internal note_long_hold(index: Int, hold: Scope)
-  internal note_pace(index: Int, hold: Scope, pace: Int)
+  internal note_long_hold(index: Int, hold: Hold)
+  internal note_pace(index: Int, hold: Hold, pace: Int)
   internal leave_line(index: Int) -> Bell?
 }
 
@@ -43,7 +43,7 @@ internal data Asker { may_skip_line: Bool }
 internal type Attempt<V: Owned> = got(V) | held | turned_away
 
 // What a thread in a lock's line should do next.
-internal type Role = sleep | ask | help(Scope) | stand_by(Scope)
+internal type Role = sleep | ask | help(Hold) | stand_by(Hold)
 
 // Puts each value under a lock of its own, so that `Lock<T>.at(i)` guards `values[i]`.
 pub fn guard<T: Guarded>(take values: List<T>) -> List<LockCell<T>> uses nothing {
@@ -57,7 +57,7 @@ pub fn guard<T: Guarded>(take values: List<T>) -> List<LockCell<T>> uses nothing
   cells
 }
 
-type Contents<T: Owned> = free(T) | held_by(Scope)
+type Contents<T: Owned> = free(T) | held_by(Hold)
 
 // Keeps the cells of a list out of each other's cache lines.
 data Padding { bytes: [u8; 64] = [0; 64] }
@@ -77,7 +77,7 @@ pub LockCell<T> is Locks<T> {
     :got(value.apply(request))
   }
 
-  fn take_out(edit self, index: Int, asker: Asker, hold: Scope) -> Attempt<T> {
+  fn take_out(edit self, index: Int, asker: Asker, hold: Hold) -> Attempt<T> {
     @check_index(index)
     if @contents is :held_by(_) { return :held }
     if not asker.may_skip_line and not @line.is_open_to_newcomers() { return :turned_away }
@@ -105,11 +105,11 @@ pub LockCell<T> is Locks<T> {
 
   fn recruit(edit self, _index: Int, finder: Bell) -> Bell? { @line.recruit(finder) }
 
-  fn note_long_hold(edit self, _index: Int, hold: Scope) {
+  fn note_long_hold(edit self, _index: Int, hold: Hold) {
     if @contents is :held_by(holder) and holder == hold { @line.note_long_hold() }
   }
 
-  fn note_pace(edit self, _index: Int, hold: Scope, pace: Int) {
+  fn note_pace(edit self, _index: Int, hold: Hold, pace: Int) {
     if @contents is :held_by(holder) and holder == hold { @line.note_pace(pace) }
   }
 

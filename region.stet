@@ -18,6 +18,7 @@ pub fn Region.new(take tasks: List<J>) -> Region<J, O> {
   claim every i in 0..result.slots.size { identical(result.slots[i], :waiting((old tasks)[i])) }
 
   var slots = List<Slot<J, O>>()
+  slots.reserve_exact(tasks.size)
   for task in take tasks { slots.push(:waiting(task)) }
   Region { next: 0, unfinished: slots.size, slots }
 }
@@ -27,6 +28,11 @@ pub fn Region.has_waiting_task(self) -> Bool {
 
   @next < @slots.size
 }
+
+pub fn Region.waiting_count(self) -> Size { @slots.size - @next }
+
+// Whether no task is running, and at most one is waiting, which the region's owner can run itself.
+pub fn Region.needs_no_help(self) -> Bool { @unfinished == @waiting_count() and @unfinished <= 1 }
 
 pub fn Region.is_finished(self) -> Bool {
   claim result == @slots.all(slot => slot is :finished(_))
@@ -69,6 +75,7 @@ pub fn Region.into_outputs(take self) -> List<O> {
 
   Region { slots, .. } = take self
   var outputs = List<O>()
+  outputs.reserve_exact(slots.size)
   for slot in take slots {
     :finished(output) = take slot else panic("a finished region has only outputs")
     outputs.push(output)

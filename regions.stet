@@ -16,59 +16,89 @@ pub trait Task: Owned {
 // finished. This thread works on them, and so does any that's blocked by a lock that the caller
 // holds. In a task, the region is nested, and the outer region's helpers join it too.
 pub fn Worker.region(edit self, take pieces: List<J>) -> List<J.Output> uses Regions, tasks {
-  scope = @new_scope()
-  context = Context { ..@context, scopes: @context.scopes + [scope] }
-  posting = Posting<J, J.Output> { scope, context, region: Region.new(pieces) }
-  for listener in Regions<J>.open(scope.board, posting) { listener.ring() }
+  var region = Region<J, J.Output>.new(pieces)
+  if not region.needs_no_help() { region = @share(region) }
+  if region.has_waiting_task() {
+    (index, task) = region.start()
+    region.finish(index, task.run(edit self))
+  }
 
+  region.into_outputs()
+}
+
+// Keeps the region on the board until it needs no more help, and works on it meanwhile.
+fn Worker.share(edit self, take region: Region<J, J.Output>) -> Region<J, J.Output> {
+  board = @context.board
+  (index, task) = region.start()
+  (id, listeners) = Regions<J>.open(board, @number, @context, region)
+  for listener in listeners { listener.ring() }
+
+  blocker: Blocker = :region(id)
+  first = Assignment { ticket: Ticket { region: id, index }, last_held: @context.last_held, task }
+  var step = @work_through(board, blocker, :run(first))
   loop {
-    if take Regions<J>.start(scope.board, scope) is some(assignment) { @help(scope, assignment) }
-    if take Regions<J>.close(scope.board, scope) is some(region) { return region.into_outputs() }
+    if take step is :closed(closed) { return closed }
     bell = Bell.new()
-    _ = bell.wait_until(forever, () => Regions<J>.has_task_or_listen(scope.board, scope, bell))
-    Regions<J>.stop_listening(scope.board, bell)
+    _ = bell.wait_until(forever, () => Regions<J>.has_news_or_listen(board, blocker, bell))
+    Regions<J>.stop_listening(board, bell)
+    step = @work_through(board, blocker, Regions<J>.next_step(board, blocker))
   }
 }
 
-// Runs `first`, and then the other tasks that `blocker` is waiting for, until none is left to
-// start.
-fn Worker.help(edit self, blocker: Scope, take first: Assignment<J>) {
-  var next: Assignment<J>? = first
-  while take next is some(assignment) {
-    Assignment { ticket, context, task } = take assignment
+// Runs the tasks that `blocker` is waiting for, and returns the first step that isn't one.
+fn Worker.work_through(
+  edit self,
+  board: Int,
+  blocker: Blocker,
+  take first: Step<J, J.Output>,
+) -> Step<J, J.Output> {
+  var step = first
+  loop {
+    match take step {
+      :idle => return :idle
+      :closed(region) => return :closed(region)
+      :run(assignment) => {
+        Assignment { ticket, last_held, task } = take assignment
 
-    // The worker enters the task's region, and then returns to where it was blocked.
-    return_to = replace(edit @context, context)
-    output = task.run(edit self)
-    @context = return_to
+        // The worker enters the task's region, and then returns to where it was blocked.
+        return_to = replace(edit @context, Context { board, region: ticket.region, last_held })
+        output = task.run(edit self)
+        @context = return_to
 
-    (owner, another) = Regions<J>.finish_and_start(blocker.board, ticket, output, blocker)
-    ring(owner)
-    next = another
+        (owner, next) = Regions<J>.finish(board, ticket, output, blocker)
+        ring(owner)
+        step = next
+      }
+    }
   }
 }
+
+// What a blocked thread should do next. Only a region's owner is ever given `closed`.
+internal type Step<J: Owned, O: Owned> = run(Assignment<J>) | closed(Region<J, O>) | idle
 
 // The open regions whose tasks have type J. Provide it with `regions`, around the call of
 // `Worker.on_threads`.
 pub port Regions<J: Task> {
-  // Returns the listeners that may help with the region, which have to be woken.
-  internal open(board: Int, take posting: Posting<J, J.Output>) -> List<Bell>
-  internal start(board: Int, blocker: Scope) -> Assignment<J>?
+  // Also returns the listeners that may help with the region, which have to be woken.
+  internal open(
+    board: Int,
+    owner: Int,
+    take opened_in: Context,
+    take region: Region<J, J.Output>,
+  ) -> (RegionId, List<Bell>)
 
-  // This is one operation so that each task takes the board's lock only once. The Bell is the
-  // owner's, if it's asleep and the ticket's region has now finished.
-  internal finish_and_start(
+  internal next_step(board: Int, blocker: Blocker) -> Step<J, J.Output>
+
+  // This returns the next step too, so that each task takes the board's lock only once. The Bell is
+  // the owner's, if it's asleep and the ticket's region has now finished.
+  internal finish(
     board: Int,
     ticket: Ticket,
     take output: J.Output,
-    blocker: Scope,
-  ) -> (Bell?, Assignment<J>?)
+    blocker: Blocker,
+  ) -> (Bell?, Step<J, J.Output>)
 
-  internal close(board: Int, region: Scope) -> Region<J, J.Output>?
-
-  // Returns whether there's a task for `blocker`, or it's a region that has finished. If not, the
-  // bell is rung once there is, so no wake can be missed.
-  internal has_task_or_listen(board: Int, blocker: Scope, bell: Bell) -> Bool
+  internal has_news_or_listen(board: Int, blocker: Blocker, bell: Bell) -> Bool
   internal stop_listening(board: Int, bell: Bell)
   internal tasks_started(board: Int) -> Int
 }
@@ -81,32 +111,40 @@ pub fn regions<J: Task>() -> List<BoardCell<J>> uses nothing {
 pub locked type BoardCell<J: Task> { board: Board<J, J.Output>, padding: Padding = Padding {} }
 
 pub BoardCell<J> is Regions<J> {
-  fn open(edit self, _board: Int, take posting: Posting<J, J.Output>) -> List<Bell> {
-    @board.open(posting)
+  fn open(
+    edit self,
+    _board: Int,
+    owner: Int,
+    take opened_in: Context,
+    take region: Region<J, J.Output>,
+  ) -> (RegionId, List<Bell>) {
+    id = @board.open(owner, opened_in, region)
+    (id, @board.call_listeners(id))
   }
 
-  fn start(edit self, _board: Int, blocker: Scope) -> Assignment<J>? { @board.start(blocker) }
+  fn next_step(edit self, _board: Int, blocker: Blocker) -> Step<J, J.Output> { @step_for(blocker) }
 
-  fn finish_and_start(
+  fn finish(
     edit self,
     _board: Int,
     ticket: Ticket,
     take output: J.Output,
-    blocker: Scope,
-  ) -> (Bell?, Assignment<J>?) {
+    blocker: Blocker,
+  ) -> (Bell?, Step<J, J.Output>) {
     owner = @board.finish(ticket, output)
-    (owner, @board.start(blocker))
+    (owner, @step_for(blocker))
   }
 
-  fn close(edit self, _board: Int, region: Scope) -> Region<J, J.Output>? { @board.close(region) }
-
-  fn has_task_or_listen(edit self, _board: Int, blocker: Scope, bell: Bell) -> Bool {
-    has_news = @board.has_task_for(blocker) or @board.is_finished(blocker)
-    if not has_news { @board.listen(blocker, bell) }
-    has_news
+  fn has_news_or_listen(edit self, _board: Int, blocker: Blocker, bell: Bell) -> Bool {
+    @board.has_news_or_listen(blocker, bell)
   }
 
   fn stop_listening(edit self, _board: Int, bell: Bell) { @board.stop_listening(bell) }
 
-  fn tasks_started(self, _board: Int) -> Int { @board.tasks_started }
+  fn tasks_started(self, _board: Int) -> Int { @board.tasks_started() }
+}
+
+fn BoardCell.step_for(edit self, blocker: Blocker) -> Step<J, J.Output> {
+  if blocker is :region(id) and take @board.close(id) is some(region) { return :closed(region) }
+  if take @board.start(blocker) is some(assignment) { :run(assignment) } else { :idle }
 }

@@ -3,12 +3,17 @@
 import tasks
 import ./order { Position }
 
-// One hold of a lock, or one region. No two scopes are ever equal, even if they're holds of the
-// same lock.
+// One hold of a lock. No two are ever equal, even if they're holds of the same lock.
 // `board` is the number of the board that lists the regions inside it.
-pub type Scope { key: tasks.Notify, pub readonly board: Int }
+pub type Hold { key: tasks.Notify, pub readonly board: Int }
 
-pub fn Scope.new(board: Int) -> Scope { Scope { key: tasks.Notify.new(), board } }
+pub fn Hold.new(board: Int) -> Hold { Hold { key: tasks.Notify.new(), board } }
+
+// Where a region is on its board, for as long as it's open.
+pub data RegionId { lane: Size, level: Size }
+
+// What a thread is waiting for.
+pub type Blocker = hold(Hold) | region(RegionId)
 
 // Wakes one waiting thread, and stands for that thread in lists of waiters.
 pub type Bell { key: tasks.Notify }
@@ -27,8 +32,13 @@ pub fn Bell.wait_until(self, limit: Duration, test: nonblocking fn() -> Bool) ->
 // Where some code runs. A region's tasks inherit their context from the code that opened it, and
 // nothing from the thread that happens to run them.
 pub data Context {
-  // The holds and regions that can't end until this code has, outermost first.
-  scopes: List<Scope> = [],
-  // The last lock that one of those holds took.
+  // A job's holds and regions all use the board of the worker that began it. So a helper has only
+  // one board to search, and unrelated jobs don't compete for it.
+  board: Int,
+  // The innermost region on that board that can't end until this code has.
+  region: RegionId? = none,
+  // The holds that have been taken inside that region, outermost first.
+  holds: List<Hold> = [],
+  // The last lock that was taken by one of those, or by a hold further out.
   last_held: Position? = none,
 }

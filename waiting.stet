@@ -43,24 +43,23 @@ fn Worker.wait_for<J: Task, T: Guarded, V: Owned>(
 }
 
 // A thread that others may be waiting for isn't kept from a lock that's free.
-fn Worker.asker(self) -> Asker { Asker { may_skip_line: not @context.scopes.is_empty() } }
+fn Worker.asker(self) -> Asker { Asker { may_skip_line: @context.last_held is not none } }
 
 // Waits until the hold has tasks and runs those, or until this waiter's role changes.
-fn Worker.help_holder<J: Task, T: Guarded>(edit self, lock: Lock<T>, bell: Bell, holder: Scope) {
+fn Worker.help_holder<J: Task, T: Guarded>(edit self, lock: Lock<T>, bell: Bell, holder: Hold) {
   role: Role = :help(holder)
   if not @wait_for_task(lock, bell, role, holder, long_hold) {
     Locks<T>.note_long_hold(lock.index, holder)
     _ = @wait_for_task(lock, bell, role, holder, forever)
   }
 
-  if take Regions<J>.start(holder.board, holder) is some(assignment) {
-    ring(Locks<T>.recruit(lock.index, bell))
-    @help(holder, assignment)
-  }
+  step = Regions<J>.next_step(holder.board, :hold(holder))
+  if step is :run(_) { ring(Locks<T>.recruit(lock.index, bell)) }
+  _ = @work_through(holder.board, :hold(holder), step)
 }
 
 // Waits until the hold has tasks, and then times them for a millisecond, unless its role changes.
-fn Worker.stand_by<J: Task, T: Guarded>(self, lock: Lock<T>, bell: Bell, holder: Scope) {
+fn Worker.stand_by<J: Task, T: Guarded>(self, lock: Lock<T>, bell: Bell, holder: Hold) {
   role: Role = :stand_by(holder)
   _ = @wait_for_task(lock, bell, role, holder, forever)
   before = Regions<J>.tasks_started(holder.board)
@@ -75,12 +74,12 @@ fn Worker.wait_for_task<J: Task, T: Guarded>(
   lock: Lock<T>,
   bell: Bell,
   role: Role,
-  holder: Scope,
+  holder: Hold,
   limit: Duration,
 ) -> Bool {
   has_news = bell.wait_until(limit, () => {
     Locks<T>.role_of(lock.index, bell) != role
-      or Regions<J>.has_task_or_listen(holder.board, holder, bell)
+      or Regions<J>.has_news_or_listen(holder.board, :hold(holder), bell)
   })
 
   Regions<J>.stop_listening(holder.board, bell)
