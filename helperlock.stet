@@ -11,6 +11,7 @@ import ./line { Line }
 import ./order
 import ./region { Region }
 import ./scope { Bell, Blocker, Context, Hold, RegionId }
+import ./turns { Turns }
 
 pub type OutOfOrder = order.OutOfOrder
 pub type Position = order.Position

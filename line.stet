@@ -6,10 +6,14 @@ import ./scope { Bell }
 // If each thread starts this many tasks in a millisecond, none of them is waiting for anything.
 const busy_starts_per_thread = 20
 
+// The first waiter goes next once it has seen this many holds end.
+const most_holds_missed = 4
+
 pub type Line {
   // How many waiters have to be served before any newcomer is.
   owed: Size = 0,
   waiters: Deque<Bell> = Deque(),
+  holds_missed: Size = 0,
   // How many helpers it takes to keep the cores busy.
   usual_helpers: Size = 0,
   hold: CurrentHold = CurrentHold {},
@@ -45,6 +49,7 @@ pub fn Line.is_first(self, waiter: Bell) -> Bool { @waiters.first() == waiter }
 // The first waiter has been served. Returns the next, which has to be woken.
 pub fn Line.advance(edit self) -> Bell? {
   @waiters.pop_front()
+  @holds_missed = 0
   if @owed > 0 { @owed -= 1 }
   @waiters.first()
 }
@@ -89,5 +94,7 @@ pub fn Line.end_hold(edit self) -> Bell? {
   if not @hold.is_awaited { return none }
   hold = replace(edit @hold, CurrentHold {})
   @owed = max(@owed, if hold.is_long { @waiters.size } else { hold.helpers })
+  @holds_missed += 1
+  if @holds_missed >= most_holds_missed { @owed = max(@owed, 1) }
   @waiters.first()
 }

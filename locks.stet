@@ -34,16 +34,20 @@ pub port Locks<T: Guarded> {
   internal recruit(index: Int, finder: Bell) -> Bell?
   internal note_long_hold(index: Int, hold: Hold)
   internal note_pace(index: Int, hold: Hold, pace: Int)
-  internal leave_line(index: Int) -> Bell?
+  internal activity(index: Int) -> Activity
+  internal stop_turns(index: Int)
+  internal leave_line(index: Int, worker: u8) -> Bell?
 }
 
-internal data Asker { may_skip_line: Bool }
+internal data Asker { worker: u8, may_skip_line: Bool }
+
+internal data Activity { asks: Int, is_held: Bool }
 
 // What came of asking for a lock. A lock that's free turns a thread away if others come first.
 internal type Attempt<V: Owned> = got(V) | held | turned_away
 
 // What a thread in a lock's line should do next.
-internal type Role = sleep | ask | help(Hold) | stand_by(Hold)
+internal type Role = sleep | ask | watch | help(Hold) | stand_by(Hold)
 
 // Puts each value under a lock of its own, so that `Lock<T>.at(i)` guards `values[i]`.
 pub fn guard<T: Guarded>(take values: List<T>) -> List<LockCell<T>> uses nothing {
@@ -59,28 +63,27 @@ pub fn guard<T: Guarded>(take values: List<T>) -> List<LockCell<T>> uses nothing
 
 type Contents<T: Owned> = free(T) | held_by(Hold)
 
-// Keeps the cells of a list out of each other's cache lines.
-data Padding { bytes: [u8; 64] = [0; 64] }
-
+// The line is seldom used and comes last, so it keeps neighboring cells' cache lines apart.
 pub locked type LockCell<T: Guarded> {
   index: Int,
   contents: Contents<T>,
+  turns: Turns = Turns.new(),
   line: Line = Line.new(),
-  padding: Padding = Padding {},
 }
 
 pub LockCell<T> is Locks<T> {
   fn apply(edit self, index: Int, asker: Asker, request: T.Request) -> Attempt<T.Reply> {
     @check_index(index)
-    :free(value) = edit @contents else return :held
-    if not asker.may_skip_line and not @line.is_open_to_newcomers() { return :turned_away }
+    if @contents is :held_by(_) { return :held }
+    if not @admits(asker) { return :turned_away }
+    :free(value) = edit @contents else panic("the lock is free")
     :got(value.apply(request))
   }
 
   fn take_out(edit self, index: Int, asker: Asker, hold: Hold) -> Attempt<T> {
     @check_index(index)
     if @contents is :held_by(_) { return :held }
-    if not asker.may_skip_line and not @line.is_open_to_newcomers() { return :turned_away }
+    if not @admits(asker) { return :turned_away }
     :free(value) = take replace(edit @contents, :held_by(hold)) else panic("the lock was free")
     :got(value)
   }
@@ -95,7 +98,11 @@ pub LockCell<T> is Locks<T> {
   }
 
   fn role_of(edit self, _index: Int, waiter: Bell) -> Role {
-    :held_by(holder) = @contents else return if @line.is_first(waiter) { :ask } else { :sleep }
+    :held_by(holder) = @contents else {
+      if not @line.is_first(waiter) { return :sleep }
+      return if @turns.whose is not none and @line.is_open_to_newcomers() { :watch } else { :ask }
+    }
+
     match @line.duty_of(waiter) {
       :sleep => :sleep
       :help => :help(holder)
@@ -113,7 +120,21 @@ pub LockCell<T> is Locks<T> {
     if @contents is :held_by(holder) and holder == hold { @line.note_pace(pace) }
   }
 
-  fn leave_line(edit self, _index: Int) -> Bell? { @line.advance() }
+  fn activity(self, _index: Int) -> Activity {
+    Activity { asks: @turns.asks, is_held: @contents is :held_by(_) }
+  }
+
+  fn stop_turns(edit self, _index: Int) { @turns.stop() }
+
+  fn leave_line(edit self, _index: Int, worker: u8) -> Bell? {
+    @turns.pass_to(worker)
+    @line.advance()
+  }
+}
+
+fn LockCell.admits(edit self, asker: Asker) -> Bool {
+  (asker.may_skip_line or @line.is_open_to_newcomers())
+    and @turns.admit(asker.worker, asker.may_skip_line)
 }
 
 // A port's key wraps around its list, which would otherwise give one lock several names.

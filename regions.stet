@@ -108,7 +108,8 @@ pub fn regions<J: Task>() -> List<BoardCell<J>> uses nothing {
   List.filled_by(max_threads, _ => BoardCell<J> { board: Board.new() })
 }
 
-pub locked type BoardCell<J: Task> { board: Board<J, J.Output>, padding: Padding = Padding {} }
+// The padding keeps neighboring boards out of each other's cache lines.
+pub locked type BoardCell<J: Task> { board: Board<J, J.Output>, padding: [u8; 64] = [0; 64] }
 
 pub BoardCell<J> is Regions<J> {
   fn open(

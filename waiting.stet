@@ -12,6 +12,16 @@ const long_hold = 1ms
 // So many waiters help at once even on a small machine, in case the tasks wait for something.
 const min_helpers = 3
 
+// A turn lasts for this many looks by the first in line, which is about a tenth of a millisecond,
+// or for this many uses. A look can take far longer if the lock is hardly ever free.
+const looks_per_turn = 16
+const asks_per_turn = 1024
+const nanoseconds_between_looks = 8_000
+
+// A lock that's used less often than this has the time to move between cores.
+const busy_asks_per_look = 24
+const most_slack = 3 * busy_asks_per_look
+
 // Returns what `ask` gets from the lock, once it gets anything.
 fn Worker.wait_for<J: Task, T: Guarded, V: Owned>(
   edit self,
@@ -29,13 +39,16 @@ fn Worker.wait_for<J: Task, T: Guarded, V: Owned>(
 
   bell = Bell.new()
   Locks<T>.join_line(lock.index, bell, max(@cores - 1, min_helpers))
+  var may_cut_in = @asker().may_skip_line
   loop {
     match Locks<T>.role_of(lock.index, bell) {
       :sleep => _ = bell.wait_until(forever, () => Locks<T>.role_of(lock.index, bell) != :sleep)
       :help(holder) => @help_holder(lock, bell, holder)
       :stand_by(holder) => @stand_by(lock, bell, holder)
-      :ask => if take ask(Asker { may_skip_line: true }) is :got(value) {
-        ring(Locks<T>.leave_line(lock.index))
+      :watch if not may_cut_in => may_cut_in = @watch_turn(lock)
+      :watch | :ask => if take ask(Asker { worker: u8(@number), may_skip_line: true })
+          is :got(value) {
+        ring(Locks<T>.leave_line(lock.index, u8(@number)))
         return value
       }
     }
@@ -43,7 +56,30 @@ fn Worker.wait_for<J: Task, T: Guarded, V: Owned>(
 }
 
 // A thread that others may be waiting for isn't kept from a lock that's free.
-fn Worker.asker(self) -> Asker { Asker { may_skip_line: @context.last_held is not none } }
+fn Worker.asker(self) -> Asker {
+  Asker { worker: u8(@number), may_skip_line: @context.last_held is not none }
+}
+
+// Waits for another thread's turn to end, and stops the turns if one thread doesn't keep the lock
+// busy. Returns false if it came upon a hold, which it may have to sleep through.
+fn Worker.watch_turn<J: Task, T: Guarded>(edit self, lock: Lock<T>) -> Bool {
+  first = Locks<T>.activity(lock.index).asks
+  var latest = first, slack = most_slack
+  for _ in 0..looks_per_turn {
+    @pause(nanoseconds_between_looks)
+    Activity { asks, is_held } = Locks<T>.activity(lock.index)
+    if asks == latest and is_held { return false }
+    if asks - first >= asks_per_turn { break }
+    slack = min(slack + asks - latest - busy_asks_per_look, most_slack)
+    latest = asks
+    if slack <= 0 {
+      Locks<T>.stop_turns(lock.index)
+      break
+    }
+  }
+
+  true
+}
 
 // Waits until the hold has tasks and runs those, or until this waiter's role changes.
 fn Worker.help_holder<J: Task, T: Guarded>(edit self, lock: Lock<T>, bell: Bell, holder: Hold) {

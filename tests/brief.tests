@@ -1,4 +1,5 @@
 import helperlock { Locks, Regions, guard, regions }
+import tasks
 import ./counter { Counter, first, second }
 import ./jobs { Job, run }
 
@@ -21,5 +22,21 @@ test "brief sections that race each see the one before" {
       simulate(only: [], () => run(3, worker => { List.filled_by(2, _ => worker.brief(first, 1)) }))
 
     expect seen.flatten().sorted() == [1, 2, 3, 4, 5, 6]
+  }
+}
+
+test "no change is lost and nobody is left waiting once a busy lock is used by turns" {
+  with Locks = guard([Counter {}]) {
+    // The sleeps make the threads alternate, which is what starts the turns.
+    seen = simulate(only: [], () => run(3, worker => List.filled_by(20, round => {
+      if round < 14 { _ = tasks.sleep(1s) }
+      if round % 4 == 0 {
+        worker.hold(first, (_, counter) => counter.apply(1))
+      } else {
+        worker.brief(first, 1)
+      }
+    })))
+
+    expect seen.flatten().sorted() == List.filled_by(60, i => i + 1)
   }
 }

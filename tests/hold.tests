@@ -79,3 +79,18 @@ test "a worker's failure fails the run, once the others have ended" {
     expect final_total() == 2
   }
 }
+
+test "a waiter isn't kept out by a thread that takes one short hold after another" {
+  sim.set_max_delay(0ms)
+  with Locks = guard([Counter {}]) {
+    totals = run(2, worker => if worker.number == 0 {
+      List.filled_by(20, _ => add_slowly(edit worker, 1ms)).size
+    } else {
+      // It asks as the second hold begins, and goes next once four have ended.
+      _ = tasks.sleep(1ms)
+      worker.brief(first, 0)
+    })
+
+    expect totals == [20, 5]
+  }
+}

@@ -1,0 +1,49 @@
+// Whose turn it is at a lock that's in constant use. Moving a lock and its value to another core
+// costs more than a brief section does, so such a lock goes faster if each thread has it for a
+// while, and the others sleep in its line.
+
+// How often a lock changes hands before it tries turns. That adapts, so a lock that doesn't gain
+// from turns seldom tries them.
+const least_patience = 32
+const most_patience = 1 << 16
+
+pub type Turns {
+  // The worker whose turn it is. With none, the lock is open to all.
+  pub readonly whose: u8? = none,
+  // How often the lock has been asked for while it was free.
+  pub readonly asks: Int = 0,
+  last_user: u8 = 0,
+  handovers: u32 = 0,
+  patience: u32 = least_patience,
+}
+
+pub fn Turns.new() -> Turns { Turns {} }
+
+// Says whether a worker may have the lock now. Another can slip in after each use by the one whose
+// turn it is, so a thread that seldom asks doesn't have to wait for a turn.
+pub fn Turns.admit(edit self, worker: u8, may_skip_line: Bool) -> Bool {
+  @asks += 1
+  if @whose is some(owner) {
+    if worker != owner and @last_user != owner and not may_skip_line { return false }
+  } else if worker != @last_user {
+    @handovers += 1
+    if @handovers >= @patience { @whose = worker }
+  }
+
+  @last_user = worker
+  true
+}
+
+// The first in the line has been served, so if threads are taking turns, this is its turn.
+pub fn Turns.pass_to(edit self, worker: u8) {
+  if @whose is none { return }
+  @whose = worker
+  @patience = max(@patience / 2, least_patience)
+}
+
+// The lock was seen standing idle, so threads would do better to use it side by side.
+pub fn Turns.stop(edit self) {
+  @whose = none
+  @handovers = 0
+  @patience = min(4 * @patience, most_patience)
+}

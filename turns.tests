@@ -1,0 +1,43 @@
+// Has two workers use the lock by turns until one is given it, and says how many uses that took.
+fn Turns.hand_back_and_forth(edit self) -> Int {
+  var count = 0
+  while @whose is none {
+    expect @admit(1 - @last_user, may_skip_line: false)
+    count += 1
+  }
+
+  count
+}
+
+test "a lock that one thread uses stays open to all" {
+  var turns = Turns.new()
+  for _ in 0..10 * least_patience { expect turns.admit(7, may_skip_line: false) }
+  expect turns.whose is none
+}
+
+test "in one thread's turn, another gets in only straight after it, unless it holds a lock" {
+  var turns = Turns.new()
+  _ = turns.hand_back_and_forth()
+  turns.pass_to(5)
+  asks: List<(u8, Bool)> = [
+    (5, false),
+    (6, false),
+    (6, false),
+    (7, false),
+    (7, true),
+    (5, false),
+    (7, false),
+  ]
+  expect asks.map(((worker, holds)) => turns.admit(worker, holds))
+    == [true, true, false, false, true, true, true]
+}
+
+test "turns are tried less often when they fail, and more often when they work" {
+  var turns = Turns.new()
+  expect turns.hand_back_and_forth() == 32
+  turns.stop()
+  expect turns.hand_back_and_forth() == 128
+  for worker in 0..5 { turns.pass_to(u8(worker)) }
+  turns.stop()
+  expect turns.hand_back_and_forth() == 128
+}
