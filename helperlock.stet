@@ -60,6 +60,14 @@ pub fn Worker.brief<J: Task, T: Guarded>(edit self, lock: Lock<T>, request: T.Re
   if take Locks<T>.apply(lock.index, @asker(), request) is :got(reply) { return reply }
 
   // allow(may-not-terminate): a task that's run here can only ask for later locks.
+  @wait_to_apply(lock, request)
+}
+
+fn Worker.wait_to_apply<J: Task, T: Guarded>(
+  edit self,
+  lock: Lock<T>,
+  request: T.Request,
+) -> T.Reply {
   @wait_for(lock, asker => Locks<T>.apply(lock.index, asker, request))
 }
 
@@ -77,7 +85,12 @@ pub fn Worker.hold<J: Task, T: Guarded, R: Owned, E>(
   hold = Hold.new(@context.board)
 
   // allow(may-not-terminate): a task that's run here can only ask for later locks.
-  var value = @acquire(lock, hold)
+  var value = if take Locks<T>.take_out(lock.index, @asker(), hold) is :got(free) {
+    free
+  } else {
+    @wait_to_take_out(lock, hold)
+  }
+
   @context.holds.push(hold)
   held_before = replace(edit @context.last_held, lock.position())
 
@@ -98,12 +111,11 @@ spec fn Worker.may_take<J: Task, T: Guarded>(self, lock: Lock<T>) -> Bool {
   }
 }
 
-fn Worker.acquire<J: Task, T: Guarded>(edit self, lock: Lock<T>, hold: Hold) -> T {
-  if take Locks<T>.take_out(lock.index, @asker(), hold) is :got(value) { return value }
+fn Worker.wait_to_take_out<J: Task, T: Guarded>(edit self, lock: Lock<T>, hold: Hold) -> T {
   @wait_for(lock, asker => Locks<T>.take_out(lock.index, asker, hold))
 }
 
-fn Worker.release<J: Task, T: Guarded>(
+inline fn Worker.release<J: Task, T: Guarded>(
   edit self,
   lock: Lock<T>,
   take value: T,

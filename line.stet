@@ -9,14 +9,16 @@ const busy_starts_per_thread = 20
 // The first waiter goes next once it has seen this many holds end.
 const most_holds_missed = 4
 
+// Waiters take numbered bells, so a line needs no list, and a lock needs no memory of its own.
 pub type Line {
-  // How many waiters have to be served before any newcomer is.
-  owed: Size = 0,
-  waiters: Deque<Bell> = Deque(),
+  size: Size = 0,
+  first: Bell? = none,
   holds_missed: Size = 0,
   // How many helpers it takes to keep the cores busy.
   usual_helpers: Size = 0,
   hold: CurrentHold = CurrentHold {},
+  // How many waiters have to be served before any newcomer is.
+  owed: Size = 0,
 }
 
 // What the line has learned since the lock was last released.
@@ -39,37 +41,46 @@ pub fn Line.new() -> Line { Line {} }
 
 pub fn Line.is_open_to_newcomers(self) -> Bool { @owed == 0 }
 
-pub fn Line.join(edit self, waiter: Bell, usual_helpers: Size) {
-  @waiters.push_back(waiter)
-  @usual_helpers = usual_helpers
+fn Line.waiter_at(self, place: Size) -> Bell? {
+  if place < @size { (try @first).after(place) } else { none }
 }
 
-pub fn Line.is_first(self, waiter: Bell) -> Bool { @waiters.first() == waiter }
+fn Line.place_of(self, waiter: Bell) -> Int {
+  waiter.number - (@first else panic("a waiter is in the line")).number
+}
+
+// Returns the new waiter's bell. That's `spare` if the line was empty.
+pub fn Line.join(edit self, spare: Bell, usual_helpers: Size) -> Bell {
+  first = @first else spare
+  @first = first
+  @size += 1
+  @usual_helpers = usual_helpers
+  first.after(@size - 1)
+}
+
+pub fn Line.is_first(self, waiter: Bell) -> Bool { @first == waiter }
 
 // The first waiter has been served. Returns the next, which has to be woken.
 pub fn Line.advance(edit self) -> Bell? {
-  @waiters.pop_front()
+  @first = @waiter_at(1)
+  @size -= 1
   @holds_missed = 0
   if @owed > 0 { @owed -= 1 }
-  @waiters.first()
+  @first
 }
 
 pub fn Line.duty_of(edit self, waiter: Bell) -> Duty {
-  for place in 0..min(@hold.helpers + 1, @waiters.size) {
-    if @waiters[place] == waiter {
-      @hold.is_awaited = true
-      return if place < max(@usual_helpers, @hold.raised_limit) { :help } else { :stand_by }
-    }
-  }
-
-  :sleep
+  place = @place_of(waiter)
+  if place > @hold.helpers { return :sleep }
+  @hold.is_awaited = true
+  if place < max(@usual_helpers, @hold.raised_limit) { :help } else { :stand_by }
 }
 
 // A waiter has found work. If it's the last that was called, this returns another to wake.
 pub fn Line.recruit(edit self, finder: Bell) -> Bell? {
-  if @waiters.get(@hold.helpers) != finder { return none }
+  if @place_of(finder) != @hold.helpers { return none }
   @hold.helpers += 1
-  @waiters.get(@hold.helpers)
+  @waiter_at(@hold.helpers)
 }
 
 // `pace` tasks were started in a millisecond, and more are waiting. More threads than cores only
@@ -93,8 +104,8 @@ pub fn Line.note_long_hold(edit self) { @hold.is_long = true }
 pub fn Line.end_hold(edit self) -> Bell? {
   if not @hold.is_awaited { return none }
   hold = replace(edit @hold, CurrentHold {})
-  @owed = max(@owed, if hold.is_long { @waiters.size } else { hold.helpers })
+  @owed = max(@owed, if hold.is_long { @size } else { hold.helpers })
   @holds_missed += 1
   if @holds_missed >= most_holds_missed { @owed = max(@owed, 1) }
-  @waiters.first()
+  @first
 }

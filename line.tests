@@ -1,12 +1,27 @@
-fn line_of(bells: [Bell]) -> Line {
-  var line = Line.new()
-  for bell in bells { line.join(bell, usual_helpers: 3) }
-  line
+fn Line.fill(edit self, count: Size) -> List<Bell> {
+  List.filled_by(count, _ => @join(Bell.new(), usual_helpers: 3))
+}
+
+test "it serves waiters as a queue does, and never gives two the same bell" (joins: List<Bool>) {
+  var line = Line.new(), plain = Deque<Bell>(), given = List<Bell>()
+  for is_join in joins {
+    if is_join or plain.is_empty() {
+      bell = line.fill(1)[0]
+      expect not given.has(bell)
+      given.push(bell)
+      plain.push_back(bell)
+    } else {
+      plain.pop_front()
+      expect line.advance() == plain.first()
+    }
+
+    expect given.all(bell => line.is_first(bell) == (plain.first() == bell))
+  }
 }
 
 test "each helper that finds work calls one more, until the hold ends" {
-  bells = List.filled_by(3, _ => Bell.new())
-  var line = line_of(bells)
+  var line = Line.new()
+  bells = line.fill(3)
   expect bells.map(bell => line.duty_of(bell)) == [:help, :sleep, :sleep]
   expect line.recruit(bells[0]) == bells[1] and line.recruit(bells[0]) is none
   expect bells.map(bell => line.duty_of(bell)) == [:help, :help, :sleep]
@@ -17,8 +32,8 @@ test "each helper that finds work calls one more, until the hold ends" {
 
 test "newcomers go after a hold's helpers, and after all who sat through a long one" {
   (has_helper, is_long, owed) = each((false, false, 0), (true, false, 1), (false, true, 3))
-  bells = List.filled_by(3, _ => Bell.new())
-  var line = line_of(bells)
+  var line = Line.new()
+  bells = line.fill(3)
   _ = line.duty_of(bells[0])
   if has_helper { _ = line.recruit(bells[0]) }
   if is_long { line.note_long_hold() }
@@ -42,8 +57,8 @@ test "helpers beyond the cores' worth are only called while that looks useful" {
   ]
 
   (paces, helpers) = cases[each(0..5)]
-  bells = List.filled_by(40, _ => Bell.new())
-  var line = line_of(bells)
+  var line = Line.new()
+  bells = line.fill(40)
   for at in 0..=paces.size {
     for bell in bells {
       if line.duty_of(bell) is :help { _ = line.recruit(bell) }

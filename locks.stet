@@ -29,7 +29,7 @@ pub port Locks<T: Guarded> {
 
   // A Bell that one of these returns has to be rung, which is too slow to do under the lock.
   internal put_back(index: Int, take value: T) -> Bell?
-  internal join_line(index: Int, waiter: Bell, usual_helpers: Size)
+  internal join_line(index: Int, spare: Bell, usual_helpers: Size) -> Bell
   internal role_of(index: Int, waiter: Bell) -> Role
   internal recruit(index: Int, finder: Bell) -> Bell?
   internal note_long_hold(index: Int, hold: Hold)
@@ -63,12 +63,13 @@ pub fn guard<T: Guarded>(take values: List<T>) -> List<LockCell<T>> uses nothing
 
 type Contents<T: Owned> = free(T) | held_by(Hold)
 
-// The line is seldom used and comes last, so it keeps neighboring cells' cache lines apart.
+// What every section touches is kept together, after the line, which keeps it out of the cache line
+// of the cell before.
 pub locked type LockCell<T: Guarded> {
+  line: Line = Line.new(),
+  turns: Turns = Turns.new(),
   index: Int,
   contents: Contents<T>,
-  turns: Turns = Turns.new(),
-  line: Line = Line.new(),
 }
 
 pub LockCell<T> is Locks<T> {
@@ -93,8 +94,8 @@ pub LockCell<T> is Locks<T> {
     @line.end_hold()
   }
 
-  fn join_line(edit self, _index: Int, waiter: Bell, usual_helpers: Size) {
-    @line.join(waiter, usual_helpers)
+  fn join_line(edit self, _index: Int, spare: Bell, usual_helpers: Size) -> Bell {
+    @line.join(spare, usual_helpers)
   }
 
   fn role_of(edit self, _index: Int, waiter: Bell) -> Role {

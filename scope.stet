@@ -16,17 +16,21 @@ pub data RegionId { lane: Size, level: Size }
 pub type Blocker = hold(Hold) | region(RegionId)
 
 // Wakes one waiting thread, and stands for that thread in lists of waiters.
-pub type Bell { key: tasks.Notify }
+// The bells of one line have the same key, and rising numbers.
+pub type Bell { key: tasks.Notify, pub readonly number: Int }
 
-pub fn Bell.new() -> Bell { Bell { key: tasks.Notify.new() } }
+pub fn Bell.new() -> Bell { Bell { key: tasks.Notify.new(), number: 0 } }
+
+// Returns the bell that's so many places further down the line.
+pub fn Bell.after(self, places: Size) -> Bell { Bell { key: @key, number: @number + places } }
 
 // Has the thread run its test again, if it's in `wait_until`.
-pub fn Bell.ring(self) { @key.wake_all() }
+pub fn Bell.ring(self) { @key.derive(@number).wake_all() }
 
 // Sleeps until `test` holds and returns true, or returns false once `limit` has passed. As with an
 // ordinary lock, a cancel or a deadline doesn't end the wait.
 pub fn Bell.wait_until(self, limit: Duration, test: nonblocking fn() -> Bool) -> Bool {
-  tasks.uncanceled(forever, () => @key.wait_until(limit, test))
+  tasks.uncanceled(forever, () => @key.derive(@number).wait_until(limit, test))
 }
 
 // Where some code runs. A region's tasks inherit their context from the code that opened it, and

@@ -37,8 +37,7 @@ fn Worker.wait_for<J: Task, T: Guarded, V: Owned>(
     }
   }
 
-  bell = Bell.new()
-  Locks<T>.join_line(lock.index, bell, max(@cores - 1, min_helpers))
+  bell = Locks<T>.join_line(lock.index, Bell.new(), max(@cores - 1, min_helpers))
   var may_cut_in = @asker().may_skip_line
   loop {
     match Locks<T>.role_of(lock.index, bell) {
