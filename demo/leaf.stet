@@ -12,7 +12,7 @@ const offset_bytes = 2
 const cache_line_bytes = 64
 
 // `keys` has to be sorted, with no key twice.
-pub fn Leaf.new(keys: [Int] = []) -> Leaf {
+pub fn Leaf.new(take keys: List<Int> = []) -> Leaf {
   if keys.is_empty() { return Leaf {} }
 
   // The base leaves as much room for smaller keys as for larger ones.
@@ -67,6 +67,35 @@ pub fn Leaf.insert(edit self, key: Int) -> Bool {
       true
     }
   }
+}
+
+pub fn Leaf.key_at(self, at: Size) -> Int {
+  match @keys {
+    :wide(keys) => keys[at]
+    :narrow(base, offsets) => base + offsets[at]
+  }
+}
+
+// Removes the keys from `at` on, and returns them as a leaf.
+pub fn Leaf.split_off(edit self, at: Size) -> Leaf {
+  match edit @keys {
+    :narrow(base, offsets) => Leaf { keys: :narrow(base, split_with_room(edit offsets, at)) }
+    :wide(keys) => {
+      upper = split_with_room(edit keys, at)
+      self = Leaf.new(keys.take())
+      Leaf.new(upper)
+    }
+  }
+}
+
+// The new list has room to grow as long as the old one was, so nearly all leaves are allocated just
+// once, and in one size.
+fn split_with_room<T: Plain>(edit items: List<T>, at: Size) -> List<T> {
+  var upper = List<T>()
+  upper.reserve_exact(items.size)
+  upper.extend(items[at..])
+  items.truncate(at)
+  upper
 }
 
 fn offset_of(key: Int, base: Int) -> u16? { u16.of(try key.checked_sub(base)) }

@@ -11,7 +11,7 @@ const usage = "usage: demo [KEYS [THREADS]], with at least 1 key, and 1 to 256 t
 // An insert that takes this long counts as a stall.
 const stall_threshold = 1ms
 
-// With large leaves, it takes a billion keys to make a long rebuild. So the demo also runs with
+// With large leaves, it takes billions of keys to make a long rebuild. So the demo also runs with
 // leaves of four keys, which give the tree as many forks as that would.
 const tiny_leaf_bytes = 8
 

@@ -15,7 +15,8 @@ type Fork { boundary: Int, sides: [Tree; 2], leaves: Size }
 // One key always fits, since it's kept as an offset.
 pub type LeafBytes = Int where it >= 2
 
-pub const default_leaf_bytes = 2048
+// The key that splits a leaf still fits in 4 KB.
+pub const default_leaf_bytes = 4096 - 8
 
 // What an insert did. Only a split can leave a subtree lopsided.
 pub type Insertion = found | added | split
@@ -51,7 +52,7 @@ pub fn Tree.insert(edit self, key: Int, leaf_bytes: LeafBytes = default_leaf_byt
     :leaf(leaf) => {
       if not leaf.insert(key) { return :found }
       if leaf.bytes() <= leaf_bytes { return :added }
-      self = split(leaf.list(), key).join()
+      self = split(replace(edit leaf, Leaf.new()), key).join()
       :split
     }
     :fork(fork) => {
@@ -63,13 +64,12 @@ pub fn Tree.insert(edit self, key: Int, leaf_bytes: LeafBytes = default_leaf_byt
 }
 
 // If the newest key comes last it starts a leaf of its own, so rising keys leave full ones behind.
-fn split(keys: [Int], newest: Int) -> Halves {
-  at = if newest == keys[keys.size - 1] { keys.size - 1 } else { keys.size / 2 }
-  Halves {
-    left: Tree { root: :leaf(Leaf.new(keys[..at])) },
-    boundary: keys[at - 1] + 1,
-    right: Tree { root: :leaf(Leaf.new(keys[at..])) },
-  }
+fn split(take lower: Leaf, newest: Int) -> Halves {
+  last = lower.size() - 1
+  at = if newest == lower.key_at(last) { last } else { lower.size() / 2 }
+  boundary = lower.key_at(at - 1) + 1
+  upper = lower.split_off(at)
+  Halves { left: Tree { root: :leaf(lower) }, boundary, right: Tree { root: :leaf(upper) } }
 }
 
 // Calls `mend` on the largest lopsided subtree on the way to `key`, if there is one. Rebuilding

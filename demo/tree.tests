@@ -51,7 +51,7 @@ test "it agrees with a Set on thousands of keys, however far apart they are" {
   is_shuffled = each(false, true)
   var rng = random.new(1), tree = Tree.new(), model = Set<Int>()
   for i in 0..3_000 {
-    key = spacing * (if is_shuffled { rng.below(4_000) } else { i })
+    key = spacing * (if is_shuffled { rng.below(8_000) } else { i })
     tree.insert_beside(edit model, key, default_leaf_bytes)
   }
 
