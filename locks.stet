@@ -67,8 +67,8 @@ type Contents<T: Owned> = free(T) | held_by(Hold)
 // of the cell before.
 pub locked type LockCell<T: Guarded> {
   line: Line = Line.new(),
-  turns: Turns = Turns.new(),
   index: Int,
+  turns: Turns = Turns.new(),
   contents: Contents<T>,
 }
 

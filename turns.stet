@@ -2,19 +2,23 @@
 // costs more than a brief section does, so such a lock goes faster if each thread has it for a
 // while, and the others sleep in its line.
 
-// How often a lock changes hands before it tries turns. That adapts, so a lock that doesn't gain
-// from turns seldom tries them.
+// A lock tries turns once it has changed hands this often.
+const handovers_before_turns = 32
+
+// It also waits for a number of uses. That adapts, so a lock that doesn't gain from turns seldom
+// tries them.
 const least_patience = 32
 const most_patience = 1 << 16
 
 pub type Turns {
+  patience: u32 = least_patience,
+  asks_at_next_try: Int = 0,
   // The worker whose turn it is. With none, the lock is open to all.
   pub readonly whose: u8? = none,
-  // How often the lock has been asked for while it was free.
-  pub readonly asks: Int = 0,
   last_user: u8 = 0,
   handovers: u32 = 0,
-  patience: u32 = least_patience,
+  // How often the lock has been asked for while it was free.
+  pub readonly asks: Int = 0,
 }
 
 pub fn Turns.new() -> Turns { Turns {} }
@@ -27,7 +31,7 @@ pub fn Turns.admit(edit self, worker: u8, may_skip_line: Bool) -> Bool {
     if worker != owner and @last_user != owner and not may_skip_line { return false }
   } else if worker != @last_user {
     @handovers += 1
-    if @handovers >= @patience { @whose = worker }
+    if @handovers >= handovers_before_turns and @asks >= @asks_at_next_try { @whose = worker }
   }
 
   @last_user = worker
@@ -46,4 +50,5 @@ pub fn Turns.stop(edit self) {
   @whose = none
   @handovers = 0
   @patience = min(4 * @patience, most_patience)
+  @asks_at_next_try = @asks + @patience
 }

@@ -41,3 +41,10 @@ test "turns are tried less often when they fail, and more often when they work" 
   turns.stop()
   expect turns.hand_back_and_forth() == 128
 }
+
+test "turns are tried again in time, even if the lock seldom changes hands" {
+  var turns = Turns.new()
+  for _ in 0..20 { turns.stop() }
+  for use in 0..most_patience + 1_000 { _ = turns.admit(u8(use / 1_000), may_skip_line: false) }
+  expect turns.whose is not none
+}

@@ -3,8 +3,7 @@
 part of helperlock
 
 // Most holds are over sooner than a thread could go to sleep, so a few more tries come first.
-const quick_tries = 4
-const nanoseconds_between_tries = 200
+const nanoseconds_before_tries = [200, 200, 400, 400, 800, 800, 1600, 1600, 1600, 1600]
 
 // Everyone who waits through a hold of this length is served before any newcomer.
 const long_hold = 1ms
@@ -19,7 +18,7 @@ const asks_per_turn = 1024
 const nanoseconds_between_looks = 8_000
 
 // A lock that's used less often than this has the time to move between cores.
-const busy_asks_per_look = 24
+const busy_asks_per_look = 40
 const most_slack = 3 * busy_asks_per_look
 
 // Returns what `ask` gets from the lock, once it gets anything.
@@ -28,8 +27,8 @@ fn Worker.wait_for<J: Task, T: Guarded, V: Owned>(
   lock: Lock<T>,
   ask: fn(Asker) -> Attempt<V>,
 ) -> V {
-  for _ in 0..quick_tries {
-    @pause(nanoseconds_between_tries)
+  for nanoseconds in nanoseconds_before_tries {
+    @pause(nanoseconds)
     match take ask(@asker()) {
       :got(value) => return value
       :held => {}
