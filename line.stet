@@ -11,7 +11,7 @@ const most_holds_missed = 4
 
 // Waiters take numbered bells, so a line needs no list, and a lock needs no memory of its own.
 pub type Line {
-  size: Size = 0,
+  pub readonly size: Size = 0,
   first: Bell? = none,
   holds_missed: Size = 0,
   // How many helpers it takes to keep the cores busy.

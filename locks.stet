@@ -35,7 +35,7 @@ pub port Locks<T: Guarded> {
   internal note_long_hold(index: Int, hold: Hold)
   internal note_pace(index: Int, hold: Hold, pace: Int)
   internal activity(index: Int) -> Activity
-  internal stop_turns(index: Int)
+  internal note_turn(index: Int, was_busy: Bool)
   internal leave_line(index: Int, worker: u8) -> Bell?
 }
 
@@ -125,7 +125,9 @@ pub LockCell<T> is Locks<T> {
     Activity { asks: @turns.asks, is_held: @contents is :held_by(_) }
   }
 
-  fn stop_turns(edit self, _index: Int) { @turns.stop() }
+  fn note_turn(edit self, _index: Int, was_busy: Bool) {
+    if was_busy { @turns.note_busy_turn() } else { @turns.note_idle_turn(@line.size > 1) }
+  }
 
   fn leave_line(edit self, _index: Int, worker: u8) -> Bell? {
     @turns.pass_to(worker)

@@ -10,7 +10,11 @@ const handovers_before_turns = 32
 const least_patience = 32
 const most_patience = 1 << 16
 
+// One idle turn proves little, since its thread may have ended or lost its core.
+const idle_turns_before_stop = 3
+
 pub type Turns {
+  idle_turns: u8 = 0,
   patience: u32 = least_patience,
   asks_at_next_try: Int = 0,
   // The worker whose turn it is. With none, the lock is open to all.
@@ -40,14 +44,21 @@ pub fn Turns.admit(edit self, worker: u8, may_skip_line: Bool) -> Bool {
 
 // The first in the line has been served, so if threads are taking turns, this is its turn.
 pub fn Turns.pass_to(edit self, worker: u8) {
-  if @whose is none { return }
-  @whose = worker
+  if @whose is not none { @whose = worker }
+}
+
+// One thread kept the lock busy for a whole turn.
+pub fn Turns.note_busy_turn(edit self) {
+  @idle_turns = 0
   @patience = max(@patience / 2, least_patience)
 }
 
-// The lock was seen standing idle, so threads would do better to use it side by side.
-pub fn Turns.stop(edit self) {
+// A turn left the lock idle, so threads may do better to use it side by side.
+pub fn Turns.note_idle_turn(edit self, are_others_waiting: Bool) {
+  @idle_turns += 1
+  if are_others_waiting and @idle_turns < idle_turns_before_stop { return }
   @whose = none
+  @idle_turns = 0
   @handovers = 0
   @patience = min(4 * @patience, most_patience)
   @asks_at_next_try = @asks + @patience

@@ -35,16 +35,27 @@ test "in one thread's turn, another gets in only straight after it, unless it ho
 test "turns are tried less often when they fail, and more often when they work" {
   var turns = Turns.new()
   expect turns.hand_back_and_forth() == 32
-  turns.stop()
+  turns.note_idle_turn(are_others_waiting: false)
   expect turns.hand_back_and_forth() == 128
-  for worker in 0..5 { turns.pass_to(u8(worker)) }
-  turns.stop()
+  for _ in 0..5 { turns.note_busy_turn() }
+  turns.note_idle_turn(are_others_waiting: false)
   expect turns.hand_back_and_forth() == 128
 }
 
 test "turns are tried again in time, even if the lock seldom changes hands" {
   var turns = Turns.new()
-  for _ in 0..20 { turns.stop() }
+  for _ in 0..20 { turns.note_idle_turn(are_others_waiting: false) }
   for use in 0..most_patience + 1_000 { _ = turns.admit(u8(use / 1_000), may_skip_line: false) }
   expect turns.whose is not none
+}
+
+test "while others are waiting, it takes three idle turns in a row to stop the turns" {
+  var turns = Turns.new()
+  _ = turns.hand_back_and_forth()
+  for was_busy in [false, false, true, false, false, false] {
+    expect turns.whose is not none
+    if was_busy { turns.note_busy_turn() } else { turns.note_idle_turn(are_others_waiting: true) }
+  }
+
+  expect turns.whose is none
 }

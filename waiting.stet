@@ -11,10 +11,9 @@ const long_hold = 1ms
 // So many waiters help at once even on a small machine, in case the tasks wait for something.
 const min_helpers = 3
 
-// A turn lasts for this many looks by the first in line, which is about a tenth of a millisecond,
-// or for this many uses. A look can take far longer if the lock is hardly ever free.
+// A turn lasts for this many looks by the first in line. That's an eighth of a millisecond, or a
+// few times more if the lock is so seldom free that each look has to wait for it.
 const looks_per_turn = 16
-const asks_per_turn = 1024
 const nanoseconds_between_looks = 8_000
 
 // A lock that's used less often than this has the time to move between cores.
@@ -58,24 +57,20 @@ fn Worker.asker(self) -> Asker {
   Asker { worker: u8(@number), may_skip_line: @context.last_held is not none }
 }
 
-// Waits for another thread's turn to end, and stops the turns if one thread doesn't keep the lock
-// busy. Returns false if it came upon a hold, which it may have to sleep through.
+// Waits for another thread's turn to end, which is early if that doesn't keep the lock busy.
+// Returns false if it came upon a hold, which it may have to sleep through.
 fn Worker.watch_turn<J: Task, T: Guarded>(edit self, lock: Lock<T>) -> Bool {
-  first = Locks<T>.activity(lock.index).asks
-  var latest = first, slack = most_slack
+  var latest = Locks<T>.activity(lock.index).asks, slack = most_slack
   for _ in 0..looks_per_turn {
     @pause(nanoseconds_between_looks)
     Activity { asks, is_held } = Locks<T>.activity(lock.index)
     if asks == latest and is_held { return false }
-    if asks - first >= asks_per_turn { break }
     slack = min(slack + asks - latest - busy_asks_per_look, most_slack)
     latest = asks
-    if slack <= 0 {
-      Locks<T>.stop_turns(lock.index)
-      break
-    }
+    if slack <= 0 { break }
   }
 
+  Locks<T>.note_turn(lock.index, was_busy: slack > 0)
   true
 }
 
