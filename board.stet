@@ -71,6 +71,11 @@ spec fn Board.has(self, id: RegionId) -> Bool {
 spec fn Board.belongs_to(self, id: RegionId, blocker: Blocker) -> Bool {
   decreases if @has(id) { @posting(id).serial } else { 0 }
 
+  // A region's search can stop at any region that isn't younger.
+  claim if result and blocker is :region(outer) {
+    id == outer or (@has(id) and @has(outer) and @posting(outer).serial < @posting(id).serial)
+  }
+
   if not @has(id) { return false }
   opened_in = @posting(id).opened_in
   blocker == :region(id)
@@ -83,7 +88,9 @@ spec fn Board.belongs_to(self, id: RegionId, blocker: Blocker) -> Bool {
 
 // Whether `blocker` can't end until the region has.
 fn Board.is_inside(self, id: RegionId, blocker: Blocker) -> Bool {
-  tested claim result == @belongs_to(id, blocker)
+  claim result == @belongs_to(id, blocker)
+  claim terminates
+  decreases if @has(id) { @posting(id).serial } else { 0 }
 
   posting = @posting(id)
   match blocker {
@@ -93,6 +100,8 @@ fn Board.is_inside(self, id: RegionId, blocker: Blocker) -> Bool {
 
   parent = posting.opened_in.region else return false
   if @posting(parent).serial >= posting.serial { panic("a region is older than those inside it") }
+
+  // allow(deep-input): it goes no deeper than the calls that opened the regions.
   @is_inside(parent, blocker)
 }
 
@@ -115,14 +124,14 @@ fn Board.find_work(self, blocker: Blocker) -> RegionId? {
 
 // Hands out a task that `blocker` is waiting for.
 pub fn Board.start(edit self, blocker: Blocker) -> Assignment<J>? {
-  tested claim (result is not none) == any lane in 0..(old @lanes).size {
+  claim (result is not none) == any lane in 0..(old @lanes).size {
     any level in 0..(old @lanes)[lane].postings.size {
       (old self).belongs_to(RegionId { lane, level }, blocker)
         and (old @lanes)[lane].postings[level].region.slots.any(slot => slot is :waiting(_))
     }
   }
 
-  tested claim if result is some(Assignment { ticket, last_held, task }) {
+  claim if result is some(Assignment { ticket, last_held, task }) {
     (old self).belongs_to(ticket.region, blocker)
       and last_held == (old self).posting(ticket.region).opened_in.last_held
       and identical((old self).posting(ticket.region).region.slots[ticket.index], :waiting(task))
@@ -144,7 +153,7 @@ pub fn Board.finish(edit self, ticket: Ticket, take output: O) -> Bell? {
 
 // Takes a region off the board, if its owner has nothing more to gain from helpers.
 pub fn Board.close(edit self, id: RegionId) -> Region<J, O>? {
-  tested claim if result is some(closed) {
+  claim if result is some(closed) {
     closed.slots.all(slot => slot is not :running)
       and identical((old self).posting(id).region, closed)
   } else {

@@ -54,12 +54,10 @@ pub fn Worker.on_threads<J: Task, R: Copy + Owned, E: Copy>(
 // lock, this helps with that job's regions until it's released.
 pub fn Worker.brief<J: Task, T: Guarded>(edit self, lock: Lock<T>, request: T.Request) -> T.Reply
     fails OutOfOrder uses Locks, Regions, tasks {
-  tested claim fails == not (old self).may_take(lock)
+  claim fails == not (old self).may_take(lock)
 
   order.check(@context.last_held, lock.position())
   if take Locks<T>.apply(lock.index, @asker(), request) is :got(reply) { return reply }
-
-  // allow(may-not-terminate): a task that's run here can only ask for later locks.
   @wait_to_apply(lock, request)
 }
 
@@ -79,12 +77,10 @@ pub fn Worker.hold<J: Task, T: Guarded, R: Owned, E>(
   lock: Lock<T>,
   job: fn(edit Worker<J>, edit T) -> R fails E | OutOfOrder,
 ) -> R fails E | OutOfOrder uses Locks, Regions, tasks {
-  tested claim if not (old self).may_take(lock) { fails }
+  claim if not (old self).may_take(lock) { fails }
 
   order.check(@context.last_held, lock.position())
   hold = Hold.new(@context.board)
-
-  // allow(may-not-terminate): a task that's run here can only ask for later locks.
   var value = if take Locks<T>.take_out(lock.index, @asker(), hold) is :got(free) {
     free
   } else {

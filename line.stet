@@ -20,6 +20,10 @@ pub type Line {
   // How many waiters have to be served before any newcomer is.
   owed: Size = 0,
 }
+  // Newcomers are only kept out for waiters who are really there.
+  claim @owed <= @size
+  claim @hold.helpers <= @size and (@size > 0 or not @hold.is_awaited)
+  claim (@first is none) == (@size == 0)
 
 // What the line has learned since the lock was last released.
 data CurrentHold {
@@ -45,10 +49,6 @@ fn Line.waiter_at(self, place: Size) -> Bell? {
   if place < @size { (try @first).after(place) } else { none }
 }
 
-fn Line.place_of(self, waiter: Bell) -> Int {
-  waiter.number - (@first else panic("a waiter is in the line")).number
-}
-
 // Returns the new waiter's bell. That's `spare` if the line was empty.
 pub fn Line.join(edit self, spare: Bell, usual_helpers: Size) -> Bell {
   first = @first else spare
@@ -62,6 +62,9 @@ pub fn Line.is_first(self, waiter: Bell) -> Bool { @first == waiter }
 
 // The first waiter has been served. Returns the next, which has to be woken.
 pub fn Line.advance(edit self) -> Bell? {
+  // Nobody is served during a hold that the line has seen.
+  require not @hold.is_awaited, @hold.helpers == 0
+
   @first = @waiter_at(1)
   @size -= 1
   @holds_missed = 0
@@ -70,7 +73,7 @@ pub fn Line.advance(edit self) -> Bell? {
 }
 
 pub fn Line.duty_of(edit self, waiter: Bell) -> Duty {
-  place = @place_of(waiter)
+  place = waiter.number - (@first else panic("a waiter is in the line")).number
   if place > @hold.helpers { return :sleep }
   @hold.is_awaited = true
   if place < max(@usual_helpers, @hold.raised_limit) { :help } else { :stand_by }
@@ -78,7 +81,7 @@ pub fn Line.duty_of(edit self, waiter: Bell) -> Duty {
 
 // A waiter has found work. If it's the last that was called, this returns another to wake.
 pub fn Line.recruit(edit self, finder: Bell) -> Bell? {
-  if @place_of(finder) != @hold.helpers { return none }
+  if @waiter_at(@hold.helpers) != finder { return none }
   @hold.helpers += 1
   @waiter_at(@hold.helpers)
 }
@@ -102,6 +105,9 @@ pub fn Line.note_long_hold(edit self) { @hold.is_long = true }
 // Returns the waiter to wake, if any. Those who helped with the hold, or sat through a long one, go
 // ahead of newcomers, so that a holder can't keep them waiting by coming straight back.
 pub fn Line.end_hold(edit self) -> Bell? {
+  claim if old @hold.is_awaited { result is not none and result == @first }
+  claim if old @hold.is_awaited and old @hold.is_long { @owed == @size }
+
   if not @hold.is_awaited { return none }
   hold = replace(edit @hold, CurrentHold {})
   @owed = max(@owed, if hold.is_long { @size } else { hold.helpers })

@@ -30,6 +30,9 @@ pub fn Turns.new() -> Turns { Turns {} }
 // Says whether a worker may have the lock now. Another can slip in after each use by the one whose
 // turn it is, so a thread that seldom asks doesn't have to wait for a turn.
 pub fn Turns.admit(edit self, worker: u8, may_skip_line: Bool) -> Bool {
+  // Only another thread's turn turns a thread away, and never one that others may be waiting for.
+  claim result or (not may_skip_line and old @whose is some(owner) and owner != worker)
+
   @asks += 1
   if @whose is some(owner) {
     if worker != owner and @last_user != owner and not may_skip_line { return false }

@@ -40,6 +40,7 @@ fn Worker.wait_for<J: Task, T: Guarded, V: Owned>(
   loop {
     match Locks<T>.role_of(lock.index, bell) {
       :sleep => _ = bell.wait_until(forever, () => Locks<T>.role_of(lock.index, bell) != :sleep)
+      // allow(may-not-terminate): a task that's run here can only ask for later locks.
       :help(holder) => @help_holder(lock, bell, holder)
       :stand_by(holder) => @stand_by(lock, bell, holder)
       :watch if not may_cut_in => may_cut_in = @watch_turn(lock)
