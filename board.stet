@@ -196,12 +196,12 @@ pub fn Board.stop_listening(edit self, bell: Bell) {
 
 // Returns the bells to ring for a region that has just been opened, which are no longer listed.
 // Listeners with one blocker can stand in for each other, so it takes only one of them for each
-// task.
+// task, and one more, since one may just be standing by.
 pub fn Board.call_listeners(edit self, id: RegionId) -> List<Bell> {
   var called = List<Listener>()
   waiting = @posting(id).region.waiting_count()
   for listener in @listeners {
-    if called.count(other => other.blocker == listener.blocker) < waiting
+    if called.count(other => other.blocker == listener.blocker) <= waiting
         and @is_inside(id, listener.blocker) {
       called.push(listener)
     }

@@ -54,7 +54,7 @@ test "a region closes only after its last output, and leaves the others open" {
   expect board.start_all(:region(other)) == ["c"] and board.tasks_started() == 3
 }
 
-test "a new region calls one of a blocker's listeners for each task, and nobody else's" {
+test "a new region calls one of a blocker's listeners for each task, a spare, and nobody else's" {
   (hold, unrelated) = (Hold.new(0), Hold.new(0))
   bells = List.filled_by(5, _ => Bell.new())
   var board = Board<Text, Int>.new()
@@ -69,7 +69,7 @@ test "a new region calls one of a blocker's listeners for each task, and nobody 
   ]
   for at, blocker in blockers { expect not board.has_news_or_listen(blocker, bells[at]) }
 
-  first = board.post(1, outer, [], ["a", "b"])
+  first = board.post(1, outer, [], ["a"])
   expect board.call_listeners(first) == [bells[1], bells[2], bells[4]]
   second = board.post(1, first, [], ["c", "d"])
   expect board.call_listeners(second) == [bells[3]]

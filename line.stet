@@ -90,7 +90,6 @@ pub fn Line.recruit(edit self, finder: Bell) -> Bell? {
 // get in each other's way, unless the tasks wait for something. So the threads are doubled if the
 // tasks are very long, or if they're slow and the last doubling sped them up.
 pub fn Line.note_pace(edit self, pace: Int) {
-  @hold.is_long = true
   threads = @hold.helpers + 1
   is_worth_trying =
     pace < busy_starts_per_thread * threads and 2 * pace >= 3 * @hold.pace_before_raise

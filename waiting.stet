@@ -93,7 +93,11 @@ fn Worker.stand_by<J: Task, T: Guarded>(self, lock: Lock<T>, bell: Bell, holder:
   role: Role = :stand_by(holder)
   _ = @wait_for_task(lock, bell, role, holder, forever)
   before = Regions<J>.tasks_started(holder.board)
-  if not bell.wait_until(1ms, () => Locks<T>.role_of(lock.index, bell) != role) {
+  if bell.wait_until(1ms, () => Locks<T>.role_of(lock.index, bell) != role) { return }
+  Locks<T>.note_long_hold(lock.index, holder)
+
+  // A slow pace says nothing if the tasks have run out.
+  if @wait_for_task(lock, bell, role, holder, 0s) {
     Locks<T>.note_pace(lock.index, holder, Regions<J>.tasks_started(holder.board) - before)
   }
 }

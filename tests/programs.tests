@@ -13,3 +13,9 @@ test "nested locks and regions keep the rules in every order that's tried" {
 
   expect simulate(only: [], () => check(programs)) succeeds
 }
+
+test "the rules hold with more waiters than may help at once" {
+  job: Step = :hold(0, [:region(List.filled(9, [:pause, :region([[:pause], [:brief(1)]])]))])
+  programs: List<List<Step>> = List.filled(2, [job]) + List.filled(6, [:brief(0)])
+  expect simulate(only: [], () => check(programs)) succeeds
+}
