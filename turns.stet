@@ -13,6 +13,9 @@ const most_patience = 1 << 16
 // One idle turn proves little, since its thread may have ended or lost its core.
 const idle_turns_before_stop = 3
 
+// How many uses in a row other threads may have during a turn.
+const most_intrusions = 4
+
 pub type Turns {
   idle_turns: u8 = 0,
   patience: u32 = least_patience,
@@ -20,6 +23,7 @@ pub type Turns {
   // The worker whose turn it is. With none, the lock is open to all.
   pub readonly whose: u8? = none,
   last_user: u8 = 0,
+  intrusions: u8 = 0,
   handovers: u32 = 0,
   // How often the lock has been asked for while it was free.
   pub readonly asks: Int = 0,
@@ -27,15 +31,20 @@ pub type Turns {
 
 pub fn Turns.new() -> Turns { Turns {} }
 
-// Says whether a worker may have the lock now. Another can slip in after each use by the one whose
-// turn it is, so a thread that seldom asks doesn't have to wait for a turn.
+// Says whether a worker may have the lock now. Others can slip in a few times after each use by the
+// one whose turn it is, so a thread that seldom asks doesn't have to wait for a turn.
 pub fn Turns.admit(edit self, worker: u8, may_skip_line: Bool) -> Bool {
   // Only another thread's turn turns a thread away, and never one that others may be waiting for.
   claim result or (not may_skip_line and old @whose is some(owner) and owner != worker)
 
   @asks += 1
   if @whose is some(owner) {
-    if worker != owner and @last_user != owner and not may_skip_line { return false }
+    if worker == owner {
+      @intrusions = 0
+    } else if not may_skip_line {
+      if @intrusions >= most_intrusions { return false }
+      @intrusions += 1
+    }
   } else if worker != @last_user {
     @handovers += 1
     if @handovers >= handovers_before_turns and @asks >= @asks_at_next_try { @whose = worker }

@@ -15,21 +15,16 @@ test "a lock that one thread uses stays open to all" {
   expect turns.whose is none
 }
 
-test "in one thread's turn, another gets in only straight after it, unless it holds a lock" {
+test "in one thread's turn, others get in only a few times in a row, unless they hold a lock" {
   var turns = Turns.new()
   _ = turns.hand_back_and_forth()
   turns.pass_to(5)
-  asks: List<(u8, Bool)> = [
-    (5, false),
-    (6, false),
-    (6, false),
-    (7, false),
-    (7, true),
-    (5, false),
-    (7, false),
-  ]
-  expect asks.map(((worker, holds)) => turns.admit(worker, holds))
-    == [true, true, false, false, true, true, true]
+  for _ in 0..2 {
+    expect turns.admit(5, may_skip_line: false)
+    answers = List.filled_by(6, i => turns.admit(u8(6 + i % 2), may_skip_line: false))
+    expect answers == [true, true, true, true, false, false]
+    expect turns.admit(7, may_skip_line: true)
+  }
 }
 
 test "turns are tried less often when they fail, and more often when they work" {

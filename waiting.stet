@@ -11,14 +11,14 @@ const long_hold = 1ms
 // So many waiters help at once even on a small machine, in case the tasks wait for something.
 const min_helpers = 3
 
-// A turn lasts for this many looks by the first in line. That's an eighth of a millisecond, or a
+// A turn lasts for this many looks by the first in line. That's a tenth of a millisecond, or a
 // few times more if the lock is so seldom free that each look has to wait for it.
-const looks_per_turn = 16
-const nanoseconds_between_looks = 8_000
+const looks_per_turn = 7
+const nanoseconds_between_looks = 12_000
 
 // A lock that's used less often than this has the time to move between cores.
-const busy_asks_per_look = 40
-const most_slack = 3 * busy_asks_per_look
+const busy_asks_per_look = 60
+const most_slack = 2 * busy_asks_per_look
 
 // Returns what `ask` gets from the lock, once it gets anything.
 fn Worker.wait_for<J: Task, T: Guarded, V: Owned>(
