@@ -61,6 +61,8 @@ fn main() {
 
 - **Order.** Locks are taken by rising `rank`, and within a rank by rising index. Otherwise `brief` and `hold` fail at once with `OutOfOrder`. A task counts as holding its region's locks.
 - **Tasks own their pieces.** Move a part of the value into each task, and put the outputs back together. A task can't fail, so return any error in its output. A trip through a region costs up to a few hundred nanoseconds, so give a task some microseconds of work.
+- **Waiters form a line.** As many help as there are cores to spare, and more join if the tasks are long or wait for something. Those who sat through a hold of a millisecond or more go before any newcomer that holds no lock.
+- **A lock in constant use is used by turns** of 0.1 to 0.4 ms, so that its value stays in one core's cache. The first in line spins meanwhile, and the rest sleep.
 - **Every lock is exclusive,** even for a request that only reads.
 - **A panic ends the process,** so no lock is left held.
 
@@ -68,28 +70,44 @@ fn main() {
 demo/ has a search tree that rebuilds any subtree that has grown lopsided. A large rebuild splits into nested regions, whose tasks take a second lock to record who did the work.
 
     stet build demo/main.stet -o tmp/demo && tmp/demo        # or tmp/demo KEYS THREADS
-    stet build bench/main.stet -o tmp/bench && tmp/bench
 
-These are for four threads on four cores, inserting rising keys. The rows for 4 million are medians of five runs, in which the longest stall varied by a factor of three. Helpers need cores to run on, so with 256 threads there was no gain.
+The tree keeps up to 2,000 keys in a leaf, which makes its rebuilds too short to notice at these sizes. So the demo also runs with leaves of four keys, and these figures are for that, with four threads on four cores inserting rising keys. The rows for 4 million are medians of five runs, in which the longest stall varied by a factor of four.
 
 | Keys | Lock | Longest stall | Stalls over 1 ms, per thread | Whole run |
 |-|-|-:|-:|-:|
-| 4 million | ordinary | 45 ms | 308 ms | 1.1 s |
-| 4 million | helper | 19 ms | 63 ms | 1.0 s |
-| 50 million | ordinary | 1,166 ms | 7,572 ms | 21.4 s |
-| 50 million | helper | 216 ms | 1,992 ms | 20.9 s |
+| 4 million | ordinary | 42 ms | 573 ms | 2.2 s |
+| 4 million | helper | 12 ms | 225 ms | 1.6 s |
+| 20 million | ordinary | 277 ms | 5,972 ms | 14.5 s |
+| 20 million | helper | 81 ms | 4,584 ms | 10.8 s |
+
+## Speed
+    stet build bench/load.stet -o tmp/load && tmp/load 16    # 16 threads
+
+bench/load.stet has 22 million short sections, half of them on one lock; 20 rebuilds of about 130 ms each, which all the other threads wait for; and the tree, given 4 million keys with a lookup for each. Each cell has the whole run and the longest stall, as medians of three runs on four cores. Times there drift by a fifth from hour to hour.
+
+| Threads | Sections | Rebuilds | Rising keys | Random keys | Peak memory |
+|-:|-:|-:|-:|-:|-:|
+| 4 | 1.1 s, 5 ms | 2.5 s, 154 ms | 2.2 s, 4 ms | 3.5 s, 6 ms | 20 MB |
+| 16 | 1.0 s, 12 ms | 2.6 s, 167 ms | 2.2 s, 8 ms | 3.5 s, 15 ms | 25 MB |
+| 64 | 1.0 s, 27 ms | 2.6 s, 167 ms | 2.1 s, 35 ms | 3.3 s, 37 ms | 30 MB |
+| 256 | 1.1 s, 92 ms | 2.6 s, 161 ms | 2.4 s, 130 ms | 3.4 s, 223 ms | 54 MB |
+
+Those keys lie close together, so each takes two bytes. Keys that are far apart take about 4.7 s and 53 MB in random order.
+
+bench/main.stet times single calls, as below, and bench/unusual.stet times loads that don't suit the line or the turns.
 
 | Adding 1 under a lock | Ordinary lock | `brief` | `hold` |
 |-|-:|-:|-:|
-| Uncontended | 18 ns | 19 ns | 43 ns |
-| Four threads on one lock | 93 ns | 98 ns | 285 ns |
+| Uncontended | 22 ns | 25 ns | 58 ns |
+| Four threads on one lock | 123 ns | 98 ns | 235 ns |
 
 ## What's proved, and what's tested
 These are proved, for the task and value types that this project uses:
-- A region hands out each task at most once, and returns each output in its task's place. It can't be closed until all of its tasks have finished.
-- A thread that asks for work is only given a task of a region that's listed as inside what blocks it, and it's given one if any is waiting. Keeping those lists right is only tested.
+- A region hands out each task at most once, and returns each output in its task's place. It isn't taken off its board while a task is running. That all of its tasks have finished before it returns their outputs is checked on every call.
+- A thread that asks the board for a task is only given one from a region that's recorded as inside what blocks it, and it's given one if any is waiting. Keeping those records, and which waiters ask, are only tested.
+- A line never owes the lock to more waiters than it has, and the turns never turn away the thread whose turn it is, or one that's marked as holding a lock. Marking it is only tested.
 - `brief` and `hold` fail if the lock doesn't come after the last one that's recorded as held, and `brief` fails at no other time. That order has no circles. Keeping the record, and refusing before any wait, are only tested.
 
-The rest is tested: that one thread has a value at a time, that a lock is released only after its regions close, that helpers return to where they were, that nobody waits forever, and the demo's tree. The tests use exact simulated time, many orders of threads, and random programs that a model and a referee judge, on real threads too. A script checks that an uncontended `brief` costs at most 1.5 times an ordinary lock. The shorter stalls are tested in simulated time, and measured by the demo.
+The rest is tested: that one thread has a value at a time, that a lock is released only after its regions close, that helpers return to where they were, that waiters are served in order and nobody waits forever, and the demo's tree. The board, the line and the tree are each compared with a plain version. The tests use exact simulated time, many orders of threads, and random programs that a model and a referee judge, on real threads too. A script checks that an uncontended `brief` costs at most 1.5 times an ordinary lock. The shorter stalls are tested in simulated time, and measured by the demo.
 
 A lock's index is checked at run time, and one that was never guarded panics.
