@@ -20,6 +20,7 @@ pub type Position = order.Position
 // makes one, and a thread can't get a second, so there's no way around the order.
 pub unique type Worker<J: Task> {
   pub readonly number: Int,
+  threads: Size,
   cores: Size,
   context: Context,
   // What `pause` has computed, which is kept so that the compiler can't skip it.
@@ -42,7 +43,13 @@ pub fn Worker.on_threads<J: Task, R: Copy + Owned, E: Copy>(
   core_count = cores.count()
   with Results = ResultList<R> { results: List.filled_by(threads, _ => none) } {
     cores.each(threads, number => {
-      var worker = Worker<J> { number, cores: core_count, context: Context { board: number } }
+      var worker = Worker<J> {
+        number,
+        threads,
+        cores: core_count,
+        context: Context { board: number },
+      }
+
       Results<R>.put(number, work(edit worker))
     })
 

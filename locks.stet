@@ -39,7 +39,7 @@ pub port Locks<T: Guarded> {
   internal leave_line(index: Int, worker: u8) -> Bell?
 }
 
-internal data Asker { worker: u8, may_skip_line: Bool }
+internal data Asker { worker: u8, may_skip_line: Bool, has_own_core: Bool }
 
 internal data Activity { asks: Int, is_held: Bool }
 
@@ -136,6 +136,9 @@ pub LockCell<T> is Locks<T> {
 }
 
 fn LockCell.admits(edit self, asker: Asker) -> Bool {
+  // With a core for each thread, a free lock is only refused for the sake of a waiter that's due.
+  claim if asker.has_own_core and (old @line).is_open_to_newcomers() { result }
+
   (asker.may_skip_line or @line.is_open_to_newcomers())
     and @turns.admit(asker.worker, asker.may_skip_line)
 }

@@ -44,8 +44,7 @@ fn Worker.wait_for<J: Task, T: Guarded, V: Owned>(
       :help(holder) => @help_holder(lock, bell, holder)
       :stand_by(holder) => @stand_by(lock, bell, holder)
       :watch if not may_cut_in => may_cut_in = @watch_turn(lock)
-      :watch | :ask => if take ask(Asker { worker: u8(@number), may_skip_line: true })
-          is :got(value) {
+      :watch | :ask => if take ask(Asker { ..@asker(), may_skip_line: true }) is :got(value) {
         ring(Locks<T>.leave_line(lock.index, u8(@number)))
         return value
       }
@@ -55,7 +54,11 @@ fn Worker.wait_for<J: Task, T: Guarded, V: Owned>(
 
 // A thread that others may be waiting for isn't kept from a lock that's free.
 fn Worker.asker(self) -> Asker {
-  Asker { worker: u8(@number), may_skip_line: @context.last_held is not none }
+  Asker {
+    worker: u8(@number),
+    may_skip_line: @context.last_held is not none,
+    has_own_core: @threads <= @cores,
+  }
 }
 
 // Waits for another thread's turn to end, which is early if that doesn't keep the lock busy.
