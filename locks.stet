@@ -140,7 +140,7 @@ fn LockCell.admits(edit self, asker: Asker) -> Bool {
   claim if asker.has_own_core and (old @line).is_open_to_newcomers() { result }
 
   (asker.may_skip_line or @line.is_open_to_newcomers())
-    and @turns.admit(asker.worker, asker.may_skip_line)
+    and (asker.has_own_core or @turns.admit(asker.worker, asker.may_skip_line))
 }
 
 // A port's key wraps around its list, which would otherwise give one lock several names.

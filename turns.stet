@@ -1,6 +1,9 @@
 // Whose turn it is at a lock that's in constant use. Moving a lock and its value to another core
 // costs more than a brief section does, so such a lock goes faster if each thread has it for a
 // while, and the others sleep in its line.
+//
+// Only threads that outnumber the cores take turns, since some of those have to wait anyway. For
+// threads with a core each, a few turns and wakes would add up to a stall.
 
 // A lock tries turns once it has changed hands this often.
 const handovers_before_turns = 32

@@ -36,7 +36,7 @@ fn Worker.wait_for<J: Task, T: Guarded, V: Owned>(
   }
 
   bell = Locks<T>.join_line(lock.index, Bell.new(), max(@cores - 1, min_helpers))
-  var may_cut_in = @asker().may_skip_line
+  var may_cut_in = @asker().may_skip_line or @asker().has_own_core
   loop {
     match Locks<T>.role_of(lock.index, bell) {
       :sleep => _ = bell.wait_until(forever, () => Locks<T>.role_of(lock.index, bell) != :sleep)

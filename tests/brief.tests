@@ -1,3 +1,4 @@
+import cores
 import helperlock { Locks, Regions, guard, regions }
 import tasks
 import ./counter { Counter, first, second }
@@ -26,6 +27,7 @@ test "brief sections that race each see the one before" {
 }
 
 test "no change is lost and nobody is left waiting once a busy lock is used by turns" {
+  cores.at_most(2)
   with Locks = guard([Counter {}]) {
     // The sleeps make the threads alternate, which is what starts the turns.
     seen = simulate(only: [], () => run(3, worker => List.filled_by(20, round => {

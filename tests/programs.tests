@@ -1,4 +1,7 @@
+import cores
+
 test "random programs keep the rules" (seed: u32) {
+  cores.at_most(each(4, 2))
   var rng = random.new(seed)
   expect check(List.filled_by(4, _ => random_steps(edit rng, 4))) succeeds
 }
