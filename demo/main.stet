@@ -11,7 +11,7 @@ const usage = "usage: demo [KEYS [THREADS]], with at least 1 key, and 1 to 256 t
 // An insert that takes this long counts as a stall.
 const stall_threshold = 1ms
 
-// With large leaves, it takes billions of keys to make a long rebuild. So the demo also runs with
+// With large leaves, it takes billions of keys to make a long rebuild. So the demo first runs with
 // leaves of four keys, which give the tree as many forks as that would.
 const tiny_leaf_bytes = 8
 
@@ -25,8 +25,8 @@ fn main() -> u8 {
 
   Console.print("{keys.with_commas()} rising keys, on {threads.with_noun("thread", "threads")}")
   for (name, leaf_bytes) in [
-    ("large leaves", default_leaf_bytes),
     ("tiny leaves", tiny_leaf_bytes),
+    ("large leaves", default_leaf_bytes),
   ] {
     Console.print("")
     print_row(name, ["longest stall", "stalls per thread", "whole run"])
@@ -77,6 +77,8 @@ fn with_helper_lock(keys: Int, threads: Int, leaf_bytes: LeafBytes) {
     Console.print(
       "keys rebuilt in regions, by thread: {rebuilt.map(n => n.with_commas()).join("  ")}"
     )
+
+    if rebuilt.sum() == 0 { Console.print("there was no rebuild to help with") }
   }
 }
 
