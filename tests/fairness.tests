@@ -1,7 +1,8 @@
 // No thread can keep a waiter out by taking a lock again and again. The second counter's total says
 // how many holds of its lock have begun.
 
-import helperlock { Locks, Regions, Worker, guard, regions }
+import cores
+import helperlock { Lock, Locks, Regions, Worker, guard, regions }
 import sim
 import tasks
 import ./counter { Counter, first, second }
@@ -68,4 +69,59 @@ test "a waiter isn't kept out by a region whose tasks all take its lock" {
   })
 
   expect holds_of_second() == 1_000
+}
+
+// One of several threads that all keep asking for the same lock. With no `hold_time`, it asks for
+// brief sections.
+data Rival { holds_earlier_lock: Bool, hold_time: Duration?, rest: Duration }
+
+type HoldCount { count: Int = 0 }
+
+locked port HoldsEnded = HoldCount { add }
+
+fn HoldCount.add(edit self, amount: Int) -> Int {
+  @count += amount
+  @count
+}
+
+// Returns the most holds that ended during one of its waits.
+fn Rival.compete(self, edit worker: Worker<Job>, lock: Lock<Counter>) -> Int {
+  var most = 0
+  for _ in 0..80 {
+    before = HoldsEnded.add(0)
+    served_at = if @hold_time is some(time) {
+      worker.hold(lock, (_, counter) => {
+        _ = tasks.sleep(time)
+        replace(edit counter.total, HoldsEnded.add(1))
+      })
+    } else {
+      worker.brief(lock, 0)
+    }
+
+    most = max(most, served_at - before)
+    if @rest > 0s { _ = tasks.sleep(@rest) }
+  }
+
+  most
+}
+
+test "every wait lasts only a few holds for each thread, whatever the threads hold" (size: u8) {
+  sim.set_max_delay(0ms)
+  cores.at_most(sim.one_of([4, 1]))
+  rivals = List.filled_by(2 + size % 5, _ => Rival {
+    holds_earlier_lock: Sim.below(2) == 0,
+    hold_time: if Sim.below(3) == 0 { none } else { sim.one_of([20us, 1ms, 2ms]) },
+    rest: sim.one_of([0s, 0s, 30us, 3ms]),
+  })
+
+  lock = Lock<Counter>.at(rivals.size)
+  with Locks = guard(List.filled(rivals.size + 1, Counter {})), HoldsEnded = HoldCount {} {
+    longest_waits = run(rivals.size, worker => {
+      rival = rivals[worker.number]
+      if not rival.holds_earlier_lock { return rival.compete(edit worker, lock) }
+      worker.hold(Lock<Counter>.at(worker.number), (holder, _) => rival.compete(edit holder, lock))
+    })
+
+    for holds in longest_waits { expect holds <= 10 * rivals.size }
+  }
 }
