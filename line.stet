@@ -9,11 +9,16 @@ const busy_starts_per_thread = 20
 // The first waiter goes next once it has seen this many holds end.
 const most_holds_missed = 4
 
+// Threads that hold a lock may go ahead of the first waiter so many times between them.
+const most_passes = 4
+
 // Waiters take numbered bells, so a line needs no list, and a lock needs no memory of its own.
 pub type Line {
   pub readonly size: Size = 0,
   first: Bell? = none,
   holds_missed: Size = 0,
+  // How often a thread that holds a lock has gone ahead of the first waiter.
+  pub readonly passes: Size = 0,
   // How many helpers it takes to keep the cores busy.
   usual_helpers: Size = 0,
   hold: CurrentHold = CurrentHold {},
@@ -24,6 +29,9 @@ pub type Line {
   claim @owed <= @size
   claim @hold.helpers <= @size and (@size > 0 or not @hold.is_awaited)
   claim (@first is none) == (@size == 0)
+  // README.md gives this number. The count starts again only when a waiter is served.
+  claim @passes <= 4 and (@size > 0 or @passes == 0)
+  claim every pub method except [advance] { @passes >= old @passes }
 
 // What the line has learned since the lock was last released.
 data CurrentHold {
@@ -45,6 +53,24 @@ pub fn Line.new() -> Line { Line {} }
 
 pub fn Line.is_open_to_newcomers(self) -> Bool { @owed == 0 }
 
+// Says whether a thread that holds another lock may have this one now. If not, the first waiter
+// goes next.
+pub fn Line.admit_holder(edit self) -> Bool {
+  if @size == 0 { return true }
+  if @passes == most_passes {
+    @owed = max(@owed, 1)
+    return false
+  }
+
+  @passes += 1
+  true
+}
+
+// If nobody may pass the first waiter, returns a bell that's rung once it has been served.
+pub fn Line.reopening_bell(self) -> Bell? {
+  if @passes == most_passes and @owed > 0 { (try @first).after(1) } else { none }
+}
+
 fn Line.waiter_at(self, place: Size) -> Bell? {
   if place < @size { (try @first).after(place) } else { none }
 }
@@ -60,16 +86,18 @@ pub fn Line.join(edit self, spare: Bell, usual_helpers: Size) -> Bell {
 
 pub fn Line.is_first(self, waiter: Bell) -> Bool { @first == waiter }
 
-// The first waiter has been served. Returns the next, which has to be woken.
+// The first waiter has been served. Returns the bell of the next, and of any who gave way to it.
 pub fn Line.advance(edit self) -> Bell? {
   // Nobody is served during a hold that the line has seen.
   require not @hold.is_awaited, @hold.helpers == 0
 
+  reopening = @reopening_bell()
   @first = @waiter_at(1)
   @size -= 1
   @holds_missed = 0
+  @passes = 0
   if @owed > 0 { @owed -= 1 }
-  @first
+  @first else reopening
 }
 
 pub fn Line.duty_of(edit self, waiter: Bell) -> Duty {

@@ -69,3 +69,16 @@ test "helpers beyond the cores' worth are only called while that looks useful" {
 
   expect bells.find_where(bell => line.duty_of(bell) is :stand_by) == helpers
 }
+
+test "holders pass each waiter four times, and are woken once it's served" {
+  var line = Line.new()
+  for _ in 0..10 { expect line.admit_holder() }
+  for _ in line.fill(each(1, 3)) {
+    for _ in 0..4 { expect line.admit_holder() and line.reopening_bell() is none }
+    expect not line.admit_holder() and not line.is_open_to_newcomers()
+    bell = try line.reopening_bell()
+    expect line.advance() == bell
+  }
+
+  expect line.admit_holder() and line.is_open_to_newcomers()
+}

@@ -30,6 +30,7 @@ pub port Locks<T: Guarded> {
   // A Bell that one of these returns has to be rung, which is too slow to do under the lock.
   internal put_back(index: Int, take value: T) -> Bell?
   internal join_line(index: Int, spare: Bell, usual_helpers: Size) -> Bell
+  internal reopening_bell(index: Int) -> Bell?
   internal role_of(index: Int, waiter: Bell) -> Role
   internal recruit(index: Int, finder: Bell) -> Bell?
   internal note_long_hold(index: Int, hold: Hold)
@@ -39,7 +40,10 @@ pub port Locks<T: Guarded> {
   internal leave_line(index: Int, worker: u8) -> Bell?
 }
 
-internal data Asker { worker: u8, may_skip_line: Bool, has_own_core: Bool }
+internal data Asker { worker: u8, standing: Standing, has_own_core: Bool }
+
+// A holder has an earlier lock, or is running a task under one, so others may be waiting for it.
+internal type Standing = newcomer | holder | first_in_line
 
 internal data Activity { asks: Int, is_held: Bool }
 
@@ -98,6 +102,11 @@ pub LockCell<T> is Locks<T> {
     @line.join(spare, usual_helpers)
   }
 
+  fn reopening_bell(self, _index: Int) -> Bell? {
+    // Nobody gives way during a hold, which they could be helping with.
+    if @contents is :free(_) { @line.reopening_bell() } else { none }
+  }
+
   fn role_of(edit self, _index: Int, waiter: Bell) -> Role {
     :held_by(holder) = @contents else {
       if not @line.is_first(waiter) { return :sleep }
@@ -135,12 +144,27 @@ pub LockCell<T> is Locks<T> {
   }
 }
 
+// Says whether the lock, which is free, goes to the asker.
 fn LockCell.admits(edit self, asker: Asker) -> Bool {
   // With a core for each thread, a free lock is only refused for the sake of a waiter that's due.
-  claim if asker.has_own_core and (old @line).is_open_to_newcomers() { result }
+  claim if asker.has_own_core and @line.is_open_to_newcomers() { result }
+  claim if asker.standing is not :holder { identical(@line, old @line) }
 
-  (asker.may_skip_line or @line.is_open_to_newcomers())
-    and (asker.has_own_core or @turns.admit(asker.worker, asker.may_skip_line))
+  // The first waiter is never refused. A holder goes ahead of it four times, and no more.
+  claim if asker.standing is :first_in_line { result }
+  claim if asker.standing is :holder {
+    result == (old @line.passes < 4)
+      and @line.passes == old @line.passes + Int(result and old @line.size > 0)
+  }
+
+  line_allows = match asker.standing {
+    :newcomer => @line.is_open_to_newcomers()
+    :holder => @line.admit_holder()
+    :first_in_line => true
+  }
+
+  may_skip_line = asker.standing is not :newcomer
+  line_allows and (asker.has_own_core or @turns.admit(asker.worker, may_skip_line))
 }
 
 // A port's key wraps around its list, which would otherwise give one lock several names.

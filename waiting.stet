@@ -26,17 +26,18 @@ fn Worker.wait_for<J: Task, T: Guarded, V: Owned>(
   lock: Lock<T>,
   ask: fn(Asker) -> Attempt<V>,
 ) -> V {
-  for nanoseconds in nanoseconds_before_tries {
-    @pause(nanoseconds)
-    match take ask(@asker()) {
+  // A holder that's turned away lets the line move up, for as long as it could take to empty. If
+  // holders joined it instead it might never empty, and every few sections would cost a wake.
+  for _ in 0..@threads {
+    match take @try_briefly(ask) {
       :got(value) => return value
-      :held => {}
-      :turned_away => break
+      :turned_away if @asker().standing is :holder => give_way(lock)
+      :held | :turned_away => break
     }
   }
 
   bell = Locks<T>.join_line(lock.index, Bell.new(), max(@cores - 1, min_helpers))
-  var may_cut_in = @asker().may_skip_line or @asker().has_own_core
+  var may_cut_in = @asker().standing is :holder or @asker().has_own_core
   loop {
     match Locks<T>.role_of(lock.index, bell) {
       :sleep => _ = bell.wait_until(forever, () => Locks<T>.role_of(lock.index, bell) != :sleep)
@@ -44,7 +45,7 @@ fn Worker.wait_for<J: Task, T: Guarded, V: Owned>(
       :help(holder) => @help_holder(lock, bell, holder)
       :stand_by(holder) => @stand_by(lock, bell, holder)
       :watch if not may_cut_in => may_cut_in = @watch_turn(lock)
-      :watch | :ask => if take ask(Asker { ..@asker(), may_skip_line: true }) is :got(value) {
+      :watch | :ask => if take ask(Asker { ..@asker(), standing: :first_in_line }) is :got(value) {
         ring(Locks<T>.leave_line(lock.index, u8(@number)))
         return value
       }
@@ -52,13 +53,26 @@ fn Worker.wait_for<J: Task, T: Guarded, V: Owned>(
   }
 }
 
-// A thread that others may be waiting for isn't kept from a lock that's free.
-fn Worker.asker(self) -> Asker {
-  Asker {
-    worker: u8(@number),
-    may_skip_line: @context.last_held is not none,
-    has_own_core: @threads <= @cores,
+// Keeps asking for some microseconds, if the lock is held.
+fn Worker.try_briefly<J: Task, V: Owned>(edit self, ask: fn(Asker) -> Attempt<V>) -> Attempt<V> {
+  for nanoseconds in nanoseconds_before_tries {
+    @pause(nanoseconds)
+    attempt = ask(@asker())
+    if attempt is not :held { return attempt }
   }
+
+  :held
+}
+
+// Waits until the first in line has been served, if the lock is being kept for it.
+fn give_way<T: Guarded>(lock: Lock<T>) {
+  bell = Locks<T>.reopening_bell(lock.index) else return
+  _ = bell.wait_until(forever, () => Locks<T>.reopening_bell(lock.index) != bell)
+}
+
+fn Worker.asker(self) -> Asker {
+  standing: Standing = if @context.last_held is none { :newcomer } else { :holder }
+  Asker { worker: u8(@number), standing, has_own_core: @threads <= @cores }
 }
 
 // Waits for another thread's turn to end, which is early if that doesn't keep the lock busy.

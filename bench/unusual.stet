@@ -4,7 +4,8 @@
 import helperlock { Guarded, Lock, Locks, Regions, Task, Worker }
 import tasks
 
-const lock = Lock<Counter>.at(0)
+// Each worker also has an earlier lock of its own.
+const lock = Lock<Counter>.at(helperlock.max_threads)
 
 data Counter { total: Int = 0 }
 
@@ -42,7 +43,10 @@ fn churn(seed: u64, nanoseconds: Int) -> u64 {
 }
 
 fn main() {
-  with Locks = helperlock.guard([Counter {}]), Regions = helperlock.regions<Job>() { time_all() }
+  with Locks = helperlock.guard(List.filled(lock.index + 1, Counter {})),
+      Regions = helperlock.regions<Job>() {
+    time_all()
+  }
 }
 
 fn time_all() {
@@ -76,6 +80,12 @@ fn time_all() {
       () => region(threads, List.filled(2_000, Job.sleep(200us))),
     )
     time("{threads} threads, nested tasks of 200 us", () => region(threads, [:fork(12, 200_000)]))
+    for holders in [1, threads] {
+      time(
+        "{threads} threads, {holders} inside another lock",
+        () => inside_another(threads, holders),
+      )
+    }
   }
 
   time("three light users beside a heavy one", light_users)
@@ -103,6 +113,28 @@ fn holds(threads: Int, inside: Int, between: Int) {
     }
 
     noise
+  })
+}
+
+// The first threads each hold a lock of their own while they share 200,000 sections, with a hold
+// now and then so that a line forms. The others ask for the lock until they're done.
+fn inside_another(threads: Int, holders: Int) {
+  count = 200_000
+  _ = Worker<Job>.on_threads(1, worker => worker.hold(lock, (_, counter) => counter.total = 0))
+  _ = Worker<Job>.on_threads(threads, worker => if worker.number < holders {
+    worker.hold(Lock<Counter>.at(worker.number), (holder, _) => {
+      var noise: u64 = 0
+      for _ in holder.number..count by holders {
+        if holder.brief(lock, 1) % 1_000 == 0 {
+          noise = holder.hold(lock, (_, _) => churn(noise, 50_000))
+        }
+      }
+
+      noise
+    })
+  } else {
+    while worker.brief(lock, 0) < count {}
+    0
   })
 }
 

@@ -6,7 +6,7 @@ import helperlock { Lock, Locks, Regions, Worker, guard, regions }
 import sim
 import tasks
 import ./counter { Counter, first, second }
-import ./jobs { Job, run }
+import ./jobs { Job, jobs, run, seconds_taken }
 
 with Locks = guard([Counter {}, Counter {}]), Regions = regions<Job>()
 
@@ -29,6 +29,42 @@ test "a waiter isn't kept out by a thread that takes its lock inside another" {
   })
 
   expect holds_of_second() == 1_000
+}
+
+test "a thread that holds a lock goes ahead of a waiter four times, and then after it" {
+  sim.set_max_delay(0ms)
+  cores.at_most(each(4, 1))
+  _ = run(2, worker => if worker.number == 0 {
+    worker.hold(first, (holder, _) => for _ in 0..20 { hold_second(edit holder) })
+  } else {
+    _ = tasks.sleep(1ms)
+    expect worker.brief(second, 0) == 1 + 4
+  })
+}
+
+test "a thread that has given way helps the waiter that it let in" {
+  seconds = seconds_taken(2, worker => if worker.number == 0 {
+    worker.hold(first, (holder, _) => for _ in 0..20 { hold_second(edit holder) })
+  } else {
+    _ = worker.hold(second, (holder, _) => holder.region(jobs(8)))
+  })
+
+  expect seconds == [4, 4]
+}
+
+test "threads that give way are woken, and lose no change, in every order that's tried" {
+  cores.at_most(each(4, 1))
+  piece = Job { name: "", time: 0s, lock: second, inner: [Job { name: "", time: 2ms }] }
+  _ = simulate(only: [], () => run(4, worker => match worker.number {
+    0 | 1 => worker.hold(first, (holder, _) => {
+      _ = holder.region(List.filled(7, piece))
+      for _ in 0..6 { _ = holder.brief(second, 1) }
+    })
+    2 => _ = worker.brief(second, 1)
+    else => hold_second(edit worker)
+  }))
+
+  expect holds_of_second() == 2 * (7 + 6) + 2
 }
 
 test "three waiters aren't kept out by a thread that holds an earlier lock throughout" {
