@@ -1,0 +1,38 @@
+data Nothing {}
+
+Nothing is Guarded {
+  rank = 0
+
+  fn apply(edit self, request: Bool) -> Bool { request }
+}
+
+// Has a rival hold the lock whenever the first waiter asks for it, and returns how many holds it
+// got, up to 100. `is_seen` says whether a hold lasts until the waiter has asked what to do next.
+fn holds_ahead_of_waiter(standing: fn() -> Standing, is_seen: fn() -> Bool) -> Int {
+  var cell = LockCell<Nothing> { index: 0, contents: :free(Nothing {}) }
+  waiter = Asker { worker: 0, standing: :first_in_line, has_own_core: true }
+  bell = cell.join_line(0, Bell.new(), 3)
+  for holds in 0..100 {
+    expect cell.role_of(0, bell) == :ask
+    rival = Asker { worker: 1, standing: standing(), has_own_core: true }
+    :got(value) = take cell.take_out(0, rival, Hold.new(1)) else {
+      expect cell.apply(0, waiter, true) == :got(true)
+      return holds
+    }
+
+    if holds % 2 == 0 {
+      expect cell.apply(0, waiter, true) is :held
+    } else {
+      expect cell.take_out(0, waiter, Hold.new(0)) is :held
+    }
+
+    if is_seen() { _ = cell.role_of(0, bell) }
+    _ = cell.put_back(0, value)
+  }
+
+  100
+}
+
+test "the first waiter isn't kept out by holds that end before it can sleep" {
+  expect holds_ahead_of_waiter(() => :newcomer, () => false) == 4
+}
