@@ -1,3 +1,5 @@
+import sim
+
 data Nothing {}
 
 Nothing is Guarded {
@@ -35,4 +37,9 @@ fn holds_ahead_of_waiter(standing: fn() -> Standing, is_seen: fn() -> Bool) -> I
 
 test "the first waiter isn't kept out by holds that end before it can sleep" {
   expect holds_ahead_of_waiter(() => :newcomer, () => false) == 4
+}
+
+test "the first waiter loses to at most eight holds, whoever takes them" (_seed: u8) {
+  standings: List<Standing> = [:newcomer, :holder]
+  expect holds_ahead_of_waiter(() => sim.one_of(standings), () => Sim.below(16) == 0) <= 8
 }
