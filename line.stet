@@ -127,6 +127,12 @@ pub fn Line.note_pace(edit self, pace: Int) {
   }
 }
 
+pub fn Line.note_hold_seen(edit self) {
+  require @size > 0
+
+  @hold.is_awaited = true
+}
+
 pub fn Line.note_long_hold(edit self) { @hold.is_long = true }
 
 // Returns the waiter to wake, if any. Those who helped with the hold, or sat through a long one, go

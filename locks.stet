@@ -79,7 +79,7 @@ pub locked type LockCell<T: Guarded> {
 pub LockCell<T> is Locks<T> {
   fn apply(edit self, index: Int, asker: Asker, request: T.Request) -> Attempt<T.Reply> {
     @check_index(index)
-    if @contents is :held_by(_) { return :held }
+    if @contents is :held_by(_) { return @refuse_during_hold(asker) }
     if not @admits(asker) { return :turned_away }
     :free(value) = edit @contents else panic("the lock is free")
     :got(value.apply(request))
@@ -87,7 +87,7 @@ pub LockCell<T> is Locks<T> {
 
   fn take_out(edit self, index: Int, asker: Asker, hold: Hold) -> Attempt<T> {
     @check_index(index)
-    if @contents is :held_by(_) { return :held }
+    if @contents is :held_by(_) { return @refuse_during_hold(asker) }
     if not @admits(asker) { return :turned_away }
     :free(value) = take replace(edit @contents, :held_by(hold)) else panic("the lock was free")
     :got(value)
@@ -142,6 +142,12 @@ pub LockCell<T> is Locks<T> {
     @turns.pass_to(worker)
     @line.advance()
   }
+}
+
+// A hold that the first waiter loses to counts as missed, even if it ends before that can sleep.
+fn LockCell.refuse_during_hold<T: Guarded, V: Owned>(edit self, asker: Asker) -> Attempt<V> {
+  if asker.standing is :first_in_line { @line.note_hold_seen() }
+  :held
 }
 
 // Says whether the lock, which is free, goes to the asker.

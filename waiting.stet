@@ -44,7 +44,10 @@ fn Worker.wait_for<J: Task, T: Guarded, V: Owned>(
       // allow(may-not-terminate): a task that's run here can only ask for later locks.
       :help(holder) => @help_holder(lock, bell, holder)
       :stand_by(holder) => @stand_by(lock, bell, holder)
-      :watch if not may_cut_in => may_cut_in = @watch_turn(lock)
+      :watch if not may_cut_in => {
+        @watch_turn(lock)
+        may_cut_in = true
+      }
       :watch | :ask => if take ask(Asker { ..@asker(), standing: :first_in_line }) is :got(value) {
         ring(Locks<T>.leave_line(lock.index, u8(@number)))
         return value
@@ -75,21 +78,20 @@ fn Worker.asker(self) -> Asker {
   Asker { worker: u8(@number), standing, has_own_core: @threads <= @cores }
 }
 
-// Waits for another thread's turn to end, which is early if that doesn't keep the lock busy.
-// Returns false if it came upon a hold, which it may have to sleep through.
-fn Worker.watch_turn<J: Task, T: Guarded>(edit self, lock: Lock<T>) -> Bool {
+// Waits for another thread's turn to end, which is early if that doesn't keep the lock busy, or
+// takes a hold that this one may have to sleep through.
+fn Worker.watch_turn<J: Task, T: Guarded>(edit self, lock: Lock<T>) {
   var latest = Locks<T>.activity(lock.index).asks, slack = most_slack
   for _ in 0..looks_per_turn {
     @pause(nanoseconds_between_looks)
     Activity { asks, is_held } = Locks<T>.activity(lock.index)
-    if asks == latest and is_held { return false }
+    if asks == latest and is_held { return }
     slack = min(slack + asks - latest - busy_asks_per_look, most_slack)
     latest = asks
     if slack <= 0 { break }
   }
 
   Locks<T>.note_turn(lock.index, was_busy: slack > 0)
-  true
 }
 
 // Waits until the hold has tasks and runs those, or until this waiter's role changes.
