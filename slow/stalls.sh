@@ -46,4 +46,10 @@ for nanoseconds in 300 1000 3000; do
   compare "holds of $nanoseconds ns" $nanoseconds 'helper hold' "$little_more"
 done
 
+# A few of these add up to a stall, so they show how many holds a waiter sits through.
+for nanoseconds in 50000 100000 200000; do
+  five_runs "$folder/stalls" 4 $nanoseconds 500
+  compare "holds of $nanoseconds ns" $nanoseconds 'helper hold' "$little_more"
+done
+
 exit $status

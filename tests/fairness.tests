@@ -107,6 +107,22 @@ test "a waiter isn't kept out by a region whose tasks all take its lock" {
   expect holds_of_second() == 1_000
 }
 
+test "with a core each, threads that hold nothing else wait for at most four holds" {
+  sim.set_max_delay(0ms)
+  _ = run(each(2, 3, 4), worker => {
+    var latest = 0
+    while latest < 100 {
+      served_at = worker.hold(second, (_, counter) => {
+        _ = tasks.sleep(100us)
+        counter.apply(1)
+      })
+
+      expect served_at - 1 - latest <= 4
+      latest = served_at
+    }
+  })
+}
+
 // One of several threads that all keep asking for the same lock. With no `hold_time`, it asks for
 // brief sections.
 data Rival { holds_earlier_lock: Bool, hold_time: Duration?, rest: Duration }
