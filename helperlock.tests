@@ -13,7 +13,7 @@ Nothing is Guarded {
 fn holds_ahead_of_waiter(standing: fn() -> Standing, is_seen: fn() -> Bool) -> Int {
   var cell = LockCell<Nothing> { index: 0, contents: :free(Nothing {}) }
   waiter = Asker { worker: 0, standing: :first_in_line, has_own_core: true }
-  bell = cell.join_line(0, Bell.new(), 3)
+  bell = cell.join_line(0, Bell.new(), usual_helpers: 3, has_core_each: true)
   for holds in 0..100 {
     expect cell.role_of(0, bell) == :ask
     rival = Asker { worker: 1, standing: standing(), has_own_core: true }

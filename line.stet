@@ -6,7 +6,9 @@ import ./scope { Bell }
 // If each thread starts this many tasks in a millisecond, none of them is waiting for anything.
 const busy_starts_per_thread = 20
 
-// The first waiter goes next once it has seen this many holds end.
+// The first waiter goes next once it has seen this many holds end. Waiters with a core each share
+// that many between them, so that a longer line doesn't multiply the wait. With more threads than
+// cores, the extra wakes would cost too much.
 const most_holds_missed = 4
 
 // Threads that hold a lock may go ahead of the first waiter so many times between them.
@@ -21,6 +23,7 @@ pub type Line {
   pub readonly passes: Size = 0,
   // How many helpers it takes to keep the cores busy.
   usual_helpers: Size = 0,
+  has_core_each: Bool = false,
   hold: CurrentHold = CurrentHold {},
   // How many waiters have to be served before any newcomer is.
   owed: Size = 0,
@@ -76,11 +79,12 @@ fn Line.waiter_at(self, place: Size) -> Bell? {
 }
 
 // Returns the new waiter's bell. That's `spare` if the line was empty.
-pub fn Line.join(edit self, spare: Bell, usual_helpers: Size) -> Bell {
+pub fn Line.join(edit self, spare: Bell, usual_helpers: Size, has_core_each: Bool) -> Bell {
   first = @first else spare
   @first = first
   @size += 1
   @usual_helpers = usual_helpers
+  @has_core_each = has_core_each
   first.after(@size - 1)
 }
 
@@ -145,6 +149,7 @@ pub fn Line.end_hold(edit self) -> Bell? {
   hold = replace(edit @hold, CurrentHold {})
   @owed = max(@owed, if hold.is_long { @size } else { hold.helpers })
   @holds_missed += 1
-  if @holds_missed >= most_holds_missed { @owed = max(@owed, 1) }
+  share = if @has_core_each { most_holds_missed / @size } else { most_holds_missed }
+  if @holds_missed >= share { @owed = max(@owed, 1) }
   @first
 }

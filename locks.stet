@@ -29,7 +29,7 @@ pub port Locks<T: Guarded> {
 
   // A Bell that one of these returns has to be rung, which is too slow to do under the lock.
   internal put_back(index: Int, take value: T) -> Bell?
-  internal join_line(index: Int, spare: Bell, usual_helpers: Size) -> Bell
+  internal join_line(index: Int, spare: Bell, usual_helpers: Size, has_core_each: Bool) -> Bell
   internal reopening_bell(index: Int) -> Bell?
   internal role_of(index: Int, waiter: Bell) -> Role
   internal recruit(index: Int, finder: Bell) -> Bell?
@@ -98,8 +98,14 @@ pub LockCell<T> is Locks<T> {
     @line.end_hold()
   }
 
-  fn join_line(edit self, _index: Int, spare: Bell, usual_helpers: Size) -> Bell {
-    @line.join(spare, usual_helpers)
+  fn join_line(
+    edit self,
+    _index: Int,
+    spare: Bell,
+    usual_helpers: Size,
+    has_core_each: Bool,
+  ) -> Bell {
+    @line.join(spare, usual_helpers, has_core_each)
   }
 
   fn reopening_bell(self, _index: Int) -> Bell? {

@@ -36,8 +36,10 @@ fn Worker.wait_for<J: Task, T: Guarded, V: Owned>(
     }
   }
 
-  bell = Locks<T>.join_line(lock.index, Bell.new(), max(@cores - 1, min_helpers))
-  var may_cut_in = @asker().standing is :holder or @asker().has_own_core
+  asker = @asker()
+  bell =
+    Locks<T>.join_line(lock.index, Bell.new(), max(@cores - 1, min_helpers), asker.has_own_core)
+  var may_cut_in = asker.standing is :holder or asker.has_own_core
   loop {
     match Locks<T>.role_of(lock.index, bell) {
       :sleep => _ = bell.wait_until(forever, () => Locks<T>.role_of(lock.index, bell) != :sleep)
@@ -48,7 +50,7 @@ fn Worker.wait_for<J: Task, T: Guarded, V: Owned>(
         @watch_turn(lock)
         may_cut_in = true
       }
-      :watch | :ask => if take ask(Asker { ..@asker(), standing: :first_in_line }) is :got(value) {
+      :watch | :ask => if take ask(Asker { ..asker, standing: :first_in_line }) is :got(value) {
         ring(Locks<T>.leave_line(lock.index, u8(@number)))
         return value
       }
