@@ -155,6 +155,7 @@ pub fn Board.finish(edit self, ticket: Ticket, take output: O) -> Bell? {
 pub fn Board.close(edit self, id: RegionId) -> Region<J, O>? {
   claim if result is some(closed) {
     closed.slots.all(slot => slot is not :running)
+      and closed.needs_no_help()
       and identical((old self).posting(id).region, closed)
   } else {
     identical(@lanes, old @lanes)

@@ -66,9 +66,10 @@ pub fn Region.finish(edit self, index: Size, take output: O) {
   @unfinished -= 1
 }
 
-// Returns the outputs, in the order of their tasks.
+// Returns the outputs, in the order of their tasks. Each caller has to prove that all have
+// finished.
 pub fn Region.into_outputs(take self) -> List<O> {
-  require @is_finished()
+  proved require @is_finished()
 
   claim result.size == (old @slots).size
   claim every i in 0..result.size { identical((old @slots)[i], :finished(result[i])) }

@@ -28,6 +28,8 @@ pub fn Worker.region(edit self, take pieces: List<J>) -> List<J.Output> uses Reg
 
 // Keeps the region on the board until it needs no more help, and works on it meanwhile.
 fn Worker.share(edit self, take region: Region<J, J.Output>) -> Region<J, J.Output> {
+  claim result.needs_no_help()
+
   board = @context.board
   (index, task) = region.start()
   (id, listeners) = Regions<J>.open(board, @number, @context, region)
@@ -52,6 +54,8 @@ fn Worker.work_through(
   blocker: Blocker,
   take first: Step<J, J.Output>,
 ) -> Step<J, J.Output> {
+  claim if old first.is_sound() { result.is_sound() }
+
   var step = first
   loop {
     match take step {
@@ -76,6 +80,11 @@ fn Worker.work_through(
 // What a blocked thread should do next. Only a region's owner is ever given `closed`.
 internal type Step<J: Owned, O: Owned> = run(Assignment<J>) | closed(Region<J, O>) | idle
 
+// A region only goes back to its owner when the owner can finish it alone.
+spec fn Step.is_sound(self) -> Bool {
+  if self is :closed(region) { region.needs_no_help() } else { true }
+}
+
 // The open regions whose tasks have type J. Provide it with `regions`, around the call of
 // `Worker.on_threads`.
 pub port Regions<J: Task> {
@@ -88,6 +97,7 @@ pub port Regions<J: Task> {
   ) -> (RegionId, List<Bell>)
 
   internal next_step(board: Int, blocker: Blocker) -> Step<J, J.Output>
+    claim result.is_sound()
 
   // This returns the next step too, so that each task takes the board's lock only once. The Bell is
   // the owner's, if it's asleep and the ticket's region has now finished.
@@ -97,6 +107,7 @@ pub port Regions<J: Task> {
     take output: J.Output,
     blocker: Blocker,
   ) -> (Bell?, Step<J, J.Output>)
+    claim result.1.is_sound()
 
   internal has_news_or_listen(board: Int, blocker: Blocker, bell: Bell) -> Bool
   internal stop_listening(board: Int, bell: Bell)
