@@ -1,10 +1,7 @@
 # Notes
 
 ## Open questions
-- **What does a brief critical section look like?** SPEC.md doesn't say. Here it's a request that the guarded value answers, as a method of an ordinary Stet lock is, since that takes the underlying lock once. A closure would take it twice, so closures are kept for long jobs.
-- **May a helper follow a task into another lock's region?** Say that a task of region R is blocked by an unrelated region S. That task's thread helps S. R's other helpers don't, since S isn't nested inside R.
-- **Is it acceptable that a program has to add this package as `trusted`?** Stet asks that of a package that starts threads. This one starts them so that each has exactly one Worker. If callers made their own, a second Worker could take locks out of order, and a panic that's caught could leave a lock held forever.
-- **Is it acceptable that a release no longer goes to whoever asks first?** That rule let a holder that came straight back keep its waiters out for many rebuilds, and the tuning ticket counts their stalls. So waiters now form a line. It costs up to a half more time when far more threads than cores make holds of some tens of microseconds.
+None.
 
 ## Rules that must always hold
 1. Only one thread uses a lock's value at a time, and no change to it is lost.
@@ -13,11 +10,17 @@
 4. Taking a lock against the declared order is refused before anyone waits, even in a task that a helper runs.
 5. No thread waits forever for a lock or a region, and a helper goes back to what it was doing.
 6. A brief critical section costs nearly the same as one under an ordinary lock.
+7. With a core for each thread, waiters spend less time stalled than under an ordinary lock if there's a large job to help with, and little more if there isn't. A stall is 1 ms or more. This outranks making brief sections faster than an ordinary lock's.
+8. No thread can keep a waiter out by taking the lock again and again, whatever else it holds.
 
 ## Other rules
+- A brief critical section is a request that the guarded value answers. Closures are for long jobs.
+- If a task of region R is blocked by an unrelated region S, that task's thread helps S. R's other helpers don't.
+- The package starts the threads, so that each has exactly one Worker. A program therefore adds it as `trusted`.
+- A release doesn't go to whoever asks first, since waiters form a line.
 - A cancel or a deadline doesn't end a wait for a lock or a region, as it doesn't for an ordinary lock.
-- A thread that still hasn't got a lock after some 10 microseconds joins its line, which is served in order. A newcomer may take a free lock ahead of the line, but not ahead of those who helped with the last hold, or of a first waiter that has seen four holds end.
-- A thread that holds a lock, or runs a task under one, always gets a later lock that's free.
+- A thread that still hasn't got a lock after some 10 microseconds joins its line, which is served in order. A newcomer may take a free lock ahead of the line, but not ahead of those who helped with the last hold, or of a first waiter that has seen four holds end. With a core for each thread, those four are divided among the waiters: two each if there are two, and one each if there are more.
+- A thread that holds a lock, or runs a task under one, may take a later lock that's free ahead of its line. Such threads get four passes between them, for brief sections or holds, until the first waiter is served. One that's refused waits for that, and then asks again.
 - A waiter's thread has to get to run, or those behind it wait too. So don't block that thread in another task of its own.
 - At least three waiters help at once, even on a machine with fewer cores.
 - A region's tasks start in order, and a helper takes from the oldest region that it may help.
