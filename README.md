@@ -62,7 +62,8 @@ fn main() {
 - **Order.** Locks are taken by rising `rank`, and within a rank by rising index. Otherwise `brief` and `hold` fail at once with `OutOfOrder`. A task counts as holding its region's locks.
 - **Tasks own their pieces.** Move a part of the value into each task, and put the outputs back together. A task can't fail, so return any error in its output. A trip through a region costs up to a few hundred nanoseconds, so give a task some microseconds of work.
 - **Waiters form a line.** As many help as there are cores to spare, and more join if the tasks are long or wait for something. Those who sat through a hold of a millisecond or more go before any newcomer that holds no lock.
-- **A lock in constant use is used by turns** of 0.1 to 0.4 ms, so that its value stays in one core's cache. The first in line spins meanwhile, and the rest sleep.
+- **Nobody is kept out.** Threads that hold a lock, or run a task under one, may go ahead of a later lock's line, but only **four** times between them before its first waiter is served.
+- **With more threads than cores, a lock in constant use is used by turns,** so that its value stays in one core's cache. A turn lasts from 0.1 ms to a few, depending on the sections' length. The first in line spins meanwhile, and the rest sleep. With a core for each thread there are no turns.
 - **Every lock is exclusive,** even for a request that only reads.
 - **A panic ends the process,** so no lock is left held.
 
@@ -103,11 +104,12 @@ bench/main.stet times single calls, as below, and bench/unusual.stet times loads
 
 ## What's proved, and what's tested
 These are proved, for the task and value types that this project uses:
-- A region hands out each task at most once, and returns each output in its task's place. It isn't taken off its board while a task is running. That all of its tasks have finished before it returns their outputs is checked on every call.
+- A region hands out each task at most once, and returns each output in its task's place. It isn't taken off its board while a task is running, and it returns its outputs only once all of its tasks have finished.
 - A thread that asks the board for a task is only given one from a region that's recorded as inside what blocks it, and it's given one if any is waiting. Keeping those records, and which waiters ask, are only tested.
 - A line never owes the lock to more waiters than it has, and the turns never turn away the thread whose turn it is, or one that's marked as holding a lock. Marking it is only tested.
+- Each time that a thread so marked goes ahead of a line is counted. It's refused a free lock just when the count is four, and only the line's moving up lowers the count. One that's marked as first in line is never refused a free lock. With a core for each thread, anyone else is only refused one that's owed to a waiter. Waking that waiter, and moving the line up only when it's served, are only tested.
 - `brief` and `hold` fail if the lock doesn't come after the last one that's recorded as held, and `brief` fails at no other time. That order has no circles. Keeping the record, and refusing before any wait, are only tested.
 
-The rest is tested: that one thread has a value at a time, that a lock is released only after its regions close, that helpers return to where they were, that waiters are served in order and nobody waits forever, and the demo's tree. The board, the line and the tree are each compared with a plain version. The tests use exact simulated time, many orders of threads, and random programs that a model and a referee judge, on real threads too. A script checks that an uncontended `brief` costs at most 1.5 times an ordinary lock. The shorter stalls are tested in simulated time, and measured by the demo.
+The rest is tested: that one thread has a value at a time, that a lock is released only after its regions close, that helpers return to where they were, that waiters are served in order and nobody waits forever, and the demo's tree. The board, the line and the tree are each compared with a plain version. The tests use exact simulated time, many orders of threads, and random programs that a model and a referee judge, on real threads too. A script checks that an uncontended `brief` costs at most 1.5 times an ordinary lock. The shorter stalls are tested in simulated time, and slow/stalls.sh, which is run by hand on four idle cores, compares them with an ordinary lock's.
 
 A lock's index is checked at run time, and one that was never guarded panics.
