@@ -1,7 +1,7 @@
 # Notes
 
 ## Open questions
-None.
+- **Does a job's own time count toward a stall?** Rule 7 is read as being about the wait alone. The benchmarks time the whole call, which matters for holds of about 0.3 to 1 ms made back to back. Four threads are served in order, so every such call takes over 1 ms, against some 80% of the run under an ordinary lock, though they spend about as long waiting.
 
 ## Rules that must always hold
 1. Only one thread uses a lock's value at a time, and no change to it is lost.

@@ -72,14 +72,33 @@ demo/ has a search tree that rebuilds any subtree that has grown lopsided. A lar
 
     stet build demo/main.stet -o tmp/demo && tmp/demo        # or tmp/demo KEYS THREADS
 
-The tree keeps up to 2,000 keys in a leaf, which makes its rebuilds too short to notice at these sizes. So the demo also runs with leaves of four keys, and these figures are for that, with four threads on four cores inserting rising keys. The rows for 4 million are medians of five runs, in which the longest stall varied by a factor of four.
+The first table that it prints has tiny leaves of four keys, which make long rebuilds. The second has the tree's usual large leaves of up to 2,000 keys, where at these sizes there's no rebuild to help with, and the demo says so. A stall is a call that takes 1 ms or more.
 
-| Keys | Lock | Longest stall | Stalls over 1 ms, per thread | Whole run |
-|-|-|-:|-:|-:|
-| 4 million | ordinary | 42 ms | 573 ms | 2.2 s |
-| 4 million | helper | 12 ms | 225 ms | 1.6 s |
-| 20 million | ordinary | 277 ms | 5,972 ms | 14.5 s |
-| 20 million | helper | 81 ms | 4,584 ms | 10.8 s |
+Each cell has the ordinary lock's figure and then the helper lock's, for rising keys on four idle cores. The first four rows are medians of five runs, and the rest of three.
+
+| Keys | Leaves | Threads | Longest stall, ms | Stalls per thread, ms | Whole run, s |
+|-|-|-:|-:|-:|-:|
+| 4 million | tiny | 3 | 18 / 10 | 221 / 72 | 1.2 / 1.1 |
+| 4 million | tiny | 4 | 18 / 12 | 303 / 93 | 1.5 / 1.3 |
+| 4 million | large | 3 | 0 / 0 | 0 / 0 | 0.6 / 0.6 |
+| 4 million | large | 4 | 1 / 1 | 2 / 1 | 0.7 / 0.7 |
+| 20 million | tiny | 4 | 124 / 38 | 1,966 / 451 | 7.6 / 5.6 |
+| 20 million | large | 4 | 2 / 7 | 6 / 28 | 3.2 / 3.4 |
+
+With more threads than cores, both locks stall their threads for much of the run. The helper lock's longest stall is shorter, but its stalls can add up to more:
+
+| Keys | Leaves | Threads | Longest stall, ms | Stalls per thread, ms | Whole run, s |
+|-|-|-:|-:|-:|-:|
+| 4 million | tiny | 8 | 27 / 8 | 711 / 983 | 1.7 / 1.1 |
+| 4 million | tiny | 16 | 32 / 13 | 1,275 / 1,182 | 1.7 / 1.3 |
+| 4 million | tiny | 64 | 81 / 49 | 2,034 / 1,294 | 2.5 / 1.4 |
+| 4 million | tiny | 256 | 273 / 206 | 2,829 / 2,021 | 3.7 / 2.3 |
+| 4 million | large | 8 | 12 / 4 | 284 / 502 | 0.6 / 0.6 |
+| 4 million | large | 16 | 22 / 6 | 510 / 635 | 0.7 / 0.7 |
+| 4 million | large | 64 | 155 / 18 | 535 / 648 | 0.7 / 0.7 |
+| 4 million | large | 256 | 312 / 64 | 5,123 / 632 | 5.9 / 0.7 |
+
+The rows for 256 threads are a single run. The ordinary lock varies widely there, and once took a minute. On a virtual machine whose host was taking much of the cores' time, the helper lock stalled as much as the ordinary one or more, even with four threads.
 
 ## Speed
     stet build bench/load.stet -o tmp/load && tmp/load 16    # 16 threads
@@ -88,19 +107,19 @@ bench/load.stet has 22 million short sections, half of them on one lock; 20 rebu
 
 | Threads | Sections | Rebuilds | Rising keys | Random keys | Peak memory |
 |-:|-:|-:|-:|-:|-:|
-| 4 | 1.1 s, 5 ms | 2.5 s, 154 ms | 2.2 s, 4 ms | 3.5 s, 6 ms | 20 MB |
-| 16 | 1.0 s, 12 ms | 2.6 s, 167 ms | 2.2 s, 8 ms | 3.5 s, 15 ms | 25 MB |
-| 64 | 1.0 s, 27 ms | 2.6 s, 167 ms | 2.1 s, 35 ms | 3.3 s, 37 ms | 30 MB |
-| 256 | 1.1 s, 92 ms | 2.6 s, 161 ms | 2.4 s, 130 ms | 3.4 s, 223 ms | 54 MB |
+| 4 | 1.3 s, 2 ms | 2.4 s, 155 ms | 1.5 s, 1 ms | 3.5 s, 2 ms | 18 MB |
+| 16 | 0.7 s, 5 ms | 2.4 s, 151 ms | 1.4 s, 5 ms | 3.5 s, 14 ms | 24 MB |
+| 64 | 0.7 s, 18 ms | 2.4 s, 151 ms | 1.5 s, 40 ms | 2.0 s, 44 ms | 29 MB |
+| 256 | 1.0 s, 104 ms | 2.9 s, 176 ms | 2.2 s, 242 ms | 3.5 s, 350 ms | 54 MB |
 
-Those keys lie close together, so each takes two bytes. Keys that are far apart take about 4.7 s and 53 MB in random order.
+Those keys lie close together, so each takes two bytes. Keys that are far apart take about a third longer in random order, and 53 MB.
 
-bench/main.stet times single calls, as below, and bench/unusual.stet times loads that don't suit the line or the turns.
+bench/main.stet times single calls, as below, and bench/stalls.stet compares the stalls of sections made back to back. bench/unusual.stet times loads that don't suit the line or the turns, such as sections made inside another lock, which have to stop for each waiter.
 
 | Adding 1 under a lock | Ordinary lock | `brief` | `hold` |
 |-|-:|-:|-:|
-| Uncontended | 22 ns | 25 ns | 58 ns |
-| Four threads on one lock | 123 ns | 98 ns | 235 ns |
+| Uncontended | 21 ns | 24 ns | 51 ns |
+| Four threads on one lock | 107 ns | 124 ns | 293 ns |
 
 ## What's proved, and what's tested
 These are proved, for the task and value types that this project uses:
