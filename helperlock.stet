@@ -2,7 +2,7 @@
 
 pub module
 
-part locks, regions, waiting
+part locks, regions, waiting, proofs/one_lock
 
 import cores
 import tasks

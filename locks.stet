@@ -57,6 +57,11 @@ internal type Role = sleep | ask | watch | help(Hold) | stand_by(Hold)
 pub fn guard<T: Guarded>(take values: List<T>) -> List<LockCell<T>> uses nothing {
   require not values.is_empty()
 
+  claim result.size == (old values).size
+  claim every i, cell in result {
+    cell.index == i and identical(cell.contents, :free((old values)[i])) and cell.line.size == 0
+  }
+
   var cells = List<LockCell<T>>()
   for value in take values {
     cells.push(LockCell { index: cells.size, contents: :free(value) })
@@ -75,9 +80,18 @@ pub locked type LockCell<T: Guarded> {
   turns: Turns = Turns.new(),
   contents: Contents<T>,
 }
+  // Nothing else touches the value, or ends a hold.
+  claim every method except [apply, take_out, put_back] { identical(@contents, old @contents) }
 
 pub LockCell<T> is Locks<T> {
   fn apply(edit self, index: Int, asker: Asker, request: T.Request) -> Attempt<T.Reply> {
+    claim (result is :held) == (old @contents is :held_by(_))
+    claim if result is :got(_) {
+      @contents is :free(_)
+    } else {
+      identical(@contents, old @contents)
+    }
+
     @check_index(index)
     if @contents is :held_by(_) { return @refuse_during_hold(asker) }
     if not @admits(asker) { return :turned_away }
@@ -86,6 +100,15 @@ pub LockCell<T> is Locks<T> {
   }
 
   fn take_out(edit self, index: Int, asker: Asker, hold: Hold) -> Attempt<T> {
+    claim (result is :held) == (old @contents is :held_by(_))
+
+    // Whoever gets the latest value leaves their Hold in its place, so nobody else can get it.
+    claim if result is :got(value) {
+      identical(old @contents, :free(value)) and identical(@contents, :held_by(hold))
+    } else {
+      identical(@contents, old @contents)
+    }
+
     @check_index(index)
     if @contents is :held_by(_) { return @refuse_during_hold(asker) }
     if not @admits(asker) { return :turned_away }
@@ -94,6 +117,9 @@ pub LockCell<T> is Locks<T> {
   }
 
   fn put_back(edit self, _index: Int, take value: T) -> Bell? {
+    claim identical(@contents, :free(old value))
+
+    if @contents is :free(_) { panic("only a lock that's held is released") }
     @contents = :free(value)
     @line.end_hold()
   }
