@@ -17,8 +17,8 @@ const most_passes = 4
 // Waiters take numbered bells, so a line needs no list, and a lock needs no memory of its own.
 pub type Line {
   pub readonly size: Size = 0,
-  first: Bell? = none,
-  holds_missed: Size = 0,
+  pub readonly first: Bell? = none,
+  pub readonly holds_missed: Size = 0,
   // How often a thread that holds a lock has gone ahead of the first waiter.
   pub readonly passes: Size = 0,
   // How many helpers it takes to keep the cores busy.
@@ -26,7 +26,7 @@ pub type Line {
   has_core_each: Bool = false,
   hold: CurrentHold = CurrentHold {},
   // How many waiters have to be served before any newcomer is.
-  owed: Size = 0,
+  pub readonly owed: Size = 0,
 }
   // Newcomers are only kept out for waiters who are really there.
   claim @owed <= @size
@@ -34,7 +34,18 @@ pub type Line {
   claim (@first is none) == (@size == 0)
   // README.md gives this number. The count starts again only when a waiter is served.
   claim @passes <= 4 and (@size > 0 or @passes == 0)
-  claim every pub method except [advance] { @passes >= old @passes }
+  // Four missed holds are always enough to put the first waiter ahead of newcomers.
+  claim (@holds_missed < 4 or @owed > 0) and (@size > 0 or @holds_missed == 0)
+  // Until it is served, the first waiter keeps its place, and all that it's due.
+  claim every pub method except [advance] {
+    @passes >= old @passes
+      and @holds_missed >= old @holds_missed
+      and @owed >= old @owed
+      and (old @first is none or @first == old @first)
+  }
+  claim every pub method except [join, advance] { @size == old @size }
+  // Newcomers are kept out for no reasons but those that these two give.
+  claim every pub method except [admit_holder, end_hold] { @owed <= old @owed }
 
 // What the line has learned since the lock was last released.
 data CurrentHold {
@@ -56,9 +67,14 @@ pub fn Line.new() -> Line { Line {} }
 
 pub fn Line.is_open_to_newcomers(self) -> Bool { @owed == 0 }
 
+// Whether the first waiter has seen the current hold, so that its end will count as missed.
+pub spec fn Line.awaits_hold(self) -> Bool { @hold.is_awaited }
+
 // Says whether a thread that holds another lock may have this one now. If not, the first waiter
 // goes next.
 pub fn Line.admit_holder(edit self) -> Bool {
+  claim @owed == if result { old @owed } else { max(old @owed, 1) }
+
   if @size == 0 { return true }
   if @passes == most_passes {
     @owed = max(@owed, 1)
@@ -80,6 +96,9 @@ fn Line.waiter_at(self, place: Size) -> Bell? {
 
 // Returns the new waiter's bell. That's `spare` if the line was empty.
 pub fn Line.join(edit self, spare: Bell, usual_helpers: Size, has_core_each: Bool) -> Bell {
+  claim @size == old @size + 1 and @has_core_each == has_core_each
+  claim @first is some(first) and result.is_behind(first, old @size)
+
   first = @first else spare
   @first = first
   @size += 1
@@ -94,6 +113,13 @@ pub fn Line.is_first(self, waiter: Bell) -> Bool { @first == waiter }
 pub fn Line.advance(edit self) -> Bell? {
   // Nobody is served during a hold that the line has seen.
   require not @hold.is_awaited, @hold.helpers == 0
+
+  claim @size == old @size - 1 and @owed == max(old @owed - 1, 0)
+  claim if @first is some(next) {
+    result == next and old @first is some(served) and next.is_behind(served, 1)
+  }
+
+  claim if (old self).reopening_bell() is some(reopening) { result == reopening }
 
   reopening = @reopening_bell()
   @first = @waiter_at(1)
@@ -144,6 +170,14 @@ pub fn Line.note_long_hold(edit self) { @hold.is_long = true }
 pub fn Line.end_hold(edit self) -> Bell? {
   claim if old @hold.is_awaited { result is not none and result == @first }
   claim if old @hold.is_awaited and old @hold.is_long { @owed == @size }
+  claim @holds_missed == old @holds_missed + Int(old @hold.is_awaited)
+
+  // The first waiter goes next once it has missed its share of holds, and no sooner.
+  claim if not old @hold.is_awaited {
+    @owed == old @owed
+  } else if not old @hold.is_long {
+    @owed == max(max(old @owed, old @hold.helpers), Int(@holds_missed >= @share_of_holds()))
+  }
 
   if not @hold.is_awaited { return none }
   hold = replace(edit @hold, CurrentHold {})
@@ -152,4 +186,9 @@ pub fn Line.end_hold(edit self) -> Bell? {
   share = if @has_core_each { most_holds_missed / @size } else { most_holds_missed }
   if @holds_missed >= share { @owed = max(@owed, 1) }
   @first
+}
+
+// How many holds the first waiter may miss, as NOTES.md gives it.
+spec fn Line.share_of_holds(self) -> Int {
+  if not @has_core_each or @size == 1 { 4 } else if @size == 2 { 2 } else { 1 }
 }

@@ -82,10 +82,15 @@ pub locked type LockCell<T: Guarded> {
 }
   // Nothing else touches the value, or ends a hold.
   claim every method except [apply, take_out, put_back] { identical(@contents, old @contents) }
+  // Nothing else lets a holder go ahead of the line, or starts the count of those again.
+  claim every method except [apply, take_out, admits, leave_line] {
+    @line.passes == old @line.passes
+  }
 
 pub LockCell<T> is Locks<T> {
   fn apply(edit self, index: Int, asker: Asker, request: T.Request) -> Attempt<T.Reply> {
     claim (result is :held) == (old @contents is :held_by(_))
+    claim if result is not :held { is_fair(asker, result is :got(_), old @line, @line) }
     claim if result is :got(_) {
       @contents is :free(_)
     } else {
@@ -101,6 +106,7 @@ pub LockCell<T> is Locks<T> {
 
   fn take_out(edit self, index: Int, asker: Asker, hold: Hold) -> Attempt<T> {
     claim (result is :held) == (old @contents is :held_by(_))
+    claim if result is not :held { is_fair(asker, result is :got(_), old @line, @line) }
 
     // Whoever gets the latest value leaves their Hold in its place, so nobody else can get it.
     claim if result is :got(value) {
@@ -118,6 +124,7 @@ pub LockCell<T> is Locks<T> {
 
   fn put_back(edit self, _index: Int, take value: T) -> Bell? {
     claim identical(@contents, :free(old value))
+    claim if (old @line).awaits_hold() { result is not none and result == @line.first }
 
     if @contents is :free(_) { panic("only a lock that's held is released") }
     @contents = :free(value)
@@ -140,6 +147,17 @@ pub LockCell<T> is Locks<T> {
   }
 
   fn role_of(edit self, _index: Int, waiter: Bell) -> Role {
+    // Only the first waiter may ask ahead of the line, and it never sleeps while the lock is free.
+    claim (result is :ask | :watch) == (@contents is :free(_) and @line.first == waiter)
+
+    // If it waits for a hold, the end of that hold will wake it.
+    claim if @contents is :held_by(_) and @line.first == waiter {
+      result is not :sleep and @line.awaits_hold()
+    }
+
+    // A waiter only helps the hold that blocks it.
+    claim if result is :help(holder) | :stand_by(holder) { identical(@contents, :held_by(holder)) }
+
     :held_by(holder) = @contents else {
       if not @line.is_first(waiter) { return :sleep }
       return if @turns.whose is not none and @line.is_open_to_newcomers() { :watch } else { :ask }
@@ -184,16 +202,7 @@ fn LockCell.refuse_during_hold<T: Guarded, V: Owned>(edit self, asker: Asker) ->
 
 // Says whether the lock, which is free, goes to the asker.
 fn LockCell.admits(edit self, asker: Asker) -> Bool {
-  // With a core for each thread, a free lock is only refused for the sake of a waiter that's due.
-  claim if asker.has_own_core and @line.is_open_to_newcomers() { result }
-  claim if asker.standing is not :holder { identical(@line, old @line) }
-
-  // The first waiter is never refused. A holder goes ahead of it four times, and no more.
-  claim if asker.standing is :first_in_line { result }
-  claim if asker.standing is :holder {
-    result == (old @line.passes < 4)
-      and @line.passes == old @line.passes + Int(result and old @line.size > 0)
-  }
+  claim is_fair(asker, result, old @line, @line)
 
   line_allows = match asker.standing {
     :newcomer => @line.is_open_to_newcomers()
@@ -203,6 +212,20 @@ fn LockCell.admits(edit self, asker: Asker) -> Bool {
 
   may_skip_line = asker.standing is not :newcomer
   line_allows and (asker.has_own_core or @turns.admit(asker.worker, may_skip_line))
+}
+
+// Whether it was right to give a free lock to the asker, or to refuse it, with the line so changed.
+spec fn is_fair(asker: Asker, is_granted: Bool, before: Line, after: Line) -> Bool {
+  match asker.standing {
+    :first_in_line => is_granted and identical(after, before)
+    // A holder goes ahead of the first waiter four times, and no more.
+    :holder => is_granted == (before.passes < 4)
+      and after.passes == before.passes + Int(is_granted and before.size > 0)
+      and (is_granted or after.owed > 0)
+    // With a core for each thread, a free lock is only refused for the sake of a waiter that's due.
+    :newcomer => identical(after, before)
+      and if before.owed > 0 { not is_granted } else { is_granted or not asker.has_own_core }
+  }
 }
 
 // A port's key wraps around its list, which would otherwise give one lock several names.

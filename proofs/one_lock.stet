@@ -59,6 +59,67 @@ fn no_change_is_lost(calls: [LockCall]) -> Bool {
   true
 }
 
+// What the first waiter has lost to. A hold counts if it refused the waiter, or the waiter saw it.
+data Losses { holds: Int = 0, newcomers_holds: Int = 0, passes: Int = 0 }
+
+// Whatever the lock's state and its other threads do, the first waiter's losses are few. This stops
+// when that's served. A newcomer's brief section isn't a loss, since it leaves the lock free.
+fn first_waiter_is_not_kept_out(edit cell: LockCell<History>, calls: [LockCall]) -> Losses {
+  require cell.line.size > 0, cell.index == 0
+
+  claim result.passes <= 4 and result.newcomers_holds <= 4 and result.holds <= 8
+
+  waiter = cell.line.first else panic("the line has a waiter")
+  var losses = Losses {}, is_seen = false, is_pass = false
+  for call in calls {
+    spec is_held = cell.contents is :held_by(_)
+    spec newcomers_left = if cell.line.owed > 0 {
+      Int(is_held and not is_pass)
+    } else {
+      4 - cell.line.holds_missed
+    }
+
+    invariant cell.line.first == waiter
+    invariant if is_seen { is_held and cell.line.awaits_hold() }
+    invariant if is_pass { is_held }
+    invariant losses.passes <= cell.line.passes
+    invariant losses.newcomers_holds + newcomers_left <= 4
+    invariant losses.holds + Int(is_pass) <= losses.newcomers_holds + losses.passes
+
+    match call {
+      :apply(asker, change) => match cell.apply(0, asker, change) {
+        :got(_) if asker.standing is :first_in_line => break
+        :got(_) => if asker.standing is :holder { losses.passes += 1 }
+        :held => if asker.standing is :first_in_line { is_seen = true }
+        :turned_away => {}
+      }
+      :take_out(asker, hold) => match cell.take_out(0, asker, hold) {
+        :got(_) if asker.standing is :first_in_line => break
+        :got(_) => if asker.standing is :holder {
+          losses.passes += 1
+          is_pass = true
+        }
+        :held => if asker.standing is :first_in_line { is_seen = true }
+        :turned_away => {}
+      }
+      :put_back(_) => {
+        _ = cell.put_back(0, History {})
+        if is_seen { losses.holds += 1 }
+        if is_seen and not is_pass { losses.newcomers_holds += 1 }
+        is_seen = false
+        is_pass = false
+      }
+      :role_of(bell) => if cell.role_of(0, bell) is :help(_) | :stand_by(_) and bell == waiter {
+        is_seen = true
+      }
+      :leave_line(_) => break
+      else => answer_about_line(edit cell, call)
+    }
+  }
+
+  losses
+}
+
 fn answer_about_line(edit cell: LockCell<History>, call: LockCall) {
   match call {
     :join_line(spare, helpers, has_core_each) =>
