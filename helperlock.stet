@@ -2,7 +2,7 @@
 
 pub module
 
-part locks, regions, waiting, proofs/one_lock
+part locks, regions, waiting, proofs/one_lock, proofs/one_thread
 
 import cores
 import tasks
@@ -26,6 +26,9 @@ pub unique type Worker<J: Task> {
   // What `pause` has computed, which is kept so that the compiler can't skip it.
   noise: u64 = 1,
 }
+  // Whatever it helps with, a thread comes back to where it was. What `hold` leaves depends on its
+  // job too, so proofs/one_thread.stet has the rest.
+  claim every method except [hold, release] { identical(@context, old @context) }
 
 // The most threads that `cores.each` can start.
 pub const max_threads = 256
@@ -84,7 +87,9 @@ pub fn Worker.hold<J: Task, T: Guarded, R: Owned, E>(
   lock: Lock<T>,
   job: fn(edit Worker<J>, edit T) -> R fails E | OutOfOrder,
 ) -> R fails E | OutOfOrder uses Locks, Regions, tasks {
+  // proofs/one_thread.stet has the claims that depend on the job, such as that it's run.
   claim if not (old self).may_take(lock) { fails }
+  claim @context.last_held == old @context.last_held
 
   order.check(@context.last_held, lock.position())
   hold = Hold.new(@context.board)

@@ -20,7 +20,7 @@ pub fn Worker.region(edit self, take pieces: List<J>) -> List<J.Output> uses Reg
   if not region.needs_no_help() { region = @share(region) }
   if region.has_waiting_task() {
     (index, task) = region.start()
-    region.finish(index, task.run(edit self))
+    region.finish(index, @run_task(task, @context))
   }
 
   region.into_outputs()
@@ -63,18 +63,21 @@ fn Worker.work_through(
       :closed(region) => return :closed(region)
       :run(assignment) => {
         Assignment { ticket, last_held, task } = take assignment
-
-        // The worker enters the task's region, and then returns to where it was blocked.
-        return_to = replace(edit @context, Context { board, region: ticket.region, last_held })
-        output = task.run(edit self)
-        @context = return_to
-
+        output = @run_task(task, Context { board, region: ticket.region, last_held })
         (owner, next) = Regions<J>.finish(board, ticket, output, blocker)
         ring(owner)
         step = next
       }
     }
   }
+}
+
+// The worker enters the task's context, and then returns to its own.
+fn Worker.run_task(edit self, take task: J, take context: Context) -> J.Output {
+  return_to = replace(edit @context, context)
+  output = task.run(edit self)
+  @context = return_to
+  output
 }
 
 // What a blocked thread should do next. Only a region's owner is ever given `closed`.
