@@ -76,6 +76,10 @@ fn give_way<T: Guarded>(lock: Lock<T>) {
 }
 
 fn Worker.asker(self) -> Asker {
+  claim result.worker == @number and result.has_own_core == (@threads <= @cores)
+  claim result.standing is not :first_in_line
+  claim (result.standing is :holder) == (@context.last_held is not none)
+
   standing: Standing = if @context.last_held is none { :newcomer } else { :holder }
   Asker { worker: u8(@number), standing, has_own_core: @threads <= @cores }
 }

@@ -100,3 +100,61 @@ fn request_is_answered_once(edit worker: Worker<Numbered>, lock: Lock<History>, 
 
   worker.brief(lock, change)
 }
+
+// What a lock proves of its line rests on what its callers tell it, and on their waking others.
+fn waiter_keeps_to_the_line(edit worker: Worker<Numbered>, lock: Lock<History>, is_brief: Bool)
+    fails OutOfOrder {
+  claim before Locks<History>.apply(_, asker, _) { is_honest(asker, old worker) }
+  claim before Locks<History>.take_out(_, asker, _) { is_honest(asker, old worker) }
+
+  // It joins the lock's line at most once, and moves that up just when it has been served.
+  claim before Locks<History>.join_line(index, _, _, has_core_each) {
+    index == lock.index
+      and has_core_each == (old worker.threads <= old worker.cores)
+      and Locks<History>.join_line never called
+  }
+
+  claim before Locks<History>.leave_line(index, _) {
+    index == lock.index
+      and (last Locks<History>.apply returned :got(_)
+        or last Locks<History>.take_out returned :got(_))
+  }
+
+  claim Locks<History>.leave_line.calls.size == Locks<History>.join_line.calls.size
+
+  // Whoever is next is woken.
+  claim after Locks<History>.leave_line returned some(next) { Bell.ring(next) called }
+  claim after Locks<History>.put_back returned some(next) { Bell.ring(next) called }
+
+  // It only asks for the tasks of a hold that has blocked it.
+  claim before Regions<Numbered>.next_step(board, blocker) { is_blocked_by(lock, board, blocker) }
+  claim before Regions<Numbered>.finish(board, _, _, blocker) {
+    is_blocked_by(lock, board, blocker)
+  }
+
+  if is_brief {
+    _ = worker.brief(lock, 0)
+  } else {
+    worker.hold(lock, (_, _) => {})
+  }
+}
+
+// A thread only says that it's first in line when the lock has just told it so.
+spec fn is_honest(asker: Asker, worker: Worker<Numbered>) -> Bool {
+  asker.worker == worker.number
+    and asker.has_own_core == (worker.threads <= worker.cores)
+    and match asker.standing {
+      :newcomer => worker.context.last_held is none and Locks<History>.join_line never called
+      :holder => worker.context.last_held is not none and Locks<History>.join_line never called
+      :first_in_line => last Locks<History>.join_line returned own
+        and last Locks<History>.role_of(_, waiter) returned role
+        and waiter == own
+        and role is :ask | :watch
+    }
+}
+
+spec fn is_blocked_by(lock: Lock<History>, board: Int, blocker: Blocker) -> Bool {
+  any Locks<History>.role_of(index, _) returned :help(holder) {
+    index == lock.index and blocker == :hold(holder) and board == holder.board
+  }
+}
