@@ -32,10 +32,34 @@ pub type Board<J: Owned, O: Owned> {
   regions_opened: Size = 0,
   tasks_closed: Int = 0,
 }
+  claim every id: RegionId {
+    if @has(id) { id.serial < @regions_opened }
+  }
+  claim every pub method { @follows(old self) }
 
 pub fn Board.new() -> Board<J, O> { Board {} }
 
-fn Board.posting(self, id: RegionId) -> edit Posting<J, O> { @lanes[id.lane].postings[id.level] }
+// Whether the region is open.
+pub fn Board.has(self, id: RegionId) -> Bool {
+  id.lane < @lanes.size
+    and id.level < @lanes[id.lane].postings.size
+    and @lanes[id.lane].postings[id.level].serial == id.serial
+}
+
+fn Board.posting(self, id: RegionId) -> edit Posting<J, O> {
+  require @has(id)
+
+  @lanes[id.lane].postings[id.level]
+}
+
+// No region's record of where it was opened changes, and no id that has been closed comes back.
+pub spec fn Board.follows(self, earlier: Board<J, O>) -> Bool {
+  @regions_opened >= earlier.regions_opened and every id: RegionId {
+    if @has(id) and id.serial < earlier.regions_opened {
+      earlier.has(id) and identical(@posting(id).opened_in, earlier.posting(id).opened_in)
+    }
+  }
+}
 
 // Lists a region that the worker numbered `owner` has opened.
 pub fn Board.open(
@@ -44,10 +68,16 @@ pub fn Board.open(
   take opened_in: Context,
   take region: Region<J, O>,
 ) -> RegionId {
+  require opened_in.region is not some(parent) or @has(parent)
+
+  // It's recorded where it was opened, under an id that has never been used.
+  claim result.serial == old @regions_opened and @has(result)
+  claim identical(@posting(result).opened_in, old opened_in)
+
   lane = @lane_for(owner, opened_in.region)
   edit postings = @lanes[lane].postings
   postings.push(Posting { serial: @regions_opened, opened_in, region })
-  id = RegionId { lane, level: postings.size - 1 }
+  id = RegionId { serial: @regions_opened, lane, level: postings.size - 1 }
   @regions_opened += 1
   id
 }
@@ -63,43 +93,64 @@ fn Board.lane_for(edit self, owner: Int, parent: RegionId?) -> Size {
   @lanes.size - 1
 }
 
-spec fn Board.has(self, id: RegionId) -> Bool {
-  id.lane < @lanes.size and id.level < @lanes[id.lane].postings.size
-}
-
 // Whether the region is the blocker, was opened under it, or is inside an older one that is.
-spec fn Board.belongs_to(self, id: RegionId, blocker: Blocker) -> Bool {
-  decreases if @has(id) { @posting(id).serial } else { 0 }
+pub spec fn Board.belongs_to(self, id: RegionId, blocker: Blocker) -> Bool {
+  decreases id.serial
 
   // A region's search can stop at any region that isn't younger.
-  claim if result and blocker is :region(outer) {
-    id == outer or (@has(id) and @has(outer) and @posting(outer).serial < @posting(id).serial)
-  }
+  claim if result and blocker is :region(outer) { id == outer or outer.serial < id.serial }
 
   if not @has(id) { return false }
   opened_in = @posting(id).opened_in
   blocker == :region(id)
     or (blocker is :hold(hold) and opened_in.holds.has(hold))
     or (opened_in.region is some(parent)
-      and @has(parent)
-      and @posting(parent).serial < @posting(id).serial
+      and parent.serial < id.serial
       and @belongs_to(parent, blocker))
+}
+
+// Whatever calls are made on a board, it follows what it was before them.
+pub proof fn follows_is_transitive<J: Owned, O: Owned>(
+  first: Board<J, O>,
+  second: Board<J, O>,
+  third: Board<J, O>,
+) {
+  claim if second.follows(first) and third.follows(second) { third.follows(first) }
+}
+
+// So however places are reused, a region never comes to be inside something that it wasn't.
+pub proof fn never_moves_inside<J: Owned, O: Owned>(
+  earlier: Board<J, O>,
+  later: Board<J, O>,
+  id: RegionId,
+  blocker: Blocker,
+) {
+  require later.follows(earlier), id.serial < earlier.regions_opened
+  decreases id.serial
+
+  claim if later.belongs_to(id, blocker) { earlier.belongs_to(id, blocker) }
+
+  if later.has(id)
+      and later.posting(id).opened_in.region is some(parent)
+      and parent.serial < id.serial {
+    never_moves_inside(earlier, later, parent, blocker)
+  }
 }
 
 // Whether `blocker` can't end until the region has.
 fn Board.is_inside(self, id: RegionId, blocker: Blocker) -> Bool {
   claim result == @belongs_to(id, blocker)
   claim terminates
-  decreases if @has(id) { @posting(id).serial } else { 0 }
+  decreases id.serial
 
-  posting = @posting(id)
+  opened_in = @posting(id).opened_in
   match blocker {
-    :hold(hold) => if posting.opened_in.holds.has(hold) { return true }
-    :region(outer) => if posting.serial <= @posting(outer).serial { return id == outer }
+    :hold(hold) => if opened_in.holds.has(hold) { return true }
+    :region(outer) => if id.serial <= outer.serial { return id == outer }
   }
 
-  parent = posting.opened_in.region else return false
-  if @posting(parent).serial >= posting.serial { panic("a region is older than those inside it") }
+  parent = opened_in.region else return false
+  if parent.serial >= id.serial { panic("a region is older than those inside it") }
 
   // allow(deep-input): it goes no deeper than the calls that opened the regions.
   @is_inside(parent, blocker)
@@ -113,8 +164,8 @@ fn Board.find_work(self, blocker: Blocker) -> RegionId? {
   var oldest: RegionId? = none
   for at, lane in @lanes {
     for level, posting in lane.postings {
-      if oldest is some(best) and @posting(best).serial < posting.serial { break }
-      id = RegionId { lane: at, level }
+      if oldest is some(best) and best.serial < posting.serial { break }
+      id = RegionId { serial: posting.serial, lane: at, level }
       if posting.region.has_waiting_task() and @is_inside(id, blocker) { oldest = id }
     }
   }
@@ -122,15 +173,15 @@ fn Board.find_work(self, blocker: Blocker) -> RegionId? {
   oldest
 }
 
+pub spec fn Board.has_task_for(self, blocker: Blocker) -> Bool {
+  any id: RegionId {
+    @belongs_to(id, blocker) and @posting(id).region.slots.any(slot => slot is :waiting(_))
+  }
+}
+
 // Hands out a task that `blocker` is waiting for.
 pub fn Board.start(edit self, blocker: Blocker) -> Assignment<J>? {
-  claim (result is not none) == any lane in 0..(old @lanes).size {
-    any level in 0..(old @lanes)[lane].postings.size {
-      (old self).belongs_to(RegionId { lane, level }, blocker)
-        and (old @lanes)[lane].postings[level].region.slots.any(slot => slot is :waiting(_))
-    }
-  }
-
+  claim (result is not none) == (old self).has_task_for(blocker)
   claim if result is some(Assignment { ticket, last_held, task }) {
     (old self).belongs_to(ticket.region, blocker)
       and last_held == (old self).posting(ticket.region).opened_in.last_held
@@ -154,7 +205,8 @@ pub fn Board.finish(edit self, ticket: Ticket, take output: O) -> Bell? {
 // Takes a region off the board, if its owner has nothing more to gain from helpers.
 pub fn Board.close(edit self, id: RegionId) -> Region<J, O>? {
   claim if result is some(closed) {
-    closed.slots.all(slot => slot is not :running)
+    not @has(id)
+      and closed.slots.all(slot => slot is not :running)
       and closed.needs_no_help()
       and identical((old self).posting(id).region, closed)
   } else {

@@ -54,6 +54,16 @@ test "a region closes only after its last output, and leaves the others open" {
   expect board.start_all(:region(other)) == ["c"] and board.tasks_started() == 3
 }
 
+test "a closed region's id doesn't name the next one in its place" {
+  var board = Board<Text, Int>.new()
+  closed = board.post(0, none, [], ["a"])
+  _ = try board.close(closed)
+  next = board.post(0, none, [], ["b"])
+
+  expect (next.lane, next.level) == (closed.lane, closed.level)
+  expect board.has(next) and not board.has(closed)
+}
+
 test "a new region calls one of a blocker's listeners for each task, a spare, and nobody else's" {
   (hold, unrelated) = (Hold.new(0), Hold.new(0))
   bells = List.filled_by(5, _ => Bell.new())

@@ -9,8 +9,9 @@ pub type Hold { key: tasks.Notify, pub readonly board: Int }
 
 pub fn Hold.new(board: Int) -> Hold { Hold { key: tasks.Notify.new(), board } }
 
-// Where a region is on its board, for as long as it's open.
-pub data RegionId { lane: Size, level: Size }
+// Names a region, and says where it is on its board. A later region may take that place, but it has
+// a higher `serial`, so a board never uses an id twice.
+pub data RegionId { serial: Size, lane: Size, level: Size }
 
 // What a thread is waiting for.
 pub type Blocker = hold(Hold) | region(RegionId)
