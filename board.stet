@@ -1,7 +1,7 @@
 // One job's open regions, where blocked threads look for tasks.
 
 import ./order { Position }
-import ./region { Region }
+import ./region { Region, Slot, differ_only_at }
 import ./scope { Bell, Blocker, Context, RegionId }
 
 const spare_lanes = 8
@@ -36,6 +36,7 @@ pub type Board<J: Owned, O: Owned> {
     if @has(id) { id.serial < @regions_opened }
   }
   claim every pub method { @follows(old self) }
+  claim every pub method except [open, start, finish, close] { identical(@lanes, old @lanes) }
 
 pub fn Board.new() -> Board<J, O> { Board {} }
 
@@ -50,6 +51,17 @@ fn Board.posting(self, id: RegionId) -> edit Posting<J, O> {
   require @has(id)
 
   @lanes[id.lane].postings[id.level]
+}
+
+pub spec fn Board.slots(self, id: RegionId) -> [Slot<J, O>] {
+  if @has(id) { @posting(id).region.slots } else { [] }
+}
+
+// Whether every region but `changed` is just as it was, if it's open, and otherwise still closed.
+pub spec fn Board.differs_only_at(self, changed: RegionId?, earlier: Board<J, O>) -> Bool {
+  every id: RegionId {
+    id == changed or (@has(id) == earlier.has(id) and identical(@slots(id), earlier.slots(id)))
+  }
 }
 
 // No region's record of where it was opened changes, and no id that has been closed comes back.
@@ -73,6 +85,7 @@ pub fn Board.open(
   // It's recorded where it was opened, under an id that has never been used.
   claim result.serial == old @regions_opened and @has(result)
   claim identical(@posting(result).opened_in, old opened_in)
+  claim identical(@slots(result), (old region).slots) and @differs_only_at(result, old self)
 
   lane = @lane_for(owner, opened_in.region)
   edit postings = @lanes[lane].postings
@@ -185,7 +198,14 @@ pub fn Board.start(edit self, blocker: Blocker) -> Assignment<J>? {
   claim if result is some(Assignment { ticket, last_held, task }) {
     (old self).belongs_to(ticket.region, blocker)
       and last_held == (old self).posting(ticket.region).opened_in.last_held
-      and identical((old self).posting(ticket.region).region.slots[ticket.index], :waiting(task))
+      and identical((old self).slots(ticket.region)[ticket.index], :waiting(task))
+  }
+
+  // That task is now running, so it can't be handed out again, and nothing else has changed.
+  claim if result is some(Assignment { ticket, .. }) {
+    @moved_only(ticket, old self) and @slots(ticket.region)[ticket.index] is :running
+  } else {
+    identical(@lanes, old @lanes)
   }
 
   id = try @find_work(blocker)
@@ -196,16 +216,37 @@ pub fn Board.start(edit self, blocker: Blocker) -> Assignment<J>? {
 
 // Records a task's output, and returns the owner's bell if it's listening for that last one.
 pub fn Board.finish(edit self, ticket: Ticket, take output: O) -> Bell? {
+  // The output takes the place of a task that was running, and nothing else changes.
+  claim @moved_only(ticket, old self)
+  claim (old self).slots(ticket.region)[ticket.index] is :running
+  claim identical(@slots(ticket.region)[ticket.index], :finished(old output))
+
+  // An owner that's asleep is woken by the last output.
+  claim (result is not none)
+    == (@slots(ticket.region).all(slot => slot is :finished(_))
+      and @listeners.any(listener => listener.blocker == :region(ticket.region)))
+  claim if result is some(bell) {
+    @listeners.has(Listener { blocker: :region(ticket.region), bell })
+  }
+
   edit region = @posting(ticket.region).region
   region.finish(ticket.index, output)
   if not region.is_finished() { return none }
   @listeners.first_where(listener => listener.blocker == :region(ticket.region))?.bell
 }
 
+spec fn Board.moved_only(self, ticket: Ticket, earlier: Board<J, O>) -> Bool {
+  ticket.index < @slots(ticket.region).size
+    and differ_only_at(ticket.index, earlier.slots(ticket.region), @slots(ticket.region))
+    and @differs_only_at(ticket.region, earlier)
+}
+
 // Takes a region off the board, if its owner has nothing more to gain from helpers.
 pub fn Board.close(edit self, id: RegionId) -> Region<J, O>? {
+  claim (result is not none) == (old self).posting(id).region.needs_no_help()
   claim if result is some(closed) {
     not @has(id)
+      and @differs_only_at(id, old self)
       and closed.slots.all(slot => slot is not :running)
       and closed.needs_no_help()
       and identical((old self).posting(id).region, closed)

@@ -32,7 +32,12 @@ pub fn Region.has_waiting_task(self) -> Bool {
 pub fn Region.waiting_count(self) -> Size { @slots.size - @next }
 
 // Whether no task is running, and at most one is waiting, which the region's owner can run itself.
-pub fn Region.needs_no_help(self) -> Bool { @unfinished == @waiting_count() and @unfinished <= 1 }
+pub fn Region.needs_no_help(self) -> Bool {
+  claim result
+    == (@slots.all(slot => slot is not :running) and @slots.count(slot => slot is :waiting(_)) <= 1)
+
+  @unfinished == @waiting_count() and @unfinished <= 1
+}
 
 pub fn Region.is_finished(self) -> Bool {
   claim result == @slots.all(slot => slot is :finished(_))
@@ -85,7 +90,7 @@ pub fn Region.into_outputs(take self) -> List<O> {
   outputs
 }
 
-spec fn differ_only_at<T: Exact>(index: Int, before: [T], after: [T]) -> Bool {
+pub spec fn differ_only_at<T: Exact>(index: Int, before: [T], after: [T]) -> Bool {
   before.size == after.size
     and every i in 0..before.size { i == index or identical(before[i], after[i]) }
 }
