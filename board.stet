@@ -29,7 +29,7 @@ data Listener { blocker: Blocker, bell: Bell }
 pub type Board<J: Owned, O: Owned> {
   lanes: List<Lane<J, O>> = [],
   listeners: List<Listener> = [],
-  regions_opened: Size = 0,
+  pub readonly regions_opened: Size = 0,
   tasks_closed: Int = 0,
 }
   claim every id: RegionId {
@@ -51,6 +51,12 @@ fn Board.posting(self, id: RegionId) -> edit Posting<J, O> {
   require @has(id)
 
   @lanes[id.lane].postings[id.level]
+}
+
+pub spec fn Board.opened_in(self, id: RegionId) -> Context {
+  require @has(id)
+
+  @posting(id).opened_in
 }
 
 pub spec fn Board.slots(self, id: RegionId) -> [Slot<J, O>] {

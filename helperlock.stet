@@ -2,14 +2,14 @@
 
 pub module
 
-part locks, regions, waiting, proofs/one_lock, proofs/one_thread
+part locks, regions, waiting, proofs/one_board, proofs/one_lock, proofs/one_thread
 
 import cores
 import tasks
-import ./board { Assignment, Board, Ticket }
+import ./board { Assignment, Board, Ticket, never_moves_inside }
 import ./line { Line }
 import ./order
-import ./region { Region }
+import ./region { Region, Slot }
 import ./scope { Bell, Blocker, Context, Hold, RegionId }
 import ./turns { Turns }
 

@@ -88,6 +88,17 @@ spec fn Step.is_sound(self) -> Bool {
   if self is :closed(region) { region.needs_no_help() } else { true }
 }
 
+// A thread only gets what its blocker is waiting for, and a task counts as holding its region's
+// locks.
+spec fn Step.is_for(self, blocker: Blocker, board: Board<J, O>) -> Bool {
+  match self {
+    :run(Assignment { ticket, last_held, .. }) => board.belongs_to(ticket.region, blocker)
+      and last_held == board.opened_in(ticket.region).last_held
+    :closed(_) => blocker is :region(_)
+    :idle => true
+  }
+}
+
 // The open regions whose tasks have type J. Provide it with `regions`, around the call of
 // `Worker.on_threads`.
 pub port Regions<J: Task> {
@@ -133,11 +144,18 @@ pub BoardCell<J> is Regions<J> {
     take opened_in: Context,
     take region: Region<J, J.Output>,
   ) -> (RegionId, List<Bell>) {
+    claim @board.has(result.0) and identical(@board.opened_in(result.0), old opened_in)
+
     id = @board.open(owner, opened_in, region)
     (id, @board.call_listeners(id))
   }
 
-  fn next_step(edit self, _board: Int, blocker: Blocker) -> Step<J, J.Output> { @step_for(blocker) }
+  fn next_step(edit self, _board: Int, blocker: Blocker) -> Step<J, J.Output> {
+    claim result.is_for(blocker, old @board)
+    claim if result is :idle { not @board.has_task_for(blocker) }
+
+    @step_for(blocker)
+  }
 
   fn finish(
     edit self,
@@ -146,7 +164,17 @@ pub BoardCell<J> is Regions<J> {
     take output: J.Output,
     blocker: Blocker,
   ) -> (Bell?, Step<J, J.Output>) {
+    claim result.1.is_for(blocker, old @board)
+    claim if result.1 is :idle { not @board.has_task_for(blocker) }
+
+    spec before = @board
     owner = @board.finish(ticket, output)
+    prove every id: RegionId {
+      if @board.belongs_to(id, blocker) { before.belongs_to(id, blocker) }
+    } by {
+      never_moves_inside(before, @board, id, blocker)
+    }
+
     (owner, @step_for(blocker))
   }
 
@@ -160,6 +188,9 @@ pub BoardCell<J> is Regions<J> {
 }
 
 fn BoardCell.step_for(edit self, blocker: Blocker) -> Step<J, J.Output> {
+  claim result.is_for(blocker, old @board)
+  claim if result is :idle { not @board.has_task_for(blocker) }
+
   if blocker is :region(id) and take @board.close(id) is some(region) { return :closed(region) }
   if take @board.start(blocker) is some(assignment) { :run(assignment) } else { :idle }
 }
