@@ -16,8 +16,17 @@ pub trait Task: Owned {
 // finished. This thread works on them, and so does any that's blocked by a lock that the caller
 // holds. In a task, the region is nested, and the outer region's helpers join it too.
 pub fn Worker.region(edit self, take pieces: List<J>) -> List<J.Output> uses Regions, tasks {
-  var region = Region<J, J.Output>.new(pieces)
-  if not region.needs_no_help() { region = @share(region) }
+  // It posts just these tasks, where its caller is, and returns the outputs that come back under
+  // that id. proofs/one_board.stet shows that those are the tasks' own.
+  claim if pieces.size <= 1 {
+    result.size == pieces.size
+  } else {
+    any closed: Region<J, J.Output> {
+      was_shared<J>(pieces, old @context, closed) and keeps_outputs(closed, result)
+    }
+  }
+
+  var region = if pieces.size > 1 { @share(pieces) } else { Region<J, J.Output>.new(pieces) }
   if region.has_waiting_task() {
     (index, task) = region.start()
     region.finish(index, @run_task(task, @context))
@@ -26,10 +35,11 @@ pub fn Worker.region(edit self, take pieces: List<J>) -> List<J.Output> uses Reg
   region.into_outputs()
 }
 
-// Keeps the region on the board until it needs no more help, and works on it meanwhile.
-fn Worker.share(edit self, take region: Region<J, J.Output>) -> Region<J, J.Output> {
-  claim result.needs_no_help()
+// Keeps a region of the tasks on the board until it needs no more help, and works on it meanwhile.
+fn Worker.share(edit self, take pieces: List<J>) -> Region<J, J.Output> {
+  claim result.needs_no_help() and was_shared<J>(pieces, old @context, result)
 
+  var region = Region<J, J.Output>.new(pieces)
   board = @context.board
   (index, task) = region.start()
   (id, listeners) = Regions<J>.open(board, @number, @context, region)
@@ -39,6 +49,8 @@ fn Worker.share(edit self, take region: Region<J, J.Output>) -> Region<J, J.Outp
   first = Assignment { ticket: Ticket { region: id, index }, last_held: @context.last_held, task }
   var step = @work_through(board, blocker, :run(first))
   loop {
+    invariant was_given<J>(board, blocker, step)
+
     if take step is :closed(closed) { return closed }
     bell = Bell.new()
     _ = bell.wait_until(forever, () => Regions<J>.has_news_or_listen(board, blocker, bell))
@@ -55,9 +67,13 @@ fn Worker.work_through(
   take first: Step<J, J.Output>,
 ) -> Step<J, J.Output> {
   claim if old first.is_sound() { result.is_sound() }
+  claim result is not :run(_)
+    and (identical(result, old first) or was_given<J>(board, blocker, result))
 
   var step = first
   loop {
+    invariant identical(step, old first) or was_given<J>(board, blocker, step)
+
     match take step {
       :idle => return :idle
       :closed(region) => return :closed(region)
@@ -78,6 +94,36 @@ fn Worker.run_task(edit self, take task: J, take context: Context) -> J.Output {
   output = task.run(edit self)
   @context = return_to
   output
+}
+
+// Whether the tasks were posted in that context, with the first running, and `closed` came back.
+spec fn was_shared<J: Task>(pieces: [J], context: Context, closed: Region<J, J.Output>) -> Bool {
+  any Regions<J>.open(board, _, opened_in, posted) returned (id, _) {
+    board == context.board
+      and identical(opened_in, context)
+      and posted.slots.size == pieces.size
+      and every i, slot in posted.slots {
+        identical(slot, if i == 0 { :running } else { :waiting(pieces[i]) })
+      }
+      and was_given<J>(board, :region(id), :closed(closed))
+  }
+}
+
+// Whether the board has given that step to a thread with that blocker.
+spec fn was_given<J: Task>(board: Int, blocker: Blocker, step: Step<J, J.Output>) -> Bool {
+  any Regions<J>.next_step(at, asker) returned given {
+    at == board and asker == blocker and identical(given, step)
+  }
+    or any Regions<J>.finish(at, _, _, asker) returned (_, given) {
+      at == board and asker == blocker and identical(given, step)
+    }
+}
+
+// Whether each output is in its place. The owner fills in that of a task that's still waiting.
+spec fn keeps_outputs<J: Owned, O: Owned>(region: Region<J, O>, outputs: [O]) -> Bool {
+  region.slots.size == outputs.size and every i, slot in region.slots {
+    slot is :waiting(_) or identical(slot, :finished(outputs[i]))
+  }
 }
 
 // What a blocked thread should do next. Only a region's owner is ever given `closed`.

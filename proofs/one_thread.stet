@@ -1,4 +1,4 @@
-// What's true of a thread's record of its locks, however its calls are nested.
+// What's true of the calls that one thread makes, whatever its locks and boards answer.
 
 part of helperlock
 
@@ -132,6 +132,11 @@ fn waiter_keeps_to_the_line(edit worker: Worker<Numbered>, lock: Lock<History>, 
     is_blocked_by(lock, board, blocker)
   }
 
+  // Each task is run in its own region, and its output is reported under its own ticket.
+  claim before Numbered.run(task, helper) { was_handed_out(task, helper.context) }
+  claim before Regions<Numbered>.finish(_, ticket, output, _) { is_output_for(ticket, output) }
+  claim Numbered.run.calls.size == Regions<Numbered>.finish.calls.size
+
   if is_brief {
     _ = worker.brief(lock, 0)
   } else {
@@ -157,4 +162,75 @@ spec fn is_blocked_by(lock: Lock<History>, board: Int, blocker: Blocker) -> Bool
   any Locks<History>.role_of(index, _) returned :help(holder) {
     index == lock.index and blocker == :hold(holder) and board == holder.board
   }
+}
+
+// `each_task_runs_once` shows that a board closes a region as this assumes, if its threads report
+// each output under its task's ticket. That's shown here for the owner, and above for a helper.
+fn outputs_are_in_order(edit worker: Worker<Numbered>, pieces: [Numbered]) -> List<Int> {
+  spec outside = old worker.context
+  claim if closes_with_outcome_of(pieces) { result == pieces.map(piece => piece.number) }
+  claim Regions<Numbered>.open.calls.size == Int(pieces.size > 1)
+  claim before Regions<Numbered>.finish(_, ticket, output, _) {
+    is_output_for(ticket, output)
+      or (is_own_region(:region(ticket.region))
+        and ticket.index == 0
+        and output == pieces[0].number)
+  }
+
+  // The owner only asks for the tasks inside its region, and its own count as holding its locks.
+  claim before Regions<Numbered>.next_step(board, blocker) {
+    board == outside.board and is_own_region(blocker)
+  }
+
+  claim before Regions<Numbered>.finish(board, _, _, blocker) {
+    board == outside.board and is_own_region(blocker)
+  }
+
+  claim before Numbered.run(task, owner) {
+    was_handed_out(task, owner.context)
+      or identical(owner.context, outside)
+      or (last Regions<Numbered>.open returned (id, _) and identical(owner.context, Context {
+        board: outside.board,
+        region: id,
+        last_held: outside.last_held,
+      }))
+  }
+
+  worker.region(pieces)
+}
+
+spec fn is_own_region(blocker: Blocker) -> Bool {
+  last Regions<Numbered>.open returned (id, _) and blocker == :region(id)
+}
+
+spec fn closes_with_outcome_of(pieces: [Numbered]) -> Bool {
+  every Regions<Numbered>.next_step returned step {
+    if step is :closed(region) { is_outcome_of(pieces, region.slots) }
+  }
+    and every Regions<Numbered>.finish returned answer {
+      if answer.1 is :closed(region) { is_outcome_of(pieces, region.slots) }
+    }
+}
+
+spec fn is_output_for(ticket: Ticket, output: Int) -> Bool {
+  any Regions<Numbered>.next_step returned :run(given) {
+    given.ticket == ticket and given.task.number == output
+  }
+    or any Regions<Numbered>.finish returned (_, :run(given)) {
+      given.ticket == ticket and given.task.number == output
+    }
+}
+
+// Whether a board has handed out the task, and the context has its region's locks and no others.
+spec fn was_handed_out(task: Numbered, context: Context) -> Bool {
+  any Regions<Numbered>.next_step(board, _) returned :run(given) {
+    is_inside(context, board, given) and given.task == task
+  }
+    or any Regions<Numbered>.finish(board, _, _, _) returned (_, :run(given)) {
+      is_inside(context, board, given) and given.task == task
+    }
+}
+
+spec fn is_inside(context: Context, board: Int, given: Assignment<Numbered>) -> Bool {
+  identical(context, Context { board, region: given.ticket.region, last_held: given.last_held })
 }
