@@ -1,0 +1,104 @@
+// Checks on real threads that three waiters who help make a large job's stall much shorter.
+//
+// Each task spins until some time has passed, so under an ordinary lock the stall could never be
+// shorter than their sum. A busy machine only makes it longer. So one quick run proves that the
+// waiters helped, and a slow one is tried again, since other scripts are running beside this one.
+
+import cores
+import helperlock { Guarded, Lock, Locks, Regions, Task, Worker }
+import tasks
+
+const threads = 4
+const time_for_tries = 90s
+const lock = Lock<Progress>.at(0)
+
+data Progress { is_done: Bool = false }
+
+Progress is Guarded {
+  rank = 0
+
+  fn apply(edit self, _request: Bool) -> Bool { @is_done }
+}
+
+// Spins, and then runs `inner` as a nested region.
+data Spin { time: Duration, inner: List<Spin> = [] }
+
+Spin is Task {
+  Output = Bool
+
+  fn run(take self, edit worker: Worker<Spin>) -> Bool {
+    start = Clock.monotonic()
+    while Clock.monotonic() - start < @time {}
+
+    // allow(may-not-terminate): the inner tasks are parts of this one.
+    worker.region(@inner).all(is_done => is_done)
+  }
+}
+
+fn main() -> u8 {
+  deadline = Clock.monotonic() + time_for_tries
+  long_tasks = List.filled(16, Spin { time: 50ms })
+  nested =
+    [Spin { time: 0s, inner: List.filled(2, Spin { time: 0s, inner: long_tasks[..8] }) }].list()
+
+  // All four threads take a quarter of the time, and three would take more than a third.
+  var verdicts = [
+    is_shortened("long tasks", long_tasks, 800ms, 3, deadline),
+    is_shortened("nested regions", nested, 800ms, 3, deadline),
+  ].list()
+
+  // Threads that share a core can overlap long tasks, but short ones need a core each.
+  if cores.count() >= threads {
+    verdicts.push(
+      is_shortened("short tasks", List.filled(10_000, Spin { time: 20us }), 200ms, 2, deadline)
+    )
+  } else {
+    Console.print("short tasks: not tried, with fewer than {threads} cores")
+  }
+
+  if verdicts.all(is_ok => is_ok) { 0 } else { 1 }
+}
+
+// Says whether a job whose tasks take `total` between them stalls for `factor` times less.
+fn is_shortened(
+  name: Str,
+  job: [Spin],
+  total: Duration,
+  factor: Int,
+  deadline: MonotonicTime,
+) -> Bool {
+  loop {
+    stall = longest_stall(job)
+    Console.print("{name}: {stall.ms()} ms, where an ordinary lock takes {total.ms()} ms")
+    if stall <= total / factor { return true }
+    if Clock.monotonic() > deadline { return false }
+    _ = tasks.sleep(1s)
+  }
+}
+
+// Has one thread do the job while the others keep asking for its lock. Returns the longest call.
+fn longest_stall(job: [Spin]) -> Duration {
+  with Locks = helperlock.guard([Progress {}]), Regions = helperlock.regions<Spin>() {
+    stalls = Worker<Spin>.on_threads(threads, worker => {
+      var longest = 0s, is_done = false
+      while not is_done {
+        _ = tasks.sleep(1ms)
+        start = Clock.monotonic()
+        is_done = if worker.number == 0 {
+          worker.hold(lock, (holder, progress) => {
+            progress.is_done = holder.region(job).all(has_run => has_run)
+            progress.is_done
+          })
+        } else {
+          worker.brief(lock, true)
+        }
+
+        longest = max(longest, Clock.monotonic() - start)
+      }
+
+      longest
+    })
+
+    stalls.max() else panic("there's a thread")
+  }
+}
