@@ -47,45 +47,41 @@ fn Worker.share(edit self, take pieces: List<J>) -> Region<J, J.Output> {
 
   blocker: Blocker = :region(id)
   first = Assignment { ticket: Ticket { region: id, index }, last_held: @context.last_held, task }
-  var step = @work_through(board, blocker, :run(first))
+  var step = report<J>(board, blocker, @carry_out(board, first))
   loop {
-    invariant was_given<J>(board, blocker, step)
+    invariant step.is_sound() and was_given<J>(board, blocker, step)
 
-    if take step is :closed(closed) { return closed }
-    bell = Bell.new()
-    _ = bell.wait_until(forever, () => Regions<J>.has_news_or_listen(board, blocker, bell))
-    Regions<J>.stop_listening(board, bell)
-    step = @work_through(board, blocker, Regions<J>.next_step(board, blocker))
-  }
-}
-
-// Runs the tasks that `blocker` is waiting for, and returns the first step that isn't one.
-fn Worker.work_through(
-  edit self,
-  board: Int,
-  blocker: Blocker,
-  take first: Step<J, J.Output>,
-) -> Step<J, J.Output> {
-  claim if old first.is_sound() { result.is_sound() }
-  claim result is not :run(_)
-    and (identical(result, old first) or was_given<J>(board, blocker, result))
-
-  var step = first
-  loop {
-    invariant identical(step, old first) or was_given<J>(board, blocker, step)
-
-    match take step {
-      :idle => return :idle
-      :closed(region) => return :closed(region)
-      :run(assignment) => {
-        Assignment { ticket, last_held, task } = take assignment
-        output = @run_task(task, Context { board, region: ticket.region, last_held })
-        (owner, next) = Regions<J>.finish(board, ticket, output, blocker)
-        ring(owner)
-        step = next
+    step = match take step {
+      :closed(closed) => return closed
+      :run(assignment) => report<J>(board, blocker, @carry_out(board, assignment))
+      :idle => {
+        bell = Bell.new()
+        _ = bell.wait_until(forever, () => Regions<J>.has_news_or_listen(board, blocker, bell))
+        Regions<J>.stop_listening(board, bell)
+        Regions<J>.next_step(board, blocker)
       }
     }
   }
+}
+
+// Runs a task in its own region, and returns its ticket and its output.
+fn Worker.carry_out(edit self, board: Int, take assignment: Assignment<J>) -> (Ticket, J.Output) {
+  claim result.0 == assignment.ticket
+
+  Assignment { ticket, last_held, task } = take assignment
+  (ticket, @run_task(task, Context { board, region: ticket.region, last_held }))
+}
+
+// Puts an output on the board, and returns the next step for a thread with that blocker.
+fn report<J: Task>(
+  board: Int,
+  blocker: Blocker,
+  take done: (Ticket, J.Output),
+) -> Step<J, J.Output> {
+  (ticket, output) = take done
+  (owner, next) = Regions<J>.finish(board, ticket, output, blocker)
+  ring(owner)
+  next
 }
 
 // The worker enters the task's context, and then returns to its own.

@@ -108,9 +108,11 @@ fn Worker.help_holder<J: Task, T: Guarded>(edit self, lock: Lock<T>, bell: Bell,
     _ = @wait_for_task(lock, bell, role, holder, forever)
   }
 
-  step = Regions<J>.next_step(holder.board, :hold(holder))
+  var step = Regions<J>.next_step(holder.board, :hold(holder))
   if step is :run(_) { ring(Locks<T>.recruit(lock.index, bell)) }
-  _ = @work_through(holder.board, :hold(holder), step)
+  while take step is :run(assignment) {
+    step = report<J>(holder.board, :hold(holder), @carry_out(holder.board, assignment))
+  }
 }
 
 // Waits until the hold has tasks, and then times them for a millisecond, unless its role changes.

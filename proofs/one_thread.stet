@@ -10,7 +10,7 @@ data Script { actions: List<Action> }
 Script is Task {
   Output = Bool
 
-  fn run(take self, edit worker: Worker<Script>) -> Bool {
+  fn run(take self, edit worker: Worker<Script>) -> Bool uses Locks, Regions, tasks {
     // allow(may-not-terminate): only the prover runs this.
     record_is_restored(edit worker, @actions) catch _ { return false }
     true
