@@ -37,6 +37,9 @@ pub type Board<J: Owned, O: Owned> {
   }
   claim every pub method { @follows(old self) }
   claim every pub method except [open, start, finish, close] { identical(@lanes, old @lanes) }
+  claim every pub method except [has_news_or_listen, stop_listening, call_listeners] {
+    @listeners == old @listeners
+  }
 
 pub fn Board.new() -> Board<J, O> { Board {} }
 
@@ -178,11 +181,27 @@ fn Board.is_inside(self, id: RegionId, blocker: Blocker) -> Bool {
 // Finds the oldest region inside `blocker` that has a task waiting. Outer regions go first, since
 // their tasks tend to be larger, and so need fewer visits to the board.
 fn Board.find_work(self, blocker: Blocker) -> RegionId? {
+  claim if result is some(id) { @is_work(id, blocker) } else { not @has_task_for(blocker) }
+
   if blocker is :region(own) and @posting(own).region.has_waiting_task() { return own }
 
   var oldest: RegionId? = none
   for at, lane in @lanes {
+    invariant if oldest is some(id) {
+      @is_work(id, blocker)
+    } else {
+      every id: RegionId { id.lane >= at or not @is_work(id, blocker) }
+    }
+
     for level, posting in lane.postings {
+      invariant if oldest is some(id) {
+        @is_work(id, blocker)
+      } else {
+        every id: RegionId {
+          (id.lane, id.level) >= (at, level) or not @is_work(id, blocker)
+        }
+      }
+
       if oldest is some(best) and best.serial < posting.serial { break }
       id = RegionId { serial: posting.serial, lane: at, level }
       if posting.region.has_waiting_task() and @is_inside(id, blocker) { oldest = id }
@@ -192,10 +211,12 @@ fn Board.find_work(self, blocker: Blocker) -> RegionId? {
   oldest
 }
 
+spec fn Board.is_work(self, id: RegionId, blocker: Blocker) -> Bool {
+  @belongs_to(id, blocker) and @slots(id).any(slot => slot is :waiting(_))
+}
+
 pub spec fn Board.has_task_for(self, blocker: Blocker) -> Bool {
-  any id: RegionId {
-    @belongs_to(id, blocker) and @posting(id).region.slots.any(slot => slot is :waiting(_))
-  }
+  any id: RegionId { @is_work(id, blocker) }
 }
 
 // Hands out a task that `blocker` is waiting for.
@@ -284,6 +305,12 @@ pub fn Board.tasks_started(self) -> Int {
 // Returns whether there's a task for `blocker`, or it's a region that has finished. If not, it
 // lists the bell, to be rung once there is.
 pub fn Board.has_news_or_listen(edit self, blocker: Blocker, bell: Bell) -> Bool {
+  claim result
+    == (@has_task_for(blocker)
+      or (blocker is :region(id) and @slots(id).all(slot => slot is :finished(_))))
+  claim result or @listeners.has(Listener { blocker, bell })
+  claim every listener in old @listeners { @listeners.has(listener) }
+
   if blocker is :region(id) and @posting(id).region.is_finished() { return true }
   if @find_work(blocker) is not none { return true }
   @listeners.push_unique(Listener { blocker, bell })
@@ -291,6 +318,8 @@ pub fn Board.has_news_or_listen(edit self, blocker: Blocker, bell: Bell) -> Bool
 }
 
 pub fn Board.stop_listening(edit self, bell: Bell) {
+  claim @listeners == (old @listeners).filter(listener => listener.bell != bell)
+
   @listeners.retain(listener => listener.bell != bell)
 }
 
@@ -298,9 +327,22 @@ pub fn Board.stop_listening(edit self, bell: Bell) {
 // Listeners with one blocker can stand in for each other, so it takes only one of them for each
 // task, and one more, since one may just be standing by.
 pub fn Board.call_listeners(edit self, id: RegionId) -> List<Bell> {
+  // Nobody is forgotten, and each blocker that the region is inside gets someone to help.
+  claim every listener in old @listeners { @listeners.has(listener) or result.has(listener.bell) }
+  claim every listener in old @listeners {
+    if (old self).belongs_to(id, listener.blocker) {
+      (old @listeners).any(other => other.blocker == listener.blocker and result.has(other.bell))
+    }
+  }
+
   var called = List<Listener>()
   waiting = @posting(id).region.waiting_count()
-  for listener in @listeners {
+  for at, listener in @listeners {
+    invariant every other in called { @listeners.has(other) }
+    invariant every seen in @listeners[..at] {
+      if @belongs_to(id, seen.blocker) { called.any(other => other.blocker == seen.blocker) }
+    }
+
     if called.count(other => other.blocker == listener.blocker) <= waiting
         and @is_inside(id, listener.blocker) {
       called.push(listener)

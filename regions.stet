@@ -55,13 +55,19 @@ fn Worker.share(edit self, take pieces: List<J>) -> Region<J, J.Output> {
       :closed(closed) => return closed
       :run(assignment) => report<J>(board, blocker, @carry_out(board, assignment))
       :idle => {
-        bell = Bell.new()
-        _ = bell.wait_until(forever, () => Regions<J>.has_news_or_listen(board, blocker, bell))
-        Regions<J>.stop_listening(board, bell)
+        wait_for_news<J>(board, blocker, Bell.new())
         Regions<J>.next_step(board, blocker)
       }
     }
   }
+}
+
+fn wait_for_news<J: Task>(board: Int, blocker: Blocker, bell: Bell) {
+  // A bell that was left on the board would use up a wake that another thread needs.
+  claim Regions<J>.stop_listening(board, bell) called
+
+  _ = bell.wait_until(forever, () => Regions<J>.has_news_or_listen(board, blocker, bell))
+  Regions<J>.stop_listening(board, bell)
 }
 
 // Runs a task in its own region, and returns its ticket and its output.
@@ -177,6 +183,9 @@ pub fn regions<J: Task>() -> List<BoardCell<J>> uses nothing {
 
 // The padding keeps neighboring boards out of each other's cache lines.
 pub locked type BoardCell<J: Task> { board: Board<J, J.Output>, padding: [u8; 64] = [0; 64] }
+  claim every method except [open, next_step, finish, step_for] {
+    @board.differs_only_at(none, old @board)
+  }
 
 pub BoardCell<J> is Regions<J> {
   fn open(

@@ -138,6 +138,8 @@ fn Worker.wait_for_task<J: Task, T: Guarded>(
   holder: Hold,
   limit: Duration,
 ) -> Bool {
+  claim Regions<J>.stop_listening(holder.board, bell) called
+
   has_news = bell.wait_until(limit, () => {
     Locks<T>.role_of(lock.index, bell) != role
       or Regions<J>.has_news_or_listen(holder.board, :hold(holder), bell)

@@ -101,15 +101,24 @@ fn request_is_answered_once(edit worker: Worker<Numbered>, lock: Lock<History>, 
   worker.brief(lock, change)
 }
 
-// What a lock proves of its line rests on what its callers tell it, and on their waking others.
+fn take_once(edit worker: Worker<Numbered>, lock: Lock<History>, is_brief: Bool) fails OutOfOrder {
+  if is_brief {
+    _ = worker.brief(lock, 0)
+  } else {
+    worker.hold(lock, (_, _) => {})
+  }
+}
+
+// What's proved of a lock's line rests on what its callers tell it.
 fn waiter_keeps_to_the_line(edit worker: Worker<Numbered>, lock: Lock<History>, is_brief: Bool)
     fails OutOfOrder {
   claim before Locks<History>.apply(_, asker, _) { is_honest(asker, old worker) }
   claim before Locks<History>.take_out(_, asker, _) { is_honest(asker, old worker) }
 
   // It joins the lock's line at most once, and moves that up just when it has been served.
-  claim before Locks<History>.join_line(index, _, _, has_core_each) {
+  claim before Locks<History>.join_line(index, _, helpers, has_core_each) {
     index == lock.index
+      and helpers == max(old worker.cores - 1, 3)
       and has_core_each == (old worker.threads <= old worker.cores)
       and Locks<History>.join_line never called
   }
@@ -122,10 +131,34 @@ fn waiter_keeps_to_the_line(edit worker: Worker<Numbered>, lock: Lock<History>, 
 
   claim Locks<History>.leave_line.calls.size == Locks<History>.join_line.calls.size
 
-  // Whoever is next is woken.
+  take_once(edit worker, lock, is_brief)
+}
+
+// It waits out one other thread's turn at most, and none if it holds a lock or has its own core.
+fn waiter_watches_one_turn(edit worker: Worker<Numbered>, lock: Lock<History>, is_brief: Bool)
+    fails OutOfOrder {
+  claim before Worker.watch_turn {
+    old worker.context.last_held is none
+      and old worker.threads > old worker.cores
+      and Worker.watch_turn never called
+  }
+
+  take_once(edit worker, lock, is_brief)
+}
+
+// Whoever it leaves something to do is woken.
+fn waiter_wakes_others(edit worker: Worker<Numbered>, lock: Lock<History>, is_brief: Bool)
+    fails OutOfOrder {
   claim after Locks<History>.leave_line returned some(next) { Bell.ring(next) called }
   claim after Locks<History>.put_back returned some(next) { Bell.ring(next) called }
+  claim after Locks<History>.recruit returned some(next) { Bell.ring(next) called }
+  claim after Regions<Numbered>.finish returned (some(owner), _) { Bell.ring(owner) called }
 
+  take_once(edit worker, lock, is_brief)
+}
+
+fn waiter_helps_its_blocker(edit worker: Worker<Numbered>, lock: Lock<History>, is_brief: Bool)
+    fails OutOfOrder {
   // It only asks for the tasks of a hold that has blocked it.
   claim before Regions<Numbered>.next_step(board, blocker) { is_blocked_by(lock, board, blocker) }
   claim before Regions<Numbered>.finish(board, _, _, blocker) {
@@ -137,11 +170,7 @@ fn waiter_keeps_to_the_line(edit worker: Worker<Numbered>, lock: Lock<History>, 
   claim before Regions<Numbered>.finish(_, ticket, output, _) { is_output_for(ticket, output) }
   claim Numbered.run.calls.size == Regions<Numbered>.finish.calls.size
 
-  if is_brief {
-    _ = worker.brief(lock, 0)
-  } else {
-    worker.hold(lock, (_, _) => {})
-  }
+  take_once(edit worker, lock, is_brief)
 }
 
 // A thread only says that it's first in line when the lock has just told it so.
