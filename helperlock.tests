@@ -1,3 +1,4 @@
+import cores
 import sim
 
 data Nothing {}
@@ -42,4 +43,27 @@ test "the first waiter isn't kept out by holds that end before it can sleep" {
 test "the first waiter loses to at most eight holds, whoever takes them" (_seed: u8) {
   standings: List<Standing> = [:newcomer, :holder]
   expect holds_ahead_of_waiter(() => sim.one_of(standings), () => Sim.below(16) == 0) <= 8
+}
+
+test "each worker has its own board, and a core of its own unless there are too few" {
+  cores.at_most(2)
+  threads = each(1, 2, 3)
+  workers = Worker<Numbered>.on_threads(threads, worker => (worker.context, worker.asker()))
+  for number, (context, asker) in workers {
+    expect context == Context { board: number }
+    expect asker == Asker { worker: u8(number), standing: :newcomer, has_own_core: threads <= 2 }
+  }
+}
+
+test "a lock's turns go on after a busy one, and stop after an idle one" {
+  was_busy = each(true, false)
+  var cell = LockCell<Nothing> { index: 0, contents: :free(Nothing {}) }
+  for use in 0..40 {
+    _ = cell.apply(0, Asker { worker: u8(use % 2), standing: :newcomer, has_own_core: false }, true)
+  }
+
+  bell = cell.join_line(0, Bell.new(), usual_helpers: 3, has_core_each: false)
+  expect cell.role_of(0, bell) == :watch
+  cell.note_turn(0, was_busy)
+  expect cell.role_of(0, bell) == if was_busy { :watch } else { :ask }
 }

@@ -143,6 +143,8 @@ pub LockCell<T> is Locks<T> {
 
   fn reopening_bell(self, _index: Int) -> Bell? {
     // Nobody gives way during a hold, which they could be helping with.
+    claim if @contents is :held_by(_) { result is none }
+
     if @contents is :free(_) { @line.reopening_bell() } else { none }
   }
 
@@ -173,6 +175,8 @@ pub LockCell<T> is Locks<T> {
   fn recruit(edit self, _index: Int, finder: Bell) -> Bell? { @line.recruit(finder) }
 
   fn note_long_hold(edit self, _index: Int, hold: Hold) {
+    claim identical(@contents, :held_by(hold)) or identical(@line, old @line)
+
     if @contents is :held_by(holder) and holder == hold { @line.note_long_hold() }
   }
 
@@ -189,6 +193,9 @@ pub LockCell<T> is Locks<T> {
   }
 
   fn leave_line(edit self, _index: Int, worker: u8) -> Bell? {
+    claim @line.size == old @line.size - 1 and (@line.size == 0 or result == @line.first)
+    claim @turns.whose is none or @turns.whose == worker
+
     @turns.pass_to(worker)
     @line.advance()
   }

@@ -31,6 +31,11 @@ refused() {
 build ''
 test "$(./program)" = 'raised the prices'
 
+# The package's claims ask nothing of a program, even one whose task takes a lock of its own.
+build 's/_worker: \(.*\) { @cents/worker: \1 { worker.hold(prices_lock, (_, _) => {}) catch _ {}; @cents/'
+grep -q 'worker.hold(prices_lock, (_, _)' src/main.stet
+stet prove
+
 # An index that was never guarded mustn't become a second name for another lock.
 build 's/\.at(0)/.at(1)/'
 refused 'no value was given to `guard`' ./program

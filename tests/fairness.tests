@@ -177,3 +177,22 @@ test "every wait lasts only a few holds for each thread, whatever the threads ho
     for holds in longest_waits { expect holds <= 10 * rivals.size }
   }
 }
+
+test "everyone who sits through a long hold goes before its holder's next one" {
+  sim.set_max_delay(0ms)
+  cores.at_most(each(4, 1))
+
+  // The tasks run out before 29 waiters have all been called, so the last ones only sit there.
+  pieces = List.filled(each(0, 13), Job { name: "", time: 1ms })
+  _ = run(each(2, 30), worker => if worker.number == 0 {
+    for _ in 0..5 {
+      worker.hold(second, (holder, counter) => {
+        counter.total += 1
+        if pieces.is_empty() { _ = tasks.sleep(3ms) } else { _ = holder.region(pieces) }
+      })
+    }
+  } else {
+    _ = tasks.sleep(1ms)
+    expect worker.brief(second, 0) == 1
+  })
+}
