@@ -71,7 +71,11 @@ fn wait_for_news<J: Task>(board: Int, blocker: Blocker, bell: Bell) {
 }
 
 // Runs a task in its own region, and returns its ticket and its output.
-fn Worker.carry_out(edit self, board: Int, take assignment: Assignment<J>) -> (Ticket, J.Output) {
+inline fn Worker.carry_out(
+  edit self,
+  board: Int,
+  take assignment: Assignment<J>,
+) -> (Ticket, J.Output) {
   claim result.0 == assignment.ticket
 
   Assignment { ticket, last_held, task } = take assignment
@@ -79,7 +83,7 @@ fn Worker.carry_out(edit self, board: Int, take assignment: Assignment<J>) -> (T
 }
 
 // Puts an output on the board, and returns the next step for a thread with that blocker.
-fn report<J: Task>(
+inline fn report<J: Task>(
   board: Int,
   blocker: Blocker,
   take done: (Ticket, J.Output),
@@ -91,7 +95,7 @@ fn report<J: Task>(
 }
 
 // The worker enters the task's context, and then returns to its own.
-fn Worker.run_task(edit self, take task: J, take context: Context) -> J.Output {
+inline fn Worker.run_task(edit self, take task: J, take context: Context) -> J.Output {
   return_to = replace(edit @context, context)
   output = task.run(edit self)
   @context = return_to
