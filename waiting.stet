@@ -117,6 +117,9 @@ fn Worker.help_holder<J: Task, T: Guarded>(edit self, lock: Lock<T>, bell: Bell,
 
 // Waits until the hold has tasks, and then times them for a millisecond, unless its role changes.
 fn Worker.stand_by<J: Task, T: Guarded>(self, lock: Lock<T>, bell: Bell, holder: Hold) {
+  // Having sat through that millisecond, the line goes before any newcomer.
+  claim before Locks<T>.note_pace { Locks<T>.note_long_hold(lock.index, holder) called }
+
   role: Role = :stand_by(holder)
   _ = @wait_for_task(lock, bell, role, holder, forever)
   before = Regions<J>.tasks_started(holder.board)
