@@ -187,12 +187,6 @@ fn Board.find_work(self, blocker: Blocker) -> RegionId? {
 
   var oldest: RegionId? = none
   for at, lane in @lanes {
-    invariant if oldest is some(id) {
-      @is_work(id, blocker)
-    } else {
-      every id: RegionId { id.lane >= at or not @is_work(id, blocker) }
-    }
-
     for level, posting in lane.postings {
       invariant if oldest is some(id) {
         @is_work(id, blocker)

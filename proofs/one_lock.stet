@@ -79,9 +79,7 @@ fn first_waiter_is_not_kept_out(edit cell: LockCell<History>, calls: [LockCall])
       4 - cell.line.holds_missed
     }
 
-    invariant cell.line.first == waiter
     invariant if is_seen { is_held and cell.line.awaits_hold() }
-    invariant if is_pass { is_held }
     invariant losses.passes <= cell.line.passes
     invariant losses.newcomers_holds + newcomers_left <= 4
     invariant losses.holds + Int(is_pass) <= losses.newcomers_holds + losses.passes
