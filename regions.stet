@@ -151,6 +151,24 @@ spec fn Step.is_for(self, blocker: Blocker, board: Board<J, O>) -> Bool {
   }
 }
 
+// Whether giving this step to a thread is all that has happened to a region's slots.
+spec fn Step.explains(
+  self,
+  id: RegionId,
+  blocker: Blocker,
+  before: [Slot<J, O>],
+  after: [Slot<J, O>],
+) -> Bool {
+  match self {
+    :run(Assignment { ticket, task, .. }) if ticket.region == id => ticket.index < before.size
+      and identical(before[ticket.index], :waiting(task))
+      and identical(after, before.with_item_at(ticket.index, :running))
+    :closed(region) if blocker == :region(id) =>
+      identical(region.slots, before) and before.all(slot => slot is not :running)
+    else => identical(after, before)
+  }
+}
+
 // The open regions whose tasks have type J. Provide it with `regions`, around the call of
 // `Worker.on_threads`.
 pub port Regions<J: Task> {
@@ -200,6 +218,7 @@ pub BoardCell<J> is Regions<J> {
     take region: Region<J, J.Output>,
   ) -> (RegionId, List<Bell>) {
     claim @board.has(result.0) and identical(@board.opened_in(result.0), old opened_in)
+    claim not (old @board).has(result.0) and @board.differs_only_at(result.0, old @board)
 
     id = @board.open(owner, opened_in, region)
     (id, @board.call_listeners(id))
@@ -208,6 +227,9 @@ pub BoardCell<J> is Regions<J> {
   fn next_step(edit self, _board: Int, blocker: Blocker) -> Step<J, J.Output> {
     claim result.is_for(blocker, old @board)
     claim if result is :idle { not @board.has_task_for(blocker) }
+    claim every id: RegionId {
+      result.explains(id, blocker, (old @board).slots(id), @board.slots(id))
+    }
 
     @step_for(blocker)
   }
@@ -221,6 +243,21 @@ pub BoardCell<J> is Regions<J> {
   ) -> (Bell?, Step<J, J.Output>) {
     claim result.1.is_for(blocker, old @board)
     claim if result.1 is :idle { not @board.has_task_for(blocker) }
+    claim every id: RegionId {
+      slots = (old @board).slots(id)
+      if id != ticket.region {
+        result.1.explains(id, blocker, slots, @board.slots(id))
+      } else {
+        ticket.index < slots.size
+          and slots[ticket.index] is :running
+          and result.1.explains(
+            id,
+            blocker,
+            slots.with_item_at(ticket.index, :finished(output)),
+            @board.slots(id),
+          )
+      }
+    }
 
     spec before = @board
     owner = @board.finish(ticket, output)
@@ -245,6 +282,9 @@ pub BoardCell<J> is Regions<J> {
 fn BoardCell.step_for(edit self, blocker: Blocker) -> Step<J, J.Output> {
   claim result.is_for(blocker, old @board)
   claim if result is :idle { not @board.has_task_for(blocker) }
+  claim every id: RegionId {
+    result.explains(id, blocker, (old @board).slots(id), @board.slots(id))
+  }
 
   if blocker is :region(id) and take @board.close(id) is some(region) { return :closed(region) }
   if take @board.start(blocker) is some(assignment) { :run(assignment) } else { :idle }

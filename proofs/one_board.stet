@@ -26,6 +26,14 @@ spec fn is_outcome_of(pieces: [Numbered], slots: [Slot<Numbered, Int>]) -> Bool 
 // How often the board has handed out one of the region's tasks, and what it last handed out.
 data Handouts { count: Int = 0, task: Numbered? = none }
 
+spec fn Handouts.agree_with(self, slot: Slot<Numbered, Int>, piece: Numbered) -> Bool {
+  match slot {
+    :waiting(task) => task == piece and @count == 0
+    :running => @task == piece and @count == 1
+    :finished(output) => output == piece.number and @count == 1
+  }
+}
+
 // Opens a region as its owner does, and returns it with its handouts if the calls come to close it.
 fn each_task_runs_once(
   edit cell: BoardCell<Numbered>,
@@ -46,16 +54,8 @@ fn each_task_runs_once(
   handouts[first] = Handouts { count: 1, task }
   (id, _) = cell.open(0, 0, opened_in, region)
   for call in calls {
-    invariant cell.board.has(id)
-      and cell.board.slots(id).size == pieces.size
-      and handouts.size == pieces.size
-    invariant every i, slot in cell.board.slots(id) {
-      match slot {
-        :waiting(waiting) => waiting == pieces[i] and handouts[i].count == 0
-        :running => handouts[i].task == pieces[i] and handouts[i].count == 1
-        :finished(output) => output == pieces[i].number and handouts[i].count == 1
-      }
-    }
+    invariant cell.board.slots(id).size == pieces.size and handouts.size == pieces.size
+    invariant every i, slot in cell.board.slots(id) { handouts[i].agree_with(slot, pieces[i]) }
 
     (blocker, step) = match call {
       :open(owner, context, other) => {
@@ -81,11 +81,11 @@ fn each_task_runs_once(
 
     match take step {
       :closed(closed) if blocker == :region(id) => return (closed, handouts)
-      :run(Assignment { ticket, task: next, .. })
-        if ticket.region == id => handouts[ticket.index] = Handouts {
-          count: handouts[ticket.index].count + 1,
-          task: next,
-        }
+      :run(given) if given.ticket.region == id => {
+        edit handed_out = handouts[given.ticket.index]
+        handed_out.count += 1
+        handed_out.task = given.task
+      }
       else => {}
     }
   }
