@@ -122,13 +122,36 @@ bench/main.stet times single calls, as below, and bench/stalls.stet compares the
 | Four threads on one lock | 107 ns | 124 ns | 293 ns |
 
 ## What's proved, and what's tested
-These are proved, for the task and value types that this project uses:
-- A region hands out each task at most once, and returns each output in its task's place. It isn't taken off its board while a task is running, and it returns its outputs only once all of its tasks have finished.
-- A thread that asks the board for a task is only given one from a region that's recorded as inside what blocks it, and it's given one if any is waiting. Keeping those records, and which waiters ask, are only tested.
-- A line never owes the lock to more waiters than it has, and the turns never turn away the thread whose turn it is, or one that's marked as holding a lock. Marking it is only tested.
-- Each time that a thread so marked goes ahead of a line is counted. It's refused a free lock just when the count is four, and only the line's moving up lowers the count. One that's marked as first in line is never refused a free lock. With a core for each thread, anyone else is only refused one that's owed to a waiter. Waking that waiter, and moving the line up only when it's served, are only tested.
-- `brief` and `hold` fail if the lock doesn't come after the last one that's recorded as held, and `brief` fails at no other time. That order has no circles. Keeping the record, and refusing before any wait, are only tested.
+Stet runs one call at a time on each lock, and on each board of regions. The proofs assume that, and come in two halves. One is about a lock or a board, for any order of calls by any threads. The other is about one thread's calls, whatever the answers. Each half is proved, but no proof joins them. They're for the task and value types that this project uses. The claims that count or order calls, in proofs/, use a value that lists its changes and a task that takes no locks.
 
-The rest is tested: that one thread has a value at a time, that a lock is released only after its regions close, that helpers return to where they were, that waiters are served in order and nobody waits forever, and the demo's tree. The board, the line and the tree are each compared with a plain version. The tests use exact simulated time, many orders of threads, and random programs that a model and a referee judge, on real threads too. A script checks that an uncontended `brief` costs at most 1.5 times an ordinary lock. The shorter stalls are tested in simulated time, and slow/stalls.sh, which is run by hand on four idle cores, compares them with an ordinary lock's.
+**One thread at a time**
+- While a job has a lock's value, nobody else gets it, and each section or job finds every change that was made before it.
+- A `brief` that isn't refused has its request applied once, and returns that reply. A `hold` that isn't refused runs its job once, and only then releases the lock, with the job's edits, whether that returns or fails.
 
-A lock's index is checked at run time, and one that was never guarded panics.
+**Each task once**
+- `region` posts just the tasks that it's given, and returns the outputs that come back under that region's id, in their places, once all have finished. It runs a lone task itself, or the last if nobody has started that.
+- However a board's calls are interleaved, it hands out each task at most once, and closes a region only when each task has its own output or has yet to start. That needs each output to be reported under its task's ticket, which owners and helpers are proved to do.
+
+**Only the blocker's tasks**
+- A waiter only asks for the tasks of a hold that it has found on its lock, and an owner for those of its region. The board only gives a task that's recorded as inside what was asked for, and gives one if any is waiting.
+- A job's hold is on record while it runs, a region is posted with its caller's record, and a task runs in its own region with that region's locks. Any nesting of calls leaves the record as it was, even if they fail.
+- A board never uses a region's id twice, or changes where a region was opened. So a region never comes to be inside something that it wasn't.
+
+**The order**
+- `brief` and `hold` are refused just when the lock doesn't come after the last one that's held, and before they ask for it or wait. That order has no circles.
+
+**Nobody is kept out**
+- A thread tells a lock truly whether it holds another, and whether it has its own core. Once in a line, it asks only when it's first, and moves the line up just when it has been served. The first in line is never refused a free lock.
+- Until the first waiter is served, holders pass it at most four times. It loses to at most four newcomers' holds, and eight holds in all, counting those that it sees. Newcomers are kept out once it has missed its share, which NOTES.md gives.
+- With a core for each thread, a free lock is only refused for a waiter that's due. Without, a waiter sits out one other thread's turn at most, and none if it holds a lock.
+- A release wakes a first waiter that has seen the hold, and a waiter that's served wakes the next. A region's last output wakes its owner. A board forgets no sleeper, and picks one to wake for each blocker that a new region is inside.
+
+**Only tested**
+- That nobody waits forever. The proofs say who's woken, and not that every wait ends.
+- Waking the sleepers that a new region picks, and holders that have given way. Noticing that a hold is long, how many waiters help, and when turns start and stop.
+- How `on_threads` sets up each Worker and gathers the results, and the demo's tree.
+- Speed. A script checks that an uncontended `brief` costs at most 1.5 times an ordinary lock. Another checks on real threads that three helpers cut a stall to a third or less, or to half with tasks of 20 microseconds, which it tries only on four cores or more. That stalls are little longer when there's nothing to help with is left to slow/stalls.sh, which is run by hand on four idle cores.
+
+The board, the line and the tree are each compared with a plain version. The tests use exact simulated time, many orders of threads, and random programs that a model and a referee judge, on real threads too.
+
+**Checked at run time,** by a panic: a lock's index that was never guarded. So are three slips that only the package itself could make: using the id of a region that has closed, reporting on a task that isn't running, and releasing a lock that's free.
