@@ -243,9 +243,7 @@ pub fn Board.finish(edit self, ticket: Ticket, take output: O) -> Bell? {
   claim identical(@slots(ticket.region)[ticket.index], :finished(old output))
 
   // An owner that's asleep is woken by the last output.
-  claim (result is not none)
-    == (@slots(ticket.region).all(slot => slot is :finished(_))
-      and @listeners.any(listener => listener.blocker == :region(ticket.region)))
+  claim (result is not none) == (old self).owner_sleeps_until(ticket)
   claim if result is some(bell) {
     @listeners.has(Listener { blocker: :region(ticket.region), bell })
   }
@@ -254,6 +252,12 @@ pub fn Board.finish(edit self, ticket: Ticket, take output: O) -> Bell? {
   region.finish(ticket.index, output)
   if not region.is_finished() { return none }
   @listeners.first_where(listener => listener.blocker == :region(ticket.region))?.bell
+}
+
+// Whether that's the last output that its region needs, and the owner is listening for it.
+pub spec fn Board.owner_sleeps_until(self, ticket: Ticket) -> Bool {
+  @listeners.any(listener => listener.blocker == :region(ticket.region))
+    and every i, slot in @slots(ticket.region) { i == ticket.index or slot is :finished(_) }
 }
 
 spec fn Board.moved_only(self, ticket: Ticket, earlier: Board<J, O>) -> Bool {

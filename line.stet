@@ -23,7 +23,7 @@ pub type Line {
   pub readonly passes: Size = 0,
   // How many helpers it takes to keep the cores busy.
   usual_helpers: Size = 0,
-  has_core_each: Bool = false,
+  pub readonly has_core_each: Bool = false,
   hold: CurrentHold = CurrentHold {},
   // How many waiters have to be served before any newcomer is.
   pub readonly owed: Size = 0,

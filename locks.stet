@@ -138,6 +138,9 @@ pub LockCell<T> is Locks<T> {
     usual_helpers: Size,
     has_core_each: Bool,
   ) -> Bell {
+    claim @line.has_core_each == has_core_each
+    claim @line.first is some(first) and result.is_behind(first, old @line.size)
+
     @line.join(spare, usual_helpers, has_core_each)
   }
 

@@ -241,6 +241,7 @@ pub BoardCell<J> is Regions<J> {
     take output: J.Output,
     blocker: Blocker,
   ) -> (Bell?, Step<J, J.Output>) {
+    claim (result.0 is not none) == (old @board).owner_sleeps_until(ticket)
     claim result.1.is_for(blocker, old @board)
     claim if result.1 is :idle { not @board.has_task_for(blocker) }
     claim every id: RegionId {
