@@ -7,27 +7,110 @@ import ./counter { Counter, first }
 
 with Locks = guard([Counter {}]), Regions = regions<Nap>()
 
-data Nap { time: Duration }
+// Sleeps, and then runs `inner` as a nested region.
+data Nap { time: Duration, inner: List<Nap> = [] }
 
-// Says who ran a task, and whether it got to its end.
-data Outcome { worker: Int, is_whole: Bool }
+// Says who ran a task, and how its sleep went.
+data Outcome {
+  worker: Int,
+  due: MonotonicTime,
+  deadline: MonotonicTime,
+  began: MonotonicTime,
+  ended: MonotonicTime,
+  is_whole: Bool,
+}
 
 Nap is Task {
-  Output = Outcome
+  Output = List<Outcome>
 
-  fn run(take self, edit worker: Worker<Nap>) -> Outcome {
-    Outcome { worker: worker.number, is_whole: tasks.sleep(@time) is :woke }
+  fn run(take self, edit worker: Worker<Nap>) -> List<Outcome> {
+    began = Clock.monotonic()
+    outcome = Outcome {
+      worker: worker.number,
+      began,
+      due: began + @time,
+      deadline: began + tasks.deadline_left(),
+      is_whole: tasks.sleep(@time) is :woke,
+      ended: Clock.monotonic(),
+    }
+
+    // allow(may-not-terminate): the inner tasks are parts of this one.
+    worker.region(@inner).flatten() + [outcome]
   }
+}
+
+fn hold_for(edit worker: Worker<Nap>, naps: [Nap]) -> List<Outcome> {
+  worker.hold(first, (holder, _) => holder.region(naps).flatten())
 }
 
 test "a waiter's deadline doesn't cut short the holder's tasks that it runs" {
   sim.set_max_delay(0ms)
   _ = Worker<Nap>.on_threads(2, worker => if worker.number == 0 {
-    outcomes = worker.hold(first, (holder, _) => holder.region(List.filled(4, Nap { time: 1s })))
+    outcomes = hold_for(edit worker, List.filled(4, Nap { time: 1s }))
     expect outcomes.map(outcome => outcome.is_whole) == [true, true, true, true]
     expect outcomes.count(outcome => outcome.worker == 1) == 2
   } else {
     _ = tasks.sleep(1ms)
     _ = tasks.within(10ms, () => worker.brief(first, 0))
+  })
+}
+
+type Limit = open | deadline(Duration) | cancel(Duration) | shield
+
+fn Limit.around<E>(self, work: fn() fails E) fails E {
+  match self {
+    :open => work()
+    :deadline(time) => tasks.limit_waits(time, work)
+    :cancel(time) => tasks.cancel_when(work, () => { _ = tasks.sleep(time) })
+    :shield => tasks.uncanceled(forever, work)
+  }
+}
+
+fn draw_naps(depth: Int) -> List<Nap> {
+  List.filled_by(Sim.below(4), _ => Nap {
+    time: sim.one_of([1s, 2s, 1h]),
+    inner: if depth == 0 { [] } else { draw_naps(depth - 1) },
+  })
+}
+
+data GaveUp {}
+
+test "a task is cut short just when the whole run is, whatever limits its helper has" (_seed: u8) {
+  sim.set_max_delay(0ms)
+  naps = draw_naps(2) + draw_naps(2)
+  limits: List<Limit> = [
+    :open,
+    :shield,
+    :deadline(0s),
+    :deadline(1200ms),
+    :cancel(0s),
+    :cancel(1200ms),
+  ]
+  waiters = List.filled_by(1 + Sim.below(3), _ => (sim.one_of(limits), Sim.below(2) == 0))
+
+  // The run is ended by a deadline, a cancel or a worker's failure, or not until all is done.
+  time = sim.one_of([500us, 500ms, 2500ms, 1000h])
+  outer: Limit = sim.one_of([Limit.deadline(time), Limit.cancel(time), Limit.open])
+  end = Clock.monotonic() + time
+  outer.around(() => {
+    _ = Worker<Nap>.on_threads(waiters.size + 2, worker => if worker.number == 0 {
+      for task in hold_for(edit worker, naps) {
+        expect task.is_whole == (task.due < end)
+        expect task.ended == max(task.began, min(task.due, end))
+        if outer is :deadline(_) and task.began < end { expect task.deadline == end }
+      }
+    } else if waiters.get(worker.number - 1) is some((limit, is_brief)) {
+      _ = tasks.uncanceled(forever, () => tasks.sleep(1ms))
+      limit.around(() => if is_brief {
+        _ = worker.brief(first, 0)
+      } else {
+        _ = hold_for(edit worker, [])
+      })
+    } else if outer is :open {
+      _ = tasks.sleep(time)
+      fail GaveUp {}
+    }) catch GaveUp(_) {
+      []
+    }
   })
 }
