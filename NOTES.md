@@ -12,6 +12,7 @@
 6. A brief critical section costs nearly the same as one under an ordinary lock.
 7. With a core for each thread, waiters spend less time stalled than under an ordinary lock if there's a large job to help with, and little more if there isn't. A stall is 1 ms or more. This outranks making brief sections faster than an ordinary lock's.
 8. No thread can keep a waiter out by taking the lock again and again, whatever else it holds.
+9. A waiter's own deadline or cancel never cuts short a task that it runs for a holder. One for the whole call of `on_threads` reaches every task.
 
 ## Other rules
 - A brief critical section is a request that the guarded value answers. Closures are for long jobs.

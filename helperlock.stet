@@ -2,7 +2,7 @@
 
 pub module
 
-part locks, regions, waiting, proofs/one_board, proofs/one_lock, proofs/one_thread
+part cancels, locks, regions, waiting, proofs/one_board, proofs/one_lock, proofs/one_thread
 
 import cores
 import tasks
@@ -23,6 +23,7 @@ pub unique type Worker<J: Task> {
   threads: Size,
   cores: Size,
   context: Context,
+  run: Run<J>,
   // What `pause` has computed, which is kept so that the compiler can't skip it.
   noise: u64 = 1,
 }
@@ -40,20 +41,22 @@ pub const max_threads = 256
 pub fn Worker.on_threads<J: Task, R: Copy + Owned, E: Copy>(
   threads: Int,
   work: concurrent fn(edit Worker<J>) -> R fails E,
-) -> List<R> fails E uses tasks {
+) -> List<R> fails E uses Regions, tasks {
   require 1 <= threads <= max_threads
 
   core_count = cores.count()
   with Results = ResultList<R> { results: List.filled_by(threads, _ => none) } {
     cores.each(threads, number => {
+      run = Run<J>.new(number)
       var worker = Worker<J> {
         number,
         threads,
         cores: core_count,
         context: Context { board: number },
+        run,
       }
 
-      Results<R>.put(number, work(edit worker))
+      Results<R>.put(number, run.watch(() => work(edit worker)))
     })
 
     Results<R>.take_all()

@@ -196,6 +196,10 @@ pub port Regions<J: Task> {
   internal has_news_or_listen(board: Int, blocker: Blocker, bell: Bell) -> Bool
   internal stop_listening(board: Int, bell: Bell)
   internal tasks_started(board: Int) -> Int
+
+  // How long the run of the board's worker may go on waiting. It has no time left once canceled.
+  internal time_left(board: Int) -> Duration
+  internal set_time_left(board: Int, time: Duration)
 }
 
 // Returns a provider of `Regions`, which has an empty board for each worker.
@@ -204,7 +208,11 @@ pub fn regions<J: Task>() -> List<BoardCell<J>> uses nothing {
 }
 
 // The padding keeps neighboring boards out of each other's cache lines.
-pub locked type BoardCell<J: Task> { board: Board<J, J.Output>, padding: [u8; 64] = [0; 64] }
+pub locked type BoardCell<J: Task> {
+  board: Board<J, J.Output>,
+  deadline: MonotonicTime = MonotonicTime.distant_future(),
+  padding: [u8; 64] = [0; 64],
+}
   claim every method except [open, next_step, finish, step_for] {
     @board.differs_only_at(none, old @board)
   }
@@ -278,6 +286,12 @@ pub BoardCell<J> is Regions<J> {
   fn stop_listening(edit self, _board: Int, bell: Bell) { @board.stop_listening(bell) }
 
   fn tasks_started(self, _board: Int) -> Int { @board.tasks_started() }
+
+  fn time_left(self, _board: Int) -> Duration uses Clock { @deadline - Clock.monotonic() }
+
+  fn set_time_left(edit self, _board: Int, time: Duration) uses Clock {
+    @deadline = Clock.monotonic() + time
+  }
 }
 
 fn BoardCell.step_for(edit self, blocker: Blocker) -> Step<J, J.Output> {

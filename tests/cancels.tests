@@ -24,6 +24,8 @@ Nap is Task {
   Output = List<Outcome>
 
   fn run(take self, edit worker: Worker<Nap>) -> List<Outcome> {
+    // This stands for computing, so a run that has ended still has tasks for its helpers.
+    _ = tasks.uncanceled(forever, () => tasks.sleep(5ms))
     began = Clock.monotonic()
     outcome = Outcome {
       worker: worker.number,
@@ -89,7 +91,7 @@ test "a task is cut short just when the whole run is, whatever limits its helper
   waiters = List.filled_by(1 + Sim.below(3), _ => (sim.one_of(limits), Sim.below(2) == 0))
 
   // The run is ended by a deadline, a cancel or a worker's failure, or not until all is done.
-  time = sim.one_of([500us, 500ms, 2500ms, 1000h])
+  time = sim.one_of([1ms, 500ms, 2500ms, 1000h])
   outer: Limit = sim.one_of([Limit.deadline(time), Limit.cancel(time), Limit.open])
   end = Clock.monotonic() + time
   outer.around(() => {
@@ -100,7 +102,7 @@ test "a task is cut short just when the whole run is, whatever limits its helper
         if outer is :deadline(_) and task.began < end { expect task.deadline == end }
       }
     } else if waiters.get(worker.number - 1) is some((limit, is_brief)) {
-      _ = tasks.uncanceled(forever, () => tasks.sleep(1ms))
+      _ = tasks.uncanceled(forever, () => tasks.sleep(2ms))
       limit.around(() => if is_brief {
         _ = worker.brief(first, 0)
       } else {
