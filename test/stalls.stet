@@ -20,8 +20,8 @@ Progress is Guarded {
   fn apply(edit self, _request: Bool) -> Bool { @is_done }
 }
 
-// Spins, and then runs `inner` as a nested region.
-data Spin { time: Duration, inner: List<Spin> = [] }
+// Spins, and then runs `inner` as a nested region, perhaps under the lock.
+data Spin { time: Duration = 0s, takes_lock: Bool = false, inner: List<Spin> = [] }
 
 Spin is Task {
   Output = Bool
@@ -31,27 +31,49 @@ Spin is Task {
     while Clock.monotonic() - start < @time {}
 
     // allow(may-not-terminate): the inner tasks are parts of this one.
-    worker.region(@inner).all(is_done => is_done)
+    if not @takes_lock { return worker.region(@inner).all(is_done => is_done) }
+    worker.hold(lock, (holder, progress) => {
+      // allow(may-not-terminate): as above.
+      progress.is_done = holder.region(@inner).all(is_done => is_done)
+      progress.is_done
+    }) catch refusal {
+      panic("{refusal}")
+    }
   }
+}
+
+fn under_lock(take inner: List<Spin>) -> Spin { Spin { takes_lock: true, inner } }
+
+// Puts the job inside so many regions, each of which has another task waiting behind it.
+fn deep_inside(depth: Int, take job: Spin) -> Spin {
+  for _ in 0..depth { job = Spin { inner: [job, Spin {}] } }
+  job
 }
 
 fn main() -> u8 {
   deadline = Clock.monotonic() + time_for_tries
   long_tasks = List.filled(16, Spin { time: 50ms })
-  nested =
-    [Spin { time: 0s, inner: List.filled(2, Spin { time: 0s, inner: long_tasks[..8] }) }].list()
+  nested = Spin { inner: List.filled(2, Spin { inner: long_tasks[..8] }) }
 
   // All four threads take a quarter of the time, and three would take more than a third.
   var verdicts = [
-    is_shortened("long tasks", long_tasks, 800ms, 3, deadline),
-    is_shortened("nested regions", nested, 800ms, 3, deadline),
+    is_shortened("long tasks", under_lock(long_tasks), 800ms, 3, deadline),
+    is_shortened("nested regions", under_lock([nested]), 800ms, 3, deadline),
   ].list()
 
   // Threads that share a core can overlap long tasks, but short ones need a core each.
   if cores.count() >= threads {
-    verdicts.push(
-      is_shortened("short tasks", List.filled(10_000, Spin { time: 20us }), 200ms, 2, deadline)
-    )
+    short_tasks = List.filled(10_000, Spin { time: 20us })
+    verdicts.extend([
+      is_shortened("short tasks", under_lock(short_tasks), 200ms, 2, deadline),
+      is_shortened(
+        "a lock deep inside",
+        deep_inside(500, under_lock(short_tasks)),
+        200ms,
+        2,
+        deadline,
+      ),
+    ])
   } else {
     Console.print("short tasks: not tried, with fewer than {threads} cores")
   }
@@ -62,7 +84,7 @@ fn main() -> u8 {
 // Says whether a job whose tasks take `total` between them stalls for `factor` times less.
 fn is_shortened(
   name: Str,
-  job: [Spin],
+  job: Spin,
   total: Duration,
   factor: Int,
   deadline: MonotonicTime,
@@ -77,22 +99,14 @@ fn is_shortened(
 }
 
 // Has one thread do the job while the others keep asking for its lock. Returns the longest call.
-fn longest_stall(job: [Spin]) -> Duration {
+fn longest_stall(job: Spin) -> Duration {
   with Locks = helperlock.guard([Progress {}]), Regions = helperlock.regions<Spin>() {
     stalls = Worker<Spin>.on_threads(threads, worker => {
       var longest = 0s, is_done = false
       while not is_done {
         _ = tasks.sleep(1ms)
         start = Clock.monotonic()
-        is_done = if worker.number == 0 {
-          worker.hold(lock, (holder, progress) => {
-            progress.is_done = holder.region(job).all(has_run => has_run)
-            progress.is_done
-          })
-        } else {
-          worker.brief(lock, true)
-        }
-
+        is_done = if worker.number == 0 { job.run(edit worker) } else { worker.brief(lock, true) }
         longest = max(longest, Clock.monotonic() - start)
       }
 
