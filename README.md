@@ -60,7 +60,7 @@ fn main() {
 | `worker.region(tasks)` | Runs the tasks with whoever they block, and returns their outputs in order. |
 
 - **Order.** Locks are taken by rising `rank`, and within a rank by rising index. Otherwise `brief` and `hold` fail at once with `OutOfOrder`. A task counts as holding its region's locks.
-- **Tasks own their pieces.** Move a part of the value into each task, and put the outputs back together. A task can't fail, so return any error in its output. A trip through a region costs up to a few hundred nanoseconds, so give a task some microseconds of work.
+- **Tasks own their pieces.** Move a part of the value into each task, and put the outputs back together. A task can't fail, so return any error in its output. A trip through a region costs up to a few hundred nanoseconds, so give a task some microseconds of work, and a region ten or more, or help can make the job slower. A helper's trip also costs up to 6 ns for each region that the job has open, which matters once they're nested hundreds deep.
 - **A task is cut short by a deadline or a cancel of the whole run,** and never by one that a waiter has around its own call. One that the holder sets only reaches the tasks that the holder runs, so give a task that waits a time limit of its own.
 - **Waiters form a line.** As many help as there are cores to spare, and more join if the tasks are long or wait for something. Those who sat through a hold of a millisecond or more go before any newcomer that holds no lock.
 - **Nobody is kept out.** Threads that hold a lock, or run a task under one, may go ahead of a later lock's line, but only **four** times between them before its first waiter is served.
@@ -152,7 +152,7 @@ Stet runs one call at a time on each lock, and on each board of regions. The pro
 - Waking the sleepers that a new region picks, and holders that have given way. Noticing that a hold is long, how many waiters help, and when turns start and stop.
 - Which deadlines and cancels reach a task.
 - How `on_threads` sets up each Worker and gathers the results, and the demo's tree.
-- Speed. A script checks that an uncontended `brief` costs at most 1.5 times an ordinary lock. Another checks on real threads that three helpers cut a stall to a third or less, or to half with tasks of 20 microseconds, which it tries only on four cores or more. That stalls are little longer when there's nothing to help with is left to slow/stalls.sh, which is run by hand on four idle cores.
+- Speed. A script checks that an uncontended `brief` costs at most 1.5 times an ordinary lock. Another checks on real threads that three helpers cut a stall to a third or less, or to half with tasks of 20 microseconds, even 500 regions deep, which it tries only on four cores or more. A third checks that a search for a task takes time in proportion to the open regions. That stalls are little longer when there's nothing to help with is left to slow/stalls.sh, which is run by hand on four idle cores.
 
 The board, the line and the tree are each compared with a plain version. The tests use exact simulated time, many orders of threads, and random programs that a model and a referee judge, on real threads too.
 

@@ -159,12 +159,15 @@ pub proof fn never_moves_inside<J: Owned, O: Owned>(
   }
 }
 
-// Whether `blocker` can't end until the region has.
-fn Board.is_inside(self, id: RegionId, blocker: Blocker) -> Bool {
+// Whether `blocker` can't end until the region has. It looks no further out than `outsider`.
+fn Board.is_inside(self, id: RegionId, blocker: Blocker, outsider: RegionId? = none) -> Bool {
+  proved require outsider is not some(known) or not @belongs_to(known, blocker)
+
   claim result == @belongs_to(id, blocker)
   claim terminates
   decreases id.serial
 
+  if id == outsider { return false }
   opened_in = @posting(id).opened_in
   match blocker {
     :hold(hold) => if opened_in.holds.has(hold) { return true }
@@ -175,7 +178,7 @@ fn Board.is_inside(self, id: RegionId, blocker: Blocker) -> Bool {
   if parent.serial >= id.serial { panic("a region is older than those inside it") }
 
   // allow(deep-input): it goes no deeper than the calls that opened the regions.
-  @is_inside(parent, blocker)
+  @is_inside(parent, blocker, outsider)
 }
 
 // Finds the oldest region inside `blocker` that has a task waiting. Outer regions go first, since
@@ -185,9 +188,12 @@ fn Board.find_work(self, blocker: Blocker) -> RegionId? {
 
   if blocker is :region(own) and @posting(own).region.has_waiting_task() { return own }
 
-  var oldest: RegionId? = none
+  // Each region in a lane is inside the one before, so remembering the last that was ruled out
+  // saves following the same parents again for each.
+  var oldest: RegionId? = none, outsider: RegionId? = none
   for at, lane in @lanes {
     for level, posting in lane.postings {
+      invariant outsider is not some(known) or not @belongs_to(known, blocker)
       invariant if oldest is some(id) {
         @is_work(id, blocker)
       } else {
@@ -197,8 +203,9 @@ fn Board.find_work(self, blocker: Blocker) -> RegionId? {
       }
 
       if oldest is some(best) and best.serial < posting.serial { break }
+      if not posting.region.has_waiting_task() { continue }
       id = RegionId { serial: posting.serial, lane: at, level }
-      if posting.region.has_waiting_task() and @is_inside(id, blocker) { oldest = id }
+      if @is_inside(id, blocker, outsider) { oldest = id } else { outsider = id }
     }
   }
 
