@@ -21,6 +21,7 @@ fn Run.watch<J: Task, R: Owned, E>(self, work: fn() -> R fails E) -> R fails E {
 
 // Calls `work` under the run's deadline and cancels, in place of the caller's.
 fn Run.with_its_limits(self, work: fn()) {
+  // allow(may-not-terminate): a task that a waiter runs can only ask for later locks.
   tasks.uncanceled(Regions<J>.time_left(@board), () => tasks.cancel_when(work, () => {
     _ = @canceled.wait_until(forever, () => Regions<J>.time_left(@board) <= 0s)
   }))
