@@ -196,3 +196,19 @@ test "everyone who sits through a long hold goes before its holder's next one" {
     expect worker.brief(second, 0) == 1
   })
 }
+
+test "a waiter that's too late to help with a long hold still goes before any newcomer" {
+  sim.set_max_delay(0ms)
+  cores.at_most(4)
+
+  // The first three waiters get a task each, and finish together. They then come back as newcomers.
+  places = run(5, worker => if worker.number == 0 {
+    _ = worker.hold(first, (holder, _) => holder.region(jobs(4)))
+    0
+  } else {
+    _ = tasks.sleep(1ms)
+    List.filled_by(2, _ => worker.hold(first, (_, counter) => counter.apply(1)))[0]
+  })
+
+  expect places.sorted() == [0, 1, 2, 3, 4]
+}
