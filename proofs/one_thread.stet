@@ -146,6 +146,16 @@ fn waiter_watches_one_turn(edit worker: Worker<Numbered>, lock: Lock<History>, i
   take_once(edit worker, lock, is_brief)
 }
 
+// Those further down the line are asleep, and rely on it to say when a hold has become long.
+fn waiter_reports_a_long_hold(edit worker: Worker<Numbered>, lock: Lock<History>, is_brief: Bool)
+    fails OutOfOrder {
+  claim before Worker.wait_for_task(_, _, _, _, holder, limit) {
+    limit <= 1ms or Locks<History>.note_long_hold(lock.index, holder) called
+  }
+
+  take_once(edit worker, lock, is_brief)
+}
+
 // Whoever it leaves something to do is woken.
 fn waiter_wakes_others(edit worker: Worker<Numbered>, lock: Lock<History>, is_brief: Bool)
     fails OutOfOrder {

@@ -212,3 +212,25 @@ test "a waiter that's too late to help with a long hold still goes before any ne
 
   expect places.sorted() == [0, 1, 2, 3, 4]
 }
+
+test "nobody is served twice before all who sat through a long hold, whatever its tasks" (
+  size: u8,
+) {
+  sim.set_max_delay(0ms)
+  cores.at_most(sim.one_of([4, 1]))
+  arrivals = List.filled_by(1 + size % 9, _ => sim.one_of([1ms, 1ms, 1ms, 5ms]))
+  pieces = List.filled_by(Sim.below(9), _ => Job { name: "", time: sim.one_of([1s, 1s, 1s, 2s]) })
+  time_alone = if pieces.is_empty() { 1s } else { sim.one_of([0s, 0s, 1s]) }
+  with Locks = guard([Counter {}]) {
+    _ = run(arrivals.size + 1, worker => if arrivals.get(worker.number - 1) is some(arrival) {
+      _ = tasks.sleep(arrival)
+      expect worker.brief(first, 1) <= arrivals.size
+      _ = worker.brief(first, 1)
+    } else {
+      worker.hold(first, (holder, _) => {
+        _ = holder.region(pieces)
+        if time_alone > 0s { _ = tasks.sleep(time_alone) }
+      })
+    })
+  }
+}
