@@ -62,7 +62,7 @@ fn main() {
 - **Order.** Locks are taken by rising `rank`, and within a rank by rising index. Otherwise `brief` and `hold` fail at once with `OutOfOrder`. A task counts as holding its region's locks.
 - **Tasks own their pieces.** Move a part of the value into each task, and put the outputs back together. A task can't fail, so return any error in its output. A trip through a region costs up to a few hundred nanoseconds, so give a task some microseconds of work, and a region ten or more, or help can make the job slower. A helper's trip also costs up to 6 ns for each region that the job has open, which matters once they're nested hundreds deep.
 - **A task is cut short by a deadline or a cancel of the whole run,** and never by one that a waiter has around its own call. One that the holder sets only reaches the tasks that the holder runs, so give a task that waits a time limit of its own.
-- **Waiters form a line.** As many help as there are cores to spare, and more join if the tasks are long or wait for something. Those who sat through a hold of a millisecond or more go before any newcomer that holds no lock.
+- **Waiters form a line.** As many help as there are cores to spare, and more join if the tasks are long or wait for something. Those who helped with a hold go before any newcomer that holds no lock. So does the whole line, once the waiter that's next to help has sat through a millisecond of the hold.
 - **Nobody is kept out.** Threads that hold a lock, or run a task under one, may go ahead of a later lock's line, but only **four** times between them before its first waiter is served.
 - **With more threads than cores, a lock in constant use is used by turns,** so that its value stays in one core's cache. A turn lasts from 0.1 ms to a few, depending on the sections' length. The first in line spins meanwhile, and the rest sleep. With a core for each thread there are no turns.
 - **Every lock is exclusive,** even for a request that only reads.
@@ -145,11 +145,12 @@ Stet runs one call at a time on each lock, and on each board of regions. The pro
 - A thread tells a lock truly whether it holds another, and whether it has its own core. Once in a line, it asks only when it's first, and moves the line up just when it has been served. The first in line is never refused a free lock.
 - Until the first waiter is served, holders pass it at most four times. It loses to at most four newcomers' holds, and eight holds in all, counting those that it sees. Newcomers are kept out once it has missed its share, which NOTES.md gives.
 - With a core for each thread, a free lock is only refused for a waiter that's due. Without, a waiter that has come to be first sits out one more turn at most, and none if it holds a lock.
+- A waiter waits no more than a millisecond at a time for a hold's tasks before it reports the hold as long.
 - A release wakes a first waiter that has seen the hold, and a waiter that's served wakes the next. A region's last output wakes its owner. A board forgets no sleeper, and picks one to wake for each blocker that a new region is inside.
 
 **Only tested**
 - That nobody waits forever. The proofs say who's woken, and not that every wait ends.
-- Waking the sleepers that a new region picks, and holders that have given way. Noticing that a hold is long, how many waiters help, and when turns start and stop.
+- Waking the sleepers that a new region picks, and holders that have given way. That a long hold puts its whole line first, how many waiters help, and when turns start and stop.
 - Which deadlines and cancels reach a task.
 - How `on_threads` sets up each Worker and gathers the results, and the demo's tree.
 - Speed. A script checks that an uncontended `brief` costs at most 1.5 times an ordinary lock. Another checks on real threads that three helpers cut a stall to a third or less, or to half with tasks of 20 microseconds, even 500 regions deep, which it tries only on four cores or more. A third checks that a search for a task takes time in proportion to the open regions. That stalls are little longer when there's nothing to help with is left to slow/stalls.sh, which is run by hand on four idle cores.

@@ -5,7 +5,7 @@ part of helperlock
 // Most holds are over sooner than a thread could go to sleep, so a few more tries come first.
 const nanoseconds_before_tries = [200, 200, 400, 400, 800, 800, 1600, 1600, 1600, 1600]
 
-// Everyone who waits through a hold of this length is served before any newcomer.
+// Once a waiter has sat through this much of a hold, its whole line is served before any newcomer.
 const long_hold = 1ms
 
 // So many waiters help at once even on a small machine, in case the tasks wait for something.
@@ -102,12 +102,7 @@ fn Worker.watch_turn<J: Task, T: Guarded>(edit self, lock: Lock<T>) {
 
 // Waits until the hold has tasks and runs those, or until this waiter's role changes.
 fn Worker.help_holder<J: Task, T: Guarded>(edit self, lock: Lock<T>, bell: Bell, holder: Hold) {
-  role: Role = :help(holder)
-  if not @wait_for_task(lock, bell, role, holder, long_hold) {
-    Locks<T>.note_long_hold(lock.index, holder)
-    _ = @wait_for_task(lock, bell, role, holder, forever)
-  }
-
+  @sit_through(lock, bell, :help(holder), holder)
   var step = Regions<J>.next_step(holder.board, :hold(holder))
   if step is not :run(_) { return }
   ring(Locks<T>.recruit(lock.index, bell))
@@ -125,7 +120,7 @@ fn Worker.stand_by<J: Task, T: Guarded>(self, lock: Lock<T>, bell: Bell, holder:
   claim before Locks<T>.note_pace { Locks<T>.note_long_hold(lock.index, holder) called }
 
   role: Role = :stand_by(holder)
-  _ = @wait_for_task(lock, bell, role, holder, forever)
+  @sit_through(lock, bell, role, holder)
   before = Regions<J>.tasks_started(holder.board)
   if bell.wait_until(1ms, () => Locks<T>.role_of(lock.index, bell) != role) { return }
   Locks<T>.note_long_hold(lock.index, holder)
@@ -134,6 +129,19 @@ fn Worker.stand_by<J: Task, T: Guarded>(self, lock: Lock<T>, bell: Bell, holder:
   if @wait_for_task(lock, bell, role, holder, 0s) {
     Locks<T>.note_pace(lock.index, holder, Regions<J>.tasks_started(holder.board) - before)
   }
+}
+
+// Waits for a task to run or a change of role, and tells the lock if that takes long.
+fn Worker.sit_through<J: Task, T: Guarded>(
+  self,
+  lock: Lock<T>,
+  bell: Bell,
+  role: Role,
+  holder: Hold,
+) {
+  if @wait_for_task(lock, bell, role, holder, long_hold) { return }
+  Locks<T>.note_long_hold(lock.index, holder)
+  _ = @wait_for_task(lock, bell, role, holder, forever)
 }
 
 // Returns false if `limit` passed with no task to run, and no change of role.
