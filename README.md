@@ -146,11 +146,12 @@ Stet runs one call at a time on each lock, and on each board of regions. The pro
 - Until the first waiter is served, holders pass it at most four times. It loses to at most four newcomers' holds, and eight holds in all, counting those that it sees. Newcomers are kept out once it has missed its share, which NOTES.md gives.
 - With a core for each thread, a free lock is only refused for a waiter that's due. Without, a waiter that has come to be first sits out one more turn at most, and none if it holds a lock.
 - A waiter waits no more than a millisecond at a time for a hold's tasks before it reports the hold as long.
-- A release wakes a first waiter that has seen the hold, and a waiter that's served wakes the next. A region's last output wakes its owner. A board forgets no sleeper, and picks one to wake for each blocker that a new region is inside.
+- A release wakes a first waiter that has seen the hold, and a waiter that's served wakes the next. A region's last output wakes its owner. A board forgets no sleeper, and picks one to wake for each blocker that a new region is inside. The owner wakes those before it runs a task.
 
 **Only tested**
 - That nobody waits forever. The proofs say who's woken, and not that every wait ends.
-- Waking the sleepers that a new region picks, and holders that have given way. That a long hold puts its whole line first, how many waiters help, and when turns start and stop.
+- That a wake reaches the thread that it's for, and that no two holds are taken for the same one.
+- Waking the holders that have given way. That a long hold puts its whole line first, how many waiters help, and when turns start and stop.
 - Which deadlines and cancels reach a task.
 - How `on_threads` sets up each Worker and gathers the results, and the demo's tree.
 - Speed. A script checks that an uncontended `brief` costs at most 1.5 times an ordinary lock. Another checks on real threads that three helpers cut a stall to a third or less, or to half with tasks of 20 microseconds, even 500 regions deep, which it tries only on four cores or more. A third checks that a search for a task takes time in proportion to the open regions. That stalls are little longer when there's nothing to help with is left to slow/stalls.sh, which is run by hand on four idle cores.

@@ -64,6 +64,15 @@ test "a closed region's id doesn't name the next one in its place" {
   expect board.has(next) and not board.has(closed)
 }
 
+test "a burst of helpers leaves only a few lanes to search" {
+  is_newest_first = each(false, true)
+  var board = Board<Text, Int>.new(), ids = List<RegionId>()
+  for owner in 0..100 { ids.push(board.post(owner, none, [], ["a"])) }
+  if is_newest_first { ids.reverse() }
+  for id in ids { _ = try board.close(id) }
+  expect board.lanes.size <= 8
+}
+
 test "a new region calls one of a blocker's listeners for each task, a spare, and nobody else's" {
   (hold, unrelated) = (Hold.new(0), Hold.new(0))
   bells = List.filled_by(5, _ => Bell.new())

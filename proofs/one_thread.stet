@@ -146,6 +146,21 @@ fn waiter_watches_one_turn(edit worker: Worker<Numbered>, lock: Lock<History>, i
   take_once(edit worker, lock, is_brief)
 }
 
+// A holder that's refused a free lock lets the line move up before it joins, so that the line can
+// empty. No real Worker has 0 threads, but its type allows that.
+fn refused_holder_gives_way(edit worker: Worker<Numbered>, lock: Lock<History>, is_brief: Bool)
+    fails OutOfOrder {
+  claim before Locks<History>.join_line {
+    old worker.context.last_held is none
+      or Locks<History>.reopening_bell(lock.index) called
+      or last Locks<History>.apply returned :held
+      or last Locks<History>.take_out returned :held
+      or old worker.threads == 0
+  }
+
+  take_once(edit worker, lock, is_brief)
+}
+
 // Those further down the line are asleep, and rely on it to say when a hold has become long.
 fn waiter_reports_a_long_hold(edit worker: Worker<Numbered>, lock: Lock<History>, is_brief: Bool)
     fails OutOfOrder {
@@ -236,6 +251,17 @@ fn outputs_are_in_order(edit worker: Worker<Numbered>, pieces: [Numbered]) -> Li
   }
 
   worker.region(pieces)
+}
+
+// The sleepers that a new region picks are no longer listed, so no other region would wake them.
+fn owner_wakes_its_helpers(edit worker: Worker<Numbered>, pieces: [Numbered]) {
+  claim before Numbered.run {
+    every Regions<Numbered>.open returned opened {
+      every bell in opened.1 { Bell.ring(bell) called }
+    }
+  }
+
+  _ = worker.region(pieces)
 }
 
 spec fn is_own_region(blocker: Blocker) -> Bool {

@@ -105,10 +105,11 @@ test "a holder that comes straight back goes after those who were waiting" {
 }
 
 test "every waiter helps with tasks that sleep, though there are more of them than cores" {
+  lock = each(first, second)
   seconds = seconds_taken(40, worker => if worker.number == 0 {
-    _ = worker.hold(first, (holder, _) => holder.region(jobs(120)))
+    _ = worker.hold(lock, (holder, _) => holder.region(jobs(120)))
   } else {
-    _ = worker.brief(first, 0)
+    _ = worker.brief(lock, 0)
   })
 
   expect seconds == List.filled(40, 3)
