@@ -2,6 +2,9 @@
 
 ## Open questions
 - **Does a job's own time count toward a stall?** Rule 7 is read as being about the wait alone. The benchmarks time the whole call, which matters for holds of about 0.3 to 1 ms made back to back. Four threads are served in order, so every such call takes over 1 ms, against some 80% of the run under an ordinary lock, though they spend about as long waiting.
+- **Should a holder's own deadline reach the tasks that its helpers run?** It doesn't, so a region inside a deadline of 0.1 s still waits for a helper's task of 2 s. Passing it on would add work to every task. A `with` around the region doesn't reach them either, and Stet has no way to pass that on.
+- **May a busy thread hold up a lock that's free?** If the first waiter's thread computes in another Stet task, a lock that's being kept for it stays unused until that's done, which an ordinary lock never does. The alternative is to pass over a waiter that's slow to come, which weakens rule 8.
+- **Does rule 7 cover a job whose pieces are tiny?** It's read as covering only the sizes that README.md asks for. With three helpers, a job of 0.1 microsecond tasks takes 1.5 times as long as with none, and one of 4 microsecond regions nearly twice as long. The alternative is to time the tasks, and send the helpers away.
 
 ## Rules that must always hold
 1. Only one thread uses a lock's value at a time, and no change to it is lost.

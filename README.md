@@ -52,7 +52,7 @@ fn main() {
 
 | Call | What it does |
 |-|-|
-| `helperlock.guard(values)` | Provides `Locks`, with `Lock<T>.at(i)` guarding `values[i]`. Provide it once for each guarded type. |
+| `helperlock.guard(values)` | Provides `Locks`, with `Lock<T>.at(i)` guarding `values[i]`. Provide it once for each guarded type, with at least one value. |
 | `helperlock.regions<J>()` | Provides `Regions`. All tasks have the one type J, so make it a variant if there are several kinds. |
 | `Worker<J>.on_threads(n, work)` | Runs `work` on 1 to 256 threads, and returns their results. Call it in main's own task, inside those providers. |
 | `worker.brief(lock, request)` | Runs the value's `apply` as a brief critical section, and returns its reply. |
@@ -61,6 +61,7 @@ fn main() {
 
 - **Order.** Locks are taken by rising `rank`, and within a rank by rising index. Otherwise `brief` and `hold` fail at once with `OutOfOrder`. A task counts as holding its region's locks.
 - **Tasks own their pieces.** Move a part of the value into each task, and put the outputs back together. A task can't fail, so return any error in its output. A trip through a region costs up to a few hundred nanoseconds, so give a task some microseconds of work, and a region ten or more, or help can make the job slower. A helper's trip also costs up to 6 ns for each region that the job has open, which matters once they're nested hundreds deep.
+- **A task uses the providers of whichever thread runs it.** A `with` around `region` doesn't reach the helpers, so provide what the tasks share around `on_threads`.
 - **A task is cut short by a deadline or a cancel of the whole run,** and never by one that a waiter has around its own call. One that the holder sets only reaches the tasks that the holder runs, so give a task that waits a time limit of its own.
 - **Waiters form a line.** As many help as there are cores to spare, and more join if the tasks are long or wait for something. Those who helped with a hold go before any newcomer that holds no lock. So does the whole line, once the waiter that's next to help has sat through a millisecond of the hold.
 - **Nobody is kept out.** Threads that hold a lock, or run a task under one, may go ahead of a later lock's line, but only **four** times between them before its first waiter is served.
