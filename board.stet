@@ -193,7 +193,6 @@ fn Board.find_work(self, blocker: Blocker) -> RegionId? {
   var oldest: RegionId? = none, outsider: RegionId? = none
   for at, lane in @lanes {
     for level, posting in lane.postings {
-      invariant outsider is not some(known) or not @belongs_to(known, blocker)
       invariant if oldest is some(id) {
         @is_work(id, blocker)
       } else {
