@@ -146,7 +146,7 @@ Stet runs one call at a time on each lock, and on each board of regions. The pro
 - A thread tells a lock truly whether it holds another, and whether it has its own core. Once in a line, it asks only when it's first, and moves the line up just when it has been served. The first in line is never refused a free lock.
 - Until the first waiter is served, holders pass it at most four times. It loses to at most four newcomers' holds, and eight holds in all, counting those that it sees. Newcomers are kept out once it has missed its share, which NOTES.md gives.
 - With a core for each thread, a free lock is only refused for a waiter that's due. Without, a waiter that has come to be first sits out one more turn at most, and none if it holds a lock.
-- A waiter waits no more than a millisecond at a time for a hold's tasks before it reports the hold as long.
+- A waiter gives each wait for a hold's tasks a limit of a millisecond at most, until it has reported the hold as long.
 - A release wakes a first waiter that has seen the hold, and a waiter that's served wakes the next. A region's last output wakes its owner. A board forgets no sleeper, and picks one to wake for each blocker that a new region is inside. The owner wakes those before it runs a task.
 
 **Only tested**
