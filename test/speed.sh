@@ -1,15 +1,23 @@
 #!/bin/sh
 # Checks that an uncontended brief section costs at most 1.5 times what an ordinary lock's does.
-# The benchmark times the two in turn and takes medians, so other work on the machine slows both.
+# Other work on the machine can double either of a run's medians and leave the other alone. It only
+# adds time, so this compares the least of each, over five runs or as many as 25.
 set -e
 folder=$(mktemp -d)
 trap 'rm -r "$folder"' EXIT
 stet build bench/main.stet -o "$folder/bench"
 
-"$folder/bench" > "$folder/output"
-cat "$folder/output"
-awk '
-  /^uncontended, ordinary:/ { ordinary = $3 }
-  /^uncontended, brief:/ { brief = $3 }
-  END { exit !(brief > 0 && brief <= 1.5 * ordinary) }
-' "$folder/output"
+least() {
+  awk -v row="^uncontended, $1:" '$0 ~ row { print $3 }' "$folder/output" | sort -n | head -n 1
+}
+
+for run in $(seq 25); do
+  "$folder/bench" >> "$folder/output"
+  ordinary=$(least ordinary) brief=$(least brief)
+  echo "after run $run: ordinary $ordinary ns, brief $brief ns"
+  if [ "$run" -ge 5 ] && awk "BEGIN { exit !($brief > 0 && $brief <= 1.5 * $ordinary) }"; then
+    exit 0
+  fi
+done
+
+exit 1
