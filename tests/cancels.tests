@@ -4,6 +4,7 @@ import helperlock { Locks, Regions, Task, Worker, guard, regions }
 import sim
 import tasks
 import ./counter { Counter, first }
+import ./timed { Limit }
 
 with Locks = guard([Counter {}]), Regions = regions<Nap>()
 
@@ -57,17 +58,6 @@ test "a waiter's deadline doesn't cut short the holder's tasks that it runs" {
   })
 }
 
-type Limit = open | deadline(Duration) | cancel(Duration) | shield
-
-fn Limit.around<E>(self, work: fn() fails E) fails E {
-  match self {
-    :open => work()
-    :deadline(time) => tasks.limit_waits(time, work)
-    :cancel(time) => tasks.cancel_when(work, () => { _ = tasks.sleep(time) })
-    :shield => tasks.uncanceled(forever, work)
-  }
-}
-
 fn draw_naps(depth: Int) -> List<Nap> {
   List.filled_by(Sim.below(4), _ => Nap {
     time: sim.one_of([1s, 2s, 1h]),
@@ -82,7 +72,7 @@ test "a task is cut short just when the whole run is, whatever limits its helper
   naps = draw_naps(2) + draw_naps(2)
   limits: List<Limit> = [
     :open,
-    :shield,
+    :shield(forever),
     :deadline(0s),
     :deadline(1200ms),
     :cancel(0s),

@@ -1,0 +1,111 @@
+// Runs programs of sleeps, locks and regions under deadlines, cancels and shields, and reports how
+// each sleep went. Both the simulated tests and a script on real threads use it.
+
+import helperlock { Guarded, Lock, Locks, OutOfOrder, Regions, Task, Worker }
+import tasks
+
+pub type Limit = open | deadline(Duration) | cancel(Duration) | shield(Duration)
+
+pub fn Limit.around<E>(self, work: fn() fails E) fails E {
+  match self {
+    :open => work()
+    :deadline(time) => tasks.limit_waits(time, work)
+    :cancel(time) => tasks.cancel_when(work, () => { _ = tasks.sleep(time) })
+    :shield(time) => tasks.uncanceled(time, work)
+  }
+}
+
+pub const lock_count = 3
+
+// A sleep has a name for the report. A pause isn't reported, and no limit ends it.
+pub type Step =
+  | sleep(Text, Duration)
+  | pause(Duration)
+  | under(Limit, List<Step>)
+  | brief(Size)
+  | hold(Size, List<Step>)
+  | region(List<List<Step>>)
+  | give_up
+
+pub data Sleep { name: Text, worker: Int, ended: Duration, is_whole: Bool }
+
+// Times are counted from the start. `ends` says when each thread finished its program.
+pub data Report { sleeps: List<Sleep> = [], ends: List<Duration> }
+
+// How the sleeps with that name went, in the order that they ended.
+pub fn Report.named(self, name: Str) -> List<Sleep> { @sleeps.filter(sleep => sleep.name == name) }
+
+// Runs each program on a thread of its own, with `limit` around the whole run.
+pub fn play(limit: Limit, programs: [List<Step>]) -> Report {
+  with Locks = helperlock.guard(List.filled(lock_count, Nothing {})),
+      Regions = helperlock.regions<Piece>(),
+      Record = Report { ends: List.filled(programs.size, 0s) } {
+    start = Clock.monotonic()
+    limit.around(() => {
+      _ = Worker<Piece>.on_threads(programs.size, worker => {
+        run_steps(edit worker, programs[worker.number], start)
+        Record.note_end(worker.number, Clock.monotonic() - start)
+      })
+    }) catch failure {
+      if failure is OutOfOrder(refusal) { panic("{refusal}") }
+    }
+
+    Record.so_far()
+  }
+}
+
+data GaveUp {}
+data Nothing {}
+
+Nothing is Guarded {
+  rank = 0
+
+  fn apply(edit self, request: Bool) -> Bool { request }
+}
+
+data Piece { number: Int, steps: List<Step>, start: MonotonicTime }
+
+Piece is Task {
+  Output = Int
+
+  fn run(take self, edit worker: Worker<Piece>) -> Int {
+    run_steps(edit worker, @steps, @start) catch _ { panic("a task can't fail") }
+    @number
+  }
+}
+
+fn run_steps(edit worker: Worker<Piece>, steps: [Step], start: MonotonicTime)
+    fails GaveUp | OutOfOrder {
+  for step in steps {
+    match step {
+      :sleep(name, time) => {
+        is_whole = tasks.sleep(time) is :woke
+        ended = Clock.monotonic() - start
+        Record.note_sleep(Sleep { name, worker: worker.number, ended, is_whole })
+      }
+      :pause(time) => _ = tasks.uncanceled(forever, () => tasks.sleep(time))
+      :under(limit, inner) => limit.around(() => run_steps(edit worker, inner, start))
+      :brief(lock) => _ = worker.brief(Lock<Nothing>.at(lock), true)
+      :hold(lock, inner) =>
+        worker.hold(Lock<Nothing>.at(lock), (holder, _) => run_steps(edit holder, inner, start))
+      :region(pieces) => {
+        numbers = worker.region(List.filled_by(pieces.size, number => {
+          Piece { number, steps: pieces[number], start }
+        }))
+
+        if numbers != List.filled_by(pieces.size, number => number) {
+          panic("the outputs are out of order")
+        }
+      }
+      :give_up => fail GaveUp {}
+    }
+  }
+}
+
+locked port Record = Report { note_sleep, note_end, so_far }
+
+fn Report.note_sleep(edit self, take sleep: Sleep) { @sleeps.push(sleep) }
+
+fn Report.note_end(edit self, worker: Int, time: Duration) { @ends[worker] = time }
+
+fn Report.so_far(self) -> Report { self }
