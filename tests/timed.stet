@@ -27,7 +27,31 @@ pub type Step =
   | region(List<List<Step>>)
   | give_up
 
-pub data Sleep { name: Text, worker: Int, ended: Duration, is_whole: Bool }
+// When the limits that some steps are written inside will end their waits. This is the model, which
+// knows nothing of threads or locks.
+pub data Written { deadline: Duration? = none, cancel: Duration? = none }
+
+fn Written.inside(self, limit: Limit, now: Duration) -> Written {
+  match limit {
+    :open => self
+    :deadline(time) => Written { ..self, deadline: min(now + time, @deadline else forever) }
+    :cancel(time) => Written { ..self, cancel: min(now + time, @cancel else forever) }
+    :shield(time) => Written { deadline: now + time }
+  }
+}
+
+pub data Sleep {
+  name: Text,
+  worker: Int,
+  written: Written,
+  began: Duration,
+  due: Duration,
+  // What Stet said as the sleep began.
+  time_left: Duration,
+  was_canceled: Bool,
+  ended: Duration,
+  is_whole: Bool,
+}
 
 // Times are counted from the start. `ends` says when each thread finished its program.
 pub data Report { sleeps: List<Sleep> = [], ends: List<Duration> }
@@ -41,9 +65,10 @@ pub fn play(limit: Limit, programs: [List<Step>]) -> Report {
       Regions = helperlock.regions<Piece>(),
       Record = Report { ends: List.filled(programs.size, 0s) } {
     start = Clock.monotonic()
+    written = Written {}.inside(limit, 0s)
     limit.around(() => {
       _ = Worker<Piece>.on_threads(programs.size, worker => {
-        run_steps(edit worker, programs[worker.number], start)
+        run_steps(edit worker, programs[worker.number], start, written)
         Record.note_end(worker.number, Clock.monotonic() - start)
       })
     }) catch failure {
@@ -63,34 +88,45 @@ Nothing is Guarded {
   fn apply(edit self, request: Bool) -> Bool { request }
 }
 
-data Piece { number: Int, steps: List<Step>, start: MonotonicTime }
+data Piece { number: Int, steps: List<Step>, start: MonotonicTime, written: Written }
 
 Piece is Task {
   Output = Int
 
   fn run(take self, edit worker: Worker<Piece>) -> Int {
-    run_steps(edit worker, @steps, @start) catch _ { panic("a task can't fail") }
+    // allow(may-not-terminate): the inner steps are parts of this task.
+    run_steps(edit worker, @steps, @start, @written) catch _ { panic("a task can't fail") }
     @number
   }
 }
 
-fn run_steps(edit worker: Worker<Piece>, steps: [Step], start: MonotonicTime)
+fn run_steps(edit worker: Worker<Piece>, steps: [Step], start: MonotonicTime, written: Written)
     fails GaveUp | OutOfOrder {
   for step in steps {
+    now = Clock.monotonic() - start
     match step {
-      :sleep(name, time) => {
-        is_whole = tasks.sleep(time) is :woke
-        ended = Clock.monotonic() - start
-        Record.note_sleep(Sleep { name, worker: worker.number, ended, is_whole })
-      }
+      :sleep(name, time) => Record.note_sleep(Sleep {
+        name,
+        worker: worker.number,
+        written,
+        began: now,
+        due: now + time,
+        time_left: tasks.deadline_left(),
+        was_canceled: tasks.is_canceled(),
+        is_whole: tasks.sleep(time) is :woke,
+        ended: Clock.monotonic() - start,
+      })
       :pause(time) => _ = tasks.uncanceled(forever, () => tasks.sleep(time))
-      :under(limit, inner) => limit.around(() => run_steps(edit worker, inner, start))
+      :under(limit, inner) =>
+        limit.around(() => run_steps(edit worker, inner, start, written.inside(limit, now)))
       :brief(lock) => _ = worker.brief(Lock<Nothing>.at(lock), true)
-      :hold(lock, inner) =>
-        worker.hold(Lock<Nothing>.at(lock), (holder, _) => run_steps(edit holder, inner, start))
+      :hold(lock, inner) => worker.hold(
+        Lock<Nothing>.at(lock),
+        (holder, _) => run_steps(edit holder, inner, start, written),
+      )
       :region(pieces) => {
         numbers = worker.region(List.filled_by(pieces.size, number => {
-          Piece { number, steps: pieces[number], start }
+          Piece { number, steps: pieces[number], start, written }
         }))
 
         if numbers != List.filled_by(pieces.size, number => number) {

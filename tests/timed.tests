@@ -1,0 +1,89 @@
+import sim
+
+fn draw_limit() -> Limit {
+  time = sim.one_of([0s, 3ms, 150ms, 1200ms, 1h])
+  sim.one_of([Limit.deadline(time), Limit.cancel(time), Limit.shield(time)])
+}
+
+// Draws steps that take only the locks from `lowest` on, so that none is refused.
+fn draw_steps(depth: Int, lowest: Size) -> List<Step> {
+  List.filled_by(1 + Sim.below(2), _ => {
+    lock = lowest + Sim.below(2)
+    match Sim.below(if depth == 0 { 4 } else { 12 }) {
+      0 => Step.pause(sim.one_of([5ms, 400ms]))
+      1 if lock < lock_count => Step.brief(lock)
+      1..=3 => Step.sleep("", sim.one_of([7ms, 100ms, 2s]))
+      4..=6 => Step.under(draw_limit(), draw_steps(depth - 1, lowest))
+      7 | 8 if lock < lock_count => Step.hold(lock, draw_steps(depth - 1, lock + 1))
+      else => draw_region(depth - 1, lowest)
+    }
+  })
+}
+
+fn draw_region(depth: Int, lowest: Size) -> Step {
+  :region(List.filled_by(1 + Sim.below(4), _ => draw_steps(depth, lowest)))
+}
+
+// A thread either has a job for the others to help with, or waits for one. Then it goes on.
+fn draw_program() -> List<Step> {
+  lock = Sim.below(2)
+  call: Step = if Sim.below(2) == 0 {
+    :hold(lock, [draw_region(2, lock + 1)])
+  } else {
+    :brief(lock)
+  }
+
+  [:under(draw_limit(), [call, :sleep("", 2s)]), call, :sleep("", 2s)]
+}
+
+fn count_sleeps(steps: [Step]) -> Int {
+  steps.sum(step => match step {
+    :sleep(_, _) => 1
+    :under(_, inner) | :hold(_, inner) => count_sleeps(inner)
+    :region(pieces) => pieces.sum(piece => count_sleeps(piece))
+    :pause(_) | :brief(_) | :give_up => 0
+  })
+}
+
+fn expect_written_limits(limit: Limit, programs: [List<Step>]) {
+  sim.set_max_delay(0ms)
+  report = play(limit, programs)
+  expect report.sleeps.size == programs.sum(steps => count_sleeps(steps))
+  for sleep in report.sleeps {
+    Written { deadline, cancel } = sleep.written
+    end = min(deadline else forever, cancel else forever)
+    expect sleep.ended == max(sleep.began, min(sleep.due, end))
+
+    // What happens at the very moment of the end can go either way.
+    expect sleep.due == end or sleep.is_whole == (sleep.due < end)
+    expect sleep.began == end or sleep.was_canceled == (sleep.began > end)
+    if deadline is some(time) {
+      expect sleep.time_left == max(time - sleep.began, 0s)
+    } else {
+      expect sleep.time_left > 1000h
+    }
+  }
+}
+
+test "every wait has just the limits that it's written inside, whoever runs it" (_seed: u8) {
+  limit = sim.one_of([Limit.open, draw_limit()])
+  expect_written_limits(limit, List.filled_by(2 + Sim.below(4), _ => draw_program()))
+}
+
+test "every wait has just those limits in every order that's tried" {
+  saves: Step = :region(List.filled(3, [:sleep("", 2s)]))
+  job: Step = :region([
+    [:under(:shield(3s), [saves])],
+    [:brief(1), saves],
+    [:under(:deadline(50ms), [saves]), saves],
+  ])
+
+  programs: List<List<Step>> = [
+    [:under(:cancel(100ms), [:hold(0, [job])])],
+    [:hold(1, [saves])],
+    [:under(:cancel(20ms), [:pause(1ms), :brief(0), :sleep("", 2s)])],
+    [:pause(1ms), :brief(0), :sleep("", 2s)],
+  ]
+
+  simulate(only: [], () => expect_written_limits(:open, programs))
+}
