@@ -2,20 +2,20 @@
 
 ## Open questions
 - **Does a job's own time count toward a stall?** Rule 7 is read as being about the wait alone. The benchmarks time the whole call, which matters for holds of about 0.3 to 1 ms made back to back. Four threads are served in order, so every such call takes over 1 ms, against some 80% of the run under an ordinary lock, though they spend about as long waiting.
-- **Should a holder's own deadline reach the tasks that its helpers run?** It doesn't, so a region inside a deadline of 0.1 s still waits for a helper's task of 2 s. Passing it on would add work to every task. A `with` around the region doesn't reach them either, and Stet has no way to pass that on.
 - **May a busy thread hold up a lock that's free?** If the first waiter's thread computes in another Stet task, a lock that's being kept for it stays unused until that's done, which an ordinary lock never does. The alternative is to pass over a waiter that's slow to come, which weakens rule 8.
 - **Does rule 7 cover a job whose pieces are tiny?** It's read as covering only the sizes that README.md asks for. With three helpers, a job of 0.1 microsecond tasks takes 1.5 times as long as with none, and one of 4 microsecond regions nearly twice as long. The alternative is to time the tasks, and send the helpers away.
 
 ## Rules that must always hold
 1. Only one thread uses a lock's value at a time, and no change to it is lost.
 2. A helper runs only tasks of the region that blocks it, or of regions nested inside.
-3. A lock stays held until every task of its regions has finished, and each task runs exactly once.
+3. A lock stays held until every task of its regions has finished, and each task runs exactly once, even if it's cut short.
 4. Taking a lock against the declared order is refused before anyone waits, even in a task that a helper runs.
 5. No thread waits forever for a lock or a region, and a helper goes back to what it was doing.
 6. A brief critical section costs nearly the same as one under an ordinary lock.
 7. With a core for each thread, waiters spend less time stalled than under an ordinary lock if there's a large job to help with, and little more if there isn't. A stall is 1 ms or more. This outranks making brief sections faster than an ordinary lock's.
 8. No thread can keep a waiter out by taking the lock again and again, whatever else it holds.
-9. A waiter's own deadline or cancel never cuts short a task that it runs for a holder. One for the whole call of `on_threads` reaches every task.
+9. Whoever runs a task, it has the deadline, the cancels and the shield that were in force where its region was opened, and no others. That goes for a region that's opened in a task too. So the whole run's limits reach every task unless its job is shielded. A cancel may take until the opener's thread next waits to reach the helpers.
+10. A helper has its own limits back once it stops helping, and a job's limits never reach another job's tasks.
 
 ## Other rules
 - A brief critical section is a request that the guarded value answers. Closures are for long jobs.

@@ -62,7 +62,7 @@ fn main() {
 - **Order.** Locks are taken by rising `rank`, and within a rank by rising index. Otherwise `brief` and `hold` fail at once with `OutOfOrder`. A task counts as holding its region's locks.
 - **Tasks own their pieces.** Move a part of the value into each task, and put the outputs back together. A task can't fail, so return any error in its output. A trip through a region costs up to a few hundred nanoseconds, so give a task some microseconds of work, and a region ten or more, or help can make the job slower. A helper's trip also costs up to 6 ns for each region that the job has open, which matters once they're nested hundreds deep.
 - **A task uses the providers of whichever thread runs it.** A `with` around `region` doesn't reach the helpers, so provide what the tasks share around `on_threads`.
-- **A task is cut short by a deadline or a cancel of the whole run,** and never by one that a waiter has around its own call. One that the holder sets only reaches the tasks that the holder runs, so give a task that waits a time limit of its own.
+- **A task has the deadline, the cancels and the shield that were in force where its region was opened,** whichever thread runs it, and no others. So the whole run's limits reach it unless its job is inside `tasks.uncanceled`, and a waiter's own never do. A cancel reaches the helpers once the opener's thread next waits. A task that's cut short still runs once and returns its output, and no limit ends a wait for a lock or a region.
 - **Waiters form a line.** As many help as there are cores to spare, and more join if the tasks are long or wait for something. Those who helped with a hold go before any newcomer that holds no lock. So does the whole line, once the waiter that's next to help has sat through a millisecond of the hold.
 - **Nobody is kept out.** Threads that hold a lock, or run a task under one, may go ahead of a later lock's line, but only **four** times between them before its first waiter is served.
 - **With more threads than cores, a lock in constant use is used by turns,** so that its value stays in one core's cache. A turn lasts from 0.1 ms to a few, depending on the sections' length. The first in line spins meanwhile, and the rest sleep. With a core for each thread there are no turns.

@@ -6,9 +6,20 @@ import ./scope { Bell, Blocker, Context, RegionId }
 
 const spare_lanes = 8
 
+// What ends the waits of a region's tasks.
+pub data Limits {
+  deadline: MonotonicTime = MonotonicTime.distant_future(),
+  is_canceled: Bool = false,
+}
+
 // `opened_in` is the context of the code that opened the region. An older posting has a lower
 // `serial`, so a region's is lower than those of the regions inside it.
-type Posting<J: Owned, O: Owned> { serial: Size, opened_in: Context, region: Region<J, O> }
+type Posting<J: Owned, O: Owned> {
+  serial: Size,
+  opened_in: Context,
+  limits: Limits,
+  region: Region<J, O>,
+}
 
 // Regions that one worker has opened, each inside the one before. A worker mostly changes its own
 // lane, so the padding lets that stay in its core's cache.
@@ -21,7 +32,7 @@ type Lane<J: Owned, O: Owned> {
 // Says where a task's output belongs.
 pub data Ticket { region: RegionId, index: Size }
 
-pub data Assignment<J: Owned> { ticket: Ticket, last_held: Position?, task: J }
+pub data Assignment<J: Owned> { ticket: Ticket, last_held: Position?, is_canceled: Bool, task: J }
 
 // A thread that's asleep until there's a task inside `blocker`, or that region has finished.
 data Listener { blocker: Blocker, bell: Bell }
@@ -36,7 +47,9 @@ pub type Board<J: Owned, O: Owned> {
     if @has(id) { id.serial < @regions_opened }
   }
   claim every pub method { @follows(old self) }
-  claim every pub method except [open, start, finish, close] { identical(@lanes, old @lanes) }
+  claim every pub method except [open, start, finish, close, cancel] {
+    identical(@lanes, old @lanes)
+  }
   claim every pub method except [has_news_or_listen, stop_listening, call_listeners] {
     @listeners == old @listeners
   }
@@ -60,6 +73,12 @@ pub spec fn Board.opened_in(self, id: RegionId) -> Context {
   require @has(id)
 
   @posting(id).opened_in
+}
+
+pub fn Board.limits(self, id: RegionId) -> Limits {
+  require @has(id)
+
+  @posting(id).limits
 }
 
 pub spec fn Board.slots(self, id: RegionId) -> [Slot<J, O>] {
@@ -88,6 +107,7 @@ pub fn Board.open(
   owner: Int,
   take opened_in: Context,
   take region: Region<J, O>,
+  limits: Limits,
 ) -> RegionId {
   require opened_in.region is not some(parent) or @has(parent)
 
@@ -98,7 +118,7 @@ pub fn Board.open(
 
   lane = @lane_for(owner, opened_in.region)
   edit postings = @lanes[lane].postings
-  postings.push(Posting { serial: @regions_opened, opened_in, region })
+  postings.push(Posting { serial: @regions_opened, opened_in, limits, region })
   id = RegionId { serial: @regions_opened, lane, level: postings.size - 1 }
   @regions_opened += 1
   id
@@ -222,7 +242,7 @@ pub spec fn Board.has_task_for(self, blocker: Blocker) -> Bool {
 // Hands out a task that `blocker` is waiting for.
 pub fn Board.start(edit self, blocker: Blocker) -> Assignment<J>? {
   claim (result is not none) == (old self).has_task_for(blocker)
-  claim if result is some(Assignment { ticket, last_held, task }) {
+  claim if result is some(Assignment { ticket, last_held, task, .. }) {
     (old self).belongs_to(ticket.region, blocker)
       and last_held == (old self).posting(ticket.region).opened_in.last_held
       and identical((old self).slots(ticket.region)[ticket.index], :waiting(task))
@@ -238,7 +258,12 @@ pub fn Board.start(edit self, blocker: Blocker) -> Assignment<J>? {
   id = try @find_work(blocker)
   edit posting = @posting(id)
   (index, task) = posting.region.start()
-  Assignment { ticket: Ticket { region: id, index }, last_held: posting.opened_in.last_held, task }
+  Assignment {
+    ticket: Ticket { region: id, index },
+    last_held: posting.opened_in.last_held,
+    is_canceled: posting.limits.is_canceled,
+    task,
+  }
 }
 
 // Records a task's output, and returns the owner's bell if it's listening for that last one.
@@ -297,6 +322,15 @@ pub fn Board.close(edit self, id: RegionId) -> Region<J, O>? {
   }
 
   region
+}
+
+// Records a cancel for a region's tasks, or returns false if it has closed.
+pub fn Board.cancel(edit self, id: RegionId) -> Bool {
+  claim @differs_only_at(none, old self)
+
+  if not @has(id) { return false }
+  @posting(id).limits.is_canceled = true
+  true
 }
 
 // This is added up on demand, since a count of its own would be one more cache line for each task.

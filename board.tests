@@ -8,7 +8,7 @@ fn Board.post(
   holds: [Hold],
   take tasks: List<J>,
 ) -> RegionId {
-  @open(owner, Context { board: 0, region: parent, holds }, Region.new(tasks))
+  @open(owner, Context { board: 0, region: parent, holds }, Region.new(tasks), Limits {})
 }
 
 fn Board.start_all(edit self, blocker: Blocker) -> List<J> {
@@ -150,4 +150,16 @@ fn open_in_both(
   id = board.post(owner, parent, holds, waiting)
   inside.push(:region(id))
   plain.push(PlainPosting { id, owner, inside, waiting })
+}
+
+test "a cancel is recorded for just its own region, and not once that has closed" {
+  var board = Board<Text, Int>.new()
+  closed = board.post(0, none, [], ["a"])
+  _ = try board.close(closed)
+  outer = board.post(0, none, [], ["b", "c"])
+  inner = board.post(0, outer, [], ["d"])
+
+  expect not board.cancel(closed) and not (try board.start(:region(outer))).is_canceled
+  expect board.cancel(outer) and (try board.start(:region(outer))).is_canceled
+  expect not (try board.start(:region(inner))).is_canceled
 }

@@ -6,7 +6,7 @@ part cancels, locks, regions, waiting, proofs/one_board, proofs/one_lock, proofs
 
 import cores
 import tasks
-import ./board { Assignment, Board, Ticket, never_moves_inside }
+import ./board { Assignment, Board, Limits, Ticket, never_moves_inside }
 import ./line { Line }
 import ./order
 import ./region { Region, Slot }
@@ -23,7 +23,8 @@ pub unique type Worker<J: Task> {
   threads: Size,
   cores: Size,
   context: Context,
-  run: Run<J>,
+  // All the workers share this, and derive from it a key for each region's cancel.
+  cancels: tasks.Notify,
   // What `pause` has computed, which is kept so that the compiler can't skip it.
   noise: u64 = 1,
 }
@@ -41,22 +42,22 @@ pub const max_threads = 256
 pub fn Worker.on_threads<J: Task, R: Copy + Owned, E: Copy>(
   threads: Int,
   work: concurrent fn(edit Worker<J>) -> R fails E,
-) -> List<R> fails E uses Regions, tasks {
+) -> List<R> fails E uses tasks {
   require 1 <= threads <= max_threads
 
   core_count = cores.count()
+  cancels = tasks.Notify.new()
   with Results = ResultList<R> { results: List.filled_by(threads, _ => none) } {
     cores.each(threads, number => {
-      run = Run<J>.new(number)
       var worker = Worker<J> {
         number,
         threads,
         cores: core_count,
         context: Context { board: number },
-        run,
+        cancels,
       }
 
-      Results<R>.put(number, run.watch(() => work(edit worker)))
+      Results<R>.put(number, work(edit worker))
     })
 
     Results<R>.take_all()

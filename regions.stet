@@ -42,24 +42,70 @@ fn Worker.share(edit self, take pieces: List<J>) -> Region<J, J.Output> {
   var region = Region<J, J.Output>.new(pieces)
   board = @context.board
   (index, task) = region.start()
-  (id, listeners) = Regions<J>.open(board, @number, @context, region)
+  is_canceled = tasks.is_canceled()
+  (id, listeners) =
+    Regions<J>.open(board, @number, @context, region, tasks.deadline_left(), is_canceled)
   for listener in listeners { listener.ring() }
 
+  ticket = Ticket { region: id, index }
+  var first: Step<J, J.Output> =
+    :run(Assignment { ticket, last_held: @context.last_held, is_canceled, task })
+
+  // There's nothing more to pass on, and Stet stops a task that goes on waiting after a cancel.
+  if is_canceled { return @work_until_closed(board, id, first) }
+  relay = @relay_for(board, id)
+  relay.send_during(() => @work_until_closed(board, id, replace(edit first, :idle)))
+}
+
+fn Worker.work_until_closed(
+  edit self,
+  board: Int,
+  id: RegionId,
+  take step: Step<J, J.Output>,
+) -> Region<J, J.Output> {
   blocker: Blocker = :region(id)
-  first = Assignment { ticket: Ticket { region: id, index }, last_held: @context.last_held, task }
-  var step = report<J>(board, blocker, @carry_out(board, first))
   loop {
-    invariant step.is_sound() and was_given<J>(board, blocker, step)
+    invariant if step is :closed(_) { step.is_sound() and was_given<J>(board, blocker, step) }
 
     step = match take step {
       :closed(closed) => return closed
-      :run(assignment) => report<J>(board, blocker, @carry_out(board, assignment))
+      // The owner already has its own region's limits, but one that's nested may have others.
+      :run(assignment) => if assignment.ticket.region == id {
+        report<J>(board, blocker, @carry_out(board, assignment))
+      } else {
+        @help_region(board, blocker, assignment)
+      }
       :idle => {
         wait_for_news<J>(board, blocker, Bell.new())
         Regions<J>.next_step(board, blocker)
       }
     }
   }
+}
+
+// Runs a task under its region's limits. Taking those on is slow, so this goes on for as long as
+// it's given tasks with the same ones, and then returns the next step.
+fn Worker.help_region(
+  edit self,
+  board: Int,
+  blocker: Blocker,
+  take first: Assignment<J>,
+) -> Step<J, J.Output> {
+  (id, is_canceled) = (first.ticket.region, first.is_canceled)
+  var step: Step<J, J.Output> = :run(first)
+  relay = @relay_for(board, id)
+  relay.receive_during(
+    () => while take replace(edit step, :idle) is :run(assignment) {
+      step = report<J>(board, blocker, @carry_out(board, assignment))
+
+      // A thread whose tasks never wait would otherwise not hear of a cancel.
+      if step is not :run(next) or next.ticket.region != id or next.is_canceled != is_canceled {
+        break
+      }
+    }
+  )
+
+  step
 }
 
 fn wait_for_news<J: Task>(board: Int, blocker: Blocker, bell: Bell) {
@@ -78,7 +124,7 @@ inline fn Worker.carry_out(
 ) -> (Ticket, J.Output) {
   claim result.0 == assignment.ticket
 
-  Assignment { ticket, last_held, task } = take assignment
+  Assignment { ticket, last_held, task, .. } = take assignment
   (ticket, @run_task(task, Context { board, region: ticket.region, last_held }))
 }
 
@@ -104,7 +150,7 @@ inline fn Worker.run_task(edit self, take task: J, take context: Context) -> J.O
 
 // Whether the tasks were posted in that context, with the first running, and `closed` came back.
 spec fn was_shared<J: Task>(pieces: [J], context: Context, closed: Region<J, J.Output>) -> Bool {
-  any Regions<J>.open(board, _, opened_in, posted) returned (id, _) {
+  any Regions<J>.open(board, _, opened_in, posted, _, _) returned (id, _) {
     board == context.board
       and identical(opened_in, context)
       and posted.slots.size == pieces.size
@@ -178,6 +224,8 @@ pub port Regions<J: Task> {
     owner: Int,
     take opened_in: Context,
     take region: Region<J, J.Output>,
+    time_left: Duration,
+    is_canceled: Bool,
   ) -> (RegionId, List<Bell>)
 
   internal next_step(board: Int, blocker: Blocker) -> Step<J, J.Output>
@@ -196,10 +244,11 @@ pub port Regions<J: Task> {
   internal has_news_or_listen(board: Int, blocker: Blocker, bell: Bell) -> Bool
   internal stop_listening(board: Int, bell: Bell)
   internal tasks_started(board: Int) -> Int
+  internal time_left(board: Int, id: RegionId) -> Duration
 
-  // How long the run of the board's worker may go on waiting. It has no time left once canceled.
-  internal time_left(board: Int) -> Duration
-  internal set_time_left(board: Int, time: Duration)
+  // Both return false if the region has closed.
+  internal is_canceled(board: Int, id: RegionId) -> Bool
+  internal cancel(board: Int, id: RegionId) -> Bool
 }
 
 // Returns a provider of `Regions`, which has an empty board for each worker.
@@ -208,11 +257,7 @@ pub fn regions<J: Task>() -> List<BoardCell<J>> uses nothing {
 }
 
 // The padding keeps neighboring boards out of each other's cache lines.
-pub locked type BoardCell<J: Task> {
-  board: Board<J, J.Output>,
-  deadline: MonotonicTime = MonotonicTime.distant_future(),
-  padding: [u8; 64] = [0; 64],
-}
+pub locked type BoardCell<J: Task> { board: Board<J, J.Output>, padding: [u8; 64] = [0; 64] }
   claim every method except [open, next_step, finish, step_for] {
     @board.differs_only_at(none, old @board)
   }
@@ -224,11 +269,14 @@ pub BoardCell<J> is Regions<J> {
     owner: Int,
     take opened_in: Context,
     take region: Region<J, J.Output>,
-  ) -> (RegionId, List<Bell>) {
+    time_left: Duration,
+    is_canceled: Bool,
+  ) -> (RegionId, List<Bell>) uses Clock {
     claim @board.has(result.0) and identical(@board.opened_in(result.0), old opened_in)
     claim not (old @board).has(result.0) and @board.differs_only_at(result.0, old @board)
 
-    id = @board.open(owner, opened_in, region)
+    limits = Limits { deadline: Clock.monotonic() + time_left, is_canceled }
+    id = @board.open(owner, opened_in, region, limits)
     (id, @board.call_listeners(id))
   }
 
@@ -287,11 +335,15 @@ pub BoardCell<J> is Regions<J> {
 
   fn tasks_started(self, _board: Int) -> Int { @board.tasks_started() }
 
-  fn time_left(self, _board: Int) -> Duration uses Clock { @deadline - Clock.monotonic() }
-
-  fn set_time_left(edit self, _board: Int, time: Duration) uses Clock {
-    @deadline = Clock.monotonic() + time
+  fn time_left(self, _board: Int, id: RegionId) -> Duration uses Clock {
+    @board.limits(id).deadline - Clock.monotonic()
   }
+
+  fn is_canceled(self, _board: Int, id: RegionId) -> Bool {
+    @board.has(id) and @board.limits(id).is_canceled
+  }
+
+  fn cancel(edit self, _board: Int, id: RegionId) -> Bool { @board.cancel(id) }
 }
 
 fn BoardCell.step_for(edit self, blocker: Blocker) -> Step<J, J.Output> {

@@ -106,12 +106,9 @@ fn Worker.help_holder<J: Task, T: Guarded>(edit self, lock: Lock<T>, bell: Bell,
   var step = Regions<J>.next_step(holder.board, :hold(holder))
   if step is not :run(_) { return }
   ring(Locks<T>.recruit(lock.index, bell))
-  run = @run
-  run.with_its_limits(() => {
-    while take replace(edit step, :idle) is :run(assignment) {
-      step = report<J>(holder.board, :hold(holder), @carry_out(holder.board, assignment))
-    }
-  })
+  while take step is :run(assignment) {
+    step = @help_region(holder.board, :hold(holder), assignment)
+  }
 }
 
 // Waits until the hold has tasks, and then times them for a millisecond, unless its role changes.

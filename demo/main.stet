@@ -59,7 +59,7 @@ fn PlainTree.insert(edit self, key: Int) -> Bool {
 }
 
 fn with_ordinary_lock(keys: Int, threads: Int, leaf_bytes: LeafBytes) {
-  with Ordinary = PlainTree { leaf_bytes }, Regions = helperlock.regions<Rebuild>() {
+  with Ordinary = PlainTree { leaf_bytes } {
     measure("ordinary lock", keys, threads, (_, key) => Ordinary.insert(key))
   }
 }

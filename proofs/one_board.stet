@@ -6,11 +6,12 @@ part of helperlock
 // One call, by any thread, about any region. A report on the region that's being followed has the
 // output of the task that was handed out with its ticket, whatever is given here.
 type BoardCall =
-  | open(Int, Context, Region<Numbered, Int>)
+  | open(Int, Context, Region<Numbered, Int>, Duration, Bool)
   | next_step(Blocker)
   | finish(Ticket, Int, Blocker)
   | listen(Blocker, Bell)
   | stop_listening(Bell)
+  | cancel(RegionId)
 
 // Whether each task has either put its own output in its own place, or is still waiting there.
 spec fn is_outcome_of(pieces: [Numbered], slots: [Slot<Numbered, Int>]) -> Bool {
@@ -38,6 +39,8 @@ spec fn Handouts.agree_with(self, slot: Slot<Numbered, Int>, piece: Numbered) ->
 fn each_task_runs_once(
   edit cell: BoardCell<Numbered>,
   opened_in: Context,
+  time_left: Duration,
+  is_canceled: Bool,
   pieces: [Numbered],
   calls: [BoardCall],
 ) -> (Region<Numbered, Int>, List<Handouts>)? {
@@ -52,14 +55,14 @@ fn each_task_runs_once(
   var region = Region<Numbered, Int>.new(pieces), handouts = List.filled(pieces.size, Handouts {})
   (first, task) = region.start()
   handouts[first] = Handouts { count: 1, task }
-  (id, _) = cell.open(0, 0, opened_in, region)
+  (id, _) = cell.open(0, 0, opened_in, region, time_left, is_canceled)
   for call in calls {
     invariant cell.board.slots(id).size == pieces.size and handouts.size == pieces.size
     invariant every i, slot in cell.board.slots(id) { handouts[i].agree_with(slot, pieces[i]) }
 
     (blocker, step) = match call {
-      :open(owner, context, other) => {
-        _ = cell.open(0, owner, context, other)
+      :open(owner, context, other, time, was_canceled) => {
+        _ = cell.open(0, owner, context, other, time, was_canceled)
         continue
       }
       :next_step(blocker) => (blocker, cell.next_step(0, blocker))
@@ -75,6 +78,10 @@ fn each_task_runs_once(
       }
       :stop_listening(bell) => {
         cell.stop_listening(0, bell)
+        continue
+      }
+      :cancel(canceled) => {
+        _ = cell.cancel(0, canceled)
         continue
       }
     }

@@ -3,8 +3,8 @@
 // A busy machine can make a run late, or keep a waiter from helping, so such a run is tried again.
 // A sleep that goes the wrong way never is.
 
-import /tests/saves { everyone_helped, limited_job, shielded_job, slept }
-import /tests/timed { Limit, Report }
+import /tests/saves { everyone_helped, limited_job, saves, shielded_job, slept, with_waiters }
+import /tests/timed { Limit, Report, Step, play }
 
 const tries = 10
 
@@ -28,6 +28,9 @@ fn main() {
       )
     }
   }
+
+  deadline_is_not_a_cancel()
+  cancel_reaches_busy_helpers()
 }
 
 fn check(name: Str, is_whole: Bool, latest_end: Duration, run: fn() -> Report) {
@@ -39,4 +42,26 @@ fn check(name: Str, is_whole: Bool, latest_end: Duration, run: fn() -> Report) {
   }
 
   panic("{name}: no run had every waiter's help and ended by {latest_end}")
+}
+
+// A helper's deadline is rounded up by an amount that depends on when it starts. The owner's comes
+// first, and mustn't reach it as a cancel.
+fn deadline_is_not_a_cancel() {
+  for delay in 0..10 {
+    waiter: List<Step> = [:pause(5ms), :spin("delay", 100us * delay), :brief(0)]
+    report = play(:open, [[:under(:deadline(20ms), [:hold(0, [saves("save", 2)])])], waiter])
+    if report.named("save").any(sleep => sleep.reason is not some(:timed_out)) {
+      panic("a task took its deadline for a cancel")
+    }
+  }
+}
+
+// The owner sleeps, and so hears of the cancel at once. Its helpers never wait. They have seconds
+// of work left, and the owner can't use that up for them, since its own task is shielded.
+fn cancel_reaches_busy_helpers() {
+  pieces: List<List<Step>> = [[:pause(2s)]] + List.filled(1_000, [:spin("spin", 5ms)])
+  report = play(:open, with_waiters(:under(:cancel(100ms), [:hold(0, [:region(pieces)])])))
+  if report.sleeps.any(spin => spin.began > 1s and spin.is_whole) {
+    panic("a helper went on starting tasks that weren't canceled")
+  }
 }

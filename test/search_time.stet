@@ -3,7 +3,7 @@
 // let helpers hold up the job that they came to help.
 
 import random
-import /board { Board }
+import /board { Board, Limits }
 import /region { Region }
 import /scope { Bell, Blocker, Context, Hold, RegionId }
 
@@ -59,7 +59,7 @@ fn draw_board(seed: u64, depth: Size) -> (Board<Int, Int>, List<Blocker>) {
         var region = Region<Int, Int>.new(List.filled(1 + Int(has_waiting_tasks), 0))
         _ = region.start()
         holds: List<Hold> = if level == 0 { [hold] } else { [] }
-        id = board.open(owner, Context { board: 0, region: parent, holds }, region)
+        id = board.open(owner, Context { board: 0, region: parent, holds }, region, Limits {})
         if level == 0 { blockers.extend([Blocker.hold(hold), Blocker.region(id)]) }
         if level == depth - 1 { ends.push(id) }
         parent = id

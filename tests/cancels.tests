@@ -106,3 +106,31 @@ test "a task is cut short just when the whole run is, whatever limits its helper
     }
   })
 }
+
+test "`within` tells a holder if a helper's task was cut short, and never tells the helper" {
+  sim.set_max_delay(0ms)
+  time = each(50ms, 1s)
+  _ = Worker<Nap>.on_threads(2, worker => if worker.number == 0 {
+    outcomes = tasks.within(100ms, () => hold_for(edit worker, [Nap { time: 1ms }, Nap { time }]))
+    expect (outcomes is :whole(_)) == (time < 100ms)
+  } else {
+    _ = tasks.sleep(1ms)
+    expect tasks.within(each(10ms, 1h), () => worker.brief(first, 0)) is :whole(_)
+  })
+}
+
+test "a job that's a cleanup has its five seconds on every thread" {
+  sim.set_max_delay(0ms)
+  limit = each(Limit.deadline(100ms), Limit.cancel(100ms))
+  end = Clock.monotonic() + 5100ms
+  _ = Worker<Nap>.on_threads(2, worker => if worker.number == 0 {
+    limit.around(() => {
+      outcomes = as_cleanup(() => hold_for(edit worker, List.filled(4, Nap { time: 3s })))
+      expect outcomes.map(outcome => outcome.is_whole) == [true, true, false, false]
+      expect outcomes[2..].all(outcome => outcome.ended == end)
+    })
+  } else {
+    _ = tasks.sleep(1ms)
+    _ = worker.brief(first, 0)
+  })
+}

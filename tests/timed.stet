@@ -17,9 +17,11 @@ pub fn Limit.around<E>(self, work: fn() fails E) fails E {
 
 pub const lock_count = 3
 
-// A sleep has a name for the report. A pause isn't reported, and no limit ends it.
+// A sleep has a name for the report. A pause isn't reported, and no limit ends it. A spin is
+// reported as a sleep, but watches the clock and never waits, so it's only for real threads.
 pub type Step =
   | sleep(Text, Duration)
+  | spin(Text, Duration)
   | pause(Duration)
   | under(Limit, List<Step>)
   | brief(Size)
@@ -51,6 +53,7 @@ pub data Sleep {
   was_canceled: Bool,
   ended: Duration,
   is_whole: Bool,
+  reason: tasks.CancelReason?,
 }
 
 // Times are counted from the start. `ends` says when each thread finished its program.
@@ -105,7 +108,7 @@ fn run_steps(edit worker: Worker<Piece>, steps: [Step], start: MonotonicTime, wr
   for step in steps {
     now = Clock.monotonic() - start
     match step {
-      :sleep(name, time) => Record.note_sleep(Sleep {
+      :sleep(name, time) | :spin(name, time) => Record.note_sleep(Sleep {
         name,
         worker: worker.number,
         written,
@@ -113,7 +116,8 @@ fn run_steps(edit worker: Worker<Piece>, steps: [Step], start: MonotonicTime, wr
         due: now + time,
         time_left: tasks.deadline_left(),
         was_canceled: tasks.is_canceled(),
-        is_whole: tasks.sleep(time) is :woke,
+        is_whole: if step is :spin(_, _) { spin(time) } else { tasks.sleep(time) is :woke },
+        reason: tasks.cancel_reason(),
         ended: Clock.monotonic() - start,
       })
       :pause(time) => _ = tasks.uncanceled(forever, () => tasks.sleep(time))
@@ -136,6 +140,16 @@ fn run_steps(edit worker: Worker<Piece>, steps: [Step], start: MonotonicTime, wr
       :give_up => fail GaveUp {}
     }
   }
+}
+
+// Returns false if it stopped early, for a deadline or a cancel.
+fn spin(time: Duration) -> Bool {
+  due = Clock.monotonic() + time
+  while not tasks.is_canceled() {
+    if Clock.monotonic() >= due { return true }
+  }
+
+  false
 }
 
 locked port Record = Report { note_sleep, note_end, so_far }
