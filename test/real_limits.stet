@@ -31,6 +31,7 @@ fn main() {
 
   deadline_is_not_a_cancel()
   cancel_reaches_busy_helpers()
+  deadline_holds_in_a_deep_nest()
 }
 
 fn check(name: Str, is_whole: Bool, latest_end: Duration, run: fn() -> Report) {
@@ -64,4 +65,22 @@ fn cancel_reaches_busy_helpers() {
   if report.sleeps.any(spin => spin.began > 1s and spin.is_whole) {
     panic("a helper went on starting tasks that weren't canceled")
   }
+}
+
+// Each level is likely to move to another thread. However often the deadline is passed on, it may
+// only be late by Stet's rounding, or if the machine stops a thread while it's being passed on.
+fn deadline_holds_in_a_deep_nest() {
+  var nest = List<Step>()
+  for _ in 0..1_000 {
+    nest = [:region([[:spin("level", 600us)], replace(edit nest, [])])]
+  }
+
+  for _ in 0..tries {
+    report = play(:open, with_waiters(:under(:deadline(100ms), [:hold(0, nest)])))
+    latest = report.sleeps.filter(spin => spin.is_whole).map(spin => spin.ended).max() else 0s
+    Console.print("deep nest: the last task that wasn't cut short ended at {latest}")
+    if latest <= 110ms { return }
+  }
+
+  panic("the deadline came late in every run")
 }
