@@ -29,3 +29,4 @@
 - At least three waiters help at once, even on a machine with fewer cores.
 - A region's tasks start in order, and a helper takes from the oldest region that it may help.
 - A region may be opened with no lock held. Outside a task, its owner then runs all of it.
+- A deadline is passed on to within 2 ms, however deep the nest. So a shield that's due less than 2 ms after the deadline of the region around it may end with that.

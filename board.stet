@@ -32,7 +32,7 @@ type Lane<J: Owned, O: Owned> {
 // Says where a task's output belongs.
 pub data Ticket { region: RegionId, index: Size }
 
-pub data Assignment<J: Owned> { ticket: Ticket, last_held: Position?, is_canceled: Bool, task: J }
+pub data Assignment<J: Owned> { ticket: Ticket, last_held: Position?, limits: Limits, task: J }
 
 // A thread that's asleep until there's a task inside `blocker`, or that region has finished.
 data Listener { blocker: Blocker, bell: Bell }
@@ -261,7 +261,7 @@ pub fn Board.start(edit self, blocker: Blocker) -> Assignment<J>? {
   Assignment {
     ticket: Ticket { region: id, index },
     last_held: posting.opened_in.last_held,
-    is_canceled: posting.limits.is_canceled,
+    limits: posting.limits,
     task,
   }
 }

@@ -159,7 +159,7 @@ test "a cancel is recorded for just its own region, and not once that has closed
   outer = board.post(0, none, [], ["b", "c"])
   inner = board.post(0, outer, [], ["d"])
 
-  expect not board.cancel(closed) and not (try board.start(:region(outer))).is_canceled
-  expect board.cancel(outer) and (try board.start(:region(outer))).is_canceled
-  expect not (try board.start(:region(inner))).is_canceled
+  expect not board.cancel(closed) and not (try board.start(:region(outer))).limits.is_canceled
+  expect board.cancel(outer) and (try board.start(:region(outer))).limits.is_canceled
+  expect not (try board.start(:region(inner))).limits.is_canceled
 }

@@ -43,17 +43,14 @@ fn Worker.share(edit self, take pieces: List<J>) -> Region<J, J.Output> {
   board = @context.board
   (index, task) = region.start()
   is_canceled = tasks.is_canceled()
-  (id, listeners) =
+  (id, limits, listeners) =
     Regions<J>.open(board, @number, @context, region, tasks.deadline_left(), is_canceled)
   for listener in listeners { listener.ring() }
 
   ticket = Ticket { region: id, index }
   var first: Step<J, J.Output> =
-    :run(Assignment { ticket, last_held: @context.last_held, is_canceled, task })
-
-  // There's nothing more to pass on, and Stet stops a task that goes on waiting after a cancel.
-  if is_canceled { return @work_until_closed(board, id, first) }
-  relay = @relay_for(board, id)
+    :run(Assignment { ticket, last_held: @context.last_held, limits, task })
+  relay = @relay_for(board, id, limits)
   relay.send_during(() => @work_until_closed(board, id, replace(edit first, :idle)))
 }
 
@@ -91,17 +88,15 @@ fn Worker.help_region(
   blocker: Blocker,
   take first: Assignment<J>,
 ) -> Step<J, J.Output> {
-  (id, is_canceled) = (first.ticket.region, first.is_canceled)
+  (id, limits) = (first.ticket.region, first.limits)
   var step: Step<J, J.Output> = :run(first)
-  relay = @relay_for(board, id)
+  relay = @relay_for(board, id, limits)
   relay.receive_during(
     () => while take replace(edit step, :idle) is :run(assignment) {
       step = report<J>(board, blocker, @carry_out(board, assignment))
 
       // A thread whose tasks never wait would otherwise not hear of a cancel.
-      if step is not :run(next) or next.ticket.region != id or next.is_canceled != is_canceled {
-        break
-      }
+      if step is not :run(next) or next.ticket.region != id or next.limits != limits { break }
     }
   )
 
@@ -150,7 +145,7 @@ inline fn Worker.run_task(edit self, take task: J, take context: Context) -> J.O
 
 // Whether the tasks were posted in that context, with the first running, and `closed` came back.
 spec fn was_shared<J: Task>(pieces: [J], context: Context, closed: Region<J, J.Output>) -> Bool {
-  any Regions<J>.open(board, _, opened_in, posted, _, _) returned (id, _) {
+  any Regions<J>.open(board, _, opened_in, posted, _, _) returned (id, _, _) {
     board == context.board
       and identical(opened_in, context)
       and posted.slots.size == pieces.size
@@ -218,7 +213,8 @@ spec fn Step.explains(
 // The open regions whose tasks have type J. Provide it with `regions`, around the call of
 // `Worker.on_threads`.
 pub port Regions<J: Task> {
-  // Also returns the listeners that may help with the region, which have to be woken.
+  // Also returns the limits as they were recorded, and the listeners that may help with the region,
+  // which have to be woken.
   internal open(
     board: Int,
     owner: Int,
@@ -226,7 +222,7 @@ pub port Regions<J: Task> {
     take region: Region<J, J.Output>,
     time_left: Duration,
     is_canceled: Bool,
-  ) -> (RegionId, List<Bell>)
+  ) -> (RegionId, Limits, List<Bell>)
 
   internal next_step(board: Int, blocker: Blocker) -> Step<J, J.Output>
     claim result.is_sound()
@@ -244,7 +240,7 @@ pub port Regions<J: Task> {
   internal has_news_or_listen(board: Int, blocker: Blocker, bell: Bell) -> Bool
   internal stop_listening(board: Int, bell: Bell)
   internal tasks_started(board: Int) -> Int
-  internal time_left(board: Int, id: RegionId) -> Duration
+  internal time_until(board: Int, deadline: MonotonicTime) -> Duration
 
   // Both return false if the region has closed.
   internal is_canceled(board: Int, id: RegionId) -> Bool
@@ -271,13 +267,17 @@ pub BoardCell<J> is Regions<J> {
     take region: Region<J, J.Output>,
     time_left: Duration,
     is_canceled: Bool,
-  ) -> (RegionId, List<Bell>) uses Clock {
+  ) -> (RegionId, Limits, List<Bell>) uses Clock {
     claim @board.has(result.0) and identical(@board.opened_in(result.0), old opened_in)
     claim not (old @board).has(result.0) and @board.differs_only_at(result.0, old @board)
 
-    limits = Limits { deadline: Clock.monotonic() + time_left, is_canceled }
+    var limits = Limits { deadline: Clock.monotonic() + time_left, is_canceled }
+    if opened_in.region is some(outer) {
+      limits.deadline = unrounded(limits.deadline, @board.limits(outer).deadline)
+    }
+
     id = @board.open(owner, opened_in, region, limits)
-    (id, @board.call_listeners(id))
+    (id, limits, @board.call_listeners(id))
   }
 
   fn next_step(edit self, _board: Int, blocker: Blocker) -> Step<J, J.Output> {
@@ -335,8 +335,8 @@ pub BoardCell<J> is Regions<J> {
 
   fn tasks_started(self, _board: Int) -> Int { @board.tasks_started() }
 
-  fn time_left(self, _board: Int, id: RegionId) -> Duration uses Clock {
-    @board.limits(id).deadline - Clock.monotonic()
+  fn time_until(self, _board: Int, deadline: MonotonicTime) -> Duration uses Clock {
+    deadline - Clock.monotonic()
   }
 
   fn is_canceled(self, _board: Int, id: RegionId) -> Bool {

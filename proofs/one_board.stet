@@ -55,7 +55,7 @@ fn each_task_runs_once(
   var region = Region<Numbered, Int>.new(pieces), handouts = List.filled(pieces.size, Handouts {})
   (first, task) = region.start()
   handouts[first] = Handouts { count: 1, task }
-  (id, _) = cell.open(0, 0, opened_in, region, time_left, is_canceled)
+  (id, _, _) = cell.open(0, 0, opened_in, region, time_left, is_canceled)
   for call in calls {
     invariant cell.board.slots(id).size == pieces.size and handouts.size == pieces.size
     invariant every i, slot in cell.board.slots(id) { handouts[i].agree_with(slot, pieces[i]) }

@@ -243,7 +243,7 @@ fn outputs_are_in_order(edit worker: Worker<Numbered>, pieces: [Numbered]) -> Li
   claim before Numbered.run(task, owner) {
     was_handed_out(task, owner.context)
       or identical(owner.context, outside)
-      or (last Regions<Numbered>.open returned (id, _) and identical(owner.context, Context {
+      or (last Regions<Numbered>.open returned (id, _, _) and identical(owner.context, Context {
         board: outside.board,
         region: id,
         last_held: outside.last_held,
@@ -257,7 +257,7 @@ fn outputs_are_in_order(edit worker: Worker<Numbered>, pieces: [Numbered]) -> Li
 fn owner_wakes_its_helpers(edit worker: Worker<Numbered>, pieces: [Numbered]) {
   claim before Numbered.run {
     every Regions<Numbered>.open returned opened {
-      every bell in opened.1 { Bell.ring(bell) called }
+      every bell in opened.2 { Bell.ring(bell) called }
     }
   }
 
@@ -265,7 +265,7 @@ fn owner_wakes_its_helpers(edit worker: Worker<Numbered>, pieces: [Numbered]) {
 }
 
 spec fn is_own_region(blocker: Blocker) -> Bool {
-  last Regions<Numbered>.open returned (id, _) and blocker == :region(id)
+  last Regions<Numbered>.open returned (id, _, _) and blocker == :region(id)
 }
 
 spec fn closes_with_outcome_of(pieces: [Numbered]) -> Bool {

@@ -32,6 +32,7 @@ fn main() {
   deadline_is_not_a_cancel()
   cancel_reaches_busy_helpers()
   deadline_holds_in_a_deep_nest()
+  nested_owner_hears_of_the_deadline()
 }
 
 fn check(name: Str, is_whole: Bool, latest_end: Duration, run: fn() -> Report) {
@@ -75,12 +76,27 @@ fn deadline_holds_in_a_deep_nest() {
     nest = [:region([[:spin("level", 600us)], replace(edit nest, [])])]
   }
 
+  programs = with_waiters(:under(:deadline(100ms), [:hold(0, nest)]))
   for _ in 0..tries {
-    report = play(:open, with_waiters(:under(:deadline(100ms), [:hold(0, nest)])))
+    report = play(:open, programs)
     latest = report.sleeps.filter(spin => spin.is_whole).map(spin => spin.ended).max() else 0s
     Console.print("deep nest: the last task that wasn't cut short ended at {latest}")
     if latest <= 110ms { return }
   }
 
   panic("the deadline came late in every run")
+}
+
+// One helper opens a region and another runs its long task, each with the deadline rounded its own
+// way. `play` panics if that task is cut short and `tasks.within` calls the region whole.
+fn nested_owner_hears_of_the_deadline() {
+  inner: Step = :region([[:pause(5ms)], [:sleep("save", 2s)]])
+  holder: List<Step> = [:under(:deadline(30ms), [:hold(0, [:region([[:pause(40ms)], [inner]])])])]
+  for delay in 0..20 {
+    _ = play(:open, [
+      copy holder,
+      [:pause(5ms), :spin("delay", 50us * delay), :brief(0)],
+      [:pause(8ms), :spin("delay", 1ms - 50us * delay), :brief(0)],
+    ])
+  }
 }

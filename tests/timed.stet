@@ -94,12 +94,15 @@ Nothing is Guarded {
 data Piece { number: Int, steps: List<Step>, start: MonotonicTime, written: Written }
 
 Piece is Task {
-  Output = Int
+  Output = (Int, Bool)
 
-  fn run(take self, edit worker: Worker<Piece>) -> Int {
+  fn run(take self, edit worker: Worker<Piece>) -> (Int, Bool) {
     // allow(may-not-terminate): the inner steps are parts of this task.
-    run_steps(edit worker, @steps, @start, @written) catch _ { panic("a task can't fail") }
-    @number
+    outcome = tasks.within(forever, () => run_steps(edit worker, @steps, @start, @written) catch _ {
+      panic("a task can't fail")
+    })
+
+    (@number, outcome is :whole(_))
   }
 }
 
@@ -128,17 +131,27 @@ fn run_steps(edit worker: Worker<Piece>, steps: [Step], start: MonotonicTime, wr
         Lock<Nothing>.at(lock),
         (holder, _) => run_steps(edit holder, inner, start, written),
       )
-      :region(pieces) => {
-        numbers = worker.region(List.filled_by(pieces.size, number => {
-          Piece { number, steps: pieces[number], start, written }
-        }))
-
-        if numbers != List.filled_by(pieces.size, number => number) {
-          panic("the outputs are out of order")
-        }
-      }
+      :region(pieces) => run_region(edit worker, List.filled_by(pieces.size, number => Piece {
+        number,
+        steps: pieces[number],
+        start,
+        written,
+      }))
       :give_up => fail GaveUp {}
     }
+  }
+}
+
+fn run_region(edit worker: Worker<Piece>, take pieces: List<Piece>) {
+  count = pieces.size
+  var outputs = List<(Int, Bool)>()
+  outcome = tasks.within(forever, () => outputs = worker.region(replace(edit pieces, [])))
+  if outputs.map(output => output.0) != List.filled_by(count, number => number) {
+    panic("the outputs are out of order")
+  }
+
+  if outcome is :whole(_) and outputs.any(((_, is_whole)) => not is_whole) {
+    panic("a task was cut short, and its region's owner wasn't told")
   }
 }
 
