@@ -50,13 +50,13 @@ fn Relay.send_during<J: Task, R: Owned>(self, work: fn() -> R) -> R {
 
 // Calls `work` under the region's limits, in place of the caller's.
 fn Relay.receive_during(self, work: fn()) {
-  // `cancel_on_wake` would be cheaper, but a wake that's meant for another key can set it off.
-  tasks.uncanceled(
-    forever,
-    () => tasks.limit_waits(@time_left(), () => tasks.cancel_when(work, () => {
-      _ = @canceled.wait_until(forever, () => Regions<J>.is_canceled(@board, @region))
-    })),
-  )
+  time_left = @time_left()
+
+  // allow(may-not-terminate): a helper's task can only ask for later locks, or open inner regions.
+  tasks.uncanceled(forever, () => tasks.limit_waits(time_left, () => tasks.cancel_when(work, () => {
+    // `cancel_on_wake` would be cheaper, but a wake that's meant for another key can set it off.
+    _ = @canceled.wait_until(forever, () => Regions<J>.is_canceled(@board, @region))
+  })))
 }
 
 fn Relay.time_left(self) -> Duration { Regions<J>.time_until(@board, @limits.deadline) }

@@ -37,7 +37,8 @@ pub fn Worker.region(edit self, take pieces: List<J>) -> List<J.Output> uses Reg
 
 // Keeps a region of the tasks on the board until it needs no more help, and works on it meanwhile.
 fn Worker.share(edit self, take pieces: List<J>) -> Region<J, J.Output> {
-  claim result.needs_no_help() and was_shared<J>(pieces, old @context, result)
+  claim result.needs_no_help()
+  claim was_shared<J>(pieces, old @context, result)
 
   var region = Region<J, J.Output>.new(pieces)
   board = @context.board
@@ -45,24 +46,32 @@ fn Worker.share(edit self, take pieces: List<J>) -> Region<J, J.Output> {
   is_canceled = tasks.is_canceled()
   (id, limits, listeners) =
     Regions<J>.open(board, @number, @context, region, tasks.deadline_left(), is_canceled)
-  for listener in listeners { listener.ring() }
+  for at, listener in listeners {
+    invariant every bell in listeners[..at] { Bell.ring(bell) called }
+
+    listener.ring()
+  }
 
   ticket = Ticket { region: id, index }
-  var first: Step<J, J.Output> =
-    :run(Assignment { ticket, last_held: @context.last_held, limits, task })
+  var first: Assignment<J>? = Assignment { ticket, last_held: @context.last_held, limits, task }
   relay = @relay_for(board, id, limits)
-  relay.send_during(() => @work_until_closed(board, id, replace(edit first, :idle)))
+  relay.send_during(() => @work_until_closed(board, first.take() else panic("this is called once")))
 }
 
+// Runs the first task of the caller's own region, and then whatever that region is waiting for.
 fn Worker.work_until_closed(
   edit self,
   board: Int,
-  id: RegionId,
-  take step: Step<J, J.Output>,
+  take first: Assignment<J>,
 ) -> Region<J, J.Output> {
+  claim result.needs_no_help()
+  claim was_given<J>(board, :region(old first.ticket.region), :closed(result))
+
+  id = first.ticket.region
   blocker: Blocker = :region(id)
+  var step = report<J>(board, blocker, @carry_out(board, first))
   loop {
-    invariant if step is :closed(_) { step.is_sound() and was_given<J>(board, blocker, step) }
+    invariant step.is_sound() and was_given<J>(board, blocker, step)
 
     step = match take step {
       :closed(closed) => return closed
@@ -88,6 +97,9 @@ fn Worker.help_region(
   blocker: Blocker,
   take first: Assignment<J>,
 ) -> Step<J, J.Output> {
+  claim result.is_sound()
+  claim was_given<J>(board, blocker, result)
+
   (id, limits) = (first.ticket.region, first.limits)
   var step: Step<J, J.Output> = :run(first)
   relay = @relay_for(board, id, limits)
