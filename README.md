@@ -139,6 +139,9 @@ Stet runs one call at a time on each lock, and on each board of regions. The pro
 - A job's hold is on record while it runs, a region is posted with its caller's record, and a task runs in its own region with that region's locks. Any nesting of calls leaves the record as it was, even if they fail.
 - A board never uses a region's id twice, or changes where a region was opened. So a region never comes to be inside something that it wasn't.
 
+**A region's limits**
+- A board hands out each task with the deadline and the cancel that are on record for its own region. Only a cancel of that region changes the record, and a thread only cancels a region that it has opened.
+
 **The order**
 - `brief` and `hold` are refused just when the lock doesn't come after the last one that's held, and before they ask for it or wait. That order has no circles.
 
@@ -153,7 +156,7 @@ Stet runs one call at a time on each lock, and on each board of regions. The pro
 - That nobody waits forever. The proofs say who's woken, and not that every wait ends.
 - That a wake reaches the thread that it's for, and that no two holds are taken for the same one.
 - Waking the holders that have given way. That a long hold puts its whole line first, how many waiters help, and when turns start and stop.
-- Which deadlines and cancels reach a task.
+- That the record has the limits that were in force, and that a helper takes them on and then gets its own back. Random programs check every wait against the limits that it's written inside.
 - How `on_threads` sets up each Worker and gathers the results, and the demo's tree.
 - Speed. A script checks that an uncontended `brief` costs at most 1.5 times an ordinary lock. Another checks on real threads that three helpers cut a stall to a third or less, or to half with tasks of 20 microseconds, even 500 regions deep, which it tries only on four cores or more. A third checks that a search for a task takes time in proportion to the open regions. That stalls are little longer when there's nothing to help with is left to slow/stalls.sh, which is run by hand on four idle cores.
 

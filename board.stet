@@ -1,15 +1,17 @@
 // One job's open regions, where blocked threads look for tasks.
 
+import tasks
 import ./order { Position }
 import ./region { Region, Slot, differ_only_at }
 import ./scope { Bell, Blocker, Context, RegionId }
 
 const spare_lanes = 8
 
-// What ends the waits of a region's tasks.
-pub data Limits {
-  deadline: MonotonicTime = MonotonicTime.distant_future(),
-  is_canceled: Bool = false,
+// What ends the waits of a region's tasks. Whoever cancels them has to wake `on_cancel`.
+pub data Limits { deadline: MonotonicTime, is_canceled: Bool, on_cancel: tasks.Notify }
+
+pub fn Limits.new(deadline: MonotonicTime, is_canceled: Bool) -> Limits {
+  Limits { deadline, is_canceled, on_cancel: tasks.Notify.new() }
 }
 
 // `opened_in` is the context of the code that opened the region. An older posting has a lower
@@ -50,6 +52,7 @@ pub type Board<J: Owned, O: Owned> {
   claim every pub method except [open, start, finish, close, cancel] {
     identical(@lanes, old @lanes)
   }
+  claim every pub method except [cancel] { @keeps_limits_but(none, old self) }
   claim every pub method except [has_news_or_listen, stop_listening, call_listeners] {
     @listeners == old @listeners
   }
@@ -92,6 +95,13 @@ pub spec fn Board.differs_only_at(self, changed: RegionId?, earlier: Board<J, O>
   }
 }
 
+// Whether every region but `changed` that's still open has the limits that it had.
+spec fn Board.keeps_limits_but(self, changed: RegionId?, earlier: Board<J, O>) -> Bool {
+  every id: RegionId {
+    if id != changed and @has(id) and earlier.has(id) { @limits(id) == earlier.limits(id) }
+  }
+}
+
 // No region's record of where it was opened changes, and no id that has been closed comes back.
 pub spec fn Board.follows(self, earlier: Board<J, O>) -> Bool {
   @regions_opened >= earlier.regions_opened and every id: RegionId {
@@ -113,7 +123,7 @@ pub fn Board.open(
 
   // It's recorded where it was opened, under an id that has never been used.
   claim result.serial == old @regions_opened and @has(result)
-  claim identical(@posting(result).opened_in, old opened_in)
+  claim identical(@posting(result).opened_in, old opened_in) and @limits(result) == limits
   claim identical(@slots(result), (old region).slots) and @differs_only_at(result, old self)
 
   lane = @lane_for(owner, opened_in.region)
@@ -242,9 +252,10 @@ pub spec fn Board.has_task_for(self, blocker: Blocker) -> Bool {
 // Hands out a task that `blocker` is waiting for.
 pub fn Board.start(edit self, blocker: Blocker) -> Assignment<J>? {
   claim (result is not none) == (old self).has_task_for(blocker)
-  claim if result is some(Assignment { ticket, last_held, task, .. }) {
+  claim if result is some(Assignment { ticket, last_held, limits, task }) {
     (old self).belongs_to(ticket.region, blocker)
       and last_held == (old self).posting(ticket.region).opened_in.last_held
+      and limits == (old self).limits(ticket.region)
       and identical((old self).slots(ticket.region)[ticket.index], :waiting(task))
   }
 
@@ -326,7 +337,12 @@ pub fn Board.close(edit self, id: RegionId) -> Region<J, O>? {
 
 // Records a cancel for a region's tasks, or returns false if it has closed.
 pub fn Board.cancel(edit self, id: RegionId) -> Bool {
-  claim @differs_only_at(none, old self)
+  claim result == (old self).has(id)
+  claim if result {
+    @limits(id) == Limits { ..(old self).limits(id), is_canceled: true }
+  }
+
+  claim @differs_only_at(none, old self) and @keeps_limits_but(id, old self)
 
   if not @has(id) { return false }
   @posting(id).limits.is_canceled = true

@@ -8,7 +8,12 @@ fn Board.post(
   holds: [Hold],
   take tasks: List<J>,
 ) -> RegionId {
-  @open(owner, Context { board: 0, region: parent, holds }, Region.new(tasks), Limits {})
+  @open(
+    owner,
+    Context { board: 0, region: parent, holds },
+    Region.new(tasks),
+    Limits.new(MonotonicTime.distant_future(), false),
+  )
 }
 
 fn Board.start_all(edit self, blocker: Blocker) -> List<J> {

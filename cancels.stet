@@ -2,6 +2,9 @@
 // opened. Stet can't hand those to another thread. So a region's owner records them on the board,
 // and any other thread that runs its tasks shuts out its own, and takes on the recorded ones. A
 // shield needs no record, since it only decides which deadlines and cancels the owner sees.
+//
+// The functions that take a closure are inline. A program's tasks can make them recursive, and its
+// proofs couldn't then see into them.
 
 part of helperlock
 
@@ -19,15 +22,11 @@ fn unrounded(deadline: MonotonicTime, outer: MonotonicTime) -> MonotonicTime {
 }
 
 // Carries one region's limits from its owner to its helpers.
-type Relay<J: Task> { board: Int, region: RegionId, limits: Limits, canceled: tasks.Notify }
-
-fn Worker.relay_for(self, board: Int, region: RegionId, limits: Limits) -> Relay<J> {
-  Relay { board, region, limits, canceled: @cancels.derive(board).derive(region.serial) }
-}
+type Relay<J: Task> { board: Int, region: RegionId, limits: Limits }
 
 // Calls `work`, which has to close the region, and meanwhile passes on any cancel of the caller's.
 // That takes a task of its own, since `work` may be shielded or waiting for a lock when it comes.
-fn Relay.send_during<J: Task, R: Owned>(self, work: fn() -> R) -> R {
+inline fn Relay.send_during<J: Task, R: Owned>(self, work: fn() -> R) -> R {
   // A cancel that came earlier is on record, so there's nothing to wait for.
   if @limits.is_canceled { return work() }
   result = tasks.cancel_when(work, () => {
@@ -36,7 +35,7 @@ fn Relay.send_during<J: Task, R: Owned>(self, work: fn() -> R) -> R {
 
     // The helpers have the deadline already, and a cancel would hide why their waits ended.
     if tasks.cancel_reason() is some(:timed_out) { return }
-    if Regions<J>.cancel(@board, @region) { @canceled.wake_all() }
+    if Regions<J>.cancel(@board, @region) { @limits.on_cancel.wake_all() }
   })
 
   // The recorded deadline may have cut a task short just before the caller's own is due. The caller
@@ -49,14 +48,34 @@ fn Relay.send_during<J: Task, R: Owned>(self, work: fn() -> R) -> R {
 }
 
 // Calls `work` under the region's limits, in place of the caller's.
-fn Relay.receive_during(self, work: fn()) {
+inline fn Relay.receive_during(self, work: fn()) {
   time_left = @time_left()
-
-  // allow(may-not-terminate): a helper's task can only ask for later locks, or open inner regions.
   tasks.uncanceled(forever, () => tasks.limit_waits(time_left, () => tasks.cancel_when(work, () => {
     // `cancel_on_wake` would be cheaper, but a wake that's meant for another key can set it off.
-    _ = @canceled.wait_until(forever, () => Regions<J>.is_canceled(@board, @region))
+    _ = @limits.on_cancel.wait_until(forever, () => Regions<J>.is_canceled(@board, @region))
   })))
 }
 
 fn Relay.time_left(self) -> Duration { Regions<J>.time_until(@board, @limits.deadline) }
+
+// Has `run` carry out a task under its region's limits, and return the next step. Taking those on
+// is slow, so this goes on for as long as that's a task with the same ones.
+inline fn under_its_limits<J: Task>(
+  board: Int,
+  take first: Assignment<J>,
+  run: fn(take Assignment<J>) -> Step<J, J.Output>,
+) -> Step<J, J.Output> {
+  (id, limits) = (first.ticket.region, first.limits)
+  var step: Step<J, J.Output> = :run(first)
+  relay = Relay<J> { board, region: id, limits }
+  relay.receive_during(() => {
+    while take replace(edit step, :idle) is :run(assignment) {
+      step = run(assignment)
+
+      // A thread whose tasks never wait would otherwise not hear of a cancel.
+      if step is not :run(next) or next.ticket.region != id or next.limits != limits { break }
+    }
+  })
+
+  step
+}

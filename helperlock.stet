@@ -23,8 +23,6 @@ pub unique type Worker<J: Task> {
   threads: Size,
   cores: Size,
   context: Context,
-  // All the workers share this, and derive from it a key for each region's cancel.
-  cancels: tasks.Notify,
   // What `pause` has computed, which is kept so that the compiler can't skip it.
   noise: u64 = 1,
 }
@@ -46,7 +44,6 @@ pub fn Worker.on_threads<J: Task, R: Copy + Owned, E: Copy>(
   require 1 <= threads <= max_threads
 
   core_count = cores.count()
-  cancels = tasks.Notify.new()
   with Results = ResultList<R> { results: List.filled_by(threads, _ => none) } {
     cores.each(threads, number => {
       var worker = Worker<J> {
@@ -54,7 +51,6 @@ pub fn Worker.on_threads<J: Task, R: Copy + Owned, E: Copy>(
         threads,
         cores: core_count,
         context: Context { board: number },
-        cancels,
       }
 
       Results<R>.put(number, work(edit worker))

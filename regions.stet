@@ -54,7 +54,9 @@ fn Worker.share(edit self, take pieces: List<J>) -> Region<J, J.Output> {
 
   ticket = Ticket { region: id, index }
   var first: Assignment<J>? = Assignment { ticket, last_held: @context.last_held, limits, task }
-  relay = @relay_for(board, id, limits)
+  relay = Relay<J> { board, region: id, limits }
+
+  // allow(may-not-terminate): the recursion is the program's own, whose tasks open further regions.
   relay.send_during(() => @work_until_closed(board, first.take() else panic("this is called once")))
 }
 
@@ -79,7 +81,11 @@ fn Worker.work_until_closed(
       :run(assignment) => if assignment.ticket.region == id {
         report<J>(board, blocker, @carry_out(board, assignment))
       } else {
-        @help_region(board, blocker, assignment)
+        under_its_limits(
+          board,
+          assignment,
+          next => report<J>(board, blocker, @carry_out(board, next)),
+        )
       }
       :idle => {
         wait_for_news<J>(board, blocker, Bell.new())
@@ -87,32 +93,6 @@ fn Worker.work_until_closed(
       }
     }
   }
-}
-
-// Runs a task under its region's limits. Taking those on is slow, so this goes on for as long as
-// it's given tasks with the same ones, and then returns the next step.
-fn Worker.help_region(
-  edit self,
-  board: Int,
-  blocker: Blocker,
-  take first: Assignment<J>,
-) -> Step<J, J.Output> {
-  claim result.is_sound()
-  claim was_given<J>(board, blocker, result)
-
-  (id, limits) = (first.ticket.region, first.limits)
-  var step: Step<J, J.Output> = :run(first)
-  relay = @relay_for(board, id, limits)
-  relay.receive_during(
-    () => while take replace(edit step, :idle) is :run(assignment) {
-      step = report<J>(board, blocker, @carry_out(board, assignment))
-
-      // A thread whose tasks never wait would otherwise not hear of a cancel.
-      if step is not :run(next) or next.ticket.region != id or next.limits != limits { break }
-    }
-  )
-
-  step
 }
 
 fn wait_for_news<J: Task>(board: Int, blocker: Blocker, bell: Bell) {
@@ -193,12 +173,12 @@ spec fn Step.is_sound(self) -> Bool {
   if self is :closed(region) { region.needs_no_help() } else { true }
 }
 
-// A thread only gets what its blocker is waiting for, and a task counts as holding its region's
-// locks.
+// A thread only gets what its blocker is waiting for, and a task has its region's locks and limits.
 spec fn Step.is_for(self, blocker: Blocker, board: Board<J, O>) -> Bool {
   match self {
-    :run(Assignment { ticket, last_held, .. }) => board.belongs_to(ticket.region, blocker)
+    :run(Assignment { ticket, last_held, limits, .. }) => board.belongs_to(ticket.region, blocker)
       and last_held == board.opened_in(ticket.region).last_held
+      and limits == board.limits(ticket.region)
     :closed(_) => blocker is :region(_)
     :idle => true
   }
@@ -279,11 +259,12 @@ pub BoardCell<J> is Regions<J> {
     take region: Region<J, J.Output>,
     time_left: Duration,
     is_canceled: Bool,
-  ) -> (RegionId, Limits, List<Bell>) uses Clock {
+  ) -> (RegionId, Limits, List<Bell>) uses Clock, tasks {
     claim @board.has(result.0) and identical(@board.opened_in(result.0), old opened_in)
     claim not (old @board).has(result.0) and @board.differs_only_at(result.0, old @board)
+    claim result.1 == @board.limits(result.0) and result.1.is_canceled == is_canceled
 
-    var limits = Limits { deadline: Clock.monotonic() + time_left, is_canceled }
+    var limits = Limits.new(Clock.monotonic() + time_left, is_canceled)
     if opened_in.region is some(outer) {
       limits.deadline = unrounded(limits.deadline, @board.limits(outer).deadline)
     }

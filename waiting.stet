@@ -107,7 +107,11 @@ fn Worker.help_holder<J: Task, T: Guarded>(edit self, lock: Lock<T>, bell: Bell,
   if step is not :run(_) { return }
   ring(Locks<T>.recruit(lock.index, bell))
   while take step is :run(assignment) {
-    step = @help_region(holder.board, :hold(holder), assignment)
+    step = under_its_limits(
+      holder.board,
+      assignment,
+      next => report<J>(holder.board, :hold(holder), @carry_out(holder.board, next)),
+    )
   }
 }
 

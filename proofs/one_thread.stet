@@ -264,6 +264,21 @@ fn owner_wakes_its_helpers(edit worker: Worker<Numbered>, pieces: [Numbered]) {
   _ = worker.region(pieces)
 }
 
+// Whatever limits a thread has, the only region that it ever cancels is one that it has opened.
+fn only_owners_cancel(
+  edit worker: Worker<Numbered>,
+  pieces: [Numbered],
+  lock: Lock<History>,
+  is_brief: Bool,
+) fails OutOfOrder {
+  claim before Regions<Numbered>.cancel(board, id) {
+    board == old worker.context.board and is_own_region(:region(id))
+  }
+
+  take_once(edit worker, lock, is_brief)
+  _ = worker.region(pieces)
+}
+
 spec fn is_own_region(blocker: Blocker) -> Bool {
   last Regions<Numbered>.open returned (id, _, _) and blocker == :region(id)
 }

@@ -51,6 +51,7 @@ fn search_times(seed: u64, depth: Size, searches: Int) -> List<Duration> {
 fn draw_board(seed: u64, depth: Size) -> (Board<Int, Int>, List<Blocker>) {
   var rng = random.new(seed), board = Board<Int, Int>.new()
   var blockers = List<Blocker>(), ends = List<RegionId>()
+  limits = Limits.new(MonotonicTime.distant_future(), false)
   for owner in 0..4 {
     var parent: RegionId? = ends.get(rng.below(ends.size + 1))
     for _ in 0..3 {
@@ -59,7 +60,7 @@ fn draw_board(seed: u64, depth: Size) -> (Board<Int, Int>, List<Blocker>) {
         var region = Region<Int, Int>.new(List.filled(1 + Int(has_waiting_tasks), 0))
         _ = region.start()
         holds: List<Hold> = if level == 0 { [hold] } else { [] }
-        id = board.open(owner, Context { board: 0, region: parent, holds }, region, Limits {})
+        id = board.open(owner, Context { board: 0, region: parent, holds }, region, limits)
         if level == 0 { blockers.extend([Blocker.hold(hold), Blocker.region(id)]) }
         if level == depth - 1 { ends.push(id) }
         parent = id
