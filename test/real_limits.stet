@@ -33,6 +33,7 @@ fn main() {
   cancel_reaches_busy_helpers()
   deadline_holds_in_a_deep_nest()
   nested_owner_hears_of_the_deadline()
+  deep_nest_ends_soon_after_a_cancel()
 }
 
 fn check(name: Str, is_whole: Bool, latest_end: Duration, run: fn() -> Report) {
@@ -99,4 +100,21 @@ fn nested_owner_hears_of_the_deadline() {
       [:pause(8ms), :spin("delay", 1ms - 50us * delay), :brief(0)],
     ])
   }
+}
+
+// The holder opens every level itself, and only hears of the cancel when it waits in the innermost.
+fn deep_nest_ends_soon_after_a_cancel() {
+  var nest = List<Step>()
+  for _ in 0..1_000 {
+    nest = [:region([replace(edit nest, []), [:sleep("save", 2s)]])]
+  }
+
+  programs = with_waiters(:under(:cancel(100ms), [:hold(0, nest)]))
+  for _ in 0..tries {
+    report = play(:open, programs)
+    Console.print("a canceled nest: the threads ended at {report.ends}")
+    if slept(report, "save", 1_000, is_whole: false) and report.ends[0] <= 1500ms { return }
+  }
+
+  panic("a canceled nest ended late in every run")
 }
