@@ -27,24 +27,34 @@ type Relay<J: Task> { board: Int, region: RegionId, limits: Limits }
 // Calls `work`, which has to close the region, and meanwhile passes on any cancel of the caller's.
 // That takes a task of its own, since `work` may be shielded or waiting for a lock when it comes.
 inline fn Relay.send_during<J: Task, R: Owned>(self, work: fn() -> R) -> R {
-  // A cancel that came earlier is on record, so there's nothing to wait for.
-  if @limits.is_canceled { return work() }
-  result = tasks.cancel_when(work, () => {
-    // The end of `work` ends this wait too, but a region that has closed can't be canceled.
-    _ = tasks.sleep(forever)
-
-    // The helpers have the deadline already, and a cancel would hide why their waits ended.
-    if tasks.cancel_reason() is some(:timed_out) { return }
-    if Regions<J>.cancel(@board, @region) { @limits.on_cancel.wake_all() }
-  })
+  // `cancel_when` would cancel `work` again for each level of a nest, which takes cubic time.
+  (result, _) = tasks.all(
+    () => {
+      closed = work()
+      tasks.cancel_siblings()
+      closed
+    },
+    () => @send_cancel(),
+  )
 
   // The recorded deadline may have cut a task short just before the caller's own is due. The caller
   // has to meet that too, or a `tasks.within` around the region would call it whole.
-  if tasks.deadline_left() <= most_rounding and @time_left() <= 0s {
+  if 0s < tasks.deadline_left() <= most_rounding and @time_left() <= 0s {
     _ = tasks.sleep(most_rounding)
   }
 
   result
+}
+
+fn Relay.send_cancel(self) {
+  if @limits.is_canceled { return }
+
+  // The end of the region's work ends this wait too, but one that has closed can't be canceled.
+  _ = tasks.sleep(forever)
+
+  // The helpers have the deadline already, and a cancel would hide why their waits ended.
+  if tasks.cancel_reason() is some(:timed_out) { return }
+  if Regions<J>.cancel(@board, @region) { @limits.on_cancel.wake_all() }
 }
 
 // Calls `work` under the region's limits, in place of the caller's.
