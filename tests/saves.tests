@@ -68,3 +68,11 @@ test "waiters have their own limits back once they're served" {
   expect slept(report, "free", 1, is_whole: true) and slept(report, "limited", 1, is_whole: false)
   expect report.ends == [100ms, 2100ms, 1s, 100ms]
 }
+
+test "a shield that ends just after its job's deadline isn't taken for that deadline" {
+  sim.set_max_delay(0ms)
+  end = 100ms + each(1ms, 2ms, 3ms)
+  job: Step = :region([[:under(:shield(end), [saves("save", 4)])], []])
+  report = play(:open, with_waiters(:under(:deadline(100ms), [:hold(0, [job])])))
+  expect report.sleeps.all(sleep => sleep.ended == end) and everyone_helped(report, "save")
+}
