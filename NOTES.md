@@ -1,9 +1,7 @@
 # Notes
 
 ## Open questions
-- **Does a job's own time count toward a stall?** Rule 7 is read as being about the wait alone. The benchmarks time the whole call, which matters for holds of about 0.3 to 1 ms made back to back. Four threads are served in order, so every such call takes over 1 ms, against some 80% of the run under an ordinary lock, though they spend about as long waiting.
-- **May a busy thread hold up a lock that's free?** If the first waiter's thread computes in another Stet task, a lock that's being kept for it stays unused until that's done, which an ordinary lock never does. The alternative is to pass over a waiter that's slow to come, which weakens rule 8.
-- **Does rule 7 cover a job whose pieces are tiny?** It's read as covering only the sizes that README.md asks for. With three helpers, a job of 0.1 microsecond tasks takes 1.5 times as long as with none, and one of 4 microsecond regions nearly twice as long. The alternative is to time the tasks, and send the helpers away.
+- **May `tasks.within` call a region cut short when none of its tasks was?** It does if the deadline or a cancel comes while the region is open, even if its tasks only compute or are shielded. Stet counts any look at a limit that has passed, and the owner has to look in order to pass it on.
 
 ## Rules that must always hold
 1. Only one thread uses a lock's value at a time, and no change to it is lost.
@@ -12,7 +10,7 @@
 4. Taking a lock against the declared order is refused before anyone waits, even in a task that a helper runs.
 5. No thread waits forever for a lock or a region, and a helper goes back to what it was doing.
 6. A brief critical section costs nearly the same as one under an ordinary lock.
-7. With a core for each thread, waiters spend less time stalled than under an ordinary lock if there's a large job to help with, and little more if there isn't. A stall is 1 ms or more. This outranks making brief sections faster than an ordinary lock's.
+7. With a core for each thread, waiters spend less time stalled than under an ordinary lock if there's a large job to help with, and little more if there isn't. A stall is a wait of 1 ms or more, and a job's own time doesn't count. This covers only tasks and regions of the sizes that README.md asks for. This outranks making brief sections faster than an ordinary lock's.
 8. No thread can keep a waiter out by taking the lock again and again, whatever else it holds.
 9. Whoever runs a task, it has the deadline, the cancels and the shield that were in force where its region was opened, and no others. That goes for a region that's opened in a task too. So the whole run's limits reach every task unless its job is shielded. A cancel may take until the opener's thread next waits to reach the helpers.
 10. A helper has its own limits back once it stops helping, and a job's limits never reach another job's tasks.
@@ -25,7 +23,8 @@
 - A cancel or a deadline doesn't end a wait for a lock or a region, as it doesn't for an ordinary lock.
 - A thread that still hasn't got a lock after some 10 microseconds joins its line, which is served in order. A newcomer may take a free lock ahead of the line, but not ahead of those who helped with the last hold, or of a first waiter that has seen four holds end. With a core for each thread, those four are divided among the waiters: two each if there are two, and one each if there are more.
 - A thread that holds a lock, or runs a task under one, may take a later lock that's free ahead of its line. Such threads get four passes between them, for brief sections or holds, until the first waiter is served. One that's refused waits for that, and then asks again.
-- A waiter's thread has to get to run, or those behind it wait too. So don't block that thread in another task of its own.
+- A first waiter whose thread is busy in another task may hold up a free lock, and those behind it wait too.
+- A task uses the providers of the thread that runs it, and not those of its region's opener.
 - At least three waiters help at once, even on a machine with fewer cores.
 - A region's tasks start in order, and a helper takes from the oldest region that it may help.
 - A region may be opened with no lock held. Outside a task, its owner then runs all of it.

@@ -62,8 +62,11 @@ fn main() {
 - **Order.** Locks are taken by rising `rank`, and within a rank by rising index. Otherwise `brief` and `hold` fail at once with `OutOfOrder`. A task counts as holding its region's locks.
 - **Tasks own their pieces.** Move a part of the value into each task, and put the outputs back together. A task can't fail, so return any error in its output. A trip through a region costs up to a few hundred nanoseconds, so give a task some microseconds of work, and a region ten or more, or help can make the job slower. A helper's trip also costs up to 6 ns for each region that the job has open, which matters once they're nested hundreds deep.
 - **A task uses the providers of whichever thread runs it.** A `with` around `region` doesn't reach the helpers, so provide what the tasks share around `on_threads`.
-- **A task has the deadline, the cancels and the shield that were in force where its region was opened,** whichever thread runs it, and no others. So the whole run's limits reach it unless its job is inside `tasks.uncanceled`, and a waiter's own never do. A cancel reaches the helpers once the opener's thread next waits. A task that's cut short still runs once and returns its output, and no limit ends a wait for a lock or a region.
+- **A task has the deadline, the cancels and the shield that were in force where its region was opened,** whichever thread runs it, and no others. So the whole run's limits reach it unless its job is inside `tasks.uncanceled`, and a waiter's own never do. A task that's cut short still runs once and returns its output, and no limit ends a wait for a lock or a region.
+  - A cancel reaches the helpers once the opener's thread next waits. As anywhere in Stet, a task that's already running only hears of it at a wait of its own. A helper's deadline can be off by up to 2 ms.
+  - `tasks.within` around a region returns `:cut_short` if any task was, on any thread. It may also do so if the limit came while the region was open and cut nothing short, so look at the outputs before you throw them away.
 - **Waiters form a line.** As many help as there are cores to spare, and more join if the tasks are long or wait for something. Those who helped with a hold go before any newcomer that holds no lock. So does the whole line, once the waiter that's next to help has sat through a millisecond of the hold.
+- **Don't keep a waiting thread busy in another task of its own.** A lock that's being kept for its first waiter stays unused until that thread gets to run, though it's free, and everyone behind waits too. An ordinary lock never does that.
 - **Nobody is kept out.** Threads that hold a lock, or run a task under one, may go ahead of a later lock's line, but only **four** times between them before its first waiter is served.
 - **With more threads than cores, a lock in constant use is used by turns,** so that its value stays in one core's cache. A turn lasts from 0.1 ms to a few, depending on the sections' length. The first in line spins meanwhile, and the rest sleep. With a core for each thread there are no turns.
 - **Every lock is exclusive,** even for a request that only reads.
@@ -74,7 +77,7 @@ demo/ has a search tree that rebuilds any subtree that has grown lopsided. A lar
 
     stet build demo/main.stet -o tmp/demo && tmp/demo        # or tmp/demo KEYS THREADS
 
-The first table that it prints has tiny leaves of four keys, which make long rebuilds. The second has the tree's usual large leaves of up to 2,000 keys, where at these sizes there's no rebuild to help with, and the demo says so. A stall is a call that takes 1 ms or more.
+The first table that it prints has tiny leaves of four keys, which make long rebuilds. The second has the tree's usual large leaves of up to 2,000 keys, where at these sizes there's no rebuild to help with, and the demo says so. A stall is a wait of 1 ms or more, but these figures time the whole call, so they include a job's own time too.
 
 Each cell has the ordinary lock's figure and then the helper lock's, for rising keys on four idle cores. The first four rows are medians of five runs, and the rest of three.
 
