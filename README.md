@@ -60,7 +60,7 @@ fn main() {
 | `worker.region(tasks)` | Runs the tasks with whoever they block, and returns their outputs in order. |
 
 - **Order.** Locks are taken by rising `rank`, and within a rank by rising index. Otherwise `brief` and `hold` fail at once with `OutOfOrder`. A task counts as holding its region's locks.
-- **Tasks own their pieces.** Move a part of the value into each task, and put the outputs back together. A task can't fail, so return any error in its output. A trip through a region costs up to a few hundred nanoseconds, so give a task some microseconds of work, and a region ten or more, or help can make the job slower. A helper's trip also costs up to 6 ns for each region that the job has open, which matters once they're nested hundreds deep.
+- **Tasks own their pieces.** Move a part of the value into each task, and put the outputs back together. A task can't fail, so return any error in its output. A region costs about 0.6 microseconds, and each task's trip through it up to a few hundred nanoseconds, so give a task some microseconds of work, and a region ten or more, or help can make the job slower. A helper's trip also costs up to 6 ns for each region that the job has open, which matters once they're nested hundreds deep.
 - **A task uses the providers of whichever thread runs it.** A `with` around `region` doesn't reach the helpers, so provide what the tasks share around `on_threads`.
 - **A task has the deadline, the cancels and the shield that were in force where its region was opened,** whichever thread runs it, and no others. So the whole run's limits reach it unless its job is inside `tasks.uncanceled`, and a waiter's own never do. A task that's cut short still runs once and returns its output, and no limit ends a wait for a lock or a region.
   - A cancel reaches the helpers once the opener's thread next waits. As anywhere in Stet, a task that's already running only hears of it at a wait of its own. A helper's deadline can be off by up to 2 ms.
@@ -126,6 +126,14 @@ bench/main.stet times single calls, as below, and bench/stalls.stet compares the
 | Uncontended | 21 ns | 24 ns | 51 ns |
 | Four threads on one lock | 107 ns | 124 ns | 293 ns |
 
+Most of a region's cost is the Stet task that passes on its cancels, which also takes about 2 KB while the region is open. A helper starts one too, each time that it moves to another region. These are medians of five runs, with tasks that do nothing:
+
+| | Time |
+|-|-:|
+| A region of two tasks, with no help | 620 ns |
+| Each task of one large region, with four threads | 49 ns |
+| Each task of nested regions of two, with four threads | 370 ns |
+
 ## What's proved, and what's tested
 Stet runs one call at a time on each lock, and on each board of regions. The proofs assume that, and come in two halves. One is about a lock or a board, for any order of calls by any threads. The other is about one thread's calls, whatever the answers. Each half is proved, but no proof joins them. They're for the task and value types that this project uses. The claims that count or order calls, in proofs/, use a value that lists its changes and a task that takes no locks.
 
@@ -159,7 +167,7 @@ Stet runs one call at a time on each lock, and on each board of regions. The pro
 - That nobody waits forever. The proofs say who's woken, and not that every wait ends.
 - That a wake reaches the thread that it's for, and that no two holds are taken for the same one.
 - Waking the holders that have given way. That a long hold puts its whole line first, how many waiters help, and when turns start and stop.
-- That the record has the limits that were in force, and that a helper takes them on and then gets its own back. Random programs check every wait against the limits that it's written inside.
+- That the record has the limits that were in force, and that a helper takes them on and then gets its own back. Random programs check every wait against the limits that it's written inside, and a script checks shields, deadlines and cancels on real threads, even 1,000 regions deep.
 - How `on_threads` sets up each Worker and gathers the results, and the demo's tree.
 - Speed. A script checks that an uncontended `brief` costs at most 1.5 times an ordinary lock. Another checks on real threads that three helpers cut a stall to a third or less, or to half with tasks of 20 microseconds, even 500 regions deep, which it tries only on four cores or more. A third checks that a search for a task takes time in proportion to the open regions. That stalls are little longer when there's nothing to help with is left to slow/stalls.sh, which is run by hand on four idle cores.
 

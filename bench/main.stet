@@ -42,6 +42,7 @@ fn main() {
     // A program with one thread skips the underlying lock, so the uncontended case has two.
     compare_sections("uncontended", threads: 2, locks: 2)
     compare_sections("4 threads on one lock", threads: 4, locks: 1)
+    time_lone_regions()
     time_tasks("one region", List.filled(1 << 15, Fork { depth: 0 }), 1 << 15)
     time_tasks("nested regions", [Fork { depth: 14 }], (1 << 15) - 1)
   }
@@ -77,6 +78,13 @@ fn time_calls<E: Copy>(
       })
       .sum()
     / threads
+}
+
+// Has two threads each open regions of two tasks, which nobody helps with.
+fn time_lone_regions() {
+  times =
+    List.filled_by(rounds, _ => time_calls(2, 2, (worker, _) => Fork { depth: 1 }.run(edit worker)))
+  print_median("a region of two, with no help", times, calls)
 }
 
 // Has four threads each hold one lock in turn, so that those who are still waiting help.
