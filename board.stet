@@ -96,7 +96,7 @@ pub spec fn Board.differs_only_at(self, changed: RegionId?, earlier: Board<J, O>
 }
 
 // Whether every region but `changed` that's still open has the limits that it had.
-spec fn Board.keeps_limits_but(self, changed: RegionId?, earlier: Board<J, O>) -> Bool {
+pub spec fn Board.keeps_limits_but(self, changed: RegionId?, earlier: Board<J, O>) -> Bool {
   every id: RegionId {
     if id != changed and @has(id) and earlier.has(id) { @limits(id) == earlier.limits(id) }
   }

@@ -249,6 +249,7 @@ pub locked type BoardCell<J: Task> { board: Board<J, J.Output>, padding: [u8; 64
   claim every method except [open, next_step, finish, step_for] {
     @board.differs_only_at(none, old @board)
   }
+  claim every method except [cancel] { @board.keeps_limits_but(none, old @board) }
 
 pub BoardCell<J> is Regions<J> {
   fn open(
@@ -336,7 +337,13 @@ pub BoardCell<J> is Regions<J> {
     @board.has(id) and @board.limits(id).is_canceled
   }
 
-  fn cancel(edit self, _board: Int, id: RegionId) -> Bool { @board.cancel(id) }
+  fn cancel(edit self, _board: Int, id: RegionId) -> Bool {
+    claim @board.keeps_limits_but(id, old @board)
+    claim result == (old @board).has(id)
+    claim if result { @board.limits(id).is_canceled }
+
+    @board.cancel(id)
+  }
 }
 
 fn BoardCell.step_for(edit self, blocker: Blocker) -> Step<J, J.Output> {
