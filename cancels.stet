@@ -38,8 +38,9 @@ inline fn Relay.send_during<J: Task, R: Owned>(self, work: fn() -> R) -> R {
   )
 
   // The recorded deadline may have cut a task short just before the caller's own is due. The caller
-  // has to meet that too, or a `tasks.within` around the region would call it whole.
-  if 0s < tasks.deadline_left() <= most_rounding and @time_left() <= 0s {
+  // has to meet that too, or a `tasks.within` around the region would call it whole. Having no
+  // time left isn't enough, since Stet says so a moment before the deadline.
+  if tasks.deadline_left() <= most_rounding and not tasks.is_canceled() and @time_left() <= 0s {
     _ = tasks.sleep(most_rounding)
   }
 
