@@ -1,19 +1,24 @@
 # Notes
 
 ## Open questions
-- **May `tasks.within` call a region cut short when none of its tasks was?** It does if the deadline or a cancel comes while the region is open, even if its tasks only compute or are shielded. Stet counts any look at a limit that has passed, and the owner has to look in order to pass it on.
+None.
 
 ## Rules that must always hold
-1. Only one thread uses a lock's value at a time, and no change to it is lost.
-2. A helper runs only tasks of the region that blocks it, or of regions nested inside.
+A reader is a job that has a shared hold. Brief sections and other holds are writers, even if they change nothing.
+
+1. A writer has a lock alone, and no change to its value is lost. No writer has it while a reader does, or while any task of a reader's regions is unfinished. So a reader sees every change that was made before it got in, and none while it's in.
+2. A lock's waiter runs only the tasks of jobs that have that lock, and a region's owner only those of that region. Both also run those of regions nested inside, and each task has its own job's locks and limits.
 3. A lock stays held until every task of its regions has finished, and each task runs exactly once, even if it's cut short.
-4. Taking a lock against the declared order is refused before anyone waits, even in a task that a helper runs.
+4. Taking a lock against the declared order is refused before anyone waits, even in a task that a helper runs. That includes asking for a lock that you already have, whichever way you have it or ask for it.
 5. No thread waits forever for a lock or a region, and a helper goes back to what it was doing.
 6. A brief critical section costs nearly the same as one under an ordinary lock.
 7. With a core for each thread, waiters spend less time stalled than under an ordinary lock if there's a large job to help with, and little more if there isn't. A stall is a wait of 1 ms or more, and a job's own time doesn't count. This covers only tasks and regions of the sizes that README.md asks for. This outranks making brief sections faster than an ordinary lock's.
-8. No thread can keep a waiter out by taking the lock again and again, whatever else it holds.
+8. Neither readers nor writers can keep a waiter out by coming again and again, whatever else they hold.
 9. Whoever runs a task, it has the deadline, the cancels and the shield that were in force where its region was opened, and no others. That goes for a region that's opened in a task too. So the whole run's limits reach every task unless its job is shielded. A cancel may take until the opener's thread next waits to reach the helpers.
 10. A helper has its own limits back once it stops helping, and a job's limits never reach another job's tasks.
+11. Once a writer is in line, no reader that asks later joins those who are in, whatever else it holds. A reader with no writer ahead of it never waits for another reader's job to end.
+12. A value isn't copied for a reader, for its tasks or for the next writer, unless the program has kept what it was lent. What's kept never changes, and keeps nobody out.
+13. An uncontended shared hold costs at most twice what a hold does.
 
 ## Other rules
 - A brief critical section is a request that the guarded value answers. Closures are for long jobs.
@@ -22,10 +27,13 @@
 - A release doesn't go to whoever asks first, since waiters form a line.
 - A cancel or a deadline doesn't end a wait for a lock or a region, as it doesn't for an ordinary lock.
 - A thread that still hasn't got a lock after some 10 microseconds joins its line, which is served in order. A newcomer may take a free lock ahead of the line, but not ahead of those who helped with the last hold, or of a first waiter that has seen four holds end. With a core for each thread, those four are divided among the waiters: two each if there are two, and one each if there are more.
-- A thread that holds a lock, or runs a task under one, may take a later lock that's free ahead of its line. Such threads get four passes between them, for brief sections or holds, until the first waiter is served. One that's refused waits for that, and then asks again.
+- Readers and writers wait in the same line, and each reader's shared hold counts as one of those holds. A reader that joins others isn't taking a free lock, so it only needs a line with no writer in it.
+- A thread that holds a lock, or runs a task under one, may take a later lock that's free ahead of its line. Such threads get four passes between them, for brief sections or either kind of hold, until the first waiter is served. One that's refused waits for that, and then asks again.
 - A first waiter whose thread is busy in another task may hold up a free lock, and those behind it wait too.
 - A task uses the providers of the thread that runs it, and not those of its region's opener.
 - At least three waiters help at once, even on a machine with fewer cores.
-- A region's tasks start in order, and a helper takes from the oldest region that it may help.
+- A region's tasks start in order, and a helper takes from the oldest region that it may help. With several readers, it tries them in the order that they got in, and stays with one until that has no task left to start.
+- A reader only helps other readers while it's waiting behind a writer.
 - A region may be opened with no lock held. Outside a task, its owner then runs all of it.
 - A deadline is passed on to within 2 ms, however deep the nest. So a shield that's due less than 2 ms after the deadline of the region around it may end with that.
+- A region may be reported as cut short if a limit came while it was open, even though none of its tasks was.
