@@ -7,10 +7,11 @@ part cancels, locks, regions, waiting, proofs/one_board, proofs/one_lock, proofs
 import cores
 import tasks
 import ./board { Assignment, Board, Limits, Ticket, never_moves_inside }
-import ./line { Line }
+import ./line { Access, Line }
 import ./order
 import ./region { Region, Slot }
 import ./scope { Bell, Blocker, Context, Hold, RegionId }
+import ./sharing { Sharing, Thaw }
 import ./turns { Turns }
 
 pub type OutOfOrder = order.OutOfOrder
@@ -28,7 +29,9 @@ pub unique type Worker<J: Task> {
 }
   // Whatever it helps with, a thread comes back to where it was. What `hold` leaves depends on its
   // job too, so proofs/one_thread.stet has the rest.
-  claim every method except [hold, release] { identical(@context, old @context) }
+  claim every method except [hold, hold_shared, release, release_shared] {
+    identical(@context, old @context)
+  }
 
 // The most threads that `cores.each` can start.
 pub const max_threads = 256
@@ -76,7 +79,7 @@ fn Worker.wait_to_apply<J: Task, T: Guarded>(
   lock: Lock<T>,
   request: T.Request,
 ) -> T.Reply {
-  @wait_for(lock, asker => Locks<T>.apply(lock.index, asker, request))
+  @wait_for(lock, :writer, asker => Locks<T>.apply(lock.index, asker, request))
 }
 
 // Holds the lock for as long as `job` runs, and lends it the lock's value. Threads that ask for the
@@ -111,6 +114,39 @@ pub fn Worker.hold<J: Task, T: Guarded, R: Owned, E>(
   result
 }
 
+// Holds the lock together with any other readers for as long as `job` runs, and lends it the lock's
+// value to read. Storing that in a task doesn't copy the value. Threads that have to wait for the
+// lock meanwhile help with the regions that the job opens.
+//
+// Careful: if what was lent outlives the job, it never changes, so the next writer makes a copy.
+pub fn Worker.hold_shared<J: Task, T: Guarded + Copy, R: Owned, E>(
+  edit self,
+  lock: Lock<T>,
+  job: fn(edit Worker<J>, Frozen<T>) -> R fails E | OutOfOrder,
+) -> R fails E | OutOfOrder uses Locks, Regions, tasks {
+  claim if not (old self).may_take(lock) { fails }
+  claim @context.last_held == old @context.last_held
+
+  order.check(@context.last_held, lock.position())
+  hold = Hold.new(@context.board)
+  value = if take Locks<T>.share(lock.index, @asker(), hold, sharing.thaw) is :got(lent) {
+    lent
+  } else {
+    @wait_to_share(lock, hold)
+  }
+
+  @context.holds.push(hold)
+  held_before = replace(edit @context.last_held, lock.position())
+
+  result = job(edit self, value) catch failure {
+    @release_shared(lock, hold, value, held_before)
+    fail failure
+  }
+
+  @release_shared(lock, hold, value, held_before)
+  result
+}
+
 spec fn Worker.may_take<J: Task, T: Guarded>(self, lock: Lock<T>) -> Bool {
   if @context.last_held is some(held) {
     (held.rank, held.index) < (T.rank, lock.index)
@@ -120,7 +156,7 @@ spec fn Worker.may_take<J: Task, T: Guarded>(self, lock: Lock<T>) -> Bool {
 }
 
 fn Worker.wait_to_take_out<J: Task, T: Guarded>(edit self, lock: Lock<T>, hold: Hold) -> T {
-  @wait_for(lock, asker => Locks<T>.take_out(lock.index, asker, hold))
+  @wait_for(lock, :writer, asker => Locks<T>.take_out(lock.index, asker, hold))
 }
 
 inline fn Worker.release<J: Task, T: Guarded>(
@@ -132,6 +168,28 @@ inline fn Worker.release<J: Task, T: Guarded>(
   @context.holds.pop()
   @context.last_held = held_before
   ring(Locks<T>.put_back(lock.index, value))
+}
+
+fn Worker.wait_to_share<J: Task, T: Guarded + Copy>(
+  edit self,
+  lock: Lock<T>,
+  hold: Hold,
+) -> Frozen<T> {
+  @wait_for(lock, :reader, asker => Locks<T>.share(lock.index, asker, hold, sharing.thaw))
+}
+
+inline fn Worker.release_shared<J: Task, T: Guarded>(
+  edit self,
+  lock: Lock<T>,
+  hold: Hold,
+  take value: Frozen<T>,
+  held_before: Position?,
+) {
+  // This has to go first, or a writer that came at once would have to copy the value.
+  _ = take value
+  @context.holds.pop()
+  @context.last_held = held_before
+  ring(Locks<T>.stop_sharing(lock.index, hold))
 }
 
 // Carries the threads' results back to the caller of `Worker.on_threads`.

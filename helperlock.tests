@@ -14,7 +14,7 @@ Nothing is Guarded {
 fn holds_ahead_of_waiter(standing: fn() -> Standing, is_seen: fn() -> Bool) -> Int {
   var cell = LockCell<Nothing> { index: 0, contents: :free(Nothing {}) }
   waiter = Asker { worker: 0, standing: :first_in_line, has_own_core: true }
-  bell = cell.join_line(0, Bell.new(), usual_helpers: 3, has_core_each: true)
+  bell = cell.join_line(0, Bell.new(), :writer, usual_helpers: 3, has_core_each: true)
   for holds in 0..100 {
     expect cell.role_of(0, bell) == :ask
     rival = Asker { worker: 1, standing: standing(), has_own_core: true }
@@ -62,7 +62,7 @@ test "a lock's turns go on after a busy one, and stop after an idle one" {
     _ = cell.apply(0, Asker { worker: u8(use % 2), standing: :newcomer, has_own_core: false }, true)
   }
 
-  bell = cell.join_line(0, Bell.new(), usual_helpers: 3, has_core_each: false)
+  bell = cell.join_line(0, Bell.new(), :writer, usual_helpers: 3, has_core_each: false)
   expect cell.role_of(0, bell) == :watch
   cell.note_turn(0, was_busy)
   expect cell.role_of(0, bell) == if was_busy { :watch } else { :ask }

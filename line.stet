@@ -14,8 +14,12 @@ const most_holds_missed = 4
 // Threads that hold a lock may go ahead of the first waiter so many times between them.
 const most_passes = 4
 
-// Waiters take numbered bells, so a line needs no list, and a lock needs no memory of its own.
+pub type Access = reader | writer
+
+// Waiters take numbered bells, so a bell says where its waiter is in the line.
 pub type Line {
+  // What each waiter has asked to be, in order.
+  pub readonly accesses: List<Access> = [],
   pub readonly size: Size = 0,
   pub readonly first: Bell? = none,
   pub readonly holds_missed: Size = 0,
@@ -28,6 +32,7 @@ pub type Line {
   // How many waiters have to be served before any newcomer is.
   pub readonly owed: Size = 0,
 }
+  claim @accesses.size == @size
   // Newcomers are only kept out for waiters who are really there.
   claim @owed <= @size
   claim @hold.helpers <= @size and (@size > 0 or not @hold.is_awaited)
@@ -43,9 +48,11 @@ pub type Line {
       and @owed >= old @owed
       and (old @first is none or @first == old @first)
   }
-  claim every pub method except [join, advance] { @size == old @size }
-  // Newcomers are kept out for no reasons but those that these two give.
-  claim every pub method except [admit_holder, end_hold] { @owed <= old @owed }
+  claim every pub method except [join, advance] {
+    @size == old @size and @accesses == old @accesses
+  }
+  // Newcomers are kept out for no reasons but those that these three give.
+  claim every pub method except [admit_holder, end_hold, count_missed_hold] { @owed <= old @owed }
 
 // What the line has learned since the lock was last released.
 data CurrentHold {
@@ -66,6 +73,10 @@ pub type Duty = sleep | help | stand_by
 pub fn Line.new() -> Line { Line {} }
 
 pub fn Line.is_open_to_newcomers(self) -> Bool { @owed == 0 }
+
+pub fn Line.has_writer(self) -> Bool { @accesses.has(:writer) }
+
+pub fn Line.is_reader_first(self) -> Bool { @accesses.first() is some(:reader) }
 
 // Whether the first waiter has seen the current hold, so that its end will count as missed.
 pub spec fn Line.awaits_hold(self) -> Bool { @hold.is_awaited }
@@ -95,13 +106,21 @@ fn Line.waiter_at(self, place: Size) -> Bell? {
 }
 
 // Returns the new waiter's bell. That's `spare` if the line was empty.
-pub fn Line.join(edit self, spare: Bell, usual_helpers: Size, has_core_each: Bool) -> Bell {
+pub fn Line.join(
+  edit self,
+  spare: Bell,
+  access: Access,
+  usual_helpers: Size,
+  has_core_each: Bool,
+) -> Bell {
+  claim @accesses == old @accesses + [access]
   claim @size == old @size + 1 and @has_core_each == has_core_each
   claim @first is some(first) and result.is_behind(first, old @size)
 
   first = @first else spare
   @first = first
   @size += 1
+  @accesses.push(access)
   @usual_helpers = usual_helpers
   @has_core_each = has_core_each
   first.after(@size - 1)
@@ -114,6 +133,7 @@ pub fn Line.advance(edit self) -> Bell? {
   // Nobody is served during a hold that the line has seen.
   require not @hold.is_awaited, @hold.helpers == 0
 
+  claim @accesses == (old @accesses)[1..]
   claim @size == old @size - 1 and @owed == max(old @owed - 1, 0)
   claim if @first is some(next) {
     result == next and old @first is some(served) and next.is_behind(served, 1)
@@ -124,6 +144,7 @@ pub fn Line.advance(edit self) -> Bell? {
   reopening = @reopening_bell()
   @first = @waiter_at(1)
   @size -= 1
+  _ = @accesses.remove(0)
   @holds_missed = 0
   @passes = 0
   if @owed > 0 { @owed -= 1 }
@@ -180,12 +201,21 @@ pub fn Line.end_hold(edit self) -> Bell? {
   }
 
   if not @hold.is_awaited { return none }
+  @count_missed_hold()
   hold = replace(edit @hold, CurrentHold {})
   @owed = max(@owed, if hold.is_long { @size } else { hold.helpers })
+  @first
+}
+
+// A hold has ended. If it was a reader's, others may still have the lock.
+pub fn Line.count_missed_hold(edit self) {
+  claim @holds_missed == old @holds_missed + Int(@hold.is_awaited)
+  claim @owed == max(old @owed, Int(@hold.is_awaited and @holds_missed >= @share_of_holds()))
+
+  if not @hold.is_awaited { return }
   @holds_missed += 1
   share = if @has_core_each { most_holds_missed / @size } else { most_holds_missed }
   if @holds_missed >= share { @owed = max(@owed, 1) }
-  @first
 }
 
 // How many holds the first waiter may miss, as NOTES.md gives it.

@@ -1,5 +1,5 @@
 fn Line.fill(edit self, count: Size) -> List<Bell> {
-  List.filled_by(count, _ => @join(Bell.new(), usual_helpers: 3, has_core_each: false))
+  List.filled_by(count, _ => @join(Bell.new(), :writer, usual_helpers: 3, has_core_each: false))
 }
 
 test "it serves waiters as a queue does, and never gives two the same bell" (joins: List<Bool>) {

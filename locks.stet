@@ -1,5 +1,6 @@
 // The locks themselves. Each one is an ordinary Stet lock around the value that it guards. A brief
 // section runs under that lock. A long job moves the value out, and leaves its Hold there instead.
+// Readers leave their Holds beside the value, and each takes a reference to it.
 
 part of helperlock
 
@@ -26,10 +27,20 @@ pub fn Lock.position(self) -> Position uses nothing { Position { rank: T.rank, i
 pub port Locks<T: Guarded> {
   internal apply(index: Int, asker: Asker, request: T.Request) -> Attempt<T.Reply>
   internal take_out(index: Int, asker: Asker, hold: Hold) -> Attempt<T>
+  internal share(index: Int, asker: Asker, hold: Hold, take thaw: Thaw<T>) -> Attempt<Frozen<T>>
 
   // A Bell that one of these returns has to be rung, which is too slow to do under the lock.
   internal put_back(index: Int, take value: T) -> Bell?
-  internal join_line(index: Int, spare: Bell, usual_helpers: Size, has_core_each: Bool) -> Bell
+  internal stop_sharing(index: Int, hold: Hold) -> Bell?
+
+  internal join_line(
+    index: Int,
+    spare: Bell,
+    access: Access,
+    usual_helpers: Size,
+    has_core_each: Bool,
+  ) -> Bell
+
   internal reopening_bell(index: Int) -> Bell?
   internal role_of(index: Int, waiter: Bell) -> Role
   internal recruit(index: Int, finder: Bell) -> Bell?
@@ -70,7 +81,32 @@ pub fn guard<T: Guarded>(take values: List<T>) -> List<LockCell<T>> uses nothing
   cells
 }
 
-type Contents<T: Owned> = free(T) | held_by(Hold)
+// A lock that's `shared` is free too, if it has no readers. It's only `changing_form` in the middle
+// of a call, while the value is moved.
+type Contents<T: Owned> = free(T) | held_by(Hold) | shared(Sharing<T>) | changing_form
+
+// The hold that has the lock, or that stands for its readers. A lock that's free has none.
+fn Contents.holder(self) -> Hold? {
+  match self {
+    :free(_) | :changing_form => none
+    :held_by(hold) => hold
+    :shared(shared) => shared.leader
+  }
+}
+
+// Puts the value in the form that a writer needs.
+fn Contents.thaw(edit self) {
+  if self is not :shared(_) { return }
+  :shared(shared) = take replace(edit self, :changing_form) else panic("it was shared")
+  self = :free(shared.into_value())
+}
+
+// Puts the value in the form that readers need.
+fn Contents.freeze(edit self, take thaw: Thaw<T>) {
+  if self is not :free(_) { return }
+  :free(value) = take replace(edit self, :changing_form) else panic("it was free")
+  self = :shared(Sharing.new(value, thaw))
+}
 
 // What every section touches is kept together, after the line, which keeps it out of the cache line
 // of the cell before.
@@ -98,8 +134,9 @@ pub LockCell<T> is Locks<T> {
     }
 
     @check_index(index)
-    if @contents is :held_by(_) { return @refuse_during_hold(asker) }
+    if @contents.holder() is not none { return @refuse_during_hold(asker) }
     if not @admits(asker) { return :turned_away }
+    @contents.thaw()
     :free(value) = edit @contents else panic("the lock is free")
     :got(value.apply(request))
   }
@@ -116,39 +153,70 @@ pub LockCell<T> is Locks<T> {
     }
 
     @check_index(index)
-    if @contents is :held_by(_) { return @refuse_during_hold(asker) }
+    if @contents.holder() is not none { return @refuse_during_hold(asker) }
     if not @admits(asker) { return :turned_away }
+    @contents.thaw()
     :free(value) = take replace(edit @contents, :held_by(hold)) else panic("the lock was free")
     :got(value)
+  }
+
+  fn share(
+    edit self,
+    index: Int,
+    asker: Asker,
+    hold: Hold,
+    take thaw: Thaw<T>,
+  ) -> Attempt<Frozen<T>> {
+    @check_index(index)
+    if @contents is :held_by(_) { return @refuse_during_hold(asker) }
+    if @contents.holder() is none {
+      // Turns are for writers, since a reader mustn't wait for the jobs of another.
+      if not @line_admits(asker) { return :turned_away }
+    } else if asker.standing is not :first_in_line and @line.has_writer() {
+      return :held
+    }
+
+    @contents.freeze(thaw)
+    :shared(shared) = edit @contents else panic("no writer has the lock")
+    :got(shared.enter(hold))
   }
 
   fn put_back(edit self, _index: Int, take value: T) -> Bell? {
     claim identical(@contents, :free(old value))
     claim if (old @line).awaits_hold() { result is not none and result == @line.first }
 
-    if @contents is :free(_) { panic("only a lock that's held is released") }
+    if @contents is not :held_by(_) { panic("only a lock that's held is released") }
     @contents = :free(value)
     @line.end_hold()
+  }
+
+  fn stop_sharing(edit self, _index: Int, hold: Hold) -> Bell? {
+    :shared(shared) = edit @contents else panic("only a reader that's in can leave")
+    shared.leave(hold)
+    if shared.readers.is_empty() { return @line.end_hold() }
+    @line.count_missed_hold()
+    none
   }
 
   fn join_line(
     edit self,
     _index: Int,
     spare: Bell,
+    access: Access,
     usual_helpers: Size,
     has_core_each: Bool,
   ) -> Bell {
     claim @line.has_core_each == has_core_each
     claim @line.first is some(first) and result.is_behind(first, old @line.size)
 
-    @line.join(spare, usual_helpers, has_core_each)
+    @line.join(spare, access, usual_helpers, has_core_each)
   }
 
   fn reopening_bell(self, _index: Int) -> Bell? {
     // Nobody gives way during a hold, which they could be helping with.
-    claim if @contents is :held_by(_) { result is none }
+    claim if @contents.holder() is not none { result is none }
 
-    if @contents is :free(_) { @line.reopening_bell() } else { none }
+    if @contents.holder() is none { @line.reopening_bell() } else { none }
   }
 
   fn role_of(edit self, _index: Int, waiter: Bell) -> Role {
@@ -163,8 +231,9 @@ pub LockCell<T> is Locks<T> {
     // A waiter only helps the hold that blocks it.
     claim if result is :help(holder) | :stand_by(holder) { identical(@contents, :held_by(holder)) }
 
-    :held_by(holder) = @contents else {
+    holder = @first_waiters_blocker() else {
       if not @line.is_first(waiter) { return :sleep }
+      if @line.is_reader_first() { return :ask }
       return if @turns.whose is not none and @line.is_open_to_newcomers() { :watch } else { :ask }
     }
 
@@ -180,15 +249,15 @@ pub LockCell<T> is Locks<T> {
   fn note_long_hold(edit self, _index: Int, hold: Hold) {
     claim identical(@contents, :held_by(hold)) or identical(@line, old @line)
 
-    if @contents is :held_by(holder) and holder == hold { @line.note_long_hold() }
+    if @contents.holder() == hold { @line.note_long_hold() }
   }
 
   fn note_pace(edit self, _index: Int, hold: Hold, pace: Int) {
-    if @contents is :held_by(holder) and holder == hold { @line.note_pace(pace) }
+    if @contents.holder() == hold { @line.note_pace(pace) }
   }
 
   fn activity(self, _index: Int) -> Activity {
-    Activity { asks: @turns.asks, is_held: @contents is :held_by(_) }
+    Activity { asks: @turns.asks, is_held: @contents.holder() is not none }
   }
 
   fn note_turn(edit self, _index: Int, was_busy: Bool) {
@@ -204,24 +273,31 @@ pub LockCell<T> is Locks<T> {
   }
 }
 
+// Readers only block a writer. While a reader is first, the rest of the line sleeps until it's in.
+fn LockCell.first_waiters_blocker(self) -> Hold? {
+  if @contents is :shared(_) and @line.is_reader_first() { none } else { @contents.holder() }
+}
+
 // A hold that the first waiter loses to counts as missed, even if it ends before that can sleep.
 fn LockCell.refuse_during_hold<T: Guarded, V: Owned>(edit self, asker: Asker) -> Attempt<V> {
   if asker.standing is :first_in_line { @line.note_hold_seen() }
   :held
 }
 
-// Says whether the lock, which is free, goes to the asker.
+// Says whether the lock, which is free, goes to a writer.
 fn LockCell.admits(edit self, asker: Asker) -> Bool {
   claim is_fair(asker, result, old @line, @line)
 
-  line_allows = match asker.standing {
+  may_skip_line = asker.standing is not :newcomer
+  @line_admits(asker) and (asker.has_own_core or @turns.admit(asker.worker, may_skip_line))
+}
+
+fn LockCell.line_admits(edit self, asker: Asker) -> Bool {
+  match asker.standing {
     :newcomer => @line.is_open_to_newcomers()
     :holder => @line.admit_holder()
     :first_in_line => true
   }
-
-  may_skip_line = asker.standing is not :newcomer
-  line_allows and (asker.has_own_core or @turns.admit(asker.worker, may_skip_line))
 }
 
 // Whether it was right to give a free lock to the asker, or to refuse it, with the line so changed.

@@ -24,6 +24,7 @@ const most_slack = 2 * busy_asks_per_look
 fn Worker.wait_for<J: Task, T: Guarded, V: Owned>(
   edit self,
   lock: Lock<T>,
+  access: Access,
   ask: fn(Asker) -> Attempt<V>,
 ) -> V {
   // A holder that's turned away lets the line move up, for as long as it could take to empty. If
@@ -37,8 +38,13 @@ fn Worker.wait_for<J: Task, T: Guarded, V: Owned>(
   }
 
   asker = @asker()
-  bell =
-    Locks<T>.join_line(lock.index, Bell.new(), max(@cores - 1, min_helpers), asker.has_own_core)
+  bell = Locks<T>.join_line(
+    lock.index,
+    Bell.new(),
+    access,
+    max(@cores - 1, min_helpers),
+    asker.has_own_core,
+  )
   var may_cut_in = asker.standing is :holder or asker.has_own_core
   loop {
     match Locks<T>.role_of(lock.index, bell) {

@@ -20,7 +20,7 @@ type LockCall =
   | apply(Asker, Int)
   | take_out(Asker, Hold)
   | put_back(Int)
-  | join_line(Bell, Size, Bool)
+  | join_line(Bell, Access, Size, Bool)
   | role_of(Bell)
   | recruit(Bell)
   | note_long_hold(Hold)
@@ -36,6 +36,7 @@ fn no_change_is_lost(calls: [LockCall]) -> Bool {
   for call in calls {
     invariant match cell.contents {
       :free(value) => lent is none and value.changes == changes
+      :shared(_) | :changing_form => false
       :held_by(_) => lent is some(value) and value.changes == changes
     }
 
@@ -120,8 +121,8 @@ fn first_waiter_is_not_kept_out(edit cell: LockCell<History>, calls: [LockCall])
 
 fn answer_about_line(edit cell: LockCell<History>, call: LockCall) {
   match call {
-    :join_line(spare, helpers, has_core_each) =>
-      _ = cell.join_line(0, spare, helpers, has_core_each)
+    :join_line(spare, access, helpers, has_core_each) =>
+      _ = cell.join_line(0, spare, access, helpers, has_core_each)
     :role_of(waiter) => _ = cell.role_of(0, waiter)
     :recruit(finder) => _ = cell.recruit(0, finder)
     :note_long_hold(hold) => cell.note_long_hold(0, hold)

@@ -116,7 +116,7 @@ fn waiter_keeps_to_the_line(edit worker: Worker<Numbered>, lock: Lock<History>, 
   claim before Locks<History>.take_out(_, asker, _) { is_honest(asker, old worker) }
 
   // It joins the lock's line at most once, and moves that up just when it has been served.
-  claim before Locks<History>.join_line(index, _, helpers, has_core_each) {
+  claim before Locks<History>.join_line(index, _, _, helpers, has_core_each) {
     index == lock.index
       and helpers == max(old worker.cores - 1, 3)
       and has_core_each == (old worker.threads <= old worker.cores)

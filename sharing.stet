@@ -1,0 +1,45 @@
+// A lock's value in the form that readers share, and who is reading it. The value stays in this
+// form until a writer needs it, so a reader that follows another has nothing to allocate.
+
+import ./scope { Hold }
+
+// Turns the value back into one that can be changed. That needs a type that could be copied, which
+// only a reader knows it to be, so the first reader leaves this function for the next writer.
+pub type Thaw<T: Owned> = fn(take Sharing<T>) -> T
+
+pub type Sharing<T: Owned> {
+  pub readonly value: Frozen<T>,
+  thaw: fn(take Sharing<T>) -> T,
+  // The holds of the readers who are in, oldest first.
+  pub readonly readers: List<Hold> = [],
+  // The hold that found the lock free. To waiters, it stands for all the readers until it's free
+  // again, even if that one has left.
+  pub readonly leader: Hold? = none,
+}
+  claim (@leader is none) == @readers.is_empty()
+
+pub fn Sharing.new(take value: T, take thaw: Thaw<T>) -> Sharing<T> {
+  Sharing { value: Frozen.of(value), thaw }
+}
+
+pub fn Sharing.enter(edit self, hold: Hold) -> Frozen<T> {
+  if @leader is none { @leader = hold }
+  @readers.push(hold)
+  @value
+}
+
+pub fn Sharing.leave(edit self, hold: Hold) {
+  _ = @readers.remove(@readers.find(hold) else panic("only a reader that's in can leave"))
+  if @readers.is_empty() { @leader = none }
+}
+
+pub fn Sharing.into_value(take self) -> T {
+  unfreeze = @thaw
+  unfreeze(self)
+}
+
+// This only copies the value if the program has kept what it was lent.
+pub fn thaw<T: Owned + Copy>(take sharing: Sharing<T>) -> T {
+  Sharing { value, .. } = take sharing
+  value.into_owned()
+}
