@@ -1,7 +1,7 @@
 # Notes
 
 ## Open questions
-None.
+- **Should a reader be served sooner than a writer among writers that hold earlier locks?** The ticket's case 5 has a reader served by 0.4 s among "three such writers". It's served at 0.18 s if they hold nothing else. If each takes an earlier lock first, today's four passes for each waiter make that 0.45 s, just as for a writer in its place. Those passes were kept, since the ticket says that today's limits cover readers too.
 
 ## Rules that must always hold
 A reader is a job that has a shared hold. Brief sections and other holds are writers, even if they change nothing.
@@ -29,6 +29,7 @@ A reader is a job that has a shared hold. Brief sections and other holds are wri
 - A thread that still hasn't got a lock after some 10 microseconds joins its line, which is served in order. A newcomer may take a free lock ahead of the line, but not ahead of those who helped with the last hold, or of a first waiter that has seen four holds end. With a core for each thread, those four are divided among the waiters: two each if there are two, and one each if there are more.
 - Readers and writers wait in the same line, and each reader's shared hold counts as one of those holds. A reader that joins others isn't taking a free lock, so it only needs a line with no writer in it.
 - A thread that holds a lock, or runs a task under one, may take a later lock that's free ahead of its line. Such threads get four passes between them, for brief sections or either kind of hold, until the first waiter is served. One that's refused waits for that, and then asks again.
+- Readers take no turns, even with more threads than cores.
 - A first waiter whose thread is busy in another task may hold up a free lock, and those behind it wait too.
 - A task uses the providers of the thread that runs it, and not those of its region's opener.
 - At least three waiters help at once, even on a machine with fewer cores.

@@ -67,3 +67,61 @@ test "a lock's turns go on after a busy one, and stop after an idle one" {
   cell.note_turn(0, was_busy)
   expect cell.role_of(0, bell) == if was_busy { :watch } else { :ask }
 }
+
+fn asker_of(standing: Standing) -> Asker { Asker { worker: 0, standing, has_own_core: true } }
+
+fn LockCell.let_read<T: Guarded + Copy>(edit self, standing: Standing, hold: Hold) -> Bool {
+  @share(0, asker_of(standing), hold, sharing.thaw) is :got(_)
+}
+
+test "each reader that leaves is one of the holds that the first waiter may miss" {
+  count = each(1..7)
+  var cell = LockCell<Nothing> { index: 0, contents: :free(Nothing {}) }
+  holds = List.filled_by(count, board => Hold.new(board))
+  for hold in holds { expect cell.let_read(:newcomer, hold) }
+  bell = cell.join_line(0, Bell.new(), :writer, usual_helpers: 3, has_core_each: true)
+  expect cell.role_of(0, bell) is :help(_)
+
+  for at, hold in holds {
+    expect not cell.let_read(each(Standing.newcomer, Standing.holder), Hold.new(9))
+    expect cell.stop_sharing(0, hold) == if at == count - 1 { bell } else { none }
+  }
+
+  expect cell.let_read(:newcomer, Hold.new(9)) == (count < 4)
+}
+
+test "readers in line join a reader that got in ahead of them, and don't help it" {
+  var cell = LockCell<Nothing> { index: 0, contents: :free(Nothing {}) }
+  accesses: List<Access> = [:reader, :reader, :writer, :reader]
+  bells = accesses.map(
+    access => cell.join_line(0, Bell.new(), access, usual_helpers: 3, has_core_each: true)
+  )
+  passer = Hold.new(9)
+  expect cell.let_read(:holder, passer)
+
+  for at in 0..2 {
+    expect bells[at..].map(bell => cell.role_of(0, bell))
+      == [Role.ask] + List.filled(3 - at, Role.sleep)
+    expect cell.let_read(:first_in_line, Hold.new(at)) and cell.leave_line(0, 0) == bells[at + 1]
+  }
+
+  expect cell.role_of(0, bells[2]) == :help(passer)
+}
+
+test "a reader doesn't wait for a writer's turn to end" {
+  var cell = LockCell<Nothing> { index: 0, contents: :free(Nothing {}) }
+  for use in 0..40 {
+    _ = cell.apply(0, Asker { worker: u8(use % 2), standing: :newcomer, has_own_core: false }, true)
+  }
+
+  expect cell.turns.whose is not none
+  for _ in 0..10 {
+    hold = Hold.new(2)
+    reader = Asker { worker: 2, standing: :newcomer, has_own_core: false }
+    expect cell.share(0, reader, hold, sharing.thaw) is :got(_)
+    _ = cell.stop_sharing(0, hold)
+  }
+
+  bell = cell.join_line(0, Bell.new(), :reader, usual_helpers: 3, has_core_each: false)
+  expect cell.role_of(0, bell) == :ask
+}

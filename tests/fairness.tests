@@ -234,3 +234,82 @@ test "nobody is served twice before all who sat through a long hold, whatever it
     })
   }
 }
+
+// Holds the lock for 30 ms, as a reader or as a writer.
+fn stay_in(edit worker: Worker<Job>, lock: Lock<Counter>, is_reader: Bool) {
+  if is_reader {
+    _ = worker.hold_shared(lock, (_, _) => tasks.sleep(30ms))
+  } else {
+    _ = worker.hold(lock, (_, _) => tasks.sleep(30ms))
+  }
+}
+
+// Three rivals start 10 ms apart, and keep a lock in use for 2 s. Returns when a fourth thread,
+// which asks at 105 ms, is served.
+fn served_among_rivals(is_reader: Bool, are_readers: Bool, take_earlier_locks: Bool) -> Duration {
+  lock = Lock<Counter>.at(3)
+  start = Clock.monotonic()
+  with Locks = guard(List.filled(4, Counter {})) {
+    run(4, worker => if worker.number < 3 {
+      _ = tasks.sleep(10ms * worker.number)
+      while Clock.monotonic() - start < 2s {
+        if take_earlier_locks {
+          own = Lock<Counter>.at(worker.number)
+          worker.hold(own, (holder, _) => stay_in(edit holder, lock, are_readers))
+        } else {
+          stay_in(edit worker, lock, are_readers)
+        }
+      }
+
+      0s
+    } else {
+      _ = tasks.sleep(105ms)
+      stay_in(edit worker, lock, is_reader)
+      Clock.monotonic() - start - 30ms
+    })[3]
+  }
+}
+
+test "readers that overlap don't keep a writer out, whatever else they hold" {
+  sim.set_max_delay(0ms)
+  cores.at_most(each(4, 1))
+  expect served_among_rivals(
+    is_reader: false,
+    are_readers: true,
+    take_earlier_locks: each(false, true),
+  ) <= 400ms
+}
+
+test "writers don't keep a reader out" {
+  sim.set_max_delay(0ms)
+  cores.at_most(each(4, 1))
+  expect served_among_rivals(is_reader: true, are_readers: false, take_earlier_locks: false)
+    <= 400ms
+}
+
+test "writers that hold earlier locks get the same passes ahead of a reader as of a writer" {
+  sim.set_max_delay(0ms)
+
+  // It's third in line, so it waits for three holds, and for four passes after each.
+  expect served_among_rivals(
+    is_reader: each(true, false),
+    are_readers: false,
+    take_earlier_locks: true,
+  ) == 3 * 5 * 30ms
+}
+
+test "a reader that holds a lock goes ahead of a waiter four times, and then after it" {
+  sim.set_max_delay(0ms)
+  cores.at_most(each(4, 1))
+  start = Clock.monotonic()
+  _ = run(2, worker => if worker.number == 0 {
+    worker.hold(
+      first,
+      (holder, _) => for _ in 0..20 { stay_in(edit holder, second, is_reader: true) },
+    )
+  } else {
+    _ = tasks.sleep(1ms)
+    _ = worker.brief(second, 0)
+    expect Clock.monotonic() - start == (1 + 4) * 30ms
+  })
+}
