@@ -43,6 +43,7 @@ pub port Locks<T: Guarded> {
 
   internal reopening_bell(index: Int) -> Bell?
   internal role_of(index: Int, waiter: Bell) -> Role
+  internal holds_of(index: Int, holder: Hold) -> List<Hold>
   internal recruit(index: Int, finder: Bell) -> Bell?
   internal note_long_hold(index: Int, hold: Hold)
   internal note_pace(index: Int, hold: Hold, pace: Int)
@@ -242,6 +243,12 @@ pub LockCell<T> is Locks<T> {
       :help => :help(holder)
       :stand_by => :stand_by(holder)
     }
+  }
+
+  // The holds that `holder` stands for, or none if the lock has been free since.
+  fn holds_of(self, _index: Int, holder: Hold) -> List<Hold> {
+    if @contents.holder() != holder { return [] }
+    if @contents is :shared(shared) { shared.readers } else { [holder] }
   }
 
   fn recruit(edit self, _index: Int, finder: Bell) -> Bell? { @line.recruit(finder) }

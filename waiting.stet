@@ -106,9 +106,16 @@ fn Worker.watch_turn<J: Task, T: Guarded>(edit self, lock: Lock<T>) {
   Locks<T>.note_turn(lock.index, was_busy: slack > 0)
 }
 
-// Waits until the hold has tasks and runs those, or until this waiter's role changes.
+// Waits until the writer or any of the readers has tasks and runs those, or until this waiter's
+// role changes. No reader gets in while anyone is helping, so those that it finds at first are all.
 fn Worker.help_holder<J: Task, T: Guarded>(edit self, lock: Lock<T>, bell: Bell, holder: Hold) {
-  @sit_through(lock, bell, :help(holder), holder)
+  holds = Locks<T>.holds_of(lock.index, holder)
+  @sit_through(lock, bell, :help(holder), holder, holds)
+  for hold in holds { @run_tasks_of(lock, bell, hold) }
+}
+
+// Runs one hold's tasks until it has none left to start.
+fn Worker.run_tasks_of<J: Task, T: Guarded>(edit self, lock: Lock<T>, bell: Bell, holder: Hold) {
   var step = Regions<J>.next_step(holder.board, :hold(holder))
   if step is not :run(_) { return }
   ring(Locks<T>.recruit(lock.index, bell))
@@ -127,15 +134,21 @@ fn Worker.stand_by<J: Task, T: Guarded>(self, lock: Lock<T>, bell: Bell, holder:
   claim before Locks<T>.note_pace { Locks<T>.note_long_hold(lock.index, holder) called }
 
   role: Role = :stand_by(holder)
-  @sit_through(lock, bell, role, holder)
-  before = Regions<J>.tasks_started(holder.board)
+  holds = Locks<T>.holds_of(lock.index, holder)
+  @sit_through(lock, bell, role, holder, holds)
+  before = tasks_started<J>(holds)
   if bell.wait_until(1ms, () => Locks<T>.role_of(lock.index, bell) != role) { return }
   Locks<T>.note_long_hold(lock.index, holder)
 
   // A slow pace says nothing if the tasks have run out.
-  if @wait_for_task(lock, bell, role, holder, 0s) {
-    Locks<T>.note_pace(lock.index, holder, Regions<J>.tasks_started(holder.board) - before)
+  if @wait_for_task(lock, bell, role, holds, 0s) {
+    Locks<T>.note_pace(lock.index, holder, tasks_started<J>(holds) - before)
   }
+}
+
+// Readers that are tasks of one job have the same board, which is only counted once.
+fn tasks_started<J: Task>(holds: [Hold]) -> Int {
+  Set.of(holds.map(hold => hold.board)).keys().sum(board => Regions<J>.tasks_started(board))
 }
 
 // Waits for a task to run or a change of role, and tells the lock if that takes long.
@@ -145,10 +158,11 @@ fn Worker.sit_through<J: Task, T: Guarded>(
   bell: Bell,
   role: Role,
   holder: Hold,
+  holds: [Hold],
 ) {
-  if @wait_for_task(lock, bell, role, holder, long_hold) { return }
+  if @wait_for_task(lock, bell, role, holds, long_hold) { return }
   Locks<T>.note_long_hold(lock.index, holder)
-  _ = @wait_for_task(lock, bell, role, holder, forever)
+  _ = @wait_for_task(lock, bell, role, holds, forever)
 }
 
 // Returns false if `limit` passed with no task to run, and no change of role.
@@ -157,17 +171,17 @@ fn Worker.wait_for_task<J: Task, T: Guarded>(
   lock: Lock<T>,
   bell: Bell,
   role: Role,
-  holder: Hold,
+  holds: [Hold],
   limit: Duration,
 ) -> Bool {
-  claim Regions<J>.stop_listening(holder.board, bell) called
+  claim every hold in holds { Regions<J>.stop_listening(hold.board, bell) called }
 
   has_news = bell.wait_until(limit, () => {
     Locks<T>.role_of(lock.index, bell) != role
-      or Regions<J>.has_news_or_listen(holder.board, :hold(holder), bell)
+      or holds.any(hold => Regions<J>.has_news_or_listen(hold.board, :hold(hold), bell))
   })
 
-  Regions<J>.stop_listening(holder.board, bell)
+  for hold in holds { Regions<J>.stop_listening(hold.board, bell) }
   has_news
 }
 

@@ -164,8 +164,10 @@ fn refused_holder_gives_way(edit worker: Worker<Numbered>, lock: Lock<History>, 
 // Those further down the line are asleep, and rely on it to say when a hold has become long.
 fn waiter_reports_a_long_hold(edit worker: Worker<Numbered>, lock: Lock<History>, is_brief: Bool)
     fails OutOfOrder {
-  claim before Worker.wait_for_task(_, _, _, _, holder, limit) {
-    limit <= 1ms or Locks<History>.note_long_hold(lock.index, holder) called
+  claim before Worker.wait_for_task(_, _, _, role, _, limit) {
+    limit <= 1ms
+      or (role is :help(holder) | :stand_by(holder)
+        and Locks<History>.note_long_hold(lock.index, holder) called)
   }
 
   take_once(edit worker, lock, is_brief)

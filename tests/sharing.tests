@@ -50,6 +50,7 @@ fn plain_entries(visits: [(Duration, Visit)]) -> List<Duration> {
     time = match kind {
       :reader(time) | :failing_reader(time) | :hold(time) => time
       :brief => 0s
+      :report(_) => panic("a report's time depends on its helpers")
     }
 
     entries.push(entry)

@@ -26,6 +26,7 @@ pub type Step =
   | under(Limit, List<Step>)
   | brief(Size)
   | hold(Size, List<Step>)
+  | share(Size, List<Step>)
   | region(List<List<Step>>)
   | give_up
 
@@ -130,6 +131,10 @@ fn run_steps(edit worker: Worker<Piece>, steps: [Step], start: MonotonicTime, wr
       :hold(lock, inner) => worker.hold(
         Lock<Nothing>.at(lock),
         (holder, _) => run_steps(edit holder, inner, start, written),
+      )
+      :share(lock, inner) => worker.hold_shared(
+        Lock<Nothing>.at(lock),
+        (reader, _) => run_steps(edit reader, inner, start, written),
       )
       :region(pieces) => run_region(edit worker, List.filled_by(pieces.size, number => Piece {
         number,

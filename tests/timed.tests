@@ -39,7 +39,7 @@ fn draw_program() -> List<Step> {
 fn count_sleeps(steps: [Step]) -> Int {
   steps.sum(step => match step {
     :sleep(_, _) | :spin(_, _) => 1
-    :under(_, inner) | :hold(_, inner) => count_sleeps(inner)
+    :under(_, inner) | :hold(_, inner) | :share(_, inner) => count_sleeps(inner)
     :region(pieces) => pieces.sum(piece => count_sleeps(piece))
     :pause(_) | :brief(_) | :give_up => 0
   })
