@@ -15,9 +15,11 @@ pub fn Limits.new(deadline: MonotonicTime, is_canceled: Bool) -> Limits {
 }
 
 // `opened_in` is the context of the code that opened the region. An older posting has a lower
-// `serial`, so a region's is lower than those of the regions inside it.
+// `serial`, so a region's is lower than those of the regions inside it. `depth` is how many are
+// around it.
 type Posting<J: Owned, O: Owned> {
   serial: Size,
+  depth: Size,
   opened_in: Context,
   limits: Limits,
   region: Region<J, O>,
@@ -127,8 +129,9 @@ pub fn Board.open(
   claim identical(@slots(result), (old region).slots) and @differs_only_at(result, old self)
 
   lane = @lane_for(owner, opened_in.region)
+  depth = if opened_in.region is some(parent) { @posting(parent).depth + 1 } else { 0 }
   edit postings = @lanes[lane].postings
-  postings.push(Posting { serial: @regions_opened, opened_in, limits, region })
+  postings.push(Posting { serial: @regions_opened, depth, opened_in, limits, region })
   id = RegionId { serial: @regions_opened, lane, level: postings.size - 1 }
   @regions_opened += 1
   id
@@ -211,8 +214,15 @@ fn Board.is_inside(self, id: RegionId, blocker: Blocker, outsider: RegionId? = n
   @is_inside(parent, blocker, outsider)
 }
 
-// Finds the oldest region inside `blocker` that has a task waiting. Outer regions go first, since
-// their tasks tend to be larger, and so need fewer visits to the board.
+// The region with the lowest is helped first. Outer regions go before those inside them, since
+// their tasks tend to be larger, and so need fewer visits to the board. A reader's waiters go by
+// depth even across branches, so that each gets a branch of its own, and no owner is left idle in a
+// small one.
+fn Posting.priority(self, blocker: Blocker) -> (Size, Size) {
+  (if blocker.is_reader() { @depth } else { 0 }, @serial)
+}
+
+// Finds the first region to help among those inside `blocker` that have a task waiting.
 fn Board.find_work(self, blocker: Blocker) -> RegionId? {
   claim if result is some(id) { @is_work(id, blocker) } else { not @has_task_for(blocker) }
 
@@ -220,10 +230,10 @@ fn Board.find_work(self, blocker: Blocker) -> RegionId? {
 
   // Each region in a lane is inside the one before, so remembering the last that was ruled out
   // saves following the same parents again for each.
-  var oldest: RegionId? = none, outsider: RegionId? = none
+  var best: RegionId? = none, best_priority: (Size, Size) = (0, 0), outsider: RegionId? = none
   for at, lane in @lanes {
     for level, posting in lane.postings {
-      invariant if oldest is some(id) {
+      invariant if best is some(id) {
         @is_work(id, blocker)
       } else {
         every id: RegionId {
@@ -231,14 +241,20 @@ fn Board.find_work(self, blocker: Blocker) -> RegionId? {
         }
       }
 
-      if oldest is some(best) and best.serial < posting.serial { break }
+      priority = posting.priority(blocker)
+      if best is not none and best_priority < priority { break }
       if not posting.region.has_waiting_task() { continue }
       id = RegionId { serial: posting.serial, lane: at, level }
-      if @is_inside(id, blocker, outsider) { oldest = id } else { outsider = id }
+      if @is_inside(id, blocker, outsider) {
+        best = id
+        best_priority = priority
+      } else {
+        outsider = id
+      }
     }
   }
 
-  oldest
+  best
 }
 
 spec fn Board.is_work(self, id: RegionId, blocker: Blocker) -> Bool {

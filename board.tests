@@ -101,13 +101,19 @@ test "a new region calls one of a blocker's listeners for each task, a spare, an
 
 // The plain version of a board is a list of these, oldest first. `inside` names everything that
 // can't end until the region has.
-data PlainPosting { id: RegionId, owner: Int, inside: List<Blocker>, waiting: List<Int> }
+data PlainPosting {
+  id: RegionId,
+  owner: Int,
+  inside: List<Blocker>,
+  depth: Size,
+  waiting: List<Int>,
+}
 
 test "it hands out the same tasks as a plain list of regions" (size: u8) {
   var board = Board<Int, Int>.new(), plain = List<PlainPosting>(), holds = [Hold.new(0)].list()
   for step in 0..Int(size) {
     if Sim.below(3) == 0 {
-      holds.push(Hold.new(0))
+      holds.push(Hold.new(0, is_shared: Sim.below(2) == 0))
       open_in_both(edit board, edit plain, step, holds.last_items(Sim.below(2)))
       continue
     }
@@ -115,9 +121,14 @@ test "it hands out the same tasks as a plain list of regions" (size: u8) {
     blocker =
       sim.one_of(holds.map(hold => Blocker.hold(hold)) + plain.map(each => Blocker.region(each.id)))
     started = board.start(blocker)
-    edit posting = plain.first_where(
-      each => each.inside.has(blocker) and not each.waiting.is_empty()
-    ) else {
+    choices = plain.filter(each => each.inside.has(blocker) and not each.waiting.is_empty())
+    choice = if blocker is :hold(hold) and hold.is_shared {
+      choices.min_by(each => each.depth)?.id
+    } else {
+      choices.first()?.id
+    }
+
+    edit posting = plain.first_where(each => each.id == choice) else {
       expect started is none
       continue
     }
@@ -153,8 +164,9 @@ fn open_in_both(
 
   waiting = List.filled_by(1 + Sim.below(3), i => 10 * step + i)
   id = board.post(owner, parent, holds, waiting)
+  depth = inside.count(outer => outer is :region(_))
   inside.push(:region(id))
-  plain.push(PlainPosting { id, owner, inside, waiting })
+  plain.push(PlainPosting { id, owner, inside, depth, waiting })
 }
 
 test "a cancel is recorded for just its own region, and not once that has closed" {

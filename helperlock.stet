@@ -128,7 +128,7 @@ pub fn Worker.hold_shared<J: Task, T: Guarded + Copy, R: Owned, E>(
   claim @context.last_held == old @context.last_held
 
   order.check(@context.last_held, lock.position())
-  hold = Hold.new(@context.board)
+  hold = Hold.new(@context.board, is_shared: true)
   value = if take Locks<T>.share(lock.index, @asker(), hold, sharing.thaw) is :got(lent) {
     lent
   } else {

@@ -5,9 +5,11 @@ import ./order { Position }
 
 // One hold of a lock. No two are ever equal, even if they're holds of the same lock.
 // `board` is the number of the board that lists the regions inside it.
-pub type Hold { key: tasks.Notify, pub readonly board: Int }
+pub type Hold { key: tasks.Notify, pub readonly board: Int, pub readonly is_shared: Bool }
 
-pub fn Hold.new(board: Int) -> Hold { Hold { key: tasks.Notify.new(), board } }
+pub fn Hold.new(board: Int, is_shared: Bool = false) -> Hold {
+  Hold { key: tasks.Notify.new(), board, is_shared }
+}
 
 // Names a region, and says where it is on its board. A later region may take that place, but it has
 // a higher `serial`, so a board never uses an id twice.
@@ -15,6 +17,8 @@ pub data RegionId { serial: Size, lane: Size, level: Size }
 
 // What a thread is waiting for.
 pub type Blocker = hold(Hold) | region(RegionId)
+
+pub fn Blocker.is_reader(self) -> Bool { self is :hold(hold) and hold.is_shared }
 
 // Wakes one waiting thread, and stands for that thread in lists of waiters.
 // The bells of one line have the same key, and rising numbers.

@@ -15,7 +15,7 @@ fn Report.workers_of(self, name: Str) -> Set<Int> {
 test "a report's tasks read the old prices, and are helped by the writers and readers that wait" {
   sim.set_max_delay(0ms)
   has_readers = each(false, true)
-  seen = helped_report(8, has_readers)
+  seen = helped_report(each(8, 2), has_readers)
   expect seen[0].prices == eight_prices and seen[0].ended <= 4100ms
   for waited in seen[1..] { expect waited.got_in == seen[0].ended }
   if has_readers {
