@@ -8,6 +8,10 @@ const nanoseconds_before_tries = [200, 200, 400, 400, 800, 800, 1600, 1600, 1600
 // Once a waiter has sat through this much of a hold, its whole line is served before any newcomer.
 const long_hold = 1ms
 
+// A waiter waits this long before it first helps readers. That gives the helper that called it the
+// time to split its own task, whose parts may be larger than any that were on offer.
+const nanoseconds_for_a_split = 20_000
+
 // So many waiters help at once even on a small machine, in case the tasks wait for something.
 const min_helpers = 3
 
@@ -45,12 +49,17 @@ fn Worker.wait_for<J: Task, T: Guarded, V: Owned>(
     max(@cores - 1, min_helpers),
     asker.has_own_core,
   )
-  var may_cut_in = asker.standing is :holder or asker.has_own_core
+  var may_cut_in = asker.standing is :holder or asker.has_own_core, has_helped = false
   loop {
     match Locks<T>.role_of(lock.index, bell) {
       :sleep => _ = bell.wait_until(forever, () => Locks<T>.role_of(lock.index, bell) != :sleep)
-      // allow(may-not-terminate): a task that's run here can only ask for later locks.
-      :help(holder) => @help_holder(lock, bell, holder)
+      :help(holder) => {
+        if holder.is_shared and not has_helped { @pause(nanoseconds_for_a_split) }
+        has_helped = true
+
+        // allow(may-not-terminate): a task that's run here can only ask for later locks.
+        @help_holder(lock, bell, holder)
+      }
       :stand_by(holder) => @stand_by(lock, bell, holder)
       :watch if not may_cut_in => {
         @watch_turn(lock)
