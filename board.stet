@@ -395,7 +395,8 @@ pub fn Board.stop_listening(edit self, bell: Bell) {
 
 // Returns the bells to ring for a region that has just been opened, which are no longer listed.
 // Listeners with one blocker can stand in for each other, so it takes only one of them for each
-// task, and one more, since one may just be standing by.
+// task, and one more, since one may just be standing by. A reader's listeners are all taken, since
+// another reader may be calling the same ones.
 pub fn Board.call_listeners(edit self, id: RegionId) -> List<Bell> {
   // Nobody is forgotten, and each blocker that the region is inside gets someone to help.
   claim every listener in old @listeners { @listeners.has(listener) or result.has(listener.bell) }
@@ -413,10 +414,9 @@ pub fn Board.call_listeners(edit self, id: RegionId) -> List<Bell> {
       if @belongs_to(id, seen.blocker) { called.any(other => other.blocker == seen.blocker) }
     }
 
-    if called.count(other => other.blocker == listener.blocker) <= waiting
-        and @is_inside(id, listener.blocker) {
-      called.push(listener)
-    }
+    is_needed = listener.blocker.is_reader()
+      or called.count(other => other.blocker == listener.blocker) <= waiting
+    if is_needed and @is_inside(id, listener.blocker) { called.push(listener) }
   }
 
   if called.is_empty() { return [] }

@@ -88,3 +88,13 @@ test "every waiter helps readers whose tasks sleep, though there are more of the
   report = play(:open, [idle, busy] + List.filled(39, waiter))
   expect (try report.end_of("save")) <= 2100ms
 }
+
+test "no waiter sleeps through a task when several readers open regions at once" {
+  sim.set_max_delay(0ms)
+
+  // The first region calls all three waiters, which then listen to every reader.
+  first: List<Step> = [:share(0, [saves("first", 4), :pause(990ms), saves("save", 2)])]
+  other: List<Step> = [:share(0, [:pause(3s), saves("save", 2)])]
+  report = simulate(only: [], () => play(:open, [first, other, other] + List.filled(3, waiter)))
+  expect report.end_of("save") == 5s
+}
