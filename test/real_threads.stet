@@ -8,14 +8,20 @@ fn main() {
 
   // The last of these has more threads than most machines have cores.
   for threads in [2, 4, 32] {
-    for _ in 0..20 {
+    for round in 0..40 {
       programs.check(List.filled_by(threads, _ => {
-        List.filled_by(400 / threads, _ => programs.random_steps(edit rng, 5)).flatten()
+        List
+          .filled_by(
+            400 / threads,
+            _ => programs.random_steps(edit rng, 5, has_readers: round >= 20),
+          )
+          .flatten()
       }))
     }
   }
 
   with_three_waiters(:region(List.filled(1_000_000, [:brief(1)])))
+  with_the_most_threads()
 
   var deep: Step = :hold(1, [:pause])
   for _ in 0..2_000 { deep = :region([[:brief(1)], [deep], [:brief(0)]]) }
@@ -26,4 +32,12 @@ fn with_three_waiters(job: Step) {
   holder: List<Step> = [:hold(0, [job])]
   waiter: List<Step> = [:pause, :pause, :brief(0)]
   programs.check([holder, waiter, waiter, waiter])
+}
+
+// Every other thread is a reader with a region, and the rest are writers.
+fn with_the_most_threads() {
+  reader: Step = :share(0, [:region(List.filled(20, [:pause, :share(1, []), :brief(1)]))])
+  programs.check(
+    List.filled_by(256, i => List.filled(5, if i % 2 == 0 { reader } else { Step.brief(0) }))
+  )
 }

@@ -313,3 +313,34 @@ test "a reader that holds a lock goes ahead of a waiter four times, and then aft
     expect Clock.monotonic() - start == (1 + 4) * 30ms
   })
 }
+
+// Takes the lock again and again, as a reader so many times in four. Returns its longest wait.
+fn longest_wait(edit worker: Worker<Job>, lock: Lock<Counter>, reads_in_four: Int) -> Duration {
+  var longest = 0s
+  for _ in 0..60 {
+    start = Clock.monotonic()
+    stay_in(edit worker, lock, is_reader: Sim.below(4) < reads_in_four)
+    longest = max(longest, Clock.monotonic() - start - 30ms)
+  }
+
+  longest
+}
+
+test "every wait is short, whatever the mix of readers and writers and what they hold" (size: u8) {
+  sim.set_max_delay(0ms)
+  cores.at_most(sim.one_of([8, 1]))
+  rivals = List.filled_by(2 + size % 4, _ => (Sim.below(2) == 0, sim.one_of([0, 2, 4, 4])))
+  lock = Lock<Counter>.at(rivals.size)
+  with Locks = guard(List.filled(rivals.size + 1, Counter {})) {
+    waits = run(rivals.size, worker => {
+      (holds_earlier_lock, reads) = rivals[worker.number]
+      _ = tasks.sleep(7ms * worker.number)
+      if not holds_earlier_lock { return longest_wait(edit worker, lock, reads) }
+      worker.hold_shared(Lock<Counter>.at(0), (reader, _) => longest_wait(edit reader, lock, reads))
+    })
+
+    // Each waiter ahead has its own hold, and may be passed four times.
+    limit = if rivals.all(((_, reads)) => reads == 4) { 0s } else { 5 * 30ms * rivals.size }
+    for wait in waits { expect wait <= limit }
+  }
+}

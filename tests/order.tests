@@ -1,4 +1,4 @@
-import helperlock { Locks, OutOfOrder, Position, Regions, guard, regions }
+import helperlock { Lock, Locks, OutOfOrder, Position, Regions, Task, Worker, guard, regions }
 import sim
 import tasks
 import ./counter { Counter, Journal, first, journal, second }
@@ -75,4 +75,67 @@ test "threads that take two locks in opposite orders don't deadlock" {
 test "a refusal names both locks" {
   refusal = OutOfOrder { held: journal.position(), wanted: second.position() }
   expect "{refusal}" == "can't take lock 1 of rank 1 while lock 0 of rank 2 is held"
+}
+
+// Tries each way to take a lock, from inside a shared hold of the second. The first comes before
+// that, and the journal after it.
+data Probe {}
+
+data Answers { worker: Int, granted: List<Bool>, time: Duration }
+
+Probe is Task {
+  Output = Answers
+
+  fn run(take self, edit worker: Worker<Probe>) -> Answers {
+    _ = tasks.sleep(1s)
+    start = Clock.monotonic()
+    granted = [
+      worker.hold_shared(first, (_, _) => true) catch _ { false },
+      worker.hold_shared(second, (_, _) => true) catch _ { false },
+      worker.hold(second, (_, _) => true) catch _ { false },
+      (worker.brief(second, 0) == 0) catch _ { false },
+      worker.hold_shared(journal, (_, _) => true) catch _ { false },
+      worker.hold(journal, (_, _) => true) catch _ { false },
+    ].list()
+
+    Answers { worker: worker.number, granted, time: Clock.monotonic() - start }
+  }
+}
+
+test "a reader and its tasks are refused its own lock and earlier ones at once" {
+  sim.set_max_delay(0ms)
+  with Regions = regions<Probe>() {
+    answers = Worker<Probe>.on_threads(2, worker => if worker.number == 0 {
+      worker.hold_shared(second, (reader, _) => {
+        [Probe {}.run(edit reader)] + reader.region([Probe {}, Probe {}])
+      })
+    } else {
+      _ = tasks.sleep(1ms)
+      _ = worker.brief(second, 0)
+      List<Answers>()
+    })[0]
+
+    expect answers.map(answer => answer.worker) == [0, 0, 1]
+    for answer in answers {
+      expect answer.granted == [false, false, false, false, true, true] and answer.time == 0s
+    }
+  }
+}
+
+test "a writer is refused a shared hold of its own lock" {
+  expect run(
+    1,
+    worker => worker.hold(second, (holder, _) => holder.hold_shared(second, (_, _) => 0)),
+  ) fails OutOfOrder {
+    held: Position { rank: 1, index: 1 },
+    wanted: Position { rank: 1, index: 1 },
+  }
+}
+
+test "the end of a shared hold brings back the limit from before, even after a failure" {
+  _ = run(1, worker => worker.hold_shared(first, (outer, _) => {
+    expect outer.hold_shared(journal, (inner, _) => inner.brief(second, 1)) fails _
+    expect outer.brief(first, 1) fails _
+    outer.brief(second, 1)
+  }))
 }

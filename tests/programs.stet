@@ -7,18 +7,26 @@ import tasks
 
 const lock_count = 4
 
-// Each `brief` or `hold` that isn't refused adds 1 under its lock.
-pub type Step = pause | brief(Size) | hold(Size, List<Step>) | region(List<List<Step>>)
+// Each `brief` or `hold` that isn't refused adds 1 under its lock. A `share` is a shared hold.
+pub type Step =
+  | pause
+  | brief(Size)
+  | hold(Size, List<Step>)
+  | share(Size, List<Step>)
+  | region(List<List<Step>>)
 
-pub fn random_steps(edit rng: random.Rng, depth: Int) -> List<Step> {
+pub fn random_steps(edit rng: random.Rng, depth: Int, has_readers: Bool) -> List<Step> {
   List.filled_by(1 + rng.below(2), _ => {
     lock = rng.below(lock_count)
-    match rng.below(if depth == 0 { 2 } else { 6 }) {
+    match rng.below(if depth == 0 { 2 } else if has_readers { 9 } else { 6 }) {
       0 => Step.pause
       1 => Step.brief(lock)
       // allow(may-not-terminate): the depth falls, and a step at depth 0 has no inner ones.
-      2 | 3 => Step.hold(lock, random_steps(edit rng, depth - 1))
-      else => Step.region(List.filled_by(rng.below(4), _ => random_steps(edit rng, depth - 1)))
+      2 | 3 => Step.hold(lock, random_steps(edit rng, depth - 1, has_readers))
+      4 | 5 => Step.region(
+        List.filled_by(rng.below(4), _ => random_steps(edit rng, depth - 1, has_readers))
+      )
+      else => Step.share(lock, random_steps(edit rng, depth - 1, has_readers))
     }
   })
 }
@@ -52,6 +60,9 @@ fn run_model(steps: [Step], held: [Size], edit totals: [Int]) {
       :brief(lock) => if is_in_order(held, lock) { totals[lock] += 1 }
       :hold(lock, inner) => if is_in_order(held, lock) {
         totals[lock] += 1
+        run_model(inner, held + [lock], edit totals)
+      }
+      :share(lock, inner) => if is_in_order(held, lock) {
         run_model(inner, held + [lock], edit totals)
       }
       :region(pieces) => for piece in pieces { run_model(piece, held, edit totals) }
@@ -92,16 +103,30 @@ fn run_steps(edit worker: Worker<Piece>, steps: [Step], around: Surroundings) {
   for step in steps {
     match step {
       :pause => _ = tasks.sleep(20us)
-      :brief(lock) =>
-        ask_for(edit worker, lock, around, asker => { _ = asker.brief(Lock<Total>.at(lock), 1) })
+      :brief(lock) => ask_for(
+        edit worker,
+        lock,
+        around,
+        asker => Referee.note_count(lock, asker.brief(Lock<Total>.at(lock), 1)),
+      )
       :hold(lock, inner) => ask_for(edit worker, lock, around, asker => {
         asker.hold(Lock<Total>.at(lock), (holder, total) => {
           insist(Referee.is_unused(lock), "a lock was taken while its region had a task running")
           total.count += 1
+          Referee.note_count(lock, total.count)
           var inside = copy around
           inside.locks.push(lock)
           run_steps(edit holder, inner, inside)
           insist(Referee.is_unused(lock), "a lock is being released while its task runs")
+        })
+      })
+      :share(lock, inner) => ask_for(edit worker, lock, around, asker => {
+        asker.hold_shared(Lock<Total>.at(lock), (reader, total) => {
+          insist(Referee.latest_count(lock) <= total.count, "a reader missed a change")
+          var inside = copy around
+          inside.locks.push(lock)
+          run_steps(edit reader, inner, inside)
+          insist(Referee.latest_count(lock) <= total.count, "a writer got in beside a reader")
         })
       })
       :region(pieces) => run_region(edit worker, pieces, around)
@@ -147,6 +172,8 @@ type Watched {
   waits: List<List<Blocker>>,
   running_under_lock: List<Int> = List.filled(lock_count, 0),
   ended_in_region: List<Int> = [],
+  // The highest count that a writer of each lock has reported.
+  counts: List<Int> = List.filled(lock_count, 0),
 }
 
 locked port Referee = Watched {
@@ -155,6 +182,8 @@ locked port Referee = Watched {
   begin_task,
   end_task,
   is_unused,
+  note_count,
+  latest_count,
   new_region,
   tasks_ended,
 }
@@ -179,6 +208,12 @@ fn Watched.end_task(edit self, around: Surroundings) {
 }
 
 fn Watched.is_unused(self, lock: Size) -> Bool { @running_under_lock[lock] == 0 }
+
+fn Watched.note_count(edit self, lock: Size, count: Int) {
+  @counts[lock] = max(@counts[lock], count)
+}
+
+fn Watched.latest_count(self, lock: Size) -> Int { @counts[lock] }
 
 fn Watched.new_region(edit self) -> Int {
   @ended_in_region.push(0)

@@ -3,7 +3,25 @@ import cores
 test "random programs keep the rules" (seed: u32) {
   cores.at_most(each(4, 2))
   var rng = random.new(seed)
-  expect check(List.filled_by(4, _ => random_steps(edit rng, 4))) succeeds
+  expect check(List.filled_by(4, _ => random_steps(edit rng, 4, has_readers: false))) succeeds
+}
+
+test "random programs with readers keep the rules" (seed: u32) {
+  cores.at_most(each(8, 2))
+  var rng = random.new(seed)
+  expect check(List.filled_by(6, _ => random_steps(edit rng, 4, has_readers: true))) succeeds
+}
+
+test "readers with nested locks and regions keep the rules in every order that's tried" {
+  inner: Step = :share(2, [:region([[:pause], [:brief(3), :share(2, [])]])])
+  programs: List<List<Step>> = [
+    [:share(1, [:region([[inner], [:brief(2)]])])],
+    [:share(1, [:region([[:pause], [inner]])]), :brief(1)],
+    [:hold(0, [:brief(1), :share(1, [])]), inner],
+    [:brief(2), :share(1, [:pause]), :share(0, [])],
+  ]
+
+  expect simulate(only: [], () => check(programs)) succeeds
 }
 
 test "nested locks and regions keep the rules in every order that's tried" {

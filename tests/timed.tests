@@ -70,6 +70,25 @@ test "every wait has just the limits that it's written inside, whoever runs it" 
   expect_written_limits(limit, List.filled_by(2 + Sim.below(4), _ => draw_program()))
 }
 
+// Makes most of the holds shared ones.
+fn with_readers(steps: [Step]) -> List<Step> {
+  steps.map(step => match step {
+    :hold(lock, inner) => if Sim.below(4) == 0 {
+      Step.hold(lock, with_readers(inner))
+    } else {
+      Step.share(lock, with_readers(inner))
+    }
+    :under(limit, inner) => Step.under(limit, with_readers(inner))
+    :region(pieces) => Step.region(pieces.map(piece => with_readers(piece)))
+    else => step
+  })
+}
+
+test "every wait has just those limits when readers share the locks" (_seed: u8) {
+  limit = sim.one_of([Limit.open, draw_limit()])
+  expect_written_limits(limit, List.filled_by(3 + Sim.below(4), _ => with_readers(draw_program())))
+}
+
 test "every wait has just those limits in every order that's tried" {
   saves: Step = :region(List.filled(3, [:sleep("", 2s)]))
   job: Step = :region([
