@@ -50,15 +50,25 @@ fn main() {
 
 fn compare_sections(name: Str, threads: Int, locks: Int) {
   var ordinary = List<Duration>(), brief = List<Duration>(), hold = List<Duration>()
+  var shared = List<Duration>()
   for _ in 0..rounds {
     ordinary.push(time_calls(threads, locks, (_, lock) => Ordinary.add(lock.index, 1)))
     brief.push(time_calls(threads, locks, (worker, lock) => worker.brief(lock, 1)))
     hold.push(time_calls(threads, locks, (worker, lock) => {
       worker.hold(lock, (_, counter) => counter.add(0, 1))
     }))
+
+    shared.push(time_calls(threads, locks, (worker, lock) => {
+      worker.hold_shared(lock, (_, counter) => counter.total)
+    }))
   }
 
-  for (kind, times) in [("ordinary", ordinary), ("brief", brief), ("hold", hold)] {
+  for (kind, times) in [
+    ("ordinary", ordinary),
+    ("brief", brief),
+    ("hold", hold),
+    ("shared", shared),
+  ] {
     print_median("{name}, {kind}", times, calls)
   }
 }

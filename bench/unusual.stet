@@ -75,6 +75,15 @@ fn time_all() {
       )
     }
 
+    for reads in [1, 10, 1_000] {
+      for is_shared in [false, true] {
+        time(
+          "{threads} threads, {reads} reads a write, shared {is_shared}",
+          () => lookups(threads, reads, is_shared),
+        )
+      }
+    }
+
     time(
       "{threads} threads, tasks that sleep",
       () => region(threads, List.filled(2_000, Job.sleep(200us))),
@@ -114,6 +123,22 @@ fn holds(threads: Int, inside: Int, between: Int) {
 
     noise
   })
+}
+
+// A million short reads, by either kind of hold, with a brief section after every so many.
+fn lookups(threads: Int, reads: Int, is_shared: Bool) {
+  _ = Worker<Job>.on_threads(
+    threads,
+    worker => for count in 0..1_000_000 / threads {
+      _ = if is_shared {
+        worker.hold_shared(lock, (_, counter) => counter.total)
+      } else {
+        worker.hold(lock, (_, counter) => counter.total)
+      }
+
+      if count % reads == 0 { _ = worker.brief(lock, 1) }
+    },
+  )
 }
 
 // The first threads each hold a lock of their own while they share 200,000 sections, with a hold

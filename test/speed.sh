@@ -1,5 +1,6 @@
 #!/bin/sh
-# Checks that an uncontended brief section costs at most 1.5 times what an ordinary lock's does.
+# Checks that an uncontended brief section costs at most 1.5 times what an ordinary lock's does,
+# and a shared hold at most twice what a hold does.
 # Other work on the machine can double either of a run's medians and leave the other alone. It only
 # adds time, so this compares the least of each, over five runs or as many as 25.
 set -e
@@ -13,9 +14,10 @@ least() {
 
 for run in $(seq 25); do
   "$folder/bench" >> "$folder/output"
-  ordinary=$(least ordinary) brief=$(least brief)
-  echo "after run $run: ordinary $ordinary ns, brief $brief ns"
-  if [ "$run" -ge 5 ] && awk "BEGIN { exit !($brief > 0 && $brief <= 1.5 * $ordinary) }"; then
+  ordinary=$(least ordinary) brief=$(least brief) hold=$(least hold) shared=$(least shared)
+  echo "after run $run: ordinary $ordinary ns, brief $brief ns, hold $hold ns, shared $shared ns"
+  is_fast="$brief > 0 && $brief <= 1.5 * $ordinary && $shared > 0 && $shared <= 2 * $hold"
+  if [ "$run" -ge 5 ] && awk "BEGIN { exit !($is_fast) }"; then
     exit 0
   fi
 done
