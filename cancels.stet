@@ -61,8 +61,6 @@ fn Relay.send_cancel(self) {
 // Calls `work` under the region's limits, in place of the caller's.
 inline fn Relay.receive_during(self, work: fn()) {
   time_left = @time_left()
-
-  // allow(may-not-terminate): the recursion is the program's own, whose tasks take further locks.
   tasks.uncanceled(forever, () => tasks.limit_waits(time_left, () => tasks.cancel_when(work, () => {
     // `cancel_on_wake` would be cheaper, but a wake that's meant for another key can set it off.
     _ = @limits.on_cancel.wait_until(forever, () => Regions<J>.is_canceled(@board, @region))

@@ -79,6 +79,7 @@ fn Worker.wait_to_apply<J: Task, T: Guarded>(
   lock: Lock<T>,
   request: T.Request,
 ) -> T.Reply {
+  // allow(may-not-terminate): a task that's run during the wait can only ask for later locks.
   @wait_for(lock, :writer, asker => Locks<T>.apply(lock.index, asker, request))
 }
 
@@ -129,7 +130,7 @@ pub fn Worker.hold_shared<J: Task, T: Guarded + Copy, R: Owned, E>(
 
   order.check(@context.last_held, lock.position())
   hold = Hold.new(@context.board, is_shared: true)
-  value = if take Locks<T>.share(lock.index, @asker(), hold, sharing.thaw) is :got(lent) {
+  value = if take Locks<T>.share(lock.index, @asker(), hold, sharing.thaw()) is :got(lent) {
     lent
   } else {
     @wait_to_share(lock, hold)
@@ -175,7 +176,7 @@ fn Worker.wait_to_share<J: Task, T: Guarded + Copy>(
   lock: Lock<T>,
   hold: Hold,
 ) -> Frozen<T> {
-  @wait_for(lock, :reader, asker => Locks<T>.share(lock.index, asker, hold, sharing.thaw))
+  @wait_for(lock, :reader, asker => Locks<T>.share(lock.index, asker, hold, sharing.thaw()))
 }
 
 inline fn Worker.release_shared<J: Task, T: Guarded>(

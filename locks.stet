@@ -95,6 +95,21 @@ fn Contents.holder(self) -> Hold? {
   }
 }
 
+spec fn Contents.has_value(self, value: T) -> Bool {
+  match self {
+    :free(inside) => identical(inside, value)
+    :shared(shared) => identical(shared.value.value, value)
+    :held_by(_) | :changing_form => false
+  }
+}
+
+spec fn Contents.readers(self) -> [Hold] {
+  if self is :shared(shared) { shared.readers } else { [] }
+}
+
+// Whether a writer or any reader has the lock.
+spec fn Contents.is_in_use(self) -> Bool { self is :held_by(_) or @readers().size > 0 }
+
 // Puts the value in the form that a writer needs.
 fn Contents.thaw(edit self) {
   if self is not :shared(_) { return }
@@ -117,16 +132,19 @@ pub locked type LockCell<T: Guarded> {
   turns: Turns = Turns.new(),
   contents: Contents<T>,
 }
+  claim @contents is not :changing_form
   // Nothing else touches the value, or ends a hold.
-  claim every method except [apply, take_out, put_back] { identical(@contents, old @contents) }
+  claim every method except [apply, take_out, share, put_back, stop_sharing] {
+    identical(@contents, old @contents)
+  }
   // Nothing else lets a holder go ahead of the line, or starts the count of those again.
-  claim every method except [apply, take_out, admits, leave_line] {
+  claim every method except [apply, take_out, share, admits, line_admits, leave_line] {
     @line.passes == old @line.passes
   }
 
 pub LockCell<T> is Locks<T> {
   fn apply(edit self, index: Int, asker: Asker, request: T.Request) -> Attempt<T.Reply> {
-    claim (result is :held) == (old @contents is :held_by(_))
+    claim (result is :held) == (old @contents).is_in_use()
     claim if result is not :held { is_fair(asker, result is :got(_), old @line, @line) }
     claim if result is :got(_) {
       @contents is :free(_)
@@ -143,12 +161,14 @@ pub LockCell<T> is Locks<T> {
   }
 
   fn take_out(edit self, index: Int, asker: Asker, hold: Hold) -> Attempt<T> {
-    claim (result is :held) == (old @contents is :held_by(_))
+    claim (result is :held) == (old @contents).is_in_use()
     claim if result is not :held { is_fair(asker, result is :got(_), old @line, @line) }
 
-    // Whoever gets the latest value leaves their Hold in its place, so nobody else can get it.
+    // Whoever gets the latest value leaves their Hold in its place, so nobody else can get it. A
+    // proof can't tell here what a stored Thaw does, so `no_change_is_lost` covers a shared value.
     claim if result is :got(value) {
-      identical(old @contents, :free(value)) and identical(@contents, :held_by(hold))
+      (old @contents is :shared(_) or identical(old @contents, :free(value)))
+        and identical(@contents, :held_by(hold))
     } else {
       identical(@contents, old @contents)
     }
@@ -168,6 +188,31 @@ pub LockCell<T> is Locks<T> {
     hold: Hold,
     take thaw: Thaw<T>,
   ) -> Attempt<Frozen<T>> {
+    spec readers = (old @contents).readers()
+
+    // A writer keeps every reader out, and one that's in line keeps out those who aren't ahead of
+    // it.
+    claim if old @contents is :held_by(_) {
+      result is :held
+    } else if readers.size > 0 {
+      (result is :got(_))
+          == (asker.standing is :first_in_line or not (old @line.accesses).has(:writer))
+        and result is not :turned_away
+        and identical(@line, old @line)
+    } else {
+      result is not :held
+        and is_fair(Asker { ..asker, has_own_core: true }, result is :got(_), old @line, @line)
+    }
+
+    // It's lent the latest value, and its Hold stays on record beside that.
+    claim if result is :got(lent) {
+      (old @contents).has_value(lent.value)
+        and @contents.has_value(lent.value)
+        and @contents.readers() == readers + [hold]
+    } else {
+      identical(@contents, old @contents)
+    }
+
     @check_index(index)
     if @contents is :held_by(_) { return @refuse_during_hold(asker) }
     if @contents.holder() is none {
@@ -192,6 +237,17 @@ pub LockCell<T> is Locks<T> {
   }
 
   fn stop_sharing(edit self, _index: Int, hold: Hold) -> Bell? {
+    // Just that reader leaves, and the last one frees the lock.
+    spec readers = (old @contents).readers()
+    claim readers.find(hold) is some(at)
+      and @contents.readers() == readers[..at] + readers[at + 1..]
+    claim @contents is :shared(shared) and (old @contents).has_value(shared.value.value)
+    claim if (old @line).awaits_hold() and readers.size == 1 {
+      result is not none and result == @line.first
+    }
+
+    claim @line.holds_missed == old @line.holds_missed + Int((old @line).awaits_hold())
+
     :shared(shared) = edit @contents else panic("only a reader that's in can leave")
     shared.leave(hold)
     if shared.readers.is_empty() { return @line.end_hold() }
@@ -215,22 +271,27 @@ pub LockCell<T> is Locks<T> {
 
   fn reopening_bell(self, _index: Int) -> Bell? {
     // Nobody gives way during a hold, which they could be helping with.
-    claim if @contents.holder() is not none { result is none }
+    claim if @contents.is_in_use() { result is none }
 
     if @contents.holder() is none { @line.reopening_bell() } else { none }
   }
 
   fn role_of(edit self, _index: Int, waiter: Bell) -> Role {
-    // Only the first waiter may ask ahead of the line, and it never sleeps while the lock is free.
-    claim (result is :ask | :watch) == (@contents is :free(_) and @line.first == waiter)
+    spec is_reader_first = old @line.size > 0 and (old @line.accesses)[0] is :reader
+    spec is_blocked =
+      old @contents is :held_by(_) or ((old @contents).is_in_use() and not is_reader_first)
+
+    // Only the first waiter may ask ahead of the line, and it never sleeps while it could get in.
+    claim (result is :ask | :watch) == (not is_blocked and @line.first == waiter)
+    claim if is_reader_first { result is not :watch }
 
     // If it waits for a hold, the end of that hold will wake it.
-    claim if @contents is :held_by(_) and @line.first == waiter {
-      result is not :sleep and @line.awaits_hold()
-    }
+    claim if is_blocked and @line.first == waiter { result is not :sleep and @line.awaits_hold() }
 
-    // A waiter only helps the hold that blocks it.
-    claim if result is :help(holder) | :stand_by(holder) { identical(@contents, :held_by(holder)) }
+    // A waiter only helps the hold that blocks it, so it only helps readers from behind a writer.
+    claim if result is :help(holder) | :stand_by(holder) {
+      is_blocked and @contents.holder() == holder
+    }
 
     holder = @first_waiters_blocker() else {
       if not @line.is_first(waiter) { return :sleep }
@@ -247,6 +308,14 @@ pub LockCell<T> is Locks<T> {
 
   // The holds that `holder` stands for, or none if the lock has been free since.
   fn holds_of(self, _index: Int, holder: Hold) -> List<Hold> {
+    claim every hold in result {
+      identical(@contents, :held_by(hold)) or @contents.readers().has(hold)
+    }
+
+    claim if @contents.holder() == holder {
+      result == if @contents is :held_by(_) { [holder] } else { @contents.readers() }
+    }
+
     if @contents.holder() != holder { return [] }
     if @contents is :shared(shared) { shared.readers } else { [holder] }
   }
@@ -254,7 +323,7 @@ pub LockCell<T> is Locks<T> {
   fn recruit(edit self, _index: Int, finder: Bell) -> Bell? { @line.recruit(finder) }
 
   fn note_long_hold(edit self, _index: Int, hold: Hold) {
-    claim identical(@contents, :held_by(hold)) or identical(@line, old @line)
+    claim @contents.holder() == hold or identical(@line, old @line)
 
     if @contents.holder() == hold { @line.note_long_hold() }
   }

@@ -5,11 +5,16 @@ import ./scope { Hold }
 
 // Turns the value back into one that can be changed. That needs a type that could be copied, which
 // only a reader knows it to be, so the first reader leaves this function for the next writer.
-pub type Thaw<T: Owned> = fn(take Sharing<T>) -> T
+pub type Thaw<T: Owned> { call: fn(take Frozen<T>) -> T }
+
+pub fn thaw<T: Owned + Copy>() -> Thaw<T> { Thaw { call: unfreeze } }
+
+// This only copies the value if the program has kept what it was lent.
+fn unfreeze<T: Owned + Copy>(take frozen: Frozen<T>) -> T { frozen.into_owned() }
 
 pub type Sharing<T: Owned> {
   pub readonly value: Frozen<T>,
-  thaw: fn(take Sharing<T>) -> T,
+  pub readonly thaw: Thaw<T>,
   // The holds of the readers who are in, oldest first.
   pub readonly readers: List<Hold> = [],
   // The hold that found the lock free. To waiters, it stands for all the readers until it's free
@@ -33,13 +38,4 @@ pub fn Sharing.leave(edit self, hold: Hold) {
   if @readers.is_empty() { @leader = none }
 }
 
-pub fn Sharing.into_value(take self) -> T {
-  unfreeze = @thaw
-  unfreeze(self)
-}
-
-// This only copies the value if the program has kept what it was lent.
-pub fn thaw<T: Owned + Copy>(take sharing: Sharing<T>) -> T {
-  Sharing { value, .. } = take sharing
-  value.into_owned()
-}
+pub fn Sharing.into_value(take self) -> T { @thaw.call(take @value) }

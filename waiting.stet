@@ -115,26 +115,32 @@ fn Worker.watch_turn<J: Task, T: Guarded>(edit self, lock: Lock<T>) {
   Locks<T>.note_turn(lock.index, was_busy: slack > 0)
 }
 
-// Waits until the writer or any of the readers has tasks and runs those, or until this waiter's
-// role changes. No reader gets in while anyone is helping, so those that it finds at first are all.
+// Waits until the writer or one of the readers has tasks and runs those, or until this waiter's
+// role changes. No reader can join while a writer is first in line, so `holds` misses none.
 fn Worker.help_holder<J: Task, T: Guarded>(edit self, lock: Lock<T>, bell: Bell, holder: Hold) {
   holds = Locks<T>.holds_of(lock.index, holder)
   @sit_through(lock, bell, :help(holder), holder, holds)
-  for hold in holds { @run_tasks_of(lock, bell, hold) }
-}
-
-// Runs one hold's tasks until it has none left to start.
-fn Worker.run_tasks_of<J: Task, T: Guarded>(edit self, lock: Lock<T>, bell: Bell, holder: Hold) {
-  var step = Regions<J>.next_step(holder.board, :hold(holder))
-  if step is not :run(_) { return }
+  (hold, first) = take start_a_task<J>(holds) else return
   ring(Locks<T>.recruit(lock.index, bell))
+  var step: Step<J, J.Output> = :run(first)
   while take step is :run(assignment) {
     step = under_its_limits(
-      holder.board,
+      hold.board,
       assignment,
-      next => report<J>(holder.board, :hold(holder), @carry_out(holder.board, next)),
+      next => report<J>(hold.board, :hold(hold), @carry_out(hold.board, next)),
     )
   }
+}
+
+// Takes a task from the first of the holds that has one waiting.
+fn start_a_task<J: Task>(holds: [Hold]) -> (Hold, Assignment<J>)? {
+  for hold in holds {
+    if take Regions<J>.next_step(hold.board, :hold(hold)) is :run(assignment) {
+      return (hold, assignment)
+    }
+  }
+
+  none
 }
 
 // Waits until the hold has tasks, and then times them for a millisecond, unless its role changes.

@@ -20,6 +20,8 @@ type LockCall =
   | apply(Asker, Int)
   | take_out(Asker, Hold)
   | put_back(Int)
+  | share(Asker, Hold)
+  | stop_sharing(Hold)
   | join_line(Bell, Access, Size, Bool)
   | role_of(Bell)
   | recruit(Bell)
@@ -28,30 +30,45 @@ type LockCall =
   | note_turn(Bool)
   | leave_line(u8)
 
-// Only one thread has the value at a time, and each finds all the changes before its own.
+// A writer has the value alone, and each reader and writer finds all the changes before its own.
 fn no_change_is_lost(calls: [LockCall]) -> Bool {
   claim result
 
-  var cell = guard([History {}]).remove(0), lent: History? = none, changes = List<Int>()
+  var cell = guard([History {}]).remove(0)
+  var lent: History? = none
+  var changes = List<Int>()
+  var readers = 0
   for call in calls {
+    invariant readers == cell.contents.readers().size
     invariant match cell.contents {
       :free(value) => lent is none and value.changes == changes
-      :shared(_) | :changing_form => false
+      :shared(shared) => lent is none
+        and shared.value.changes == changes
+        and identical(shared.thaw, sharing.thaw<History>())
+      :changing_form => false
       :held_by(_) => lent is some(value) and value.changes == changes
     }
 
     match call {
       :apply(asker, change) => if cell.apply(0, asker, change) is :got(count) {
         changes.push(change)
-        if lent is not none or count != changes.size { return false }
+        if lent is not none or readers > 0 or count != changes.size { return false }
       }
       :take_out(asker, hold) => if take cell.take_out(0, asker, hold) is :got(value) {
-        if lent is not none or value.changes != changes { return false }
+        if lent is not none or readers > 0 or value.changes != changes { return false }
         lent = value
       }
       :put_back(change) => if take lent.take() is some(value) {
         changes.push(change)
         _ = cell.put_back(0, History { changes: value.changes + [change] })
+      }
+      :share(asker, hold) => if cell.share(0, asker, hold, sharing.thaw()) is :got(value) {
+        if lent is not none or value.changes != changes { return false }
+        readers += 1
+      }
+      :stop_sharing(hold) => {
+        _ = cell.stop_sharing(0, hold)
+        readers -= 1
       }
       else => answer_about_line(edit cell, call)
     }
@@ -61,7 +78,9 @@ fn no_change_is_lost(calls: [LockCall]) -> Bool {
 }
 
 // What the first waiter has lost to. A hold counts if it refused the waiter, or the waiter saw it.
-data Losses { holds: Int = 0, newcomers_holds: Int = 0, passes: Int = 0 }
+// Readers that are in together count as one hold, and `late_readers` are any that joined them while
+// a writer was in line.
+data Losses { holds: Int = 0, newcomers_holds: Int = 0, passes: Int = 0, late_readers: Int = 0 }
 
 // Whatever the lock's state and its other threads do, the first waiter's losses are few. This stops
 // when that's served. A newcomer's brief section isn't a loss, since it leaves the lock free.
@@ -69,11 +88,12 @@ fn first_waiter_is_not_kept_out(edit cell: LockCell<History>, calls: [LockCall])
   require cell.line.size > 0, cell.index == 0
 
   claim result.passes <= 4 and result.newcomers_holds <= 4 and result.holds <= 8
+  claim result.late_readers == 0
 
   waiter = cell.line.first else panic("the line has a waiter")
   var losses = Losses {}, is_seen = false, is_pass = false
   for call in calls {
-    spec is_held = cell.contents is :held_by(_)
+    spec is_held = cell.contents.is_in_use()
     spec newcomers_left = if cell.line.owed > 0 {
       Int(is_held and not is_pass)
     } else {
@@ -81,7 +101,7 @@ fn first_waiter_is_not_kept_out(edit cell: LockCell<History>, calls: [LockCall])
     }
 
     invariant if is_seen { is_held and cell.line.awaits_hold() }
-    invariant losses.passes <= cell.line.passes
+    invariant losses.passes <= cell.line.passes and losses.late_readers == 0
     invariant losses.newcomers_holds + newcomers_left <= 4
     invariant losses.holds + Int(is_pass) <= losses.newcomers_holds + losses.passes
 
@@ -101,8 +121,27 @@ fn first_waiter_is_not_kept_out(edit cell: LockCell<History>, calls: [LockCall])
         :held => if asker.standing is :first_in_line { is_seen = true }
         :turned_away => {}
       }
-      :put_back(_) => {
-        _ = cell.put_back(0, History {})
+      :share(asker, hold) => {
+        was_free = cell.contents.holder() is none
+        match cell.share(0, asker, hold, sharing.thaw()) {
+          :got(_) if asker.standing is :first_in_line => break
+          :got(_) if not was_free => if cell.line.accesses.has(:writer) { losses.late_readers += 1 }
+          :got(_) => if asker.standing is :holder {
+            losses.passes += 1
+            is_pass = true
+          }
+          :held => if asker.standing is :first_in_line { is_seen = true }
+          :turned_away => {}
+        }
+      }
+      :put_back(_) | :stop_sharing(_) => {
+        _ = if call is :stop_sharing(hold) {
+          cell.stop_sharing(0, hold)
+        } else {
+          cell.put_back(0, History {})
+        }
+
+        if cell.contents.holder() is not none { continue }
         if is_seen { losses.holds += 1 }
         if is_seen and not is_pass { losses.newcomers_holds += 1 }
         is_seen = false
@@ -129,6 +168,6 @@ fn answer_about_line(edit cell: LockCell<History>, call: LockCall) {
     :note_pace(hold, pace) => cell.note_pace(0, hold, pace)
     :note_turn(was_busy) => cell.note_turn(0, was_busy)
     :leave_line(worker) => _ = cell.leave_line(0, worker)
-    :apply(_, _) | :take_out(_, _) | :put_back(_) => {}
+    :apply(_, _) | :take_out(_, _) | :put_back(_) | :share(_, _) | :stop_sharing(_) => {}
   }
 }

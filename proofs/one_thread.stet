@@ -3,7 +3,12 @@
 part of helperlock
 
 // One thing that a thread, a job or a task can do with its Worker.
-type Action = brief(Size) | hold(Size, List<Action>) | region(List<Script>) | give_up
+type Action =
+  | brief(Size)
+  | hold(Size, List<Action>)
+  | share(Size, List<Action>)
+  | region(List<Script>)
+  | give_up
 
 data Script { actions: List<Action> }
 
@@ -28,6 +33,10 @@ fn record_is_restored(edit worker: Worker<Script>, actions: [Action]) fails Gave
       :brief(index) => _ = worker.brief(Lock<History>.at(index), 0)
       :hold(index, inner) =>
         worker.hold(Lock<History>.at(index), (holder, _) => record_is_restored(edit holder, inner))
+      :share(index, inner) => worker.hold_shared(
+        Lock<History>.at(index),
+        (reader, _) => record_is_restored(edit reader, inner),
+      )
       :region(scripts) => _ = worker.region(scripts)
       :give_up => fail GaveUp {}
     }
@@ -81,6 +90,44 @@ fn job_runs_under_its_lock(edit worker: Worker<Numbered>, lock: Lock<History>, g
   })
 }
 
+// The same goes for a reader's job, which gives up just its own hold.
+fn reader_runs_under_its_lock(edit worker: Worker<Numbered>, lock: Lock<History>, gives_up: Bool)
+    fails GaveUp | OutOfOrder {
+  spec outside = old worker.context
+  spec is_in_order = (old worker).may_take(lock)
+  claim fails == (gives_up or not is_in_order)
+  claim if not is_in_order {
+    Locks<History>.share never called and Worker.wait_for never called
+  }
+
+  claim note_job.calls.size == Int(is_in_order)
+  claim Locks<History>.stop_sharing.calls.size == Int(is_in_order)
+  claim before Locks<History>.share { Locks<History>.share never returned :got(_) }
+  claim before note_job(inside, value) {
+    last Locks<History>.share(index, _, hold, _) returned :got(lent)
+      and index == lock.index
+      and lent.value == value
+      and hold.board == outside.board
+      and identical(inside, Context {
+        ..outside,
+        holds: outside.holds + [hold],
+        last_held: lock.position(),
+      })
+  }
+
+  claim before Locks<History>.stop_sharing(index, ended) {
+    index == lock.index
+      and note_job returned _
+      and last Locks<History>.share(_, _, hold, _) returned _
+      and ended == hold
+  }
+
+  worker.hold_shared(lock, (reader, value) => {
+    note_job(reader.context, value.value)
+    if gives_up { fail GaveUp {} }
+  })
+}
+
 fn note_job(_inside: Context, _value: History) {}
 
 // A brief section is refused before its lock is asked for, or else its request is answered once.
@@ -101,23 +148,27 @@ fn request_is_answered_once(edit worker: Worker<Numbered>, lock: Lock<History>, 
   worker.brief(lock, change)
 }
 
-fn take_once(edit worker: Worker<Numbered>, lock: Lock<History>, is_brief: Bool) fails OutOfOrder {
-  if is_brief {
-    _ = worker.brief(lock, 0)
-  } else {
-    worker.hold(lock, (_, _) => {})
+type Way = brief | hold | share
+
+fn take_once(edit worker: Worker<Numbered>, lock: Lock<History>, way: Way) fails OutOfOrder {
+  match way {
+    :brief => _ = worker.brief(lock, 0)
+    :hold => worker.hold(lock, (_, _) => {})
+    :share => worker.hold_shared(lock, (_, _) => {})
   }
 }
 
 // What's proved of a lock's line rests on what its callers tell it.
-fn waiter_keeps_to_the_line(edit worker: Worker<Numbered>, lock: Lock<History>, is_brief: Bool)
+fn waiter_keeps_to_the_line(edit worker: Worker<Numbered>, lock: Lock<History>, way: Way)
     fails OutOfOrder {
   claim before Locks<History>.apply(_, asker, _) { is_honest(asker, old worker) }
   claim before Locks<History>.take_out(_, asker, _) { is_honest(asker, old worker) }
+  claim before Locks<History>.share(_, asker, _, _) { is_honest(asker, old worker) }
 
   // It joins the lock's line at most once, and moves that up just when it has been served.
-  claim before Locks<History>.join_line(index, _, _, helpers, has_core_each) {
+  claim before Locks<History>.join_line(index, _, access, helpers, has_core_each) {
     index == lock.index
+      and (access is :reader) == (way is :share)
       and helpers == max(old worker.cores - 1, 3)
       and has_core_each == (old worker.threads <= old worker.cores)
       and Locks<History>.join_line never called
@@ -126,16 +177,17 @@ fn waiter_keeps_to_the_line(edit worker: Worker<Numbered>, lock: Lock<History>, 
   claim before Locks<History>.leave_line(index, _) {
     index == lock.index
       and (last Locks<History>.apply returned :got(_)
-        or last Locks<History>.take_out returned :got(_))
+        or last Locks<History>.take_out returned :got(_)
+        or last Locks<History>.share returned :got(_))
   }
 
   claim Locks<History>.leave_line.calls.size == Locks<History>.join_line.calls.size
 
-  take_once(edit worker, lock, is_brief)
+  take_once(edit worker, lock, way)
 }
 
 // It waits out one other thread's turn at most, and none if it holds a lock or has its own core.
-fn waiter_watches_one_turn(edit worker: Worker<Numbered>, lock: Lock<History>, is_brief: Bool)
+fn waiter_watches_one_turn(edit worker: Worker<Numbered>, lock: Lock<History>, way: Way)
     fails OutOfOrder {
   claim before Worker.watch_turn {
     old worker.context.last_held is none
@@ -143,26 +195,27 @@ fn waiter_watches_one_turn(edit worker: Worker<Numbered>, lock: Lock<History>, i
       and Worker.watch_turn never called
   }
 
-  take_once(edit worker, lock, is_brief)
+  take_once(edit worker, lock, way)
 }
 
 // A holder that's refused a free lock lets the line move up before it joins, so that the line can
 // empty. No real Worker has 0 threads, but its type allows that.
-fn refused_holder_gives_way(edit worker: Worker<Numbered>, lock: Lock<History>, is_brief: Bool)
+fn refused_holder_gives_way(edit worker: Worker<Numbered>, lock: Lock<History>, way: Way)
     fails OutOfOrder {
   claim before Locks<History>.join_line {
     old worker.context.last_held is none
       or Locks<History>.reopening_bell(lock.index) called
       or last Locks<History>.apply returned :held
       or last Locks<History>.take_out returned :held
+      or last Locks<History>.share returned :held
       or old worker.threads == 0
   }
 
-  take_once(edit worker, lock, is_brief)
+  take_once(edit worker, lock, way)
 }
 
 // Those further down the line are asleep, and rely on it to say when a hold has become long.
-fn waiter_reports_a_long_hold(edit worker: Worker<Numbered>, lock: Lock<History>, is_brief: Bool)
+fn waiter_reports_a_long_hold(edit worker: Worker<Numbered>, lock: Lock<History>, way: Way)
     fails OutOfOrder {
   claim before Worker.wait_for_task(_, _, _, role, _, limit) {
     limit <= 1ms
@@ -170,23 +223,30 @@ fn waiter_reports_a_long_hold(edit worker: Worker<Numbered>, lock: Lock<History>
         and Locks<History>.note_long_hold(lock.index, holder) called)
   }
 
-  take_once(edit worker, lock, is_brief)
+  take_once(edit worker, lock, way)
 }
 
 // Whoever it leaves something to do is woken.
-fn waiter_wakes_others(edit worker: Worker<Numbered>, lock: Lock<History>, is_brief: Bool)
+fn waiter_wakes_others(edit worker: Worker<Numbered>, lock: Lock<History>, way: Way)
     fails OutOfOrder {
   claim after Locks<History>.leave_line returned some(next) { Bell.ring(next) called }
   claim after Locks<History>.put_back returned some(next) { Bell.ring(next) called }
+  claim after Locks<History>.stop_sharing returned some(next) { Bell.ring(next) called }
   claim after Locks<History>.recruit returned some(next) { Bell.ring(next) called }
   claim after Regions<Numbered>.finish returned (some(owner), _) { Bell.ring(owner) called }
 
-  take_once(edit worker, lock, is_brief)
+  take_once(edit worker, lock, way)
 }
 
-fn waiter_helps_its_blocker(edit worker: Worker<Numbered>, lock: Lock<History>, is_brief: Bool)
+fn waiter_helps_its_blocker(edit worker: Worker<Numbered>, lock: Lock<History>, way: Way)
     fails OutOfOrder {
-  // It only asks for the tasks of a hold that has blocked it.
+  // It only asks for the tasks of holds that have blocked it.
+  claim before Locks<History>.holds_of(_, holder) {
+    any Locks<History>.role_of(index, _) returned role {
+      index == lock.index and (role == :help(holder) or role == :stand_by(holder))
+    }
+  }
+
   claim before Regions<Numbered>.next_step(board, blocker) { is_blocked_by(lock, board, blocker) }
   claim before Regions<Numbered>.finish(board, _, _, blocker) {
     is_blocked_by(lock, board, blocker)
@@ -197,7 +257,7 @@ fn waiter_helps_its_blocker(edit worker: Worker<Numbered>, lock: Lock<History>, 
   claim before Regions<Numbered>.finish(_, ticket, output, _) { is_output_for(ticket, output) }
   claim Numbered.run.calls.size == Regions<Numbered>.finish.calls.size
 
-  take_once(edit worker, lock, is_brief)
+  take_once(edit worker, lock, way)
 }
 
 // A thread only says that it's first in line when the lock has just told it so.
@@ -215,8 +275,8 @@ spec fn is_honest(asker: Asker, worker: Worker<Numbered>) -> Bool {
 }
 
 spec fn is_blocked_by(lock: Lock<History>, board: Int, blocker: Blocker) -> Bool {
-  any Locks<History>.role_of(index, _) returned :help(holder) {
-    index == lock.index and blocker == :hold(holder) and board == holder.board
+  any Locks<History>.holds_of(index, _) returned holds {
+    index == lock.index and blocker is :hold(hold) and holds.has(hold) and board == hold.board
   }
 }
 
@@ -271,13 +331,13 @@ fn only_owners_cancel(
   edit worker: Worker<Numbered>,
   pieces: [Numbered],
   lock: Lock<History>,
-  is_brief: Bool,
+  way: Way,
 ) fails OutOfOrder {
   claim before Regions<Numbered>.cancel(board, id) {
     board == old worker.context.board and is_own_region(:region(id))
   }
 
-  take_once(edit worker, lock, is_brief)
+  take_once(edit worker, lock, way)
   _ = worker.region(pieces)
 }
 
