@@ -1,5 +1,5 @@
 #!/bin/sh
-# Adds the package to another program, as README.md says to, and builds the example and some
+# Adds the package to another program, as README.md says to, and builds the examples and some
 # misuses there.
 set -e
 package=$PWD
@@ -13,10 +13,10 @@ head -n 1 "$package/package.stet" > package.stet
 stet add "$package" local/helperlock 2>&1 | grep 'NOT TRUSTED'
 sed '/^package local\/helperlock/s/$/ trusted/' package.stet > trusting && mv trusting package.stet
 
-# Builds the example, with the sed command $1 applied to it.
+# Builds the basic example, or the one that $2 names, with the sed command $1 applied to it.
 build() {
-  sed -e 's|^import helperlock|import local/helperlock|' -e "$1" "$package/examples/basic.stet" \
-    > src/main.stet
+  sed -e 's|^import helperlock|import local/helperlock|' -e "$1" \
+    "$package/examples/${2:-basic}.stet" > src/main.stet
   stet build src/main.stet -o program
 }
 
@@ -35,6 +35,16 @@ test "$(./program)" = 'raised the prices'
 build 's/_worker: \(.*\) { @cents/worker: \1 { worker.hold(prices_lock, (_, _) => {}) catch _ {}; @cents/'
 grep -q 'worker.hold(prices_lock, (_, _)' src/main.stet
 stet prove
+
+build '' report
+test "$(./program | grep -c '^the total is 10000000$')" = 3
+stet prove
+
+# Only a shared hold needs a value that could be copied.
+unique='s/^data Prices/unique type Prices/'
+build "$unique"
+test "$(./program)" = 'raised the prices'
+refused 'needs a type that can be copied' build "$unique" report
 
 # An index that was never guarded mustn't become a second name for another lock.
 build 's/\.at(0)/.at(1)/'
