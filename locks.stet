@@ -95,6 +95,10 @@ fn Contents.holder(self) -> Hold? {
   }
 }
 
+fn Contents.is_free(self) -> Bool {
+  self is :free(_) or (self is :shared(shared) and shared.readers.is_empty())
+}
+
 spec fn Contents.has_value(self, value: T) -> Bool {
   match self {
     :free(inside) => identical(inside, value)
@@ -112,14 +116,13 @@ spec fn Contents.is_in_use(self) -> Bool { self is :held_by(_) or @readers().siz
 
 // Puts the value in the form that a writer needs.
 fn Contents.thaw(edit self) {
-  if self is not :shared(_) { return }
+  hint.no_inline()
   :shared(shared) = take replace(edit self, :changing_form) else panic("it was shared")
   self = :free(shared.into_value())
 }
 
 // Puts the value in the form that readers need.
 fn Contents.freeze(edit self, take thaw: Thaw<T>) {
-  if self is not :free(_) { return }
   :free(value) = take replace(edit self, :changing_form) else panic("it was free")
   self = :shared(Sharing.new(value, thaw))
 }
@@ -153,9 +156,9 @@ pub LockCell<T> is Locks<T> {
     }
 
     @check_index(index)
-    if @contents.holder() is not none { return @refuse_during_hold(asker) }
+    if not @contents.is_free() { return @refuse_during_hold(asker) }
     if not @admits(asker) { return :turned_away }
-    @contents.thaw()
+    if @contents is :shared(_) { @contents.thaw() }
     :free(value) = edit @contents else panic("the lock is free")
     :got(value.apply(request))
   }
@@ -174,9 +177,9 @@ pub LockCell<T> is Locks<T> {
     }
 
     @check_index(index)
-    if @contents.holder() is not none { return @refuse_during_hold(asker) }
+    if not @contents.is_free() { return @refuse_during_hold(asker) }
     if not @admits(asker) { return :turned_away }
-    @contents.thaw()
+    if @contents is :shared(_) { @contents.thaw() }
     :free(value) = take replace(edit @contents, :held_by(hold)) else panic("the lock was free")
     :got(value)
   }
@@ -215,14 +218,14 @@ pub LockCell<T> is Locks<T> {
 
     @check_index(index)
     if @contents is :held_by(_) { return @refuse_during_hold(asker) }
-    if @contents.holder() is none {
+    if @contents.is_free() {
       // Turns are for writers, since a reader mustn't wait for the jobs of another.
       if not @line_admits(asker) { return :turned_away }
     } else if asker.standing is not :first_in_line and @line.has_writer() {
       return :held
     }
 
-    @contents.freeze(thaw)
+    if @contents is :free(_) { @contents.freeze(thaw) }
     :shared(shared) = edit @contents else panic("no writer has the lock")
     :got(shared.enter(hold))
   }
@@ -273,7 +276,7 @@ pub LockCell<T> is Locks<T> {
     // Nobody gives way during a hold, which they could be helping with.
     claim if @contents.is_in_use() { result is none }
 
-    if @contents.holder() is none { @line.reopening_bell() } else { none }
+    if @contents.is_free() { @line.reopening_bell() } else { none }
   }
 
   fn role_of(edit self, _index: Int, waiter: Bell) -> Role {
@@ -333,7 +336,7 @@ pub LockCell<T> is Locks<T> {
   }
 
   fn activity(self, _index: Int) -> Activity {
-    Activity { asks: @turns.asks, is_held: @contents.holder() is not none }
+    Activity { asks: @turns.asks, is_held: not @contents.is_free() }
   }
 
   fn note_turn(edit self, _index: Int, was_busy: Bool) {
