@@ -87,7 +87,7 @@ fn Worker.wait_to_apply<J: Task, T: Guarded>(
 // Holds the lock for as long as `job` runs, and lends it the lock's value. Threads that ask for the
 // lock meanwhile help with the regions that the job opens. If the job fails, the lock is released,
 // and the edits that it has made stay.
-pub fn Worker.hold<J: Task, T: Guarded, R: Owned, E>(
+pub inline fn Worker.hold<J: Task, T: Guarded, R: Owned, E>(
   edit self,
   lock: Lock<T>,
   job: fn(edit Worker<J>, edit T) -> R fails E | OutOfOrder,
