@@ -34,6 +34,7 @@ A reader is a job that has a shared hold. Brief sections and other holds are wri
 - A task uses the providers of the thread that runs it, and not those of its region's opener.
 - At least three waiters help at once, even on a machine with fewer cores.
 - A region's tasks start in order, and a helper takes from the oldest region that it may help. A reader's waiter takes from the least nested, and then the oldest. With several readers, it tries them in the order that they got in, and stays with one until that has no task left to start.
+- A waiter spins for about 20 microseconds before it first helps readers, so that the helper before it can split its task.
 - A reader only helps other readers while it's waiting behind a writer.
 - A region may be opened with no lock held. Outside a task, its owner then runs all of it.
 - A deadline is passed on to within 2 ms, however deep the nest. So a shield that's due less than 2 ms after the deadline of the region around it may end with that.

@@ -1,5 +1,5 @@
 # helperlock
-Locks whose waiters help. A thread that has a large job to do under a lock publishes it as a *region*, which is a list of tasks. Threads that are blocked by that lock run those tasks, and so get their turn sooner. A task may take further locks and open regions of its own.
+Locks whose waiters help. A thread that has a large job to do under a lock publishes it as a *region*, which is a list of tasks. Threads that are blocked by that lock run those tasks, and so get their turn sooner. A task may take further locks and open regions of its own. Jobs that only read can share a lock.
 
 ## Using it
     stet add PATH/TO/helperlock local/helperlock
@@ -57,9 +57,10 @@ fn main() {
 | `Worker<J>.on_threads(n, work)` | Runs `work` on 1 to 256 threads, and returns their results. Call it in main's own task, inside those providers. |
 | `worker.brief(lock, request)` | Runs the value's `apply` as a brief critical section, and returns its reply. |
 | `worker.hold(lock, job)` | Lends the value to `job`, and keeps the lock until that returns or fails. |
+| `worker.hold_shared(lock, job)` | The same for a job that only reads, which is lent a `Frozen<T>`. Any number can be in at once. T has to be a type that could be copied. |
 | `worker.region(tasks)` | Runs the tasks with whoever they block, and returns their outputs in order. |
 
-- **Order.** Locks are taken by rising `rank`, and within a rank by rising index. Otherwise `brief` and `hold` fail at once with `OutOfOrder`. A task counts as holding its region's locks.
+- **Order.** Locks are taken by rising `rank`, and within a rank by rising index. Otherwise `brief`, `hold` and `hold_shared` fail at once with `OutOfOrder`, so a reader can't take its own lock again in any way. A task counts as holding its region's locks.
 - **Tasks own their pieces.** Move a part of the value into each task, and put the outputs back together. A task can't fail, so return any error in its output. A region costs about 0.6 microseconds, and each task's trip through it up to a few hundred nanoseconds, so give a task some microseconds of work, and a region ten or more, or help can make the job slower. A helper's trip also costs up to 6 ns for each region that the job has open, which matters once they're nested hundreds deep.
 - **A task uses the providers of whichever thread runs it.** A `with` around `region` doesn't reach the helpers, so provide what the tasks share around `on_threads`.
 - **A task has the deadline, the cancels and the shield that were in force where its region was opened,** whichever thread runs it, and no others. So the whole run's limits reach it unless its job is inside `tasks.uncanceled`, and a waiter's own never do. A task that's cut short still runs once and returns its output, and no limit ends a wait for a lock or a region.
@@ -68,9 +69,50 @@ fn main() {
 - **Waiters form a line.** As many help as there are cores to spare, and more join if the tasks are long or wait for something. Those who helped with a hold go before any newcomer that holds no lock. So does the whole line, once the waiter that's next to help has sat through a millisecond of the hold.
 - **Don't keep a waiting thread busy in another task of its own.** A lock that's being kept for its first waiter stays unused until that thread gets to run, though it's free, and everyone behind waits too. An ordinary lock never does that.
 - **Nobody is kept out.** Threads that hold a lock, or run a task under one, may go ahead of a later lock's line, but only **four** times between them before its first waiter is served.
-- **With more threads than cores, a lock in constant use is used by turns,** so that its value stays in one core's cache. A turn lasts from 0.1 ms to a few, depending on the sections' length. The first in line spins meanwhile, and the rest sleep. With a core for each thread there are no turns.
-- **Every lock is exclusive,** even for a request that only reads.
+- **With more threads than cores, a lock in constant use is used by turns,** so that its value stays in one core's cache. A turn lasts from 0.1 ms to a few, depending on the sections' length. The first in line spins meanwhile, and the rest sleep. With a core for each thread there are no turns, and readers never take them.
+- **`brief` and `hold` are exclusive,** even if they only read.
 - **A panic ends the process,** so no lock is left held.
+
+## Readers
+A job that has a shared hold is a *reader*, and brief sections and other holds are *writers*. A reader sees every change that was made before it got in, and none while it's in. This report, from examples/report.stet, is split into tasks that all refer to the same prices:
+
+```stet
+data Subtotal { prices: Frozen<Prices>, from: Size }
+
+const prices_per_task = 100_000
+
+Subtotal is Task {
+  Output = Int
+
+  fn run(take self, edit _worker: Worker<Subtotal>) -> Int {
+    @prices.cents[@from..].first_items(prices_per_task).sum()
+  }
+}
+
+fn report(edit worker: Worker<Subtotal>) -> Int {
+  worker.hold_shared(prices_lock, (reader, prices) => {
+    count = prices.cents.size.ceil_div(prices_per_task)
+    pieces = List.filled_by(count, i => Subtotal { prices, from: i * prices_per_task })
+    reader.region(pieces).sum()
+  })
+}
+```
+
+- **Nothing is copied,** for a reader, its tasks or the next writer. Give a task the `Frozen` itself, since storing one of its fields would copy that.
+- **Don't keep the `Frozen` once the job has ended.** If you do, it never changes and keeps nobody out, but the next writer copies the whole value while it has the lock.
+- **Readers and writers wait in one line.** Once a writer is in it, later readers wait behind that, and readers that are next to each other go in together. Each shared hold counts as a hold in the limits on going ahead of the line.
+- **Only waiters help.** Writers that wait, and readers behind them, run the tasks of any reader that's in. With no writer waiting, each reader runs its own.
+
+test/reports.stet times 20 million prices. These are medians of five runs on four cores:
+
+| | Time |
+|-|-:|
+| Three readers make twenty reports each | 397 ms |
+| The same with no lock | 395 ms |
+| The longest lookup by a fourth reader meanwhile | 0.05 ms |
+| One report of 200 tasks, alone | 20 ms |
+| The same, with three writers waiting | 5.3 ms |
+| 1,000 shared holds with a region of two, and a brief section after each | 1.1 ms |
 
 ## The demo
 demo/ has a search tree that rebuilds any subtree that has grown lopsided. A large rebuild splits into nested regions, whose tasks take a second lock to record who did the work.
@@ -121,10 +163,12 @@ Those keys lie close together, so each takes two bytes. Keys that are far apart 
 
 bench/main.stet times single calls, as below, and bench/stalls.stet compares the stalls of sections made back to back. bench/unusual.stet times loads that don't suit the line or the turns, such as sections made inside another lock, which have to stop for each waiter.
 
-| Adding 1 under a lock | Ordinary lock | `brief` | `hold` |
-|-|-:|-:|-:|
-| Uncontended | 21 ns | 24 ns | 51 ns |
-| Four threads on one lock | 107 ns | 124 ns | 293 ns |
+| Adding 1 under a lock, or reading | Ordinary lock | `brief` | `hold` | `hold_shared` |
+|-|-:|-:|-:|-:|
+| Uncontended | 25 ns | 35 ns | 74 ns | 94 ns |
+| Four threads on one lock | 143 ns | 211 ns | 509 ns | 576 ns |
+
+Those are medians of seven runs, on a slower machine than the rest of this section's. Readers still take the underlying lock to get in and out, so lookups this short gain nothing from running side by side. A read and a write by turns cost about 70 ns more, since the value changes form each time.
 
 Most of a region's cost is the Stet task that passes on its cancels, which also takes about 2 KB while the region is open. A helper starts one too, each time that it moves to another region. These are medians of five runs, with tasks that do nothing:
 
@@ -137,16 +181,16 @@ Most of a region's cost is the Stet task that passes on its cancels, which also 
 ## What's proved, and what's tested
 Stet runs one call at a time on each lock, and on each board of regions. The proofs assume that, and come in two halves. One is about a lock or a board, for any order of calls by any threads. The other is about one thread's calls, whatever the answers. Each half is proved, but no proof joins them. They're for the task and value types that this project uses. The claims that count or order calls, in proofs/, use a value that lists its changes and a task that takes no locks.
 
-**One thread at a time**
-- While a job has a lock's value, nobody else gets it, and each section or job finds every change that was made before it.
-- A `brief` that isn't refused has its request applied once, and returns that reply. A `hold` that isn't refused runs its job once, and only then releases the lock, with the job's edits, whether that returns or fails.
+**A writer alone, or readers together**
+- While a writer has a lock's value, nobody else gets it, and no writer gets it while any reader is in. Each reader and writer finds every change that was made before it.
+- A `brief` that isn't refused has its request applied once, and returns that reply. A `hold` that isn't refused runs its job once, and only then releases the lock, with the job's edits, whether that returns or fails. A `hold_shared` runs its job once too, and only then gives up its own hold.
 
 **Each task once**
 - `region` posts just the tasks that it's given, and returns the outputs that come back under that region's id, in their places, once all have finished. It runs a lone task itself, or the last if nobody has started that.
 - However a board's calls are interleaved, it hands out each task at most once, and closes a region only when each task has its own output or has yet to start. That needs each output to be reported under its task's ticket, which owners and helpers are proved to do.
 
 **Only the blocker's tasks**
-- A waiter only asks for the tasks of a hold that it has found on its lock, and an owner for those of its region. The board only gives a task that's recorded as inside what was asked for, and gives one if any is waiting.
+- A waiter only asks for the tasks of holds that it has found on its lock, and a lock only tells it to help readers if a writer is first in line. An owner only asks for those of its region. The board only gives a task that's recorded as inside what was asked for, and gives one if any is waiting.
 - A job's hold is on record while it runs, a region is posted with its caller's record, and a task runs in its own region with that region's locks. Any nesting of calls leaves the record as it was, even if they fail.
 - A board never uses a region's id twice, or changes where a region was opened. So a region never comes to be inside something that it wasn't.
 
@@ -154,23 +198,26 @@ Stet runs one call at a time on each lock, and on each board of regions. The pro
 - A board hands out each task with the deadline and the cancel that are on record for its own region. Only a cancel of that region changes the record, and a thread only cancels a region that it has opened.
 
 **The order**
-- `brief` and `hold` are refused just when the lock doesn't come after the last one that's held, and before they ask for it or wait. That order has no circles.
+- `brief`, `hold` and `hold_shared` are refused just when the lock doesn't come after the last one that's held, and before they ask for it or wait. That order has no circles.
 
 **Nobody is kept out**
-- A thread tells a lock truly whether it holds another, and whether it has its own core. Once in a line, it asks only when it's first, and moves the line up just when it has been served. The first in line is never refused a free lock.
-- Until the first waiter is served, holders pass it at most four times. It loses to at most four newcomers' holds, and eight holds in all, counting those that it sees. Newcomers are kept out once it has missed its share, which NOTES.md gives.
+- A thread tells a lock truly whether it holds another, whether it's a reader, and whether it has its own core. Once in a line, it asks only when it's first, and moves the line up just when it has been served. The first in line is never refused a free lock.
+- A reader joins those who are in just when it's first in line, or no writer is in line. A reader that's first is told to ask unless a writer has the lock.
+- Until the first waiter is served, holders pass it at most four times. It loses to at most four newcomers' holds, and eight holds in all, counting those that it sees, and counting readers who are in together as one. Newcomers are kept out once it has missed its share, which NOTES.md gives, and there each reader counts.
 - With a core for each thread, a free lock is only refused for a waiter that's due. Without, a waiter that has come to be first sits out one more turn at most, and none if it holds a lock.
 - A waiter gives each wait for a hold's tasks a limit of a millisecond at most, until it has reported the hold as long.
-- A release wakes a first waiter that has seen the hold, and a waiter that's served wakes the next. A region's last output wakes its owner. A board forgets no sleeper, and picks one to wake for each blocker that a new region is inside. The owner wakes those before it runs a task.
+- A release that frees the lock wakes a first waiter that has seen the hold, and a waiter that's served wakes the next. A region's last output wakes its owner. A board forgets no sleeper, and picks one to wake for each blocker that a new region is inside. The owner wakes those before it runs a task.
 
 **Only tested**
 - That nobody waits forever. The proofs say who's woken, and not that every wait ends.
+- That a waiter helps every one of the readers, and which task it takes first.
+- That a value isn't copied, and that what a reader keeps never changes.
 - That a wake reaches the thread that it's for, and that no two holds are taken for the same one.
 - Waking the holders that have given way. That a long hold puts its whole line first, how many waiters help, and when turns start and stop.
 - That the record has the limits that were in force, and that a helper takes them on and then gets its own back. Random programs check every wait against the limits that it's written inside, and a script checks shields, deadlines and cancels on real threads, even 1,000 regions deep.
 - How `on_threads` sets up each Worker and gathers the results, and the demo's tree.
-- Speed. A script checks that an uncontended `brief` costs at most 1.5 times an ordinary lock. Another checks on real threads that three helpers cut a stall to a third or less, or to half with tasks of 20 microseconds, even 500 regions deep, which it tries only on four cores or more. A third checks that a search for a task takes time in proportion to the open regions. That stalls are little longer when there's nothing to help with is left to slow/stalls.sh, which is run by hand on four idle cores.
+- Speed. A script checks that an uncontended `brief` costs at most 1.5 times an ordinary lock, and a `hold_shared` at most twice a `hold`. One checks that three readers take at most a quarter longer than with no lock, on four cores or more. Another checks on real threads that three helpers cut a stall to a third or less, or to half with tasks of 20 microseconds, even 500 regions deep, which it tries only on four cores or more. A third checks that a search for a task takes time in proportion to the open regions. That stalls are little longer when there's nothing to help with is left to slow/stalls.sh, which is run by hand on four idle cores.
 
 The board, the line and the tree are each compared with a plain version. The tests use exact simulated time, many orders of threads, and random programs that a model and a referee judge, on real threads too.
 
-**Checked at run time,** by a panic: a lock's index that was never guarded. So are three slips that only the package itself could make: using the id of a region that has closed, reporting on a task that isn't running, and releasing a lock that's free.
+**Checked at run time,** by a panic: a lock's index that was never guarded. So are three slips that only the package itself could make: using the id of a region that has closed, reporting on a task that isn't running, and releasing a hold that doesn't have the lock.
