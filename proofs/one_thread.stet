@@ -241,12 +241,6 @@ fn waiter_wakes_others(edit worker: Worker<Numbered>, lock: Lock<History>, way: 
 fn waiter_helps_its_blocker(edit worker: Worker<Numbered>, lock: Lock<History>, way: Way)
     fails OutOfOrder {
   // It only asks for the tasks of holds that have blocked it.
-  claim before Locks<History>.holds_of(_, holder) {
-    any Locks<History>.role_of(index, _) returned role {
-      index == lock.index and (role == :help(holder) or role == :stand_by(holder))
-    }
-  }
-
   claim before Regions<Numbered>.next_step(board, blocker) { is_blocked_by(lock, board, blocker) }
   claim before Regions<Numbered>.finish(board, _, _, blocker) {
     is_blocked_by(lock, board, blocker)
@@ -275,8 +269,12 @@ spec fn is_honest(asker: Asker, worker: Worker<Numbered>) -> Bool {
 }
 
 spec fn is_blocked_by(lock: Lock<History>, board: Int, blocker: Blocker) -> Bool {
-  any Locks<History>.holds_of(index, _) returned holds {
-    index == lock.index and blocker is :hold(hold) and holds.has(hold) and board == hold.board
+  any Locks<History>.holds_of(index, holder) returned holds {
+    index == lock.index
+      and blocker is :hold(hold)
+      and holds.has(hold)
+      and board == hold.board
+      and Locks<History>.role_of(lock.index, _) returned :help(holder)
   }
 }
 
