@@ -222,6 +222,12 @@ fn Posting.priority(self, blocker: Blocker) -> (Size, Size) {
   (if blocker.is_reader() { @depth } else { 0 }, @serial)
 }
 
+// A region that was opened directly in an outsider, with no new hold, is outside any hold too.
+// That's most of a deep nest, and this is quicker than `is_inside`.
+inline fn Posting.is_outside_like(self, outsider: RegionId?, blocker: Blocker) -> Bool {
+  blocker is :hold(_) and @opened_in.holds.is_empty() and @opened_in.region == outsider
+}
+
 // Finds the first region to help among those inside `blocker` that have a task waiting.
 fn Board.find_work(self, blocker: Blocker) -> RegionId? {
   claim if result is some(id) { @is_work(id, blocker) } else { not @has_task_for(blocker) }
@@ -233,6 +239,7 @@ fn Board.find_work(self, blocker: Blocker) -> RegionId? {
   var best: RegionId? = none, best_priority: (Size, Size) = (0, 0), outsider: RegionId? = none
   for at, lane in @lanes {
     for level, posting in lane.postings {
+      invariant outsider is not some(known) or not @belongs_to(known, blocker)
       invariant if best is some(id) {
         @is_work(id, blocker)
       } else {
@@ -241,13 +248,15 @@ fn Board.find_work(self, blocker: Blocker) -> RegionId? {
         }
       }
 
-      priority = posting.priority(blocker)
-      if best is not none and best_priority < priority { break }
+      if best is not none and best_priority < posting.priority(blocker) { break }
       if not posting.region.has_waiting_task() { continue }
       id = RegionId { serial: posting.serial, lane: at, level }
-      if @is_inside(id, blocker, outsider) {
+
+      // Without this step, every importer's proof takes a long search.
+      prove if posting.is_outside_like(outsider, blocker) { not @belongs_to(id, blocker) }
+      if not posting.is_outside_like(outsider, blocker) and @is_inside(id, blocker, outsider) {
         best = id
-        best_priority = priority
+        best_priority = posting.priority(blocker)
       } else {
         outsider = id
       }
