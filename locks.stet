@@ -116,7 +116,6 @@ spec fn Contents.is_in_use(self) -> Bool { self is :held_by(_) or @readers().siz
 
 // Puts the value in the form that a writer needs.
 fn Contents.thaw(edit self) {
-  hint.no_inline()
   :shared(shared) = take replace(edit self, :changing_form) else panic("it was shared")
   self = :free(shared.into_value())
 }
