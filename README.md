@@ -168,7 +168,7 @@ bench/main.stet times single calls, as below, and bench/stalls.stet compares the
 | Uncontended | 25 ns | 35 ns | 74 ns | 94 ns |
 | Four threads on one lock | 143 ns | 211 ns | 509 ns | 576 ns |
 
-Those are medians of seven runs, on a slower machine than the rest of this section's. Readers still take the underlying lock to get in and out, so lookups this short gain nothing from running side by side. A read and a write by turns cost about 70 ns more, since the value changes form each time.
+Those are medians of seven runs, on a slower machine than the rest of this section's. Readers still take the underlying lock to get in and out, so lookups this short gain nothing from running side by side. A read and a write by turns cost about 70 ns more, since the value changes form each time. Since shared holds were added, a lock on a value that owns no memory, like this counter, costs about 2 ns more a call, and 10 to 20% more with four threads on it. Stet charges that to any lock that can own memory, so one on a list always paid it.
 
 Most of a region's cost is the Stet task that passes on its cancels, which also takes about 2 KB while the region is open. A helper starts one too, each time that it moves to another region. These are medians of five runs, with tasks that do nothing:
 
