@@ -1,7 +1,7 @@
 # Notes
 
 ## Open questions
-- **Should a reader be served sooner than a writer among writers that hold earlier locks?** The ticket's case 5 has a reader served by 0.4 s among "three such writers". It's served at 0.18 s if they hold nothing else. If each takes an earlier lock first, today's four passes for each waiter make that 0.45 s, just as for a writer in its place. Those passes were kept, since the ticket says that today's limits cover readers too.
+- **Should a call with a short wait limit help at all?** The ticket says that it helps as any waiter does, and a task can't be abandoned or given the waiter's limit (rules 3 and 9). So a lookup with a limit of 50 ms that has begun a task of 2 s says "busy" after 2 s. It begins no task once its limit has passed. Only a call that didn't help could always answer on time.
 
 ## Rules that must always hold
 A reader is a job that has a shared hold. Brief sections and other holds are writers, even if they change nothing.
@@ -19,16 +19,24 @@ A reader is a job that has a shared hold. Brief sections and other holds are wri
 11. Once a writer is in line, no reader that asks later joins those who are in, whatever else it holds. A reader with no writer ahead of it never waits for another reader's job to end.
 12. A value isn't copied for a reader, for its tasks or for the next writer, unless the program has kept what it was lent. What's kept never changes, and keeps nobody out.
 13. An uncontended shared hold costs at most twice what a hold does.
+14. A call that gives up has changed nothing in the lock's value, and its request or job is never run, then or later. A call whose request or job is run never gives up.
+15. Only a call with a wait limit gives up, and never before that has passed since the call. A lock that nobody else has or wants is granted, whatever the limit.
+16. A waiter that gives up holds nobody up afterward. Those behind it keep their order, help in its place, and are passed no more often than if it had been served.
 
 ## Other rules
 - A brief critical section is a request that the guarded value answers. Closures are for long jobs.
 - If a task of region R is blocked by an unrelated region S, that task's thread helps S. R's other helpers don't.
 - The package starts the threads, so that each has exactly one Worker. A program therefore adds it as `trusted`.
 - A release doesn't go to whoever asks first, since waiters form a line.
-- A cancel or a deadline doesn't end a wait for a lock or a region, as it doesn't for an ordinary lock.
+- A cancel or a deadline doesn't end a wait for a lock or a region, as it doesn't for an ordinary lock. That goes for a call with a wait limit too.
+- A call with a limit of zero or less never joins the line, so it keeps no reader out, and runs no task.
+- A call whose limit has passed has one last try, which no other thread's turn stops. But if the limit passed while it ran a task, it gives up even if the lock is free by then.
+- A limit doesn't end a wait for a brief section that's running, since that has the underlying lock.
+- When the first waiter gives up while readers are in, the readers just behind it are in from then on. One that's helping finishes its task, and takes no other.
 - A thread that still hasn't got a lock after some 10 microseconds joins its line, which is served in order. A newcomer may take a free lock ahead of the line, but not ahead of those who helped with the last hold, or of a first waiter that has seen four holds end. With a core for each thread, those four are divided among the waiters: two each if there are two, and one each if there are more.
 - Readers and writers wait in the same line, and each reader's shared hold counts as one of those holds. A reader that joins others isn't taking a free lock, so it only needs a line with no writer in it.
-- A thread that holds a lock, or runs a task under one, may take a later lock that's free ahead of its line. Such threads get four passes between them, for brief sections or either kind of hold, until the first waiter is served. One that's refused waits for that, and then asks again.
+- A thread that holds a lock, or runs a task under one, may take a later lock that's free ahead of its line. Such threads get four passes between them, for brief sections or either kind of hold, until the first waiter is served or gives up. One that's refused waits for that, and then asks again.
+- A waiting reader may be passed as often as a writer in its place would be.
 - Readers take no turns, even with more threads than cores.
 - A first waiter whose thread is busy in another task may hold up a free lock, and those behind it wait too.
 - A task uses the providers of the thread that runs it, and not those of its region's opener.
