@@ -7,7 +7,7 @@ part cancels, locks, regions, waiting, proofs/one_board, proofs/one_lock, proofs
 import cores
 import tasks
 import ./board { Assignment, Board, Limits, Ticket, never_moves_inside }
-import ./line { Access, Line }
+import ./line { Access, Line, Waiter }
 import ./order
 import ./region { Region, Slot }
 import ./scope { Bell, Blocker, Context, Hold, RegionId }

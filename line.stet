@@ -16,12 +16,13 @@ const most_passes = 4
 
 pub type Access = reader | writer
 
-// Waiters take numbered bells, so a bell says where its waiter is in the line.
+pub data Waiter { bell: Bell, access: Access }
+
 pub type Line {
-  // What each waiter has asked to be, in order.
-  pub readonly accesses: List<Access> = [],
+  pub readonly waiters: List<Waiter> = [],
   pub readonly size: Size = 0,
-  pub readonly first: Bell? = none,
+  // The bell for whoever joins next. No two waiters ever get the same one.
+  next_bell: Bell? = none,
   pub readonly holds_missed: Size = 0,
   // How often a thread that holds a lock has gone ahead of the first waiter.
   pub readonly passes: Size = 0,
@@ -32,24 +33,26 @@ pub type Line {
   // How many waiters have to be served before any newcomer is.
   pub readonly owed: Size = 0,
 }
-  claim @accesses.size == @size
+  claim @waiters.size == @size
   // Newcomers are only kept out for waiters who are really there.
   claim @owed <= @size
   claim @hold.helpers <= @size and (@size > 0 or not @hold.is_awaited)
-  claim (@first is none) == (@size == 0)
-  // README.md gives this number. The count starts again only when a waiter is served.
+  claim every waiter in @waiters {
+    @next_bell is some(next) and waiter.bell.number < next.number
+  }
+  // README.md gives this number. The count starts again only when the first waiter leaves.
   claim @passes <= 4 and (@size > 0 or @passes == 0)
   // Four missed holds are always enough to put the first waiter ahead of newcomers.
   claim (@holds_missed < 4 or @owed > 0) and (@size > 0 or @holds_missed == 0)
-  // Until it is served, the first waiter keeps its place, and all that it's due.
-  claim every pub method except [advance] {
+  // Until it leaves, the first waiter keeps its place, and all that it's due.
+  claim every pub method except [advance, remove] {
     @passes >= old @passes
       and @holds_missed >= old @holds_missed
       and @owed >= old @owed
-      and (old @first is none or @first == old @first)
+      and (old @size == 0 or @first() == (old self).first())
   }
-  claim every pub method except [join, advance] {
-    @size == old @size and @accesses == old @accesses
+  claim every pub method except [join, advance, remove] {
+    @size == old @size and @waiters == old @waiters
   }
   // Newcomers are kept out for no reasons but those that these three give.
   claim every pub method except [admit_holder, end_hold, count_missed_hold] { @owed <= old @owed }
@@ -74,9 +77,19 @@ pub fn Line.new() -> Line { Line {} }
 
 pub fn Line.is_open_to_newcomers(self) -> Bool { @owed == 0 }
 
-pub fn Line.has_writer(self) -> Bool { @accesses.has(:writer) }
+pub fn Line.has_writer(self) -> Bool {
+  claim result == any waiter in @waiters { waiter.access is :writer }
 
-pub fn Line.is_reader_first(self) -> Bool { @accesses.first() is some(:reader) }
+  @waiters.any(waiter => waiter.access is :writer)
+}
+
+pub fn Line.is_reader_first(self) -> Bool { @waiters.first()?.access is some(:reader) }
+
+pub fn Line.first(self) -> Bell? { @waiter_at(0) }
+
+pub fn Line.place_of(self, bell: Bell) -> Size? {
+  @waiters.find_where(waiter => waiter.bell == bell)
+}
 
 // Whether the first waiter has seen the current hold, so that its end will count as missed.
 pub spec fn Line.awaits_hold(self) -> Bool { @hold.is_awaited }
@@ -96,16 +109,14 @@ pub fn Line.admit_holder(edit self) -> Bool {
   true
 }
 
-// If nobody may pass the first waiter, returns a bell that's rung once it has been served.
+// If nobody may pass the first waiter, returns a bell that's rung once it has left.
 pub fn Line.reopening_bell(self) -> Bell? {
-  if @passes == most_passes and @owed > 0 { (try @first).after(1) } else { none }
+  if @passes == most_passes and @owed > 0 { @waiter_at(1) else @next_bell } else { none }
 }
 
-fn Line.waiter_at(self, place: Size) -> Bell? {
-  if place < @size { (try @first).after(place) } else { none }
-}
+fn Line.waiter_at(self, place: Size) -> Bell? { @waiters.get(place)?.bell }
 
-// Returns the new waiter's bell. That's `spare` if the line was empty.
+// Returns the new waiter's bell. That's `spare` if nobody has ever waited here.
 pub fn Line.join(
   edit self,
   spare: Bell,
@@ -113,46 +124,58 @@ pub fn Line.join(
   usual_helpers: Size,
   has_core_each: Bool,
 ) -> Bell {
-  claim @accesses == old @accesses + [access]
+  claim @waiters == old @waiters + [Waiter { bell: result, access }]
+  claim every waiter in old @waiters { waiter.bell != result }
   claim @size == old @size + 1 and @has_core_each == has_core_each
-  claim @first is some(first) and result.is_behind(first, old @size)
 
-  first = @first else spare
-  @first = first
+  bell = @next_bell else spare
+  @next_bell = bell.after(1)
   @size += 1
-  @accesses.push(access)
+  @waiters.push(Waiter { bell, access })
   @usual_helpers = usual_helpers
   @has_core_each = has_core_each
-  first.after(@size - 1)
+  bell
 }
 
-pub fn Line.is_first(self, waiter: Bell) -> Bool { @first == waiter }
+pub fn Line.is_first(self, waiter: Bell) -> Bool { @first() == waiter }
 
 // The first waiter has been served. Returns the bell of the next, and of any who gave way to it.
 pub fn Line.advance(edit self) -> Bell? {
   // Nobody is served during a hold that the line has seen.
   require not @hold.is_awaited, @hold.helpers == 0
 
-  claim @accesses == (old @accesses)[1..]
+  claim @waiters == (old @waiters)[1..]
   claim @size == old @size - 1 and @owed == max(old @owed - 1, 0)
-  claim if @first is some(next) {
-    result == next and old @first is some(served) and next.is_behind(served, 1)
-  }
-
+  claim @size == 0 or result == @first()
   claim if (old self).reopening_bell() is some(reopening) { result == reopening }
 
   reopening = @reopening_bell()
-  @first = @waiter_at(1)
+  @remove(0)
+  @first() else reopening
+}
+
+// Takes a waiter out of the line, along with all that it's due. The others keep what's theirs.
+pub fn Line.remove(edit self, place: Size) {
+  require place < @size
+
+  claim @waiters == (old @waiters)[..place] + (old @waiters)[place + 1..]
+  claim @owed == old @owed - Int(place < old @owed)
+  claim place == 0 or (@passes == old @passes and @holds_missed == old @holds_missed)
+  claim @size == 0 or @awaits_hold() == (old self).awaits_hold()
+
+  _ = @waiters.remove(place)
   @size -= 1
-  _ = @accesses.remove(0)
-  @holds_missed = 0
-  @passes = 0
-  if @owed > 0 { @owed -= 1 }
-  @first else reopening
+  if place < @owed { @owed -= 1 }
+  if place < @hold.helpers { @hold.helpers -= 1 }
+  if @size == 0 { @hold = CurrentHold {} }
+  if place == 0 {
+    @holds_missed = 0
+    @passes = 0
+  }
 }
 
 pub fn Line.duty_of(edit self, waiter: Bell) -> Duty {
-  place = waiter.number - (@first else panic("a waiter is in the line")).number
+  place = @place_of(waiter) else panic("a waiter is in the line")
   if place > @hold.helpers { return :sleep }
   @hold.is_awaited = true
   if place < max(@usual_helpers, @hold.raised_limit) { :help } else { :stand_by }
@@ -189,7 +212,7 @@ pub fn Line.note_long_hold(edit self) { @hold.is_long = true }
 // Returns the waiter to wake, if any. Those who helped with the hold, or sat through a long one, go
 // ahead of newcomers, so that a holder can't keep them waiting by coming straight back.
 pub fn Line.end_hold(edit self) -> Bell? {
-  claim if old @hold.is_awaited { result is not none and result == @first }
+  claim if old @hold.is_awaited { result is not none and result == @first() }
   claim if old @hold.is_awaited and old @hold.is_long { @owed == @size }
   claim @holds_missed == old @holds_missed + Int(old @hold.is_awaited)
 
@@ -204,7 +227,7 @@ pub fn Line.end_hold(edit self) -> Bell? {
   @count_missed_hold()
   hold = replace(edit @hold, CurrentHold {})
   @owed = max(@owed, if hold.is_long { @size } else { hold.helpers })
-  @first
+  @first()
 }
 
 // A hold has ended. If it was a reader's, others may still have the lock.

@@ -82,3 +82,64 @@ test "holders pass each waiter four times, and are woken once it's served" {
 
   expect line.admit_holder() and line.is_open_to_newcomers()
 }
+
+test "whoever leaves, the rest keep their order, and no bell is given twice" (steps: List<u8>) {
+  var line = Line.new(), plain = List<Bell>(), given = List<Bell>()
+  for step in steps {
+    if step % 2 == 0 or plain.is_empty() {
+      bell = line.fill(1)[0]
+      expect not given.has(bell)
+      given.push(bell)
+      plain.push(bell)
+    } else {
+      place = Int(step / 2) % plain.size
+      bell = plain.remove(place)
+      expect line.place_of(bell) == place
+      line.remove(place)
+      expect line.place_of(bell) is none
+    }
+
+    expect line.waiters.map(waiter => waiter.bell) == plain
+  }
+}
+
+test "when a helper leaves, or the one that's next to help, the duties move up" {
+  place = each(0..6)
+  var line = Line.new(), bells = line.fill(6)
+  for bell in bells[..2] { _ = (line.duty_of(bell), line.recruit(bell)) }
+  line.remove(place)
+  _ = bells.remove(place)
+
+  called = if place < 2 { 2 } else { 3 }
+  expect bells.map(bell => line.duty_of(bell))
+    == List.filled(called, Duty.help) + List.filled(5 - called, Duty.sleep)
+}
+
+test "newcomers are only kept out for those who sat through a long hold and are still there" {
+  place = each(0..5)
+  var line = Line.new()
+  _ = line.duty_of(line.fill(3)[0])
+  line.note_long_hold()
+  _ = line.end_hold()
+  _ = line.fill(2)
+
+  line.remove(place)
+  expect line.owed == if place < 3 { 2 } else { 3 }
+}
+
+test "only the first waiter's leaving gives holders new passes" {
+  place = each(0..3)
+  var line = Line.new()
+  _ = line.fill(3)
+  while line.admit_holder() {}
+  line.remove(place)
+  expect line.is_open_to_newcomers() == (place == 0) and line.admit_holder() == (place == 0)
+}
+
+test "a line that has emptied during a hold owes nothing for it" {
+  var line = Line.new()
+  _ = line.duty_of(line.fill(1)[0])
+  line.note_long_hold()
+  line.remove(0)
+  expect line.end_hold() is none and line.is_open_to_newcomers()
+}

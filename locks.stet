@@ -197,8 +197,7 @@ pub LockCell<T> is Locks<T> {
     claim if old @contents is :held_by(_) {
       result is :held
     } else if readers.size > 0 {
-      (result is :got(_))
-          == (asker.standing is :first_in_line or not (old @line.accesses).has(:writer))
+      (result is :got(_)) == (asker.standing is :first_in_line or not (old @line).has_writer())
         and result is not :turned_away
         and identical(@line, old @line)
     } else {
@@ -231,7 +230,7 @@ pub LockCell<T> is Locks<T> {
 
   fn put_back(edit self, _index: Int, take value: T) -> Bell? {
     claim identical(@contents, :free(old value))
-    claim if (old @line).awaits_hold() { result is not none and result == @line.first }
+    claim if (old @line).awaits_hold() { result is not none and result == @line.first() }
 
     if @contents is not :held_by(_) { panic("only a lock that's held is released") }
     @contents = :free(value)
@@ -245,7 +244,7 @@ pub LockCell<T> is Locks<T> {
       and @contents.readers() == readers[..at] + readers[at + 1..]
     claim @contents is :shared(shared) and (old @contents).has_value(shared.value.value)
     claim if (old @line).awaits_hold() and readers.size == 1 {
-      result is not none and result == @line.first
+      result is not none and result == @line.first()
     }
 
     claim @line.holds_missed == old @line.holds_missed + Int((old @line).awaits_hold())
@@ -266,7 +265,7 @@ pub LockCell<T> is Locks<T> {
     has_core_each: Bool,
   ) -> Bell {
     claim @line.has_core_each == has_core_each
-    claim @line.first is some(first) and result.is_behind(first, old @line.size)
+    claim @line.waiters == old @line.waiters + [Waiter { bell: result, access }]
 
     @line.join(spare, access, usual_helpers, has_core_each)
   }
@@ -279,16 +278,16 @@ pub LockCell<T> is Locks<T> {
   }
 
   fn role_of(edit self, _index: Int, waiter: Bell) -> Role {
-    spec is_reader_first = old @line.size > 0 and (old @line.accesses)[0] is :reader
+    spec is_reader_first = old @line.size > 0 and (old @line.waiters)[0].access is :reader
     spec is_blocked =
       old @contents is :held_by(_) or ((old @contents).is_in_use() and not is_reader_first)
 
     // Only the first waiter may ask ahead of the line, and it never sleeps while it could get in.
-    claim (result is :ask | :watch) == (not is_blocked and @line.first == waiter)
+    claim (result is :ask | :watch) == (not is_blocked and @line.first() == waiter)
     claim if is_reader_first { result is not :watch }
 
     // If it waits for a hold, the end of that hold will wake it.
-    claim if is_blocked and @line.first == waiter { result is not :sleep and @line.awaits_hold() }
+    claim if is_blocked and @line.first() == waiter { result is not :sleep and @line.awaits_hold() }
 
     // A waiter only helps the hold that blocks it, so it only helps readers from behind a writer.
     claim if result is :help(holder) | :stand_by(holder) {
@@ -343,7 +342,7 @@ pub LockCell<T> is Locks<T> {
   }
 
   fn leave_line(edit self, _index: Int, worker: u8) -> Bell? {
-    claim @line.size == old @line.size - 1 and (@line.size == 0 or result == @line.first)
+    claim @line.size == old @line.size - 1 and (@line.size == 0 or result == @line.first())
     claim @turns.whose is none or @turns.whose == worker
 
     @turns.pass_to(worker)

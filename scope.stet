@@ -26,12 +26,8 @@ pub type Bell { key: tasks.Notify, pub readonly number: Int }
 
 pub fn Bell.new() -> Bell { Bell { key: tasks.Notify.new(), number: 0 } }
 
-// Returns the bell that's so many places further down the line.
+// Returns the bell for the waiter that joins so many after this one's.
 pub fn Bell.after(self, places: Size) -> Bell { Bell { key: @key, number: @number + places } }
-
-pub spec fn Bell.is_behind(self, other: Bell, places: Int) -> Bool {
-  @key == other.key and @number == other.number + places
-}
 
 // Has the thread run its test again, if it's in `wait_until`.
 pub fn Bell.ring(self) { @key.derive(@number).wake_all() }

@@ -90,7 +90,7 @@ fn first_waiter_is_not_kept_out(edit cell: LockCell<History>, calls: [LockCall])
   claim result.passes <= 4 and result.newcomers_holds <= 4 and result.holds <= 8
   claim result.late_readers == 0
 
-  waiter = cell.line.first else panic("the line has a waiter")
+  waiter = cell.line.first() else panic("the line has a waiter")
   var losses = Losses {}, is_seen = false, is_pass = false
   for call in calls {
     spec is_held = cell.contents.is_in_use()
@@ -125,7 +125,7 @@ fn first_waiter_is_not_kept_out(edit cell: LockCell<History>, calls: [LockCall])
         was_free = cell.contents.holder() is none
         match cell.share(0, asker, hold, sharing.thaw()) {
           :got(_) if asker.standing is :first_in_line => break
-          :got(_) if not was_free => if cell.line.accesses.has(:writer) { losses.late_readers += 1 }
+          :got(_) if not was_free => if cell.line.has_writer() { losses.late_readers += 1 }
           :got(_) => if asker.standing is :holder {
             losses.passes += 1
             is_pass = true
