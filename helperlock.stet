@@ -176,7 +176,7 @@ fn Worker.wait_to_share<J: Task, T: Guarded + Copy>(
   lock: Lock<T>,
   hold: Hold,
 ) -> Frozen<T> {
-  @wait_for(lock, :reader, asker => Locks<T>.share(lock.index, asker, hold, sharing.thaw()))
+  @wait_for(lock, :reader(hold), asker => Locks<T>.share(lock.index, asker, hold, sharing.thaw()))
 }
 
 inline fn Worker.release_shared<J: Task, T: Guarded>(

@@ -74,6 +74,12 @@ fn LockCell.let_read<T: Guarded + Copy>(edit self, standing: Standing, hold: Hol
   @share(0, asker_of(standing), hold, sharing.thaw()) is :got(_)
 }
 
+fn reader_on(board: Int) -> Access { :reader(Hold.new(board)) }
+
+fn LockCell.line_up(edit self, access: Access) -> Waiter {
+  Waiter { bell: @join_line(0, Bell.new(), access, usual_helpers: 3, has_core_each: true), access }
+}
+
 test "each reader that leaves is one of the holds that the first waiter may miss" {
   count = each(1..7)
   var cell = LockCell<Nothing> { index: 0, contents: :free(Nothing {}) }
@@ -92,10 +98,8 @@ test "each reader that leaves is one of the holds that the first waiter may miss
 
 test "readers in line join a reader that got in ahead of them, and don't help it" {
   var cell = LockCell<Nothing> { index: 0, contents: :free(Nothing {}) }
-  accesses: List<Access> = [:reader, :reader, :writer, :reader]
-  bells = accesses.map(
-    access => cell.join_line(0, Bell.new(), access, usual_helpers: 3, has_core_each: true)
-  )
+  accesses = [reader_on(0), reader_on(1), Access.writer, reader_on(3)]
+  bells = accesses.map(access => cell.line_up(access).bell)
   passer = Hold.new(9)
   expect cell.let_read(:holder, passer)
 
@@ -122,6 +126,46 @@ test "a reader doesn't wait for a writer's turn to end" {
     _ = cell.stop_sharing(0, hold)
   }
 
-  bell = cell.join_line(0, Bell.new(), :reader, usual_helpers: 3, has_core_each: false)
+  bell = cell.join_line(0, Bell.new(), reader_on(2), usual_helpers: 3, has_core_each: false)
   expect cell.role_of(0, bell) == :ask
+}
+
+test "readers are let in when the writer ahead gives up, and the next writer helps them too" {
+  var cell = LockCell<Nothing> { index: 0, contents: :free(Nothing {}) }
+  holds = List.filled_by(3, board => Hold.new(board))
+  expect cell.let_read(:newcomer, holds[0])
+  accesses: List<Access> = [:writer, :reader(holds[1]), :reader(holds[2]), :writer, reader_on(3)]
+  waiters = accesses.map(access => cell.line_up(access))
+  expect cell.role_of(0, waiters[0].bell) == :help(holds[0])
+
+  woken = cell.give_up(0, waiters[0])
+  expect waiters[1..4].all(waiter => woken.has(waiter.bell))
+  expect waiters[1..].map(waiter => cell.role_of(0, waiter.bell))
+    == [Role.collect, Role.collect, Role.help(holds[2]), Role.sleep]
+  expect cell.holds_of(0, holds[2]) == holds
+
+  // One collects the value, and the other gives up after all. The last to leave frees the lock.
+  expect cell.stop_sharing(0, holds[0]) is none
+  expect cell.let_read(:first_in_line, holds[1]) and cell.stop_sharing(0, holds[1]) is none
+  expect cell.give_up(0, waiters[2]) == [waiters[3].bell]
+  expect cell.role_of(0, waiters[3].bell) == :ask
+}
+
+test "a reader isn't let in to a lock that's free, or that a writer has" {
+  var cell = LockCell<Nothing> { index: 0, contents: :free(Nothing {}) }
+  (earlier, is_held) = (Hold.new(0), each(false, true))
+  expect cell.let_read(:newcomer, earlier) and cell.stop_sharing(0, earlier) is none
+  if is_held { _ = cell.take_out(0, asker_of(:newcomer), earlier) }
+  (writer, reader) = (cell.line_up(:writer), cell.line_up(reader_on(1)))
+  expect cell.give_up(0, writer).has(reader.bell)
+  expect cell.role_of(0, reader.bell) == if is_held { :help(earlier) } else { :ask }
+}
+
+test "holders that have given way are woken when the first waiter gives up, or the second" {
+  (count, place) = each((1, 0), (3, 0), (3, 1))
+  var cell = LockCell<Nothing> { index: 0, contents: :free(Nothing {}) }
+  waiters = List.filled_by(count, _ => cell.line_up(:writer))
+  while cell.apply(0, asker_of(:holder), true) is :got(_) {}
+  reopening = try cell.reopening_bell(0)
+  expect cell.give_up(0, waiters[place]).has(reopening) and cell.reopening_bell(0) != reopening
 }

@@ -1,7 +1,7 @@
 // The threads that are waiting for one lock. Only the first watches the lock, so a release wakes
 // one thread however many are waiting. The others sleep until they're first, or are called to help.
 
-import ./scope { Bell }
+import ./scope { Bell, Hold }
 
 // If each thread starts this many tasks in a millisecond, none of them is waiting for anything.
 const busy_starts_per_thread = 20
@@ -14,7 +14,8 @@ const most_holds_missed = 4
 // Threads that hold a lock may go ahead of the first waiter so many times between them.
 const most_passes = 4
 
-pub type Access = reader | writer
+// A reader's Hold is listed so that it can be let in while its thread is busy with a task.
+pub type Access = reader(Hold) | writer
 
 pub data Waiter { bell: Bell, access: Access }
 
@@ -83,7 +84,7 @@ pub fn Line.has_writer(self) -> Bool {
   @waiters.any(waiter => waiter.access is :writer)
 }
 
-pub fn Line.is_reader_first(self) -> Bool { @waiters.first()?.access is some(:reader) }
+pub fn Line.is_reader_first(self) -> Bool { @waiters.first()?.access is some(:reader(_)) }
 
 pub fn Line.first(self) -> Bell? { @waiter_at(0) }
 
@@ -172,6 +173,18 @@ pub fn Line.remove(edit self, place: Size) {
     @holds_missed = 0
     @passes = 0
   }
+}
+
+// Whom to wake if the waiter at that place gives up. Others may have to take over its duty, or a
+// task that it was woken for, and holders may have given way to it.
+pub fn Line.relying_on(self, place: Size) -> List<Bell> {
+  var bells = List<Bell>()
+  if place <= @hold.helpers {
+    bells = @waiters.first_items(@hold.helpers + 2).map(waiter => waiter.bell)
+  }
+
+  if @reopening_bell() is some(reopening) { bells.push(reopening) }
+  bells
 }
 
 pub fn Line.duty_of(edit self, waiter: Bell) -> Duty {

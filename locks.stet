@@ -50,6 +50,7 @@ pub port Locks<T: Guarded> {
   internal activity(index: Int) -> Activity
   internal note_turn(index: Int, was_busy: Bool)
   internal leave_line(index: Int, worker: u8) -> Bell?
+  internal give_up(index: Int, waiter: Waiter) -> List<Bell>
 }
 
 internal data Asker { worker: u8, standing: Standing, has_own_core: Bool }
@@ -62,8 +63,9 @@ internal data Activity { asks: Int, is_held: Bool }
 // What came of asking for a lock. A lock that's free turns a thread away if others come first.
 internal type Attempt<V: Owned> = got(V) | held | turned_away
 
-// What a thread in a lock's line should do next.
-internal type Role = sleep | ask | watch | help(Hold) | stand_by(Hold)
+// What a thread in a lock's line should do next. A reader that has been let in is no longer in the
+// line, and only has to `collect` the value.
+internal type Role = sleep | ask | watch | help(Hold) | stand_by(Hold) | collect
 
 // Puts each value under a lock of its own, so that `Lock<T>.at(i)` guards `values[i]`.
 pub fn guard<T: Guarded>(take values: List<T>) -> List<LockCell<T>> uses nothing {
@@ -136,13 +138,26 @@ pub locked type LockCell<T: Guarded> {
 }
   claim @contents is not :changing_form
   // Nothing else touches the value, or ends a hold.
-  claim every method except [apply, take_out, share, put_back, stop_sharing] {
-    identical(@contents, old @contents)
-  }
+  claim every method except [
+    apply,
+    take_out,
+    share,
+    put_back,
+    stop_sharing,
+    give_up,
+    let_readers_in,
+  ] { identical(@contents, old @contents) }
   // Nothing else lets a holder go ahead of the line, or starts the count of those again.
-  claim every method except [apply, take_out, share, admits, line_admits, leave_line] {
-    @line.passes == old @line.passes
-  }
+  claim every method except [
+    apply,
+    take_out,
+    share,
+    admits,
+    line_admits,
+    leave_line,
+    give_up,
+    let_readers_in,
+  ] { @line.passes == old @line.passes }
 
 pub LockCell<T> is Locks<T> {
   fn apply(edit self, index: Int, asker: Asker, request: T.Request) -> Attempt<T.Reply> {
@@ -191,6 +206,7 @@ pub LockCell<T> is Locks<T> {
     take thaw: Thaw<T>,
   ) -> Attempt<Frozen<T>> {
     spec readers = (old @contents).readers()
+    spec was_let_in = asker.standing is :first_in_line and readers.has(hold)
 
     // A writer keeps every reader out, and one that's in line keeps out those who aren't ahead of
     // it.
@@ -209,7 +225,7 @@ pub LockCell<T> is Locks<T> {
     claim if result is :got(lent) {
       (old @contents).has_value(lent.value)
         and @contents.has_value(lent.value)
-        and @contents.readers() == readers + [hold]
+        and @contents.readers() == if was_let_in { readers } else { readers + [hold] }
     } else {
       identical(@contents, old @contents)
     }
@@ -225,6 +241,7 @@ pub LockCell<T> is Locks<T> {
 
     if @contents is :free(_) { @contents.freeze(thaw) }
     :shared(shared) = edit @contents else panic("no writer has the lock")
+    if asker.standing is :first_in_line and shared.readers.has(hold) { return :got(shared.value) }
     :got(shared.enter(hold))
   }
 
@@ -278,7 +295,7 @@ pub LockCell<T> is Locks<T> {
   }
 
   fn role_of(edit self, _index: Int, waiter: Bell) -> Role {
-    spec is_reader_first = old @line.size > 0 and (old @line.waiters)[0].access is :reader
+    spec is_reader_first = old @line.size > 0 and (old @line.waiters)[0].access is :reader(_)
     spec is_blocked =
       old @contents is :held_by(_) or ((old @contents).is_in_use() and not is_reader_first)
 
@@ -294,6 +311,7 @@ pub LockCell<T> is Locks<T> {
       is_blocked and @contents.holder() == holder
     }
 
+    if @line.place_of(waiter) is none { return :collect }
     holder = @first_waiters_blocker() else {
       if not @line.is_first(waiter) { return :sleep }
       if @line.is_reader_first() { return :ask }
@@ -348,6 +366,33 @@ pub LockCell<T> is Locks<T> {
     @turns.pass_to(worker)
     @line.advance()
   }
+
+  fn give_up(edit self, index: Int, waiter: Waiter) -> List<Bell> {
+    place = @line.place_of(waiter.bell) else {
+      :reader(hold) = waiter.access else panic("only a reader is let in")
+      return if @stop_sharing(index, hold) is some(next) { [next] } else { [] }
+    }
+
+    var bells = @line.relying_on(place)
+    @line.remove(place)
+    if place == 0 { bells.append(@let_readers_in()) }
+    bells
+  }
+}
+
+// Has the readers at the front of the line join any who are in, and returns whom to wake. They
+// can't be left to ask in turn, since one may be busy with a long task, and would hold up the rest.
+fn LockCell.let_readers_in(edit self) -> List<Bell> {
+  var bells = List<Bell>()
+  :shared(shared) = edit @contents else return bells
+  while shared.leader is not none and @line.waiters.first() is some(Waiter { bell, access }) {
+    bells.push(bell)
+    :reader(hold) = access else break
+    shared.let_in(hold)
+    @line.remove(0)
+  }
+
+  bells
 }
 
 // Readers only block a writer. While a reader is first, the rest of the line sleeps until it's in.

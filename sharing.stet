@@ -17,8 +17,8 @@ pub type Sharing<T: Owned> {
   pub readonly thaw: Thaw<T>,
   // The holds of the readers who are in, oldest first.
   pub readonly readers: List<Hold> = [],
-  // The hold that found the lock free. To waiters, it stands for all the readers until it's free
-  // again, even if that one has left.
+  // The hold that found the lock free, or was last let in. To waiters, it stands for all the
+  // readers, even if that one has left.
   pub readonly leader: Hold? = none,
 }
   claim (@leader is none) == @readers.is_empty()
@@ -31,6 +31,13 @@ pub fn Sharing.enter(edit self, hold: Hold) -> Frozen<T> {
   if @leader is none { @leader = hold }
   @readers.push(hold)
   @value
+}
+
+// Adds a reader that has been waiting. The new leader tells other waiters to look at the readers
+// again.
+pub fn Sharing.let_in(edit self, hold: Hold) {
+  @leader = hold
+  @readers.push(hold)
 }
 
 pub fn Sharing.leave(edit self, hold: Hold) {

@@ -65,6 +65,9 @@ fn Worker.wait_for<J: Task, T: Guarded, V: Owned>(
         @watch_turn(lock)
         may_cut_in = true
       }
+      :collect => if take ask(Asker { ..asker, standing: :first_in_line }) is :got(value) {
+        return value
+      }
       :watch | :ask => if take ask(Asker { ..asker, standing: :first_in_line }) is :got(value) {
         ring(Locks<T>.leave_line(lock.index, u8(@number)))
         return value

@@ -168,7 +168,7 @@ fn waiter_keeps_to_the_line(edit worker: Worker<Numbered>, lock: Lock<History>, 
   // It joins the lock's line at most once, and moves that up just when it has been served.
   claim before Locks<History>.join_line(index, _, access, helpers, has_core_each) {
     index == lock.index
-      and (access is :reader) == (way is :share)
+      and (access is :reader(_)) == (way is :share)
       and helpers == max(old worker.cores - 1, 3)
       and has_core_each == (old worker.threads <= old worker.cores)
       and Locks<History>.join_line never called
