@@ -17,6 +17,15 @@ import ./turns { Turns }
 pub type OutOfOrder = order.OutOfOrder
 pub type Position = order.Position
 
+// A call gave up, since it hadn't got the lock when its wait limit passed.
+pub data Busy { wanted: Position }
+
+pub Busy is Shown {
+  fn text(self) -> Text {
+    "gave up waiting for lock {@wanted.index} of rank {@wanted.rank}"
+  }
+}
+
 // One thread's way to take locks, which knows what that thread holds. Only `Worker.on_threads`
 // makes one, and a thread can't get a second, so there's no way around the order.
 pub unique type Worker<J: Task> {
@@ -71,16 +80,39 @@ pub fn Worker.brief<J: Task, T: Guarded>(edit self, lock: Lock<T>, request: T.Re
 
   order.check(@context.last_held, lock.position())
   if take Locks<T>.apply(lock.index, @asker(), request) is :got(reply) { return reply }
-  @wait_to_apply(lock, request)
+  @wait_to_apply(lock, request, () => forever) else panic("there's no limit")
 }
+
+// The same as `brief`, but it gives up if it hasn't got the lock within `limit` of the call, and
+// the request is then never answered. With a limit of zero or less, it doesn't wait.
+//
+// Careful: it helps as any waiter does, and has to finish a task that it has begun.
+pub fn Worker.brief_within<J: Task, T: Guarded>(
+  edit self,
+  lock: Lock<T>,
+  limit: Duration,
+  request: T.Request,
+) -> T.Reply fails OutOfOrder | Busy uses Locks, Regions, Clock, tasks {
+  order.check(@context.last_held, lock.position())
+  start = Clock.monotonic()
+  if take Locks<T>.apply(lock.index, @asker(), request) is :got(reply) { return reply }
+  @wait_to_apply(lock, request, () => left_of(limit, start)) else fail lock.busy()
+}
+
+fn left_of(limit: Duration, start: MonotonicTime) -> Duration {
+  max(limit - (Clock.monotonic() - start), 0s)
+}
+
+fn Lock.busy(self) -> Busy { Busy { wanted: @position() } }
 
 fn Worker.wait_to_apply<J: Task, T: Guarded>(
   edit self,
   lock: Lock<T>,
   request: T.Request,
-) -> T.Reply {
+  time_left: fn() -> Duration,
+) -> T.Reply? {
   // allow(may-not-terminate): a task that's run during the wait can only ask for later locks.
-  @wait_for(lock, :writer, asker => Locks<T>.apply(lock.index, asker, request))
+  @wait_for(lock, :writer, time_left, asker => Locks<T>.apply(lock.index, asker, request))
 }
 
 // Holds the lock for as long as `job` runs, and lends it the lock's value. Threads that ask for the
@@ -100,7 +132,7 @@ pub inline fn Worker.hold<J: Task, T: Guarded, R: Owned, E>(
   var value = if take Locks<T>.take_out(lock.index, @asker(), hold) is :got(free) {
     free
   } else {
-    @wait_to_take_out(lock, hold)
+    @wait_to_take_out(lock, hold, () => forever) else panic("there's no limit")
   }
 
   @context.holds.push(hold)
@@ -133,7 +165,7 @@ pub fn Worker.hold_shared<J: Task, T: Guarded + Copy, R: Owned, E>(
   value = if take Locks<T>.share(lock.index, @asker(), hold, sharing.thaw()) is :got(lent) {
     lent
   } else {
-    @wait_to_share(lock, hold)
+    @wait_to_share(lock, hold, () => forever) else panic("there's no limit")
   }
 
   @context.holds.push(hold)
@@ -156,8 +188,13 @@ spec fn Worker.may_take<J: Task, T: Guarded>(self, lock: Lock<T>) -> Bool {
   }
 }
 
-fn Worker.wait_to_take_out<J: Task, T: Guarded>(edit self, lock: Lock<T>, hold: Hold) -> T {
-  @wait_for(lock, :writer, asker => Locks<T>.take_out(lock.index, asker, hold))
+fn Worker.wait_to_take_out<J: Task, T: Guarded>(
+  edit self,
+  lock: Lock<T>,
+  hold: Hold,
+  time_left: fn() -> Duration,
+) -> T? {
+  @wait_for(lock, :writer, time_left, asker => Locks<T>.take_out(lock.index, asker, hold))
 }
 
 inline fn Worker.release<J: Task, T: Guarded>(
@@ -175,8 +212,14 @@ fn Worker.wait_to_share<J: Task, T: Guarded + Copy>(
   edit self,
   lock: Lock<T>,
   hold: Hold,
-) -> Frozen<T> {
-  @wait_for(lock, :reader(hold), asker => Locks<T>.share(lock.index, asker, hold, sharing.thaw()))
+  time_left: fn() -> Duration,
+) -> Frozen<T>? {
+  @wait_for(
+    lock,
+    :reader(hold),
+    time_left,
+    asker => Locks<T>.share(lock.index, asker, hold, sharing.thaw()),
+  )
 }
 
 inline fn Worker.release_shared<J: Task, T: Guarded>(

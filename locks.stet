@@ -144,6 +144,7 @@ pub locked type LockCell<T: Guarded> {
     share,
     put_back,
     stop_sharing,
+    let_reader_out,
     give_up,
     let_readers_in,
   ] { identical(@contents, old @contents) }
@@ -266,11 +267,7 @@ pub LockCell<T> is Locks<T> {
 
     claim @line.holds_missed == old @line.holds_missed + Int((old @line).awaits_hold())
 
-    :shared(shared) = edit @contents else panic("only a reader that's in can leave")
-    shared.leave(hold)
-    if shared.readers.is_empty() { return @line.end_hold() }
-    @line.count_missed_hold()
-    none
+    @let_reader_out(hold)
   }
 
   fn join_line(
@@ -367,10 +364,10 @@ pub LockCell<T> is Locks<T> {
     @line.advance()
   }
 
-  fn give_up(edit self, index: Int, waiter: Waiter) -> List<Bell> {
+  fn give_up(edit self, _index: Int, waiter: Waiter) -> List<Bell> {
     place = @line.place_of(waiter.bell) else {
       :reader(hold) = waiter.access else panic("only a reader is let in")
-      return if @stop_sharing(index, hold) is some(next) { [next] } else { [] }
+      return if @let_reader_out(hold) is some(next) { [next] } else { [] }
     }
 
     var bells = @line.relying_on(place)
@@ -378,6 +375,14 @@ pub LockCell<T> is Locks<T> {
     if place == 0 { bells.append(@let_readers_in()) }
     bells
   }
+}
+
+fn LockCell.let_reader_out(edit self, hold: Hold) -> Bell? {
+  :shared(shared) = edit @contents else panic("only a reader that's in can leave")
+  shared.leave(hold)
+  if shared.readers.is_empty() { return @line.end_hold() }
+  @line.count_missed_hold()
+  none
 }
 
 // Has the readers at the front of the line join any who are in, and returns whom to wake. They

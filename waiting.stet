@@ -24,24 +24,33 @@ const nanoseconds_between_looks = 12_000
 const busy_asks_per_look = 60
 const most_slack = 2 * busy_asks_per_look
 
-// Returns what `ask` gets from the lock, once it gets anything.
+// Returns what `ask` gets from the lock, or none if it has got nothing when there's no time left.
+// That's a closure so that a call with no limit never reads the clock.
 fn Worker.wait_for<J: Task, T: Guarded, V: Owned>(
   edit self,
   lock: Lock<T>,
   access: Access,
+  time_left: fn() -> Duration,
   ask: fn(Asker) -> Attempt<V>,
-) -> V {
+) -> V? {
   // A holder that's turned away lets the line move up, for as long as it could take to empty. If
   // holders joined it instead it might never empty, and every few sections would cost a wake.
   for _ in 0..@threads {
+    if time_left() == 0s { break }
     match take @try_briefly(ask) {
       :got(value) => return value
-      :turned_away if @asker().standing is :holder => give_way(lock)
+      :turned_away if @asker().standing is :holder => give_way(lock, time_left())
       :held | :turned_away => break
     }
   }
 
   asker = @asker()
+  if time_left() == 0s {
+    // The last try ignores turns, since the thread whose turn it is may no longer want the lock.
+    :got(value) = take ask(Asker { ..asker, has_own_core: true }) else return none
+    return value
+  }
+
   bell = Locks<T>.join_line(
     lock.index,
     Bell.new(),
@@ -51,17 +60,19 @@ fn Worker.wait_for<J: Task, T: Guarded, V: Owned>(
   )
   var may_cut_in = asker.standing is :holder or asker.has_own_core, has_helped = false
   loop {
+    left = time_left()
     match Locks<T>.role_of(lock.index, bell) {
-      :sleep => _ = bell.wait_until(forever, () => Locks<T>.role_of(lock.index, bell) != :sleep)
+      :sleep | :help(_) | :stand_by(_) if left == 0s => break
+      :sleep => _ = bell.wait_until(left, () => Locks<T>.role_of(lock.index, bell) != :sleep)
       :help(holder) => {
         if holder.is_shared and not has_helped { @pause(nanoseconds_for_a_split) }
         has_helped = true
 
         // allow(may-not-terminate): a task that's run here can only ask for later locks.
-        @help_holder(lock, bell, holder)
+        @help_holder(lock, bell, holder, time_left)
       }
-      :stand_by(holder) => @stand_by(lock, bell, holder)
-      :watch if not may_cut_in => {
+      :stand_by(holder) => @stand_by(lock, bell, holder, time_left)
+      :watch if not may_cut_in and left > 0s => {
         @watch_turn(lock)
         may_cut_in = true
       }
@@ -74,6 +85,9 @@ fn Worker.wait_for<J: Task, T: Guarded, V: Owned>(
       }
     }
   }
+
+  for other in Locks<T>.give_up(lock.index, Waiter { bell, access }) { other.ring() }
+  none
 }
 
 // Keeps asking for some microseconds, if the lock is held.
@@ -87,10 +101,10 @@ fn Worker.try_briefly<J: Task, V: Owned>(edit self, ask: fn(Asker) -> Attempt<V>
   :held
 }
 
-// Waits until the first in line has been served, if the lock is being kept for it.
-fn give_way<T: Guarded>(lock: Lock<T>) {
+// Waits until the first in line has left it, if the lock is being kept for it.
+fn give_way<T: Guarded>(lock: Lock<T>, limit: Duration) {
   bell = Locks<T>.reopening_bell(lock.index) else return
-  _ = bell.wait_until(forever, () => Locks<T>.reopening_bell(lock.index) != bell)
+  _ = bell.wait_until(limit, () => Locks<T>.reopening_bell(lock.index) != bell)
 }
 
 fn Worker.asker(self) -> Asker {
@@ -119,10 +133,16 @@ fn Worker.watch_turn<J: Task, T: Guarded>(edit self, lock: Lock<T>) {
 }
 
 // Waits until the writer or one of the readers has tasks and runs those, or until this waiter's
-// role changes. No reader can join while a writer is first in line, so `holds` misses none.
-fn Worker.help_holder<J: Task, T: Guarded>(edit self, lock: Lock<T>, bell: Bell, holder: Hold) {
+// role changes. It does if a reader joins while a writer is first in line, so `holds` misses none.
+fn Worker.help_holder<J: Task, T: Guarded>(
+  edit self,
+  lock: Lock<T>,
+  bell: Bell,
+  holder: Hold,
+  time_left: fn() -> Duration,
+) {
   holds = Locks<T>.holds_of(lock.index, holder)
-  @sit_through(lock, bell, :help(holder), holder, holds)
+  @sit_through(lock, bell, :help(holder), holder, holds, time_left)
   (hold, first) = take start_a_task<J>(holds) else return
   ring(Locks<T>.recruit(lock.index, bell))
   var step: Step<J, J.Output> = :run(first)
@@ -147,15 +167,23 @@ fn start_a_task<J: Task>(holds: [Hold]) -> (Hold, Assignment<J>)? {
 }
 
 // Waits until the hold has tasks, and then times them for a millisecond, unless its role changes.
-fn Worker.stand_by<J: Task, T: Guarded>(self, lock: Lock<T>, bell: Bell, holder: Hold) {
+fn Worker.stand_by<J: Task, T: Guarded>(
+  self,
+  lock: Lock<T>,
+  bell: Bell,
+  holder: Hold,
+  time_left: fn() -> Duration,
+) {
   // Having sat through that millisecond, the line goes before any newcomer.
   claim before Locks<T>.note_pace { Locks<T>.note_long_hold(lock.index, holder) called }
 
   role: Role = :stand_by(holder)
   holds = Locks<T>.holds_of(lock.index, holder)
-  @sit_through(lock, bell, role, holder, holds)
+  @sit_through(lock, bell, role, holder, holds, time_left)
   before = tasks_started<J>(holds)
-  if bell.wait_until(1ms, () => Locks<T>.role_of(lock.index, bell) != role) { return }
+  limit = min(1ms, time_left())
+  if bell.wait_until(limit, () => Locks<T>.role_of(lock.index, bell) != role) { return }
+  if limit < 1ms { return }
   Locks<T>.note_long_hold(lock.index, holder)
 
   // A slow pace says nothing if the tasks have run out.
@@ -169,7 +197,7 @@ fn tasks_started<J: Task>(holds: [Hold]) -> Int {
   Set.of(holds.map(hold => hold.board)).keys().sum(board => Regions<J>.tasks_started(board))
 }
 
-// Waits for a task to run or a change of role, and tells the lock if that takes long.
+// Waits for a task to run, a change of role or the limit, and tells the lock if that takes long.
 fn Worker.sit_through<J: Task, T: Guarded>(
   self,
   lock: Lock<T>,
@@ -177,10 +205,12 @@ fn Worker.sit_through<J: Task, T: Guarded>(
   role: Role,
   holder: Hold,
   holds: [Hold],
+  time_left: fn() -> Duration,
 ) {
-  if @wait_for_task(lock, bell, role, holds, long_hold) { return }
+  limit = min(long_hold, time_left())
+  if @wait_for_task(lock, bell, role, holds, limit) or limit < long_hold { return }
   Locks<T>.note_long_hold(lock.index, holder)
-  _ = @wait_for_task(lock, bell, role, holds, forever)
+  _ = @wait_for_task(lock, bell, role, holds, time_left())
 }
 
 // Returns false if `limit` passed with no task to run, and no change of role.
