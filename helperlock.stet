@@ -38,9 +38,16 @@ pub unique type Worker<J: Task> {
 }
   // Whatever it helps with, a thread comes back to where it was. What `hold` leaves depends on its
   // job too, so proofs/one_thread.stet has the rest.
-  claim every method except [hold, hold_shared, release, release_shared] {
-    identical(@context, old @context)
-  }
+  claim every method except [
+    hold,
+    hold_within,
+    hold_shared,
+    hold_shared_within,
+    run_holding,
+    run_sharing,
+    release,
+    release_shared,
+  ] { identical(@context, old @context) }
 
 // The most threads that `cores.each` can start.
 pub const max_threads = 256
@@ -129,22 +136,35 @@ pub inline fn Worker.hold<J: Task, T: Guarded, R: Owned, E>(
 
   order.check(@context.last_held, lock.position())
   hold = Hold.new(@context.board)
-  var value = if take Locks<T>.take_out(lock.index, @asker(), hold) is :got(free) {
+  value = if take Locks<T>.take_out(lock.index, @asker(), hold) is :got(free) {
     free
   } else {
     @wait_to_take_out(lock, hold, () => forever) else panic("there's no limit")
   }
 
-  @context.holds.push(hold)
-  held_before = replace(edit @context.last_held, lock.position())
+  @run_holding(lock, hold, value, job)
+}
 
-  result = job(edit self, edit value) catch failure {
-    @release(lock, value, held_before)
-    fail failure
+// The same as `hold`, but it gives up as `brief_within` does, and the job is then never run. A job
+// that has got in takes as long as it needs.
+pub inline fn Worker.hold_within<J: Task, T: Guarded, R: Owned, E>(
+  edit self,
+  lock: Lock<T>,
+  limit: Duration,
+  job: fn(edit Worker<J>, edit T) -> R fails E | OutOfOrder | Busy,
+) -> R fails E | OutOfOrder | Busy uses Locks, Regions, Clock, tasks {
+  claim if not (old self).may_take(lock) { fails }
+  claim @context.last_held == old @context.last_held
+
+  order.check(@context.last_held, lock.position())
+  (start, hold) = (Clock.monotonic(), Hold.new(@context.board))
+  value = if take Locks<T>.take_out(lock.index, @asker(), hold) is :got(free) {
+    free
+  } else {
+    @wait_to_take_out(lock, hold, () => left_of(limit, start)) else fail lock.busy()
   }
 
-  @release(lock, value, held_before)
-  result
+  @run_holding(lock, hold, value, job)
 }
 
 // Holds the lock together with any other readers for as long as `job` runs, and lends it the lock's
@@ -168,16 +188,28 @@ pub fn Worker.hold_shared<J: Task, T: Guarded + Copy, R: Owned, E>(
     @wait_to_share(lock, hold, () => forever) else panic("there's no limit")
   }
 
-  @context.holds.push(hold)
-  held_before = replace(edit @context.last_held, lock.position())
+  @run_sharing(lock, hold, value, job)
+}
 
-  result = job(edit self, value) catch failure {
-    @release_shared(lock, hold, value, held_before)
-    fail failure
+// The same as `hold_shared`, but it gives up as `hold_within` does.
+pub fn Worker.hold_shared_within<J: Task, T: Guarded + Copy, R: Owned, E>(
+  edit self,
+  lock: Lock<T>,
+  limit: Duration,
+  job: fn(edit Worker<J>, Frozen<T>) -> R fails E | OutOfOrder | Busy,
+) -> R fails E | OutOfOrder | Busy uses Locks, Regions, Clock, tasks {
+  claim if not (old self).may_take(lock) { fails }
+  claim @context.last_held == old @context.last_held
+
+  order.check(@context.last_held, lock.position())
+  (start, hold) = (Clock.monotonic(), Hold.new(@context.board, is_shared: true))
+  value = if take Locks<T>.share(lock.index, @asker(), hold, sharing.thaw()) is :got(lent) {
+    lent
+  } else {
+    @wait_to_share(lock, hold, () => left_of(limit, start)) else fail lock.busy()
   }
 
-  @release_shared(lock, hold, value, held_before)
-  result
+  @run_sharing(lock, hold, value, job)
 }
 
 spec fn Worker.may_take<J: Task, T: Guarded>(self, lock: Lock<T>) -> Bool {
@@ -195,6 +227,26 @@ fn Worker.wait_to_take_out<J: Task, T: Guarded>(
   time_left: fn() -> Duration,
 ) -> T? {
   @wait_for(lock, :writer, time_left, asker => Locks<T>.take_out(lock.index, asker, hold))
+}
+
+// Runs a job that has got the lock, with its hold on record, and then releases the lock.
+inline fn Worker.run_holding<J: Task, T: Guarded, R: Owned, E>(
+  edit self,
+  lock: Lock<T>,
+  hold: Hold,
+  take value: T,
+  job: fn(edit Worker<J>, edit T) -> R fails E,
+) -> R fails E {
+  @context.holds.push(hold)
+  held_before = replace(edit @context.last_held, lock.position())
+
+  result = job(edit self, edit value) catch failure {
+    @release(lock, value, held_before)
+    fail failure
+  }
+
+  @release(lock, value, held_before)
+  result
 }
 
 inline fn Worker.release<J: Task, T: Guarded>(
@@ -220,6 +272,25 @@ fn Worker.wait_to_share<J: Task, T: Guarded + Copy>(
     time_left,
     asker => Locks<T>.share(lock.index, asker, hold, sharing.thaw()),
   )
+}
+
+inline fn Worker.run_sharing<J: Task, T: Guarded, R: Owned, E>(
+  edit self,
+  lock: Lock<T>,
+  hold: Hold,
+  take value: Frozen<T>,
+  job: fn(edit Worker<J>, Frozen<T>) -> R fails E,
+) -> R fails E {
+  @context.holds.push(hold)
+  held_before = replace(edit @context.last_held, lock.position())
+
+  result = job(edit self, value) catch failure {
+    @release_shared(lock, hold, value, held_before)
+    fail failure
+  }
+
+  @release_shared(lock, hold, value, held_before)
+  result
 }
 
 inline fn Worker.release_shared<J: Task, T: Guarded>(

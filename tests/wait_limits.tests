@@ -30,19 +30,118 @@ fn hold_for(edit worker: Worker<Job>, lock: Lock<Counter>, time: Duration) {
   _ = worker.hold(lock, (_, _) => tasks.sleep(time))
 }
 
+fn read_for(edit worker: Worker<Job>, time: Duration) {
+  _ = worker.hold_shared(first, (_, _) => tasks.sleep(time))
+}
+
 fn total() -> Int { run(1, worker => worker.brief(first, 0))[0] }
 
-test "a brief section gives up at its limit and changes nothing, or else is served" {
+type Way = brief | hold | share
+
+type Tally { count: Int = 0 }
+
+locked port JobsRun = Tally { add }
+
+fn Tally.add(edit self, amount: Int) -> Int {
+  @count += amount
+  @count
+}
+
+with JobsRun = Tally {}
+
+// A writer adds 1. Either kind of hold counts its job too.
+fn Way.ask(self, edit worker: Worker<Job>, lock: Lock<Counter>, limit: Duration) {
+  _ = match self {
+    :brief => worker.brief_within(lock, limit, 1)
+    :hold => worker.hold_within(lock, limit, (_, counter) => counter.apply(1) + JobsRun.add(1))
+    :share => worker.hold_shared_within(lock, limit, (_, _) => JobsRun.add(1))
+  }
+}
+
+test "a call gives up at its limit and changes nothing, or else is served" {
   cores.at_most(each(4, 1))
-  (limit, end, added) = each((2s, End.busy(3s), 0), (10s, End.done(5s), 1))
+  (way, limit) = (each(Way.all), each(2s, 10s))
   seen = ends([0s, 1s], worker => if worker.number == 0 {
     hold_for(edit worker, first, 5s)
   } else {
-    _ = worker.brief_within(first, limit, 1)
+    way.ask(edit worker, first, limit)
   })
 
   _ = tasks.sleep(1s)
-  expect seen == [End.done(5s), end] and total() == added
+  is_served = limit == 10s
+  expect seen == [End.done(5s), if is_served { End.done(5s) } else { End.busy(3s) }]
+  expect total() == Int(is_served and way != :share)
+  expect JobsRun.add(0) == Int(is_served and way != :brief)
+}
+
+test "with a limit of zero or less, a call is served or gives up at once" {
+  (way, limit, other) = (each(Way.all), each(0s, -1s), each(Way.all))
+  seen = ends([0s, 1s], worker => match (worker.number, other) {
+    (0, :brief) => {}
+    (0, :hold) => hold_for(edit worker, first, 5s)
+    (0, :share) => read_for(edit worker, 5s)
+    else => way.ask(edit worker, first, limit)
+  })
+
+  is_served = other == :brief or (other == :share and way == :share)
+  expect seen[1] == if is_served { End.done(1s) } else { End.busy(1s) }
+}
+
+test "writers that don't wait never keep a reader out, in any order that's tried" {
+  seen = simulate(only: [], () => ends([0s, 1s, 1s, 1s], worker => if worker.number == 0 {
+    read_for(edit worker, 5s)
+  } else {
+    Way.all[worker.number - 1].ask(edit worker, first, 0s)
+  }))
+
+  expect seen == [End.done(5s), End.busy(1s), End.busy(1s), End.done(1s)]
+}
+
+data JobFailed {}
+
+test "a job that has got in takes as long as it needs, and its failure is its own" {
+  has_failure = each(false, true)
+  seen = ends([0s, 500ms], worker => if worker.number == 0 {
+    hold_for(edit worker, first, 1s)
+  } else {
+    has_failed = worker.hold_within(first, 1s, (_, counter) => {
+      expect tasks.sleep(3s) is :woke
+      counter.total += 1
+      if has_failure { fail JobFailed {} }
+      false
+    }) catch JobFailed(_) {
+      true
+    }
+
+    expect has_failed == has_failure
+  })
+
+  expect seen == [End.done(1s), End.done(4s)] and total() == 1
+}
+
+test "a refusal for the order comes at once, and isn't giving up" {
+  (way, wanted) = (each(Way.all), each(first, second))
+  seen = ends([0s], worker => worker.hold(second, (holder, _) => {
+    expect way.ask(edit holder, wanted, 1s) fails OutOfOrder {
+      held: second.position(),
+      wanted: wanted.position(),
+    }
+  }))
+
+  expect seen == [End.done(0s)]
+}
+
+test "a job that gives up on a later lock fails with that lock's name, and releases its own" {
+  _ = ends([0s, 1s], worker => if worker.number == 0 {
+    hold_for(edit worker, second, 5s)
+  } else {
+    expect worker.hold_shared_within(
+      first,
+      0s,
+      (reader, _) => reader.brief_within(second, 1s, 1),
+    ) fails Busy { wanted: second.position() }
+    expect worker.brief_within(first, 0s, 1) == 1
+  })
 }
 
 test "a call gives up just at its limit, however short, wherever it is in the line" {
@@ -83,11 +182,12 @@ test "a deadline or a cancel doesn't end a wait before its limit" {
 }
 
 test "a thread that has given up still has its other locks, and may ask again" {
+  way = each(Way.all)
   seen = ends([0s, 1s, 3s], worker => match worker.number {
     0 => hold_for(edit worker, second, 5s)
     1 => worker.hold(first, (holder, _) => {
       start = Clock.monotonic()
-      expect holder.brief_within(second, 1s, 1) fails Busy { wanted: second.position() }
+      expect way.ask(edit holder, second, 1s) fails Busy { wanted: second.position() }
       expect Clock.monotonic() - start == 1s
       expect holder.brief(first, 1) fails OutOfOrder { .. }
       expect holder.brief(second, 1) == 1
@@ -100,13 +200,13 @@ test "a thread that has given up still has its other locks, and may ask again" {
 
 test "a lock that nobody else wants is granted, even in another thread's turn" {
   cores.at_most(1)
-  limit = each(-1s, 0s, 1us)
+  (way, limit) = (each(Way.brief, Way.hold), each(-1s, 0s, 1us))
 
   // The first two take the lock by turns, and then stop.
   seen = ends([0s, 1ms, 1s], worker => if worker.number < 2 {
     for _ in 0..18 { _ = (worker.brief(first, 1), tasks.sleep(2ms)) }
   } else {
-    for _ in 0..10 { _ = worker.brief_within(first, limit, 1) }
+    for _ in 0..10 { way.ask(edit worker, first, limit) }
   })
 
   expect seen[2] == :done(1s) and total() == 46
