@@ -115,10 +115,11 @@ inline fn Worker.carry_out(
   (ticket, @run_task(task, Context { board, region: ticket.region, last_held }))
 }
 
-// Puts an output on the board, and returns the next step for a thread with that blocker.
+// Puts an output on the board, and returns the next step for a thread with that blocker. One that
+// has stopped helping gives none.
 inline fn report<J: Task>(
   board: Int,
-  blocker: Blocker,
+  blocker: Blocker?,
   take done: (Ticket, J.Output),
 ) -> Step<J, J.Output> {
   (ticket, output) = take done
@@ -174,7 +175,8 @@ spec fn Step.is_sound(self) -> Bool {
 }
 
 // A thread only gets what its blocker is waiting for, and a task has its region's locks and limits.
-spec fn Step.is_for(self, blocker: Blocker, board: Board<J, O>) -> Bool {
+spec fn Step.is_for(self, asker: Blocker?, board: Board<J, O>) -> Bool {
+  blocker = asker else return self is :idle
   match self {
     :run(Assignment { ticket, last_held, limits, .. }) => board.belongs_to(ticket.region, blocker)
       and last_held == board.opened_in(ticket.region).last_held
@@ -188,7 +190,7 @@ spec fn Step.is_for(self, blocker: Blocker, board: Board<J, O>) -> Bool {
 spec fn Step.explains(
   self,
   id: RegionId,
-  blocker: Blocker,
+  blocker: Blocker?,
   before: [Slot<J, O>],
   after: [Slot<J, O>],
 ) -> Bool {
@@ -220,12 +222,13 @@ pub port Regions<J: Task> {
     claim result.is_sound()
 
   // This returns the next step too, so that each task takes the board's lock only once. The Bell is
-  // the owner's, if it's asleep and the ticket's region has now finished.
+  // the owner's, if it's asleep and the ticket's region has now finished. With no blocker, the
+  // next step is `idle`.
   internal finish(
     board: Int,
     ticket: Ticket,
     take output: J.Output,
-    blocker: Blocker,
+    blocker: Blocker?,
   ) -> (Bell?, Step<J, J.Output>)
     claim result.1.is_sound()
 
@@ -289,11 +292,11 @@ pub BoardCell<J> is Regions<J> {
     _board: Int,
     ticket: Ticket,
     take output: J.Output,
-    blocker: Blocker,
+    blocker: Blocker?,
   ) -> (Bell?, Step<J, J.Output>) {
     claim (result.0 is not none) == (old @board).owner_sleeps_until(ticket)
     claim result.1.is_for(blocker, old @board)
-    claim if result.1 is :idle { not @board.has_task_for(blocker) }
+    claim if result.1 is :idle and blocker is some(asker) { not @board.has_task_for(asker) }
     claim every id: RegionId {
       slots = (old @board).slots(id)
       if id != ticket.region {
@@ -312,13 +315,14 @@ pub BoardCell<J> is Regions<J> {
 
     spec before = @board
     owner = @board.finish(ticket, output)
+    asker = blocker else return (owner, :idle)
     prove every id: RegionId {
-      if @board.belongs_to(id, blocker) { before.belongs_to(id, blocker) }
+      if @board.belongs_to(id, asker) { before.belongs_to(id, asker) }
     } by {
-      never_moves_inside(before, @board, id, blocker)
+      never_moves_inside(before, @board, id, asker)
     }
 
-    (owner, @step_for(blocker))
+    (owner, @step_for(asker))
   }
 
   fn has_news_or_listen(edit self, _board: Int, blocker: Blocker, bell: Bell) -> Bool {

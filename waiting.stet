@@ -58,6 +58,7 @@ fn Worker.wait_for<J: Task, T: Guarded, V: Owned>(
     max(@cores - 1, min_helpers),
     asker.has_own_core,
   )
+  waiter = Waiter { bell, access }
   var may_cut_in = asker.standing is :holder or asker.has_own_core, has_helped = false
   loop {
     left = time_left()
@@ -69,7 +70,10 @@ fn Worker.wait_for<J: Task, T: Guarded, V: Owned>(
         has_helped = true
 
         // allow(may-not-terminate): a task that's run here can only ask for later locks.
-        @help_holder(lock, bell, holder, time_left)
+        ran_tasks = @help_holder(lock, waiter, holder, time_left)
+
+        // A task may have taken it far past its limit, so then it has no last try.
+        if ran_tasks and time_left() == 0s { break }
       }
       :stand_by(holder) => @stand_by(lock, bell, holder, time_left)
       :watch if not may_cut_in and left > 0s => {
@@ -86,7 +90,7 @@ fn Worker.wait_for<J: Task, T: Guarded, V: Owned>(
     }
   }
 
-  for other in Locks<T>.give_up(lock.index, Waiter { bell, access }) { other.ring() }
+  for other in Locks<T>.give_up(lock.index, waiter) { other.ring() }
   none
 }
 
@@ -134,25 +138,36 @@ fn Worker.watch_turn<J: Task, T: Guarded>(edit self, lock: Lock<T>) {
 
 // Waits until the writer or one of the readers has tasks and runs those, or until this waiter's
 // role changes. It does if a reader joins while a writer is first in line, so `holds` misses none.
+// Returns whether it ran any.
 fn Worker.help_holder<J: Task, T: Guarded>(
   edit self,
   lock: Lock<T>,
-  bell: Bell,
+  waiter: Waiter,
   holder: Hold,
   time_left: fn() -> Duration,
-) {
+) -> Bool {
   holds = Locks<T>.holds_of(lock.index, holder)
-  @sit_through(lock, bell, :help(holder), holder, holds, time_left)
-  (hold, first) = take start_a_task<J>(holds) else return
-  ring(Locks<T>.recruit(lock.index, bell))
+  @sit_through(lock, waiter.bell, :help(holder), holder, holds, time_left)
+  if time_left() == 0s or was_let_in(lock, waiter, holder) { return false }
+  (hold, first) = take start_a_task<J>(holds) else return false
+  ring(Locks<T>.recruit(lock.index, waiter.bell))
   var step: Step<J, J.Output> = :run(first)
   while take step is :run(assignment) {
-    step = under_its_limits(
-      hold.board,
-      assignment,
-      next => report<J>(hold.board, :hold(hold), @carry_out(hold.board, next)),
-    )
+    step = under_its_limits(hold.board, assignment, next => {
+      done = @carry_out(hold.board, next)
+      stops = time_left() == 0s or was_let_in(lock, waiter, holder)
+      report<J>(hold.board, if stops { none } else { Blocker.hold(hold) }, done)
+    })
   }
+
+  true
+}
+
+// A reader that's helping readers is let in if the writers ahead of it give up.
+fn was_let_in<T: Guarded>(lock: Lock<T>, waiter: Waiter, holder: Hold) -> Bool {
+  waiter.access is :reader(_)
+    and holder.is_shared
+    and Locks<T>.role_of(lock.index, waiter.bell) is :collect
 }
 
 // Takes a task from the first of the holds that has one waiting.

@@ -8,7 +8,7 @@ part of helperlock
 type BoardCall =
   | open(Int, Context, Region<Numbered, Int>, Duration, Bool)
   | next_step(Blocker)
-  | finish(Ticket, Int, Blocker)
+  | finish(Ticket, Int, Blocker?)
   | listen(Blocker, Bell)
   | stop_listening(Bell)
   | cancel(RegionId)
@@ -65,7 +65,7 @@ fn each_task_runs_once(
         _ = cell.open(0, owner, context, other, time, was_canceled)
         continue
       }
-      :next_step(blocker) => (blocker, cell.next_step(0, blocker))
+      :next_step(blocker) => (some(blocker), cell.next_step(0, blocker))
       :finish(ticket, output, blocker) if ticket.region != id =>
         (blocker, cell.finish(0, ticket, output, blocker).1)
       :finish(ticket, _, blocker) => {

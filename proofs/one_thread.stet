@@ -242,8 +242,8 @@ fn waiter_helps_its_blocker(edit worker: Worker<Numbered>, lock: Lock<History>, 
     fails OutOfOrder {
   // It only asks for the tasks of holds that have blocked it.
   claim before Regions<Numbered>.next_step(board, blocker) { is_blocked_by(lock, board, blocker) }
-  claim before Regions<Numbered>.finish(board, _, _, blocker) {
-    is_blocked_by(lock, board, blocker)
+  claim before Regions<Numbered>.finish(board, _, _, asker) {
+    asker is some(blocker) and is_blocked_by(lock, board, blocker)
   }
 
   // Each task is run in its own region, and its output is reported under its own ticket.
@@ -296,8 +296,8 @@ fn outputs_are_in_order(edit worker: Worker<Numbered>, pieces: [Numbered]) -> Li
     board == outside.board and is_own_region(blocker)
   }
 
-  claim before Regions<Numbered>.finish(board, _, _, blocker) {
-    board == outside.board and is_own_region(blocker)
+  claim before Regions<Numbered>.finish(board, _, _, asker) {
+    board == outside.board and asker is some(blocker) and is_own_region(blocker)
   }
 
   claim before Numbered.run(task, owner) {

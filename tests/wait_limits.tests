@@ -216,3 +216,111 @@ test "a failure says which lock was wanted" {
   expect "{Busy { wanted: Lock<Counter>.at(7).position() }}"
     == "gave up waiting for lock 7 of rank 1"
 }
+
+fn tasks_of(seconds: [Int]) -> List<Job> { seconds.map(time => Job { name: "", time: 1s * time }) }
+
+test "waiters with a limit help" {
+  seen = ends([0s, 10ms, 10ms, 10ms], worker => if worker.number == 0 {
+    _ = worker.hold(first, (holder, _) => holder.region(tasks_of([2; 8])))
+  } else {
+    _ = worker.brief_within(first, 60s, 1)
+  })
+
+  expect seen == List.filled(4, End.done(4010ms)) and total() == 3
+}
+
+test "a helper whose limit passes finishes its task, and takes no other" {
+  (way, limit) = (each(Way.all), each(0s, 50ms, 3s))
+  (end, helped) = if limit == 0s { (1s, 0) } else if limit == 50ms { (3s, 1) } else { (5s, 2) }
+  seen = ends([0s, 1s], worker => if worker.number == 0 {
+    done = worker.hold(first, (holder, _) => holder.region(tasks_of([2; 8])))
+    expect done.count(job => job.worker == 1) == helped
+  } else {
+    way.ask(edit worker, first, limit)
+  })
+
+  expect seen == [End.done(2s * (8 - helped)), End.busy(end)]
+  expect total() == 0 and JobsRun.add(0) == 0
+}
+
+test "a helper whose limit passes in a hold's last task gives up, in any order that's tried" {
+  seen = simulate(only: [], () => ends([0s, 1s], worker => if worker.number == 0 {
+    _ = worker.hold(first, (holder, _) => holder.region(tasks_of([2, 5])))
+  } else {
+    _ = worker.brief_within(first, 1s, 1)
+  }))
+
+  expect seen == [End.done(6s), End.busy(6s)] and total() == 0
+}
+
+test "those behind a waiter that gave up help in its place" {
+  (quitter, has_found_work) = (each(1..4), each(false, true))
+  seen = ends([0s, 1ms, 2ms, 3ms, 4ms], worker => if worker.number == 0 {
+    worker.hold(first, (holder, _) => {
+      if has_found_work { _ = holder.region(tasks_of([1; 5])) }
+      _ = tasks.sleep(10s)
+      _ = holder.region(jobs(8))
+    })
+  } else {
+    _ = worker.brief_within(first, if worker.number == quitter { 5s } else { 1m }, 1)
+  })
+
+  for number, end in seen {
+    expect if number == quitter {
+      end == :busy(5s + 1ms * number)
+    } else {
+      end is :done(time) and time.seconds() == 12 + Int(has_found_work)
+    }
+  }
+}
+
+test "a reader gets in as soon as no writer is ahead of it, and no sooner" {
+  // The second writer gives up first, which lets nobody in. The last one waits for every reader.
+  seen = ends([0s, 1s, 2s, 3s, 4s, 5s, 6s], worker => match worker.number {
+    0 => read_for(edit worker, 20s)
+    1 => _ = worker.brief_within(first, 9s, 1)
+    3 => _ = worker.brief_within(first, 5s, 1)
+    5 => _ = worker.brief(first, 1)
+    else => read_for(edit worker, 0s)
+  })
+
+  expect seen
+    == [End.done(20s), :busy(10s), :done(10s), :busy(8s), :done(10s), :done(20s), :done(20s)]
+}
+
+test "a reader that's let in stops helping, and one that's busy holds up no other" {
+  // The writer runs a task until 3 s, and the readers behind it until 9 s and 4 s.
+  seen = ends([0s, 1s, 2s, 2s + 1ms], worker => match worker.number {
+    0 => _ = worker.hold_shared(first, (reader, _) => reader.region(tasks_of([20, 2, 7, 2, 1, 1])))
+    1 => _ = worker.brief_within(first, 1s, 1)
+    else => read_for(edit worker, 0s)
+  })
+
+  expect seen == [End.done(22s), :busy(3s), :done(9s), :done(4s + 1ms)]
+}
+
+test "a writer helps a reader that was let in ahead of it" {
+  // The first region only makes all three waiters helpers.
+  seen = ends([0s, 1ms, 2ms, 3ms], worker => match worker.number {
+    0 => worker.hold_shared(first, (reader, _) => {
+      _ = reader.region(jobs(4))
+      _ = tasks.sleep(5s)
+    })
+    1 => _ = worker.brief_within(first, 2s - 1ms, 1)
+    2 => _ = worker.hold_shared(first, (reader, _) => reader.region(jobs(10)))
+    else => _ = worker.brief(first, 1)
+  })
+
+  expect seen[1..] == [End.busy(2s), :done(7s), :done(7s)]
+}
+
+test "a reader that's let in while its limit passes in a task leaves the lock free" {
+  seen = ends([0s, 1s, 2s, 2500ms], worker => match worker.number {
+    0 => _ = worker.hold_shared(first, (reader, _) => reader.region(tasks_of([3, 2, 7])))
+    2 => Way.share.ask(edit worker, first, 2s)
+    else => _ = worker.brief_within(first, if worker.number == 1 { 1s } else { 1m }, 1)
+  })
+
+  expect seen == [End.done(9s), :busy(3s), :busy(9s), :done(9s)]
+  expect total() == 1 and JobsRun.add(0) == 0
+}
