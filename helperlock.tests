@@ -14,7 +14,7 @@ Nothing is Guarded {
 fn holds_ahead_of_waiter(standing: fn() -> Standing, is_seen: fn() -> Bool) -> Int {
   var cell = LockCell<Nothing> { index: 0, contents: :free(Nothing {}) }
   waiter = Asker { worker: 0, standing: :first_in_line, has_own_core: true }
-  bell = cell.join_line(0, Bell.new(), :writer, usual_helpers: 3, has_core_each: true)
+  bell = cell.line_up(:writer).bell
   for holds in 0..100 {
     expect cell.role_of(0, bell) == :ask
     rival = Asker { worker: 1, standing: standing(), has_own_core: true }
@@ -62,7 +62,7 @@ test "a lock's turns go on after a busy one, and stop after an idle one" {
     _ = cell.apply(0, Asker { worker: u8(use % 2), standing: :newcomer, has_own_core: false }, true)
   }
 
-  bell = cell.join_line(0, Bell.new(), :writer, usual_helpers: 3, has_core_each: false)
+  bell = cell.line_up(:writer, has_core_each: false).bell
   expect cell.role_of(0, bell) == :watch
   cell.note_turn(0, was_busy)
   expect cell.role_of(0, bell) == if was_busy { :watch } else { :ask }
@@ -76,8 +76,13 @@ fn LockCell.let_read<T: Guarded + Copy>(edit self, standing: Standing, hold: Hol
 
 fn reader_on(board: Int) -> Access { :reader(Hold.new(board)) }
 
-fn LockCell.line_up(edit self, access: Access) -> Waiter {
-  Waiter { bell: @join_line(0, Bell.new(), access, usual_helpers: 3, has_core_each: true), access }
+fn LockCell.line_up(
+  edit self,
+  access: Access,
+  has_core_each: Bool = true,
+  has_limit: Bool = false,
+) -> Waiter {
+  Waiter { bell: @join_line(0, Bell.new(), access, 3, has_core_each, has_limit), access, has_limit }
 }
 
 test "each reader that leaves is one of the holds that the first waiter may miss" {
@@ -85,7 +90,7 @@ test "each reader that leaves is one of the holds that the first waiter may miss
   var cell = LockCell<Nothing> { index: 0, contents: :free(Nothing {}) }
   holds = List.filled_by(count, board => Hold.new(board))
   for hold in holds { expect cell.let_read(:newcomer, hold) }
-  bell = cell.join_line(0, Bell.new(), :writer, usual_helpers: 3, has_core_each: true)
+  bell = cell.line_up(:writer).bell
   expect cell.role_of(0, bell) is :help(_)
 
   for at, hold in holds {
@@ -126,7 +131,7 @@ test "a reader doesn't wait for a writer's turn to end" {
     _ = cell.stop_sharing(0, hold)
   }
 
-  bell = cell.join_line(0, Bell.new(), reader_on(2), usual_helpers: 3, has_core_each: false)
+  bell = cell.line_up(reader_on(2), has_core_each: false).bell
   expect cell.role_of(0, bell) == :ask
 }
 
@@ -168,4 +173,14 @@ test "holders that have given way are woken when the first waiter gives up, or t
   while cell.apply(0, asker_of(:holder), true) is :got(_) {}
   reopening = try cell.reopening_bell(0)
   expect cell.give_up(0, waiters[place]).has(reopening) and cell.reopening_bell(0) != reopening
+}
+
+test "a reader only has to watch for being let in if the first waiter has a limit" {
+  has_limit = each(false, true)
+  var cell = LockCell<Nothing> { index: 0, contents: :free(Nothing {}) }
+  expect cell.let_read(:newcomer, Hold.new(0))
+  (writer, reader) = (cell.line_up(:writer, has_limit: has_limit), cell.line_up(reader_on(1)))
+  expect cell.may_be_let_in(0, reader.bell) == has_limit
+  _ = cell.give_up(0, writer)
+  expect cell.may_be_let_in(0, reader.bell)
 }

@@ -17,7 +17,7 @@ const most_passes = 4
 // A reader's Hold is listed so that it can be let in while its thread is busy with a task.
 pub type Access = reader(Hold) | writer
 
-pub data Waiter { bell: Bell, access: Access }
+pub data Waiter { bell: Bell, access: Access, has_limit: Bool }
 
 pub type Line {
   pub readonly waiters: List<Waiter> = [],
@@ -124,15 +124,16 @@ pub fn Line.join(
   access: Access,
   usual_helpers: Size,
   has_core_each: Bool,
+  has_limit: Bool = false,
 ) -> Bell {
-  claim @waiters == old @waiters + [Waiter { bell: result, access }]
+  claim @waiters == old @waiters + [Waiter { bell: result, access, has_limit }]
   claim every waiter in old @waiters { waiter.bell != result }
   claim @size == old @size + 1 and @has_core_each == has_core_each
 
   bell = @next_bell else spare
   @next_bell = bell.after(1)
   @size += 1
-  @waiters.push(Waiter { bell, access })
+  @waiters.push(Waiter { bell, access, has_limit })
   @usual_helpers = usual_helpers
   @has_core_each = has_core_each
   bell

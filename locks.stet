@@ -39,11 +39,13 @@ pub port Locks<T: Guarded> {
     access: Access,
     usual_helpers: Size,
     has_core_each: Bool,
+    has_limit: Bool,
   ) -> Bell
 
   internal reopening_bell(index: Int) -> Bell?
   internal role_of(index: Int, waiter: Bell) -> Role
   internal holds_of(index: Int, holder: Hold) -> List<Hold>
+  internal may_be_let_in(index: Int, reader: Bell) -> Bool
   internal recruit(index: Int, finder: Bell) -> Bell?
   internal note_long_hold(index: Int, hold: Hold)
   internal note_pace(index: Int, hold: Hold, pace: Int)
@@ -277,11 +279,12 @@ pub LockCell<T> is Locks<T> {
     access: Access,
     usual_helpers: Size,
     has_core_each: Bool,
+    has_limit: Bool,
   ) -> Bell {
     claim @line.has_core_each == has_core_each
-    claim @line.waiters == old @line.waiters + [Waiter { bell: result, access }]
+    claim @line.waiters == old @line.waiters + [Waiter { bell: result, access, has_limit }]
 
-    @line.join(spare, access, usual_helpers, has_core_each)
+    @line.join(spare, access, usual_helpers, has_core_each, has_limit)
   }
 
   fn reopening_bell(self, _index: Int) -> Bell? {
@@ -334,6 +337,11 @@ pub LockCell<T> is Locks<T> {
 
     if @contents.holder() != holder { return [] }
     if @contents is :shared(shared) { shared.readers } else { [holder] }
+  }
+
+  // Whether a reader that's behind a writer has been let in, or could be while others are still in.
+  fn may_be_let_in(self, _index: Int, reader: Bell) -> Bool {
+    @line.place_of(reader) is none or @line.waiters[0].has_limit
   }
 
   fn recruit(edit self, _index: Int, finder: Bell) -> Bell? { @line.recruit(finder) }
@@ -390,7 +398,7 @@ fn LockCell.let_reader_out(edit self, hold: Hold) -> Bell? {
 fn LockCell.let_readers_in(edit self) -> List<Bell> {
   var bells = List<Bell>()
   :shared(shared) = edit @contents else return bells
-  while shared.leader is not none and @line.waiters.first() is some(Waiter { bell, access }) {
+  while shared.leader is not none and @line.waiters.first() is some(Waiter { bell, access, .. }) {
     bells.push(bell)
     :reader(hold) = access else break
     shared.let_in(hold)

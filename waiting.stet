@@ -51,14 +51,16 @@ fn Worker.wait_for<J: Task, T: Guarded, V: Owned>(
     return value
   }
 
+  has_limit = time_left() < forever
   bell = Locks<T>.join_line(
     lock.index,
     Bell.new(),
     access,
     max(@cores - 1, min_helpers),
     asker.has_own_core,
+    has_limit,
   )
-  waiter = Waiter { bell, access }
+  waiter = Waiter { bell, access, has_limit }
   var may_cut_in = asker.standing is :holder or asker.has_own_core, has_helped = false
   loop {
     left = time_left()
@@ -148,14 +150,19 @@ fn Worker.help_holder<J: Task, T: Guarded>(
 ) -> Bool {
   holds = Locks<T>.holds_of(lock.index, holder)
   @sit_through(lock, waiter.bell, :help(holder), holder, holds, time_left)
-  if time_left() == 0s or was_let_in(lock, waiter, holder) { return false }
+
+  // Asking the lock after each task is slow, so only a reader that could be let in does.
+  may_be_let_in = waiter.access is :reader(_)
+    and holder.is_shared
+    and Locks<T>.may_be_let_in(lock.index, waiter.bell)
+  if has_to_stop(lock, waiter.bell, time_left(), may_be_let_in) { return false }
   (hold, first) = take start_a_task<J>(holds) else return false
   ring(Locks<T>.recruit(lock.index, waiter.bell))
   var step: Step<J, J.Output> = :run(first)
   while take step is :run(assignment) {
     step = under_its_limits(hold.board, assignment, next => {
       done = @carry_out(hold.board, next)
-      stops = time_left() == 0s or was_let_in(lock, waiter, holder)
+      stops = has_to_stop(lock, waiter.bell, time_left(), may_be_let_in)
       report<J>(hold.board, if stops { none } else { Blocker.hold(hold) }, done)
     })
   }
@@ -163,11 +170,9 @@ fn Worker.help_holder<J: Task, T: Guarded>(
   true
 }
 
-// A reader that's helping readers is let in if the writers ahead of it give up.
-fn was_let_in<T: Guarded>(lock: Lock<T>, waiter: Waiter, holder: Hold) -> Bool {
-  waiter.access is :reader(_)
-    and holder.is_shared
-    and Locks<T>.role_of(lock.index, waiter.bell) is :collect
+// Whether a helper's wait is over, so that it mustn't begin another task.
+fn has_to_stop<T: Guarded>(lock: Lock<T>, bell: Bell, left: Duration, may_be_let_in: Bool) -> Bool {
+  left == 0s or (may_be_let_in and Locks<T>.role_of(lock.index, bell) is :collect)
 }
 
 // Takes a task from the first of the holds that has one waiting.

@@ -22,7 +22,7 @@ type LockCall =
   | put_back(Int)
   | share(Asker, Hold)
   | stop_sharing(Hold)
-  | join_line(Bell, Access, Size, Bool)
+  | join_line(Bell, Access, Size, Bool, Bool)
   | role_of(Bell)
   | recruit(Bell)
   | note_long_hold(Hold)
@@ -160,8 +160,8 @@ fn first_waiter_is_not_kept_out(edit cell: LockCell<History>, calls: [LockCall])
 
 fn answer_about_line(edit cell: LockCell<History>, call: LockCall) {
   match call {
-    :join_line(spare, access, helpers, has_core_each) =>
-      _ = cell.join_line(0, spare, access, helpers, has_core_each)
+    :join_line(spare, access, helpers, has_core_each, has_limit) =>
+      _ = cell.join_line(0, spare, access, helpers, has_core_each, has_limit)
     :role_of(waiter) => _ = cell.role_of(0, waiter)
     :recruit(finder) => _ = cell.recruit(0, finder)
     :note_long_hold(hold) => cell.note_long_hold(0, hold)

@@ -166,7 +166,7 @@ fn waiter_keeps_to_the_line(edit worker: Worker<Numbered>, lock: Lock<History>, 
   claim before Locks<History>.share(_, asker, _, _) { is_honest(asker, old worker) }
 
   // It joins the lock's line at most once, and moves that up just when it has been served.
-  claim before Locks<History>.join_line(index, _, access, helpers, has_core_each) {
+  claim before Locks<History>.join_line(index, _, access, helpers, has_core_each, _) {
     index == lock.index
       and (access is :reader(_)) == (way is :share)
       and helpers == max(old worker.cores - 1, 3)
