@@ -20,8 +20,18 @@ fn main() {
     }
   }
 
+  for threads in [3, 8, 32] {
+    for _ in 0..20 {
+      programs.check(List.filled_by(threads, _ => {
+        steps =
+          List.filled_by(400 / threads, _ => programs.random_steps(edit rng, 5, has_readers: true))
+        programs.with_limits(edit rng, steps.flatten(), [0s, 20us, 100us, 300us, 2ms])
+      }))
+    }
+  }
+
   with_three_waiters(:region(List.filled(1_000_000, [:brief(1)])))
-  with_the_most_threads()
+  with_the_most_threads(edit rng)
 
   var deep: Step = :hold(1, [:pause])
   for _ in 0..2_000 { deep = :region([[:brief(1)], [deep], [:brief(0)]]) }
@@ -34,10 +44,11 @@ fn with_three_waiters(job: Step) {
   programs.check([holder, waiter, waiter, waiter])
 }
 
-// Every other thread is a reader with a region, and the rest are writers.
-fn with_the_most_threads() {
+// Every other thread is a reader with a region, and the rest are writers. They run again with
+// limits.
+fn with_the_most_threads(edit rng: random.Rng) {
   reader: Step = :share(0, [:region(List.filled(20, [:pause, :share(1, []), :brief(1)]))])
-  programs.check(
-    List.filled_by(256, i => List.filled(5, if i % 2 == 0 { reader } else { Step.brief(0) }))
-  )
+  all = List.filled_by(256, i => List.filled(5, if i % 2 == 0 { reader } else { Step.brief(0) }))
+  programs.check(all)
+  programs.check(all.map(steps => programs.with_limits(edit rng, steps, [0s, 200us, 2ms, 20ms])))
 }

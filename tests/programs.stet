@@ -1,19 +1,21 @@
 // Runs random programs of locks and regions, and panics if the package breaks one of its rules.
 // The model and the referee are written from SPEC.md, and use only the package's public calls.
 
-import helperlock { Guarded, Lock, Locks, Regions, Task, Worker }
+import helperlock { Busy, Guarded, Lock, Locks, OutOfOrder, Regions, Task, Worker }
 import random
 import tasks
 
 const lock_count = 4
 
 // Each `brief` or `hold` that isn't refused adds 1 under its lock. A `share` is a shared hold.
+// `within` gives one of those three a wait limit.
 pub type Step =
   | pause
   | brief(Size)
   | hold(Size, List<Step>)
   | share(Size, List<Step>)
   | region(List<List<Step>>)
+  | within(Duration, Step)
 
 pub fn random_steps(edit rng: random.Rng, depth: Int, has_readers: Bool) -> List<Step> {
   List.filled_by(1 + rng.below(2), _ => {
@@ -31,6 +33,21 @@ pub fn random_steps(edit rng: random.Rng, depth: Int, has_readers: Bool) -> List
   })
 }
 
+// Gives about half of the calls one of the limits.
+pub fn with_limits(edit rng: random.Rng, steps: [Step], limits: [Duration]) -> List<Step> {
+  steps.map(step => {
+    call = match step {
+      :pause | :within(_, _) => return step
+      :region(pieces) => return :region(pieces.map(piece => with_limits(edit rng, piece, limits)))
+      :brief(_) => step
+      :hold(lock, inner) => Step.hold(lock, with_limits(edit rng, inner, limits))
+      :share(lock, inner) => Step.share(lock, with_limits(edit rng, inner, limits))
+    }
+
+    if rng.below(2) == 0 { call } else { Step.within(limits[rng.below(limits.size)], call) }
+  })
+}
+
 // Runs each program on a thread of its own, and compares the locks' totals with the model's.
 pub fn check(programs: [List<Step>]) {
   var expected = List.filled(lock_count, 0)
@@ -44,10 +61,12 @@ pub fn check(programs: [List<Step>]) {
       true
     })
 
-    totals = Worker<Piece>.on_threads(1, worker => {
+    var totals = Worker<Piece>.on_threads(1, worker => {
       List.filled_by(lock_count, lock => worker.brief(Lock<Total>.at(lock), 0))
     })
 
+    // Only what the calls that gave up would have added may be missing.
+    for (step, held) in Referee.calls_given_up() { run_model([step], held, edit totals[0]) }
     insist(totals[0] == expected, "the totals differ from the model's")
   }
 }
@@ -66,6 +85,7 @@ fn run_model(steps: [Step], held: [Size], edit totals: [Int]) {
         run_model(inner, held + [lock], edit totals)
       }
       :region(pieces) => for piece in pieces { run_model(piece, held, edit totals) }
+      :within(_, call) => run_model([call], held, edit totals)
     }
   }
 }
@@ -103,53 +123,77 @@ fn run_steps(edit worker: Worker<Piece>, steps: [Step], around: Surroundings) {
   for step in steps {
     match step {
       :pause => _ = tasks.sleep(20us)
-      :brief(lock) => ask_for(
-        edit worker,
-        lock,
-        around,
-        asker => Referee.note_count(lock, asker.brief(Lock<Total>.at(lock), 1)),
-      )
-      :hold(lock, inner) => ask_for(edit worker, lock, around, asker => {
-        asker.hold(Lock<Total>.at(lock), (holder, total) => {
-          insist(Referee.is_unused(lock), "a lock was taken while its region had a task running")
-          total.count += 1
-          Referee.note_count(lock, total.count)
-          var inside = copy around
-          inside.locks.push(lock)
-          run_steps(edit holder, inner, inside)
-          insist(Referee.is_unused(lock), "a lock is being released while its task runs")
-        })
-      })
-      :share(lock, inner) => ask_for(edit worker, lock, around, asker => {
-        asker.hold_shared(Lock<Total>.at(lock), (reader, total) => {
-          insist(Referee.latest_count(lock) <= total.count, "a reader missed a change")
-          var inside = copy around
-          inside.locks.push(lock)
-          run_steps(edit reader, inner, inside)
-          insist(Referee.latest_count(lock) <= total.count, "a writer got in beside a reader")
-        })
-      })
+      :brief(_) | :hold(_, _) | :share(_, _) => ask_for(edit worker, step, none, around)
+      :within(limit, call) => ask_for(edit worker, call, limit, around)
       :region(pieces) => run_region(edit worker, pieces, around)
     }
   }
 }
 
-fn ask_for(
-  edit worker: Worker<Piece>,
-  lock: Size,
-  around: Surroundings,
-  ask: fn(edit Worker<Piece>) fails helperlock.OutOfOrder,
-) {
-  Referee.begin_wait(worker.number, :lock(lock))
-  was_granted = {
-    ask(edit worker)
-    true
-  } catch _ {
+fn ask_for(edit worker: Worker<Piece>, call: Step, limit: Duration?, around: Surroundings) {
+  (:brief(index) | :hold(index, _) | :share(index, _)) = call else panic("it isn't a call")
+  start = Clock.monotonic()
+  Referee.begin_wait(worker.number, :lock(index))
+  was_refused = {
+    make_call(edit worker, call, limit, Surroundings { ..around, locks: around.locks + [index] })
     false
+  } catch failure {
+    if failure is Busy(busy) {
+      insist(busy.wanted.index == index, "a failure named the wrong lock")
+      insist(limit is some(time) and Clock.monotonic() - start >= time, "a call gave up early")
+      Referee.note_given_up(call, around.locks)
+    }
+
+    failure is OutOfOrder(_)
   }
 
   Referee.end_wait(worker.number)
-  insist(was_granted == is_in_order(around.locks, lock), "the order wasn't applied")
+  insist(was_refused != is_in_order(around.locks, index), "the order wasn't applied")
+}
+
+fn make_call(edit worker: Worker<Piece>, call: Step, limit: Duration?, inside: Surroundings) {
+  index = inside.locks[inside.locks.size - 1]
+  lock = Lock<Total>.at(index)
+  match (call, limit) {
+    (:hold(_, inner), none) =>
+      worker.hold(lock, (holder, total) => write(edit holder, index, edit total, inner, inside))
+    (:hold(_, inner), some(time)) => worker.hold_within(
+      lock,
+      time,
+      (holder, total) => write(edit holder, index, edit total, inner, inside),
+    )
+    (:share(_, inner), none) => worker.hold_shared(
+      lock,
+      (reader, total) => read(edit reader, index, total.count, inner, inside),
+    )
+    (:share(_, inner), some(time)) => worker.hold_shared_within(
+      lock,
+      time,
+      (reader, total) => read(edit reader, index, total.count, inner, inside),
+    )
+    (_, none) => Referee.note_count(index, worker.brief(lock, 1))
+    (_, some(time)) => Referee.note_count(index, worker.brief_within(lock, time, 1))
+  }
+}
+
+fn write(
+  edit holder: Worker<Piece>,
+  lock: Size,
+  edit total: Total,
+  steps: [Step],
+  inside: Surroundings,
+) {
+  insist(Referee.is_unused(lock), "a lock was taken while its region had a task running")
+  total.count += 1
+  Referee.note_count(lock, total.count)
+  run_steps(edit holder, steps, inside)
+  insist(Referee.is_unused(lock), "a lock is being released while its task runs")
+}
+
+fn read(edit reader: Worker<Piece>, lock: Size, count: Int, steps: [Step], inside: Surroundings) {
+  insist(Referee.latest_count(lock) <= count, "a reader missed a change")
+  run_steps(edit reader, steps, inside)
+  insist(Referee.latest_count(lock) <= count, "a writer got in beside a reader")
 }
 
 fn run_region(edit worker: Worker<Piece>, pieces: [List<Step>], around: Surroundings) {
@@ -174,6 +218,8 @@ type Watched {
   ended_in_region: List<Int> = [],
   // The highest count that a writer of each lock has reported.
   counts: List<Int> = List.filled(lock_count, 0),
+  // Each call that gave up, with the locks that it was made under.
+  given_up: List<(Step, List<Size>)> = [],
 }
 
 locked port Referee = Watched {
@@ -186,6 +232,8 @@ locked port Referee = Watched {
   latest_count,
   new_region,
   tasks_ended,
+  note_given_up,
+  calls_given_up,
 }
 
 fn Watched.begin_wait(edit self, worker: Int, blocker: Blocker) { @waits[worker].push(blocker) }
@@ -221,6 +269,10 @@ fn Watched.new_region(edit self) -> Int {
 }
 
 fn Watched.tasks_ended(self, region: Int) -> Int { @ended_in_region[region] }
+
+fn Watched.note_given_up(edit self, call: Step, held: [Size]) { @given_up.push((call, held)) }
+
+fn Watched.calls_given_up(self) -> List<(Step, List<Size>)> { @given_up }
 
 fn insist(holds: Bool, problem: Str) {
   if not holds { panic("{problem}") }

@@ -12,6 +12,26 @@ test "random programs with readers keep the rules" (seed: u32) {
   expect check(List.filled_by(6, _ => random_steps(edit rng, 4, has_readers: true))) succeeds
 }
 
+test "random programs with wait limits keep the rules" (seed: u32) {
+  cores.at_most(each(8, 2))
+  var rng = random.new(seed)
+  programs = List.filled_by(8, _ => random_steps(edit rng, 4, has_readers: true))
+  expect check(programs.map(steps => with_limits(edit rng, steps, [0s, 1ms, 2ms, 5ms]))) succeeds
+}
+
+test "waiters that give up as others are served keep the rules in every order that's tried" {
+  report: Step = :share(0, [:region(List.filled(5, [:pause, :within(1ms, :brief(1))]))])
+  programs: List<List<Step>> = [
+    [report, :hold(1, [:pause])],
+    [:within(1ms, :brief(0)), :within(2ms, :hold(0, [:pause]))],
+    [:within(2ms, report), :within(0s, :brief(0))],
+    [:share(0, [:hold(1, [:pause])])],
+    [:brief(0), :within(1ms, report)],
+  ]
+
+  expect simulate(only: [], () => check(programs)) succeeds
+}
+
 test "readers with nested locks and regions keep the rules in every order that's tried" {
   inner: Step = :share(2, [:region([[:pause], [:brief(3), :share(2, [])]])])
   programs: List<List<Step>> = [

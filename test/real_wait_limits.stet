@@ -1,0 +1,74 @@
+// Checks on real threads that a call is either served or gives up, and never gives up early.
+
+import helperlock { Busy, Guarded, Lock, Locks, Regions, Task, Worker }
+import random
+
+const sections = 20_000
+
+data Counter { total: Int = 0, is_done: Bool = false }
+
+Counter is Guarded {
+  rank = 0
+
+  fn apply(edit self, amount: Int) { @total += amount }
+}
+
+data NoTask {}
+
+NoTask is Task {
+  Output = Bool
+
+  fn run(take self, edit _worker: Worker<NoTask>) -> Bool { true }
+}
+
+const lock = Lock<Counter>.at(0)
+
+fn main() {
+  compete_with_holds_of(100us)
+
+  // Few sections get past those, but many get past these just as their limits run out.
+  compete_with_holds_of(20us)
+}
+
+fn compete_with_holds_of(time: Duration) {
+  with Locks = helperlock.guard([Counter {}]), Regions = helperlock.regions<NoTask>() {
+    counts = Worker<NoTask>.on_threads(2, worker => if worker.number == 0 {
+      hold_until_done(edit worker, time)
+    } else {
+      add_within_limits(edit worker)
+    })
+
+    Console.print("{counts[1]} of {sections} sections were served, and the total is {counts[0]}")
+    if counts[0] != counts[1] { panic("the total isn't the number that didn't give up") }
+  }
+}
+
+// Makes holds back to back, and returns the final total.
+fn hold_until_done(edit worker: Worker<NoTask>, time: Duration) -> Int {
+  loop {
+    seen = worker.hold(lock, (_, counter) => {
+      start = Clock.monotonic()
+      while Clock.monotonic() - start < time {}
+      counter
+    })
+
+    if seen.is_done { return seen.total }
+  }
+}
+
+// Returns how many sections were served.
+fn add_within_limits(edit worker: Worker<NoTask>) -> Int {
+  var rng = random.new(1), served = 0
+  for _ in 0..sections {
+    (limit, start) = (1us * rng.below(201), Clock.monotonic())
+    worker.brief_within(lock, limit, 1) catch Busy(_) {
+      if Clock.monotonic() - start < limit { panic("a section gave up early") }
+      continue
+    }
+
+    served += 1
+  }
+
+  worker.hold(lock, (_, counter) => counter.is_done = true)
+  served
+}
