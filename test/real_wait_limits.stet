@@ -2,6 +2,7 @@
 
 import helperlock { Busy, Guarded, Lock, Locks, Regions, Task, Worker }
 import random
+import tasks
 
 const sections = 20_000
 
@@ -21,17 +22,25 @@ NoTask is Task {
   fn run(take self, edit _worker: Worker<NoTask>) -> Bool { true }
 }
 
-const lock = Lock<Counter>.at(0)
+const earlier = Lock<Counter>.at(0)
+const lock = Lock<Counter>.at(1)
 
 fn main() {
   compete_with_holds_of(100us)
 
   // Few sections get past those, but many get past these just as their limits run out.
   compete_with_holds_of(20us)
+
+  // A busy machine can change the order in which the threads ask, so that run is tried again.
+  for _ in 0..10 {
+    if gives_up_on_a_busy_waiter() { return }
+  }
+
+  panic("a holder that gave way never gave up")
 }
 
 fn compete_with_holds_of(time: Duration) {
-  with Locks = helperlock.guard([Counter {}]), Regions = helperlock.regions<NoTask>() {
+  with Locks = helperlock.guard([Counter {}, Counter {}]), Regions = helperlock.regions<NoTask>() {
     counts = Worker<NoTask>.on_threads(2, worker => if worker.number == 0 {
       hold_until_done(edit worker, time)
     } else {
@@ -71,4 +80,25 @@ fn add_within_limits(edit worker: Worker<NoTask>) -> Int {
 
   worker.hold(lock, (_, counter) => counter.is_done = true)
   served
+}
+
+// A lock is kept for a waiter whose thread is stuck in another task, which a simulation can't show.
+// Returns whether a holder that has used up its passes gives up on it.
+fn gives_up_on_a_busy_waiter() -> Bool {
+  with Locks = helperlock.guard([Counter {}, Counter {}]), Regions = helperlock.regions<NoTask>() {
+    Worker<NoTask>.on_threads(2, worker => if worker.number == 0 {
+      worker.hold(earlier, (holder, _) => {
+        _ = holder.hold(lock, (_, _) => tasks.sleep(200ms))
+        for _ in 0..5 {
+          holder.brief_within(lock, 50ms, 1) catch Busy(_) { return true }
+        }
+
+        false
+      })
+    } else {
+      _ = tasks.sleep(50ms)
+      _ = tasks.all(() => worker.brief(lock, 1), () => (tasks.sleep(50ms), Timer.block_core(500ms)))
+      false
+    })[0]
+  }
 }

@@ -254,10 +254,11 @@ test "a helper whose limit passes in a hold's last task gives up, in any order t
 }
 
 test "those behind a waiter that gave up help in its place" {
-  (quitter, has_found_work) = (each(1..4), each(false, true))
+  // A first region makes helpers of some, so the one that gives up may be next to help, or asleep.
+  (quitter, helpers) = (each(1..5), each(0, 1, 2, 4))
   seen = ends([0s, 1ms, 2ms, 3ms, 4ms], worker => if worker.number == 0 {
     worker.hold(first, (holder, _) => {
-      if has_found_work { _ = holder.region(tasks_of([1; 5])) }
+      _ = holder.region(jobs(1 + helpers))
       _ = tasks.sleep(10s)
       _ = holder.region(jobs(8))
     })
@@ -269,7 +270,7 @@ test "those behind a waiter that gave up help in its place" {
     expect if number == quitter {
       end == :busy(5s + 1ms * number)
     } else {
-      end is :done(time) and time.seconds() == 12 + Int(has_found_work)
+      end is :done(time) and time.seconds() == 13
     }
   }
 }
