@@ -9,6 +9,7 @@ import tasks
 import ./board { Assignment, Board, Limits, Ticket, never_moves_inside }
 import ./line { Access, Line, Waiter }
 import ./order
+import ./patience { NoLimit, Patience, WaitLimit }
 import ./region { Region, Slot }
 import ./scope { Bell, Blocker, Context, Hold, RegionId }
 import ./sharing { Sharing, Thaw }
@@ -87,7 +88,7 @@ pub fn Worker.brief<J: Task, T: Guarded>(edit self, lock: Lock<T>, request: T.Re
 
   order.check(@context.last_held, lock.position())
   if take Locks<T>.apply(lock.index, @asker(), request) is :got(reply) { return reply }
-  @wait_to_apply(lock, request, () => forever) else panic("there's no limit")
+  @wait_to_apply(lock, request, NoLimit {}) else panic("there's no limit")
 }
 
 // The same as `brief`, but it gives up if it hasn't got the lock within `limit` of the call, and
@@ -100,14 +101,12 @@ pub fn Worker.brief_within<J: Task, T: Guarded>(
   limit: Duration,
   request: T.Request,
 ) -> T.Reply fails OutOfOrder | Busy uses Locks, Regions, Clock, tasks {
-  order.check(@context.last_held, lock.position())
-  start = Clock.monotonic()
-  if take Locks<T>.apply(lock.index, @asker(), request) is :got(reply) { return reply }
-  @wait_to_apply(lock, request, () => left_of(limit, start)) else fail lock.busy()
-}
+  claim (fails OutOfOrder) == not (old self).may_take(lock)
 
-fn left_of(limit: Duration, start: MonotonicTime) -> Duration {
-  max(limit - (Clock.monotonic() - start), 0s)
+  order.check(@context.last_held, lock.position())
+  patience = WaitLimit.from_now(limit)
+  if take Locks<T>.apply(lock.index, @asker(), request) is :got(reply) { return reply }
+  @wait_to_apply(lock, request, patience) else fail lock.busy()
 }
 
 fn Lock.busy(self) -> Busy { Busy { wanted: @position() } }
@@ -116,10 +115,10 @@ fn Worker.wait_to_apply<J: Task, T: Guarded>(
   edit self,
   lock: Lock<T>,
   request: T.Request,
-  time_left: fn() -> Duration,
+  patience: any Patience,
 ) -> T.Reply? {
   // allow(may-not-terminate): a task that's run during the wait can only ask for later locks.
-  @wait_for(lock, :writer, time_left, asker => Locks<T>.apply(lock.index, asker, request))
+  @wait_for(lock, :writer, patience, asker => Locks<T>.apply(lock.index, asker, request))
 }
 
 // Holds the lock for as long as `job` runs, and lends it the lock's value. Threads that ask for the
@@ -139,7 +138,7 @@ pub inline fn Worker.hold<J: Task, T: Guarded, R: Owned, E>(
   value = if take Locks<T>.take_out(lock.index, @asker(), hold) is :got(free) {
     free
   } else {
-    @wait_to_take_out(lock, hold, () => forever) else panic("there's no limit")
+    @wait_to_take_out(lock, hold, NoLimit {}) else panic("there's no limit")
   }
 
   @run_holding(lock, hold, value, job)
@@ -157,11 +156,12 @@ pub inline fn Worker.hold_within<J: Task, T: Guarded, R: Owned, E>(
   claim @context.last_held == old @context.last_held
 
   order.check(@context.last_held, lock.position())
-  (start, hold) = (Clock.monotonic(), Hold.new(@context.board))
+  patience = WaitLimit.from_now(limit)
+  hold = Hold.new(@context.board)
   value = if take Locks<T>.take_out(lock.index, @asker(), hold) is :got(free) {
     free
   } else {
-    @wait_to_take_out(lock, hold, () => left_of(limit, start)) else fail lock.busy()
+    @wait_to_take_out(lock, hold, patience) else fail lock.busy()
   }
 
   @run_holding(lock, hold, value, job)
@@ -185,7 +185,7 @@ pub fn Worker.hold_shared<J: Task, T: Guarded + Copy, R: Owned, E>(
   value = if take Locks<T>.share(lock.index, @asker(), hold, sharing.thaw()) is :got(lent) {
     lent
   } else {
-    @wait_to_share(lock, hold, () => forever) else panic("there's no limit")
+    @wait_to_share(lock, hold, NoLimit {}) else panic("there's no limit")
   }
 
   @run_sharing(lock, hold, value, job)
@@ -202,11 +202,12 @@ pub fn Worker.hold_shared_within<J: Task, T: Guarded + Copy, R: Owned, E>(
   claim @context.last_held == old @context.last_held
 
   order.check(@context.last_held, lock.position())
-  (start, hold) = (Clock.monotonic(), Hold.new(@context.board, is_shared: true))
+  patience = WaitLimit.from_now(limit)
+  hold = Hold.new(@context.board, is_shared: true)
   value = if take Locks<T>.share(lock.index, @asker(), hold, sharing.thaw()) is :got(lent) {
     lent
   } else {
-    @wait_to_share(lock, hold, () => left_of(limit, start)) else fail lock.busy()
+    @wait_to_share(lock, hold, patience) else fail lock.busy()
   }
 
   @run_sharing(lock, hold, value, job)
@@ -224,9 +225,9 @@ fn Worker.wait_to_take_out<J: Task, T: Guarded>(
   edit self,
   lock: Lock<T>,
   hold: Hold,
-  time_left: fn() -> Duration,
+  patience: any Patience,
 ) -> T? {
-  @wait_for(lock, :writer, time_left, asker => Locks<T>.take_out(lock.index, asker, hold))
+  @wait_for(lock, :writer, patience, asker => Locks<T>.take_out(lock.index, asker, hold))
 }
 
 // Runs a job that has got the lock, with its hold on record, and then releases the lock.
@@ -264,12 +265,12 @@ fn Worker.wait_to_share<J: Task, T: Guarded + Copy>(
   edit self,
   lock: Lock<T>,
   hold: Hold,
-  time_left: fn() -> Duration,
+  patience: any Patience,
 ) -> Frozen<T>? {
   @wait_for(
     lock,
     :reader(hold),
-    time_left,
+    patience,
     asker => Locks<T>.share(lock.index, asker, hold, sharing.thaw()),
   )
 }

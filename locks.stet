@@ -302,6 +302,7 @@ pub LockCell<T> is Locks<T> {
     // Only the first waiter may ask ahead of the line, and it never sleeps while it could get in.
     claim (result is :ask | :watch) == (not is_blocked and @line.first() == waiter)
     claim if is_reader_first { result is not :watch }
+    claim (result is :collect) == ((old @line).place_of(waiter) is none)
 
     // If it waits for a hold, the end of that hold will wake it.
     claim if is_blocked and @line.first() == waiter { result is not :sleep and @line.awaits_hold() }
@@ -373,6 +374,40 @@ pub LockCell<T> is Locks<T> {
   }
 
   fn give_up(edit self, _index: Int, waiter: Waiter) -> List<Bell> {
+    spec waiters = old @line.waiters
+    spec readers = (old @contents).readers()
+
+    // The value is left alone, and so is a lock that no reader has.
+    claim if readers.size == 0 {
+      identical(@contents, old @contents)
+    } else {
+      @contents is :shared(shared)
+        and old @contents is :shared(before)
+        and shared.has_value_of(before)
+    }
+
+    claim match (old @line).place_of(waiter.bell) {
+      // The readers that were next go in, if others are in, and whoever is then first is woken.
+      some(0) => were_let_in(waiters[1..], @line.waiters, readers, @contents.readers(), result)
+        and (readers.size == 0 or not @line.is_reader_first())
+        and (@line.first() is not some(next) or result.has(next))
+      // The others keep their order, and the first keeps all that it's due.
+      some(place) => @line.waiters == waiters[..place] + waiters[place + 1..]
+        and identical(@contents, old @contents)
+        and @line.passes == old @line.passes
+        and @line.holds_missed == old @line.holds_missed
+      // A reader that had been let in goes out again.
+      none => @line.waiters == waiters
+        and @line.passes == old @line.passes
+        and waiter.access is :reader(hold)
+        and readers.find(hold) is some(at)
+        and @contents.readers() == readers[..at] + readers[at + 1..]
+    }
+
+    claim if (old @line).reopening_bell() is some(reopening) and (old @line).is_first(waiter.bell) {
+      result.has(reopening)
+    }
+
     place = @line.place_of(waiter.bell) else {
       :reader(hold) = waiter.access else panic("only a reader is let in")
       return if @let_reader_out(hold) is some(next) { [next] } else { [] }
@@ -396,9 +431,26 @@ fn LockCell.let_reader_out(edit self, hold: Hold) -> Bell? {
 // Has the readers at the front of the line join any who are in, and returns whom to wake. They
 // can't be left to ask in turn, since one may be busy with a long task, and would hold up the rest.
 fn LockCell.let_readers_in(edit self) -> List<Bell> {
+  spec waiters = old @line.waiters
+  spec readers = (old @contents).readers()
+  claim if readers.size == 0 {
+    identical(@contents, old @contents) and identical(@line, old @line)
+  } else {
+    @contents is :shared(shared)
+      and old @contents is :shared(before)
+      and shared.has_value_of(before)
+      and were_let_in(waiters, @line.waiters, readers, shared.readers, result)
+      and not @line.is_reader_first()
+      and (@line.first() is not some(next) or result.has(next))
+  }
+
   var bells = List<Bell>()
+  if @contents.is_free() { return bells }
   :shared(shared) = edit @contents else return bells
-  while shared.leader is not none and @line.waiters.first() is some(Waiter { bell, access, .. }) {
+  while @line.waiters.first() is some(Waiter { bell, access, .. }) {
+    invariant old @contents is :shared(before) and shared.has_value_of(before)
+    invariant were_let_in(waiters, @line.waiters, readers, shared.readers, bells)
+
     bells.push(bell)
     :reader(hold) = access else break
     shared.let_in(hold)
@@ -406,6 +458,23 @@ fn LockCell.let_readers_in(edit self) -> List<Bell> {
   }
 
   bells
+}
+
+// Whether the first few waiters have left the line, are now the last readers, and are being woken.
+spec fn were_let_in(
+  waited: [Waiter],
+  waiting: [Waiter],
+  were_in: [Hold],
+  are_in: [Hold],
+  woken: [Bell],
+) -> Bool {
+  count = are_in.size - were_in.size
+  0 <= count <= waited.size
+    and waiting == waited[count..]
+    and are_in[..were_in.size] == were_in
+    and every i in 0..count {
+      waited[i].access == :reader(are_in[were_in.size + i]) and woken.has(waited[i].bell)
+    }
 }
 
 // Readers only block a writer. While a reader is first, the rest of the line sleeps until it's in.

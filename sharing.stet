@@ -27,6 +27,10 @@ pub fn Sharing.new(take value: T, take thaw: Thaw<T>) -> Sharing<T> {
   Sharing { value: Frozen.of(value), thaw }
 }
 
+pub spec fn Sharing.has_value_of(self, other: Sharing<T>) -> Bool {
+  identical(@value, other.value) and identical(@thaw, other.thaw)
+}
+
 pub fn Sharing.enter(edit self, hold: Hold) -> Frozen<T> {
   if @leader is none { @leader = hold }
   @readers.push(hold)

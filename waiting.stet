@@ -25,33 +25,36 @@ const busy_asks_per_look = 60
 const most_slack = 2 * busy_asks_per_look
 
 // Returns what `ask` gets from the lock, or none if it has got nothing when there's no time left.
-// That's a closure so that a call with no limit never reads the clock.
 fn Worker.wait_for<J: Task, T: Guarded, V: Owned>(
   edit self,
   lock: Lock<T>,
   access: Access,
-  time_left: fn() -> Duration,
+  patience: any Patience,
   ask: fn(Asker) -> Attempt<V>,
 ) -> V? {
+  var left = patience.time_left()
+
   // A holder that's turned away lets the line move up, for as long as it could take to empty. If
   // holders joined it instead it might never empty, and every few sections would cost a wake.
   for _ in 0..@threads {
-    if time_left() == 0s { break }
+    if left == 0s { break }
     match take @try_briefly(ask) {
       :got(value) => return value
-      :turned_away if @asker().standing is :holder => give_way(lock, time_left())
+      :turned_away if @asker().standing is :holder => give_way(lock, patience.time_left())
       :held | :turned_away => break
     }
+
+    left = patience.time_left()
   }
 
   asker = @asker()
-  if time_left() == 0s {
+  if left == 0s {
     // The last try ignores turns, since the thread whose turn it is may no longer want the lock.
     :got(value) = take ask(Asker { ..asker, has_own_core: true }) else return none
     return value
   }
 
-  has_limit = time_left() < forever
+  has_limit = left < forever
   bell = Locks<T>.join_line(
     lock.index,
     Bell.new(),
@@ -61,39 +64,53 @@ fn Worker.wait_for<J: Task, T: Guarded, V: Owned>(
     has_limit,
   )
   waiter = Waiter { bell, access, has_limit }
+  (role, value) = take @wait_in_line(lock, waiter, patience, ask) else {
+    ring_all(Locks<T>.give_up(lock.index, waiter))
+    return none
+  }
+
+  if role is not :collect { ring(Locks<T>.leave_line(lock.index, u8(@number))) }
+  value
+}
+
+// Does as the lock says until `ask` gets something, and returns that with the waiter's last role.
+// Returns none if it runs out of time.
+fn Worker.wait_in_line<J: Task, T: Guarded, V: Owned>(
+  edit self,
+  lock: Lock<T>,
+  waiter: Waiter,
+  patience: any Patience,
+  ask: fn(Asker) -> Attempt<V>,
+) -> (Role, V)? {
+  (asker, bell) = (@asker(), waiter.bell)
   var may_cut_in = asker.standing is :holder or asker.has_own_core, has_helped = false
   loop {
-    left = time_left()
-    match Locks<T>.role_of(lock.index, bell) {
-      :sleep | :help(_) | :stand_by(_) if left == 0s => break
+    left = patience.time_left()
+    role = Locks<T>.role_of(lock.index, bell)
+    match role {
+      :sleep | :help(_) | :stand_by(_) if left == 0s => return none
       :sleep => _ = bell.wait_until(left, () => Locks<T>.role_of(lock.index, bell) != :sleep)
       :help(holder) => {
         if holder.is_shared and not has_helped { @pause(nanoseconds_for_a_split) }
         has_helped = true
 
         // allow(may-not-terminate): a task that's run here can only ask for later locks.
-        ran_tasks = @help_holder(lock, waiter, holder, time_left)
+        ran_tasks = @help_holder(lock, waiter, holder, patience)
 
         // A task may have taken it far past its limit, so then it has no last try.
-        if ran_tasks and time_left() == 0s { break }
+        if ran_tasks and patience.time_left() == 0s { return none }
       }
-      :stand_by(holder) => @stand_by(lock, bell, holder, time_left)
+      :stand_by(holder) => @stand_by(lock, bell, holder, patience)
       :watch if not may_cut_in and left > 0s => {
         @watch_turn(lock)
         may_cut_in = true
       }
-      :collect => if take ask(Asker { ..asker, standing: :first_in_line }) is :got(value) {
-        return value
-      }
-      :watch | :ask => if take ask(Asker { ..asker, standing: :first_in_line }) is :got(value) {
-        ring(Locks<T>.leave_line(lock.index, u8(@number)))
-        return value
+      :watch | :ask | :collect => if take ask(Asker { ..asker, standing: :first_in_line })
+          is :got(value) {
+        return (role, value)
       }
     }
   }
-
-  for other in Locks<T>.give_up(lock.index, waiter) { other.ring() }
-  none
 }
 
 // Keeps asking for some microseconds, if the lock is held.
@@ -146,23 +163,23 @@ fn Worker.help_holder<J: Task, T: Guarded>(
   lock: Lock<T>,
   waiter: Waiter,
   holder: Hold,
-  time_left: fn() -> Duration,
+  patience: any Patience,
 ) -> Bool {
   holds = Locks<T>.holds_of(lock.index, holder)
-  @sit_through(lock, waiter.bell, :help(holder), holder, holds, time_left)
+  @sit_through(lock, waiter.bell, :help(holder), holder, holds, patience)
 
   // Asking the lock after each task is slow, so only a reader that could be let in does.
   may_be_let_in = waiter.access is :reader(_)
     and holder.is_shared
     and Locks<T>.may_be_let_in(lock.index, waiter.bell)
-  if has_to_stop(lock, waiter.bell, time_left(), may_be_let_in) { return false }
+  if has_to_stop(lock, waiter.bell, patience.time_left(), may_be_let_in) { return false }
   (hold, first) = take start_a_task<J>(holds) else return false
   ring(Locks<T>.recruit(lock.index, waiter.bell))
   var step: Step<J, J.Output> = :run(first)
   while take step is :run(assignment) {
     step = under_its_limits(hold.board, assignment, next => {
       done = @carry_out(hold.board, next)
-      stops = has_to_stop(lock, waiter.bell, time_left(), may_be_let_in)
+      stops = has_to_stop(lock, waiter.bell, patience.time_left(), may_be_let_in)
       report<J>(hold.board, if stops { none } else { Blocker.hold(hold) }, done)
     })
   }
@@ -192,16 +209,16 @@ fn Worker.stand_by<J: Task, T: Guarded>(
   lock: Lock<T>,
   bell: Bell,
   holder: Hold,
-  time_left: fn() -> Duration,
+  patience: any Patience,
 ) {
   // Having sat through that millisecond, the line goes before any newcomer.
   claim before Locks<T>.note_pace { Locks<T>.note_long_hold(lock.index, holder) called }
 
   role: Role = :stand_by(holder)
   holds = Locks<T>.holds_of(lock.index, holder)
-  @sit_through(lock, bell, role, holder, holds, time_left)
+  @sit_through(lock, bell, role, holder, holds, patience)
   before = tasks_started<J>(holds)
-  limit = min(1ms, time_left())
+  limit = min(1ms, patience.time_left())
   if bell.wait_until(limit, () => Locks<T>.role_of(lock.index, bell) != role) { return }
   if limit < 1ms { return }
   Locks<T>.note_long_hold(lock.index, holder)
@@ -225,12 +242,12 @@ fn Worker.sit_through<J: Task, T: Guarded>(
   role: Role,
   holder: Hold,
   holds: [Hold],
-  time_left: fn() -> Duration,
+  patience: any Patience,
 ) {
-  limit = min(long_hold, time_left())
+  limit = min(long_hold, patience.time_left())
   if @wait_for_task(lock, bell, role, holds, limit) or limit < long_hold { return }
   Locks<T>.note_long_hold(lock.index, holder)
-  _ = @wait_for_task(lock, bell, role, holds, time_left())
+  _ = @wait_for_task(lock, bell, role, holds, patience.time_left())
 }
 
 // Returns false if `limit` passed with no task to run, and no change of role.
@@ -260,4 +277,14 @@ fn Worker.pause(edit self, nanoseconds: Size) {
 
 fn ring(bell: Bell?) {
   if bell is some(sleeper) { sleeper.ring() }
+}
+
+fn ring_all(bells: [Bell]) {
+  claim every bell in bells { Bell.ring(bell) called }
+
+  for at, bell in bells {
+    invariant every rung in bells[..at] { Bell.ring(rung) called }
+
+    bell.ring()
+  }
 }

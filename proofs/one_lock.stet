@@ -29,6 +29,7 @@ type LockCall =
   | note_pace(Hold, Int)
   | note_turn(Bool)
   | leave_line(u8)
+  | give_up(Waiter)
 
 // A writer has the value alone, and each reader and writer finds all the changes before its own.
 fn no_change_is_lost(calls: [LockCall]) -> Bool {
@@ -62,9 +63,17 @@ fn no_change_is_lost(calls: [LockCall]) -> Bool {
         changes.push(change)
         _ = cell.put_back(0, History { changes: value.changes + [change] })
       }
-      :share(asker, hold) => if cell.share(0, asker, hold, sharing.thaw()) is :got(value) {
+      :share(asker, hold) => {
+        was_let_in = is_collecting(cell, asker, hold)
+        :got(value) = cell.share(0, asker, hold, sharing.thaw()) else continue
         if lent is not none or value.changes != changes { return false }
-        readers += 1
+        if not was_let_in { readers += 1 }
+      }
+      // Any others that leave the line have been let in. If it wasn't there, it had been itself.
+      :give_up(waiter) => {
+        waiting = cell.line.size
+        _ = cell.give_up(0, waiter)
+        readers += waiting - 1 - cell.line.size
       }
       :stop_sharing(hold) => {
         _ = cell.stop_sharing(0, hold)
@@ -83,7 +92,8 @@ fn no_change_is_lost(calls: [LockCall]) -> Bool {
 data Losses { holds: Int = 0, newcomers_holds: Int = 0, passes: Int = 0, late_readers: Int = 0 }
 
 // Whatever the lock's state and its other threads do, the first waiter's losses are few. This stops
-// when that's served. A newcomer's brief section isn't a loss, since it leaves the lock free.
+// when that's served or gives up. A newcomer's brief section isn't a loss, since it leaves the lock
+// free.
 fn first_waiter_is_not_kept_out(edit cell: LockCell<History>, calls: [LockCall]) -> Losses {
   require cell.line.size > 0, cell.index == 0
 
@@ -100,6 +110,7 @@ fn first_waiter_is_not_kept_out(edit cell: LockCell<History>, calls: [LockCall])
       4 - cell.line.holds_missed
     }
 
+    invariant cell.line.first() == waiter
     invariant if is_seen { is_held and cell.line.awaits_hold() }
     invariant losses.passes <= cell.line.passes and losses.late_readers == 0
     invariant losses.newcomers_holds + newcomers_left <= 4
@@ -123,7 +134,9 @@ fn first_waiter_is_not_kept_out(edit cell: LockCell<History>, calls: [LockCall])
       }
       :share(asker, hold) => {
         was_free = cell.contents.holder() is none
+        was_let_in = is_collecting(cell, asker, hold)
         match cell.share(0, asker, hold, sharing.thaw()) {
+          :got(_) if was_let_in => {}
           :got(_) if asker.standing is :first_in_line => break
           :got(_) if not was_free => if cell.line.has_writer() { losses.late_readers += 1 }
           :got(_) => if asker.standing is :holder {
@@ -134,11 +147,12 @@ fn first_waiter_is_not_kept_out(edit cell: LockCell<History>, calls: [LockCall])
           :turned_away => {}
         }
       }
-      :put_back(_) | :stop_sharing(_) => {
-        _ = if call is :stop_sharing(hold) {
-          cell.stop_sharing(0, hold)
-        } else {
-          cell.put_back(0, History {})
+      :give_up(other) if other.bell == waiter => break
+      :put_back(_) | :stop_sharing(_) | :give_up(_) => {
+        match call {
+          :stop_sharing(hold) => _ = cell.stop_sharing(0, hold)
+          :give_up(other) => _ = cell.give_up(0, other)
+          else => _ = cell.put_back(0, History {})
         }
 
         if cell.contents.holder() is not none { continue }
@@ -158,6 +172,11 @@ fn first_waiter_is_not_kept_out(edit cell: LockCell<History>, calls: [LockCall])
   losses
 }
 
+// Whether the call is from a reader that has been let in, and so is in already.
+fn is_collecting(cell: LockCell<History>, asker: Asker, hold: Hold) -> Bool {
+  asker.standing is :first_in_line and cell.contents is :shared(shared) and shared.readers.has(hold)
+}
+
 fn answer_about_line(edit cell: LockCell<History>, call: LockCall) {
   match call {
     :join_line(spare, access, helpers, has_core_each, has_limit) =>
@@ -168,6 +187,11 @@ fn answer_about_line(edit cell: LockCell<History>, call: LockCall) {
     :note_pace(hold, pace) => cell.note_pace(0, hold, pace)
     :note_turn(was_busy) => cell.note_turn(0, was_busy)
     :leave_line(worker) => _ = cell.leave_line(0, worker)
-    :apply(_, _) | :take_out(_, _) | :put_back(_) | :share(_, _) | :stop_sharing(_) => {}
+    :apply(_, _)
+      | :take_out(_, _)
+      | :put_back(_)
+      | :share(_, _)
+      | :stop_sharing(_)
+      | :give_up(_) => {}
   }
 }

@@ -7,25 +7,29 @@ type Action =
   | brief(Size)
   | hold(Size, List<Action>)
   | share(Size, List<Action>)
+  | brief_within(Size, Duration)
+  | hold_within(Size, Duration, List<Action>)
+  | share_within(Size, Duration, List<Action>)
   | region(List<Script>)
-  | give_up
+  | fail_here
 
 data Script { actions: List<Action> }
 
 Script is Task {
   Output = Bool
 
-  fn run(take self, edit worker: Worker<Script>) -> Bool uses Locks, Regions, tasks {
+  fn run(take self, edit worker: Worker<Script>) -> Bool uses Locks, Regions, Clock, tasks {
     // allow(may-not-terminate): only the prover runs this.
     record_is_restored(edit worker, @actions) catch _ { return false }
     true
   }
 }
 
-data GaveUp {}
+data JobFailed {}
 
 // Any nesting of calls leaves the record as it was, whether they return, fail or are refused.
-fn record_is_restored(edit worker: Worker<Script>, actions: [Action]) fails GaveUp | OutOfOrder {
+fn record_is_restored(edit worker: Worker<Script>, actions: [Action])
+    fails JobFailed | OutOfOrder | Busy {
   claim identical(worker.context, old worker.context)
 
   for action in actions {
@@ -37,8 +41,19 @@ fn record_is_restored(edit worker: Worker<Script>, actions: [Action]) fails Gave
         Lock<History>.at(index),
         (reader, _) => record_is_restored(edit reader, inner),
       )
+      :brief_within(index, limit) => _ = worker.brief_within(Lock<History>.at(index), limit, 0)
+      :hold_within(index, limit, inner) => worker.hold_within(
+        Lock<History>.at(index),
+        limit,
+        (holder, _) => record_is_restored(edit holder, inner),
+      )
+      :share_within(index, limit, inner) => worker.hold_shared_within(
+        Lock<History>.at(index),
+        limit,
+        (reader, _) => record_is_restored(edit reader, inner),
+      )
       :region(scripts) => _ = worker.region(scripts)
-      :give_up => fail GaveUp {}
+      :fail_here => fail JobFailed {}
     }
   }
 }
@@ -53,21 +68,33 @@ Numbered is Task {
 }
 
 // A job runs once, on the value that was taken and with its hold on record. Only then is the lock
-// released, once, with the job's edits, whether that returns or fails.
-fn job_runs_under_its_lock(edit worker: Worker<Numbered>, lock: Lock<History>, gives_up: Bool)
-    fails GaveUp | OutOfOrder {
+// released, once, with the job's edits, whether that returns or fails. A call that gives up was
+// never given the value, and doesn't run its job.
+fn job_runs_under_its_lock(
+  edit worker: Worker<Numbered>,
+  lock: Lock<History>,
+  limit: Duration?,
+  job_fails: Bool,
+) fails JobFailed | OutOfOrder | Busy {
   spec outside = old worker.context
   spec is_in_order = (old worker).may_take(lock)
-  claim fails == (gives_up or not is_in_order)
+  claim (fails OutOfOrder) == (not is_in_order)
+  claim (fails JobFailed) == (is_in_order and job_fails and not fails Busy)
+  claim if fails Busy(_) {
+    limit is not none
+      and Locks<History>.take_out called
+      and Locks<History>.take_out never returned :got(_)
+  }
+
   claim if not is_in_order {
     Locks<History>.take_out never called and Worker.wait_for never called
   }
 
-  claim note_job.calls.size == Int(is_in_order)
-  claim Locks<History>.put_back.calls.size == Int(is_in_order)
+  claim note_job.calls.size == Int(is_in_order and not fails Busy)
+  claim Locks<History>.put_back.calls.size == Int(is_in_order and not fails Busy)
+  claim before Locks<History>.take_out(index, _, _) { index == lock.index }
   claim before note_job(inside, value) {
-    last Locks<History>.take_out(index, _, hold) returned :got(taken)
-      and index == lock.index
+    last Locks<History>.take_out(_, _, hold) returned :got(taken)
       and taken == value
       and hold.board == outside.board
       and identical(inside, Context {
@@ -83,29 +110,52 @@ fn job_runs_under_its_lock(edit worker: Worker<Numbered>, lock: Lock<History>, g
       and value.changes == lent.changes + [1]
   }
 
-  worker.hold(lock, (holder, value) => {
-    note_job(holder.context, value)
-    value.changes.push(1)
-    if gives_up { fail GaveUp {} }
-  })
+  time = limit else return worker.hold(
+    lock,
+    (holder, value) => edit_once(holder.context, edit value, job_fails),
+  )
+  worker.hold_within(
+    lock,
+    time,
+    (holder, value) => edit_once(holder.context, edit value, job_fails),
+  )
 }
 
-// The same goes for a reader's job, which gives up just its own hold.
-fn reader_runs_under_its_lock(edit worker: Worker<Numbered>, lock: Lock<History>, gives_up: Bool)
-    fails GaveUp | OutOfOrder {
+fn edit_once(inside: Context, edit value: History, job_fails: Bool) fails JobFailed {
+  note_job(inside, value)
+  value.changes.push(1)
+  if job_fails { fail JobFailed {} }
+}
+
+// The same goes for a reader's job, which releases just its own hold.
+fn reader_runs_under_its_lock(
+  edit worker: Worker<Numbered>,
+  lock: Lock<History>,
+  limit: Duration?,
+  job_fails: Bool,
+) fails JobFailed | OutOfOrder | Busy {
   spec outside = old worker.context
   spec is_in_order = (old worker).may_take(lock)
-  claim fails == (gives_up or not is_in_order)
+  claim (fails OutOfOrder) == (not is_in_order)
+  claim (fails JobFailed) == (is_in_order and job_fails and not fails Busy)
+  claim if fails Busy(_) {
+    limit is not none
+      and Locks<History>.share called
+      and Locks<History>.share never returned :got(_)
+  }
+
   claim if not is_in_order {
     Locks<History>.share never called and Worker.wait_for never called
   }
 
-  claim note_job.calls.size == Int(is_in_order)
-  claim Locks<History>.stop_sharing.calls.size == Int(is_in_order)
-  claim before Locks<History>.share { Locks<History>.share never returned :got(_) }
+  claim note_job.calls.size == Int(is_in_order and not fails Busy)
+  claim Locks<History>.stop_sharing.calls.size == Int(is_in_order and not fails Busy)
+  claim before Locks<History>.share(index, _, _, _) {
+    index == lock.index and Locks<History>.share never returned :got(_)
+  }
+
   claim before note_job(inside, value) {
-    last Locks<History>.share(index, _, hold, _) returned :got(lent)
-      and index == lock.index
+    last Locks<History>.share(_, _, hold, _) returned :got(lent)
       and lent.value == value
       and hold.board == outside.board
       and identical(inside, Context {
@@ -122,18 +172,40 @@ fn reader_runs_under_its_lock(edit worker: Worker<Numbered>, lock: Lock<History>
       and ended == hold
   }
 
-  worker.hold_shared(lock, (reader, value) => {
-    note_job(reader.context, value.value)
-    if gives_up { fail GaveUp {} }
-  })
+  time = limit else return worker.hold_shared(
+    lock,
+    (reader, value) => read_once(reader.context, value.value, job_fails),
+  )
+  worker.hold_shared_within(
+    lock,
+    time,
+    (reader, value) => read_once(reader.context, value.value, job_fails),
+  )
+}
+
+fn read_once(inside: Context, value: History, job_fails: Bool) fails JobFailed {
+  note_job(inside, value)
+  if job_fails { fail JobFailed {} }
 }
 
 fn note_job(_inside: Context, _value: History) {}
 
-// A brief section is refused before its lock is asked for, or else its request is answered once.
-fn request_is_answered_once(edit worker: Worker<Numbered>, lock: Lock<History>, change: Int) -> Int
-    fails OutOfOrder {
-  claim if fails {
+// A brief section is refused before its lock is asked for, or gives up with its request unanswered,
+// or else that's answered once.
+fn request_is_answered_once(
+  edit worker: Worker<Numbered>,
+  lock: Lock<History>,
+  limit: Duration?,
+  change: Int,
+) -> Int fails OutOfOrder | Busy {
+  claim (fails OutOfOrder) == not (old worker).may_take(lock)
+  claim if fails Busy(_) {
+    limit is not none
+      and Locks<History>.apply called
+      and Locks<History>.apply never returned :got(_)
+  }
+
+  claim if fails OutOfOrder {
     Locks<History>.apply never called and Worker.wait_for never called
   }
 
@@ -145,30 +217,53 @@ fn request_is_answered_once(edit worker: Worker<Numbered>, lock: Lock<History>, 
     index == lock.index and request == change and Locks<History>.apply never returned :got(_)
   }
 
-  worker.brief(lock, change)
+  if limit is some(time) {
+    worker.brief_within(lock, time, change)
+  } else {
+    worker.brief(lock, change)
+  }
 }
 
-type Way = brief | hold | share
+type Kind = brief | hold | share
+data Way { kind: Kind, limit: Duration? }
 
-fn take_once(edit worker: Worker<Numbered>, lock: Lock<History>, way: Way) fails OutOfOrder {
-  match way {
-    :brief => _ = worker.brief(lock, 0)
-    :hold => worker.hold(lock, (_, _) => {})
-    :share => worker.hold_shared(lock, (_, _) => {})
+fn take_once(edit worker: Worker<Numbered>, lock: Lock<History>, way: Way) fails OutOfOrder | Busy {
+  match (way.kind, way.limit) {
+    (:brief, none) => _ = worker.brief(lock, 0)
+    (:hold, none) => worker.hold(lock, (_, _) => {})
+    (:share, none) => worker.hold_shared(lock, (_, _) => {})
+    (:brief, some(limit)) => _ = worker.brief_within(lock, limit, 0)
+    (:hold, some(limit)) => worker.hold_within(lock, limit, (_, _) => {})
+    (:share, some(limit)) => worker.hold_shared_within(lock, limit, (_, _) => {})
+  }
+}
+
+// A call that gives up has seen its limit pass on the clock, and names its lock.
+fn waiter_never_job_fails_early(edit worker: Worker<Numbered>, lock: Lock<History>, way: Way)
+    fails OutOfOrder | Busy {
+  claim if fails Busy(_) { way.limit is some(limit) and has_passed(limit) }
+  claim if fails Busy(busy) { busy.wanted == lock.position() }
+
+  take_once(edit worker, lock, way)
+}
+
+spec fn has_passed(limit: Duration) -> Bool {
+  any Clock.monotonic returned start {
+    any Clock.monotonic returned now { now - start >= limit }
   }
 }
 
 // What's proved of a lock's line rests on what its callers tell it.
 fn waiter_keeps_to_the_line(edit worker: Worker<Numbered>, lock: Lock<History>, way: Way)
-    fails OutOfOrder {
-  claim before Locks<History>.apply(_, asker, _) { is_honest(asker, old worker) }
-  claim before Locks<History>.take_out(_, asker, _) { is_honest(asker, old worker) }
-  claim before Locks<History>.share(_, asker, _, _) { is_honest(asker, old worker) }
+    fails OutOfOrder | Busy {
+  claim before Locks<History>.apply(_, asker, _) { is_honest(asker, old worker, way) }
+  claim before Locks<History>.take_out(_, asker, _) { is_honest(asker, old worker, way) }
+  claim before Locks<History>.share(_, asker, _, _) { is_honest(asker, old worker, way) }
 
   // It joins the lock's line at most once, and moves that up just when it has been served.
   claim before Locks<History>.join_line(index, _, access, helpers, has_core_each, _) {
     index == lock.index
-      and (access is :reader(_)) == (way is :share)
+      and (access is :reader(_)) == (way.kind is :share)
       and helpers == max(old worker.cores - 1, 3)
       and has_core_each == (old worker.threads <= old worker.cores)
       and Locks<History>.join_line never called
@@ -181,14 +276,26 @@ fn waiter_keeps_to_the_line(edit worker: Worker<Numbered>, lock: Lock<History>, 
         or last Locks<History>.share returned :got(_))
   }
 
-  claim Locks<History>.leave_line.calls.size == Locks<History>.join_line.calls.size
+  // Otherwise it has been let in, or takes just itself out of the line.
+  claim before Locks<History>.give_up(index, waiter) {
+    index == lock.index
+      and way.limit is not none
+      and last Locks<History>.join_line(_, _, access, _, _, _) returned own
+      and waiter.bell == own
+      and waiter.access == access
+  }
+
+  claim Locks<History>.join_line.calls.size
+    == Locks<History>.leave_line.calls.size
+      + Locks<History>.give_up.calls.size
+      + Int(succeeds and last Locks<History>.role_of returned :collect)
 
   take_once(edit worker, lock, way)
 }
 
 // It waits out one other thread's turn at most, and none if it holds a lock or has its own core.
 fn waiter_watches_one_turn(edit worker: Worker<Numbered>, lock: Lock<History>, way: Way)
-    fails OutOfOrder {
+    fails OutOfOrder | Busy {
   claim before Worker.watch_turn {
     old worker.context.last_held is none
       and old worker.threads > old worker.cores
@@ -201,7 +308,7 @@ fn waiter_watches_one_turn(edit worker: Worker<Numbered>, lock: Lock<History>, w
 // A holder that's refused a free lock lets the line move up before it joins, so that the line can
 // empty. No real Worker has 0 threads, but its type allows that.
 fn refused_holder_gives_way(edit worker: Worker<Numbered>, lock: Lock<History>, way: Way)
-    fails OutOfOrder {
+    fails OutOfOrder | Busy {
   claim before Locks<History>.join_line {
     old worker.context.last_held is none
       or Locks<History>.reopening_bell(lock.index) called
@@ -216,7 +323,7 @@ fn refused_holder_gives_way(edit worker: Worker<Numbered>, lock: Lock<History>, 
 
 // Those further down the line are asleep, and rely on it to say when a hold has become long.
 fn waiter_reports_a_long_hold(edit worker: Worker<Numbered>, lock: Lock<History>, way: Way)
-    fails OutOfOrder {
+    fails OutOfOrder | Busy {
   claim before Worker.wait_for_task(_, _, _, role, _, limit) {
     limit <= 1ms
       or (role is :help(holder) | :stand_by(holder)
@@ -228,43 +335,66 @@ fn waiter_reports_a_long_hold(edit worker: Worker<Numbered>, lock: Lock<History>
 
 // Whoever it leaves something to do is woken.
 fn waiter_wakes_others(edit worker: Worker<Numbered>, lock: Lock<History>, way: Way)
-    fails OutOfOrder {
+    fails OutOfOrder | Busy {
   claim after Locks<History>.leave_line returned some(next) { Bell.ring(next) called }
   claim after Locks<History>.put_back returned some(next) { Bell.ring(next) called }
   claim after Locks<History>.stop_sharing returned some(next) { Bell.ring(next) called }
+  claim after Locks<History>.give_up returned others {
+    every bell in others { Bell.ring(bell) called }
+  }
+
   claim after Locks<History>.recruit returned some(next) { Bell.ring(next) called }
-  claim after Regions<Numbered>.finish returned (some(owner), _) { Bell.ring(owner) called }
 
   take_once(edit worker, lock, way)
 }
 
 fn waiter_helps_its_blocker(edit worker: Worker<Numbered>, lock: Lock<History>, way: Way)
-    fails OutOfOrder {
+    fails OutOfOrder | Busy {
   // It only asks for the tasks of holds that have blocked it.
   claim before Regions<Numbered>.next_step(board, blocker) { is_blocked_by(lock, board, blocker) }
   claim before Regions<Numbered>.finish(board, _, _, asker) {
-    asker is some(blocker) and is_blocked_by(lock, board, blocker)
+    asker is not some(blocker) or is_blocked_by(lock, board, blocker)
   }
 
-  // Each task is run in its own region, and its output is reported under its own ticket.
+  // Each task is run in its own region, and only by the function that the next claims are about.
   claim before Numbered.run(task, helper) { was_handed_out(task, helper.context) }
-  claim before Regions<Numbered>.finish(_, ticket, output, _) { is_output_for(ticket, output) }
-  claim Numbered.run.calls.size == Regions<Numbered>.finish.calls.size
+  claim never uses Worker.run_task except [Worker.help_holder]
+  claim never uses Regions.next_step except [Worker.help_holder]
+  claim never uses Regions.finish except [Worker.help_holder]
 
   take_once(edit worker, lock, way)
 }
 
-// A thread only says that it's first in line when the lock has just told it so.
-spec fn is_honest(asker: Asker, worker: Worker<Numbered>) -> Bool {
+// Each task's output is reported under its own ticket, even if it's the helper's last. An owner
+// that was waiting for that is woken.
+fn helper_reports_each_task(
+  edit worker: Worker<Numbered>,
+  lock: Lock<History>,
+  waiter: Waiter,
+  holder: Hold,
+  limit: WaitLimit?,
+) -> Bool {
+  claim before Regions<Numbered>.finish(_, ticket, output, _) { is_output_for(ticket, output) }
+  claim Numbered.run.calls.size == Regions<Numbered>.finish.calls.size
+  claim after Regions<Numbered>.finish returned (some(owner), _) { Bell.ring(owner) called }
+
+  patience = limit else return worker.help_holder(lock, waiter, holder, NoLimit {})
+  worker.help_holder(lock, waiter, holder, patience)
+}
+
+// A thread only says that it's first in line when the lock has just told it so, or has let it in.
+// One with a limit may say that it has its own core for a last try, which turns mustn't stop.
+spec fn is_honest(asker: Asker, worker: Worker<Numbered>, way: Way) -> Bool {
   asker.worker == worker.number
-    and asker.has_own_core == (worker.threads <= worker.cores)
+    and (asker.has_own_core == (worker.threads <= worker.cores)
+      or (asker.has_own_core and way.limit is not none))
     and match asker.standing {
       :newcomer => worker.context.last_held is none and Locks<History>.join_line never called
       :holder => worker.context.last_held is not none and Locks<History>.join_line never called
       :first_in_line => last Locks<History>.join_line returned own
         and last Locks<History>.role_of(_, waiter) returned role
         and waiter == own
-        and role is :ask | :watch
+        and role is :ask | :watch | :collect
     }
 }
 
@@ -330,7 +460,7 @@ fn only_owners_cancel(
   pieces: [Numbered],
   lock: Lock<History>,
   way: Way,
-) fails OutOfOrder {
+) fails OutOfOrder | Busy {
   claim before Regions<Numbered>.cancel(board, id) {
     board == old worker.context.board and is_own_region(:region(id))
   }
