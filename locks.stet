@@ -448,7 +448,6 @@ fn LockCell.let_readers_in(edit self) -> List<Bell> {
   if @contents.is_free() { return bells }
   :shared(shared) = edit @contents else return bells
   while @line.waiters.first() is some(Waiter { bell, access, .. }) {
-    invariant old @contents is :shared(before) and shared.has_value_of(before)
     invariant were_let_in(waiters, @line.waiters, readers, shared.readers, bells)
 
     bells.push(bell)

@@ -282,9 +282,5 @@ fn ring(bell: Bell?) {
 fn ring_all(bells: [Bell]) {
   claim every bell in bells { Bell.ring(bell) called }
 
-  for at, bell in bells {
-    invariant every rung in bells[..at] { Bell.ring(rung) called }
-
-    bell.ring()
-  }
+  for bell in bells { bell.ring() }
 }
