@@ -50,10 +50,11 @@ fn main() {
 
 fn compare_sections(name: Str, threads: Int, locks: Int) {
   var ordinary = List<Duration>(), brief = List<Duration>(), hold = List<Duration>()
-  var shared = List<Duration>()
+  var shared = List<Duration>(), limited = List<Duration>()
   for _ in 0..rounds {
     ordinary.push(time_calls(threads, locks, (_, lock) => Ordinary.add(lock.index, 1)))
     brief.push(time_calls(threads, locks, (worker, lock) => worker.brief(lock, 1)))
+    limited.push(time_calls(threads, locks, (worker, lock) => worker.brief_within(lock, 1m, 1)))
     hold.push(time_calls(threads, locks, (worker, lock) => {
       worker.hold(lock, (_, counter) => counter.add(0, 1))
     }))
@@ -66,6 +67,7 @@ fn compare_sections(name: Str, threads: Int, locks: Int) {
   for (kind, times) in [
     ("ordinary", ordinary),
     ("brief", brief),
+    ("limited", limited),
     ("hold", hold),
     ("shared", shared),
   ] {

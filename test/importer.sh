@@ -40,9 +40,19 @@ build '' report
 test "$(./program | grep -c '^the total is 10000000$')" = 3
 stet prove
 
+build '' lookup
+test "$(./program | tr '\n' ,)" = 'busy,250 cents,'
+
+# Nor do they ask anything of a task that has a wait limit.
+build 's/_worker: \(.*\) { @cents/worker: \1 { worker.hold_within(prices_lock, 1s, (_, _) => {}) catch _ {}; @cents/'
+grep -q 'worker.hold_within(prices_lock, 1s' src/main.stet
+stet prove
+
 # Only a shared hold needs a value that could be copied.
 unique='s/^data Prices/unique type Prices/'
 build "$unique"
+test "$(./program)" = 'raised the prices'
+build "$unique; s/worker.hold(prices_lock,/worker.hold_within(prices_lock, 1m,/"
 test "$(./program)" = 'raised the prices'
 refused 'needs a type that can be copied' build "$unique" report
 
