@@ -30,7 +30,7 @@ A reader is a job that has a shared hold. Brief sections and other holds are wri
 - A release doesn't go to whoever asks first, since waiters form a line.
 - A cancel or a deadline doesn't end a wait for a lock or a region, as it doesn't for an ordinary lock. That goes for a call with a wait limit too.
 - A call with a limit of zero or less never joins the line, so it keeps no reader out, and runs no task.
-- A call whose limit has passed has one last try, which no other thread's turn stops. But if the limit passed while it ran a task, it gives up even if the lock is free by then.
+- A call whose limit has passed has one last try, which no other thread's turn stops, so it may be served a moment late. But if the limit passed while it ran a task, it gives up even if the lock is free by then.
 - A limit doesn't end a wait for a brief section that's running, since that has the underlying lock.
 - When the first waiter gives up while readers are in, the readers just behind it are in from then on. One that's helping finishes its task, and takes no other.
 - A thread that still hasn't got a lock after some 10 microseconds joins its line, which is served in order. A newcomer may take a free lock ahead of the line, but not ahead of those who helped with the last hold, or of a first waiter that has seen four holds end. With a core for each thread, those four are divided among the waiters: two each if there are two, and one each if there are more.

@@ -1,5 +1,5 @@
 # helperlock
-Locks whose waiters help. A thread that has a large job to do under a lock publishes it as a *region*, which is a list of tasks. Threads that are blocked by that lock run those tasks, and so get their turn sooner. A task may take further locks and open regions of its own. Jobs that only read can share a lock.
+Locks whose waiters help. A thread that has a large job to do under a lock publishes it as a *region*, which is a list of tasks. Threads that are blocked by that lock run those tasks, and so get their turn sooner. A task may take further locks and open regions of its own. Jobs that only read can share a lock, and a call can limit its wait.
 
 ## Using it
     stet add PATH/TO/helperlock local/helperlock
@@ -58,17 +58,18 @@ fn main() {
 | `worker.brief(lock, request)` | Runs the value's `apply` as a brief critical section, and returns its reply. |
 | `worker.hold(lock, job)` | Lends the value to `job`, and keeps the lock until that returns or fails. |
 | `worker.hold_shared(lock, job)` | The same for a job that only reads, which is lent a `Frozen<T>`. Any number can be in at once. T has to be a type that could be copied. |
+| `worker.brief_within(lock, limit, request)`, `hold_within(lock, limit, job)`, `hold_shared_within(lock, limit, job)` | The same three with a wait limit. They fail with `Busy` if they don't get the lock in time. |
 | `worker.region(tasks)` | Runs the tasks with whoever they block, and returns their outputs in order. |
 
 - **Order.** Locks are taken by rising `rank`, and within a rank by rising index. Otherwise `brief`, `hold` and `hold_shared` fail at once with `OutOfOrder`, so a reader can't take its own lock again in any way. A task counts as holding its region's locks.
 - **Tasks own their pieces.** Move a part of the value into each task, and put the outputs back together. A task can't fail, so return any error in its output. A region costs about 0.6 microseconds, and each task's trip through it up to a few hundred nanoseconds, so give a task some microseconds of work, and a region ten or more, or help can make the job slower. A helper's trip also costs up to 6 ns for each region that the job has open, which matters once they're nested hundreds deep.
 - **A task uses the providers of whichever thread runs it.** A `with` around `region` doesn't reach the helpers, so provide what the tasks share around `on_threads`.
-- **A task has the deadline, the cancels and the shield that were in force where its region was opened,** whichever thread runs it, and no others. So the whole run's limits reach it unless its job is inside `tasks.uncanceled`, and a waiter's own never do. A task that's cut short still runs once and returns its output, and no limit ends a wait for a lock or a region.
+- **A task has the deadline, the cancels and the shield that were in force where its region was opened,** whichever thread runs it, and no others. So the whole run's limits reach it unless its job is inside `tasks.uncanceled`, and a waiter's own never do. A task that's cut short still runs once and returns its output, and no deadline or cancel ends a wait for a lock or a region.
   - A cancel reaches the helpers once the opener's thread next waits. As anywhere in Stet, a task that's already running only hears of it at a wait of its own. A helper's deadline can be off by up to 2 ms.
   - `tasks.within` around a region returns `:cut_short` if any task was, on any thread. It may also do so if the limit came while the region was open and cut nothing short, so look at the outputs before you throw them away.
 - **Waiters form a line.** As many help as there are cores to spare, and more join if the tasks are long or wait for something. Those who helped with a hold go before any newcomer that holds no lock. So does the whole line, once the waiter that's next to help has sat through a millisecond of the hold.
 - **Don't keep a waiting thread busy in another task of its own.** A lock that's being kept for its first waiter stays unused until that thread gets to run, though it's free, and everyone behind waits too. An ordinary lock never does that.
-- **Nobody is kept out.** Threads that hold a lock, or run a task under one, may go ahead of a later lock's line, but only **four** times between them before its first waiter is served.
+- **Nobody is kept out.** Threads that hold a lock, or run a task under one, may go ahead of a later lock's line, but only **four** times between them before its first waiter is served or gives up.
 - **With more threads than cores, a lock in constant use is used by turns,** so that its value stays in one core's cache. A turn lasts from 0.1 ms to a few, depending on the sections' length. The first in line spins meanwhile, and the rest sleep. With a core for each thread there are no turns, and readers never take them.
 - **`brief` and `hold` are exclusive,** even if they only read.
 - **A panic ends the process,** so no lock is left held.
@@ -113,6 +114,22 @@ test/reports.stet times 20 million prices. These are medians of five runs on fou
 | One report of 200 tasks, alone | 20 ms |
 | The same, with three writers waiting | 5.3 ms |
 | 1,000 shared holds with a region of two, and a brief section after each | 1.1 ms |
+
+## Giving up
+This lookup, from examples/lookup.stet, says "busy" if it hasn't got the lock after 50 ms:
+
+```stet
+fn look_up(edit worker: Worker<NoTask>, item: Size) -> Text {
+  cents = worker.brief_within(prices_lock, 50ms, item) catch Busy(_) { return "busy" }
+  "{cents} cents"
+}
+```
+
+- **The limit is counted from the call, and is only on getting in.** Until then the call waits in the line and helps, as any waiter does. A job that has got in takes as long as it needs.
+- **A call that gives up has done nothing.** Its request or job is never run, and the thread keeps its other locks and may ask again. `Busy.wanted` is the lock's `position()`. A job's own failure passes through, even a `Busy` for a later lock. `OutOfOrder` still comes at once.
+- **With a limit of zero or less, it doesn't wait or help.** A lock that nobody else has or wants is granted, whatever the limit.
+- **It never gives up early, but it can be late.** A helper finishes the task that it has begun, with any regions and waits inside that, so **keep tasks shorter than the limits of those who may help with them.** It also waits out any brief section that's running. Otherwise it's up to about a millisecond late, if it has a core.
+- **Readers go in as soon as the writers ahead of them have given up.** One that's helping finishes its task first.
 
 ## The demo
 demo/ has a search tree that rebuilds any subtree that has grown lopsided. A large rebuild splits into nested regions, whose tasks take a second lock to record who did the work.
@@ -170,6 +187,8 @@ bench/main.stet times single calls, as below, and bench/stalls.stet compares the
 
 Those are medians of seven runs, on a slower machine than the rest of this section's. Readers still take the underlying lock to get in and out, so lookups this short gain nothing from running side by side. A read and a write by turns cost about 70 ns more, since the value changes form each time. Since shared holds were added, a lock on a value that owns no memory, like this counter, costs about 2 ns more a call, and 10 to 20% more with four threads on it. Stet charges that to any lock that can own memory, so one on a list always paid it.
 
+A wait limit costs a reading of the clock, which takes an uncontended `brief` from 20 ns to 47, and four threads on one lock from 120 ns to 300. Calls with no limit don't pay that.
+
 Most of a region's cost is the Stet task that passes on its cancels, which also takes about 2 KB while the region is open. A helper starts one too, each time that it moves to another region. These are medians of five runs, with tasks that do nothing:
 
 | | Time |
@@ -183,7 +202,12 @@ Stet runs one call at a time on each lock, and on each board of regions. The pro
 
 **A writer alone, or readers together**
 - While a writer has a lock's value, nobody else gets it, and no writer gets it while any reader is in. Each reader and writer finds every change that was made before it.
-- A `brief` that isn't refused has its request applied once, and returns that reply. A `hold` that isn't refused runs its job once, and only then releases the lock, with the job's edits, whether that returns or fails. A `hold_shared` runs its job once too, and only then gives up its own hold.
+- A `brief` that isn't refused, and doesn't give up, has its request applied once, and returns that reply. Such a `hold` runs its job once, and only then releases the lock, with the job's edits, whether that returns or fails. A `hold_shared` runs its job once too, and only then releases its own hold.
+
+**Giving up**
+- A call that gives up has asked for the lock, and was never given the value or an answer, and its job isn't run. So one whose request or job is run never gives up. A lock's value is the same after a waiter gives up as before.
+- Only a call with a limit gives up, and only once it has read two times on the clock that are at least that far apart. The failure names its lock.
+- A waiter that gives up takes itself out of the line, and the others keep their order. If it wasn't first, the first keeps its count of passes and missed holds. If it was, the next is woken, along with any holders that gave way, and the readers that were next join any who are in.
 
 **Each task once**
 - `region` posts just the tasks that it's given, and returns the outputs that come back under that region's id, in their places, once all have finished. It runs a lone task itself, or the last if nobody has started that.
@@ -201,15 +225,16 @@ Stet runs one call at a time on each lock, and on each board of regions. The pro
 - `brief`, `hold` and `hold_shared` are refused just when the lock doesn't come after the last one that's held, and before they ask for it or wait. That order has no circles.
 
 **Nobody is kept out**
-- A thread tells a lock truly whether it holds another, whether it's a reader, and whether it has its own core. Once in a line, it asks only when it's first, and moves the line up just when it has been served. The first in line is never refused a free lock.
-- A reader joins those who are in just when it's first in line, or no writer is in line. A reader that's first is told to ask unless a writer has the lock.
-- Until the first waiter is served, holders pass it at most four times. It loses to at most four newcomers' holds, and eight holds in all, counting those that it sees, and counting readers who are in together as one. Newcomers are kept out once it has missed its share, which NOTES.md gives, and there each reader counts.
+- A thread tells a lock truly whether it holds another, whether it's a reader, and whether it has its own core, though a call with a limit may say that it has one to get past a turn. Once in a line, it asks only when it's first or has been let in. It leaves the line once, when it has been served, is let in or gives up. The first in line is never refused a free lock.
+- A reader that asks joins those who are in just when it's first in line, or no writer is in line. A reader that's first is told to ask unless a writer has the lock.
+- Until the first waiter is served or gives up, holders pass it at most four times. It loses to at most four newcomers' holds, and eight holds in all, counting those that it sees, and counting readers who are in together as one. Newcomers are kept out once it has missed its share, which NOTES.md gives, and there each reader counts.
 - With a core for each thread, a free lock is only refused for a waiter that's due. Without, a waiter that has come to be first sits out one more turn at most, and none if it holds a lock.
 - A waiter gives each wait for a hold's tasks a limit of a millisecond at most, until it has reported the hold as long.
 - A release that frees the lock wakes a first waiter that has seen the hold, and a waiter that's served wakes the next. A region's last output wakes its owner. A board forgets no sleeper, and picks one to wake for each blocker that a new region is inside. The owner wakes those before it runs a task.
 
 **Only tested**
 - That nobody waits forever. The proofs say who's woken, and not that every wait ends.
+- That a call gives up soon after its limit, begins no task after that, and doesn't wait with a limit of zero. That a lock which nobody else wants is granted even in another thread's turn. That others help in place of a waiter that gave up, and that a reader stops helping once it's let in.
 - That a waiter helps every one of the readers, and which task it takes first.
 - That a value isn't copied, and that what a reader keeps never changes.
 - That a wake reaches the thread that it's for, and that no two holds are taken for the same one.
@@ -220,4 +245,4 @@ Stet runs one call at a time on each lock, and on each board of regions. The pro
 
 The board, the line and the tree are each compared with a plain version. The tests use exact simulated time, many orders of threads, and random programs that a model and a referee judge, on real threads too.
 
-**Checked at run time,** by a panic: a lock's index that was never guarded. So are three slips that only the package itself could make: using the id of a region that has closed, reporting on a task that isn't running, and releasing a hold that doesn't have the lock.
+**Checked at run time,** by a panic: a lock's index that was never guarded. So are four slips that only the package itself could make: using the id of a region that has closed, reporting on a task that isn't running, releasing a hold that doesn't have the lock, and a writer giving up a place that it doesn't have.
