@@ -198,48 +198,65 @@ Most of a region's cost is the Stet task that passes on its cancels, which also 
 | Each task of nested regions of two, with four threads | 370 ns |
 
 ## What's proved, and what's tested
-Stet runs one call at a time on each lock, and on each board of regions. The proofs assume that, and come in two halves. One is about a lock or a board, for any order of calls by any threads. The other is about one thread's calls, whatever the answers. Each half is proved, but no proof joins them. They're for the task and value types that this project uses. The claims that count or order calls, in proofs/, use a value that lists its changes and a task that takes no locks.
+A *board* is the list of a job's open regions, where helpers look for tasks. A *holder* is a thread that has an earlier lock, or runs a task under one, and a *newcomer* is any other. `brief`, `hold` and `hold_shared` include their `_within` forms here.
+
+The proofs share these gaps:
+- They come in two halves, and no proof joins them. One is about a lock or a board, for any order of calls by any threads. The other is about one thread's calls, whatever the answers.
+- They assume that Stet runs one call at a time on each lock and each board. They say nothing of how long a call waits for that, or of how long any other wait lasts.
+- They're for the task and value types that this project uses. Those that count or order calls use a value that lists its changes and a task that takes no locks.
 
 **A writer alone, or readers together**
 - While a writer has a lock's value, nobody else gets it, and no writer gets it while any reader is in. Each reader and writer finds every change that was made before it.
-- A `brief` that isn't refused, and doesn't give up, has its request applied once, and returns that reply. Such a `hold` runs its job once, and only then releases the lock, with the job's edits, whether that returns or fails. A `hold_shared` runs its job once too, and only then releases its own hold.
+- Unless it's refused or gives up, a `brief` has its request applied once and returns the reply, and a `hold` or a `hold_shared` runs its job once.
+- A hold is released once, and only after its job has returned or failed. A writer's edits are kept either way, and a reader releases just its own hold.
 
 **Giving up**
-- A call that gives up has asked for the lock, and was never given the value or an answer, and its job isn't run. So one whose request or job is run never gives up. A lock's value is the same after a waiter gives up as before.
-- Only a call with a limit gives up, and only once it has read two times on the clock that are at least that far apart. The failure names its lock.
-- A waiter that gives up takes itself out of the line, and the others keep their order. If it wasn't first, the first keeps its count of passes and missed holds. If it was, the next is woken, along with any holders that gave way, and the readers that were next join any who are in.
+- A call that gives up has asked for the lock, but its request or job isn't run, and the value is unchanged. So one whose request or job is run never gives up.
+- Only a call with a limit gives up, and never before that has passed. The failure names its lock.
+- A waiter that gives up leaves the line, and the others keep their order.
+- If it was first, the next is woken, and the readers just behind it join any who are in. If it wasn't, the first waiter's counts of passes and missed holds don't start again.
 
 **Each task once**
-- `region` posts just the tasks that it's given, and returns the outputs that come back under that region's id, in their places, once all have finished. It runs a lone task itself, or the last if nobody has started that.
-- However a board's calls are interleaved, it hands out each task at most once, and closes a region only when each task has its own output or has yet to start. That needs each output to be reported under its task's ticket, which owners and helpers are proved to do.
+- `region` puts just the tasks that it's given on the board, and returns their outputs in order, once all have finished. It runs a lone task itself, or the last if nobody has started that.
+- A board hands out each task at most once, and never closes a region while one is running. Each output is put in its own task's place, whoever ran that.
 
 **Only the blocker's tasks**
-- A waiter only asks for the tasks of holds that it has found on its lock, and a lock only tells it to help readers if a writer is first in line. An owner only asks for those of its region. The board only gives a task that's recorded as inside what was asked for, and gives one if any is waiting.
-- A job's hold is on record while it runs, a region is posted with its caller's record, and a task runs in its own region with that region's locks. Any nesting of calls leaves the record as it was, even if they fail.
-- A board never uses a region's id twice, or changes where a region was opened. So a region never comes to be inside something that it wasn't.
+- A waiter only asks for the tasks of jobs that it has found holding its lock, and only helps readers if a writer is first in line. A region's owner only asks for that region's tasks.
+- A board only gives a task from inside the hold or the region that was asked for, and gives one if any is waiting. A region never comes to be inside something that it wasn't.
+- A thread keeps a record of what it holds. A job's hold is on that while the job runs, and a task runs with its region's locks. Any nesting of calls leaves the record as it was, even if they fail.
 
-**A region's limits**
-- A board hands out each task with the deadline and the cancel that are on record for its own region. Only a cancel of that region changes the record, and a thread only cancels a region that it has opened.
+**A region's deadline and cancel**
+- A board hands out each task with the deadline and the cancel that it has recorded for that task's region. Only a cancel of that region changes them, and a thread only cancels a region that it has opened.
 
 **The order**
 - `brief`, `hold` and `hold_shared` are refused just when the lock doesn't come after the last one that's held, and before they ask for it or wait. That order has no circles.
 
-**Nobody is kept out**
-- A thread tells a lock truly whether it holds another, whether it's a reader, and whether it has its own core, though a call with a limit may say that it has one to get past a turn. Once in a line, it asks only when it's first or has been let in. It leaves the line once, when it has been served, is let in or gives up. The first in line is never refused a free lock.
-- A reader that asks joins those who are in just when it's first in line, or no writer is in line. A reader that's first is told to ask unless a writer has the lock.
-- Until the first waiter is served or gives up, holders pass it at most four times. It loses to at most four newcomers' holds, and eight holds in all, counting those that it sees, and counting readers who are in together as one. Newcomers are kept out once it has missed its share, which NOTES.md gives, and there each reader counts.
-- With a core for each thread, a free lock is only refused for a waiter that's due. Without, a waiter that has come to be first sits out one more turn at most, and none if it holds a lock.
-- A waiter gives each wait for a hold's tasks a limit of a millisecond at most, until it has reported the hold as long.
-- A release that frees the lock wakes a first waiter that has seen the hold, and a waiter that's served wakes the next. A region's last output wakes its owner. A board forgets no sleeper, and picks one to wake for each blocker that a new region is inside. The owner wakes those before it runs a task.
+**Who may go ahead of the line**
+
+These bounds protect the first waiter, until it's served or gives up. A call that's made again starts afresh.
+- Holders go ahead of it at most four times.
+- It misses at most four newcomers' holds, and eight holds in all. Only those that it sees are counted, and readers who are in together count as one. **Newcomers' brief sections aren't counted, so any number may go ahead.**
+- Newcomers are kept out once it has missed its share of holds, which NOTES.md gives. There each reader counts.
+- It's never refused a free lock, and if it's a reader, it only has to wait for a writer. With more threads than cores, it sits out one more turn at most, and none if it's a holder.
+- With a core for each thread, a free lock is only refused for the sake of a waiter that's due.
+- A reader that asks joins those who are in just when it's first in line, or no writer is in line.
+- No thread cheats. It tells the lock truly whether it's a holder, whether it's a reader, and whether it has its own core, though a call with a limit may claim a core to get past a turn. Once in line, it asks only when it's first or has been let in, and it leaves the line just once.
+
+**Who is woken**
+- A release that frees the lock wakes the first waiter, if that has seen the hold. A waiter that's served wakes the next.
+- A waiter that finishes a region's last task wakes the region's owner.
+- A board forgets no thread that's asleep until there's a task. For a new region, it picks at least one of those for each hold or region around it, and the owner wakes whoever it's told to before it runs a task.
+- Until it has told the lock that a hold is long, a waiter sleeps for that hold's tasks at most a millisecond at a time.
 
 **Only tested**
 - That nobody waits forever. The proofs say who's woken, and not that every wait ends.
-- That a call gives up soon after its limit, begins no task after that, and doesn't wait with a limit of zero. That a lock which nobody else wants is granted even in another thread's turn. That others help in place of a waiter that gave up, and that a reader stops helping once it's let in.
-- That a waiter helps every one of the readers, and which task it takes first.
+- That waiters do help. The proofs only say whose tasks they may run. So it's only tested how many help, that they help every one of the readers, and which task they take first.
+- That a call that's waiting for a hold gives up soon after its limit, begins no task after that, and doesn't wait with a limit of zero. Nothing checks how late it is behind brief sections, and REVIEWS.md shows that it can be much later.
+- That a lock which nobody else wants is granted even in another thread's turn. That others help in place of a waiter that gave up, and that a reader stops helping once it's let in.
 - That a value isn't copied, and that what a reader keeps never changes.
-- That a wake reaches the thread that it's for, and that no two holds are taken for the same one.
-- Waking the holders that have given way. That a long hold puts its whole line first, how many waiters help, and when turns start and stop.
-- That the record has the limits that were in force, and that a helper takes them on and then gets its own back. Random programs check every wait against the limits that it's written inside, and a script checks shields, deadlines and cancels on real threads, even 1,000 regions deep.
+- That a wake reaches the thread that it's for, and that no two holds are mistaken for each other.
+- That a holder that was refused a free lock is woken once the first waiter is served or gives up. That a long hold puts its whole line first, and when turns start and stop.
+- That a board records the deadline and the cancels that were in force, and that a helper takes them on and then gets its own back. Random programs check every wait against the limits that it's written inside, and a script checks shields, deadlines and cancels on real threads, even 1,000 regions deep.
 - How `on_threads` sets up each Worker and gathers the results, and the demo's tree.
 - Speed. A script checks that an uncontended `brief` costs at most 1.5 times an ordinary lock, and a `hold_shared` at most twice a `hold`. One checks that three readers take at most a quarter longer than with no lock, on four cores or more. Another checks on real threads that three helpers cut a stall to a third or less, or to half with tasks of 20 microseconds, even 500 regions deep, which it tries only on four cores or more. A third checks that a search for a task takes time in proportion to the open regions. That stalls are little longer when there's nothing to help with is left to slow/stalls.sh, which is run by hand on four idle cores.
 
