@@ -1,7 +1,8 @@
 // Calls that have a wait limit. Simulated time is exact here, unless a test calls `simulate`.
 
 import cores
-import helperlock { Busy, Lock, Locks, OutOfOrder, Regions, Worker, guard, regions }
+import helperlock { Busy, Lock, Locks, OutOfOrder, Regions, Task, Worker, guard, regions }
+import semaphore
 import sim
 import tasks
 import ./counter { Counter, first, second }
@@ -50,7 +51,7 @@ fn Tally.add(edit self, amount: Int) -> Int {
 with JobsRun = Tally {}
 
 // A writer adds 1. Either kind of hold counts its job too.
-fn Way.ask(self, edit worker: Worker<Job>, lock: Lock<Counter>, limit: Duration) {
+fn Way.ask<J: Task>(self, edit worker: Worker<J>, lock: Lock<Counter>, limit: Duration) {
   _ = match self {
     :brief => worker.brief_within(lock, limit, 1)
     :hold => worker.hold_within(lock, limit, (_, counter) => counter.apply(1) + JobsRun.add(1))
@@ -324,4 +325,81 @@ test "a reader that's let in while its limit passes in a task leaves the lock fr
 
   expect seen == [End.done(9s), :busy(3s), :busy(9s), :done(9s)]
   expect total() == 1 and JobsRun.add(0) == 0
+}
+
+test "waiters with a limit run no task, and those with none help from behind them" {
+  helpers = each(0, 3)
+  starts = [0s, 10ms, 10ms, 10ms].list() + List.filled(helpers, 20ms)
+  seen = ends(starts, worker => match worker.number {
+    0 => {
+      done = worker.hold(first, (holder, _) => holder.region(tasks_of([2; 8])))
+      expect done.all(job => job.worker is not 1..=3)
+    }
+    1..=3 => _ = worker.brief_within(first, 60s, 1)
+    else => _ = worker.brief(first, 1)
+  })
+
+  expect seen == List.filled(starts.size, End.done(if helpers == 0 { 16s } else { 4020ms }))
+  expect total() == 3 + helpers
+}
+
+test "a writer gives up on time behind a reader's long tasks, and keeps no later reader out" {
+  seen = ends([0s, 1s, 3s], worker => match worker.number {
+    0 => _ = worker.hold_shared(first, (reader, _) => reader.region(tasks_of([15, 15])))
+    1 => _ = worker.brief_within(first, 1s, 1)
+    else => Way.share.ask(edit worker, first, 3s)
+  })
+
+  expect seen == [End.done(30s), :busy(2s), :done(3s)]
+}
+
+test "a reader with a limit is in as soon as the writer ahead gives up, though tasks are waiting" {
+  seen = ends([0s, 1s, 2s], worker => match worker.number {
+    0 => worker.hold_shared(first, (reader, _) => {
+      _ = tasks.sleep(2500ms)
+      _ = reader.region(tasks_of([10, 10, 10]))
+    })
+    1 => _ = worker.brief_within(first, 2s, 1)
+    else => Way.share.ask(edit worker, first, 3s)
+  })
+
+  expect seen == [End.done(32500ms), :busy(3s), :done(3s)] and JobsRun.add(0) == 1
+}
+
+locked port Pool = semaphore.Semaphore
+
+// A task that waits for one of the pool's permits, and gives it back.
+data Borrow {}
+
+Borrow is Task {
+  Output = Bool
+
+  fn run(take self, edit _worker: Worker<Borrow>) -> Bool {
+    semaphore.with_permit(Pool, () => true) catch _ { false }
+  }
+}
+
+test "a caller that has what the holder's tasks need gives up, and so lets them finish" {
+  sim.set_max_delay(0ms)
+  (way, start) = (each(Way.all), Clock.monotonic())
+  with Pool = semaphore.Semaphore.new(1), Regions = regions<Borrow>() {
+    ended = Worker<Borrow>.on_threads(2, worker => {
+      if worker.number == 0 {
+        _ = tasks.sleep(1ms)
+        expect worker.hold(first, (holder, _) => holder.region([Borrow {}, Borrow {}]))
+          == [true, true]
+      } else {
+        semaphore.with_permit(Pool, () => {
+          _ = tasks.sleep(1s)
+          expect way.ask(edit worker, first, 2s) fails Busy { .. }
+        })
+      }
+
+      Clock.monotonic() - start
+    })
+
+    expect ended == [3s, 3s]
+  }
+
+  expect total() == 0 and JobsRun.add(0) == 0
 }
