@@ -253,6 +253,16 @@ spec fn has_passed(limit: Duration) -> Bool {
   }
 }
 
+// A task can take any time, or need what its thread has. So a call with a limit runs none, and
+// takes none that it would leave undone.
+fn waiter_with_a_limit_runs_no_task(edit worker: Worker<Numbered>, lock: Lock<History>, way: Way)
+    fails OutOfOrder | Busy {
+  claim before Numbered.run { way.limit is none }
+  claim before Regions<Numbered>.next_step { way.limit is none }
+
+  take_once(edit worker, lock, way)
+}
+
 // What's proved of a lock's line rests on what its callers tell it.
 fn waiter_keeps_to_the_line(edit worker: Worker<Numbered>, lock: Lock<History>, way: Way)
     fails OutOfOrder | Busy {

@@ -133,7 +133,7 @@ fn run_steps(edit worker: Worker<Piece>, steps: [Step], around: Surroundings) {
 fn ask_for(edit worker: Worker<Piece>, call: Step, limit: Duration?, around: Surroundings) {
   (:brief(index) | :hold(index, _) | :share(index, _)) = call else panic("it isn't a call")
   start = Clock.monotonic()
-  Referee.begin_wait(worker.number, :lock(index))
+  Referee.begin_wait(worker.number, if limit is none { :lock(index) } else { :limited })
   was_refused = {
     make_call(edit worker, call, limit, Surroundings { ..around, locks: around.locks + [index] })
     false
@@ -209,7 +209,7 @@ fn run_region(edit worker: Worker<Piece>, pieces: [List<Step>], around: Surround
   insist(Referee.tasks_ended(id) == pieces.size, "a task didn't finish exactly once")
 }
 
-type Blocker = lock(Size) | region(Int)
+type Blocker = lock(Size) | limited | region(Int)
 
 type Watched {
   // For each worker, the calls that it's inside, innermost last.
@@ -243,6 +243,7 @@ fn Watched.end_wait(edit self, worker: Int) { _ = @waits[worker].pop() }
 fn Watched.begin_task(edit self, worker: Int, around: Surroundings) {
   belongs = match @waits[worker].last() else panic("a worker that isn't blocked ran a task") {
     :lock(lock) => around.locks.has(lock)
+    :limited => panic("a call with a wait limit ran a task")
     :region(id) => around.regions.has(id)
   }
 
