@@ -1,7 +1,7 @@
 # Notes
 
 ## Open questions
-- **Should a call with a short wait limit help at all?** The ticket says that it helps as any waiter does, and a task can't be abandoned or given the waiter's limit (rules 3 and 9). So a lookup with a limit of 50 ms that has begun a task of 2 s says "busy" after 2 s. It begins no task once its limit has passed. Only a call that didn't help could always answer on time.
+None.
 
 ## Rules that must always hold
 A reader is a job that has a shared hold. Brief sections and other holds are writers, even if they change nothing.
@@ -12,7 +12,7 @@ A reader is a job that has a shared hold. Brief sections and other holds are wri
 4. Taking a lock against the declared order is refused before anyone waits, even in a task that a helper runs. That includes asking for a lock that you already have, whichever way you have it or ask for it.
 5. No thread waits forever for a lock or a region, and a helper goes back to what it was doing.
 6. A brief critical section costs nearly the same as one under an ordinary lock.
-7. With a core for each thread, waiters spend less time stalled than under an ordinary lock if there's a large job to help with, and little more if there isn't. A stall is a wait of 1 ms or more, and a job's own time doesn't count. This covers only tasks and regions of the sizes that README.md asks for. This outranks making brief sections faster than an ordinary lock's.
+7. With a core for each thread, waiters spend less time stalled than under an ordinary lock if there's a large job to help with, and little more if there isn't. A stall is a wait of 1 ms or more, and a job's own time doesn't count. This covers only calls with no wait limit, and tasks and regions of the sizes that README.md asks for. This outranks making brief sections faster than an ordinary lock's.
 8. Neither readers nor writers can keep a waiter out by coming again and again, whatever else they hold.
 9. Whoever runs a task, it has the deadline, the cancels and the shield that were in force where its region was opened, and no others. That goes for a region that's opened in a task too. So the whole run's limits reach every task unless its job is shielded. A cancel may take until the opener's thread next waits to reach the helpers.
 10. A helper has its own limits back once it stops helping, and a job's limits never reach another job's tasks.
@@ -21,7 +21,8 @@ A reader is a job that has a shared hold. Brief sections and other holds are wri
 13. An uncontended shared hold costs at most twice what a hold does.
 14. A call that gives up has changed nothing in the lock's value, and its request or job is never run, then or later. A call whose request or job is run never gives up.
 15. Only a call with a wait limit gives up, and never before that has passed since the call. A lock that nobody else has or wants is granted, whatever the limit.
-16. A waiter that gives up holds nobody up afterward. Those behind it keep their order, help in its place, and are passed no more often than if it had been served.
+16. A waiter that gives up holds nobody up afterward. Those behind it keep their order, and are passed no more often than if it had been served.
+17. A call with a wait limit runs no task while it waits, however long that limit. It keeps its place in the line and its protection from being passed. Waiters with no limit help from behind it, as many as if it weren't there.
 
 ## Other rules
 - A brief critical section is a request that the guarded value answers. Closures are for long jobs.
@@ -29,18 +30,18 @@ A reader is a job that has a shared hold. Brief sections and other holds are wri
 - The package starts the threads, so that each has exactly one Worker. A program therefore adds it as `trusted`.
 - A release doesn't go to whoever asks first, since waiters form a line.
 - A cancel or a deadline doesn't end a wait for a lock or a region, as it doesn't for an ordinary lock. That goes for a call with a wait limit too.
-- A call with a limit of zero or less never joins the line, so it keeps no reader out, and runs no task.
-- A call whose limit has passed has one last try, which no other thread's turn stops, so it may be served a moment late. But if the limit passed while it ran a task, it gives up even if the lock is free by then.
+- A call with a limit of zero or less never joins the line, so it keeps no reader out.
+- A call whose limit has passed has one last try, which no other thread's turn stops, so it may be served a moment late.
 - A limit doesn't end a wait for a brief section that's running, since that has the underlying lock.
 - When the first waiter gives up while readers are in, the readers just behind it are in from then on. One that's helping finishes its task, and takes no other.
-- A thread that still hasn't got a lock after some 10 microseconds joins its line, which is served in order. A newcomer may take a free lock ahead of the line, but not ahead of those who helped with the last hold, or of a first waiter that has seen four holds end. With a core for each thread, those four are divided among the waiters: two each if there are two, and one each if there are more.
+- A thread that still hasn't got a lock after some 10 microseconds joins its line, which is served in order. A newcomer may take a free lock ahead of the line, but not ahead of those who helped with the last hold or stand before those, or of a first waiter that has seen four holds end. With a core for each thread, those four are divided among the waiters: two each if there are two, and one each if there are more.
 - Readers and writers wait in the same line, and each reader's shared hold counts as one of those holds. A reader that joins others isn't taking a free lock, so it only needs a line with no writer in it.
 - A thread that holds a lock, or runs a task under one, may take a later lock that's free ahead of its line. Such threads get four passes between them, for brief sections or either kind of hold, until the first waiter is served or gives up. One that's refused waits for that, and then asks again.
 - A waiting reader may be passed as often as a writer in its place would be.
 - Readers take no turns, even with more threads than cores.
 - A first waiter whose thread is busy in another task may hold up a free lock, and those behind it wait too.
 - A task uses the providers of the thread that runs it, and not those of its region's opener.
-- At least three waiters help at once, even on a machine with fewer cores.
+- At least three waiters with no limit help at once, even on a machine with fewer cores.
 - A region's tasks start in order, and a helper takes from the oldest region that it may help. A reader's waiter takes from the least nested, and then the oldest. With several readers, it tries them in the order that they got in, and stays with one until that has no task left to start.
 - A waiter spins for about 20 microseconds before it first helps readers, so that the helper before it can split its task.
 - A reader only helps other readers while it's waiting behind a writer.

@@ -125,10 +125,11 @@ fn look_up(edit worker: Worker<NoTask>, item: Size) -> Text {
 }
 ```
 
-- **The limit is counted from the call, and is only on getting in.** Until then the call waits in the line and helps, as any waiter does. A job that has got in takes as long as it needs.
+- **The limit is counted from the call, and is only on getting in.** Until then the call waits in the line, as any waiter does. A job that has got in takes as long as it needs, and is helped like any other.
+- **A call with a limit never helps,** however long that is, since a task could keep it past its limit. Waiters with no limit help from behind it.
 - **A call that gives up has done nothing.** Its request or job is never run, and the thread keeps its other locks and may ask again. `Busy.wanted` is the lock's `position()`. A job's own failure passes through, even a `Busy` for a later lock. `OutOfOrder` still comes at once.
-- **With a limit of zero or less, it doesn't wait or help.** A lock that nobody else has or wants is granted, whatever the limit.
-- **It never gives up early, but it can be late.** A helper finishes the task that it has begun, with any regions and waits inside that, so **keep tasks shorter than the limits of those who may help with them.** It also waits out any brief section that's running. Otherwise it's up to about a millisecond late, if it has a core.
+- **With a limit of zero or less, it doesn't wait.** A lock that nobody else has or wants is granted, whatever the limit.
+- **It never gives up early, but it can be late.** It waits out any brief section that's running. Otherwise it's up to about a millisecond late, if it has a core.
 - **Readers go in as soon as the writers ahead of them have given up.** One that's helping finishes its task first.
 
 ## The demo
@@ -213,6 +214,7 @@ The proofs share these gaps:
 **Giving up**
 - A call that gives up has asked for the lock, but its request or job isn't run, and the value is unchanged. So one whose request or job is run never gives up.
 - Only a call with a limit gives up, and never before that has passed. The failure names its lock.
+- A call with a limit takes no task and runs none while it waits.
 - A waiter that gives up leaves the line, and the others keep their order.
 - If it was first, the next is woken, and the readers just behind it join any who are in. If it wasn't, the first waiter's counts of passes and missed holds don't start again.
 
@@ -251,8 +253,8 @@ These bounds protect the first waiter, until it's served or gives up. A call tha
 **Only tested**
 - That nobody waits forever. The proofs say who's woken, and not that every wait ends.
 - That waiters do help. The proofs only say whose tasks they may run. So it's only tested how many help, that they help every one of the readers, and which task they take first.
-- That a call that's waiting for a hold gives up soon after its limit, begins no task after that, and doesn't wait with a limit of zero. Nothing checks how late it is behind brief sections, and REVIEWS.md shows that it can be much later.
-- That a lock which nobody else wants is granted even in another thread's turn. That others help in place of a waiter that gave up, and that a reader stops helping once it's let in.
+- That a call that's waiting for a hold gives up soon after its limit, and doesn't wait with a limit of zero. Nothing checks how late it is behind brief sections, and REVIEWS.md shows that it can be much later.
+- That a lock which nobody else wants is granted even in another thread's turn. That others help from behind a call with a limit, and that a reader stops helping once it's let in.
 - That a value isn't copied, and that what a reader keeps never changes.
 - That a wake reaches the thread that it's for, and that no two holds are mistaken for each other.
 - That a holder that was refused a free lock is woken once the first waiter is served or gives up. That a long hold puts its whole line first, and when turns start and stop.

@@ -92,9 +92,8 @@ pub fn Worker.brief<J: Task, T: Guarded>(edit self, lock: Lock<T>, request: T.Re
 }
 
 // The same as `brief`, but it gives up if it hasn't got the lock within `limit` of the call, and
-// the request is then never answered. With a limit of zero or less, it doesn't wait.
-//
-// Careful: it helps as any waiter does, and has to finish a task that it has begun.
+// the request is then never answered. With a limit of zero or less, it doesn't wait. It never
+// helps, however long its limit is.
 pub fn Worker.brief_within<J: Task, T: Guarded>(
   edit self,
   lock: Lock<T>,

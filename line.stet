@@ -17,6 +17,7 @@ const most_passes = 4
 // A reader's Hold is listed so that it can be let in while its thread is busy with a task.
 pub type Access = reader(Hold) | writer
 
+// One that has a wait limit never helps.
 pub data Waiter { bell: Bell, access: Access, has_limit: Bool }
 
 pub type Line {
@@ -37,7 +38,7 @@ pub type Line {
   claim @waiters.size == @size
   // Newcomers are only kept out for waiters who are really there.
   claim @owed <= @size
-  claim @hold.helpers <= @size and (@size > 0 or not @hold.is_awaited)
+  claim @hold.front <= @size and (@size > 0 or not @hold.is_awaited)
   claim every waiter in @waiters {
     @next_bell is some(next) and waiter.bell.number < next.number
   }
@@ -63,15 +64,16 @@ data CurrentHold {
   // The first waiter has seen the hold, and may be asleep until it ends.
   is_awaited: Bool = false,
   is_long: Bool = false,
-  // How many waiters have found work to help with. The one after them looks for more.
-  helpers: Size = 0,
+  // How many waiters there are up to the last that has found work to help with. Those among them
+  // that have no limit are the helpers. The next that has none looks for more work.
+  front: Size = 0,
   // The limit on helpers, if that has been raised, and the tasks' pace just before it was.
   raised_limit: Size = 0,
   pace_before_raise: Int = 0,
 }
 
-// What a waiter should do about a lock that's held. One that stands by would be a helper too many,
-// and reports the tasks' pace in case it's needed after all.
+// What a waiter should do about a lock that's held. One that stands by either has a limit, or would
+// be a helper too many, and reports the tasks' pace in case it's needed after all.
 pub type Duty = sleep | help | stand_by
 
 pub fn Line.new() -> Line { Line {} }
@@ -144,7 +146,7 @@ pub fn Line.is_first(self, waiter: Bell) -> Bool { @first() == waiter }
 // The first waiter has been served. Returns the bell of the next, and of any who gave way to it.
 pub fn Line.advance(edit self) -> Bell? {
   // Nobody is served during a hold that the line has seen.
-  require not @hold.is_awaited, @hold.helpers == 0
+  require not @hold.is_awaited, @hold.front == 0
 
   claim @waiters == (old @waiters)[1..]
   claim @size == old @size - 1 and @owed == max(old @owed - 1, 0)
@@ -168,7 +170,7 @@ pub fn Line.remove(edit self, place: Size) {
   _ = @waiters.remove(place)
   @size -= 1
   if place < @owed { @owed -= 1 }
-  if place < @hold.helpers { @hold.helpers -= 1 }
+  if place < @hold.front { @hold.front -= 1 }
   if @size == 0 { @hold = CurrentHold {} }
   if place == 0 {
     @holds_missed = 0
@@ -176,12 +178,12 @@ pub fn Line.remove(edit self, place: Size) {
   }
 }
 
-// Whom to wake if the waiter at that place gives up. Others may have to take over its duty, or a
-// task that it was woken for, and holders may have given way to it.
+// Whom to wake if the waiter at that place gives up. Others may have to take over its duty, or
+// have new readers to help, and holders may have given way to it.
 pub fn Line.relying_on(self, place: Size) -> List<Bell> {
   var bells = List<Bell>()
-  if place <= @hold.helpers {
-    bells = @waiters.first_items(@hold.helpers + 2).map(waiter => waiter.bell)
+  if place <= @hold.front {
+    bells = @waiters.first_items(@hold.front + 2).map(waiter => waiter.bell)
   }
 
   if @reopening_bell() is some(reopening) { bells.push(reopening) }
@@ -190,23 +192,36 @@ pub fn Line.relying_on(self, place: Size) -> List<Bell> {
 
 pub fn Line.duty_of(edit self, waiter: Bell) -> Duty {
   place = @place_of(waiter) else panic("a waiter is in the line")
-  if place > @hold.helpers { return :sleep }
+
+  // Until the first waiter has seen the hold, that may be its own, and it's about to leave the
+  // line.
+  if place > @hold.front and not (@hold.is_awaited and @next_to_help() == waiter) { return :sleep }
   @hold.is_awaited = true
-  if place < max(@usual_helpers, @hold.raised_limit) { :help } else { :stand_by }
+  is_needed = @helpers_before(place) < max(@usual_helpers, @hold.raised_limit)
+  if is_needed and not @waiters[place].has_limit { :help } else { :stand_by }
 }
 
-// A waiter has found work. If it's the last that was called, this returns another to wake.
+fn Line.helpers_before(self, place: Size) -> Size {
+  @waiters[..place].count(waiter => not waiter.has_limit)
+}
+
+pub fn Line.next_to_help(self) -> Bell? {
+  @waiters[@hold.front..].first_where(waiter => not waiter.has_limit)?.bell
+}
+
+// A waiter has found work. If it's the last that was called, this returns the one behind it to
+// wake. If that has a limit, it passes the call on.
 pub fn Line.recruit(edit self, finder: Bell) -> Bell? {
-  if @waiter_at(@hold.helpers) != finder { return none }
-  @hold.helpers += 1
-  @waiter_at(@hold.helpers)
+  if @next_to_help() != finder { return none }
+  @hold.front = 1 + (@place_of(finder) else panic("a waiter is in the line"))
+  @waiter_at(@hold.front)
 }
 
 // `pace` tasks were started in a millisecond, and more are waiting. More threads than cores only
 // get in each other's way, unless the tasks wait for something. So the threads are doubled if the
 // tasks are very long, or if they're slow and the last doubling sped them up.
 pub fn Line.note_pace(edit self, pace: Int) {
-  threads = @hold.helpers + 1
+  threads = @helpers_before(@hold.front) + 1
   is_worth_trying =
     pace < busy_starts_per_thread * threads and 2 * pace >= 3 * @hold.pace_before_raise
   if pace < threads or is_worth_trying {
@@ -234,13 +249,13 @@ pub fn Line.end_hold(edit self) -> Bell? {
   claim if not old @hold.is_awaited {
     @owed == old @owed
   } else if not old @hold.is_long {
-    @owed == max(max(old @owed, old @hold.helpers), Int(@holds_missed >= @share_of_holds()))
+    @owed == max(max(old @owed, old @hold.front), Int(@holds_missed >= @share_of_holds()))
   }
 
   if not @hold.is_awaited { return none }
   @count_missed_hold()
   hold = replace(edit @hold, CurrentHold {})
-  @owed = max(@owed, if hold.is_long { @size } else { hold.helpers })
+  @owed = max(@owed, if hold.is_long { @size } else { hold.front })
   @first()
 }
 

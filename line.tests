@@ -143,3 +143,19 @@ test "a line that has emptied during a hold owes nothing for it" {
   line.remove(0)
   expect line.end_hold() is none and line.is_open_to_newcomers()
 }
+
+test "waiters with a limit are passed over for helpers, once the first has seen the hold" {
+  var line = Line.new()
+  bells = [true, true, false, true, false, false, false, false].map(has_limit => {
+    line.join(Bell.new(), :writer, usual_helpers: 3, has_core_each: false, has_limit)
+  })
+
+  expect line.duty_of(bells[2]) is :sleep and line.duty_of(bells[0]) is :stand_by
+  for place in [2, 4, 5] {
+    expect line.next_to_help() == bells[place] and line.duty_of(bells[place]) is :help
+    expect line.recruit(bells[place]) == bells[place + 1]
+  }
+
+  expect line.duty_of(bells[6]) is :stand_by and line.duty_of(bells[7]) is :sleep
+  expect line.end_hold() == bells[0] and line.owed == 6
+}

@@ -47,6 +47,7 @@ pub port Locks<T: Guarded> {
   internal holds_of(index: Int, holder: Hold) -> List<Hold>
   internal may_be_let_in(index: Int, reader: Bell) -> Bool
   internal recruit(index: Int, finder: Bell) -> Bell?
+  internal next_to_help(index: Int) -> Bell?
   internal note_long_hold(index: Int, hold: Hold)
   internal note_pace(index: Int, hold: Hold, pace: Int)
   internal activity(index: Int) -> Activity
@@ -346,6 +347,8 @@ pub LockCell<T> is Locks<T> {
   }
 
   fn recruit(edit self, _index: Int, finder: Bell) -> Bell? { @line.recruit(finder) }
+
+  fn next_to_help(self, _index: Int) -> Bell? { @line.next_to_help() }
 
   fn note_long_hold(edit self, _index: Int, hold: Hold) {
     claim @contents.holder() == hold or identical(@line, old @line)

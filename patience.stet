@@ -2,6 +2,8 @@
 // reads the clock, and its caller needn't list that port.
 
 pub trait Patience {
+  has_limit(self) -> Bool
+
   // This is never negative.
   time_left(self) -> Duration
 }
@@ -9,6 +11,8 @@ pub trait Patience {
 pub data NoLimit {}
 
 pub NoLimit is Patience {
+  fn has_limit(self) -> Bool { false }
+
   fn time_left(self) -> Duration { forever }
 }
 
@@ -19,5 +23,7 @@ pub fn WaitLimit.from_now(limit: Duration) -> WaitLimit {
 }
 
 pub WaitLimit is Patience {
+  fn has_limit(self) -> Bool { true }
+
   fn time_left(self) -> Duration { max(@limit - (Clock.monotonic() - @start), 0s) }
 }

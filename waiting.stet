@@ -54,7 +54,7 @@ fn Worker.wait_for<J: Task, T: Guarded, V: Owned>(
     return value
   }
 
-  has_limit = left < forever
+  has_limit = patience.has_limit()
   bell = Locks<T>.join_line(
     lock.index,
     Bell.new(),
@@ -90,17 +90,16 @@ fn Worker.wait_in_line<J: Task, T: Guarded, V: Owned>(
     match role {
       :sleep | :help(_) | :stand_by(_) if left == 0s => return none
       :sleep => _ = bell.wait_until(left, () => Locks<T>.role_of(lock.index, bell) != :sleep)
+      :help(holder) | :stand_by(holder) if patience.has_limit() =>
+        sit_out(lock, bell, role, holder, patience)
       :help(holder) => {
         if holder.is_shared and not has_helped { @pause(nanoseconds_for_a_split) }
         has_helped = true
 
         // allow(may-not-terminate): a task that's run here can only ask for later locks.
-        ran_tasks = @help_holder(lock, waiter, holder, patience)
-
-        // A task may have taken it far past its limit, so then it has no last try.
-        if ran_tasks and patience.time_left() == 0s { return none }
+        @help_holder(lock, waiter, holder)
       }
-      :stand_by(holder) => @stand_by(lock, bell, holder, patience)
+      :stand_by(holder) => @stand_by(lock, bell, holder)
       :watch if not may_cut_in and left > 0s => {
         @watch_turn(lock)
         may_cut_in = true
@@ -155,41 +154,48 @@ fn Worker.watch_turn<J: Task, T: Guarded>(edit self, lock: Lock<T>) {
   Locks<T>.note_turn(lock.index, was_busy: slack > 0)
 }
 
-// Waits until the writer or one of the readers has tasks and runs those, or until this waiter's
-// role changes. It does if a reader joins while a writer is first in line, so `holds` misses none.
-// Returns whether it ran any.
-fn Worker.help_holder<J: Task, T: Guarded>(
-  edit self,
+// What a waiter with a limit does in place of helping. It calls the next to help, and waits for a
+// change of role or its limit. It tells the lock if that takes long, as a helper would.
+fn sit_out<T: Guarded>(
   lock: Lock<T>,
-  waiter: Waiter,
+  bell: Bell,
+  role: Role,
   holder: Hold,
   patience: any Patience,
-) -> Bool {
+) {
+  ring(Locks<T>.next_to_help(lock.index))
+  limit = min(long_hold, patience.time_left())
+  if bell.wait_until(limit, () => Locks<T>.role_of(lock.index, bell) != role) { return }
+  if limit < long_hold { return }
+  Locks<T>.note_long_hold(lock.index, holder)
+  _ = bell.wait_until(patience.time_left(), () => Locks<T>.role_of(lock.index, bell) != role)
+}
+
+// Waits until the writer or one of the readers has tasks and runs those, or until this waiter's
+// role changes. It does if a reader joins while a writer is first in line, so `holds` misses none.
+fn Worker.help_holder<J: Task, T: Guarded>(edit self, lock: Lock<T>, waiter: Waiter, holder: Hold) {
   holds = Locks<T>.holds_of(lock.index, holder)
-  @sit_through(lock, waiter.bell, :help(holder), holder, holds, patience)
+  @sit_through(lock, waiter.bell, :help(holder), holder, holds)
 
   // Asking the lock after each task is slow, so only a reader that could be let in does.
   may_be_let_in = waiter.access is :reader(_)
     and holder.is_shared
     and Locks<T>.may_be_let_in(lock.index, waiter.bell)
-  if has_to_stop(lock, waiter.bell, patience.time_left(), may_be_let_in) { return false }
-  (hold, first) = take start_a_task<J>(holds) else return false
+  if may_be_let_in and is_let_in(lock, waiter.bell) { return }
+  (hold, first) = take start_a_task<J>(holds) else return
   ring(Locks<T>.recruit(lock.index, waiter.bell))
   var step: Step<J, J.Output> = :run(first)
   while take step is :run(assignment) {
     step = under_its_limits(hold.board, assignment, next => {
       done = @carry_out(hold.board, next)
-      stops = has_to_stop(lock, waiter.bell, patience.time_left(), may_be_let_in)
+      stops = may_be_let_in and is_let_in(lock, waiter.bell)
       report<J>(hold.board, if stops { none } else { Blocker.hold(hold) }, done)
     })
   }
-
-  true
 }
 
-// Whether a helper's wait is over, so that it mustn't begin another task.
-fn has_to_stop<T: Guarded>(lock: Lock<T>, bell: Bell, left: Duration, may_be_let_in: Bool) -> Bool {
-  left == 0s or (may_be_let_in and Locks<T>.role_of(lock.index, bell) is :collect)
+fn is_let_in<T: Guarded>(lock: Lock<T>, reader: Bell) -> Bool {
+  Locks<T>.role_of(lock.index, reader) is :collect
 }
 
 // Takes a task from the first of the holds that has one waiting.
@@ -204,23 +210,15 @@ fn start_a_task<J: Task>(holds: [Hold]) -> (Hold, Assignment<J>)? {
 }
 
 // Waits until the hold has tasks, and then times them for a millisecond, unless its role changes.
-fn Worker.stand_by<J: Task, T: Guarded>(
-  self,
-  lock: Lock<T>,
-  bell: Bell,
-  holder: Hold,
-  patience: any Patience,
-) {
+fn Worker.stand_by<J: Task, T: Guarded>(self, lock: Lock<T>, bell: Bell, holder: Hold) {
   // Having sat through that millisecond, the line goes before any newcomer.
   claim before Locks<T>.note_pace { Locks<T>.note_long_hold(lock.index, holder) called }
 
   role: Role = :stand_by(holder)
   holds = Locks<T>.holds_of(lock.index, holder)
-  @sit_through(lock, bell, role, holder, holds, patience)
+  @sit_through(lock, bell, role, holder, holds)
   before = tasks_started<J>(holds)
-  limit = min(1ms, patience.time_left())
-  if bell.wait_until(limit, () => Locks<T>.role_of(lock.index, bell) != role) { return }
-  if limit < 1ms { return }
+  if bell.wait_until(1ms, () => Locks<T>.role_of(lock.index, bell) != role) { return }
   Locks<T>.note_long_hold(lock.index, holder)
 
   // A slow pace says nothing if the tasks have run out.
@@ -234,7 +232,7 @@ fn tasks_started<J: Task>(holds: [Hold]) -> Int {
   Set.of(holds.map(hold => hold.board)).keys().sum(board => Regions<J>.tasks_started(board))
 }
 
-// Waits for a task to run, a change of role or the limit, and tells the lock if that takes long.
+// Waits for a task to run or a change of role, and tells the lock if that takes long.
 fn Worker.sit_through<J: Task, T: Guarded>(
   self,
   lock: Lock<T>,
@@ -242,12 +240,10 @@ fn Worker.sit_through<J: Task, T: Guarded>(
   role: Role,
   holder: Hold,
   holds: [Hold],
-  patience: any Patience,
 ) {
-  limit = min(long_hold, patience.time_left())
-  if @wait_for_task(lock, bell, role, holds, limit) or limit < long_hold { return }
+  if @wait_for_task(lock, bell, role, holds, long_hold) { return }
   Locks<T>.note_long_hold(lock.index, holder)
-  _ = @wait_for_task(lock, bell, role, holds, patience.time_left())
+  _ = @wait_for_task(lock, bell, role, holds, forever)
 }
 
 // Returns false if `limit` passed with no task to run, and no change of role.

@@ -354,6 +354,7 @@ fn waiter_wakes_others(edit worker: Worker<Numbered>, lock: Lock<History>, way: 
   }
 
   claim after Locks<History>.recruit returned some(next) { Bell.ring(next) called }
+  claim after Locks<History>.next_to_help returned some(next) { Bell.ring(next) called }
 
   take_once(edit worker, lock, way)
 }
@@ -382,14 +383,12 @@ fn helper_reports_each_task(
   lock: Lock<History>,
   waiter: Waiter,
   holder: Hold,
-  limit: WaitLimit?,
-) -> Bool {
+) {
   claim before Regions<Numbered>.finish(_, ticket, output, _) { is_output_for(ticket, output) }
   claim Numbered.run.calls.size == Regions<Numbered>.finish.calls.size
   claim after Regions<Numbered>.finish returned (some(owner), _) { Bell.ring(owner) called }
 
-  patience = limit else return worker.help_holder(lock, waiter, holder, NoLimit {})
-  worker.help_holder(lock, waiter, holder, patience)
+  worker.help_holder(lock, waiter, holder)
 }
 
 // A thread only says that it's first in line when the lock has just told it so, or has let it in.

@@ -220,51 +220,106 @@ test "a failure says which lock was wanted" {
 
 fn tasks_of(seconds: [Int]) -> List<Job> { seconds.map(time => Job { name: "", time: 1s * time }) }
 
-test "waiters with a limit help" {
-  seen = ends([0s, 10ms, 10ms, 10ms], worker => if worker.number == 0 {
-    _ = worker.hold(first, (holder, _) => holder.region(tasks_of([2; 8])))
-  } else {
-    _ = worker.brief_within(first, 60s, 1)
-  })
-
-  expect seen == List.filled(4, End.done(4010ms)) and total() == 3
-}
-
-test "a helper whose limit passes finishes its task, and takes no other" {
+test "a call gives up at its limit, however many tasks are waiting" {
   (way, limit) = (each(Way.all), each(0s, 50ms, 3s))
-  (end, helped) = if limit == 0s { (1s, 0) } else if limit == 50ms { (3s, 1) } else { (5s, 2) }
   seen = ends([0s, 1s], worker => if worker.number == 0 {
-    done = worker.hold(first, (holder, _) => holder.region(tasks_of([2; 8])))
-    expect done.count(job => job.worker == 1) == helped
+    _ = worker.hold(first, (holder, _) => holder.region(tasks_of([2; 8])))
   } else {
     way.ask(edit worker, first, limit)
   })
 
-  expect seen == [End.done(2s * (8 - helped)), End.busy(end)]
+  expect seen == [End.done(16s), End.busy(1s + limit)]
   expect total() == 0 and JobsRun.add(0) == 0
 }
 
-test "a helper whose limit passes in a hold's last task gives up, in any order that's tried" {
+test "a call gives up as the hold's last task begins, in any order that's tried" {
   seen = simulate(only: [], () => ends([0s, 1s], worker => if worker.number == 0 {
     _ = worker.hold(first, (holder, _) => holder.region(tasks_of([2, 5])))
   } else {
     _ = worker.brief_within(first, 1s, 1)
   }))
 
-  expect seen == [End.done(6s), End.busy(6s)] and total() == 0
+  expect seen == [End.done(7s), End.busy(2s)] and total() == 0
 }
 
-test "those behind a waiter that gave up help in its place" {
-  // A first region makes helpers of some, so the one that gives up may be next to help, or asleep.
-  (quitter, helpers) = (each(1..5), each(0, 1, 2, 4))
+test "a job that got in with a limit is helped" {
+  is_shared = each(false, true)
+  seen = ends([0s, 10ms, 10ms, 10ms], worker => if worker.number > 0 {
+    _ = worker.brief(first, 1)
+  } else if is_shared {
+    _ = worker.hold_shared_within(first, 1s, (reader, _) => reader.region(tasks_of([2; 8])))
+  } else {
+    _ = worker.hold_within(first, 1s, (holder, _) => holder.region(tasks_of([2; 8])))
+  })
+
+  expect seen == List.filled(4, End.done(4010ms))
+}
+
+test "calls with a limit never keep other waiters from helping, wherever they stand" (_seed: u8) {
+  cores.at_most(4)
+
+  // The second hold begins with the line as it stands. Some give up during each hold.
+  limits =
+    List.filled_by(1 + Sim.below(8), _ => sim.one_of([none, some(500ms), some(2s), some(1h)]))
+  helpers = limits.count(limit => limit is none)
+  (is_shared, delay) = (Sim.below(2) == 0, sim.one_of([0s, 3s]))
+  seen = ends(List.filled_by(2 + limits.size, i => 1ms * i), worker => match worker.number {
+    0 => hold_for(edit worker, first, 1s)
+    1 if is_shared => worker.hold_shared(first, (reader, _) => {
+      _ = (tasks.sleep(delay), reader.region(jobs(3 * (1 + helpers))))
+    })
+    1 => worker.hold(first, (holder, _) => {
+      _ = (tasks.sleep(delay), holder.region(jobs(3 * (1 + helpers))))
+    })
+    number => _ = if limits[number - 2] is some(limit) {
+      worker.brief_within(first, limit, 1)
+    } else {
+      worker.brief(first, 1)
+    }
+  })
+
+  // Each one beyond the cores' worth may take a few milliseconds to be called.
+  :done(end) = seen[1] else panic("it has no limit")
+  expect 4s + delay <= end <= 4s + delay + 2ms * max(helpers - 3, 0)
+  for at, limit in limits {
+    expect seen[2 + at]
+      == if limit is some(time) and time < 1h {
+        End.busy(1ms * (2 + at) + time)
+      } else {
+        End.done(end)
+      }
+  }
+}
+
+test "a holder that comes straight back goes after waiters with a limit too" {
+  has_limit = List.filled_by(3, _ => each(false, true))
+  seen = ends([0s, 1ms, 2ms, 3ms], worker => if worker.number == 0 {
+    for _ in 0..3 {
+      _ = worker.hold(first, (holder, _) => holder.region(jobs(12)))
+    }
+  } else if has_limit[worker.number - 1] {
+    _ = worker.brief_within(first, 1h, 1)
+  } else {
+    _ = worker.brief(first, 1)
+  })
+
+  first_hold = 12 / (1 + has_limit.count(has => not has))
+  for end in seen[1..] { expect end is :done(time) and time.seconds() == first_hold }
+}
+
+test "those around a waiter that gave up go on helping" {
+  // A first region makes helpers of some, so the one that gives up may be among those, or behind.
+  (quitter, helpers) = (each(1..5), each(0..4))
   seen = ends([0s, 1ms, 2ms, 3ms, 4ms], worker => if worker.number == 0 {
     worker.hold(first, (holder, _) => {
       _ = holder.region(jobs(1 + helpers))
       _ = tasks.sleep(10s)
       _ = holder.region(jobs(8))
     })
+  } else if worker.number == quitter {
+    _ = worker.brief_within(first, 5s, 1)
   } else {
-    _ = worker.brief_within(first, if worker.number == quitter { 5s } else { 1m }, 1)
+    _ = worker.brief(first, 1)
   })
 
   for number, end in seen {
@@ -291,10 +346,10 @@ test "a reader gets in as soon as no writer is ahead of it, and no sooner" {
 }
 
 test "a reader that's let in stops helping, and one that's busy holds up no other" {
-  // The writer runs a task until 3 s, and the readers behind it until 9 s and 4 s.
+  // The writer gives up at 3 s, and the readers behind it run tasks until 9 s and 4 s.
   seen = ends([0s, 1s, 2s, 2s + 1ms], worker => match worker.number {
-    0 => _ = worker.hold_shared(first, (reader, _) => reader.region(tasks_of([20, 2, 7, 2, 1, 1])))
-    1 => _ = worker.brief_within(first, 1s, 1)
+    0 => _ = worker.hold_shared(first, (reader, _) => reader.region(tasks_of([20, 7, 2, 1, 1])))
+    1 => _ = worker.brief_within(first, 2s, 1)
     else => read_for(edit worker, 0s)
   })
 
@@ -302,10 +357,10 @@ test "a reader that's let in stops helping, and one that's busy holds up no othe
 }
 
 test "a writer helps a reader that was let in ahead of it" {
-  // The first region only makes all three waiters helpers.
+  // The first region only makes helpers of the two waiters that have no limit.
   seen = ends([0s, 1ms, 2ms, 3ms], worker => match worker.number {
     0 => worker.hold_shared(first, (reader, _) => {
-      _ = reader.region(jobs(4))
+      _ = reader.region(jobs(3))
       _ = tasks.sleep(5s)
     })
     1 => _ = worker.brief_within(first, 2s - 1ms, 1)
@@ -316,15 +371,16 @@ test "a writer helps a reader that was let in ahead of it" {
   expect seen[1..] == [End.busy(2s), :done(7s), :done(7s)]
 }
 
-test "a reader that's let in while its limit passes in a task leaves the lock free" {
-  seen = ends([0s, 1s, 2s, 2500ms], worker => match worker.number {
-    0 => _ = worker.hold_shared(first, (reader, _) => reader.region(tasks_of([3, 2, 7])))
-    2 => Way.share.ask(edit worker, first, 2s)
-    else => _ = worker.brief_within(first, if worker.number == 1 { 1s } else { 1m }, 1)
-  })
+test "a reader that's let in just as its limit passes leaves the lock free, in any order" {
+  seen = simulate(only: [], () => ends([0s, 1s, 2s, 2500ms], worker => match worker.number {
+    0 => read_for(edit worker, 9s)
+    2 => Way.share.ask(edit worker, first, 1s)
+    else => _ = worker.brief_within(first, if worker.number == 1 { 2s } else { 1m }, 1)
+  }))
 
-  expect seen == [End.done(9s), :busy(3s), :busy(9s), :done(9s)]
-  expect total() == 1 and JobsRun.add(0) == 0
+  expect seen
+    == [End.done(9s), :busy(3s), if JobsRun.add(0) == 1 { :done(3s) } else { :busy(3s) }, :done(9s)]
+  expect total() == 1
 }
 
 test "waiters with a limit run no task, and those with none help from behind them" {
