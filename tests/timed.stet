@@ -18,12 +18,16 @@ pub fn Limit.around<E>(self, work: fn() fails E) fails E {
 pub const lock_count = 3
 
 // A sleep has a name for the report. A pause isn't reported, and no limit ends it. A spin is
-// reported as a sleep, but watches the clock and never waits, so it's only for real threads.
+// reported as a sleep, but watches the clock and never waits, so it's only for real threads. So is
+// `compute`, which is a pause that never waits.
 pub type Step =
   | sleep(Text, Duration)
   | spin(Text, Duration)
   | pause(Duration)
+  | compute(Duration)
   | under(Limit, List<Step>)
+  | cleanup(List<Step>)
+  | if_canceled(Step)
   | brief(Size)
   | hold(Size, List<Step>)
   | share(Size, List<Step>)
@@ -125,6 +129,11 @@ fn run_steps(edit worker: Worker<Piece>, steps: [Step], start: MonotonicTime, wr
         ended: Clock.monotonic() - start,
       })
       :pause(time) => _ = tasks.uncanceled(forever, () => tasks.sleep(time))
+      :compute(time) => while Clock.monotonic() - start < now + time {}
+      :cleanup(inner) => as_cleanup(() => run_steps(edit worker, inner, start, written))
+      :if_canceled(inner) => if tasks.is_canceled() {
+        run_steps(edit worker, [inner], start, written)
+      }
       :under(limit, inner) =>
         limit.around(() => run_steps(edit worker, inner, start, written.inside(limit, now)))
       :brief(lock) => _ = worker.brief(Lock<Nothing>.at(lock), true)

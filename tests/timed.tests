@@ -39,9 +39,10 @@ fn draw_program() -> List<Step> {
 fn count_sleeps(steps: [Step]) -> Int {
   steps.sum(step => match step {
     :sleep(_, _) | :spin(_, _) => 1
-    :under(_, inner) | :hold(_, inner) | :share(_, inner) => count_sleeps(inner)
+    :if_canceled(_) => panic("it isn't drawn")
+    :under(_, inner) | :cleanup(inner) | :hold(_, inner) | :share(_, inner) => count_sleeps(inner)
     :region(pieces) => pieces.sum(piece => count_sleeps(piece))
-    :pause(_) | :brief(_) | :give_up => 0
+    :pause(_) | :compute(_) | :brief(_) | :give_up => 0
   })
 }
 
