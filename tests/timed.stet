@@ -36,7 +36,36 @@ pub type Step =
 
 // When the limits that some steps are written inside will end their waits. This is the model, which
 // knows nothing of threads or locks.
-pub data Written { deadline: Duration? = none, cancel: Duration? = none }
+pub data Written { deadline: Duration? = none, cancel: Duration? = none, cleanup: Cleanup? = none }
+
+pub const cleanup_time = 5s
+
+// The cleanups that some steps are inside, with no shield between.
+pub data Cleanup {
+  end: Duration,
+  // The first cancel that they're shielded from.
+  cancel: Duration,
+  // There's a region inside one of them that was opened before that cancel.
+  has_early_region: Bool = false,
+  // There's a further cleanup inside such a region, which README.md lets end late on a helper.
+  may_be_late: Bool = false,
+}
+
+fn Written.inside_cleanup(self) -> Written {
+  outer = @cleanup else Cleanup { end: forever, cancel: forever }
+  end = min(outer.end, min(@deadline else forever, @cancel else forever) + cleanup_time)
+  cancel = min(outer.cancel, @cancel else forever)
+  Written {
+    deadline: end,
+    cleanup: Cleanup { ..outer, end, cancel, may_be_late: outer.has_early_region },
+  }
+}
+
+fn Written.inside_region(self, now: Duration) -> Written {
+  cleanup = @cleanup else return self
+  has_early_region = cleanup.has_early_region or now <= cleanup.cancel < forever
+  Written { ..self, cleanup: Cleanup { ..cleanup, has_early_region } }
+}
 
 fn Written.inside(self, limit: Limit, now: Duration) -> Written {
   match limit {
@@ -130,7 +159,8 @@ fn run_steps(edit worker: Worker<Piece>, steps: [Step], start: MonotonicTime, wr
       })
       :pause(time) => _ = tasks.uncanceled(forever, () => tasks.sleep(time))
       :compute(time) => while Clock.monotonic() - start < now + time {}
-      :cleanup(inner) => as_cleanup(() => run_steps(edit worker, inner, start, written))
+      :cleanup(inner) =>
+        as_cleanup(() => run_steps(edit worker, inner, start, written.inside_cleanup()))
       :if_canceled(inner) => if tasks.is_canceled() {
         run_steps(edit worker, [inner], start, written)
       }
@@ -149,7 +179,7 @@ fn run_steps(edit worker: Worker<Piece>, steps: [Step], start: MonotonicTime, wr
         number,
         steps: pieces[number],
         start,
-        written,
+        written: written.inside_region(now),
       }))
       :give_up => fail GaveUp {}
     }

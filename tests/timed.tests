@@ -51,13 +51,22 @@ fn expect_written_limits(limit: Limit, programs: [List<Step>]) {
   report = play(limit, programs)
   expect report.sleeps.size == programs.sum(steps => count_sleeps(steps))
   for sleep in report.sleeps {
-    Written { deadline, cancel } = sleep.written
+    Written { deadline, cancel, cleanup } = sleep.written
     end = min(deadline else forever, cancel else forever)
+    if cleanup is some(Cleanup { may_be_late: true, .. }) {
+      expect min(sleep.due, end) <= sleep.ended
+      expect sleep.ended <= max(sleep.began, min(sleep.due, end + cleanup_time))
+      continue
+    }
+
     expect sleep.ended == max(sleep.began, min(sleep.due, end))
 
     // What happens at the very moment of the end can go either way.
     expect sleep.due == end or sleep.is_whole == (sleep.due < end)
     expect sleep.began == end or sleep.was_canceled == (sleep.began > end)
+
+    // A cleanup's time left depends on whether its cancel has come.
+    if cleanup is not none { continue }
     if deadline is some(time) {
       expect sleep.time_left == max(time - sleep.began, 0s)
     } else {
@@ -88,6 +97,45 @@ fn with_readers(steps: [Step]) -> List<Step> {
 test "every wait has just those limits when readers share the locks" (_seed: u8) {
   limit = sim.one_of([Limit.open, draw_limit()])
   expect_written_limits(limit, List.filled_by(3 + Sim.below(4), _ => with_readers(draw_program())))
+}
+
+// Makes about a third of the steps cleanups, and some of the sleeps outlast those.
+fn with_cleanups(steps: [Step]) -> List<Step> {
+  steps.map(step => {
+    changed = match step {
+      :sleep(name, time) => Step.sleep(name, sim.one_of([time, 20s]))
+      :under(limit, inner) => Step.under(limit, with_cleanups(inner))
+      :hold(lock, inner) => Step.hold(lock, with_cleanups(inner))
+      :share(lock, inner) => Step.share(lock, with_cleanups(inner))
+      :region(pieces) => Step.region(pieces.map(piece => with_cleanups(piece)))
+      else => step
+    }
+
+    if Sim.below(3) == 0 { Step.cleanup([changed]) } else { changed }
+  })
+}
+
+test "every cleanup has just the time that it's written with, whoever runs it" (_seed: u8) {
+  limit = sim.one_of([Limit.open, draw_limit()])
+  programs = List.filled_by(2 + Sim.below(4), _ => draw_program())
+  expect_written_limits(limit, programs.map(steps => {
+    with_cleanups(if Sim.below(2) == 0 { steps } else { with_readers(steps) })
+  }))
+}
+
+test "cleanups inside each other's regions get no more time, however deep they go" {
+  limit = each(Limit.deadline(100ms), Limit.cancel(100ms))
+  (pause, has_plain_levels) = (each(1ms, 1s), each(false, true))
+
+  // Each level is taken by a helper, and begins before the limit comes or else after it.
+  var nest: Step = :cleanup([:sleep("", 1h)])
+  for level in 0..12 {
+    region: Step = :region([[:pause(2 * pause)], [:pause(pause), nest]])
+    nest = if has_plain_levels and level % 2 == 0 { region } else { :cleanup([region]) }
+  }
+
+  waiters = List.filled(3, [Step.pause(1ms), Step.brief(0)].list())
+  expect_written_limits(:open, [[Step.under(limit, [:hold(0, [nest])])].list()] + waiters)
 }
 
 test "every wait has just those limits in every order that's tried" {
