@@ -66,6 +66,8 @@ fn main() {
 - **A task uses the providers of whichever thread runs it.** A `with` around `region` doesn't reach the helpers, so provide what the tasks share around `on_threads`.
 - **A task has the deadline, the cancels and the shield that were in force where its region was opened,** whichever thread runs it, and no others. So the whole run's limits reach it unless its job is inside `tasks.uncanceled`, and a waiter's own never do. A task that's cut short still runs once and returns its output, and no deadline or cancel ends a wait for a lock or a region.
   - A cancel reaches the helpers once the opener's thread next waits. As anywhere in Stet, a task that's already running only hears of it at a wait of its own. A helper's deadline can be off by up to 2 ms.
+  - **Cleanups end 5 s after the deadline or the cancel, whoever runs them.** So once that has come, a region isn't helped, even one that's opened inside `as_cleanup`. A helper counts from when it hears of a cancel, which is later if it or the opener is computing then.
+  - The exception is a region that's opened inside `as_cleanup` *before* a cancel, since Stet tells a cleanup nothing until its time is up. Its tasks' waits still end 5 s after the cancel, but their own cleanups may go on until **10 s** after it, however many regions there are, in a row or nested. If they're under several cancels, that's counted from the last to come.
   - `tasks.within` around a region returns `:cut_short` if any task was, on any thread. It may also do so if the limit came while the region was open and cut nothing short, so look at the outputs before you throw them away.
 - **Waiters form a line.** As many help as there are cores to spare, and more join if the tasks are long or wait for something. Those who helped with a hold go before any newcomer that holds no lock. So does the whole line, once the waiter that's next to help has sat through a millisecond of the hold.
 - **Don't keep a waiting thread busy in another task of its own.** A lock that's being kept for its first waiter stays unused until that thread gets to run, though it's free, and everyone behind waits too. An ordinary lock never does that.
@@ -224,11 +226,12 @@ The proofs share these gaps:
 
 **Only the blocker's tasks**
 - A waiter only asks for the tasks of jobs that it has found holding its lock, and only helps readers if a writer is first in line. A region's owner only asks for that region's tasks.
-- A board only gives a task from inside the hold or the region that was asked for, and gives one if any is waiting. A region never comes to be inside something that it wasn't.
+- A board only gives a task from inside the hold or the region that was asked for, and gives one if any is waiting whose deadline or cancel hasn't come. A region never comes to be inside something that it wasn't.
 - A thread keeps a record of what it holds. A job's hold is on that while the job runs, and a task runs with its region's locks. Any nesting of calls leaves the record as it was, even if they fail.
 
 **A region's deadline and cancel**
 - A board hands out each task with the deadline and the cancel that it has recorded for that task's region. Only a cancel of that region changes them, and a thread only cancels a region that it has opened.
+- Once it has recorded a cancel, or its clock has reached the deadline, it gives that region's tasks only to their owner. That it reads the clock when it should is only tested.
 
 **The order**
 - `brief`, `hold` and `hold_shared` are refused just when the lock doesn't come after the last one that's held, and before they ask for it or wait. That order has no circles.
@@ -258,7 +261,7 @@ These bounds protect the first waiter, until it's served or gives up. A call tha
 - That a value isn't copied, and that what a reader keeps never changes.
 - That a wake reaches the thread that it's for, and that no two holds are mistaken for each other.
 - That a holder that was refused a free lock is woken once the first waiter is served or gives up. That a long hold puts its whole line first, and when turns start and stop.
-- That a board records the deadline and the cancels that were in force, and that a helper takes them on and then gets its own back. Random programs check every wait against the limits that it's written inside, and a script checks shields, deadlines and cancels on real threads, even 1,000 regions deep.
+- That a board records the deadline and the cancels that were in force, and that a helper takes them on and then gets its own back. Random programs check every wait against the limits and the cleanups that it's written inside, and scripts check shields, deadlines, cancels and cleanups on real threads, even 1,000 regions deep.
 - How `on_threads` sets up each Worker and gathers the results, and the demo's tree.
 - Speed. A script checks that an uncontended `brief` costs at most 1.5 times an ordinary lock, and a `hold_shared` at most twice a `hold`. One checks that three readers take at most a quarter longer than with no lock, on four cores or more. Another checks on real threads that three helpers cut a stall to a third or less, or to half with tasks of 20 microseconds, even 500 regions deep, which it tries only on four cores or more. A third checks that a search for a task takes time in proportion to the open regions. That stalls are little longer when there's nothing to help with is left to slow/stalls.sh, which is run by hand on four idle cores.
 

@@ -8,10 +8,24 @@ import ./scope { Bell, Blocker, Context, RegionId }
 const spare_lanes = 8
 
 // What ends the waits of a region's tasks. Whoever cancels them has to wake `on_cancel`.
-pub data Limits { deadline: MonotonicTime, is_canceled: Bool, on_cancel: tasks.Notify }
+pub data Limits {
+  deadline: MonotonicTime,
+  // When the time for cleanups begins, if there's a deadline. That's earlier than `deadline` for a
+  // region that's opened in a cleanup.
+  ends: MonotonicTime? = none,
+  is_canceled: Bool,
+  // The cancel left no time for cleanups, since it was the end of one.
+  has_run_out: Bool = false,
+  on_cancel: tasks.Notify,
+}
 
 pub fn Limits.new(deadline: MonotonicTime, is_canceled: Bool) -> Limits {
   Limits { deadline, is_canceled, on_cancel: tasks.Notify.new() }
+}
+
+// A thread that took on limits which have already come would start the time for cleanups afresh.
+pub fn Limits.have_come(self, now: MonotonicTime) -> Bool {
+  @is_canceled or (@ends is some(end) and end <= now)
 }
 
 // `opened_in` is the context of the code that opened the region. An older posting has a lower
@@ -46,6 +60,9 @@ pub type Board<J: Owned, O: Owned> {
   listeners: List<Listener> = [],
   pub readonly regions_opened: Size = 0,
   tasks_closed: Int = 0,
+  // The clock is slow to read, so `now` is only kept up while some region has a deadline.
+  pub readonly regions_with_deadlines: Int = 0,
+  now: MonotonicTime = MonotonicTime.distant_past(),
 }
   claim every id: RegionId {
     if @has(id) { id.serial < @regions_opened }
@@ -60,6 +77,8 @@ pub type Board<J: Owned, O: Owned> {
   }
 
 pub fn Board.new() -> Board<J, O> { Board {} }
+
+pub fn Board.set_time(edit self, now: MonotonicTime) { @now = now }
 
 // Whether the region is open.
 pub fn Board.has(self, id: RegionId) -> Bool {
@@ -134,6 +153,7 @@ pub fn Board.open(
   postings.push(Posting { serial: @regions_opened, depth, opened_in, limits, region })
   id = RegionId { serial: @regions_opened, lane, level: postings.size - 1 }
   @regions_opened += 1
+  if limits.ends is not none { @regions_with_deadlines += 1 }
   id
 }
 
@@ -228,7 +248,8 @@ inline fn Posting.is_outside_like(self, outsider: RegionId?, blocker: Blocker) -
   blocker is :hold(_) and @opened_in.holds.is_empty() and @opened_in.region == outsider
 }
 
-// Finds the first region to help among those inside `blocker` that have a task waiting.
+// Finds the first region to help among those inside `blocker` that have a task waiting. One whose
+// deadline or cancel has come is left to its owner.
 fn Board.find_work(self, blocker: Blocker) -> RegionId? {
   claim if result is some(id) { @is_work(id, blocker) } else { not @has_task_for(blocker) }
 
@@ -249,7 +270,7 @@ fn Board.find_work(self, blocker: Blocker) -> RegionId? {
       }
 
       if best is not none and best_priority < posting.priority(blocker) { break }
-      if not posting.region.has_waiting_task() { continue }
+      if not posting.region.has_waiting_task() or posting.limits.have_come(@now) { continue }
       id = RegionId { serial: posting.serial, lane: at, level }
 
       // Without this step, every importer's proof takes a long search.
@@ -267,7 +288,9 @@ fn Board.find_work(self, blocker: Blocker) -> RegionId? {
 }
 
 spec fn Board.is_work(self, id: RegionId, blocker: Blocker) -> Bool {
-  @belongs_to(id, blocker) and @slots(id).any(slot => slot is :waiting(_))
+  @belongs_to(id, blocker)
+    and @slots(id).any(slot => slot is :waiting(_))
+    and (blocker == :region(id) or not @limits(id).have_come(@now))
 }
 
 pub spec fn Board.has_task_for(self, blocker: Blocker) -> Bool {
@@ -281,6 +304,7 @@ pub fn Board.start(edit self, blocker: Blocker) -> Assignment<J>? {
     (old self).belongs_to(ticket.region, blocker)
       and last_held == (old self).posting(ticket.region).opened_in.last_held
       and limits == (old self).limits(ticket.region)
+      and (blocker == :region(ticket.region) or not limits.have_come(@now))
       and identical((old self).slots(ticket.region)[ticket.index], :waiting(task))
   }
 
@@ -349,7 +373,8 @@ pub fn Board.close(edit self, id: RegionId) -> Region<J, O>? {
   if not @posting(id).region.needs_no_help() { return none }
   edit postings = @lanes[id.lane].postings
   if id.level != postings.size - 1 { panic("a region with no running task has none inside it") }
-  Posting { region, .. } = take postings.remove(id.level)
+  Posting { region, limits, .. } = take postings.remove(id.level)
+  if limits.ends is not none { @regions_with_deadlines -= 1 }
   @tasks_closed += region.slots.size
 
   // Every search looks at every lane, so a burst of helpers mustn't leave hundreds behind.
@@ -361,16 +386,18 @@ pub fn Board.close(edit self, id: RegionId) -> Region<J, O>? {
 }
 
 // Records a cancel for a region's tasks, or returns false if it has closed.
-pub fn Board.cancel(edit self, id: RegionId) -> Bool {
+pub fn Board.cancel(edit self, id: RegionId, has_run_out: Bool = false) -> Bool {
   claim result == (old self).has(id)
   claim if result {
-    @limits(id) == Limits { ..(old self).limits(id), is_canceled: true }
+    @limits(id) == Limits { ..(old self).limits(id), is_canceled: true, has_run_out }
   }
 
   claim @differs_only_at(none, old self) and @keeps_limits_but(id, old self)
 
   if not @has(id) { return false }
-  @posting(id).limits.is_canceled = true
+  edit limits = @posting(id).limits
+  limits.is_canceled = true
+  limits.has_run_out = has_run_out
   true
 }
 

@@ -180,3 +180,18 @@ test "a cancel is recorded for just its own region, and not once that has closed
   expect board.cancel(outer) and (try board.start(:region(outer))).limits.is_canceled
   expect not (try board.start(:region(inner))).limits.is_canceled
 }
+
+test "a region whose deadline or cancel has come is left to its owner, unlike one inside it" {
+  (hold, end) = (Hold.new(0), MonotonicTime.distant_past() + 1s)
+  var board = Board<Text, Int>.new()
+  limits = Limits { ..Limits.new(end, false), ends: end }
+  outer = board.open(0, Context { board: 0, holds: [hold] }, Region.new(["a", "b"]), limits)
+  _ = board.post(0, outer, [], ["shielded"])
+  board.set_time(end - 1us)
+  expect (try board.start(:hold(hold))).task == "a"
+
+  if each(true, false) { board.set_time(end) } else { _ = board.cancel(outer) }
+  expect board.start_all(:hold(hold)) == ["shielded"]
+  expect not board.has_news_or_listen(:hold(hold), Bell.new())
+  expect board.start_all(:region(outer)) == ["b"]
+}

@@ -3,6 +3,10 @@
 // and any other thread that runs its tasks shuts out its own, and takes on the recorded ones. A
 // shield needs no record, since it only decides which deadlines and cancels the owner sees.
 //
+// Stet counts the time for cleanups from when a thread's deadline or cancel comes, and that can't
+// be set in the past. So once a region's has come, its board gives its tasks to nobody but its
+// owner.
+//
 // The functions that take a closure are inline. A program's tasks can make them recursive, and its
 // proofs couldn't then see into them.
 
@@ -11,6 +15,24 @@ part of helperlock
 // Stet rounds the time that's left up to a millisecond, both when a helper sets it and when a task
 // there reads it again.
 const most_rounding = 2ms
+
+// Stet lets cleanups wait for this long after a deadline or a cancel.
+const cleanup_time = 5s
+
+fn cleanup_time_left() -> Duration { as_cleanup(() => tasks.deadline_left()) }
+
+// How long it is until a region's `deadline`, and until it `ends`, as its Limits will have them.
+internal data TimeLeft { until_deadline: Duration, until_end: Duration? = none }
+
+fn TimeLeft.of_caller(is_canceled: Bool) -> TimeLeft {
+  first_reading = tasks.deadline_left()
+  if is_canceled or first_reading > forever { return TimeLeft { until_deadline: first_reading } }
+
+  // In this order, the time between the readings can't make a plain job look like a cleanup.
+  until_end = cleanup_time_left() - cleanup_time
+  until_deadline = tasks.deadline_left()
+  TimeLeft { until_deadline, until_end: min(until_end, until_deadline) }
+}
 
 // Returns the deadline to record for a region, given that of the region around it. One that only
 // differs by rounding is the same deadline, and would otherwise get later at each level of a nest.
@@ -21,14 +43,23 @@ fn unrounded(deadline: MonotonicTime, outer: MonotonicTime) -> MonotonicTime {
   if 0s < gap < most_rounding and gap != 1ms { outer } else { deadline }
 }
 
+// Returns the limits to record for a region, given those of the region around it.
+fn nested(limits: Limits, outer: Limits) -> Limits {
+  Limits {
+    ..limits,
+    deadline: unrounded(limits.deadline, outer.deadline),
+    ends: limits.ends.map(end => unrounded(end, outer.ends else end)),
+  }
+}
+
 // Carries one region's limits from its owner to its helpers.
-type Relay<J: Task> { board: Int, region: RegionId, limits: Limits }
+type Relay<J: Task> { board: Int, region: RegionId, limits: Limits, on_run_out: tasks.Notify }
 
 // Calls `work`, which has to close the region, and meanwhile passes on any cancel of the caller's.
 // That takes a task of its own, since `work` may be shielded or waiting for a lock when it comes.
 inline fn Relay.send_during<J: Task, R: Owned>(self, work: fn() -> R) -> R {
   // `cancel_when` would cancel `work` again for each level of a nest, which takes cubic time.
-  (result, _) = tasks.all(
+  (result, has_outer_run_out) = tasks.all(
     () => {
       closed = work()
       tasks.cancel_siblings()
@@ -44,47 +75,75 @@ inline fn Relay.send_during<J: Task, R: Owned>(self, work: fn() -> R) -> R {
     _ = tasks.sleep(most_rounding)
   }
 
+  // The same goes for a cancel that was sent while the caller still had time for its cleanup.
+  if has_outer_run_out { _ = tasks.sleep(cleanup_time + most_rounding) }
+
   result
 }
 
-fn Relay.send_cancel(self) {
-  if @limits.is_canceled { return }
+// A cleanup only hears of a cancel when its time runs out, and its helpers then get that time all
+// over again. So that this doesn't add up through a nest, such a helper wakes its own thread's
+// Relays, which pass the cancel on at once. This returns whether it did that.
+fn Relay.send_cancel(self) -> Bool {
+  if @limits.is_canceled { return false }
 
   // The end of the region's work ends this wait too, but one that has closed can't be canceled.
-  _ = tasks.sleep(forever)
+  while @on_run_out.wait() is :woke {
+    // The helper's cancel only reaches this region if it has just started the time for cleanups.
+    if cleanup_time - most_rounding < cleanup_time_left() <= cleanup_time {
+      return @cancel(has_run_out: true)
+    }
+  }
 
   // The helpers have the deadline already, and a cancel would hide why their waits ended.
-  if tasks.cancel_reason() is some(:timed_out) { return }
-  if Regions<J>.cancel(@board, @region) { @limits.on_cancel.wake_all() }
+  if tasks.cancel_reason() is some(:timed_out) { return false }
+  _ = @cancel(has_run_out: tasks.deadline_left() == 0s and cleanup_time_left() == 0s)
+  false
+}
+
+// Returns false if the region has closed.
+fn Relay.cancel(self, has_run_out: Bool) -> Bool {
+  is_open = Regions<J>.cancel(@board, @region, has_run_out)
+  if is_open { @limits.on_cancel.wake_all() }
+  is_open
 }
 
 // Calls `work` under the region's limits, in place of the caller's.
 inline fn Relay.receive_during(self, work: fn()) {
-  time_left = @time_left()
-  tasks.uncanceled(forever, () => tasks.limit_waits(time_left, () => tasks.cancel_when(work, () => {
-    // `cancel_on_wake` would be cheaper, but a wake that's meant for another key can set it off.
-    _ = @limits.on_cancel.wait_until(forever, () => Regions<J>.is_canceled(@board, @region))
-  })))
+  tasks.uncanceled(forever, () => if @limits.ends is some(end) and end < @limits.deadline {
+    tasks.limit_waits(Regions<J>.time_until(@board, end), () => as_cleanup(() => @limit(work)))
+  } else {
+    @limit(work)
+  })
+}
+
+inline fn Relay.limit(self, work: fn()) {
+  tasks.limit_waits(@time_left(), () => tasks.cancel_when(work, () => @receive_cancel()))
+}
+
+fn Relay.receive_cancel(self) {
+  // `cancel_on_wake` would be cheaper, but a wake that's meant for another key can set it off.
+  is_canceled = @limits.on_cancel.wait_until(forever, () => Regions<J>.is_canceled(@board, @region))
+  if is_canceled and Regions<J>.has_run_out(@board, @region) { @on_run_out.wake_all() }
 }
 
 fn Relay.time_left(self) -> Duration { Regions<J>.time_until(@board, @limits.deadline) }
 
 // Has `run` carry out a task under its region's limits, and return the next step. Taking those on
-// is slow, so this goes on for as long as that's a task with the same ones.
+// is slow, so this goes on for as long as that's a task of the same region.
 inline fn under_its_limits<J: Task>(
+  on_run_out: tasks.Notify,
   board: Int,
   take first: Assignment<J>,
   run: fn(take Assignment<J>) -> Step<J, J.Output>,
 ) -> Step<J, J.Output> {
   (id, limits) = (first.ticket.region, first.limits)
   var step: Step<J, J.Output> = :run(first)
-  relay = Relay<J> { board, region: id, limits }
+  relay = Relay<J> { board, region: id, limits, on_run_out }
   relay.receive_during(() => {
     while take replace(edit step, :idle) is :run(assignment) {
       step = run(assignment)
-
-      // A thread whose tasks never wait would otherwise not hear of a cancel.
-      if step is not :run(next) or next.ticket.region != id or next.limits != limits { break }
+      if step is not :run(next) or next.ticket.region != id { break }
     }
   })
 

@@ -34,6 +34,8 @@ pub unique type Worker<J: Task> {
   threads: Size,
   cores: Size,
   context: Context,
+  // For its Relays. Only this thread's wakes reach it, and none that's meant for another key.
+  on_run_out: tasks.Notify,
   // What `pause` has computed, which is kept so that the compiler can't skip it.
   noise: u64 = 1,
 }
@@ -71,6 +73,7 @@ pub fn Worker.on_threads<J: Task, R: Copy + Owned, E: Copy>(
         threads,
         cores: core_count,
         context: Context { board: number },
+        on_run_out: tasks.Notify.new().core_local(),
       }
 
       Results<R>.put(number, work(edit worker))

@@ -45,7 +45,7 @@ fn Worker.share(edit self, take pieces: List<J>) -> Region<J, J.Output> {
   (index, task) = region.start()
   is_canceled = tasks.is_canceled()
   (id, limits, listeners) =
-    Regions<J>.open(board, @number, @context, region, tasks.deadline_left(), is_canceled)
+    Regions<J>.open(board, @number, @context, region, TimeLeft.of_caller(is_canceled), is_canceled)
   for at, listener in listeners {
     invariant every bell in listeners[..at] { Bell.ring(bell) called }
 
@@ -54,7 +54,7 @@ fn Worker.share(edit self, take pieces: List<J>) -> Region<J, J.Output> {
 
   ticket = Ticket { region: id, index }
   var first: Assignment<J>? = Assignment { ticket, last_held: @context.last_held, limits, task }
-  relay = Relay<J> { board, region: id, limits }
+  relay = Relay<J> { board, region: id, limits, on_run_out: @on_run_out }
 
   // allow(may-not-terminate): the recursion is the program's own, whose tasks open further regions.
   relay.send_during(() => @work_until_closed(board, first.take() else panic("this is called once")))
@@ -82,6 +82,7 @@ fn Worker.work_until_closed(
         report<J>(board, blocker, @carry_out(board, assignment))
       } else {
         under_its_limits(
+          copy @on_run_out,
           board,
           assignment,
           next => report<J>(board, blocker, @carry_out(board, next)),
@@ -214,7 +215,7 @@ pub port Regions<J: Task> {
     owner: Int,
     take opened_in: Context,
     take region: Region<J, J.Output>,
-    time_left: Duration,
+    time_left: TimeLeft,
     is_canceled: Bool,
   ) -> (RegionId, Limits, List<Bell>)
 
@@ -237,9 +238,10 @@ pub port Regions<J: Task> {
   internal tasks_started(board: Int) -> Int
   internal time_until(board: Int, deadline: MonotonicTime) -> Duration
 
-  // Both return false if the region has closed.
+  // These return false if the region has closed.
   internal is_canceled(board: Int, id: RegionId) -> Bool
-  internal cancel(board: Int, id: RegionId) -> Bool
+  internal has_run_out(board: Int, id: RegionId) -> Bool
+  internal cancel(board: Int, id: RegionId, has_run_out: Bool) -> Bool
 }
 
 // Returns a provider of `Regions`, which has an empty board for each worker.
@@ -261,23 +263,23 @@ pub BoardCell<J> is Regions<J> {
     owner: Int,
     take opened_in: Context,
     take region: Region<J, J.Output>,
-    time_left: Duration,
+    time_left: TimeLeft,
     is_canceled: Bool,
   ) -> (RegionId, Limits, List<Bell>) uses Clock, tasks {
     claim @board.has(result.0) and identical(@board.opened_in(result.0), old opened_in)
     claim not (old @board).has(result.0) and @board.differs_only_at(result.0, old @board)
     claim result.1 == @board.limits(result.0) and result.1.is_canceled == is_canceled
 
-    var limits = Limits.new(Clock.monotonic() + time_left, is_canceled)
-    if opened_in.region is some(outer) {
-      limits.deadline = unrounded(limits.deadline, @board.limits(outer).deadline)
-    }
+    now = Clock.monotonic()
+    var limits = Limits.new(now + time_left.until_deadline, is_canceled)
+    limits.ends = time_left.until_end.map(time => now + time)
+    if opened_in.region is some(outer) { limits = nested(limits, @board.limits(outer)) }
 
     id = @board.open(owner, opened_in, region, limits)
     (id, limits, @board.call_listeners(id))
   }
 
-  fn next_step(edit self, _board: Int, blocker: Blocker) -> Step<J, J.Output> {
+  fn next_step(edit self, _board: Int, blocker: Blocker) -> Step<J, J.Output> uses Clock {
     claim result.is_for(blocker, old @board)
     claim if result is :idle { not @board.has_task_for(blocker) }
     claim every id: RegionId {
@@ -293,7 +295,7 @@ pub BoardCell<J> is Regions<J> {
     ticket: Ticket,
     take output: J.Output,
     blocker: Blocker?,
-  ) -> (Bell?, Step<J, J.Output>) {
+  ) -> (Bell?, Step<J, J.Output>) uses Clock {
     claim (result.0 is not none) == (old @board).owner_sleeps_until(ticket)
     claim result.1.is_for(blocker, old @board)
     claim if result.1 is :idle and blocker is some(asker) { not @board.has_task_for(asker) }
@@ -325,7 +327,8 @@ pub BoardCell<J> is Regions<J> {
     (owner, @step_for(asker))
   }
 
-  fn has_news_or_listen(edit self, _board: Int, blocker: Blocker, bell: Bell) -> Bool {
+  fn has_news_or_listen(edit self, _board: Int, blocker: Blocker, bell: Bell) -> Bool uses Clock {
+    @read_clock()
     @board.has_news_or_listen(blocker, bell)
   }
 
@@ -341,12 +344,16 @@ pub BoardCell<J> is Regions<J> {
     @board.has(id) and @board.limits(id).is_canceled
   }
 
-  fn cancel(edit self, _board: Int, id: RegionId) -> Bool {
+  fn has_run_out(self, _board: Int, id: RegionId) -> Bool {
+    @board.has(id) and @board.limits(id).has_run_out
+  }
+
+  fn cancel(edit self, _board: Int, id: RegionId, has_run_out: Bool) -> Bool {
     claim @board.keeps_limits_but(id, old @board)
     claim result == (old @board).has(id)
     claim if result { @board.limits(id).is_canceled }
 
-    @board.cancel(id)
+    @board.cancel(id, has_run_out)
   }
 }
 
@@ -358,5 +365,10 @@ fn BoardCell.step_for(edit self, blocker: Blocker) -> Step<J, J.Output> {
   }
 
   if blocker is :region(id) and take @board.close(id) is some(region) { return :closed(region) }
+  @read_clock()
   if take @board.start(blocker) is some(assignment) { :run(assignment) } else { :idle }
+}
+
+fn BoardCell.read_clock(edit self) {
+  if @board.regions_with_deadlines > 0 { @board.set_time(Clock.monotonic()) }
 }

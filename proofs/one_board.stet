@@ -6,12 +6,12 @@ part of helperlock
 // One call, by any thread, about any region. A report on the region that's being followed has the
 // output of the task that was handed out with its ticket, whatever is given here.
 type BoardCall =
-  | open(Int, Context, Region<Numbered, Int>, Duration, Bool)
+  | open(Int, Context, Region<Numbered, Int>, TimeLeft, Bool)
   | next_step(Blocker)
   | finish(Ticket, Int, Blocker?)
   | listen(Blocker, Bell)
   | stop_listening(Bell)
-  | cancel(RegionId)
+  | cancel(RegionId, Bool)
 
 // Whether each task has either put its own output in its own place, or is still waiting there.
 spec fn is_outcome_of(pieces: [Numbered], slots: [Slot<Numbered, Int>]) -> Bool {
@@ -39,7 +39,7 @@ spec fn Handouts.agree_with(self, slot: Slot<Numbered, Int>, piece: Numbered) ->
 fn each_task_runs_once(
   edit cell: BoardCell<Numbered>,
   opened_in: Context,
-  time_left: Duration,
+  time_left: TimeLeft,
   is_canceled: Bool,
   pieces: [Numbered],
   calls: [BoardCall],
@@ -80,8 +80,8 @@ fn each_task_runs_once(
         cell.stop_listening(0, bell)
         continue
       }
-      :cancel(canceled) => {
-        _ = cell.cancel(0, canceled)
+      :cancel(canceled, has_run_out) => {
+        _ = cell.cancel(0, canceled, has_run_out)
         continue
       }
     }

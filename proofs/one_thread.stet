@@ -470,7 +470,7 @@ fn only_owners_cancel(
   lock: Lock<History>,
   way: Way,
 ) fails OutOfOrder | Busy {
-  claim before Regions<Numbered>.cancel(board, id) {
+  claim before Regions<Numbered>.cancel(board, id, _) {
     board == old worker.context.board and is_own_region(:region(id))
   }
 

@@ -36,7 +36,12 @@ pub type Step =
 
 // When the limits that some steps are written inside will end their waits. This is the model, which
 // knows nothing of threads or locks.
-pub data Written { deadline: Duration? = none, cancel: Duration? = none, cleanup: Cleanup? = none }
+pub data Written {
+  deadline: Duration? = none,
+  cancel: Duration? = none,
+  cleanup: Cleanup? = none,
+  all_cancels: List<Duration> = [],
+}
 
 pub const cleanup_time = 5s
 
@@ -57,6 +62,7 @@ fn Written.inside_cleanup(self) -> Written {
   cancel = min(outer.cancel, @cancel else forever)
   Written {
     deadline: end,
+    all_cancels: @all_cancels,
     cleanup: Cleanup { ..outer, end, cancel, may_be_late: outer.has_early_region },
   }
 }
@@ -71,7 +77,11 @@ fn Written.inside(self, limit: Limit, now: Duration) -> Written {
   match limit {
     :open => self
     :deadline(time) => Written { ..self, deadline: min(now + time, @deadline else forever) }
-    :cancel(time) => Written { ..self, cancel: min(now + time, @cancel else forever) }
+    :cancel(time) => Written {
+      ..self,
+      cancel: min(now + time, @cancel else forever),
+      all_cancels: @all_cancels + [now + time],
+    }
     :shield(time) => Written { deadline: now + time }
   }
 }

@@ -46,16 +46,27 @@ fn count_sleeps(steps: [Step]) -> Int {
   })
 }
 
+// A cleanup that may be late has 5 s more, or until 10 s after any further cancel that came in
+// time.
+fn latest_end(end: Duration, cancels: [Duration]) -> Duration {
+  var latest = end
+  for cancel in cancels.sorted() {
+    if cancel <= latest { latest = max(latest, cancel + cleanup_time) }
+  }
+
+  latest + cleanup_time
+}
+
 fn expect_written_limits(limit: Limit, programs: [List<Step>]) {
   sim.set_max_delay(0ms)
   report = play(limit, programs)
   expect report.sleeps.size == programs.sum(steps => count_sleeps(steps))
   for sleep in report.sleeps {
-    Written { deadline, cancel, cleanup } = sleep.written
+    Written { deadline, cancel, cleanup, all_cancels } = sleep.written
     end = min(deadline else forever, cancel else forever)
     if cleanup is some(Cleanup { may_be_late: true, .. }) {
       expect min(sleep.due, end) <= sleep.ended
-      expect sleep.ended <= max(sleep.began, min(sleep.due, end + cleanup_time))
+      expect sleep.ended <= max(sleep.began, min(sleep.due, latest_end(end, all_cancels)))
       continue
     }
 
@@ -125,12 +136,14 @@ test "every cleanup has just the time that it's written with, whoever runs it" (
 
 test "cleanups inside each other's regions get no more time, however deep they go" {
   limit = each(Limit.deadline(100ms), Limit.cancel(100ms))
-  (pause, has_plain_levels) = (each(1ms, 1s), each(false, true))
+  (pause, has_plain_levels, has_own_levels) = (each(1ms, 1s), each(false, true), each(false, true))
 
-  // Each level is taken by a helper, and begins before the limit comes or else after it.
+  // Most levels are taken by a helper, and each begins before the limit comes or else after it.
   var nest: Step = :cleanup([:sleep("", 1h)])
   for level in 0..12 {
-    region: Step = :region([[:pause(2 * pause)], [:pause(pause), nest]])
+    (own, other) = ([Step.pause(2 * pause)].list(), [Step.pause(pause), nest].list())
+    region: Step =
+      :region(if has_own_levels and level % 3 == 0 { [other, own] } else { [own, other] })
     nest = if has_plain_levels and level % 2 == 0 { region } else { :cleanup([region]) }
   }
 
@@ -154,4 +167,16 @@ test "every wait has just those limits in every order that's tried" {
   ]
 
   simulate(only: [], () => expect_written_limits(:open, programs))
+}
+
+test "a shield keeps its time when the cleanup around it runs out" {
+  shielded: Step = :region(List.filled(2, [:sleep("", 20s), :cleanup([:sleep("", 20s)])]))
+  task: Step = :under(:shield(each(4s, 8s, 1h)), [each(shielded, Step.cleanup([shielded]))])
+  job: Step = :cleanup([:hold(0, [:region([[:pause(10ms)], [task]])])])
+  waiter: List<Step> = [:pause(1ms), :brief(0)]
+  simulate(only: [], () => expect_written_limits(:open, [
+    [:under(:cancel(100ms), [job])],
+    waiter,
+    waiter,
+  ]))
 }
