@@ -1,0 +1,105 @@
+// Checks on real threads that a wait limit holds behind brief sections that come back to back.
+//
+// A busy machine can make calls late, so such a run is tried again. A wrong total never is.
+
+import helperlock { Busy, Guarded, Lock, Locks, Regions, Task, Worker }
+import tasks
+
+const time_for_tries = 120s
+const lock = Lock<Counter>.at(0)
+
+data Counter { total: Int = 0, noise: u64 = 1 }
+
+Counter is Guarded {
+  rank = 0
+
+  // Computes for so many steps, and returns how many sections came before.
+  fn apply(edit self, steps: Int) -> Int {
+    for _ in 0..steps { @noise = (@noise ^ (@noise >> 29)) *% 0x9e37_79b9_7f4a_7c15 }
+    replace(edit @total, @total + 1)
+  }
+}
+
+data NoTask {}
+
+NoTask is Task {
+  Output = Bool
+
+  fn run(take self, edit _worker: Worker<NoTask>) -> Bool { true }
+}
+
+// A thread that makes one call after another. Its brief sections compute for `work`.
+data Caller { limit: Duration? = none, work: Duration = 0s, rest: Duration = 0s }
+
+data Call { asked: Duration, answered: Duration, was_applied: Bool }
+
+fn main() -> u8 {
+  deadline = Clock.monotonic() + time_for_tries
+  for (work, limit, most) in [(10ms, 50ms, 65ms), (1ms, 0s, 3ms)] {
+    while long_wait(work, limit) > most {
+      if Clock.monotonic() > deadline { return 1 }
+    }
+  }
+
+  0
+}
+
+// Returns the wait that nine calls in ten stay within. Luck alone can make the median short.
+fn long_wait(work: Duration, limit: Duration) -> Duration {
+  calls = run([Caller { work }, Caller { limit, rest: 5ms }], 4s)[1]
+  waits = calls.map(call => call.answered - call.asked).sorted()
+  (median, long) = (waits[waits.size / 2], waits[waits.size * 9 / 10])
+  Console.print("sections of {work}, limit {limit}: median {median}, nine in ten {long}")
+  long
+}
+
+// Runs each caller on a thread of its own for that long, and returns their calls.
+fn run(callers: [Caller], time: Duration) -> List<List<Call>> {
+  with Locks = helperlock.guard([Counter {}]), Regions = helperlock.regions<NoTask>() {
+    steps_per_ms = Worker<NoTask>.on_threads(1, worker => time_steps(edit worker))[0]
+    before = Worker<NoTask>.on_threads(1, worker => worker.brief(lock, 0))[0] + 1
+    start = Clock.monotonic()
+    by_thread = Worker<NoTask>.on_threads(callers.size, worker => {
+      caller = callers[worker.number]
+      var calls = List<Call>()
+      while Clock.monotonic() - start < time {
+        asked = Clock.monotonic() - start
+        was_applied = caller.call(edit worker, caller.work.micros() * steps_per_ms / 1000)
+        calls.push(Call { asked, answered: Clock.monotonic() - start, was_applied })
+        if caller.rest > 0s { _ = tasks.sleep(caller.rest) }
+      }
+
+      calls
+    })
+
+    applied = Worker<NoTask>.on_threads(1, worker => worker.brief(lock, 0))[0] - before
+    if applied != by_thread.flatten().count(call => call.was_applied) {
+      panic("the total isn't the number that didn't give up")
+    }
+
+    by_thread
+  }
+}
+
+// Returns whether it had a request applied.
+fn Caller.call(self, edit worker: Worker<NoTask>, steps: Int) -> Bool {
+  _ = if @limit is some(limit) {
+    worker.brief_within(lock, limit, steps) catch Busy(_) { return false }
+  } else {
+    worker.brief(lock, steps)
+  }
+
+  true
+}
+
+// Returns how many steps take a millisecond on this machine.
+fn time_steps(edit worker: Worker<NoTask>) -> Int {
+  sample = 500_000
+  times = List.filled_by(9, _ => {
+    start = Clock.monotonic()
+    _ = worker.brief(lock, sample)
+    Clock.monotonic() - start
+  })
+
+  sample * 1000 / times.sorted()[0].micros()
+}
