@@ -3,6 +3,7 @@
 // A busy machine can make calls late, so such a run is tried again. A wrong total never is.
 
 import helperlock { Busy, Guarded, Lock, Locks, Regions, Task, Worker }
+import random
 import tasks
 
 const time_for_tries = 120s
@@ -28,9 +29,13 @@ NoTask is Task {
   fn run(take self, edit _worker: Worker<NoTask>) -> Bool { true }
 }
 
-// A thread that makes one call after another. Its brief sections compute for `work`.
-data Caller { limit: Duration? = none, work: Duration = 0s, rest: Duration = 0s }
+type Way = brief | hold | share
 
+// A thread that makes one call after another. Its brief sections compute for `work`, and its jobs
+// sleep for that long.
+data Caller { way: Way = :brief, limit: Duration? = none, work: Duration = 0s, rest: Duration = 0s }
+
+// A job is answered when it gets in.
 data Call { asked: Duration, answered: Duration, was_applied: Bool }
 
 fn main() -> u8 {
@@ -41,7 +46,57 @@ fn main() -> u8 {
     }
   }
 
+  var rng = random.new(1)
+  for _ in 0..24 {
+    callers = draw_callers(edit rng)
+    while not is_on_time(callers) {
+      if Clock.monotonic() > deadline { return 1 }
+    }
+  }
+
   0
+}
+
+// The first makes sections back to back, the second has a limit, and any others may do anything.
+fn draw_callers(edit rng: random.Rng) -> List<Caller> {
+  List.filled_by(2 + rng.below(3), number => Caller {
+    way: if number == 0 { Way.brief } else { Way.all[rng.below(3)] },
+    limit: if number == 1 or rng.below(2) == 0 { [0s, 1ms, 5ms][rng.below(3)] } else { none },
+    work: if number == 0 or rng.below(2) == 0 { 2ms } else { 0s },
+    rest: if number == 0 or rng.below(2) == 0 { 0s } else { 3ms },
+  })
+}
+
+// Once a call is late, it should only wait for sections that have already been asked for. Says
+// whether that's so for nine in ten of each thread's calls, and no thread was kept from asking.
+fn is_on_time(callers: [Caller]) -> Bool {
+  by_thread = run(callers, 300ms)
+  var sections = List<Call>()
+  for at, caller in callers {
+    if caller.way is :brief and caller.work > 0s {
+      sections.extend(by_thread[at].filter(call => call.was_applied))
+    }
+  }
+
+  for at, caller in callers {
+    calls = by_thread[at]
+    passed = if caller.limit is some(limit) {
+      calls.count(
+        call => call.answered > call.asked + limit + 2ms and sections.any(section => {
+          section.asked > call.asked + limit + 2ms and section.answered < call.answered
+        })
+      )
+    } else {
+      0
+    }
+
+    if passed > calls.size / 10 or calls.size < 3 {
+      Console.print("thread {at} was passed when late in {passed} of {calls.size} calls: {callers}")
+      return false
+    }
+  }
+
+  true
 }
 
 // Returns the wait that nine calls in ten stay within. Luck alone can make the median short.
@@ -64,8 +119,15 @@ fn run(callers: [Caller], time: Duration) -> List<List<Call>> {
       var calls = List<Call>()
       while Clock.monotonic() - start < time {
         asked = Clock.monotonic() - start
-        was_applied = caller.call(edit worker, caller.work.micros() * steps_per_ms / 1000)
-        calls.push(Call { asked, answered: Clock.monotonic() - start, was_applied })
+        var got_in: MonotonicTime? = none
+        was_applied = caller.call(edit worker, steps_per_ms, () => {
+          got_in = Clock.monotonic()
+          if caller.work > 0s { _ = tasks.sleep(caller.work) }
+        }) catch Busy(_) {
+          false
+        }
+
+        calls.push(Call { asked, answered: (got_in else Clock.monotonic()) - start, was_applied })
         if caller.rest > 0s { _ = tasks.sleep(caller.rest) }
       }
 
@@ -82,14 +144,18 @@ fn run(callers: [Caller], time: Duration) -> List<List<Call>> {
 }
 
 // Returns whether it had a request applied.
-fn Caller.call(self, edit worker: Worker<NoTask>, steps: Int) -> Bool {
-  _ = if @limit is some(limit) {
-    worker.brief_within(lock, limit, steps) catch Busy(_) { return false }
-  } else {
-    worker.brief(lock, steps)
+fn Caller.call(self, edit worker: Worker<NoTask>, steps_per_ms: Int, job: fn()) -> Bool {
+  steps = @work.micros() * steps_per_ms / 1000
+  match (@way, @limit) {
+    (:brief, none) => _ = worker.brief(lock, steps)
+    (:hold, none) => worker.hold(lock, (_, _) => job())
+    (:share, none) => worker.hold_shared(lock, (_, _) => job())
+    (:brief, some(limit)) => _ = worker.brief_within(lock, limit, steps)
+    (:hold, some(limit)) => worker.hold_within(lock, limit, (_, _) => job())
+    (:share, some(limit)) => worker.hold_shared_within(lock, limit, (_, _) => job())
   }
 
-  true
+  @way is :brief
 }
 
 // Returns how many steps take a millisecond on this machine.
