@@ -24,6 +24,7 @@ A reader is a job that has a shared hold. Brief sections and other holds are wri
 16. A waiter that gives up holds nobody up afterward. Those behind it keep their order, and are passed no more often than if it had been served.
 17. A call with a wait limit runs no task while it waits, however long that limit. It keeps its place in the line and its protection from being passed. Waiters with no limit help from behind it, as many as if it weren't there.
 18. Waiters don't extend the time that a job's tasks have for cleaning up, which ends 5 s after its deadline or its cancel. README.md gives the bound for a cleanup that had opened a region before its cancel, which doesn't grow with the number of regions.
+19. A call with a wait limit that has a core is served or gives up within that limit, plus one brief section for each other thread, plus about 1 ms. Rule 6 comes first, so README.md gives one exception, for long sections that come straight after tiny ones.
 
 ## Other rules
 - A brief critical section is a request that the guarded value answers. Closures are for long jobs.
@@ -33,7 +34,7 @@ A reader is a job that has a shared hold. Brief sections and other holds are wri
 - A cancel or a deadline doesn't end a wait for a lock or a region, as it doesn't for an ordinary lock. That goes for a call with a wait limit too.
 - A call with a limit of zero or less never joins the line, so it keeps no reader out.
 - A call whose limit has passed has one last try, which no other thread's turn stops, so it may be served a moment late.
-- A limit doesn't end a wait for a brief section that's running, since that has the underlying lock.
+- A limit doesn't end a wait for a brief section that's running, since that has the underlying lock. A brief section that's asked for while a call is past its limit waits for that call to end.
 - When the first waiter gives up while readers are in, the readers just behind it are in from then on. One that's helping finishes its task, and takes no other.
 - A thread that still hasn't got a lock after some 10 microseconds joins its line, which is served in order. A newcomer may take a free lock ahead of the line, but not ahead of those who helped with the last hold or stand before those, or of a first waiter that has seen four holds end. With a core for each thread, those four are divided among the waiters: two each if there are two, and one each if there are more.
 - Readers and writers wait in the same line, and each reader's shared hold counts as one of those holds. A reader that joins others isn't taking a free lock, so it only needs a line with no writer in it.

@@ -70,7 +70,7 @@ fn main() {
   - The exception is a region that's opened inside `as_cleanup` *before* a cancel, since Stet tells a cleanup nothing until its time is up. Its tasks' waits still end 5 s after the cancel, but their own cleanups may go on until **10 s** after it, however many regions there are, in a row or nested. If they're under several cancels, that's counted from the last to come.
   - `tasks.within` around a region returns `:cut_short` if any task was, on any thread. It may also do so if the limit came while the region was open and cut nothing short, so look at the outputs before you throw them away.
 - **Waiters form a line.** As many help as there are cores to spare, and more join if the tasks are long or wait for something. Those who helped with a hold go before any newcomer that holds no lock. So does the whole line, once the waiter that's next to help has sat through a millisecond of the hold.
-- **Don't keep a waiting thread busy in another task of its own.** A lock that's being kept for its first waiter stays unused until that thread gets to run, though it's free, and everyone behind waits too. An ordinary lock never does that.
+- **Don't keep a waiting thread busy in another task of its own.** A lock that's being kept for its first waiter stays unused until that thread gets to run, though it's free, and everyone behind waits too. An ordinary lock never does that. Brief sections can also wait for such a thread if it's in `brief_within`, and was waiting for another call that was late.
 - **Nobody is kept out.** Threads that hold a lock, or run a task under one, may go ahead of a later lock's line, but only **four** times between them before its first waiter is served or gives up.
 - **With more threads than cores, a lock in constant use is used by turns,** so that its value stays in one core's cache. A turn lasts from 0.1 ms to a few, depending on the sections' length. The first in line spins meanwhile, and the rest sleep. With a core for each thread there are no turns, and readers never take them.
 - **`brief` and `hold` are exclusive,** even if they only read.
@@ -131,7 +131,8 @@ fn look_up(edit worker: Worker<NoTask>, item: Size) -> Text {
 - **A call with a limit never helps,** however long that is, since a task could keep it past its limit. Waiters with no limit help from behind it.
 - **A call that gives up has done nothing.** Its request or job is never run, and the thread keeps its other locks and may ask again. `Busy.wanted` is the lock's `position()`. A job's own failure passes through, even a `Busy` for a later lock. `OutOfOrder` still comes at once.
 - **With a limit of zero or less, it doesn't wait.** A lock that nobody else has or wants is granted, whatever the limit.
-- **It never gives up early, but it can be late.** It waits out any brief section that's running. Otherwise it's up to about a millisecond late, if it has a core.
+- **It never gives up early, but it can be late.** If it has a core, that's by at most one brief section for each other thread, plus about a millisecond. Sections that are asked for later wait for it.
+  - One case is slower. A thread whose calls have no limit, and come many to the millisecond, only checks for late calls before every 16th. So if its sections suddenly get long, up to **16** of those may go first. Checking every time cut such threads from 12 million sections to 3.3 million in half a second, beside one that kept asking with a limit.
 - **Readers go in as soon as the writers ahead of them have given up.** One that's helping finishes its task first.
 
 ## The demo
@@ -190,7 +191,7 @@ bench/main.stet times single calls, as below, and bench/stalls.stet compares the
 
 Those are medians of seven runs, on a slower machine than the rest of this section's. Readers still take the underlying lock to get in and out, so lookups this short gain nothing from running side by side. A read and a write by turns cost about 70 ns more, since the value changes form each time. Since shared holds were added, a lock on a value that owns no memory, like this counter, costs about 2 ns more a call, and 10 to 20% more with four threads on it. Stet charges that to any lock that can own memory, so one on a list always paid it.
 
-A wait limit costs a reading of the clock, which takes an uncontended `brief` from 20 ns to 47, and four threads on one lock from 120 ns to 300. Calls with no limit don't pay that.
+A wait limit costs a reading of the clock, and a notice to other threads of when it will pass. That takes an uncontended `brief` from 21 ns to 90, and four threads on one lock from 100 ns to 600. A `brief` with no limit pays about 1 ns to look for notices, which use up to 512 of the process's 4,096 `serving.Counters`.
 
 Most of a region's cost is the Stet task that passes on its cancels, which also takes about 2 KB while the region is open. A helper starts one too, each time that it moves to another region. These are medians of five runs, with tasks that do nothing:
 
@@ -256,7 +257,7 @@ These bounds protect the first waiter, until it's served or gives up. A call tha
 **Only tested**
 - That nobody waits forever. The proofs say who's woken, and not that every wait ends.
 - That waiters do help. The proofs only say whose tasks they may run. So it's only tested how many help, that they help every one of the readers, and which task they take first.
-- That a call that's waiting for a hold gives up soon after its limit, and doesn't wait with a limit of zero. Nothing checks how late it is behind brief sections, and REVIEWS.md shows that it can be much later.
+- That a call that's waiting for a hold gives up soon after its limit, and doesn't wait with a limit of zero. A script checks on real threads that, behind brief sections that come back to back, nine calls in ten are on time.
 - That a lock which nobody else wants is granted even in another thread's turn. That others help from behind a call with a limit, and that a reader stops helping once it's let in.
 - That a value isn't copied, and that what a reader keeps never changes.
 - That a wake reaches the thread that it's for, and that no two holds are mistaken for each other.

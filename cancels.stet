@@ -111,7 +111,7 @@ fn Relay.cancel(self, has_run_out: Bool) -> Bool {
 // Calls `work` under the region's limits, in place of the caller's.
 inline fn Relay.receive_during(self, work: fn()) {
   tasks.uncanceled(forever, () => if @limits.ends is some(end) and end < @limits.deadline {
-    tasks.limit_waits(Regions<J>.time_until(@board, end), () => as_cleanup(() => @limit(work)))
+    tasks.limit_waits(end - Regions<J>.now(@board), () => as_cleanup(() => @limit(work)))
   } else {
     @limit(work)
   })
@@ -127,7 +127,7 @@ fn Relay.receive_cancel(self) {
   if is_canceled and Regions<J>.has_run_out(@board, @region) { @on_run_out.wake_all() }
 }
 
-fn Relay.time_left(self) -> Duration { Regions<J>.time_until(@board, @limits.deadline) }
+fn Relay.time_left(self) -> Duration { @limits.deadline - Regions<J>.now(@board) }
 
 // Has `run` carry out a task under its region's limits, and return the next step. Taking those on
 // is slow, so this goes on for as long as that's a task of the same region.

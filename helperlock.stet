@@ -8,6 +8,7 @@ import cores
 import tasks
 import ./board { Assignment, Board, Limits, Ticket, never_moves_inside }
 import ./line { Access, Line, Waiter }
+import ./notices { Lookout }
 import ./order
 import ./patience { NoLimit, Patience, WaitLimit }
 import ./region { Region, Slot }
@@ -36,6 +37,7 @@ pub unique type Worker<J: Task> {
   context: Context,
   // For its Relays. Only this thread's wakes reach it, and none that's meant for another key.
   on_run_out: tasks.Notify,
+  lookout: Lookout = Lookout.new(),
   // What `pause` has computed, which is kept so that the compiler can't skip it.
   noise: u64 = 1,
 }
@@ -90,6 +92,7 @@ pub fn Worker.brief<J: Task, T: Guarded>(edit self, lock: Lock<T>, request: T.Re
   claim fails == not (old self).may_take(lock)
 
   order.check(@context.last_held, lock.position())
+  @lookout.before_call(lock.position(), @threads, () => Regions<J>.now(@number))
   if take Locks<T>.apply(lock.index, @asker(), request) is :got(reply) { return reply }
   @wait_to_apply(lock, request, NoLimit {}) else panic("there's no limit")
 }
@@ -106,9 +109,16 @@ pub fn Worker.brief_within<J: Task, T: Guarded>(
   claim (fails OutOfOrder) == not (old self).may_take(lock)
 
   order.check(@context.last_held, lock.position())
-  patience = WaitLimit.from_now(limit)
-  if take Locks<T>.apply(lock.index, @asker(), request) is :got(reply) { return reply }
-  @wait_to_apply(lock, request, patience) else fail lock.busy()
+  patience = WaitLimit.begin(limit, @number, lock.position())
+  @lookout.before_limited_call(lock.position(), @threads, patience.start)
+  reply: T.Reply? = if take Locks<T>.apply(lock.index, @asker(), request) is :got(prompt) {
+    some(prompt)
+  } else {
+    @wait_to_apply(lock, request, patience)
+  }
+
+  patience.end()
+  reply else fail lock.busy()
 }
 
 fn Lock.busy(self) -> Busy { Busy { wanted: @position() } }
@@ -158,15 +168,16 @@ pub inline fn Worker.hold_within<J: Task, T: Guarded, R: Owned, E>(
   claim @context.last_held == old @context.last_held
 
   order.check(@context.last_held, lock.position())
-  patience = WaitLimit.from_now(limit)
+  patience = WaitLimit.begin(limit, @number, lock.position())
   hold = Hold.new(@context.board)
   value = if take Locks<T>.take_out(lock.index, @asker(), hold) is :got(free) {
-    free
+    some(free)
   } else {
-    @wait_to_take_out(lock, hold, patience) else fail lock.busy()
+    @wait_to_take_out(lock, hold, patience)
   }
 
-  @run_holding(lock, hold, value, job)
+  patience.end()
+  @run_holding(lock, hold, value else fail lock.busy(), job)
 }
 
 // Holds the lock together with any other readers for as long as `job` runs, and lends it the lock's
@@ -204,15 +215,16 @@ pub fn Worker.hold_shared_within<J: Task, T: Guarded + Copy, R: Owned, E>(
   claim @context.last_held == old @context.last_held
 
   order.check(@context.last_held, lock.position())
-  patience = WaitLimit.from_now(limit)
+  patience = WaitLimit.begin(limit, @number, lock.position())
   hold = Hold.new(@context.board, is_shared: true)
   value = if take Locks<T>.share(lock.index, @asker(), hold, sharing.thaw()) is :got(lent) {
-    lent
+    some(lent)
   } else {
-    @wait_to_share(lock, hold, patience) else fail lock.busy()
+    @wait_to_share(lock, hold, patience)
   }
 
-  @run_sharing(lock, hold, value, job)
+  patience.end()
+  @run_sharing(lock, hold, value else fail lock.busy(), job)
 }
 
 spec fn Worker.may_take<J: Task, T: Guarded>(self, lock: Lock<T>) -> Bool {

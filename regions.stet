@@ -236,7 +236,9 @@ pub port Regions<J: Task> {
   internal has_news_or_listen(board: Int, blocker: Blocker, bell: Bell) -> Bool
   internal stop_listening(board: Int, bell: Bell)
   internal tasks_started(board: Int) -> Int
-  internal time_until(board: Int, deadline: MonotonicTime) -> Duration
+
+  // This spares a call with no wait limit from listing the Clock.
+  internal now(board: Int) -> MonotonicTime
 
   // These return false if the region has closed.
   internal is_canceled(board: Int, id: RegionId) -> Bool
@@ -336,9 +338,7 @@ pub BoardCell<J> is Regions<J> {
 
   fn tasks_started(self, _board: Int) -> Int { @board.tasks_started() }
 
-  fn time_until(self, _board: Int, deadline: MonotonicTime) -> Duration uses Clock {
-    deadline - Clock.monotonic()
-  }
+  fn now(self, _board: Int) -> MonotonicTime uses Clock { Clock.monotonic() }
 
   fn is_canceled(self, _board: Int, id: RegionId) -> Bool {
     @board.has(id) and @board.limits(id).is_canceled

@@ -40,7 +40,7 @@ fn Worker.wait_for<J: Task, T: Guarded, V: Owned>(
     if left == 0s { break }
     match take @try_briefly(ask) {
       :got(value) => return value
-      :turned_away if @asker().standing is :holder => give_way(lock, patience.time_left())
+      :turned_away if @asker().standing is :holder => give_way(lock, patience)
       :held | :turned_away => break
     }
 
@@ -89,7 +89,8 @@ fn Worker.wait_in_line<J: Task, T: Guarded, V: Owned>(
     role = Locks<T>.role_of(lock.index, bell)
     match role {
       :sleep | :help(_) | :stand_by(_) if left == 0s => return none
-      :sleep => _ = bell.wait_until(left, () => Locks<T>.role_of(lock.index, bell) != :sleep)
+      :sleep =>
+        _ = patience.wait_until(bell, forever, () => Locks<T>.role_of(lock.index, bell) != :sleep)
       :help(holder) | :stand_by(holder) if patience.has_limit() =>
         sit_out(lock, bell, role, holder, patience)
       :help(holder) => {
@@ -124,9 +125,9 @@ fn Worker.try_briefly<J: Task, V: Owned>(edit self, ask: fn(Asker) -> Attempt<V>
 }
 
 // Waits until the first in line has left it, if the lock is being kept for it.
-fn give_way<T: Guarded>(lock: Lock<T>, limit: Duration) {
+fn give_way<T: Guarded>(lock: Lock<T>, patience: any Patience) {
   bell = Locks<T>.reopening_bell(lock.index) else return
-  _ = bell.wait_until(limit, () => Locks<T>.reopening_bell(lock.index) != bell)
+  _ = patience.wait_until(bell, forever, () => Locks<T>.reopening_bell(lock.index) != bell)
 }
 
 fn Worker.asker(self) -> Asker {
@@ -164,11 +165,12 @@ fn sit_out<T: Guarded>(
   patience: any Patience,
 ) {
   ring(Locks<T>.next_to_help(lock.index))
-  limit = min(long_hold, patience.time_left())
-  if bell.wait_until(limit, () => Locks<T>.role_of(lock.index, bell) != role) { return }
-  if limit < long_hold { return }
+  if patience.wait_until(bell, long_hold, () => Locks<T>.role_of(lock.index, bell) != role) {
+    return
+  }
+
   Locks<T>.note_long_hold(lock.index, holder)
-  _ = bell.wait_until(patience.time_left(), () => Locks<T>.role_of(lock.index, bell) != role)
+  _ = patience.wait_until(bell, forever, () => Locks<T>.role_of(lock.index, bell) != role)
 }
 
 // Waits until the writer or one of the readers has tasks and runs those, or until this waiter's

@@ -459,3 +459,20 @@ test "a caller that has what the holder's tasks need gives up, and so lets them 
 
   expect total() == 0 and JobsRun.add(0) == 0
 }
+
+test "a call that has given up or got in holds up no later section" {
+  (way, limit) = (each(Way.all), each(500ms, 1h))
+  seen = ends([0s, 1s, 3s], worker => match worker.number {
+    0 => hold_for(edit worker, first, 2s)
+    1 => {
+      way.ask(edit worker, first, limit) catch Busy(_) {}
+      worker.hold_within(first, 1s, (_, _) => {})
+      _ = tasks.sleep(2h)
+    }
+    else => for _ in 0..2 {
+      _ = (worker.brief(first, 0), tasks.sleep(40m), tasks.sleep(40m))
+    }
+  })
+
+  expect seen[2] == :done(3s + 160m)
+}
