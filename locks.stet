@@ -151,6 +151,8 @@ pub locked type LockCell<T: Guarded> {
     give_up,
     let_readers_in,
   ] { identical(@contents, old @contents) }
+  // A wait for this lock has no limit, so only a brief section may copy the value under it.
+  claim every method except [apply] { Sharing.into_value never called }
   // Nothing else lets a holder go ahead of the line, or starts the count of those again.
   claim every method except [
     apply,
