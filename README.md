@@ -102,7 +102,7 @@ fn report(edit worker: Worker<Subtotal>) -> Int {
 ```
 
 - **Nothing is copied,** for a reader, its tasks or the next writer. Give a task the `Frozen` itself, since storing one of its fields would copy that.
-- **Don't keep the `Frozen` once the job has ended.** If you do, it never changes and keeps nobody out, but the next writer copies the whole value while it has the lock.
+- **Don't keep the `Frozen` once the job has ended.** If you do, it never changes and keeps nobody out, but the next writer copies the whole value while it has the lock. Other calls' limits still work while a hold does that. A brief section's copy counts as part of that section, so they wait it out.
 - **Readers and writers wait in one line.** Once a writer is in it, later readers wait behind that, and readers that are next to each other go in together. Each shared hold counts as a hold in the limits on going ahead of the line.
 - **Only waiters help.** Writers that wait, and readers behind them, run the tasks of any reader that's in. With no writer waiting, each reader runs its own.
 
@@ -218,6 +218,7 @@ The proofs share these gaps:
 - A call that gives up has asked for the lock, but its request or job isn't run, and the value is unchanged. So one whose request or job is run never gives up.
 - Only a call with a limit gives up, and never before that has passed. The failure names its lock.
 - A call with a limit takes no task and runs none while it waits.
+- A hold never copies a value that a reader kept while it has the underlying lock, where other calls would have to wait it out.
 - A waiter that gives up leaves the line, and the others keep their order.
 - If it was first, the next is woken, and the readers just behind it join any who are in. If it wasn't, the first waiter's counts of passes and missed holds don't start again.
 

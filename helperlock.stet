@@ -147,13 +147,13 @@ pub inline fn Worker.hold<J: Task, T: Guarded, R: Owned, E>(
 
   order.check(@context.last_held, lock.position())
   hold = Hold.new(@context.board)
-  value = if take Locks<T>.take_out(lock.index, @asker(), hold) is :got(free) {
+  taken = if take Locks<T>.take_out(lock.index, @asker(), hold) is :got(free) {
     free
   } else {
     @wait_to_take_out(lock, hold, NoLimit {}) else panic("there's no limit")
   }
 
-  @run_holding(lock, hold, value, job)
+  @run_holding(lock, hold, taken.into_value(), job)
 }
 
 // The same as `hold`, but it gives up as `brief_within` does, and the job is then never run. A job
@@ -170,14 +170,14 @@ pub inline fn Worker.hold_within<J: Task, T: Guarded, R: Owned, E>(
   order.check(@context.last_held, lock.position())
   patience = WaitLimit.begin(limit, @number, lock.position())
   hold = Hold.new(@context.board)
-  value = if take Locks<T>.take_out(lock.index, @asker(), hold) is :got(free) {
+  taken = if take Locks<T>.take_out(lock.index, @asker(), hold) is :got(free) {
     some(free)
   } else {
     @wait_to_take_out(lock, hold, patience)
   }
 
   patience.end()
-  @run_holding(lock, hold, value else fail lock.busy(), job)
+  @run_holding(lock, hold, (taken else fail lock.busy()).into_value(), job)
 }
 
 // Holds the lock together with any other readers for as long as `job` runs, and lends it the lock's
@@ -240,7 +240,7 @@ fn Worker.wait_to_take_out<J: Task, T: Guarded>(
   lock: Lock<T>,
   hold: Hold,
   patience: any Patience,
-) -> T? {
+) -> Contents<T>? {
   @wait_for(lock, :writer, patience, asker => Locks<T>.take_out(lock.index, asker, hold))
 }
 

@@ -18,7 +18,7 @@ fn holds_ahead_of_waiter(standing: fn() -> Standing, is_seen: fn() -> Bool) -> I
   for holds in 0..100 {
     expect cell.role_of(0, bell) == :ask
     rival = Asker { worker: 1, standing: standing(), has_own_core: true }
-    :got(value) = take cell.take_out(0, rival, Hold.new(1)) else {
+    :got(taken) = take cell.take_out(0, rival, Hold.new(1)) else {
       expect cell.apply(0, waiter, true) == :got(true)
       return holds
     }
@@ -30,7 +30,7 @@ fn holds_ahead_of_waiter(standing: fn() -> Standing, is_seen: fn() -> Bool) -> I
     }
 
     if is_seen() { _ = cell.role_of(0, bell) }
-    _ = cell.put_back(0, value)
+    _ = cell.put_back(0, taken.into_value())
   }
 
   100

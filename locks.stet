@@ -26,7 +26,7 @@ pub fn Lock.position(self) -> Position uses nothing { Position { rank: T.rank, i
 // `Worker.on_threads`.
 pub port Locks<T: Guarded> {
   internal apply(index: Int, asker: Asker, request: T.Request) -> Attempt<T.Reply>
-  internal take_out(index: Int, asker: Asker, hold: Hold) -> Attempt<T>
+  internal take_out(index: Int, asker: Asker, hold: Hold) -> Attempt<Contents<T>>
   internal share(index: Int, asker: Asker, hold: Hold, take thaw: Thaw<T>) -> Attempt<Frozen<T>>
 
   // A Bell that one of these returns has to be rung, which is too slow to do under the lock.
@@ -89,7 +89,7 @@ pub fn guard<T: Guarded>(take values: List<T>) -> List<LockCell<T>> uses nothing
 
 // A lock that's `shared` is free too, if it has no readers. It's only `changing_form` in the middle
 // of a call, while the value is moved.
-type Contents<T: Owned> = free(T) | held_by(Hold) | shared(Sharing<T>) | changing_form
+internal type Contents<T: Owned> = free(T) | held_by(Hold) | shared(Sharing<T>) | changing_form
 
 // The hold that has the lock, or that stands for its readers. A lock that's free has none.
 fn Contents.holder(self) -> Hold? {
@@ -119,10 +119,17 @@ spec fn Contents.readers(self) -> [Hold] {
 // Whether a writer or any reader has the lock.
 spec fn Contents.is_in_use(self) -> Bool { self is :held_by(_) or @readers().size > 0 }
 
-// Puts the value in the form that a writer needs.
+// Returns the value in the form that a writer needs, which is a copy if a reader has kept it.
+fn Contents.into_value(take self) -> T {
+  match take self {
+    :free(value) => value
+    :shared(shared) => shared.into_value()
+    :held_by(_) | :changing_form => panic("the lock was free")
+  }
+}
+
 fn Contents.thaw(edit self) {
-  :shared(shared) = take replace(edit self, :changing_form) else panic("it was shared")
-  self = :free(shared.into_value())
+  self = :free(replace(edit self, :changing_form).into_value())
 }
 
 // Puts the value in the form that readers need.
@@ -183,15 +190,13 @@ pub LockCell<T> is Locks<T> {
     :got(value.apply(request))
   }
 
-  fn take_out(edit self, index: Int, asker: Asker, hold: Hold) -> Attempt<T> {
+  fn take_out(edit self, index: Int, asker: Asker, hold: Hold) -> Attempt<Contents<T>> {
     claim (result is :held) == (old @contents).is_in_use()
     claim if result is not :held { is_fair(asker, result is :got(_), old @line, @line) }
 
-    // Whoever gets the latest value leaves their Hold in its place, so nobody else can get it. A
-    // proof can't tell here what a stored Thaw does, so `no_change_is_lost` covers a shared value.
-    claim if result is :got(value) {
-      (old @contents is :shared(_) or identical(old @contents, :free(value)))
-        and identical(@contents, :held_by(hold))
+    // Whoever gets the latest value leaves their Hold in its place, so nobody else can get it.
+    claim if result is :got(taken) {
+      identical(taken, old @contents) and identical(@contents, :held_by(hold))
     } else {
       identical(@contents, old @contents)
     }
@@ -199,9 +204,7 @@ pub LockCell<T> is Locks<T> {
     @check_index(index)
     if not @contents.is_free() { return @refuse_during_hold(asker) }
     if not @admits(asker) { return :turned_away }
-    if @contents is :shared(_) { @contents.thaw() }
-    :free(value) = take replace(edit @contents, :held_by(hold)) else panic("the lock was free")
-    :got(value)
+    :got(replace(edit @contents, :held_by(hold)))
   }
 
   fn share(

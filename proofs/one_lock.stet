@@ -55,7 +55,8 @@ fn no_change_is_lost(calls: [LockCall]) -> Bool {
         changes.push(change)
         if lent is not none or readers > 0 or count != changes.size { return false }
       }
-      :take_out(asker, hold) => if take cell.take_out(0, asker, hold) is :got(value) {
+      :take_out(asker, hold) => if take cell.take_out(0, asker, hold) is :got(taken) {
+        value = taken.into_value()
         if lent is not none or readers > 0 or value.changes != changes { return false }
         lent = value
       }

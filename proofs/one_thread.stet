@@ -95,7 +95,7 @@ fn job_runs_under_its_lock(
   claim before Locks<History>.take_out(index, _, _) { index == lock.index }
   claim before note_job(inside, value) {
     last Locks<History>.take_out(_, _, hold) returned :got(taken)
-      and taken == value
+      and taken.into_value() == value
       and hold.board == outside.board
       and identical(inside, Context {
         ..outside,
