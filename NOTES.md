@@ -25,6 +25,7 @@ A reader is a job that has a shared hold. Brief sections and other holds are wri
 17. A call with a wait limit runs no task while it waits, however long that limit. It keeps its place in the line and its protection from being passed. Waiters with no limit help from behind it, as many as if it weren't there.
 18. Waiters don't extend the time that a job's tasks have for cleaning up, which ends 5 s after its deadline or its cancel. README.md gives the bound for a cleanup that had opened a region before its cancel, which doesn't grow with the number of regions.
 19. A call with a wait limit that has a core is served or gives up within that limit, plus one brief section for each other thread, plus about 1 ms. Rule 6 comes first, so README.md gives one exception, for long sections that come straight after tiny ones.
+20. Waiters make a chain of regions with tasks of 20 microseconds take at most twice as long, at any depth.
 
 ## Other rules
 - A brief critical section is a request that the guarded value answers. Closures are for long jobs.
@@ -48,6 +49,8 @@ A reader is a job that has a shared hold. Brief sections and other holds are wri
 - A waiter spins for about 20 microseconds before it first helps readers, so that the helper before it can split its task.
 - A reader only helps other readers while it's waiting behind a writer.
 - Once a region's deadline or cancel has come, only its owner starts its tasks. That goes for a region that's opened in a cleanup too, though it has 5 s left. A shielded region inside it is still helped.
+- A region that's inside more than 500 open ones is run by its owner alone, even under a lock of its own.
+- With a core for each thread, the owner of a region that's inside eight or more spins for about half a millisecond before it sleeps.
 - A region may be opened with no lock held. Outside a task, its owner then runs all of it.
 - A deadline is passed on to within 2 ms, however deep the nest. So a shield that's due less than 2 ms after the deadline of the region around it may end with that.
 - A region may be reported as cut short if a limit came while it was open, even though none of its tasks was.

@@ -62,7 +62,7 @@ fn main() {
 | `worker.region(tasks)` | Runs the tasks with whoever they block, and returns their outputs in order. |
 
 - **Order.** Locks are taken by rising `rank`, and within a rank by rising index. Otherwise `brief`, `hold` and `hold_shared` fail at once with `OutOfOrder`, so a reader can't take its own lock again in any way. A task counts as holding its region's locks.
-- **Tasks own their pieces.** Move a part of the value into each task, and put the outputs back together. A task can't fail, so return any error in its output. A region costs about 0.6 microseconds, and each task's trip through it up to a few hundred nanoseconds, so give a task some microseconds of work, and a region ten or more, or help can make the job slower. A helper's trip also costs up to 6 ns for each region that the job has open, which matters once they're nested hundreds deep.
+- **Tasks own their pieces.** Move a part of the value into each task, and put the outputs back together. A task can't fail, so return any error in its output. A region costs about 0.6 microseconds, and each task's trip through it up to a few hundred nanoseconds, so give a task some microseconds of work, and a region ten or more, or help can make the job slower. A helper's trip also costs up to 6 ns for each region that the job has open, so **a region that's inside more than 500 open ones isn't helped.** Waiters then make a chain of any depth take about as long as it does alone.
 - **A task uses the providers of whichever thread runs it.** A `with` around `region` doesn't reach the helpers, so provide what the tasks share around `on_threads`.
 - **A task has the deadline, the cancels and the shield that were in force where its region was opened,** whichever thread runs it, and no others. So the whole run's limits reach it unless its job is inside `tasks.uncanceled`, and a waiter's own never do. A task that's cut short still runs once and returns its output, and no deadline or cancel ends a wait for a lock or a region.
   - A cancel reaches the helpers once the opener's thread next waits. As anywhere in Stet, a task that's already running only hears of it at a wait of its own. A helper's deadline can be off by up to 2 ms.
@@ -223,7 +223,7 @@ The proofs share these gaps:
 - If it was first, the next is woken, and the readers just behind it join any who are in. If it wasn't, the first waiter's counts of passes and missed holds don't start again.
 
 **Each task once**
-- `region` puts just the tasks that it's given on the board, and returns their outputs in order, once all have finished. It runs a lone task itself, or the last if nobody has started that.
+- `region` puts just the tasks that it's given on the board, and returns their outputs in order, once all have finished. It runs a lone task itself, or the last if nobody has started that, or all of them if the region is too deep to be helped.
 - A board hands out each task at most once, and never closes a region while one is running. Each output is put in its own task's place, whoever ran that.
 
 **Only the blocker's tasks**
@@ -265,7 +265,7 @@ These bounds protect the first waiter, until it's served or gives up. A call tha
 - That a holder that was refused a free lock is woken once the first waiter is served or gives up. That a long hold puts its whole line first, and when turns start and stop.
 - That a board records the deadline and the cancels that were in force, and that a helper takes them on and then gets its own back. Random programs check every wait against the limits and the cleanups that it's written inside, and scripts check shields, deadlines, cancels and cleanups on real threads, even 1,000 regions deep.
 - How `on_threads` sets up each Worker and gathers the results, and the demo's tree.
-- Speed. A script checks that an uncontended `brief` costs at most 1.5 times an ordinary lock, and a `hold_shared` at most twice a `hold`. One checks that three readers take at most a quarter longer than with no lock, on four cores or more. Another checks on real threads that three helpers cut a stall to a third or less, or to half with tasks of 20 microseconds, even 500 regions deep, which it tries only on four cores or more. A third checks that a search for a task takes time in proportion to the open regions. That stalls are little longer when there's nothing to help with is left to slow/stalls.sh, which is run by hand on four idle cores.
+- Speed. A script checks that an uncontended `brief` costs at most 1.5 times an ordinary lock, and a `hold_shared` at most twice a `hold`. One checks that three readers take at most a quarter longer than with no lock, on four cores or more. Another checks on real threads that three helpers cut a stall to a third or less, or to half with tasks of 20 microseconds, even 500 regions deep, which it tries only on four cores or more. A third checks that a search for a task takes time in proportion to the open regions, and a fourth that waiters make a chain of 5,000 to 60,000 take at most twice as long. Shorter chains are left to slow/nests.stet. That stalls are little longer when there's nothing to help with is left to slow/stalls.sh. Both are run by hand on four idle cores.
 
 The board, the line and the tree are each compared with a plain version. The tests use exact simulated time, many orders of threads, and random programs that a model and a referee judge, on real threads too.
 

@@ -85,6 +85,7 @@ pub fn Board.has(self, id: RegionId) -> Bool {
   id.lane < @lanes.size
     and id.level < @lanes[id.lane].postings.size
     and @lanes[id.lane].postings[id.level].serial == id.serial
+    and @lanes[id.lane].postings[id.level].depth == id.depth
 }
 
 fn Board.posting(self, id: RegionId) -> edit Posting<J, O> {
@@ -148,10 +149,10 @@ pub fn Board.open(
   claim identical(@slots(result), (old region).slots) and @differs_only_at(result, old self)
 
   lane = @lane_for(owner, opened_in.region)
-  depth = if opened_in.region is some(parent) { @posting(parent).depth + 1 } else { 0 }
+  depth = if opened_in.region is some(parent) { parent.depth + 1 } else { 0 }
   edit postings = @lanes[lane].postings
   postings.push(Posting { serial: @regions_opened, depth, opened_in, limits, region })
-  id = RegionId { serial: @regions_opened, lane, level: postings.size - 1 }
+  id = RegionId { serial: @regions_opened, lane, level: postings.size - 1, depth }
   @regions_opened += 1
   if limits.ends is not none { @regions_with_deadlines += 1 }
   id
@@ -271,7 +272,7 @@ fn Board.find_work(self, blocker: Blocker) -> RegionId? {
 
       if best is not none and best_priority < posting.priority(blocker) { break }
       if not posting.region.has_waiting_task() or posting.limits.have_come(@now) { continue }
-      id = RegionId { serial: posting.serial, lane: at, level }
+      id = RegionId { serial: posting.serial, lane: at, level, depth: posting.depth }
 
       // Without this step, every importer's proof takes a long search.
       prove if posting.is_outside_like(outsider, blocker) { not @belongs_to(id, blocker) }

@@ -12,13 +12,23 @@ pub trait Task: Owned {
   run(take self, edit worker: Worker<Self>) -> Self.Output
 }
 
+// A region that's inside more than this many others isn't helped. Every search for a task looks at
+// all that are on the board, so in a long chain the helpers would only get in the way.
+const deepest_helped = 500
+
+// A chain of regions that have different owners ends one owner at a time, and to wake each can take
+// far longer than its tasks did. So from this depth on, one with its own core first spins.
+const least_depth_to_spin = 8
+const looks_before_sleep = 100
+const nanoseconds_between_spins = 5_000
+
 // Publishes `pieces` as a parallel region, and returns their outputs, in order, once all have
 // finished. This thread works on them, and so does any that's blocked by a lock that the caller
 // holds. In a task, the region is nested, and the outer region's helpers join it too.
 pub fn Worker.region(edit self, take pieces: List<J>) -> List<J.Output> uses Regions, tasks {
   // It posts just these tasks, where its caller is, and returns the outputs that come back under
   // that id. proofs/one_board.stet shows that those are the tasks' own.
-  claim if pieces.size <= 1 {
+  claim if pieces.size <= 1 or (old self).is_too_deep() {
     result.size == pieces.size
   } else {
     any closed: Region<J, J.Output> {
@@ -26,6 +36,7 @@ pub fn Worker.region(edit self, take pieces: List<J>) -> List<J.Output> uses Reg
     }
   }
 
+  if @is_too_deep() { return @run_alone(pieces) }
   var region = if pieces.size > 1 { @share(pieces) } else { Region<J, J.Output>.new(pieces) }
   if region.has_waiting_task() {
     (index, task) = region.start()
@@ -33,6 +44,16 @@ pub fn Worker.region(edit self, take pieces: List<J>) -> List<J.Output> uses Reg
   }
 
   region.into_outputs()
+}
+
+fn Worker.is_too_deep(self) -> Bool {
+  @context.region is some(outer) and outer.depth >= deepest_helped
+}
+
+fn Worker.run_alone(edit self, take pieces: List<J>) -> List<J.Output> {
+  var outputs = List<J.Output>()
+  for task in take pieces { outputs.push(@run_task(task, @context)) }
+  outputs
 }
 
 // Keeps a region of the tasks on the board until it needs no more help, and works on it meanwhile.
@@ -89,16 +110,24 @@ fn Worker.work_until_closed(
         )
       }
       :idle => {
-        wait_for_news<J>(board, blocker, Bell.new())
+        @wait_for_news(board, id, Bell.new())
         Regions<J>.next_step(board, blocker)
       }
     }
   }
 }
 
-fn wait_for_news<J: Task>(board: Int, blocker: Blocker, bell: Bell) {
+fn Worker.wait_for_news(edit self, board: Int, id: RegionId, bell: Bell) {
   // A bell that was left on the board would use up a wake that another thread needs.
   claim Regions<J>.stop_listening(board, bell) called
+
+  blocker: Blocker = :region(id)
+  if id.depth >= least_depth_to_spin and @threads <= @cores {
+    for _ in 0..looks_before_sleep {
+      if Regions<J>.has_news_or_listen(board, blocker, bell) { break }
+      @pause(nanoseconds_between_spins)
+    }
+  }
 
   _ = bell.wait_until(forever, () => Regions<J>.has_news_or_listen(board, blocker, bell))
   Regions<J>.stop_listening(board, bell)

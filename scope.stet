@@ -12,8 +12,8 @@ pub fn Hold.new(board: Int, is_shared: Bool = false) -> Hold {
 }
 
 // Names a region, and says where it is on its board. A later region may take that place, but it has
-// a higher `serial`, so a board never uses an id twice.
-pub data RegionId { serial: Size, lane: Size, level: Size }
+// a higher `serial`, so a board never uses an id twice. `depth` is how many regions are around it.
+pub data RegionId { serial: Size, lane: Size, level: Size, depth: Size }
 
 // What a thread is waiting for.
 pub type Blocker = hold(Hold) | region(RegionId)

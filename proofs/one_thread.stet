@@ -422,7 +422,7 @@ spec fn is_blocked_by(lock: Lock<History>, board: Int, blocker: Blocker) -> Bool
 fn outputs_are_in_order(edit worker: Worker<Numbered>, pieces: [Numbered]) -> List<Int> {
   spec outside = old worker.context
   claim if closes_with_outcome_of(pieces) { result == pieces.map(piece => piece.number) }
-  claim Regions<Numbered>.open.calls.size == Int(pieces.size > 1)
+  claim Regions<Numbered>.open.calls.size == Int(pieces.size > 1 and not (old worker).is_too_deep())
   claim before Regions<Numbered>.finish(_, ticket, output, _) {
     is_output_for(ticket, output)
       or (is_own_region(:region(ticket.region))

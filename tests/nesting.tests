@@ -104,3 +104,20 @@ test "tasks that compete for a further lock all get it" {
 
   expect run(1, worker => worker.brief(second, 0)) == [9]
 }
+
+test "a region inside 500 others is helped, and a deeper one is run by its owner, in order" {
+  depth = each(500, 501, 600)
+
+  // Each level stays open, since the second task of its region is still waiting.
+  var job = parent(second, jobs(6))
+  for _ in 0..depth { job = parent(none, [job, parent(none, [])]) }
+  seconds = seconds_taken(3, worker => if worker.number == 0 {
+    var done = worker.hold(first, (holder, _) => holder.region([job])).remove(0)
+    for _ in 0..depth { done = done.inner.remove(0) }
+    expect done.inner.map(inner => inner.name) == jobs(6).map(inner => inner.name)
+  } else {
+    _ = worker.brief(if worker.number == 1 { first } else { second }, 0)
+  })
+
+  expect seconds == List.filled(3, if depth == 500 { 2 } else { 6 })
+}

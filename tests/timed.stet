@@ -158,7 +158,7 @@ fn run_steps(edit worker: Worker<Piece>, steps: [Step], start: MonotonicTime, wr
       :sleep(name, time) | :spin(name, time) => Record.note_sleep(Sleep {
         name,
         worker: worker.number,
-        written,
+        written: copy written,
         began: now,
         due: now + time,
         time_left: tasks.deadline_left(),
