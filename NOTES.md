@@ -23,7 +23,7 @@ A reader is a job that has a shared hold. Brief sections and other holds are wri
 15. Only a call with a wait limit gives up, and never before that has passed since the call. A lock that nobody else has or wants is granted, whatever the limit.
 16. A waiter that gives up holds nobody up afterward. Those behind it keep their order, and are passed no more often than if it had been served.
 17. A call with a wait limit runs no task while it waits, however long that limit. It keeps its place in the line and its protection from being passed. Waiters with no limit help from behind it, as many as if it weren't there.
-18. Waiters don't extend the time that a job's tasks have for cleaning up, which ends 5 s after its deadline or its cancel. README.md gives the bound for a cleanup that had opened a region before its cancel, which doesn't grow with the number of regions.
+18. Waiters don't extend the time that a job's tasks have for cleaning up, which ends 5 s after its deadline or its cancel. README.md gives the bound for a cleanup that had opened a region before either came, which doesn't grow with the number of regions.
 19. A call with a wait limit that has a core is served or gives up within that limit, plus one brief section for each other thread, plus about 1 ms. Rule 6 comes first, so README.md gives one exception, for long sections that come straight after tiny ones.
 20. Waiters make a chain of regions with tasks of 20 microseconds take at most twice as long, at any depth.
 
@@ -48,7 +48,8 @@ A reader is a job that has a shared hold. Brief sections and other holds are wri
 - A region's tasks start in order, and a helper takes from the oldest region that it may help. A reader's waiter takes from the least nested, and then the oldest. With several readers, it tries them in the order that they got in, and stays with one until that has no task left to start.
 - A waiter spins for about 20 microseconds before it first helps readers, so that the helper before it can split its task.
 - A reader only helps other readers while it's waiting behind a writer.
-- Once a region's deadline or cancel has come, only its owner starts its tasks. That goes for a region that's opened in a cleanup too, though it has 5 s left. A shielded region inside it is still helped.
+- Once a region's deadline or cancel has come, only its owner starts its tasks. That goes for a region that's then opened in a cleanup too, though it has 5 s left. A shielded region inside it is still helped.
+- A region that's opened in a cleanup isn't helped if its deadline comes after the end of a cleanup further out.
 - A region that's inside more than 500 open ones is run by its owner alone, even under a lock of its own.
 - With a core for each thread, the owner of a region that's inside eight or more spins for about half a millisecond before it sleeps.
 - A region may be opened with no lock held. Outside a task, its owner then runs all of it.

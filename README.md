@@ -66,8 +66,8 @@ fn main() {
 - **A task uses the providers of whichever thread runs it.** A `with` around `region` doesn't reach the helpers, so provide what the tasks share around `on_threads`.
 - **A task has the deadline, the cancels and the shield that were in force where its region was opened,** whichever thread runs it, and no others. So the whole run's limits reach it unless its job is inside `tasks.uncanceled`, and a waiter's own never do. A task that's cut short still runs once and returns its output, and no deadline or cancel ends a wait for a lock or a region.
   - A cancel reaches the helpers once the opener's thread next waits. As anywhere in Stet, a task that's already running only hears of it at a wait of its own. A helper's deadline can be off by up to 2 ms.
-  - **Cleanups end 5 s after the deadline or the cancel, whoever runs them.** So once that has come, a region isn't helped, even one that's opened inside `as_cleanup`. A helper counts from when it hears of a cancel, which is later if it or the opener is computing then.
-  - The exception is a region that's opened inside `as_cleanup` *before* a cancel, since Stet tells a cleanup nothing until its time is up. Its tasks' waits still end 5 s after the cancel, but their own cleanups may go on until **10 s** after it, however many regions there are, in a row or nested. If they're under several cancels, that's counted from the last to come.
+  - **Cleanups end 5 s after the deadline or the cancel, whoever runs them.** So once that has come, a region isn't helped, nor is one that's then opened inside `as_cleanup`. A helper counts from when it hears of a cancel, which is later if it or the opener is computing then.
+  - The exception is a region that's opened inside `as_cleanup` *before* the deadline or the cancel comes, which is helped until that cleanup's time is up. Its tasks' waits still end then, but their own cleanups may go on until **10 s** after the deadline or the cancel, however many regions there are, in a row or nested. If they're under several, that's counted from the last to come.
   - `tasks.within` around a region returns `:cut_short` if any task was, on any thread. It may also do so if the limit came while the region was open and cut nothing short, so look at the outputs before you throw them away.
 - **Waiters form a line.** As many help as there are cores to spare, and more join if the tasks are long or wait for something. Those who helped with a hold go before any newcomer that holds no lock. So does the whole line, once the waiter that's next to help has sat through a millisecond of the hold.
 - **Don't keep a waiting thread busy in another task of its own.** A lock that's being kept for its first waiter stays unused until that thread gets to run, though it's free, and everyone behind waits too. An ordinary lock never does that. Brief sections can also wait for such a thread if it's in `brief_within`, and was waiting for another call that was late.

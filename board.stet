@@ -10,9 +10,10 @@ const spare_lanes = 8
 // What ends the waits of a region's tasks. Whoever cancels them has to wake `on_cancel`.
 pub data Limits {
   deadline: MonotonicTime,
-  // When the time for cleanups begins, if there's a deadline. That's earlier than `deadline` for a
-  // region that's opened in a cleanup.
-  ends: MonotonicTime? = none,
+  // If there's a deadline, that's usually when help ends. A cleanup may get none from the start.
+  help_ends: MonotonicTime? = none,
+  // The first end of any cleanup that this region, or one around it, was opened in.
+  cleanup_end: MonotonicTime = MonotonicTime.distant_future(),
   is_canceled: Bool,
   // The cancel left no time for cleanups, since it was the end of one.
   has_run_out: Bool = false,
@@ -25,7 +26,7 @@ pub fn Limits.new(deadline: MonotonicTime, is_canceled: Bool) -> Limits {
 
 // A thread that took on limits which have already come would start the time for cleanups afresh.
 pub fn Limits.have_come(self, now: MonotonicTime) -> Bool {
-  @is_canceled or (@ends is some(end) and end <= now)
+  @is_canceled or (@help_ends is some(end) and end <= now)
 }
 
 // `opened_in` is the context of the code that opened the region. An older posting has a lower
@@ -154,7 +155,7 @@ pub fn Board.open(
   postings.push(Posting { serial: @regions_opened, depth, opened_in, limits, region })
   id = RegionId { serial: @regions_opened, lane, level: postings.size - 1, depth }
   @regions_opened += 1
-  if limits.ends is not none { @regions_with_deadlines += 1 }
+  if limits.help_ends is not none { @regions_with_deadlines += 1 }
   id
 }
 
@@ -305,8 +306,12 @@ pub fn Board.start(edit self, blocker: Blocker) -> Assignment<J>? {
     (old self).belongs_to(ticket.region, blocker)
       and last_held == (old self).posting(ticket.region).opened_in.last_held
       and limits == (old self).limits(ticket.region)
-      and (blocker == :region(ticket.region) or not limits.have_come(@now))
       and identical((old self).slots(ticket.region)[ticket.index], :waiting(task))
+  }
+
+  // Only its owner gets a region's task once its deadline or its cancel has come.
+  claim if result is some(Assignment { ticket, limits, .. }) and blocker != :region(ticket.region) {
+    not limits.is_canceled and (limits.help_ends is not some(end) or @now < end)
   }
 
   // That task is now running, so it can't be handed out again, and nothing else has changed.
@@ -375,7 +380,7 @@ pub fn Board.close(edit self, id: RegionId) -> Region<J, O>? {
   edit postings = @lanes[id.lane].postings
   if id.level != postings.size - 1 { panic("a region with no running task has none inside it") }
   Posting { region, limits, .. } = take postings.remove(id.level)
-  if limits.ends is not none { @regions_with_deadlines -= 1 }
+  if limits.help_ends is not none { @regions_with_deadlines -= 1 }
   @tasks_closed += region.slots.size
 
   // Every search looks at every lane, so a burst of helpers mustn't leave hundreds behind.

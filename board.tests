@@ -184,7 +184,7 @@ test "a cancel is recorded for just its own region, and not once that has closed
 test "a region whose deadline or cancel has come is left to its owner, unlike one inside it" {
   (hold, end) = (Hold.new(0), MonotonicTime.distant_past() + 1s)
   var board = Board<Text, Int>.new()
-  limits = Limits { ..Limits.new(end, false), ends: end }
+  limits = Limits { ..Limits.new(end, false), help_ends: end }
   outer = board.open(0, Context { board: 0, holds: [hold] }, Region.new(["a", "b"]), limits)
   _ = board.post(0, outer, [], ["shielded"])
   board.set_time(end - 1us)

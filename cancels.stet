@@ -21,17 +21,40 @@ const cleanup_time = 5s
 
 fn cleanup_time_left() -> Duration { as_cleanup(() => tasks.deadline_left()) }
 
-// How long it is until a region's `deadline`, and until it `ends`, as its Limits will have them.
-internal data TimeLeft { until_deadline: Duration, until_end: Duration? = none }
+// What a region's owner has. `for_cleanups` is only read if there's a deadline, and no cancel yet.
+internal data TimeLeft { for_waits: Duration, for_cleanups: Duration? = none }
 
 fn TimeLeft.of_caller(is_canceled: Bool) -> TimeLeft {
   first_reading = tasks.deadline_left()
-  if is_canceled or first_reading > forever { return TimeLeft { until_deadline: first_reading } }
+  if is_canceled or first_reading > forever { return TimeLeft { for_waits: first_reading } }
 
   // In this order, the time between the readings can't make a plain job look like a cleanup.
-  until_end = cleanup_time_left() - cleanup_time
-  until_deadline = tasks.deadline_left()
-  TimeLeft { until_deadline, until_end: min(until_end, until_deadline) }
+  for_cleanups = cleanup_time_left()
+  TimeLeft { for_cleanups, for_waits: tasks.deadline_left() }
+}
+
+// Returns the limits to record for a region, given those of the region around it.
+fn TimeLeft.limits_at(self, now: MonotonicTime, is_canceled: Bool, outer: Limits?) -> Limits {
+  var limits = Limits.new(now + @for_waits, is_canceled)
+  if outer is some(around) {
+    limits.deadline = unrounded(limits.deadline, around.deadline)
+  }
+
+  for_cleanups = @for_cleanups else return limits
+
+  // A cleanup's helper takes its end for a plain deadline, and so has 5 s too long for cleanups of
+  // its own. The regions of those aren't helped, or that would add up through a nest.
+  is_cleanup = for_cleanups - @for_waits < cleanup_time
+  outer_end = outer?.cleanup_end else MonotonicTime.distant_future()
+  limits.cleanup_end = if is_cleanup { min(now + for_cleanups, outer_end) } else { outer_end }
+  has_too_long = is_cleanup and limits.deadline > outer_end
+  limits.help_ends = if for_cleanups <= cleanup_time or has_too_long {
+    now
+  } else {
+    limits.deadline
+  }
+
+  limits
 }
 
 // Returns the deadline to record for a region, given that of the region around it. One that only
@@ -41,15 +64,6 @@ fn TimeLeft.of_caller(is_canceled: Bool) -> TimeLeft {
 fn unrounded(deadline: MonotonicTime, outer: MonotonicTime) -> MonotonicTime {
   gap = deadline - outer
   if 0s < gap < most_rounding and gap != 1ms { outer } else { deadline }
-}
-
-// Returns the limits to record for a region, given those of the region around it.
-fn nested(limits: Limits, outer: Limits) -> Limits {
-  Limits {
-    ..limits,
-    deadline: unrounded(limits.deadline, outer.deadline),
-    ends: limits.ends.map(end => unrounded(end, outer.ends else end)),
-  }
 }
 
 // Carries one region's limits from its owner to its helpers.
@@ -110,15 +124,10 @@ fn Relay.cancel(self, has_run_out: Bool) -> Bool {
 
 // Calls `work` under the region's limits, in place of the caller's.
 inline fn Relay.receive_during(self, work: fn()) {
-  tasks.uncanceled(forever, () => if @limits.ends is some(end) and end < @limits.deadline {
-    tasks.limit_waits(end - Regions<J>.now(@board), () => as_cleanup(() => @limit(work)))
-  } else {
-    @limit(work)
-  })
-}
-
-inline fn Relay.limit(self, work: fn()) {
-  tasks.limit_waits(@time_left(), () => tasks.cancel_when(work, () => @receive_cancel()))
+  time_left = @time_left()
+  tasks.uncanceled(forever, () => tasks.limit_waits(time_left, () => {
+    tasks.cancel_when(work, () => @receive_cancel())
+  }))
 }
 
 fn Relay.receive_cancel(self) {

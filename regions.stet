@@ -51,6 +51,8 @@ fn Worker.is_too_deep(self) -> Bool {
 }
 
 fn Worker.run_alone(edit self, take pieces: List<J>) -> List<J.Output> {
+  claim result.size == (old pieces).size
+
   var outputs = List<J.Output>()
   for task in take pieces { outputs.push(@run_task(task, @context)) }
   outputs
@@ -301,11 +303,8 @@ pub BoardCell<J> is Regions<J> {
     claim not (old @board).has(result.0) and @board.differs_only_at(result.0, old @board)
     claim result.1 == @board.limits(result.0) and result.1.is_canceled == is_canceled
 
-    now = Clock.monotonic()
-    var limits = Limits.new(now + time_left.until_deadline, is_canceled)
-    limits.ends = time_left.until_end.map(time => now + time)
-    if opened_in.region is some(outer) { limits = nested(limits, @board.limits(outer)) }
-
+    outer = opened_in.region.map(id => @board.limits(id))
+    limits = time_left.limits_at(Clock.monotonic(), is_canceled, outer)
     id = @board.open(owner, opened_in, region, limits)
     (id, limits, @board.call_listeners(id))
   }
@@ -387,6 +386,7 @@ pub BoardCell<J> is Regions<J> {
 }
 
 fn BoardCell.step_for(edit self, blocker: Blocker) -> Step<J, J.Output> {
+  claim result.is_sound()
   claim result.is_for(blocker, old @board)
   claim if result is :idle { not @board.has_task_for(blocker) }
   claim every id: RegionId {

@@ -127,11 +127,7 @@ test "a job that's a cleanup has its five seconds on every thread" {
     limit.around(() => {
       outcomes = as_cleanup(() => hold_for(edit worker, List.filled(4, Nap { time: 3s })))
       expect outcomes.map(outcome => outcome.is_whole) == [true, true, false, false]
-
-      // Once the deadline has come, the last task is left to the owner. No cancel reaches a
-      // cleanup.
-      last_end = if limit is :deadline(_) { end + 5ms } else { end }
-      expect outcomes[2..].map(outcome => outcome.ended) == [end, last_end]
+      expect outcomes[2..].all(outcome => outcome.ended == end)
     })
   } else {
     _ = tasks.sleep(1ms)

@@ -40,7 +40,8 @@ pub data Written {
   deadline: Duration? = none,
   cancel: Duration? = none,
   cleanup: Cleanup? = none,
-  all_cancels: List<Duration> = [],
+  // When each deadline and cancel since the last shield comes.
+  all_limits: List<Duration> = [],
 }
 
 pub const cleanup_time = 5s
@@ -48,39 +49,40 @@ pub const cleanup_time = 5s
 // The cleanups that some steps are inside, with no shield between.
 pub data Cleanup {
   end: Duration,
-  // The first cancel that they're shielded from.
-  cancel: Duration,
-  // There's a region inside one of them that was opened before that cancel.
+  // There's a region inside one of them that was opened before its deadline or its cancel.
   has_early_region: Bool = false,
   // There's a further cleanup inside such a region, which README.md lets end late on a helper.
   may_be_late: Bool = false,
 }
 
 fn Written.inside_cleanup(self) -> Written {
-  outer = @cleanup else Cleanup { end: forever, cancel: forever }
+  outer = @cleanup else Cleanup { end: forever }
   end = min(outer.end, min(@deadline else forever, @cancel else forever) + cleanup_time)
-  cancel = min(outer.cancel, @cancel else forever)
   Written {
     deadline: end,
-    all_cancels: @all_cancels,
-    cleanup: Cleanup { ..outer, end, cancel, may_be_late: outer.has_early_region },
+    all_limits: @all_limits,
+    cleanup: Cleanup { ..outer, end, may_be_late: outer.has_early_region },
   }
 }
 
 fn Written.inside_region(self, now: Duration) -> Written {
   cleanup = @cleanup else return self
-  has_early_region = cleanup.has_early_region or now <= cleanup.cancel < forever
+  has_early_region = cleanup.has_early_region or now + cleanup_time <= cleanup.end < forever
   Written { ..self, cleanup: Cleanup { ..cleanup, has_early_region } }
 }
 
 fn Written.inside(self, limit: Limit, now: Duration) -> Written {
   match limit {
     :open => self
-    :deadline(time) => Written { ..self, deadline: min(now + time, @deadline else forever) }
+    :deadline(time) => Written {
+      ..self,
+      deadline: min(now + time, @deadline else forever),
+      all_limits: @all_limits + [now + time],
+    }
     :cancel(time) => Written {
       ..self,
       cancel: min(now + time, @cancel else forever),
-      all_cancels: @all_cancels + [now + time],
+      all_limits: @all_limits + [now + time],
     }
     :shield(time) => Written { deadline: now + time }
   }

@@ -46,12 +46,11 @@ fn count_sleeps(steps: [Step]) -> Int {
   })
 }
 
-// A cleanup that may be late has 5 s more, or until 10 s after any further cancel that came in
-// time.
-fn latest_end(end: Duration, cancels: [Duration]) -> Duration {
+// A cleanup that may be late has 5 s more, or until 10 s after any further limit that came in time.
+fn latest_end(end: Duration, limits: [Duration]) -> Duration {
   var latest = end
-  for cancel in cancels.sorted() {
-    if cancel <= latest { latest = max(latest, cancel + cleanup_time) }
+  for limit in limits.sorted() {
+    if limit <= latest { latest = max(latest, limit + cleanup_time) }
   }
 
   latest + cleanup_time
@@ -62,11 +61,11 @@ fn expect_written_limits(limit: Limit, programs: [List<Step>]) {
   report = play(limit, programs)
   expect report.sleeps.size == programs.sum(steps => count_sleeps(steps))
   for sleep in report.sleeps {
-    Written { deadline, cancel, cleanup, all_cancels } = sleep.written
+    Written { deadline, cancel, cleanup, all_limits } = sleep.written
     end = min(deadline else forever, cancel else forever)
     if cleanup is some(Cleanup { may_be_late: true, .. }) {
       expect min(sleep.due, end) <= sleep.ended
-      expect sleep.ended <= max(sleep.began, min(sleep.due, latest_end(end, all_cancels)))
+      expect sleep.ended <= max(sleep.began, min(sleep.due, latest_end(end, all_limits)))
       continue
     }
 
