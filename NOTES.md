@@ -1,7 +1,7 @@
 # Notes
 
 ## Open questions
-None.
+- **Is it enough that a helper counts the 5 s for cleanups from when it hears of a cancel?** Rule 9 lets a cancel wait for the opener's thread. So if that computes for 3 s just after its cancel, its helpers' cleanups end 8 s after it, which bends rule 18. Stet can't start that time in the past, so only never helping a job that could be canceled would close the gap.
 
 ## Rules that must always hold
 A reader is a job that has a shared hold. Brief sections and other holds are writers, even if they change nothing.

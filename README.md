@@ -69,7 +69,7 @@ fn main() {
   - **Cleanups end 5 s after the deadline or the cancel, whoever runs them.** So once that has come, a region isn't helped, nor is one that's then opened inside `as_cleanup`. A helper counts from when it hears of a cancel, which is later if it or the opener is computing then.
   - The exception is a region that's opened inside `as_cleanup` *before* the deadline or the cancel comes, which is helped until that cleanup's time is up. Its tasks' waits still end then, but their own cleanups may go on until **10 s** after the deadline or the cancel, however many regions there are, in a row or nested. If they're under several, that's counted from the last to come.
   - `tasks.within` around a region returns `:cut_short` if any task was, on any thread. It may also do so if the limit came while the region was open and cut nothing short, so look at the outputs before you throw them away.
-- **Waiters form a line.** As many help as there are cores to spare, and more join if the tasks are long or wait for something. Those who helped with a hold go before any newcomer that holds no lock. So does the whole line, once the waiter that's next to help has sat through a millisecond of the hold.
+- **Waiters form a line.** As many help as there are cores to spare, and more join if the tasks are long or wait for something. Those who helped with a hold go before any newcomer that holds no lock. So does the whole line, once the waiter that's next to help, or one with a wait limit ahead of that, has sat through a millisecond of the hold.
 - **Don't keep a waiting thread busy in another task of its own.** A lock that's being kept for its first waiter stays unused until that thread gets to run, though it's free, and everyone behind waits too. An ordinary lock never does that. Brief sections can also wait for such a thread if it's in `brief_within`, and was waiting for another call that was late.
 - **Nobody is kept out.** Threads that hold a lock, or run a task under one, may go ahead of a later lock's line, but only **four** times between them before its first waiter is served or gives up.
 - **With more threads than cores, a lock in constant use is used by turns,** so that its value stays in one core's cache. A turn lasts from 0.1 ms to a few, depending on the sections' length. The first in line spins meanwhile, and the rest sleep. With a core for each thread there are no turns, and readers never take them.
@@ -191,7 +191,7 @@ bench/main.stet times single calls, as below, and bench/stalls.stet compares the
 
 Those are medians of seven runs, on a slower machine than the rest of this section's. Readers still take the underlying lock to get in and out, so lookups this short gain nothing from running side by side. A read and a write by turns cost about 70 ns more, since the value changes form each time. Since shared holds were added, a lock on a value that owns no memory, like this counter, costs about 2 ns more a call, and 10 to 20% more with four threads on it. Stet charges that to any lock that can own memory, so one on a list always paid it.
 
-A wait limit costs a reading of the clock, and a notice to other threads of when it will pass. That takes an uncontended `brief` from 21 ns to 90, and four threads on one lock from 100 ns to 600. A `brief` with no limit pays about 1 ns to look for notices, which use up to 512 of the process's 4,096 `serving.Counters`.
+A wait limit costs a reading of the clock, and a notice to other threads of when it will pass. That takes an uncontended `brief` from 21 ns to 90, and four threads on one lock from 100 ns to 600. A `brief` with no limit pays 1 to 2 ns to look for notices, which use up to 512 of the process's 4,096 `serving.Counters`.
 
 Most of a region's cost is the Stet task that passes on its cancels, which also takes about 2 KB while the region is open. A helper starts one too, each time that it moves to another region. These are medians of five runs, with tasks that do nothing:
 
@@ -218,7 +218,7 @@ The proofs share these gaps:
 - A call that gives up has asked for the lock, but its request or job isn't run, and the value is unchanged. So one whose request or job is run never gives up.
 - Only a call with a limit gives up, and never before that has passed. The failure names its lock.
 - A call with a limit takes no task and runs none while it waits.
-- A hold never copies a value that a reader kept while it has the underlying lock, where other calls would have to wait it out.
+- The step that copies a value which a reader kept is only taken under the underlying lock for a brief section. That limits work during a hold's copy is only tested.
 - A waiter that gives up leaves the line, and the others keep their order.
 - If it was first, the next is woken, and the readers just behind it join any who are in. If it wasn't, the first waiter's counts of passes and missed holds don't start again.
 
@@ -228,12 +228,12 @@ The proofs share these gaps:
 
 **Only the blocker's tasks**
 - A waiter only asks for the tasks of jobs that it has found holding its lock, and only helps readers if a writer is first in line. A region's owner only asks for that region's tasks.
-- A board only gives a task from inside the hold or the region that was asked for, and gives one if any is waiting whose deadline or cancel hasn't come. A region never comes to be inside something that it wasn't.
+- A board only gives a task from inside the hold or the region that was asked for, and gives one if any is waiting in a region that may still be helped. A region never comes to be inside something that it wasn't.
 - A thread keeps a record of what it holds. A job's hold is on that while the job runs, and a task runs with its region's locks. Any nesting of calls leaves the record as it was, even if they fail.
 
 **A region's deadline and cancel**
 - A board hands out each task with the deadline and the cancel that it has recorded for that task's region. Only a cancel of that region changes them, and a thread only cancels a region that it has opened.
-- Once it has recorded a cancel, or its clock has reached the deadline, it gives that region's tasks only to their owner. That it reads the clock when it should is only tested.
+- Once it has recorded a cancel, or its clock has reached the time that it recorded for help to end, it gives that region's tasks only to their owner. Working out that time, reading the clock, and when cleanups then end are only tested.
 
 **The order**
 - `brief`, `hold` and `hold_shared` are refused just when the lock doesn't come after the last one that's held, and before they ask for it or wait. That order has no circles.
