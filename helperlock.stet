@@ -50,8 +50,7 @@ pub unique type Worker<J: Task> {
     hold_shared_within,
     run_holding,
     run_sharing,
-    release,
-    release_shared,
+    run_on_record,
   ] { identical(@context, old @context) }
 
 // The most threads that `cores.each` can start.
@@ -252,26 +251,16 @@ inline fn Worker.run_holding<J: Task, T: Guarded, R: Owned, E>(
   take value: T,
   job: fn(edit Worker<J>, edit T) -> R fails E,
 ) -> R fails E {
-  @context.holds.push(hold)
-  held_before = replace(edit @context.last_held, lock.position())
-
-  result = job(edit self, edit value) catch failure {
-    @release(lock, value, held_before)
+  result = @run_on_record(lock, hold, holder => job(edit holder, edit value)) catch failure {
+    release(lock, value)
     fail failure
   }
 
-  @release(lock, value, held_before)
+  release(lock, value)
   result
 }
 
-inline fn Worker.release<J: Task, T: Guarded>(
-  edit self,
-  lock: Lock<T>,
-  take value: T,
-  held_before: Position?,
-) {
-  @context.holds.pop()
-  @context.last_held = held_before
+inline fn release<T: Guarded>(lock: Lock<T>, take value: T) {
   ring(Locks<T>.put_back(lock.index, value))
 }
 
@@ -296,30 +285,36 @@ inline fn Worker.run_sharing<J: Task, T: Guarded, R: Owned, E>(
   take value: Frozen<T>,
   job: fn(edit Worker<J>, Frozen<T>) -> R fails E,
 ) -> R fails E {
-  @context.holds.push(hold)
-  held_before = replace(edit @context.last_held, lock.position())
-
-  result = job(edit self, value) catch failure {
-    @release_shared(lock, hold, value, held_before)
+  result = @run_on_record(lock, hold, reader => job(edit reader, value)) catch failure {
+    release_shared(lock, hold, value)
     fail failure
   }
 
-  @release_shared(lock, hold, value, held_before)
+  release_shared(lock, hold, value)
   result
 }
 
-inline fn Worker.release_shared<J: Task, T: Guarded>(
+inline fn release_shared<T: Guarded>(lock: Lock<T>, hold: Hold, take value: Frozen<T>) {
+  // This has to go first, or a writer that came at once would have to copy the value.
+  _ = take value
+  ring(Locks<T>.stop_sharing(lock.index, hold))
+}
+
+// Has the hold on the thread's record for as long as `job` runs, for the order and for its regions.
+inline fn Worker.run_on_record<J: Task, T: Guarded, R: Owned, E>(
   edit self,
   lock: Lock<T>,
   hold: Hold,
-  take value: Frozen<T>,
-  held_before: Position?,
-) {
-  // This has to go first, or a writer that came at once would have to copy the value.
-  _ = take value
-  @context.holds.pop()
-  @context.last_held = held_before
-  ring(Locks<T>.stop_sharing(lock.index, hold))
+  job: fn(edit Worker<J>) -> R fails E,
+) -> R fails E {
+  held_before = @context.enter_hold(hold, lock.position())
+  result = job(edit self) catch failure {
+    @context.leave_hold(held_before)
+    fail failure
+  }
+
+  @context.leave_hold(held_before)
+  result
 }
 
 // Carries the threads' results back to the caller of `Worker.on_threads`.

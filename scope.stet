@@ -51,3 +51,14 @@ pub data Context {
   // The last lock that was taken by one of those, or by a hold further out.
   last_held: Position? = none,
 }
+
+// Returns the lock that was last before this one, which `leave_hold` needs.
+pub inline fn Context.enter_hold(edit self, hold: Hold, lock: Position) -> Position? {
+  @holds.push(hold)
+  replace(edit @last_held, lock)
+}
+
+pub inline fn Context.leave_hold(edit self, held_before: Position?) {
+  @holds.pop()
+  @last_held = held_before
+}
