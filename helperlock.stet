@@ -48,8 +48,8 @@ pub unique type Worker<J: Task> {
     hold_within,
     hold_shared,
     hold_shared_within,
-    run_holding,
-    run_sharing,
+    run_hold,
+    run_shared_hold,
     run_on_record,
   ] { identical(@context, old @context) }
 
@@ -90,10 +90,7 @@ pub fn Worker.brief<J: Task, T: Guarded>(edit self, lock: Lock<T>, request: T.Re
     fails OutOfOrder uses Locks, Regions, tasks {
   claim fails == not (old self).may_take(lock)
 
-  order.check(@context.last_held, lock.position())
-  @lookout.before_call(lock.position(), @threads, () => Regions<J>.now(@number))
-  if take Locks<T>.apply(lock.index, @asker(), request) is :got(reply) { return reply }
-  @wait_to_apply(lock, request, NoLimit {}) else panic("there's no limit")
+  @run_brief(lock, request, NoLimit {})
 }
 
 // The same as `brief`, but it gives up if it hasn't got the lock within `limit` of the call, and
@@ -107,29 +104,7 @@ pub fn Worker.brief_within<J: Task, T: Guarded>(
 ) -> T.Reply fails OutOfOrder | Busy uses Locks, Regions, Clock, tasks {
   claim (fails OutOfOrder) == not (old self).may_take(lock)
 
-  order.check(@context.last_held, lock.position())
-  patience = WaitLimit.begin(limit, @number, lock.position())
-  @lookout.before_limited_call(lock.position(), @threads, patience.start)
-  reply: T.Reply? = if take Locks<T>.apply(lock.index, @asker(), request) is :got(prompt) {
-    some(prompt)
-  } else {
-    @wait_to_apply(lock, request, patience)
-  }
-
-  patience.end()
-  reply else fail lock.busy()
-}
-
-fn Lock.busy(self) -> Busy { Busy { wanted: @position() } }
-
-fn Worker.wait_to_apply<J: Task, T: Guarded>(
-  edit self,
-  lock: Lock<T>,
-  request: T.Request,
-  patience: any Patience,
-) -> T.Reply? {
-  // allow(may-not-terminate): a task that's run during the wait can only ask for later locks.
-  @wait_for(lock, :writer, patience, asker => Locks<T>.apply(lock.index, asker, request))
+  @run_brief(lock, request, WaitLimit.new(limit, @number, lock.position()))
 }
 
 // Holds the lock for as long as `job` runs, and lends it the lock's value. Threads that ask for the
@@ -144,15 +119,7 @@ pub inline fn Worker.hold<J: Task, T: Guarded, R: Owned, E>(
   claim if not (old self).may_take(lock) { fails }
   claim @context.last_held == old @context.last_held
 
-  order.check(@context.last_held, lock.position())
-  hold = Hold.new(@context.board)
-  taken = if take Locks<T>.take_out(lock.index, @asker(), hold) is :got(free) {
-    free
-  } else {
-    @wait_to_take_out(lock, hold, NoLimit {}) else panic("there's no limit")
-  }
-
-  @run_holding(lock, hold, taken.into_value(), job)
+  @run_hold(lock, NoLimit {}, job)
 }
 
 // The same as `hold`, but it gives up as `brief_within` does, and the job is then never run. A job
@@ -166,17 +133,7 @@ pub inline fn Worker.hold_within<J: Task, T: Guarded, R: Owned, E>(
   claim if not (old self).may_take(lock) { fails }
   claim @context.last_held == old @context.last_held
 
-  order.check(@context.last_held, lock.position())
-  patience = WaitLimit.begin(limit, @number, lock.position())
-  hold = Hold.new(@context.board)
-  taken = if take Locks<T>.take_out(lock.index, @asker(), hold) is :got(free) {
-    some(free)
-  } else {
-    @wait_to_take_out(lock, hold, patience)
-  }
-
-  patience.end()
-  @run_holding(lock, hold, (taken else fail lock.busy()).into_value(), job)
+  @run_hold(lock, WaitLimit.new(limit, @number, lock.position()), job)
 }
 
 // Holds the lock together with any other readers for as long as `job` runs, and lends it the lock's
@@ -192,15 +149,7 @@ pub fn Worker.hold_shared<J: Task, T: Guarded + Copy, R: Owned, E>(
   claim if not (old self).may_take(lock) { fails }
   claim @context.last_held == old @context.last_held
 
-  order.check(@context.last_held, lock.position())
-  hold = Hold.new(@context.board, is_shared: true)
-  value = if take Locks<T>.share(lock.index, @asker(), hold, sharing.thaw()) is :got(lent) {
-    lent
-  } else {
-    @wait_to_share(lock, hold, NoLimit {}) else panic("there's no limit")
-  }
-
-  @run_sharing(lock, hold, value, job)
+  @run_shared_hold(lock, NoLimit {}, job)
 }
 
 // The same as `hold_shared`, but it gives up as `hold_within` does.
@@ -213,17 +162,7 @@ pub fn Worker.hold_shared_within<J: Task, T: Guarded + Copy, R: Owned, E>(
   claim if not (old self).may_take(lock) { fails }
   claim @context.last_held == old @context.last_held
 
-  order.check(@context.last_held, lock.position())
-  patience = WaitLimit.begin(limit, @number, lock.position())
-  hold = Hold.new(@context.board, is_shared: true)
-  value = if take Locks<T>.share(lock.index, @asker(), hold, sharing.thaw()) is :got(lent) {
-    some(lent)
-  } else {
-    @wait_to_share(lock, hold, patience)
-  }
-
-  patience.end()
-  @run_sharing(lock, hold, value else fail lock.busy(), job)
+  @run_shared_hold(lock, WaitLimit.new(limit, @number, lock.position()), job)
 }
 
 spec fn Worker.may_take<J: Task, T: Guarded>(self, lock: Lock<T>) -> Bool {
@@ -234,23 +173,43 @@ spec fn Worker.may_take<J: Task, T: Guarded>(self, lock: Lock<T>) -> Bool {
   }
 }
 
-fn Worker.wait_to_take_out<J: Task, T: Guarded>(
+// The rest of each call is the same with or without a limit. It's inline, both for speed and so
+// that the claims above can be proved of a program's own jobs.
+
+inline fn Worker.run_brief<J: Task, T: Guarded, P: Patience>(
   edit self,
   lock: Lock<T>,
-  hold: Hold,
-  patience: any Patience,
-) -> Contents<T>? {
-  @wait_for(lock, :writer, patience, asker => Locks<T>.take_out(lock.index, asker, hold))
+  request: T.Request,
+  patience: P,
+) -> T.Reply fails OutOfOrder | P.Failure {
+  claim (fails OutOfOrder) == not (old self).may_take(lock)
+
+  order.check(@context.last_held, lock.position())
+  patience.while_asking(() => {
+    // Only a brief section runs under the underlying lock, where a wait has no limit, so only that
+    // has to let late calls go first. A hold leaves it at once, and its waiters can then give up.
+    patience.let_late_calls_pass(edit @lookout, lock.position(), @threads, () => {
+      Regions<J>.now(@number)
+    })
+
+    // allow(may-not-terminate): a task that's run during the wait can only ask for later locks.
+    @acquire(lock, :writer, patience, asker => Locks<T>.apply(lock.index, asker, request))
+  })
 }
 
-// Runs a job that has got the lock, with its hold on record, and then releases the lock.
-inline fn Worker.run_holding<J: Task, T: Guarded, R: Owned, E>(
+inline fn Worker.run_hold<J: Task, T: Guarded, P: Patience, R: Owned, E>(
   edit self,
   lock: Lock<T>,
-  hold: Hold,
-  take value: T,
+  patience: P,
   job: fn(edit Worker<J>, edit T) -> R fails E,
-) -> R fails E {
+) -> R fails E | OutOfOrder | P.Failure {
+  order.check(@context.last_held, lock.position())
+  hold = Hold.new(@context.board)
+  taken = patience.while_asking(() => {
+    @acquire(lock, :writer, patience, asker => Locks<T>.take_out(lock.index, asker, hold))
+  })
+
+  var value = taken.into_value()
   result = @run_on_record(lock, hold, holder => job(edit holder, edit value)) catch failure {
     release(lock, value)
     fail failure
@@ -264,27 +223,23 @@ inline fn release<T: Guarded>(lock: Lock<T>, take value: T) {
   ring(Locks<T>.put_back(lock.index, value))
 }
 
-fn Worker.wait_to_share<J: Task, T: Guarded + Copy>(
+inline fn Worker.run_shared_hold<J: Task, T: Guarded + Copy, P: Patience, R: Owned, E>(
   edit self,
   lock: Lock<T>,
-  hold: Hold,
-  patience: any Patience,
-) -> Frozen<T>? {
-  @wait_for(
-    lock,
-    :reader(hold),
-    patience,
-    asker => Locks<T>.share(lock.index, asker, hold, sharing.thaw()),
-  )
-}
-
-inline fn Worker.run_sharing<J: Task, T: Guarded, R: Owned, E>(
-  edit self,
-  lock: Lock<T>,
-  hold: Hold,
-  take value: Frozen<T>,
+  patience: P,
   job: fn(edit Worker<J>, Frozen<T>) -> R fails E,
-) -> R fails E {
+) -> R fails E | OutOfOrder | P.Failure {
+  order.check(@context.last_held, lock.position())
+  hold = Hold.new(@context.board, is_shared: true)
+  value = patience.while_asking(() => {
+    @acquire(
+      lock,
+      :reader(hold),
+      patience,
+      asker => Locks<T>.share(lock.index, asker, hold, sharing.thaw()),
+    )
+  })
+
   result = @run_on_record(lock, hold, reader => job(edit reader, value)) catch failure {
     release_shared(lock, hold, value)
     fail failure

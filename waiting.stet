@@ -24,33 +24,45 @@ const nanoseconds_between_looks = 12_000
 const busy_asks_per_look = 60
 const most_slack = 2 * busy_asks_per_look
 
-// Returns what `ask` gets from the lock, or none if it has got nothing when there's no time left.
-fn Worker.wait_for<J: Task, T: Guarded, V: Owned>(
+// Returns what `ask` gets from the lock. The first try is inline, since most calls need no other.
+inline fn Worker.acquire<J: Task, T: Guarded, P: Patience, V: Owned>(
   edit self,
   lock: Lock<T>,
   access: Access,
-  patience: any Patience,
+  patience: P,
   ask: fn(Asker) -> Attempt<V>,
-) -> V? {
-  var left = patience.time_left()
+) -> V fails P.Failure {
+  // With an `else` in place of this return, a value that's a large array is moved once more.
+  if take ask(@asker()) is :got(value) { return value }
+  @wait_for(lock, access, patience, ask)
+}
+
+fn Worker.wait_for<J: Task, T: Guarded, P: Patience, V: Owned>(
+  edit self,
+  lock: Lock<T>,
+  access: Access,
+  patience: P,
+  ask: fn(Asker) -> Attempt<V>,
+) -> V fails P.Failure {
+  var timeout = patience.timeout()
 
   // A holder that's turned away lets the line move up, for as long as it could take to empty. If
   // holders joined it instead it might never empty, and every few sections would cost a wake.
   for _ in 0..@threads {
-    if left == 0s { break }
+    if timeout is not none { break }
     match take @try_briefly(ask) {
       :got(value) => return value
       :turned_away if @asker().standing is :holder => give_way(lock, patience)
       :held | :turned_away => break
     }
 
-    left = patience.time_left()
+    timeout = patience.timeout()
   }
 
   asker = @asker()
-  if left == 0s {
+  if take timeout is some(busy) {
     // The last try ignores turns, since the thread whose turn it is may no longer want the lock.
-    :got(value) = take ask(Asker { ..asker, has_own_core: true }) else return none
+    :got(value) = take ask(Asker { ..asker, has_own_core: true }) else fail busy
     return value
   }
 
@@ -64,9 +76,9 @@ fn Worker.wait_for<J: Task, T: Guarded, V: Owned>(
     has_limit,
   )
   waiter = Waiter { bell, access, has_limit }
-  (role, value) = take @wait_in_line(lock, waiter, patience, ask) else {
+  (role, value) = @wait_in_line(lock, waiter, patience, ask) catch busy {
     ring_all(Locks<T>.give_up(lock.index, waiter))
-    return none
+    fail busy
   }
 
   if role is not :collect { ring(Locks<T>.leave_line(lock.index, u8(@number))) }
@@ -74,21 +86,21 @@ fn Worker.wait_for<J: Task, T: Guarded, V: Owned>(
 }
 
 // Does as the lock says until `ask` gets something, and returns that with the waiter's last role.
-// Returns none if it runs out of time.
-fn Worker.wait_in_line<J: Task, T: Guarded, V: Owned>(
+fn Worker.wait_in_line<J: Task, T: Guarded, P: Patience, V: Owned>(
   edit self,
   lock: Lock<T>,
   waiter: Waiter,
-  patience: any Patience,
+  patience: P,
   ask: fn(Asker) -> Attempt<V>,
-) -> (Role, V)? {
+) -> (Role, V) fails P.Failure {
   (asker, bell) = (@asker(), waiter.bell)
   var may_cut_in = asker.standing is :holder or asker.has_own_core, has_helped = false
   loop {
-    left = patience.time_left()
+    timeout = patience.timeout()
+    has_time = timeout is none
     role = Locks<T>.role_of(lock.index, bell)
     match role {
-      :sleep | :help(_) | :stand_by(_) if left == 0s => return none
+      :sleep | :help(_) | :stand_by(_) if take timeout is some(busy) => fail busy
       :sleep =>
         _ = patience.wait_until(bell, forever, () => Locks<T>.role_of(lock.index, bell) != :sleep)
       :help(holder) | :stand_by(holder) if patience.has_limit() =>
@@ -101,7 +113,7 @@ fn Worker.wait_in_line<J: Task, T: Guarded, V: Owned>(
         @help_holder(lock, waiter, holder)
       }
       :stand_by(holder) => @stand_by(lock, bell, holder)
-      :watch if not may_cut_in and left > 0s => {
+      :watch if not may_cut_in and has_time => {
         @watch_turn(lock)
         may_cut_in = true
       }
