@@ -437,7 +437,7 @@ pub fn Board.stop_listening(edit self, bell: Bell) {
 
 // Returns the bells to ring for a region that has just been opened, which are no longer listed.
 // Listeners with one blocker can stand in for each other, so it takes only one of them for each
-// task, and one more, since one may just be standing by. A reader's listeners are all taken, since
+// task, and one more, since one may only time the tasks. A reader's listeners are all taken, since
 // another reader may be calling the same ones.
 pub fn Board.call_listeners(edit self, id: RegionId) -> List<Bell> {
   // Nobody is forgotten, and each blocker that the region is inside gets someone to help.

@@ -13,23 +13,23 @@ Nothing is Guarded {
 // got, up to 100. `is_seen` says whether a hold lasts until the waiter has asked what to do next.
 fn holds_ahead_of_waiter(standing: fn() -> Standing, is_seen: fn() -> Bool) -> Int {
   var cell = LockCell<Nothing> { index: 0, contents: :free(Nothing {}) }
-  waiter = Asker { worker: 0, standing: :first_in_line, has_own_core: true }
-  bell = cell.line_up(:writer).bell
+  first = Asker { worker: 0, standing: :first_in_line, has_own_core: true }
+  waiter = cell.line_up(:writer)
   for holds in 0..100 {
-    expect cell.role_of(0, bell) == :ask
+    expect cell.role_of(0, waiter) == :ask
     rival = Asker { worker: 1, standing: standing(), has_own_core: true }
     :got(taken) = take cell.take_out(0, rival, Hold.new(1)) else {
-      expect cell.apply(0, waiter, true) == :got(true)
+      expect cell.apply(0, first, true) == :got(true)
       return holds
     }
 
     if holds % 2 == 0 {
-      expect cell.apply(0, waiter, true) is :held
+      expect cell.apply(0, first, true) is :held
     } else {
-      expect cell.take_out(0, waiter, Hold.new(0)) is :held
+      expect cell.take_out(0, first, Hold.new(0)) is :held
     }
 
-    if is_seen() { _ = cell.role_of(0, bell) }
+    if is_seen() { _ = cell.role_of(0, waiter) }
     _ = cell.put_back(0, taken.into_value())
   }
 
@@ -62,10 +62,10 @@ test "a lock's turns go on after a busy one, and stop after an idle one" {
     _ = cell.apply(0, Asker { worker: u8(use % 2), standing: :newcomer, has_own_core: false }, true)
   }
 
-  bell = cell.line_up(:writer, has_core_each: false).bell
-  expect cell.role_of(0, bell) == :watch
+  waiter = cell.line_up(:writer, has_core_each: false)
+  expect cell.role_of(0, waiter) == :watch
   cell.note_turn(0, was_busy)
-  expect cell.role_of(0, bell) == if was_busy { :watch } else { :ask }
+  expect cell.role_of(0, waiter) == if was_busy { :watch } else { :ask }
 }
 
 fn asker_of(standing: Standing) -> Asker { Asker { worker: 0, standing, has_own_core: true } }
@@ -82,7 +82,7 @@ fn LockCell.line_up(
   has_core_each: Bool = true,
   has_limit: Bool = false,
 ) -> Waiter {
-  Waiter { bell: @join_line(0, Bell.new(), access, 3, has_core_each, has_limit), access, has_limit }
+  @join_line(0, Bell.new(), access, 3, has_core_each, has_limit)
 }
 
 test "each reader that leaves is one of the holds that the first waiter may miss" {
@@ -90,12 +90,12 @@ test "each reader that leaves is one of the holds that the first waiter may miss
   var cell = LockCell<Nothing> { index: 0, contents: :free(Nothing {}) }
   holds = List.filled_by(count, board => Hold.new(board))
   for hold in holds { expect cell.let_read(:newcomer, hold) }
-  bell = cell.line_up(:writer).bell
-  expect cell.role_of(0, bell) is :help(_)
+  waiter = cell.line_up(:writer)
+  expect cell.role_of(0, waiter) is :help(_)
 
   for at, hold in holds {
     expect not cell.let_read(each(Standing.newcomer, Standing.holder), Hold.new(9))
-    expect cell.stop_sharing(0, hold) == if at == count - 1 { bell } else { none }
+    expect cell.stop_sharing(0, hold) == if at == count - 1 { waiter.bell } else { none }
   }
 
   expect cell.let_read(:newcomer, Hold.new(9)) == (count < 4)
@@ -104,17 +104,18 @@ test "each reader that leaves is one of the holds that the first waiter may miss
 test "readers in line join a reader that got in ahead of them, and don't help it" {
   var cell = LockCell<Nothing> { index: 0, contents: :free(Nothing {}) }
   accesses = [reader_on(0), reader_on(1), Access.writer, reader_on(3)]
-  bells = accesses.map(access => cell.line_up(access).bell)
+  waiters = accesses.map(access => cell.line_up(access))
   passer = Hold.new(9)
   expect cell.let_read(:holder, passer)
 
   for at in 0..2 {
-    expect bells[at..].map(bell => cell.role_of(0, bell))
+    expect waiters[at..].map(waiter => cell.role_of(0, waiter))
       == [Role.ask] + List.filled(3 - at, Role.sleep)
-    expect cell.let_read(:first_in_line, Hold.new(at)) and cell.leave_line(0, 0) == bells[at + 1]
+    expect cell.let_read(:first_in_line, Hold.new(at))
+      and cell.leave_line(0, 0) == waiters[at + 1].bell
   }
 
-  expect cell.role_of(0, bells[2]) == :help(passer)
+  expect cell.role_of(0, waiters[2]) == :help(passer)
 }
 
 test "a reader doesn't wait for a writer's turn to end" {
@@ -131,8 +132,8 @@ test "a reader doesn't wait for a writer's turn to end" {
     _ = cell.stop_sharing(0, hold)
   }
 
-  bell = cell.line_up(reader_on(2), has_core_each: false).bell
-  expect cell.role_of(0, bell) == :ask
+  waiter = cell.line_up(reader_on(2), has_core_each: false)
+  expect cell.role_of(0, waiter) == :ask
 }
 
 test "readers are let in when the writer ahead gives up, and the next writer helps them too" {
@@ -141,11 +142,11 @@ test "readers are let in when the writer ahead gives up, and the next writer hel
   expect cell.let_read(:newcomer, holds[0])
   accesses: List<Access> = [:writer, :reader(holds[1]), :reader(holds[2]), :writer, reader_on(3)]
   waiters = accesses.map(access => cell.line_up(access))
-  expect cell.role_of(0, waiters[0].bell) == :help(holds[0])
+  expect cell.role_of(0, waiters[0]) == :help(holds[0])
 
   woken = cell.give_up(0, waiters[0])
   expect waiters[1..4].all(waiter => woken.has(waiter.bell))
-  expect waiters[1..].map(waiter => cell.role_of(0, waiter.bell))
+  expect waiters[1..].map(waiter => cell.role_of(0, waiter))
     == [Role.collect, Role.collect, Role.help(holds[2]), Role.sleep]
   expect cell.holds_of(0, holds[2]) == holds
 
@@ -153,7 +154,7 @@ test "readers are let in when the writer ahead gives up, and the next writer hel
   expect cell.stop_sharing(0, holds[0]) is none
   expect cell.let_read(:first_in_line, holds[1]) and cell.stop_sharing(0, holds[1]) is none
   expect cell.give_up(0, waiters[2]) == [waiters[3].bell]
-  expect cell.role_of(0, waiters[3].bell) == :ask
+  expect cell.role_of(0, waiters[3]) == :ask
 }
 
 test "a reader isn't let in to a lock that's free, or that a writer has" {
@@ -163,7 +164,7 @@ test "a reader isn't let in to a lock that's free, or that a writer has" {
   if is_held { _ = cell.take_out(0, asker_of(:newcomer), earlier) }
   (writer, reader) = (cell.line_up(:writer), cell.line_up(reader_on(1)))
   expect cell.give_up(0, writer).has(reader.bell)
-  expect cell.role_of(0, reader.bell) == if is_held { :help(earlier) } else { :ask }
+  expect cell.role_of(0, reader) == if is_held { :help(earlier) } else { :ask }
 }
 
 test "holders that have given way are woken when the first waiter gives up, or the second" {

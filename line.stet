@@ -72,9 +72,15 @@ data CurrentHold {
   pace_before_raise: Int = 0,
 }
 
-// What a waiter should do about a lock that's held. One that stands by either has a limit, or would
-// be a helper too many, and reports the tasks' pace in case it's needed after all.
-pub type Duty = sleep | help | stand_by
+// What a waiter should do about a lock that's held.
+pub type Duty =
+  // It hasn't been called yet.
+  | sleep
+  | help
+  // It would be a helper too many, so it reports the tasks' pace in case it's needed after all.
+  | time_tasks
+  // It has a wait limit, so it passes the call on to the next waiter that has none.
+  | wait_without_helping
 
 pub fn Line.new() -> Line { Line {} }
 
@@ -119,7 +125,7 @@ pub fn Line.reopening_bell(self) -> Bell? {
 
 fn Line.waiter_at(self, place: Size) -> Bell? { @waiters.get(place)?.bell }
 
-// Returns the new waiter's bell. That's `spare` if nobody has ever waited here.
+// Returns the new waiter. Its bell is `spare` if nobody has ever waited here.
 pub fn Line.join(
   edit self,
   spare: Bell,
@@ -127,18 +133,19 @@ pub fn Line.join(
   usual_helpers: Size,
   has_core_each: Bool,
   has_limit: Bool = false,
-) -> Bell {
-  claim @waiters == old @waiters + [Waiter { bell: result, access, has_limit }]
-  claim every waiter in old @waiters { waiter.bell != result }
+) -> Waiter {
+  claim @waiters == old @waiters + [result]
+  claim result.access == access and result.has_limit == has_limit
+  claim every waiter in old @waiters { waiter.bell != result.bell }
   claim @size == old @size + 1 and @has_core_each == has_core_each
 
-  bell = @next_bell else spare
-  @next_bell = bell.after(1)
+  waiter = Waiter { bell: @next_bell else spare, access, has_limit }
+  @next_bell = waiter.bell.after(1)
   @size += 1
-  @waiters.push(Waiter { bell, access, has_limit })
+  @waiters.push(waiter)
   @usual_helpers = usual_helpers
   @has_core_each = has_core_each
-  bell
+  waiter
 }
 
 pub fn Line.is_first(self, waiter: Bell) -> Bool { @first() == waiter }
@@ -190,15 +197,16 @@ pub fn Line.relying_on(self, place: Size) -> List<Bell> {
   bells
 }
 
-pub fn Line.duty_of(edit self, waiter: Bell) -> Duty {
-  place = @place_of(waiter) else panic("a waiter is in the line")
+pub fn Line.duty_of(edit self, waiter: Waiter) -> Duty {
+  place = @place_of(waiter.bell) else panic("a waiter is in the line")
 
   // Until the first waiter has seen the hold, that may be its own, and it's about to leave the
   // line.
-  if place > @hold.front and not (@hold.is_awaited and @next_to_help() == waiter) { return :sleep }
+  is_called = place <= @hold.front or (@hold.is_awaited and @next_to_help() == waiter.bell)
+  if not is_called { return :sleep }
   @hold.is_awaited = true
-  is_needed = @helpers_before(place) < max(@usual_helpers, @hold.raised_limit)
-  if is_needed and not @waiters[place].has_limit { :help } else { :stand_by }
+  if waiter.has_limit { return :wait_without_helping }
+  if @helpers_before(place) < max(@usual_helpers, @hold.raised_limit) { :help } else { :time_tasks }
 }
 
 fn Line.helpers_before(self, place: Size) -> Size {

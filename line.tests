@@ -1,4 +1,4 @@
-fn Line.fill(edit self, count: Size) -> List<Bell> {
+fn Line.fill(edit self, count: Size) -> List<Waiter> {
   List.filled_by(count, _ => @join(Bell.new(), :writer, usual_helpers: 3, has_core_each: false))
 }
 
@@ -6,7 +6,7 @@ test "it serves waiters as a queue does, and never gives two the same bell" (joi
   var line = Line.new(), plain = Deque<Bell>(), given = List<Bell>()
   for is_join in joins {
     if is_join or plain.is_empty() {
-      bell = line.fill(1)[0]
+      bell = line.fill(1)[0].bell
       expect not given.has(bell)
       given.push(bell)
       plain.push_back(bell)
@@ -21,27 +21,27 @@ test "it serves waiters as a queue does, and never gives two the same bell" (joi
 
 test "each helper that finds work calls one more, until the hold ends" {
   var line = Line.new()
-  bells = line.fill(3)
-  expect bells.map(bell => line.duty_of(bell)) == [:help, :sleep, :sleep]
-  expect line.recruit(bells[0]) == bells[1] and line.recruit(bells[0]) is none
-  expect bells.map(bell => line.duty_of(bell)) == [:help, :help, :sleep]
+  waiters = line.fill(3)
+  expect waiters.map(waiter => line.duty_of(waiter)) == [:help, :sleep, :sleep]
+  expect line.recruit(waiters[0].bell) == waiters[1].bell and line.recruit(waiters[0].bell) is none
+  expect waiters.map(waiter => line.duty_of(waiter)) == [:help, :help, :sleep]
 
-  expect line.end_hold() == bells[0]
-  expect bells.map(bell => line.duty_of(bell)) == [:help, :sleep, :sleep]
+  expect line.end_hold() == waiters[0].bell
+  expect waiters.map(waiter => line.duty_of(waiter)) == [:help, :sleep, :sleep]
 }
 
 test "newcomers go after a hold's helpers, and after all who sat through a long one" {
   (has_helper, is_long, owed) = each((false, false, 0), (true, false, 1), (false, true, 3))
   var line = Line.new()
-  bells = line.fill(3)
-  _ = line.duty_of(bells[0])
-  if has_helper { _ = line.recruit(bells[0]) }
+  waiters = line.fill(3)
+  _ = line.duty_of(waiters[0])
+  if has_helper { _ = line.recruit(waiters[0].bell) }
   if is_long { line.note_long_hold() }
   _ = line.end_hold()
 
   for served in 0..3 {
     expect line.is_open_to_newcomers() == (served >= owed)
-    expect line.advance() == bells.get(served + 1)
+    expect line.advance() == waiters.get(served + 1)?.bell
   }
 
   expect line.is_open_to_newcomers()
@@ -58,16 +58,16 @@ test "helpers beyond the cores' worth are only called while that looks useful" {
 
   (paces, helpers) = cases[each(0..5)]
   var line = Line.new()
-  bells = line.fill(40)
+  waiters = line.fill(40)
   for at in 0..=paces.size {
-    for bell in bells {
-      if line.duty_of(bell) is :help { _ = line.recruit(bell) }
+    for waiter in waiters {
+      if line.duty_of(waiter) is :help { _ = line.recruit(waiter.bell) }
     }
 
     if at < paces.size { line.note_pace(paces[at]) }
   }
 
-  expect bells.find_where(bell => line.duty_of(bell) is :stand_by) == helpers
+  expect waiters.find_where(waiter => line.duty_of(waiter) is :time_tasks) == helpers
 }
 
 test "holders pass each waiter four times, and are woken once it's served" {
@@ -87,7 +87,7 @@ test "whoever leaves, the rest keep their order, and no bell is given twice" (st
   var line = Line.new(), plain = List<Bell>(), given = List<Bell>()
   for step in steps {
     if step % 2 == 0 or plain.is_empty() {
-      bell = line.fill(1)[0]
+      bell = line.fill(1)[0].bell
       expect not given.has(bell)
       given.push(bell)
       plain.push(bell)
@@ -105,13 +105,13 @@ test "whoever leaves, the rest keep their order, and no bell is given twice" (st
 
 test "when a helper leaves, or the one that's next to help, the duties move up" {
   place = each(0..6)
-  var line = Line.new(), bells = line.fill(6)
-  for bell in bells[..2] { _ = (line.duty_of(bell), line.recruit(bell)) }
+  var line = Line.new(), waiters = line.fill(6)
+  for waiter in waiters[..2] { _ = (line.duty_of(waiter), line.recruit(waiter.bell)) }
   line.remove(place)
-  _ = bells.remove(place)
+  _ = waiters.remove(place)
 
   called = if place < 2 { 2 } else { 3 }
-  expect bells.map(bell => line.duty_of(bell))
+  expect waiters.map(waiter => line.duty_of(waiter))
     == List.filled(called, Duty.help) + List.filled(5 - called, Duty.sleep)
 }
 
@@ -146,16 +146,16 @@ test "a line that has emptied during a hold owes nothing for it" {
 
 test "waiters with a limit are passed over for helpers, once the first has seen the hold" {
   var line = Line.new()
-  bells = [true, true, false, true, false, false, false, false].map(has_limit => {
+  waiters = [true, true, false, true, false, false, false, false].map(has_limit => {
     line.join(Bell.new(), :writer, usual_helpers: 3, has_core_each: false, has_limit)
   })
 
-  expect line.duty_of(bells[2]) is :sleep and line.duty_of(bells[0]) is :stand_by
+  expect line.duty_of(waiters[2]) is :sleep and line.duty_of(waiters[0]) is :wait_without_helping
   for place in [2, 4, 5] {
-    expect line.next_to_help() == bells[place] and line.duty_of(bells[place]) is :help
-    expect line.recruit(bells[place]) == bells[place + 1]
+    expect line.next_to_help() == waiters[place].bell and line.duty_of(waiters[place]) is :help
+    expect line.recruit(waiters[place].bell) == waiters[place + 1].bell
   }
 
-  expect line.duty_of(bells[6]) is :stand_by and line.duty_of(bells[7]) is :sleep
-  expect line.end_hold() == bells[0] and line.owed == 6
+  expect line.duty_of(waiters[6]) is :time_tasks and line.duty_of(waiters[7]) is :sleep
+  expect line.end_hold() == waiters[0].bell and line.owed == 6
 }

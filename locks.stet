@@ -40,10 +40,13 @@ pub port Locks<T: Guarded> {
     usual_helpers: Size,
     has_core_each: Bool,
     has_limit: Bool,
-  ) -> Bell
+  ) -> Waiter
+    claim result.access == access and result.has_limit == has_limit
+
+  internal role_of(index: Int, waiter: Waiter) -> Role
+    claim if waiter.has_limit { result is not :help(_) | :time_tasks(_) }
 
   internal reopening_bell(index: Int) -> Bell?
-  internal role_of(index: Int, waiter: Bell) -> Role
   internal holds_of(index: Int, holder: Hold) -> List<Hold>
   internal may_be_let_in(index: Int, reader: Bell) -> Bool
   internal recruit(index: Int, finder: Bell) -> Bell?
@@ -66,9 +69,18 @@ internal data Activity { asks: Int, is_held: Bool }
 // What came of asking for a lock. A lock that's free turns a thread away if others come first.
 internal type Attempt<V: Owned> = got(V) | held | turned_away
 
-// What a thread in a lock's line should do next. A reader that has been let in is no longer in the
-// line, and only has to `collect` the value.
-internal type Role = sleep | ask | watch | help(Hold) | stand_by(Hold) | collect
+// What a thread in a lock's line should do next.
+internal type Role =
+  | sleep
+  // It's first, and could have the lock. If it's to watch, another thread's turn may end first.
+  | ask
+  | watch
+  // These are its Duty toward the hold that blocks the line.
+  | help(Hold)
+  | time_tasks(Hold)
+  | wait_without_helping(Hold)
+  // It's a reader that has been let in, so it's no longer in the line, and only needs the value.
+  | collect
 
 // Puts each value under a lock of its own, so that `Lock<T>.at(i)` guards `values[i]`.
 pub fn guard<T: Guarded>(take values: List<T>) -> List<LockCell<T>> uses nothing {
@@ -286,9 +298,9 @@ pub LockCell<T> is Locks<T> {
     usual_helpers: Size,
     has_core_each: Bool,
     has_limit: Bool,
-  ) -> Bell {
+  ) -> Waiter {
     claim @line.has_core_each == has_core_each
-    claim @line.waiters == old @line.waiters + [Waiter { bell: result, access, has_limit }]
+    claim @line.waiters == old @line.waiters + [result]
 
     @line.join(spare, access, usual_helpers, has_core_each, has_limit)
   }
@@ -300,27 +312,29 @@ pub LockCell<T> is Locks<T> {
     if @contents.is_free() { @line.reopening_bell() } else { none }
   }
 
-  fn role_of(edit self, _index: Int, waiter: Bell) -> Role {
+  fn role_of(edit self, _index: Int, waiter: Waiter) -> Role {
     spec is_reader_first = old @line.size > 0 and (old @line.waiters)[0].access is :reader(_)
     spec is_blocked =
       old @contents is :held_by(_) or ((old @contents).is_in_use() and not is_reader_first)
 
     // Only the first waiter may ask ahead of the line, and it never sleeps while it could get in.
-    claim (result is :ask | :watch) == (not is_blocked and @line.first() == waiter)
+    claim (result is :ask | :watch) == (not is_blocked and @line.first() == waiter.bell)
     claim if is_reader_first { result is not :watch }
-    claim (result is :collect) == ((old @line).place_of(waiter) is none)
+    claim (result is :collect) == ((old @line).place_of(waiter.bell) is none)
 
     // If it waits for a hold, the end of that hold will wake it.
-    claim if is_blocked and @line.first() == waiter { result is not :sleep and @line.awaits_hold() }
+    claim if is_blocked and @line.first() == waiter.bell {
+      result is not :sleep and @line.awaits_hold()
+    }
 
     // A waiter only helps the hold that blocks it, so it only helps readers from behind a writer.
-    claim if result is :help(holder) | :stand_by(holder) {
+    claim if result is :help(holder) | :time_tasks(holder) | :wait_without_helping(holder) {
       is_blocked and @contents.holder() == holder
     }
 
-    if @line.place_of(waiter) is none { return :collect }
+    if @line.place_of(waiter.bell) is none { return :collect }
     holder = @first_waiters_blocker() else {
-      if not @line.is_first(waiter) { return :sleep }
+      if not @line.is_first(waiter.bell) { return :sleep }
       if @line.is_reader_first() { return :ask }
       return if @turns.whose is not none and @line.is_open_to_newcomers() { :watch } else { :ask }
     }
@@ -328,7 +342,8 @@ pub LockCell<T> is Locks<T> {
     match @line.duty_of(waiter) {
       :sleep => :sleep
       :help => :help(holder)
-      :stand_by => :stand_by(holder)
+      :time_tasks => :time_tasks(holder)
+      :wait_without_helping => :wait_without_helping(holder)
     }
   }
 

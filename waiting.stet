@@ -6,6 +6,7 @@ part of helperlock
 const nanoseconds_before_tries = [200, 200, 400, 400, 800, 800, 1600, 1600, 1600, 1600]
 
 // Once a waiter has sat through this much of a hold, its whole line is served before any newcomer.
+// Tasks are timed for this long too, and `Line.note_pace` takes it to be a millisecond.
 const long_hold = 1ms
 
 // A waiter waits this long before it first helps readers. That gives the helper that called it the
@@ -66,16 +67,14 @@ fn Worker.wait_for<J: Task, T: Guarded, P: Patience, V: Owned>(
     return value
   }
 
-  has_limit = patience.has_limit()
-  bell = Locks<T>.join_line(
+  waiter = Locks<T>.join_line(
     lock.index,
     Bell.new(),
     access,
     max(@cores - 1, min_helpers),
     asker.has_own_core,
-    has_limit,
+    patience.has_limit(),
   )
-  waiter = Waiter { bell, access, has_limit }
   (role, value) = @wait_in_line(lock, waiter, patience, ask) catch busy {
     ring_all(Locks<T>.give_up(lock.index, waiter))
     fail busy
@@ -93,18 +92,16 @@ fn Worker.wait_in_line<J: Task, T: Guarded, P: Patience, V: Owned>(
   patience: P,
   ask: fn(Asker) -> Attempt<V>,
 ) -> (Role, V) fails P.Failure {
-  (asker, bell) = (@asker(), waiter.bell)
+  asker = @asker()
   var may_cut_in = asker.standing is :holder or asker.has_own_core, has_helped = false
   loop {
     timeout = patience.timeout()
     has_time = timeout is none
-    role = Locks<T>.role_of(lock.index, bell)
+    role = Locks<T>.role_of(lock.index, waiter)
     match role {
-      :sleep | :help(_) | :stand_by(_) if take timeout is some(busy) => fail busy
-      :sleep =>
-        _ = patience.wait_until(bell, forever, () => Locks<T>.role_of(lock.index, bell) != :sleep)
-      :help(holder) | :stand_by(holder) if patience.has_limit() =>
-        sit_out(lock, bell, role, holder, patience)
+      :sleep | :wait_without_helping(_) if take timeout is some(busy) => fail busy
+      :sleep => _ = wait_for_new_role(lock, waiter, role, patience, forever)
+      :wait_without_helping(holder) => wait_without_helping(lock, waiter, holder, patience)
       :help(holder) => {
         if holder.is_shared and not has_helped { @pause(nanoseconds_for_a_split) }
         has_helped = true
@@ -112,7 +109,7 @@ fn Worker.wait_in_line<J: Task, T: Guarded, P: Patience, V: Owned>(
         // allow(may-not-terminate): a task that's run here can only ask for later locks.
         @help_holder(lock, waiter, holder)
       }
-      :stand_by(holder) => @stand_by(lock, bell, holder)
+      :time_tasks(holder) => @time_tasks(lock, waiter, holder)
       :watch if not may_cut_in and has_time => {
         @watch_turn(lock)
         may_cut_in = true
@@ -167,48 +164,45 @@ fn Worker.watch_turn<J: Task, T: Guarded>(edit self, lock: Lock<T>) {
   Locks<T>.note_turn(lock.index, was_busy: slack > 0)
 }
 
-// What a waiter with a limit does in place of helping. It calls the next to help, and waits for a
-// change of role or its limit. It tells the lock if that takes long, as a helper would.
-fn sit_out<T: Guarded>(
+// Calls the next waiter that may help, and then sleeps until this one's role changes or its limit
+// passes.
+fn wait_without_helping<T: Guarded>(
   lock: Lock<T>,
-  bell: Bell,
-  role: Role,
+  waiter: Waiter,
   holder: Hold,
   patience: any Patience,
 ) {
+  role: Role = :wait_without_helping(holder)
   ring(Locks<T>.next_to_help(lock.index))
-  if patience.wait_until(bell, long_hold, () => Locks<T>.role_of(lock.index, bell) != role) {
-    return
+  if report_if_long(lock, holder, most => wait_for_new_role(lock, waiter, role, patience, most)) {
+    _ = wait_for_new_role(lock, waiter, role, patience, forever)
   }
-
-  Locks<T>.note_long_hold(lock.index, holder)
-  _ = patience.wait_until(bell, forever, () => Locks<T>.role_of(lock.index, bell) != role)
 }
 
 // Waits until the writer or one of the readers has tasks and runs those, or until this waiter's
 // role changes. It does if a reader joins while a writer is first in line, so `holds` misses none.
 fn Worker.help_holder<J: Task, T: Guarded>(edit self, lock: Lock<T>, waiter: Waiter, holder: Hold) {
   holds = Locks<T>.holds_of(lock.index, holder)
-  @sit_through(lock, waiter.bell, :help(holder), holder, holds)
+  @wait_for_task(lock, waiter, :help(holder), holder, holds)
 
   // Asking the lock after each task is slow, so only a reader that could be let in does.
   may_be_let_in = waiter.access is :reader(_)
     and holder.is_shared
     and Locks<T>.may_be_let_in(lock.index, waiter.bell)
-  if may_be_let_in and is_let_in(lock, waiter.bell) { return }
+  if may_be_let_in and is_let_in(lock, waiter) { return }
   (hold, first) = take start_a_task<J>(holds) else return
   ring(Locks<T>.recruit(lock.index, waiter.bell))
   var step: Step<J, J.Output> = :run(first)
   while take step is :run(assignment) {
     step = under_its_limits(copy @on_run_out, hold.board, assignment, next => {
       done = @carry_out(hold.board, next)
-      stops = may_be_let_in and is_let_in(lock, waiter.bell)
+      stops = may_be_let_in and is_let_in(lock, waiter)
       report<J>(hold.board, if stops { none } else { Blocker.hold(hold) }, done)
     })
   }
 }
 
-fn is_let_in<T: Guarded>(lock: Lock<T>, reader: Bell) -> Bool {
+fn is_let_in<T: Guarded>(lock: Lock<T>, reader: Waiter) -> Bool {
   Locks<T>.role_of(lock.index, reader) is :collect
 }
 
@@ -224,19 +218,19 @@ fn start_a_task<J: Task>(holds: [Hold]) -> (Hold, Assignment<J>)? {
 }
 
 // Waits until the hold has tasks, and then times them for a millisecond, unless its role changes.
-fn Worker.stand_by<J: Task, T: Guarded>(self, lock: Lock<T>, bell: Bell, holder: Hold) {
+fn Worker.time_tasks<J: Task, T: Guarded>(self, lock: Lock<T>, waiter: Waiter, holder: Hold) {
   // Having sat through that millisecond, the line goes before any newcomer.
   claim before Locks<T>.note_pace { Locks<T>.note_long_hold(lock.index, holder) called }
 
-  role: Role = :stand_by(holder)
+  role: Role = :time_tasks(holder)
   holds = Locks<T>.holds_of(lock.index, holder)
-  @sit_through(lock, bell, role, holder, holds)
+  @wait_for_task(lock, waiter, role, holder, holds)
   before = tasks_started<J>(holds)
-  if bell.wait_until(1ms, () => Locks<T>.role_of(lock.index, bell) != role) { return }
-  Locks<T>.note_long_hold(lock.index, holder)
+  is_long =
+    report_if_long(lock, holder, most => wait_for_new_role(lock, waiter, role, NoLimit {}, most))
 
   // A slow pace says nothing if the tasks have run out.
-  if @wait_for_task(lock, bell, role, holds, 0s) {
+  if is_long and @wait_for_task_within(lock, waiter, role, holds, 0s) {
     Locks<T>.note_pace(lock.index, holder, tasks_started<J>(holds) - before)
   }
 }
@@ -246,33 +240,57 @@ fn tasks_started<J: Task>(holds: [Hold]) -> Int {
   Set.of(holds.map(hold => hold.board)).keys().sum(board => Regions<J>.tasks_started(board))
 }
 
-// Waits for a task to run or a change of role, and tells the lock if that takes long.
-fn Worker.sit_through<J: Task, T: Guarded>(
+// Every wait for a hold begins with this. It gives `wait` the time that makes a hold long, and if
+// that runs out, tells the lock and returns true.
+inline fn report_if_long<T: Guarded>(
+  lock: Lock<T>,
+  holder: Hold,
+  wait: fn(Duration) -> Bool,
+) -> Bool {
+  if wait(long_hold) { return false }
+  Locks<T>.note_long_hold(lock.index, holder)
+  true
+}
+
+// Returns false if `most` passed with no change of role, and before the call's own limit.
+fn wait_for_new_role<T: Guarded>(
+  lock: Lock<T>,
+  waiter: Waiter,
+  role: Role,
+  patience: any Patience,
+  most: Duration,
+) -> Bool {
+  patience.wait_until(waiter.bell, most, () => Locks<T>.role_of(lock.index, waiter) != role)
+}
+
+// Waits for a task to run or a change of role, however long that takes.
+fn Worker.wait_for_task<J: Task, T: Guarded>(
   self,
   lock: Lock<T>,
-  bell: Bell,
+  waiter: Waiter,
   role: Role,
   holder: Hold,
   holds: [Hold],
 ) {
-  if @wait_for_task(lock, bell, role, holds, long_hold) { return }
-  Locks<T>.note_long_hold(lock.index, holder)
-  _ = @wait_for_task(lock, bell, role, holds, forever)
+  if report_if_long(lock, holder, most => @wait_for_task_within(lock, waiter, role, holds, most)) {
+    _ = @wait_for_task_within(lock, waiter, role, holds, forever)
+  }
 }
 
-// Returns false if `limit` passed with no task to run, and no change of role.
-fn Worker.wait_for_task<J: Task, T: Guarded>(
+// Returns false if `most` passed with no task to run, and no change of role.
+fn Worker.wait_for_task_within<J: Task, T: Guarded>(
   self,
   lock: Lock<T>,
-  bell: Bell,
+  waiter: Waiter,
   role: Role,
   holds: [Hold],
-  limit: Duration,
+  most: Duration,
 ) -> Bool {
-  claim every hold in holds { Regions<J>.stop_listening(hold.board, bell) called }
+  claim every hold in holds { Regions<J>.stop_listening(hold.board, waiter.bell) called }
 
-  has_news = bell.wait_until(limit, () => {
-    Locks<T>.role_of(lock.index, bell) != role
+  bell = waiter.bell
+  has_news = bell.wait_until(most, () => {
+    Locks<T>.role_of(lock.index, waiter) != role
       or holds.any(hold => Regions<J>.has_news_or_listen(hold.board, :hold(hold), bell))
   })
 

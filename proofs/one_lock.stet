@@ -23,7 +23,7 @@ type LockCall =
   | share(Asker, Hold)
   | stop_sharing(Hold)
   | join_line(Bell, Access, Size, Bool, Bool)
-  | role_of(Bell)
+  | role_of(Waiter)
   | recruit(Bell)
   | note_long_hold(Hold)
   | note_pace(Hold, Int)
@@ -162,7 +162,10 @@ fn first_waiter_is_not_kept_out(edit cell: LockCell<History>, calls: [LockCall])
         is_seen = false
         is_pass = false
       }
-      :role_of(bell) => if cell.role_of(0, bell) is :help(_) | :stand_by(_) and bell == waiter {
+      :role_of(asking) => if cell.role_of(0, asking) is :help(_)
+            | :time_tasks(_)
+            | :wait_without_helping(_)
+          and asking.bell == waiter {
         is_seen = true
       }
       :leave_line(_) => break

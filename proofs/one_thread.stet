@@ -291,7 +291,7 @@ fn waiter_keeps_to_the_line(edit worker: Worker<Numbered>, lock: Lock<History>, 
     index == lock.index
       and way.limit is not none
       and last Locks<History>.join_line(_, _, access, _, _, _) returned own
-      and waiter.bell == own
+      and waiter == own
       and waiter.access == access
   }
 
@@ -334,9 +334,9 @@ fn refused_holder_gives_way(edit worker: Worker<Numbered>, lock: Lock<History>, 
 // Those further down the line are asleep, and rely on it to say when a hold has become long.
 fn waiter_reports_a_long_hold(edit worker: Worker<Numbered>, lock: Lock<History>, way: Way)
     fails OutOfOrder | Busy {
-  claim before Worker.wait_for_task(_, _, _, role, _, limit) {
+  claim before Worker.wait_for_task_within(_, _, _, role, _, limit) {
     limit <= 1ms
-      or (role is :help(holder) | :stand_by(holder)
+      or (role is :help(holder) | :time_tasks(holder)
         and Locks<History>.note_long_hold(lock.index, holder) called)
   }
 
