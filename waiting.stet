@@ -45,37 +45,60 @@ fn Worker.wait_for<J: Task, T: Guarded, P: Patience, V: Owned>(
   patience: P,
   ask: fn(Asker) -> Attempt<V>,
 ) -> V fails P.Failure {
-  var timeout = patience.timeout()
+  match take @wait_outside_line(lock, patience, ask) {
+    :got(value) => value
+    :timed_out(busy) => @last_try(ask) else fail busy
+    :must_join_line => @wait_in_line(lock, access, patience, ask)
+  }
+}
 
-  // A holder that's turned away lets the line move up, for as long as it could take to empty. If
-  // holders joined it instead it might never empty, and every few sections would cost a wake.
+type ShortWait<V: Owned, F> = got(V) | timed_out(F) | must_join_line
+
+// A holder that's turned away lets the line move up, for as long as it could take to empty. If
+// holders joined it instead it might never empty, and every few sections would cost a wake.
+inline fn Worker.wait_outside_line<J: Task, T: Guarded, P: Patience, V: Owned>(
+  edit self,
+  lock: Lock<T>,
+  patience: P,
+  ask: fn(Asker) -> Attempt<V>,
+) -> ShortWait<V, P.Failure> {
   for _ in 0..@threads {
-    if timeout is not none { break }
+    patience.check() catch busy { return :timed_out(busy) }
     match take @try_briefly(ask) {
-      :got(value) => return value
+      :got(value) => return :got(value)
       :turned_away if @asker().standing is :holder => give_way(lock, patience)
-      :held | :turned_away => break
+      :held | :turned_away => return :must_join_line
     }
-
-    timeout = patience.timeout()
   }
 
-  asker = @asker()
-  if take timeout is some(busy) {
-    // The last try ignores turns, since the thread whose turn it is may no longer want the lock.
-    :got(value) = take ask(Asker { ..asker, has_own_core: true }) else fail busy
-    return value
-  }
+  patience.check() catch busy { return :timed_out(busy) }
+  :must_join_line
+}
 
+// This ignores turns, since the thread whose turn it is may no longer want the lock.
+fn Worker.last_try<J: Task, V: Owned>(self, ask: fn(Asker) -> Attempt<V>) -> V? {
+  :got(value) = take ask(Asker { ..@asker(), has_own_core: true }) else return none
+  value
+}
+
+// Joins the lock's line, and leaves it again once it's served or gives up.
+fn Worker.wait_in_line<J: Task, T: Guarded, P: Patience, V: Owned>(
+  edit self,
+  lock: Lock<T>,
+  access: Access,
+  patience: P,
+  ask: fn(Asker) -> Attempt<V>,
+) -> V fails P.Failure {
   waiter = Locks<T>.join_line(
     lock.index,
     Bell.new(),
     access,
     max(@cores - 1, min_helpers),
-    asker.has_own_core,
+    @asker().has_own_core,
     patience.has_limit(),
   )
-  (role, value) = @wait_in_line(lock, waiter, patience, ask) catch busy {
+
+  (role, value) = @follow_roles(lock, waiter, patience, ask) catch busy {
     ring_all(Locks<T>.give_up(lock.index, waiter))
     fail busy
   }
@@ -85,7 +108,7 @@ fn Worker.wait_for<J: Task, T: Guarded, P: Patience, V: Owned>(
 }
 
 // Does as the lock says until `ask` gets something, and returns that with the waiter's last role.
-fn Worker.wait_in_line<J: Task, T: Guarded, P: Patience, V: Owned>(
+fn Worker.follow_roles<J: Task, T: Guarded, P: Patience, V: Owned>(
   edit self,
   lock: Lock<T>,
   waiter: Waiter,
