@@ -5,6 +5,7 @@ pub module
 part cancels, locks, regions, waiting, proofs/one_board, proofs/one_lock, proofs/one_thread
 
 import cores
+import hint
 import tasks
 import ./board { Assignment, Board, Limits, Ticket, never_moves_inside }
 import ./line { Access, Line, Waiter }

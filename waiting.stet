@@ -45,6 +45,8 @@ fn Worker.wait_for<J: Task, T: Guarded, P: Patience, V: Owned>(
   patience: P,
   ask: fn(Asker) -> Attempt<V>,
 ) -> V fails P.Failure {
+  // Otherwise all this lands in `brief`, which is then too large to be inlined in its caller.
+  hint.no_inline()
   match take @wait_outside_line(lock, patience, ask) {
     :got(value) => value
     :timed_out(busy) => @last_try(ask) else fail busy
@@ -56,7 +58,7 @@ type ShortWait<V: Owned, F> = got(V) | timed_out(F) | must_join_line
 
 // A holder that's turned away lets the line move up, for as long as it could take to empty. If
 // holders joined it instead it might never empty, and every few sections would cost a wake.
-inline fn Worker.wait_outside_line<J: Task, T: Guarded, P: Patience, V: Owned>(
+fn Worker.wait_outside_line<J: Task, T: Guarded, P: Patience, V: Owned>(
   edit self,
   lock: Lock<T>,
   patience: P,
