@@ -22,7 +22,6 @@ pub data Waiter { bell: Bell, access: Access, has_limit: Bool }
 
 pub type Line {
   pub readonly waiters: List<Waiter> = [],
-  pub readonly size: Size = 0,
   // The bell for whoever joins next. No two waiters ever get the same one.
   next_bell: Bell? = none,
   pub readonly holds_missed: Size = 0,
@@ -35,27 +34,24 @@ pub type Line {
   // How many waiters have to be served before any newcomer is.
   pub readonly owed: Size = 0,
 }
-  claim @waiters.size == @size
   // Newcomers are only kept out for waiters who are really there.
-  claim @owed <= @size
-  claim @hold.front <= @size and (@size > 0 or not @hold.is_awaited)
+  claim @owed <= @waiters.size
+  claim @hold.front <= @waiters.size and (@waiters.size > 0 or not @hold.is_awaited)
   claim every waiter in @waiters {
     @next_bell is some(next) and waiter.bell.number < next.number
   }
   // README.md gives this number. The count starts again only when the first waiter leaves.
-  claim @passes <= 4 and (@size > 0 or @passes == 0)
+  claim @passes <= 4 and (@waiters.size > 0 or @passes == 0)
   // Four missed holds are always enough to put the first waiter ahead of newcomers.
-  claim (@holds_missed < 4 or @owed > 0) and (@size > 0 or @holds_missed == 0)
+  claim (@holds_missed < 4 or @owed > 0) and (@waiters.size > 0 or @holds_missed == 0)
   // Until it leaves, the first waiter keeps its place, and all that it's due.
   claim every pub method except [advance, remove] {
     @passes >= old @passes
       and @holds_missed >= old @holds_missed
       and @owed >= old @owed
-      and (old @size == 0 or @first() == (old self).first())
+      and (old @waiters.size == 0 or @first() == (old self).first())
   }
-  claim every pub method except [join, advance, remove] {
-    @size == old @size and @waiters == old @waiters
-  }
+  claim every pub method except [join, advance, remove] { @waiters == old @waiters }
   // Newcomers are kept out for no reasons but those that these three give.
   claim every pub method except [admit_holder, end_hold, count_missed_hold] { @owed <= old @owed }
 
@@ -108,7 +104,7 @@ pub spec fn Line.awaits_hold(self) -> Bool { @hold.is_awaited }
 pub fn Line.admit_holder(edit self) -> Bool {
   claim @owed == if result { old @owed } else { max(old @owed, 1) }
 
-  if @size == 0 { return true }
+  if @waiters.size == 0 { return true }
   if @passes == most_passes {
     @owed = max(@owed, 1)
     return false
@@ -137,11 +133,10 @@ pub fn Line.join(
   claim @waiters == old @waiters + [result]
   claim result.access == access and result.has_limit == has_limit
   claim every waiter in old @waiters { waiter.bell != result.bell }
-  claim @size == old @size + 1 and @has_core_each == has_core_each
+  claim @has_core_each == has_core_each
 
   waiter = Waiter { bell: @next_bell else spare, access, has_limit }
   @next_bell = waiter.bell.after(1)
-  @size += 1
   @waiters.push(waiter)
   @usual_helpers = usual_helpers
   @has_core_each = has_core_each
@@ -156,8 +151,8 @@ pub fn Line.advance(edit self) -> Bell? {
   require not @hold.is_awaited, @hold.front == 0
 
   claim @waiters == (old @waiters)[1..]
-  claim @size == old @size - 1 and @owed == max(old @owed - 1, 0)
-  claim @size == 0 or result == @first()
+  claim @owed == max(old @owed - 1, 0)
+  claim @waiters.size == 0 or result == @first()
   claim if (old self).reopening_bell() is some(reopening) { result == reopening }
 
   reopening = @reopening_bell()
@@ -167,18 +162,17 @@ pub fn Line.advance(edit self) -> Bell? {
 
 // Takes a waiter out of the line, along with all that it's due. The others keep what's theirs.
 pub fn Line.remove(edit self, place: Size) {
-  require place < @size
+  require place < @waiters.size
 
   claim @waiters == (old @waiters)[..place] + (old @waiters)[place + 1..]
   claim @owed == old @owed - Int(place < old @owed)
   claim place == 0 or (@passes == old @passes and @holds_missed == old @holds_missed)
-  claim @size == 0 or @awaits_hold() == (old self).awaits_hold()
+  claim @waiters.size == 0 or @awaits_hold() == (old self).awaits_hold()
 
   _ = @waiters.remove(place)
-  @size -= 1
   if place < @owed { @owed -= 1 }
   if place < @hold.front { @hold.front -= 1 }
-  if @size == 0 { @hold = CurrentHold {} }
+  if @waiters.is_empty() { @hold = CurrentHold {} }
   if place == 0 {
     @holds_missed = 0
     @passes = 0
@@ -239,7 +233,7 @@ pub fn Line.note_pace(edit self, pace: Int) {
 }
 
 pub fn Line.note_hold_seen(edit self) {
-  require @size > 0
+  require @waiters.size > 0
 
   @hold.is_awaited = true
 }
@@ -250,7 +244,7 @@ pub fn Line.note_long_hold(edit self) { @hold.is_long = true }
 // ahead of newcomers, so that a holder can't keep them waiting by coming straight back.
 pub fn Line.end_hold(edit self) -> Bell? {
   claim if old @hold.is_awaited { result is not none and result == @first() }
-  claim if old @hold.is_awaited and old @hold.is_long { @owed == @size }
+  claim if old @hold.is_awaited and old @hold.is_long { @owed == @waiters.size }
   claim @holds_missed == old @holds_missed + Int(old @hold.is_awaited)
 
   // The first waiter goes next once it has missed its share of holds, and no sooner.
@@ -263,7 +257,7 @@ pub fn Line.end_hold(edit self) -> Bell? {
   if not @hold.is_awaited { return none }
   @count_missed_hold()
   hold = replace(edit @hold, CurrentHold {})
-  @owed = max(@owed, if hold.is_long { @size } else { hold.front })
+  @owed = max(@owed, if hold.is_long { @waiters.size } else { hold.front })
   @first()
 }
 
@@ -274,11 +268,11 @@ pub fn Line.count_missed_hold(edit self) {
 
   if not @hold.is_awaited { return }
   @holds_missed += 1
-  share = if @has_core_each { most_holds_missed / @size } else { most_holds_missed }
+  share = if @has_core_each { most_holds_missed / @waiters.size } else { most_holds_missed }
   if @holds_missed >= share { @owed = max(@owed, 1) }
 }
 
 // How many holds the first waiter may miss, as NOTES.md gives it.
 spec fn Line.share_of_holds(self) -> Int {
-  if not @has_core_each or @size == 1 { 4 } else if @size == 2 { 2 } else { 1 }
+  if not @has_core_each or @waiters.size == 1 { 4 } else if @waiters.size == 2 { 2 } else { 1 }
 }

@@ -88,7 +88,9 @@ pub fn guard<T: Guarded>(take values: List<T>) -> List<LockCell<T>> uses nothing
 
   claim result.size == (old values).size
   claim every i, cell in result {
-    cell.index == i and identical(cell.contents, :free((old values)[i])) and cell.line.size == 0
+    cell.index == i
+      and identical(cell.contents, :free((old values)[i]))
+      and cell.line.waiters.size == 0
   }
 
   var cells = List<LockCell<T>>()
@@ -313,7 +315,8 @@ pub LockCell<T> is Locks<T> {
   }
 
   fn role_of(edit self, _index: Int, waiter: Waiter) -> Role {
-    spec is_reader_first = old @line.size > 0 and (old @line.waiters)[0].access is :reader(_)
+    spec is_reader_first =
+      old @line.waiters.size > 0 and (old @line.waiters)[0].access is :reader(_)
     spec is_blocked =
       old @contents is :held_by(_) or ((old @contents).is_in_use() and not is_reader_first)
 
@@ -385,11 +388,12 @@ pub LockCell<T> is Locks<T> {
   }
 
   fn note_turn(edit self, _index: Int, was_busy: Bool) {
-    if was_busy { @turns.note_busy_turn() } else { @turns.note_idle_turn(@line.size > 1) }
+    if was_busy { @turns.note_busy_turn() } else { @turns.note_idle_turn(@line.waiters.size > 1) }
   }
 
   fn leave_line(edit self, _index: Int, worker: u8) -> Bell? {
-    claim @line.size == old @line.size - 1 and (@line.size == 0 or result == @line.first())
+    claim @line.waiters.size == old @line.waiters.size - 1
+      and (@line.waiters.size == 0 or result == @line.first())
     claim @turns.whose is none or @turns.whose == worker
 
     @turns.pass_to(worker)
@@ -532,7 +536,7 @@ spec fn is_fair(asker: Asker, is_granted: Bool, before: Line, after: Line) -> Bo
     :first_in_line => is_granted and identical(after, before)
     // A holder goes ahead of the first waiter four times, and no more.
     :holder => is_granted == (before.passes < 4)
-      and after.passes == before.passes + Int(is_granted and before.size > 0)
+      and after.passes == before.passes + Int(is_granted and before.waiters.size > 0)
       and (is_granted or after.owed > 0)
     // With a core for each thread, a free lock is only refused for the sake of a waiter that's due.
     :newcomer => identical(after, before)

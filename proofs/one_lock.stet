@@ -72,9 +72,9 @@ fn no_change_is_lost(calls: [LockCall]) -> Bool {
       }
       // Any others that leave the line have been let in. If it wasn't there, it had been itself.
       :give_up(waiter) => {
-        waiting = cell.line.size
+        waiting = cell.line.waiters.size
         _ = cell.give_up(0, waiter)
-        readers += waiting - 1 - cell.line.size
+        readers += waiting - 1 - cell.line.waiters.size
       }
       :stop_sharing(hold) => {
         _ = cell.stop_sharing(0, hold)
@@ -96,7 +96,7 @@ data Losses { holds: Int = 0, newcomers_holds: Int = 0, passes: Int = 0, late_re
 // when that's served or gives up. A newcomer's brief section isn't a loss, since it leaves the lock
 // free.
 fn first_waiter_is_not_kept_out(edit cell: LockCell<History>, calls: [LockCall]) -> Losses {
-  require cell.line.size > 0, cell.index == 0
+  require cell.line.waiters.size > 0, cell.index == 0
 
   claim result.passes <= 4 and result.newcomers_holds <= 4 and result.holds <= 8
   claim result.late_readers == 0
