@@ -1,33 +1,11 @@
 // One job's open regions, where blocked threads look for tasks.
 
-import tasks
+import ./limits { Cancel, Limits }
 import ./order { Position }
 import ./region { Region, Slot, differ_only_at }
 import ./scope { Bell, Blocker, Context, RegionId }
 
 const spare_lanes = 8
-
-// What ends the waits of a region's tasks. Whoever cancels them has to wake `on_cancel`.
-pub data Limits {
-  deadline: MonotonicTime,
-  // If there's a deadline, that's usually when help ends. A cleanup may get none from the start.
-  help_ends: MonotonicTime? = none,
-  // The first end of any cleanup that this region, or one around it, was opened in.
-  cleanup_end: MonotonicTime = MonotonicTime.distant_future(),
-  is_canceled: Bool,
-  // The cancel left no time for cleanups, since it was the end of one.
-  has_run_out: Bool = false,
-  on_cancel: tasks.Notify,
-}
-
-pub fn Limits.new(deadline: MonotonicTime, is_canceled: Bool) -> Limits {
-  Limits { deadline, is_canceled, on_cancel: tasks.Notify.new() }
-}
-
-// A thread that took on limits which have already come would start the time for cleanups afresh.
-pub fn Limits.have_come(self, now: MonotonicTime) -> Bool {
-  @is_canceled or (@help_ends is some(end) and end <= now)
-}
 
 // `opened_in` is the context of the code that opened the region. An older posting has a lower
 // `serial`, so a region's is lower than those of the regions inside it. `depth` is how many are
@@ -61,8 +39,8 @@ pub type Board<J: Owned, O: Owned> {
   listeners: List<Listener> = [],
   pub readonly regions_opened: Size = 0,
   tasks_closed: Int = 0,
-  // The clock is slow to read, so `now` is only kept up while some region has a deadline.
-  pub readonly regions_with_deadlines: Int = 0,
+  // The clock is slow to read, so `now` is only kept up while some region's limits depend on it.
+  regions_needing_clock: Int = 0,
   now: MonotonicTime = MonotonicTime.distant_past(),
 }
   claim every id: RegionId {
@@ -78,6 +56,8 @@ pub type Board<J: Owned, O: Owned> {
   }
 
 pub fn Board.new() -> Board<J, O> { Board {} }
+
+pub fn Board.needs_clock(self) -> Bool { @regions_needing_clock > 0 }
 
 pub fn Board.set_time(edit self, now: MonotonicTime) { @now = now }
 
@@ -155,7 +135,7 @@ pub fn Board.open(
   postings.push(Posting { serial: @regions_opened, depth, opened_in, limits, region })
   id = RegionId { serial: @regions_opened, lane, level: postings.size - 1, depth }
   @regions_opened += 1
-  if limits.help_ends is not none { @regions_with_deadlines += 1 }
+  if limits.need_clock() { @regions_needing_clock += 1 }
   id
 }
 
@@ -272,7 +252,7 @@ fn Board.find_work(self, blocker: Blocker) -> RegionId? {
       }
 
       if best is not none and best_priority < posting.priority(blocker) { break }
-      if not posting.region.has_waiting_task() or posting.limits.have_come(@now) { continue }
+      if not posting.region.has_waiting_task() or posting.limits.have_ended_help(@now) { continue }
       id = RegionId { serial: posting.serial, lane: at, level, depth: posting.depth }
 
       // Without this step, every importer's proof takes a long search.
@@ -292,7 +272,7 @@ fn Board.find_work(self, blocker: Blocker) -> RegionId? {
 spec fn Board.is_work(self, id: RegionId, blocker: Blocker) -> Bool {
   @belongs_to(id, blocker)
     and @slots(id).any(slot => slot is :waiting(_))
-    and (blocker == :region(id) or not @limits(id).have_come(@now))
+    and (blocker == :region(id) or not @limits(id).have_ended_help(@now))
 }
 
 pub spec fn Board.has_task_for(self, blocker: Blocker) -> Bool {
@@ -311,7 +291,7 @@ pub fn Board.start(edit self, blocker: Blocker) -> Assignment<J>? {
 
   // Only its owner gets a region's task once its deadline or its cancel has come.
   claim if result is some(Assignment { ticket, limits, .. }) and blocker != :region(ticket.region) {
-    not limits.is_canceled and (limits.help_ends is not some(end) or @now < end)
+    limits.cancel is none and (limits.help_ends is not some(end) or @now < end)
   }
 
   // That task is now running, so it can't be handed out again, and nothing else has changed.
@@ -380,7 +360,7 @@ pub fn Board.close(edit self, id: RegionId) -> Region<J, O>? {
   edit postings = @lanes[id.lane].postings
   if id.level != postings.size - 1 { panic("a region with no running task has none inside it") }
   Posting { region, limits, .. } = take postings.remove(id.level)
-  if limits.help_ends is not none { @regions_with_deadlines -= 1 }
+  if limits.need_clock() { @regions_needing_clock -= 1 }
   @tasks_closed += region.slots.size
 
   // Every search looks at every lane, so a burst of helpers mustn't leave hundreds behind.
@@ -392,18 +372,14 @@ pub fn Board.close(edit self, id: RegionId) -> Region<J, O>? {
 }
 
 // Records a cancel for a region's tasks, or returns false if it has closed.
-pub fn Board.cancel(edit self, id: RegionId, has_run_out: Bool = false) -> Bool {
+pub fn Board.cancel(edit self, id: RegionId, cancel: Cancel) -> Bool {
   claim result == (old self).has(id)
-  claim if result {
-    @limits(id) == Limits { ..(old self).limits(id), is_canceled: true, has_run_out }
-  }
+  claim if result { @limits(id) == Limits { ..(old self).limits(id), cancel } }
 
   claim @differs_only_at(none, old self) and @keeps_limits_but(id, old self)
 
   if not @has(id) { return false }
-  edit limits = @posting(id).limits
-  limits.is_canceled = true
-  limits.has_run_out = has_run_out
+  @posting(id).limits.cancel = cancel
   true
 }
 

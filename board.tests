@@ -176,9 +176,11 @@ test "a cancel is recorded for just its own region, and not once that has closed
   outer = board.post(0, none, [], ["b", "c"])
   inner = board.post(0, outer, [], ["d"])
 
-  expect not board.cancel(closed) and not (try board.start(:region(outer))).limits.is_canceled
-  expect board.cancel(outer) and (try board.start(:region(outer))).limits.is_canceled
-  expect not (try board.start(:region(inner))).limits.is_canceled
+  expect not board.cancel(closed, :ordinary)
+    and (try board.start(:region(outer))).limits.cancel is none
+  expect board.cancel(outer, :ordinary)
+    and (try board.start(:region(outer))).limits.cancel == :ordinary
+  expect (try board.start(:region(inner))).limits.cancel is none
 }
 
 test "a region whose deadline or cancel has come is left to its owner, unlike one inside it" {
@@ -190,7 +192,7 @@ test "a region whose deadline or cancel has come is left to its owner, unlike on
   board.set_time(end - 1us)
   expect (try board.start(:hold(hold))).task == "a"
 
-  if each(true, false) { board.set_time(end) } else { _ = board.cancel(outer) }
+  if each(true, false) { board.set_time(end) } else { _ = board.cancel(outer, :ordinary) }
   expect board.start_all(:hold(hold)) == ["shielded"]
   expect not board.has_news_or_listen(:hold(hold), Bell.new())
   expect board.start_all(:region(outer)) == ["b"]

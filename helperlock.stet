@@ -7,7 +7,8 @@ part cancels, locks, regions, waiting, proofs/one_board, proofs/one_lock, proofs
 import cores
 import hint
 import tasks
-import ./board { Assignment, Board, Limits, Ticket, never_moves_inside }
+import ./board { Assignment, Board, Ticket, never_moves_inside }
+import ./limits { Cancel, Limits, TimeLeft, cleanup_time, cleanup_time_left, most_rounding }
 import ./line { Access, Line, Waiter }
 import ./notices { Lookout }
 import ./order
@@ -36,8 +37,7 @@ pub unique type Worker<J: Task> {
   threads: Size,
   cores: Size,
   context: Context,
-  // For its Relays. Only this thread's wakes reach it, and none that's meant for another key.
-  on_run_out: tasks.Notify,
+  relays: Relays,
   lookout: Lookout = Lookout.new(),
   // What `pause` has computed, which is kept so that the compiler can't skip it.
   noise: u64 = 1,
@@ -75,7 +75,7 @@ pub fn Worker.on_threads<J: Task, R: Copy + Owned, E: Copy>(
         threads,
         cores: core_count,
         context: Context { board: number },
-        on_run_out: tasks.Notify.new().core_local(),
+        relays: Relays.new(),
       }
 
       Results<R>.put(number, work(edit worker))

@@ -77,7 +77,7 @@ fn Worker.share(edit self, take pieces: List<J>) -> Region<J, J.Output> {
 
   ticket = Ticket { region: id, index }
   var first: Assignment<J>? = Assignment { ticket, last_held: @context.last_held, limits, task }
-  relay = Relay<J> { board, region: id, limits, on_run_out: @on_run_out }
+  relay = @relays.for_region<J>(board, id, limits)
 
   // allow(may-not-terminate): the recursion is the program's own, whose tasks open further regions.
   relay.send_during(() => @work_until_closed(board, first.take() else panic("this is called once")))
@@ -104,8 +104,7 @@ fn Worker.work_until_closed(
       :run(assignment) => if assignment.ticket.region == id {
         report<J>(board, blocker, @carry_out(board, assignment))
       } else {
-        under_its_limits(
-          copy @on_run_out,
+        (copy @relays).under_its_limits(
           board,
           assignment,
           next => report<J>(board, blocker, @carry_out(board, next)),
@@ -271,10 +270,9 @@ pub port Regions<J: Task> {
   // This spares a call with no wait limit from listing the Clock.
   internal now(board: Int) -> MonotonicTime
 
-  // These return false if the region has closed.
-  internal is_canceled(board: Int, id: RegionId) -> Bool
-  internal has_run_out(board: Int, id: RegionId) -> Bool
-  internal cancel(board: Int, id: RegionId, has_run_out: Bool) -> Bool
+  // Once the region has closed, these return none and false.
+  internal cancel_of(board: Int, id: RegionId) -> Cancel?
+  internal cancel(board: Int, id: RegionId, cancel: Cancel) -> Bool
 }
 
 // Returns a provider of `Regions`, which has an empty board for each worker.
@@ -301,7 +299,7 @@ pub BoardCell<J> is Regions<J> {
   ) -> (RegionId, Limits, List<Bell>) uses Clock, tasks {
     claim @board.has(result.0) and identical(@board.opened_in(result.0), old opened_in)
     claim not (old @board).has(result.0) and @board.differs_only_at(result.0, old @board)
-    claim result.1 == @board.limits(result.0) and result.1.is_canceled == is_canceled
+    claim result.1 == @board.limits(result.0) and (result.1.cancel is not none) == is_canceled
 
     outer = opened_in.region.map(id => @board.limits(id))
     limits = time_left.limits_at(Clock.monotonic(), is_canceled, outer)
@@ -368,20 +366,16 @@ pub BoardCell<J> is Regions<J> {
 
   fn now(self, _board: Int) -> MonotonicTime uses Clock { Clock.monotonic() }
 
-  fn is_canceled(self, _board: Int, id: RegionId) -> Bool {
-    @board.has(id) and @board.limits(id).is_canceled
+  fn cancel_of(self, _board: Int, id: RegionId) -> Cancel? {
+    if @board.has(id) { @board.limits(id).cancel } else { none }
   }
 
-  fn has_run_out(self, _board: Int, id: RegionId) -> Bool {
-    @board.has(id) and @board.limits(id).has_run_out
-  }
-
-  fn cancel(edit self, _board: Int, id: RegionId, has_run_out: Bool) -> Bool {
+  fn cancel(edit self, _board: Int, id: RegionId, cancel: Cancel) -> Bool {
     claim @board.keeps_limits_but(id, old @board)
     claim result == (old @board).has(id)
-    claim if result { @board.limits(id).is_canceled }
+    claim if result { @board.limits(id).cancel == cancel }
 
-    @board.cancel(id, has_run_out)
+    @board.cancel(id, cancel)
   }
 }
 
@@ -399,5 +393,5 @@ fn BoardCell.step_for(edit self, blocker: Blocker) -> Step<J, J.Output> {
 }
 
 fn BoardCell.read_clock(edit self) {
-  if @board.regions_with_deadlines > 0 { @board.set_time(Clock.monotonic()) }
+  if @board.needs_clock() { @board.set_time(Clock.monotonic()) }
 }

@@ -219,7 +219,7 @@ fn Worker.help_holder<J: Task, T: Guarded>(edit self, lock: Lock<T>, waiter: Wai
   ring(Locks<T>.recruit(lock.index, waiter.bell))
   var step: Step<J, J.Output> = :run(first)
   while take step is :run(assignment) {
-    step = under_its_limits(copy @on_run_out, hold.board, assignment, next => {
+    step = (copy @relays).under_its_limits(hold.board, assignment, next => {
       done = @carry_out(hold.board, next)
       stops = may_be_let_in and is_let_in(lock, waiter)
       report<J>(hold.board, if stops { none } else { Blocker.hold(hold) }, done)

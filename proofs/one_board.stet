@@ -11,7 +11,7 @@ type BoardCall =
   | finish(Ticket, Int, Blocker?)
   | listen(Blocker, Bell)
   | stop_listening(Bell)
-  | cancel(RegionId, Bool)
+  | cancel(RegionId, Cancel)
 
 // Whether each task has either put its own output in its own place, or is still waiting there.
 spec fn is_outcome_of(pieces: [Numbered], slots: [Slot<Numbered, Int>]) -> Bool {
@@ -80,8 +80,8 @@ fn each_task_runs_once(
         cell.stop_listening(0, bell)
         continue
       }
-      :cancel(canceled, has_run_out) => {
-        _ = cell.cancel(0, canceled, has_run_out)
+      :cancel(canceled, cancel) => {
+        _ = cell.cancel(0, canceled, cancel)
         continue
       }
     }

@@ -3,7 +3,8 @@
 // let helpers hold up the job that they came to help.
 
 import random
-import /board { Board, Limits }
+import /board { Board }
+import /limits { Limits }
 import /region { Region }
 import /scope { Bell, Blocker, Context, Hold, RegionId }
 
