@@ -54,8 +54,8 @@ pub unique type Worker<J: Task> {
     run_on_record,
   ] { identical(@context, old @context) }
 
-// The most threads that `cores.each` can start.
-pub const max_threads = 256
+// The most threads that `Worker.on_threads` can start.
+pub const max_threads = scope.max_threads
 
 // Calls `work` on `threads` threads at once, each with a Worker of its own, and returns their
 // results in the order of the workers' numbers. Only main's own task can call this.

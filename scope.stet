@@ -3,6 +3,10 @@
 import tasks
 import ./order { Position }
 
+// The most threads that `cores.each` can start. Each has a number, a board and a slot for its
+// notice.
+pub const max_threads = 256
+
 // One hold of a lock. No two are ever equal, even if they're holds of the same lock.
 // `board` is the number of the board that lists the regions inside it.
 pub type Hold { key: tasks.Notify, pub readonly board: Int, pub readonly is_shared: Bool }
