@@ -15,7 +15,7 @@ import ./order
 import ./patience { NoLimit, Patience, WaitLimit }
 import ./region { Region, Slot }
 import ./scope { Bell, Blocker, Context, Hold, RegionId }
-import ./sharing { Sharing, Thaw }
+import ./sharing { Sharing, Unfreezer }
 import ./turns { Turns }
 
 pub type OutOfOrder = order.OutOfOrder
@@ -237,7 +237,7 @@ inline fn Worker.run_shared_hold<J: Task, T: Guarded + Copy, P: Patience, R: Own
       lock,
       :reader(hold),
       patience,
-      asker => Locks<T>.share(lock.index, asker, hold, sharing.thaw()),
+      asker => Locks<T>.share(lock.index, asker, hold, Unfreezer.new()),
     )
   })
 

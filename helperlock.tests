@@ -71,7 +71,7 @@ test "a lock's turns go on after a busy one, and stop after an idle one" {
 fn asker_of(standing: Standing) -> Asker { Asker { worker: 0, standing, has_own_core: true } }
 
 fn LockCell.let_read<T: Guarded + Copy>(edit self, standing: Standing, hold: Hold) -> Bool {
-  @share(0, asker_of(standing), hold, sharing.thaw()) is :got(_)
+  @share(0, asker_of(standing), hold, Unfreezer.new()) is :got(_)
 }
 
 fn reader_on(board: Int) -> Access { :reader(Hold.new(board)) }
@@ -128,7 +128,7 @@ test "a reader doesn't wait for a writer's turn to end" {
   for _ in 0..10 {
     hold = Hold.new(2)
     reader = Asker { worker: 2, standing: :newcomer, has_own_core: false }
-    expect cell.share(0, reader, hold, sharing.thaw()) is :got(_)
+    expect cell.share(0, reader, hold, Unfreezer.new()) is :got(_)
     _ = cell.stop_sharing(0, hold)
   }
 

@@ -27,7 +27,13 @@ pub fn Lock.position(self) -> Position uses nothing { Position { rank: T.rank, i
 pub port Locks<T: Guarded> {
   internal apply(index: Int, asker: Asker, request: T.Request) -> Attempt<T.Reply>
   internal take_out(index: Int, asker: Asker, hold: Hold) -> Attempt<Contents<T>>
-  internal share(index: Int, asker: Asker, hold: Hold, take thaw: Thaw<T>) -> Attempt<Frozen<T>>
+
+  internal share(
+    index: Int,
+    asker: Asker,
+    hold: Hold,
+    take unfreezer: Unfreezer<T>,
+  ) -> Attempt<Frozen<T>>
 
   // A Bell that one of these returns has to be rung, which is too slow to do under the lock.
   internal put_back(index: Int, take value: T) -> Bell?
@@ -142,14 +148,15 @@ fn Contents.into_value(take self) -> T {
   }
 }
 
-fn Contents.thaw(edit self) {
+// Puts the value in the form that a brief section needs.
+fn Contents.unshare(edit self) {
   self = :free(replace(edit self, :changing_form).into_value())
 }
 
 // Puts the value in the form that readers need.
-fn Contents.freeze(edit self, take thaw: Thaw<T>) {
+fn Contents.make_shared(edit self, take unfreezer: Unfreezer<T>) {
   :free(value) = take replace(edit self, :changing_form) else panic("it was free")
-  self = :shared(Sharing.new(value, thaw))
+  self = :shared(Sharing.new(value, unfreezer))
 }
 
 // What every section touches is kept together, after the line, which keeps it out of the cache line
@@ -199,7 +206,7 @@ pub LockCell<T> is Locks<T> {
     @check_index(index)
     if not @contents.is_free() { return @refuse_during_hold(asker) }
     if not @admits(asker) { return :turned_away }
-    if @contents is :shared(_) { @contents.thaw() }
+    if @contents is :shared(_) { @contents.unshare() }
     :free(value) = edit @contents else panic("the lock is free")
     :got(value.apply(request))
   }
@@ -226,7 +233,7 @@ pub LockCell<T> is Locks<T> {
     index: Int,
     asker: Asker,
     hold: Hold,
-    take thaw: Thaw<T>,
+    take unfreezer: Unfreezer<T>,
   ) -> Attempt<Frozen<T>> {
     spec readers = (old @contents).readers()
     spec was_let_in = asker.standing is :first_in_line and readers.has(hold)
@@ -262,7 +269,7 @@ pub LockCell<T> is Locks<T> {
       return :held
     }
 
-    if @contents is :free(_) { @contents.freeze(thaw) }
+    if @contents is :free(_) { @contents.make_shared(unfreezer) }
     :shared(shared) = edit @contents else panic("no writer has the lock")
     if asker.standing is :first_in_line and shared.readers.has(hold) { return :got(shared.value) }
     :got(shared.enter(hold))

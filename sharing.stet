@@ -5,16 +5,16 @@ import ./scope { Hold }
 
 // Turns the value back into one that can be changed. That needs a type that could be copied, which
 // only a reader knows it to be, so the first reader leaves this function for the next writer.
-pub type Thaw<T: Owned> { call: fn(take Frozen<T>) -> T }
+pub type Unfreezer<T: Owned> { call: fn(take Frozen<T>) -> T }
 
-pub fn thaw<T: Owned + Copy>() -> Thaw<T> { Thaw { call: unfreeze } }
+pub fn Unfreezer.new<T: Owned + Copy>() -> Unfreezer<T> { Unfreezer { call: unfreeze } }
 
 // This only copies the value if the program has kept what it was lent.
 fn unfreeze<T: Owned + Copy>(take frozen: Frozen<T>) -> T { frozen.into_owned() }
 
 pub type Sharing<T: Owned> {
   pub readonly value: Frozen<T>,
-  pub readonly thaw: Thaw<T>,
+  pub readonly unfreezer: Unfreezer<T>,
   // The holds of the readers who are in, oldest first.
   pub readonly readers: List<Hold> = [],
   // The hold that found the lock free, or was last let in. To waiters, it stands for all the
@@ -23,12 +23,12 @@ pub type Sharing<T: Owned> {
 }
   claim (@leader is none) == @readers.is_empty()
 
-pub fn Sharing.new(take value: T, take thaw: Thaw<T>) -> Sharing<T> {
-  Sharing { value: Frozen.of(value), thaw }
+pub fn Sharing.new(take value: T, take unfreezer: Unfreezer<T>) -> Sharing<T> {
+  Sharing { value: Frozen.of(value), unfreezer }
 }
 
 pub spec fn Sharing.has_value_of(self, other: Sharing<T>) -> Bool {
-  identical(@value, other.value) and identical(@thaw, other.thaw)
+  identical(@value, other.value) and identical(@unfreezer, other.unfreezer)
 }
 
 pub fn Sharing.enter(edit self, hold: Hold) -> Frozen<T> {
@@ -49,4 +49,4 @@ pub fn Sharing.leave(edit self, hold: Hold) {
   if @readers.is_empty() { @leader = none }
 }
 
-pub fn Sharing.into_value(take self) -> T { @thaw.call(take @value) }
+pub fn Sharing.into_value(take self) -> T { @unfreezer.call(take @value) }

@@ -45,7 +45,7 @@ fn no_change_is_lost(calls: [LockCall]) -> Bool {
       :free(value) => lent is none and value.changes == changes
       :shared(shared) => lent is none
         and shared.value.changes == changes
-        and identical(shared.thaw, sharing.thaw<History>())
+        and identical(shared.unfreezer, Unfreezer<History>.new())
       :changing_form => false
       :held_by(_) => lent is some(value) and value.changes == changes
     }
@@ -66,7 +66,7 @@ fn no_change_is_lost(calls: [LockCall]) -> Bool {
       }
       :share(asker, hold) => {
         was_let_in = is_collecting(cell, asker, hold)
-        :got(value) = cell.share(0, asker, hold, sharing.thaw()) else continue
+        :got(value) = cell.share(0, asker, hold, Unfreezer.new()) else continue
         if lent is not none or value.changes != changes { return false }
         if not was_let_in { readers += 1 }
       }
@@ -136,7 +136,7 @@ fn first_waiter_is_not_kept_out(edit cell: LockCell<History>, calls: [LockCall])
       :share(asker, hold) => {
         was_free = cell.contents.holder() is none
         was_let_in = is_collecting(cell, asker, hold)
-        match cell.share(0, asker, hold, sharing.thaw()) {
+        match cell.share(0, asker, hold, Unfreezer.new()) {
           :got(_) if was_let_in => {}
           :got(_) if asker.standing is :first_in_line => break
           :got(_) if not was_free => if cell.line.has_writer() { losses.late_readers += 1 }

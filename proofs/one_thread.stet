@@ -239,7 +239,7 @@ fn take_once(edit worker: Worker<Numbered>, lock: Lock<History>, way: Way) fails
 }
 
 // A call that gives up has seen its limit pass on the clock, and names its lock.
-fn waiter_never_job_fails_early(edit worker: Worker<Numbered>, lock: Lock<History>, way: Way)
+fn waiter_never_gives_up_early(edit worker: Worker<Numbered>, lock: Lock<History>, way: Way)
     fails OutOfOrder | Busy {
   claim if fails Busy(_) { way.limit is some(limit) and has_passed(limit) }
   claim if fails Busy(busy) { busy.wanted == lock.position() }

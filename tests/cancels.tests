@@ -65,7 +65,7 @@ fn draw_naps(depth: Int) -> List<Nap> {
   })
 }
 
-data GaveUp {}
+data JobFailed {}
 
 test "a task is cut short just when the whole run is, whatever limits its helper has" (_seed: u8) {
   sim.set_max_delay(0ms)
@@ -100,8 +100,8 @@ test "a task is cut short just when the whole run is, whatever limits its helper
       })
     } else if outer is :open {
       _ = tasks.sleep(time)
-      fail GaveUp {}
-    }) catch GaveUp(_) {
+      fail JobFailed {}
+    }) catch JobFailed(_) {
       []
     }
   })

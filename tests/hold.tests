@@ -6,7 +6,7 @@ import ./jobs { Job, run }
 
 with Regions = regions<Job>()
 
-data GaveUp {}
+data JobFailed {}
 
 // Adds 1 in a way that loses any change made while it sleeps.
 fn add_slowly(edit worker: Worker<Job>, time: Duration) -> Int {
@@ -49,8 +49,8 @@ test "a job that fails releases its lock, and keeps its edits" {
     _ = simulate(only: [], () => run(2, worker => {
       expect worker.hold(first, (_, counter) => {
         counter.total += 1
-        fail GaveUp {}
-      }) fails GaveUp {}
+        fail JobFailed {}
+      }) fails JobFailed {}
 
       true
     }))
@@ -72,9 +72,9 @@ test "a deadline doesn't let a waiter past the holder" {
 test "a worker's failure fails the run, once the others have ended" {
   with Locks = guard([Counter {}]) {
     expect run(3, worker => {
-      if worker.number == 2 { fail GaveUp {} }
+      if worker.number == 2 { fail JobFailed {} }
       add_slowly(edit worker, 1m)
-    }) fails GaveUp {}
+    }) fails JobFailed {}
 
     expect final_total() == 2
   }

@@ -13,7 +13,7 @@ pub fn with_waiters(take holder: Step) -> List<List<Step>> { [[holder], waiter, 
 pub fn shielded_job(by_failure: Bool) -> Report {
   programs = with_waiters(:under(:shield(60s), [:hold(0, [saves("save", 8)])]))
   if by_failure {
-    play(:open, programs + [[:pause(100ms), :give_up]])
+    play(:open, programs + [[:pause(100ms), :fail_job]])
   } else {
     play(:deadline(100ms), programs)
   }

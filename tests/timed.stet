@@ -32,7 +32,7 @@ pub type Step =
   | hold(Size, List<Step>)
   | share(Size, List<Step>)
   | region(List<List<Step>>)
-  | give_up
+  | fail_job
 
 // When the limits that some steps are written inside will end their waits. This is the model, which
 // knows nothing of threads or locks.
@@ -128,7 +128,7 @@ pub fn play(limit: Limit, programs: [List<Step>]) -> Report {
   }
 }
 
-data GaveUp {}
+data JobFailed {}
 data Nothing {}
 
 Nothing is Guarded {
@@ -153,7 +153,7 @@ Piece is Task {
 }
 
 fn run_steps(edit worker: Worker<Piece>, steps: [Step], start: MonotonicTime, written: Written)
-    fails GaveUp | OutOfOrder {
+    fails JobFailed | OutOfOrder {
   for step in steps {
     now = Clock.monotonic() - start
     match step {
@@ -193,7 +193,7 @@ fn run_steps(edit worker: Worker<Piece>, steps: [Step], start: MonotonicTime, wr
         start,
         written: written.inside_region(now),
       }))
-      :give_up => fail GaveUp {}
+      :fail_job => fail JobFailed {}
     }
   }
 }

@@ -42,7 +42,7 @@ fn count_sleeps(steps: [Step]) -> Int {
     :if_canceled(_) => panic("it isn't drawn")
     :under(_, inner) | :cleanup(inner) | :hold(_, inner) | :share(_, inner) => count_sleeps(inner)
     :region(pieces) => pieces.sum(piece => count_sleeps(piece))
-    :pause(_) | :compute(_) | :brief(_) | :give_up => 0
+    :pause(_) | :compute(_) | :brief(_) | :fail_job => 0
   })
 }
 

@@ -24,7 +24,7 @@ pub type Visit = reader(Duration) | failing_reader(Duration) | hold(Duration) | 
 // Times are counted from the start. A reader looks at the prices last, and a writer first.
 pub data Seen { got_in: Duration, ended: Duration, prices: List<Int>, has_failed: Bool = false }
 
-data GaveUp { prices: List<Int> }
+data JobFailed { prices: List<Int> }
 
 // Reads `count` prices. It takes 2 s to read one, and gives any more to a region of `parts` tasks.
 data Reading { prices: Frozen<Prices>, from: Size, count: Size, parts: Size }
@@ -58,7 +58,7 @@ pub fn visit(prices: [Int], visits: [(Duration, Visit)]) -> List<Seen> {
       seen = kind.make(
         edit worker,
         () => got_in = Clock.monotonic() - start,
-      ) catch GaveUp(failure) {
+      ) catch JobFailed(failure) {
         has_failed = true
         failure.prices
       }
@@ -74,7 +74,7 @@ fn Visit.make(self, edit worker: Worker<Reading>, note_entry: fn()) -> List<Int>
     :reader(time) | :failing_reader(time) => worker.hold_shared(lock, (_, prices) => {
       note_entry()
       _ = tasks.sleep(time)
-      if self is :failing_reader(_) { fail GaveUp { prices: prices.cents } }
+      if self is :failing_reader(_) { fail JobFailed { prices: prices.cents } }
       prices.cents
     })
     :hold(time) => worker.hold(lock, (_, prices) => {
