@@ -2,7 +2,7 @@
 // still helped. Such a run is short, so this takes the median of 15. Build it, and run it on four
 // cores that have nothing else to do.
 
-import /tests/nests { Nest }
+import /test/helpers/nests { Nest }
 
 fn main() -> u8 {
   var status: u8 = 0

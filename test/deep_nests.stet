@@ -4,7 +4,7 @@
 
 import random
 import tasks
-import /tests/nests { Nest }
+import ./helpers/nests { Nest }
 
 const time_for_tries = 150s
 

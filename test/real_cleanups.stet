@@ -3,8 +3,8 @@
 //
 // A busy machine can make a run late, so such a run is tried again.
 
-import /tests/rollbacks { late_region, rolled_back_saves }
-import /tests/timed { Limit }
+import ./simulated/rollbacks { late_region, rolled_back_saves }
+import ./simulated/timed { Limit }
 
 const tries = 3
 

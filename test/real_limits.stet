@@ -3,8 +3,8 @@
 // A busy machine can make a run late, or keep a waiter from helping, so such a run is tried again.
 // A sleep that goes the wrong way never is.
 
-import /tests/saves { everyone_helped, limited_job, saves, shielded_job, slept, with_waiters }
-import /tests/timed { Limit, Report, Step, play }
+import ./simulated/saves { everyone_helped, limited_job, saves, shielded_job, slept, with_waiters }
+import ./simulated/timed { Limit, Report, Step, play }
 
 const tries = 10
 

@@ -4,7 +4,7 @@
 // A busy machine can make a run late, or change the order in which its threads ask, so such a run
 // is tried again. A report that reads a wrong price never is.
 
-import /tests/visits { eight_prices, helped_report, mixed_line }
+import ./simulated/visits { eight_prices, helped_report, mixed_line }
 
 const tries = 10
 

@@ -1,7 +1,7 @@
 // Runs the random programs on real threads, whose locks and wakes a simulation only imitates.
 
 import random
-import /tests/programs { Step }
+import ./simulated/programs { Step }
 
 fn main() {
   var rng = random.new(1)
