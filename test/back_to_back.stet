@@ -1,12 +1,10 @@
 // Checks on real threads that a wait limit holds behind brief sections that come back to back.
-//
-// A busy machine can make calls late, so such a run is tried again. A wrong total never is.
 
 import helperlock { Busy, Guarded, Lock, Locks, Regions, Task, Worker }
 import random
 import tasks
+import ./helpers/busy_machine { Tries }
 
-const time_for_tries = 120s
 const lock = Lock<Counter>.at(0)
 
 data Counter { total: Int = 0, noise: u64 = 1 }
@@ -38,23 +36,17 @@ data Caller { way: Way = :brief, limit: Duration? = none, work: Duration = 0s, r
 // A job is answered when it gets in.
 data Call { asked: Duration, answered: Duration, was_applied: Bool }
 
-fn main() -> u8 {
-  deadline = Clock.monotonic() + time_for_tries
+fn main() {
+  tries = Tries.for_time(120s)
   for (work, limit, most) in [(10ms, 50ms, 65ms), (1ms, 0s, 3ms)] {
-    while long_wait(work, limit) > most {
-      if Clock.monotonic() > deadline { return 1 }
-    }
+    tries.insist("calls waited for over {most}", () => long_wait(work, limit) <= most)
   }
 
   var rng = random.new(1)
   for _ in 0..24 {
     callers = draw_callers(edit rng)
-    while not is_on_time(callers) {
-      if Clock.monotonic() > deadline { return 1 }
-    }
+    tries.insist("late calls were passed", () => is_on_time(callers))
   }
-
-  0
 }
 
 // The first makes sections back to back, the second has a limit, and any others may do anything.

@@ -1,12 +1,9 @@
 // Checks on real threads that a wait limit holds while a hold copies a value that a reader kept.
-//
-// A busy machine can make a run late, or change the order in which its threads ask, so such a run
-// is tried again. A kept value that has changed never is.
 
 import helperlock { Busy, Guarded, Lock, Locks, Regions, Task, Worker }
 import tasks
+import ./helpers/busy_machine { Tries }
 
-const time_for_tries = 120s
 const lock = Lock<Names>.at(0)
 
 data Names { texts: List<Text> }
@@ -25,13 +22,8 @@ NoTask is Task {
   fn run(take self, edit _worker: Worker<NoTask>) -> Bool { true }
 }
 
-fn main() -> u8 {
-  deadline = Clock.monotonic() + time_for_tries
-  while not gives_up_on_time(10_000_000) {
-    if Clock.monotonic() > deadline { return 1 }
-  }
-
-  0
+fn main() {
+  Tries.for_time(120s).insist("a call didn't give up on time", () => gives_up_on_time(10_000_000))
 }
 
 fn gives_up_on_time(count: Size) -> Bool {

@@ -1,12 +1,10 @@
 // Checks on real threads that a job keeps its own time limits when waiters help it.
-//
-// A busy machine can make a run late, or keep a waiter from helping, so such a run is tried again.
-// A sleep that goes the wrong way never is.
 
+import ./helpers/busy_machine { Tries }
 import ./simulated/saves { everyone_helped, limited_job, saves, shielded_job, slept, with_waiters }
 import ./simulated/timed { Limit, Report, Step, play }
 
-const tries = 10
+const tries = Tries.times(10)
 
 fn main() {
   for by_failure in [false, true] {
@@ -37,14 +35,12 @@ fn main() {
 }
 
 fn check(name: Str, is_whole: Bool, latest_end: Duration, run: fn() -> Report) {
-  for _ in 0..tries {
+  tries.insist("{name}: a waiter didn't help, or the run ended after {latest_end}", () => {
     report = run()
     Console.print("{name}: the threads ended at {report.ends}")
     if not slept(report, "save", 8, is_whole) { panic("{name}: {report.sleeps}") }
-    if everyone_helped(report, "save") and report.ends.all(end => end <= latest_end) { return }
-  }
-
-  panic("{name}: no run had every waiter's help and ended by {latest_end}")
+    everyone_helped(report, "save") and report.ends.all(end => end <= latest_end)
+  })
 }
 
 // A helper's deadline is rounded up by an amount that depends on when it starts. The owner's comes
@@ -78,14 +74,12 @@ fn deadline_holds_in_a_deep_nest() {
   }
 
   programs = with_waiters(:under(:deadline(100ms), [:hold(0, nest)]))
-  for _ in 0..tries {
+  tries.insist("the deadline came late", () => {
     report = play(:open, programs)
     latest = report.sleeps.filter(spin => spin.is_whole).map(spin => spin.ended).max() else 0s
     Console.print("deep nest: the last task that wasn't cut short ended at {latest}")
-    if latest <= 110ms { return }
-  }
-
-  panic("the deadline came late in every run")
+    latest <= 110ms
+  })
 }
 
 // One helper opens a region and another runs its long task, each with the deadline rounded its own
@@ -110,11 +104,9 @@ fn deep_nest_ends_soon_after_a_cancel() {
   }
 
   programs = with_waiters(:under(:cancel(100ms), [:hold(0, nest)]))
-  for _ in 0..tries {
+  tries.insist("a canceled nest ended late", () => {
     report = play(:open, programs)
     Console.print("a canceled nest: the threads ended at {report.ends}")
-    if slept(report, "save", 1_000, is_whole: false) and report.ends[0] <= 1500ms { return }
-  }
-
-  panic("a canceled nest ended late in every run")
+    slept(report, "save", 1_000, is_whole: false) and report.ends[0] <= 1500ms
+  })
 }

@@ -1,15 +1,13 @@
 // Checks on real threads that readers share a lock, keep to its line, and are helped by its
 // waiters.
-//
-// A busy machine can make a run late, or change the order in which its threads ask, so such a run
-// is tried again. A report that reads a wrong price never is.
 
+import ./helpers/busy_machine { Tries }
 import ./simulated/visits { eight_prices, helped_report, mixed_line }
 
-const tries = 10
+const tries = Tries.times(10)
 
 fn main() {
-  in_some_run("a mixed line", () => {
+  tries.insist("a mixed line was late or out of order", () => {
     seen = mixed_line()
     Console.print("a mixed line got in at {seen.map(job => job.got_in)}")
     (seen.map(job => job.got_in.ms() / 100) == [0, 10, 20, 20, 30, 40]
@@ -18,7 +16,7 @@ fn main() {
 
   for parts in [8, 2] {
     for has_readers in [false, true] {
-      in_some_run("a report", () => is_report_helped(parts, has_readers))
+      tries.insist("a report was late or out of order", () => is_report_helped(parts, has_readers))
     }
   }
 }
@@ -33,12 +31,4 @@ fn is_report_helped(parts: Size, has_readers: Bool) -> Bool {
   if report.prices != eight_prices { panic("the report read {report.prices}") }
   raised = eight_prices.map(price => price + 1)
   report.ended <= 4100ms and (not has_readers or seen[2..].all(reader => reader.prices == raised))
-}
-
-fn in_some_run<E>(name: Str, is_right: fn() -> Bool fails E) fails E {
-  for _ in 0..tries {
-    if is_right() { return }
-  }
-
-  panic("{name} was late or out of order in every run")
 }

@@ -3,6 +3,7 @@
 import helperlock { Busy, Guarded, Lock, Locks, Regions, Task, Worker }
 import random
 import tasks
+import ./helpers/busy_machine { Tries }
 
 const sections = 20_000
 
@@ -30,13 +31,7 @@ fn main() {
 
   // Few sections get past those, but many get past these just as their limits run out.
   compete_with_holds_of(20us)
-
-  // A busy machine can change the order in which the threads ask, so that run is tried again.
-  for _ in 0..10 {
-    if gives_up_on_a_busy_waiter() { return }
-  }
-
-  panic("a holder that gave way never gave up")
+  Tries.times(10).insist("a holder that gave way didn't give up", gives_up_on_a_busy_waiter)
 }
 
 fn compete_with_holds_of(time: Duration) {

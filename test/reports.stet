@@ -1,15 +1,13 @@
 // Checks on real threads that readers don't stall each other, and that 20 million prices aren't
 // copied for a reader, for its tasks or for the next writer. It prints the times that README.md
 // gives.
-//
-// A busy machine only makes a run slower, so a slow one is tried again.
 
 import cores
 import helperlock { Guarded, Lock, Locks, Regions, Task, Worker }
 import tasks
+import ./helpers/busy_machine { Tries }
 
 const price_count = 20_000_000
-const time_for_tries = 90s
 const lock = Lock<Prices>.at(0)
 
 data Prices { cents: List<Int> }
@@ -43,27 +41,20 @@ fn Count.add(edit self, amount: Int) -> Int {
 fn new_prices() -> Prices { Prices { cents: List.filled(price_count, 1) } }
 
 fn main() {
-  deadline = Clock.monotonic() + time_for_tries
+  tries = Tries.for_time(90s, rest: 1s)
   with Locks = helperlock.guard([new_prices()]), Regions = helperlock.regions<Subtotal>() {
     if cores.count() >= 4 {
       unlocked = new_prices()
-      try_until(deadline, "readers stall each other", () => do_reports_overlap(unlocked))
+      tries.insist("readers stall each other", () => do_reports_overlap(unlocked))
     } else {
       Console.print("reports: not tried, with fewer than four cores")
     }
 
     for threads in [1, 4] {
-      try_until(deadline, "the prices are copied", () => time_to_alternate(threads) < 1s)
+      tries.insist("the prices are copied", () => time_to_alternate(threads) < 1s)
     }
 
     time_split_reports()
-  }
-}
-
-fn try_until<E>(deadline: MonotonicTime, problem: Str, is_quick: fn() -> Bool fails E) fails E {
-  while not is_quick() {
-    if Clock.monotonic() > deadline { panic("{problem}") }
-    _ = tasks.sleep(1s)
   }
 }
 

@@ -2,14 +2,14 @@
 //
 // Each task spins until some time has passed, so under an ordinary lock the stall could never be
 // shorter than their sum. A busy machine only makes it longer. So one quick run proves that the
-// waiters helped, and a slow one is tried again, since other scripts are running beside this one.
+// waiters helped.
 
 import cores
 import helperlock { Guarded, Lock, Locks, Regions, Task, Worker }
 import tasks
+import ./helpers/busy_machine { Tries }
 
 const threads = 4
-const time_for_tries = 90s
 const lock = Lock<Progress>.at(0)
 
 data Progress { is_done: Bool = false }
@@ -50,52 +50,32 @@ fn deep_inside(depth: Int, take job: Spin) -> Spin {
   job
 }
 
-fn main() -> u8 {
-  deadline = Clock.monotonic() + time_for_tries
+fn main() {
+  tries = Tries.for_time(90s, rest: 1s)
   long_tasks = List.filled(16, Spin { time: 50ms })
   nested = Spin { inner: List.filled(2, Spin { inner: long_tasks[..8] }) }
 
   // All four threads take a quarter of the time, and three would take more than a third.
-  var verdicts = [
-    is_shortened("long tasks", under_lock(long_tasks), 800ms, 3, deadline),
-    is_shortened("nested regions", under_lock([nested]), 800ms, 3, deadline),
-  ].list()
+  check_stall(tries, "long tasks", under_lock(long_tasks), 800ms, 3)
+  check_stall(tries, "nested regions", under_lock([nested]), 800ms, 3)
 
   // Threads that share a core can overlap long tasks, but short ones need a core each.
   if cores.count() >= threads {
     short_tasks = List.filled(10_000, Spin { time: 20us })
-    verdicts.extend([
-      is_shortened("short tasks", under_lock(short_tasks), 200ms, 2, deadline),
-      is_shortened(
-        "a lock deep inside",
-        deep_inside(500, under_lock(short_tasks)),
-        200ms,
-        2,
-        deadline,
-      ),
-    ])
+    check_stall(tries, "short tasks", under_lock(short_tasks), 200ms, 2)
+    check_stall(tries, "a lock deep inside", deep_inside(500, under_lock(short_tasks)), 200ms, 2)
   } else {
     Console.print("short tasks: not tried, with fewer than {threads} cores")
   }
-
-  if verdicts.all(is_ok => is_ok) { 0 } else { 1 }
 }
 
-// Says whether a job whose tasks take `total` between them stalls for `factor` times less.
-fn is_shortened(
-  name: Str,
-  job: Spin,
-  total: Duration,
-  factor: Int,
-  deadline: MonotonicTime,
-) -> Bool {
-  loop {
+// Checks that a job whose tasks take `total` between them stalls for `factor` times less.
+fn check_stall(tries: Tries, name: Str, job: Spin, total: Duration, factor: Int) {
+  tries.insist("{name}: the stall was too long", () => {
     stall = longest_stall(job)
     Console.print("{name}: {stall.ms()} ms, where an ordinary lock takes {total.ms()} ms")
-    if stall <= total / factor { return true }
-    if Clock.monotonic() > deadline { return false }
-    _ = tasks.sleep(1s)
-  }
+    stall <= total / factor
+  })
 }
 
 // Has one thread do the job while the others keep asking for its lock. Returns the longest call.
