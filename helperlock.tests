@@ -1,13 +1,6 @@
 import cores
 import sim
-
-data Nothing {}
-
-Nothing is Guarded {
-  rank = 0
-
-  fn apply(edit self, request: Bool) -> Bool { request }
-}
+import ./test/helpers/stubs { Nothing }
 
 // Has a rival hold the lock whenever the first waiter asks for it, and returns how many holds it
 // got, up to 100. `is_seen` says whether a hold lasts until the waiter has asked what to do next.

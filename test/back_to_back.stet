@@ -1,9 +1,10 @@
 // Checks on real threads that a wait limit holds behind brief sections that come back to back.
 
-import helperlock { Busy, Guarded, Lock, Locks, Regions, Task, Worker }
+import helperlock { Busy, Guarded, Lock, Locks, Regions, Worker }
 import random
 import tasks
 import ./helpers/busy_machine { Tries }
+import ./helpers/stubs { NoTask }
 
 const lock = Lock<Counter>.at(0)
 
@@ -17,14 +18,6 @@ Counter is Guarded {
     for _ in 0..steps { @noise = (@noise ^ (@noise >> 29)) *% 0x9e37_79b9_7f4a_7c15 }
     replace(edit @total, @total + 1)
   }
-}
-
-data NoTask {}
-
-NoTask is Task {
-  Output = Bool
-
-  fn run(take self, edit _worker: Worker<NoTask>) -> Bool { true }
 }
 
 type Way = brief | hold | share

@@ -1,8 +1,9 @@
 // Checks on real threads that a wait limit holds while a hold copies a value that a reader kept.
 
-import helperlock { Busy, Guarded, Lock, Locks, Regions, Task, Worker }
+import helperlock { Busy, Guarded, Lock, Locks, Regions, Worker }
 import tasks
 import ./helpers/busy_machine { Tries }
+import ./helpers/stubs { NoTask }
 
 const lock = Lock<Names>.at(0)
 
@@ -12,14 +13,6 @@ Names is Guarded {
   rank = 0
 
   fn apply(edit self, _request: Bool) -> Size { @texts.size }
-}
-
-data NoTask {}
-
-NoTask is Task {
-  Output = Bool
-
-  fn run(take self, edit _worker: Worker<NoTask>) -> Bool { true }
 }
 
 fn main() {

@@ -1,9 +1,10 @@
 // Checks on real threads that a call is either served or gives up, and never gives up early.
 
-import helperlock { Busy, Guarded, Lock, Locks, Regions, Task, Worker }
+import helperlock { Busy, Guarded, Lock, Locks, Regions, Worker }
 import random
 import tasks
 import ./helpers/busy_machine { Tries }
+import ./helpers/stubs { NoTask }
 
 const sections = 20_000
 
@@ -13,14 +14,6 @@ Counter is Guarded {
   rank = 0
 
   fn apply(edit self, amount: Int) { @total += amount }
-}
-
-data NoTask {}
-
-NoTask is Task {
-  Output = Bool
-
-  fn run(take self, edit _worker: Worker<NoTask>) -> Bool { true }
 }
 
 const earlier = Lock<Counter>.at(0)

@@ -1,19 +1,12 @@
 // Times a chain of regions that three brief sections are waiting for. It's only for real threads.
 
-import helperlock { Guarded, Lock, Locks, Regions, Task, Worker }
+import helperlock { Lock, Locks, Regions, Task, Worker }
 import random
 import tasks
+import ./stubs { Nothing }
 
 const task_time = 20us
-const lock = Lock<Progress>.at(0)
-
-data Progress {}
-
-Progress is Guarded {
-  rank = 0
-
-  fn apply(edit self, request: Bool) -> Bool { request }
-}
+const lock = Lock<Nothing>.at(0)
 
 // Each level has some tasks that spin `before` and `after` the one that opens the next.
 pub data Nest { depth: Size, before: Size = 1, after: Size = 0, is_shared: Bool = false }
@@ -52,7 +45,7 @@ Part is Task {
 }
 
 pub fn Nest.time_with_waiters(self) -> Duration {
-  with Locks = helperlock.guard([Progress {}]), Regions = helperlock.regions<Part>() {
+  with Locks = helperlock.guard([Nothing {}]), Regions = helperlock.regions<Part>() {
     Worker<Part>.on_threads(4, worker => if worker.number > 0 {
       _ = (tasks.sleep(10ms), worker.brief(lock, true))
       0s

@@ -1,8 +1,9 @@
 // Runs programs of sleeps, locks and regions under deadlines, cancels and shields, and reports how
 // each sleep went. Both the simulated tests and a script on real threads use it.
 
-import helperlock { Guarded, Lock, Locks, OutOfOrder, Regions, Task, Worker }
+import helperlock { Lock, Locks, OutOfOrder, Regions, Task, Worker }
 import tasks
+import /test/helpers/stubs { Nothing }
 
 pub type Limit = open | deadline(Duration) | cancel(Duration) | shield(Duration)
 
@@ -129,13 +130,6 @@ pub fn play(limit: Limit, programs: [List<Step>]) -> Report {
 }
 
 data JobFailed {}
-data Nothing {}
-
-Nothing is Guarded {
-  rank = 0
-
-  fn apply(edit self, request: Bool) -> Bool { request }
-}
 
 data Piece { number: Int, steps: List<Step>, start: MonotonicTime, written: Written }
 
