@@ -4,6 +4,7 @@ import helperlock { Locks, Regions, Task, Worker, guard, regions }
 import sim
 import tasks
 import ./counter { Counter, first }
+import ./jobs { JobFailed }
 import ./timed { Limit }
 
 with Locks = guard([Counter {}]), Regions = regions<Nap>()
@@ -42,14 +43,14 @@ Nap is Task {
   }
 }
 
-fn hold_for(edit worker: Worker<Nap>, naps: [Nap]) -> List<Outcome> {
+fn hold_with_region(edit worker: Worker<Nap>, naps: [Nap]) -> List<Outcome> {
   worker.hold(first, (holder, _) => holder.region(naps).flatten())
 }
 
 test "a waiter's deadline doesn't cut short the holder's tasks that it runs" {
   sim.set_max_delay(0ms)
   _ = Worker<Nap>.on_threads(2, worker => if worker.number == 0 {
-    outcomes = hold_for(edit worker, List.filled(4, Nap { time: 1s }))
+    outcomes = hold_with_region(edit worker, List.filled(4, Nap { time: 1s }))
     expect outcomes.map(outcome => outcome.is_whole) == [true, true, true, true]
     expect outcomes.count(outcome => outcome.worker == 1) == 2
   } else {
@@ -64,8 +65,6 @@ fn draw_naps(depth: Int) -> List<Nap> {
     inner: if depth == 0 { [] } else { draw_naps(depth - 1) },
   })
 }
-
-data JobFailed {}
 
 test "a task is cut short just when the whole run is, whatever limits its helper has" (_seed: u8) {
   sim.set_max_delay(0ms)
@@ -86,7 +85,7 @@ test "a task is cut short just when the whole run is, whatever limits its helper
   end = Clock.monotonic() + time
   outer.around(() => {
     _ = Worker<Nap>.on_threads(waiters.size + 2, worker => if worker.number == 0 {
-      for task in hold_for(edit worker, naps) {
+      for task in hold_with_region(edit worker, naps) {
         expect task.is_whole == (task.due < end)
         expect task.ended == max(task.began, min(task.due, end))
         if outer is :deadline(_) and task.began < end { expect task.deadline == end }
@@ -96,7 +95,7 @@ test "a task is cut short just when the whole run is, whatever limits its helper
       limit.around(() => if is_brief {
         _ = worker.brief(first, 0)
       } else {
-        _ = hold_for(edit worker, [])
+        _ = hold_with_region(edit worker, [])
       })
     } else if outer is :open {
       _ = tasks.sleep(time)
@@ -111,7 +110,8 @@ test "`within` tells a holder if a helper's task was cut short, and never tells 
   sim.set_max_delay(0ms)
   time = each(50ms, 1s)
   _ = Worker<Nap>.on_threads(2, worker => if worker.number == 0 {
-    outcomes = tasks.within(100ms, () => hold_for(edit worker, [Nap { time: 1ms }, Nap { time }]))
+    outcomes =
+      tasks.within(100ms, () => hold_with_region(edit worker, [Nap { time: 1ms }, Nap { time }]))
     expect (outcomes is :whole(_)) == (time < 100ms)
   } else {
     _ = tasks.sleep(1ms)
@@ -125,7 +125,7 @@ test "a job that's a cleanup has its five seconds on every thread" {
   end = Clock.monotonic() + 5100ms
   _ = Worker<Nap>.on_threads(2, worker => if worker.number == 0 {
     limit.around(() => {
-      outcomes = as_cleanup(() => hold_for(edit worker, List.filled(4, Nap { time: 3s })))
+      outcomes = as_cleanup(() => hold_with_region(edit worker, List.filled(4, Nap { time: 3s })))
       expect outcomes.map(outcome => outcome.is_whole) == [true, true, false, false]
       expect outcomes[2..].all(outcome => outcome.ended == end)
     })

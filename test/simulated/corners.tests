@@ -4,7 +4,7 @@ import helperlock { Busy, Guarded, Lock, Locks, OutOfOrder, Regions, guard, regi
 import sim
 import tasks
 import ./counter { Counter, first, second }
-import ./jobs { Job, run }
+import ./jobs { End, Job, ends, run }
 import ./timed { Step, play }
 
 with Regions = regions<Job>()
@@ -38,70 +38,50 @@ test "locks of two types with the same rank are ordered by their indexes" {
 }
 
 test "a hold doesn't block the lock that's 256 places after its own" {
-  sim.set_max_delay(0ms)
-  start = Clock.monotonic()
   with Locks = guard(List.filled(300, Counter {})) {
-    seen = run(3, worker => {
-      _ = tasks.sleep(1s * worker.number)
-      match worker.number {
-        0 => _ = worker.hold(first, (_, _) => tasks.sleep(5s))
-        1 => {
-          expect worker.brief_within(Lock<Counter>.at(256), 0s, 1) == 1
-        }
-        else => { expect worker.brief(first, 0) == 0 }
+    seen = ends([0s, 1s, 2s], worker => match worker.number {
+      0 => _ = worker.hold(first, (_, _) => tasks.sleep(5s))
+      1 => {
+        expect worker.brief_within(Lock<Counter>.at(256), 0s, 1) == 1
       }
-
-      Clock.monotonic() - start
+      else => { expect worker.brief(first, 0) == 0 }
     })
 
-    expect seen == [5s, 1s, 5s]
+    expect seen == [End.done(5s), :done(1s), :done(5s)]
   }
 }
 
 test "a job that fails with a later lock's `Busy` keeps the changes that it has made" {
-  sim.set_max_delay(0ms)
-  start = Clock.monotonic()
   with Locks = guard([Counter {}, Counter {}]) {
-    seen = run(3, worker => {
-      _ = tasks.sleep(1s * worker.number)
-      match worker.number {
-        0 => _ = worker.hold(second, (_, _) => tasks.sleep(5s))
-        1 => {
-          expect worker.hold_within(first, 1s, (holder, counter) => {
-            counter.total += 1
-            holder.brief_within(second, 2s, 1)
-          }) fails Busy { wanted: second.position() }
-        }
-        else => { expect worker.brief(first, 0) == 1 }
+    seen = ends([0s, 1s, 2s], worker => match worker.number {
+      0 => _ = worker.hold(second, (_, _) => tasks.sleep(5s))
+      1 => {
+        expect worker.hold_within(first, 1s, (holder, counter) => {
+          counter.total += 1
+          holder.brief_within(second, 2s, 1)
+        }) fails Busy { wanted: second.position() }
       }
-
-      Clock.monotonic() - start
+      else => { expect worker.brief(first, 0) == 1 }
     })
 
-    expect seen == [5s, 3s, 3s]
+    expect seen == [End.done(5s), :done(3s), :done(3s)]
   }
 }
 
 test "a call that's made again starts at the back of the line" {
-  sim.set_max_delay(0ms)
   start = Clock.monotonic()
   with Locks = guard([Counter {}]) {
-    seen = run(3, worker => {
-      _ = tasks.sleep(1s * worker.number)
-      match worker.number {
-        0 => _ = worker.hold(first, (_, _) => tasks.sleep(5s))
-        1 => {
-          expect worker.brief_within(first, 2s, 1) fails Busy { .. }
-          expect Clock.monotonic() - start == 3s
-          expect worker.brief_within(first, 60s, 1) == 2
-        }
-        else => { expect worker.brief(first, 1) == 1 }
+    seen = ends([0s, 1s, 2s], worker => match worker.number {
+      0 => _ = worker.hold(first, (_, _) => tasks.sleep(5s))
+      1 => {
+        expect worker.brief_within(first, 2s, 1) fails Busy { .. }
+        expect Clock.monotonic() - start == 3s
+        expect worker.brief_within(first, 60s, 1) == 2
       }
-
-      Clock.monotonic() - start
+      else => { expect worker.brief(first, 1) == 1 }
     })
 
-    expect seen == [5s, 5s, 5s]
+    expect seen == [End.done(5s), :done(5s), :done(5s)]
   }
 }
 

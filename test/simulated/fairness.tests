@@ -6,7 +6,7 @@ import helperlock { Lock, Locks, Regions, Worker, guard, regions }
 import sim
 import tasks
 import ./counter { Counter, first, second }
-import ./jobs { Job, jobs, run, seconds_taken }
+import ./jobs { Job, jobs, run, seconds_taken, total_of }
 
 with Locks = guard([Counter {}, Counter {}]), Regions = regions<Job>()
 
@@ -17,8 +17,6 @@ fn hold_second(edit worker: Worker<Job>) {
   })
 }
 
-fn holds_of_second() -> Int { run(1, worker => worker.brief(second, 0))[0] }
-
 test "a waiter isn't kept out by a thread that takes its lock inside another" {
   sim.set_max_delay(0ms)
   _ = run(2, worker => if worker.number == 0 {
@@ -28,7 +26,7 @@ test "a waiter isn't kept out by a thread that takes its lock inside another" {
     expect worker.brief(second, 0) < 20
   })
 
-  expect holds_of_second() == 1_000
+  expect total_of(second) == 1_000
 }
 
 test "a thread that holds a lock goes ahead of a waiter four times, and then after it" {
@@ -64,7 +62,7 @@ test "threads that give way are woken, and lose no change, in every order that's
     else => hold_second(edit worker)
   }))
 
-  expect holds_of_second() == 2 * (7 + 6) + 2
+  expect total_of(second) == 2 * (7 + 6) + 2
 }
 
 test "three waiters aren't kept out by a thread that holds an earlier lock throughout" {
@@ -82,7 +80,7 @@ test "three waiters aren't kept out by a thread that holds an earlier lock throu
     expect holds_ended < 60
   })
 
-  expect holds_of_second() == 1_000
+  expect total_of(second) == 1_000
 }
 
 test "a waiter isn't kept out by a region whose tasks all take its lock" {
@@ -104,7 +102,7 @@ test "a waiter isn't kept out by a region whose tasks all take its lock" {
     }
   })
 
-  expect holds_of_second() == 1_000
+  expect total_of(second) == 1_000
 }
 
 test "with a core each, threads that hold nothing else wait for at most four holds" {

@@ -3,7 +3,7 @@
 import helperlock { Locks, Regions, guard, regions }
 import tasks
 import ./counter { Counter, first, second }
-import ./jobs { Job, jobs, run, seconds_taken }
+import ./jobs { Job, jobs, run, seconds_taken, total_of }
 
 with Locks = guard([Counter {}, Counter {}]), Regions = regions<Job>()
 
@@ -84,7 +84,7 @@ test "a deadline doesn't stop a region halfway" {
     true
   })))
 
-  expect run(1, worker => worker.brief(first, 0)) == [15]
+  expect total_of(first) == 15
 }
 
 test "a holder that comes straight back goes after those who were waiting" {

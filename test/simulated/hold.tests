@@ -2,11 +2,9 @@ import helperlock { Locks, Worker, Regions, guard, regions }
 import sim
 import tasks
 import ./counter { Counter, first, second }
-import ./jobs { Job, run }
+import ./jobs { Job, JobFailed, run, total_of }
 
 with Regions = regions<Job>()
-
-data JobFailed {}
 
 // Adds 1 in a way that loses any change made while it sleeps.
 fn add_slowly(edit worker: Worker<Job>, time: Duration) -> Int {
@@ -17,8 +15,6 @@ fn add_slowly(edit worker: Worker<Job>, time: Duration) -> Int {
     counter.total
   })
 }
-
-fn final_total() -> Int { run(1, worker => worker.brief(first, 0))[0] }
 
 test "holds and brief sections that race each see the one before" {
   with Locks = guard([Counter {}]) {
@@ -55,7 +51,7 @@ test "a job that fails releases its lock, and keeps its edits" {
       true
     }))
 
-    expect final_total() == 2
+    expect total_of(first) == 2
   }
 }
 
@@ -65,7 +61,7 @@ test "a deadline doesn't let a waiter past the holder" {
       add_slowly(edit worker, 1m)
     })))
 
-    expect final_total() == 2
+    expect total_of(first) == 2
   }
 }
 
@@ -76,7 +72,7 @@ test "a worker's failure fails the run, once the others have ended" {
       add_slowly(edit worker, 1m)
     }) fails JobFailed {}
 
-    expect final_total() == 2
+    expect total_of(first) == 2
   }
 }
 

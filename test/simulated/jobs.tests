@@ -1,6 +1,6 @@
 // Tasks for the tests, and short ways to start their workers.
 
-import helperlock { Lock, Task, Worker }
+import helperlock { Busy, Lock, OutOfOrder, Task, Worker }
 import sim
 import tasks
 import ./counter { Counter }
@@ -28,6 +28,9 @@ pub Job is Task {
   }
 }
 
+// A job's own failure, which the package only passes on.
+pub data JobFailed {}
+
 pub fn run<R: Copy + Owned, E: Copy>(
   threads: Int,
   work: concurrent fn(edit Worker<Job>) -> R fails E,
@@ -37,14 +40,32 @@ pub fn run<R: Copy + Owned, E: Copy>(
 
 pub fn jobs(count: Size) -> List<Job> { List.filled_by(count, i => Job { name: "{i}" }) }
 
-// Runs `work` on each thread, a millisecond after the one before, and says when each ended, in
-// whole seconds.
-pub fn seconds_taken(threads: Int, work: concurrent fn(edit Worker<Job>)) -> List<Int> {
+pub fn total_of(lock: Lock<Counter>) -> Int { run(1, worker => worker.brief(lock, 0))[0] }
+
+// How a thread's work ended, and when.
+pub type End = done(Duration) | busy(Duration)
+
+// Runs `work` on a thread for each start, from that time on.
+pub fn ends(
+  starts: [Duration],
+  work: concurrent fn(edit Worker<Job>) fails Busy | OutOfOrder,
+) -> List<End> {
   sim.set_max_delay(0ms)
   start = Clock.monotonic()
-  run(threads, worker => {
-    _ = tasks.sleep(1ms * worker.number)
-    work(edit worker)
-    (Clock.monotonic() - start).seconds()
+  run(starts.size, worker => {
+    _ = tasks.sleep(starts[worker.number])
+    work(edit worker) catch Busy(_) { return End.busy(Clock.monotonic() - start) }
+    End.done(Clock.monotonic() - start)
+  })
+}
+
+// The same for threads that start a millisecond apart and never give up, in whole seconds.
+pub fn seconds_taken(
+  threads: Int,
+  work: concurrent fn(edit Worker<Job>) fails OutOfOrder,
+) -> List<Int> {
+  ends(List.filled_by(threads, number => 1ms * number), work).map(end => {
+    :done(time) = end else panic("no call has a limit")
+    time.seconds()
   })
 }

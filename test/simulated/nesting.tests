@@ -3,7 +3,7 @@
 import helperlock { Lock, Locks, Regions, guard, regions }
 import tasks
 import ./counter { Counter, first, second }
-import ./jobs { Job, jobs, run, seconds_taken }
+import ./jobs { Job, jobs, run, seconds_taken, total_of }
 
 with Locks = guard([Counter {}, Counter {}, Counter {}]), Regions = regions<Job>()
 
@@ -102,7 +102,7 @@ test "tasks that compete for a further lock all get it" {
     worker.hold(first, (holder, _) => holder.region(List.filled(3, parent(second, jobs(2))))).size
   }))
 
-  expect run(1, worker => worker.brief(second, 0)) == [9]
+  expect total_of(second) == 9
 }
 
 test "a region inside 500 others is helped, and a deeper one is run by its owner, in order" {

@@ -2,7 +2,7 @@ import helperlock { Lock, Locks, OutOfOrder, Position, Regions, Task, Worker, gu
 import sim
 import tasks
 import ./counter { Counter, Journal, first, journal, second }
-import ./jobs { Job, run }
+import ./jobs { Job, run, total_of }
 
 with Regions = regions<Job>()
 
@@ -25,7 +25,7 @@ test "a lower rank is refused, whatever its index" {
     wanted: Position { rank: 1, index: 1 },
   }
 
-  expect run(1, worker => worker.brief(second, 0)) == [0]
+  expect total_of(second) == 0
 }
 
 test "a lock that the thread already holds is refused" {

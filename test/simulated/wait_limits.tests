@@ -6,26 +6,9 @@ import semaphore
 import sim
 import tasks
 import ./counter { Counter, first, second }
-import ./jobs { Job, jobs, run }
+import ./jobs { End, Job, JobFailed, ends, jobs, total_of }
 
 with Locks = guard([Counter {}, Counter {}]), Regions = regions<Job>()
-
-// How a thread's work ended, and when.
-type End = done(Duration) | busy(Duration)
-
-// Runs `work` on a thread for each start, from that time on.
-fn ends(
-  starts: [Duration],
-  work: concurrent fn(edit Worker<Job>) fails Busy | OutOfOrder,
-) -> List<End> {
-  sim.set_max_delay(0ms)
-  start = Clock.monotonic()
-  run(starts.size, worker => {
-    _ = tasks.sleep(starts[worker.number])
-    work(edit worker) catch Busy(_) { return End.busy(Clock.monotonic() - start) }
-    End.done(Clock.monotonic() - start)
-  })
-}
 
 fn hold_for(edit worker: Worker<Job>, lock: Lock<Counter>, time: Duration) {
   _ = worker.hold(lock, (_, _) => tasks.sleep(time))
@@ -34,8 +17,6 @@ fn hold_for(edit worker: Worker<Job>, lock: Lock<Counter>, time: Duration) {
 fn read_for(edit worker: Worker<Job>, time: Duration) {
   _ = worker.hold_shared(first, (_, _) => tasks.sleep(time))
 }
-
-fn total() -> Int { run(1, worker => worker.brief(first, 0))[0] }
 
 type Way = brief | hold | share
 
@@ -71,7 +52,7 @@ test "a call gives up at its limit and changes nothing, or else is served" {
   _ = tasks.sleep(1s)
   is_served = limit == 10s
   expect seen == [End.done(5s), if is_served { End.done(5s) } else { End.busy(3s) }]
-  expect total() == Int(is_served and way != :share)
+  expect total_of(first) == Int(is_served and way != :share)
   expect JobsRun.add(0) == Int(is_served and way != :brief)
 }
 
@@ -98,8 +79,6 @@ test "writers that don't wait never keep a reader out, in any order that's tried
   expect seen == [End.done(5s), End.busy(1s), End.busy(1s), End.done(1s)]
 }
 
-data JobFailed {}
-
 test "a job that has got in takes as long as it needs, and its failure is its own" {
   has_failure = each(false, true)
   seen = ends([0s, 500ms], worker => if worker.number == 0 {
@@ -117,7 +96,7 @@ test "a job that has got in takes as long as it needs, and its failure is its ow
     expect has_failed == has_failure
   })
 
-  expect seen == [End.done(1s), End.done(4s)] and total() == 1
+  expect seen == [End.done(1s), End.done(4s)] and total_of(first) == 1
 }
 
 test "a refusal for the order comes at once, and isn't giving up" {
@@ -156,7 +135,7 @@ test "a call gives up just at its limit, however short, wherever it is in the li
 
   // Simulated waits are rounded up to a millisecond.
   expect seen == List.filled(1 + ahead, End.done(5s)) + [:busy(2s + limit.round_up(1ms))]
-  expect total() == ahead
+  expect total_of(first) == ahead
 }
 
 test "a limit that's as long as a Duration can be is no limit" {
@@ -179,7 +158,7 @@ test "a deadline or a cancel doesn't end a wait before its limit" {
     _ = tasks.cancel_when(() => worker.brief_within(first, 2s, 1), () => { _ = tasks.sleep(100ms) })
   })
 
-  expect seen == [End.done(5s), End.busy(3s)] and total() == 0
+  expect seen == [End.done(5s), End.busy(3s)] and total_of(first) == 0
 }
 
 test "a thread that has given up still has its other locks, and may ask again" {
@@ -210,7 +189,7 @@ test "a lock that nobody else wants is granted, even in another thread's turn" {
     for _ in 0..10 { way.ask(edit worker, first, limit) }
   })
 
-  expect seen[2] == :done(1s) and total() == 46
+  expect seen[2] == :done(1s) and total_of(first) == 46
 }
 
 test "a failure says which lock was wanted" {
@@ -229,7 +208,7 @@ test "a call gives up at its limit, however many tasks are waiting" {
   })
 
   expect seen == [End.done(16s), End.busy(1s + limit)]
-  expect total() == 0 and JobsRun.add(0) == 0
+  expect total_of(first) == 0 and JobsRun.add(0) == 0
 }
 
 test "a call gives up as the hold's last task begins, in any order that's tried" {
@@ -239,7 +218,7 @@ test "a call gives up as the hold's last task begins, in any order that's tried"
     _ = worker.brief_within(first, 1s, 1)
   }))
 
-  expect seen == [End.done(7s), End.busy(2s)] and total() == 0
+  expect seen == [End.done(7s), End.busy(2s)] and total_of(first) == 0
 }
 
 test "a job that got in with a limit is helped" {
@@ -380,7 +359,7 @@ test "a reader that's let in just as its limit passes leaves the lock free, in a
 
   expect seen
     == [End.done(9s), :busy(3s), if JobsRun.add(0) == 1 { :done(3s) } else { :busy(3s) }, :done(9s)]
-  expect total() == 1
+  expect total_of(first) == 1
 }
 
 test "waiters with a limit run no task, and those with none help from behind them" {
@@ -396,7 +375,7 @@ test "waiters with a limit run no task, and those with none help from behind the
   })
 
   expect seen == List.filled(starts.size, End.done(if helpers == 0 { 16s } else { 4020ms }))
-  expect total() == 3 + helpers
+  expect total_of(first) == 3 + helpers
 }
 
 test "a writer gives up on time behind a reader's long tasks, and keeps no later reader out" {
@@ -457,7 +436,7 @@ test "a caller that has what the holder's tasks need gives up, and so lets them 
     expect ended == [3s, 3s]
   }
 
-  expect total() == 0 and JobsRun.add(0) == 0
+  expect total_of(first) == 0 and JobsRun.add(0) == 0
 }
 
 test "a call that has given up or got in holds up no later section" {
