@@ -7,13 +7,19 @@ import ./order { Position }
 import ./scope { Bell }
 
 pub trait Patience {
-  // What the call fails with if it gives up.
+  // A wait that runs out of time fails with a Timeout, and its call then gives up with a Failure.
+  // The lock is only named in that, since a program's proofs can't see into the wait if its tasks
+  // take locks.
+  type Timeout
   type Failure
 
   has_limit(self) -> Bool
 
   // Fails if the limit has passed.
-  check(self) fails Self.Failure
+  check(self) fails Self.Timeout
+
+  // Calls `ask`, which has to get the lock or time out. Any notice is up for that long.
+  while_asking<V: Owned>(self, ask: fn() -> V fails Self.Timeout) -> V fails Self.Failure
 
   // Sleeps until `test` holds or the limit has passed, or else returns false after `most`.
   wait_until(self, bell: Bell, most: Duration, test: nonblocking fn() -> Bool) -> Bool
@@ -27,27 +33,12 @@ pub trait Patience {
     threads: Size,
     clock: fn() -> MonotonicTime,
   )
-
-  post_notice(self)
-  withdraw_notice(self)
 }
 
 // Returns what to fail with, if the limit has passed.
-pub inline fn Patience.timeout(self) -> Self.Failure? {
-  @check() catch busy { return busy }
+pub inline fn Patience.timeout(self) -> Self.Timeout? {
+  @check() catch timeout { return timeout }
   none
-}
-
-// Has the call's notice up until `ask` has got the lock or given up, except while it's asleep.
-pub inline fn Patience.while_asking<V: Owned, E>(self, ask: fn() -> V fails E) -> V fails E {
-  @post_notice()
-  value = ask() catch failure {
-    @withdraw_notice()
-    fail failure
-  }
-
-  @withdraw_notice()
-  value
 }
 
 pub data NoLimit {}
@@ -56,6 +47,8 @@ pub NoLimit is Patience {
   fn has_limit(self) -> Bool { false }
 
   fn check(self) fails nothing {}
+
+  inline fn while_asking<V: Owned>(self, ask: fn() -> V) -> V fails nothing { ask() }
 
   fn wait_until(self, bell: Bell, most: Duration, test: nonblocking fn() -> Bool) -> Bool {
     bell.wait_until(most, test)
@@ -70,11 +63,9 @@ pub NoLimit is Patience {
   ) {
     lookout.before_call(lock, threads, clock)
   }
-
-  fn post_notice(self) {}
-
-  fn withdraw_notice(self) {}
 }
+
+pub data TimedOut {}
 
 pub type WaitLimit { lock: Position, limit: Duration, start: MonotonicTime, notice: Notice }
 
@@ -89,8 +80,19 @@ fn WaitLimit.time_left(self) -> Duration { max(@limit - (Clock.monotonic() - @st
 pub WaitLimit is Patience {
   fn has_limit(self) -> Bool { true }
 
-  fn check(self) fails Busy {
-    if @time_left() == 0s { fail Busy { wanted: @lock } }
+  fn check(self) fails TimedOut {
+    if @time_left() == 0s { fail TimedOut {} }
+  }
+
+  inline fn while_asking<V: Owned>(self, ask: fn() -> V fails TimedOut) -> V fails Busy {
+    @notice.post()
+    value = ask() catch _ {
+      @notice.withdraw()
+      fail Busy { wanted: @lock }
+    }
+
+    @notice.withdraw()
+    value
   }
 
   fn wait_until(self, bell: Bell, most: Duration, test: nonblocking fn() -> Bool) -> Bool {
@@ -115,8 +117,4 @@ pub WaitLimit is Patience {
   ) {
     lookout.before_limited_call(lock, threads, @start)
   }
-
-  fn post_notice(self) { @notice.post() }
-
-  fn withdraw_notice(self) { @notice.withdraw() }
 }

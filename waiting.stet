@@ -32,7 +32,7 @@ inline fn Worker.acquire<J: Task, T: Guarded, P: Patience, V: Owned>(
   access: Access,
   patience: P,
   ask: fn(Asker) -> Attempt<V>,
-) -> V fails P.Failure {
+) -> V fails P.Timeout {
   // With an `else` in place of this return, a value that's a large array is moved once more.
   if take ask(@asker()) is :got(value) { return value }
   @wait_for(lock, access, patience, ask)
@@ -44,12 +44,12 @@ fn Worker.wait_for<J: Task, T: Guarded, P: Patience, V: Owned>(
   access: Access,
   patience: P,
   ask: fn(Asker) -> Attempt<V>,
-) -> V fails P.Failure {
-  // Otherwise all this lands in `brief`, which is then too large to be inlined in its caller.
+) -> V fails P.Timeout {
+  // Without this, the wait lands in `brief`, which is then too large to be inlined in its caller.
   hint.no_inline()
   match take @wait_outside_line(lock, patience, ask) {
     :got(value) => value
-    :timed_out(busy) => @last_try(ask) else fail busy
+    :timed_out(timeout) => @last_try(ask) else fail timeout
     :must_join_line => @wait_in_line(lock, access, patience, ask)
   }
 }
@@ -63,9 +63,9 @@ fn Worker.wait_outside_line<J: Task, T: Guarded, P: Patience, V: Owned>(
   lock: Lock<T>,
   patience: P,
   ask: fn(Asker) -> Attempt<V>,
-) -> ShortWait<V, P.Failure> {
+) -> ShortWait<V, P.Timeout> {
   for _ in 0..@threads {
-    patience.check() catch busy { return :timed_out(busy) }
+    patience.check() catch timeout { return :timed_out(timeout) }
     match take @try_briefly(ask) {
       :got(value) => return :got(value)
       :turned_away if @asker().standing is :holder => give_way(lock, patience)
@@ -73,7 +73,7 @@ fn Worker.wait_outside_line<J: Task, T: Guarded, P: Patience, V: Owned>(
     }
   }
 
-  patience.check() catch busy { return :timed_out(busy) }
+  patience.check() catch timeout { return :timed_out(timeout) }
   :must_join_line
 }
 
@@ -90,7 +90,7 @@ fn Worker.wait_in_line<J: Task, T: Guarded, P: Patience, V: Owned>(
   access: Access,
   patience: P,
   ask: fn(Asker) -> Attempt<V>,
-) -> V fails P.Failure {
+) -> V fails P.Timeout {
   waiter = Locks<T>.join_line(
     lock.index,
     Bell.new(),
@@ -100,9 +100,9 @@ fn Worker.wait_in_line<J: Task, T: Guarded, P: Patience, V: Owned>(
     patience.has_limit(),
   )
 
-  (role, value) = @follow_roles(lock, waiter, patience, ask) catch busy {
+  (role, value) = @follow_roles(lock, waiter, patience, ask) catch timeout {
     ring_all(Locks<T>.give_up(lock.index, waiter))
-    fail busy
+    fail timeout
   }
 
   if role is not :collect { ring(Locks<T>.leave_line(lock.index, u8(@number))) }
@@ -116,7 +116,7 @@ fn Worker.follow_roles<J: Task, T: Guarded, P: Patience, V: Owned>(
   waiter: Waiter,
   patience: P,
   ask: fn(Asker) -> Attempt<V>,
-) -> (Role, V) fails P.Failure {
+) -> (Role, V) fails P.Timeout {
   asker = @asker()
   var may_cut_in = asker.standing is :holder or asker.has_own_core, has_helped = false
   loop {
@@ -124,7 +124,7 @@ fn Worker.follow_roles<J: Task, T: Guarded, P: Patience, V: Owned>(
     has_time = timeout is none
     role = Locks<T>.role_of(lock.index, waiter)
     match role {
-      :sleep | :wait_without_helping(_) if take timeout is some(busy) => fail busy
+      :sleep | :wait_without_helping(_) if take timeout is some(failure) => fail failure
       :sleep => _ = wait_for_new_role(lock, waiter, role, patience, forever)
       :wait_without_helping(holder) => wait_without_helping(lock, waiter, holder, patience)
       :help(holder) => {

@@ -253,6 +253,15 @@ spec fn has_passed(limit: Duration) -> Bool {
   }
 }
 
+// A program whose own tasks take locks can still prove which lock a `Busy` names.
+fn busy_names_its_lock(edit worker: Worker<Script>, lock: Lock<History>, limit: Duration)
+    fails OutOfOrder | Busy {
+  claim if fails Busy(busy) { busy.wanted == lock.position() }
+
+  worker.hold_within(lock, limit, (_, _) => {})
+  worker.hold_shared_within(lock, limit, (_, _) => {})
+}
+
 // A task can take any time, or need what its thread has. So a call with a limit runs none, and
 // takes none that it would leave undone.
 fn waiter_with_a_limit_runs_no_task(edit worker: Worker<Numbered>, lock: Lock<History>, way: Way)
