@@ -5,7 +5,6 @@ pub module
 part cancels, locks, regions, waiting, proofs/one_board, proofs/one_lock, proofs/one_thread
 
 import cores
-import hint
 import tasks
 import ./board { Assignment, Board, Ticket, never_moves_inside }
 import ./limits { Cancel, Limits, TimeLeft, cleanup_time, cleanup_time_left, most_rounding }
@@ -87,10 +86,14 @@ pub fn Worker.on_threads<J: Task, R: Copy + Owned, E: Copy>(
 
 // Has the lock's value answer `request`, as one brief critical section. If a long job holds the
 // lock, this helps with that job's regions until it's released.
-pub fn Worker.brief<J: Task, T: Guarded>(edit self, lock: Lock<T>, request: T.Request) -> T.Reply
-    fails OutOfOrder uses Locks, Regions, tasks {
+pub inline fn Worker.brief<J: Task, T: Guarded>(
+  edit self,
+  lock: Lock<T>,
+  request: T.Request,
+) -> T.Reply fails OutOfOrder uses Locks, Regions, tasks {
   claim fails == not (old self).may_take(lock)
 
+  // Unless `brief` is marked inline, an uncontended call takes a tenth more instructions.
   @run_brief(lock, request, NoLimit {})
 }
 

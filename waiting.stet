@@ -45,8 +45,6 @@ fn Worker.wait_for<J: Task, T: Guarded, P: Patience, V: Owned>(
   patience: P,
   ask: fn(Asker) -> Attempt<V>,
 ) -> V fails P.Timeout {
-  // Without this, the wait lands in `brief`, which is then too large to be inlined in its caller.
-  hint.no_inline()
   match take @wait_outside_line(lock, patience, ask) {
     :got(value) => value
     :timed_out(timeout) => @last_try(ask) else fail timeout
